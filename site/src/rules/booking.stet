@@ -1,0 +1,62 @@
+// A booking is one version of a lesson, promised to a pupil by a due date.
+import json { Json }
+import ./calendar { Day, TimeOfDay, weekday_of }
+import ./connection { Connection }
+import ./lesson { Episode, Lesson, Version }
+
+// A time that the household has to be at the radio.
+pub data Session { day: Day, start: TimeOfDay, minutes: u8 }
+pub Session is Json
+
+pub data Booking {
+  pupil: Text,
+  lesson: Lesson,
+  version: Version,
+  due: Day,
+  // There's one for each of the version's episodes.
+  sessions: List<Session> = [],
+}
+
+pub fn Session.end(self) -> Int { @start + @minutes }
+
+// One broadcast may start at the very minute that another ends.
+pub fn Session.overlaps(self, other: Session) -> Bool {
+  @day == other.day and @start < other.end() and other.start < @end()
+}
+
+pub proof fn overlapping_means_sharing_a_minute(first: Session, second: Session, minute: Int) {
+  require first.day == second.day
+  require first.start <= minute < first.start + first.minutes
+  require second.start <= minute < second.start + second.minutes
+  claim first.overlaps(second)
+}
+
+pub fn Session.is_airing_of(self, episode: Episode) -> Bool {
+  @minutes == episode.minutes
+    and episode.slots.any(slot => slot.weekday == weekday_of(@day) and slot.start == @start)
+}
+
+// Whether these sessions hear every episode by the due date, in order and on separate days.
+pub fn hears_all(sessions: [Session], episodes: [Episode], due: Day) -> Bool {
+  sessions.size == episodes.size
+    and (every i in 0..sessions.size {
+      sessions[i].is_airing_of(episodes[i]) and sessions[i].day <= due
+    })
+    and (every later in 0..sessions.size {
+      every earlier in 0..later { sessions[earlier].day < sessions[later].day }
+    })
+}
+
+// Whether the booking keeps the rules that don't depend on what else is booked.
+pub fn Booking.is_sound(self, connection: Connection) -> Bool {
+  @lesson.works_as(@version)
+    and hears_all(@sessions, @version.episodes, @due)
+    and @version.packs.all(pack => connection.lands_by(pack, @due))
+}
+
+test "broadcasts that only touch don't overlap" {
+  nine = Session { day: 1, start: 540, minutes: 20 }
+  expect nine.overlaps(Session { ..nine, start: 559 })
+  expect not nine.overlaps(Session { ..nine, start: 560 })
+  expect not nine.overlaps(Session { ..nine, day: 8 })
+}

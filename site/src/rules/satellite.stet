@@ -1,0 +1,79 @@
+// A household's downloads wait in one queue, with the earliest due date at the front. In the small
+// hours of each day the dish works through as much of the queue as the allowance lets it, and a
+// file that doesn't finish resumes the next night. So day 3 has had three nights' allowance.
+import ./booking { Booking }
+import ./calendar { Day, last_day }
+import ./connection { Allowance }
+
+pub spec fn total(queue: [Booking]) -> Int { queue.sum(booking => booking.version.megabytes()) }
+
+pub spec fn total_due_by(queue: [Booking], day: Int) -> Int {
+  queue.sum(booking => if booking.due <= day { booking.version.megabytes() } else { 0 })
+}
+
+// How much of the booking at `position` has come after some nights.
+pub spec fn received(queue: [Booking], position: Int, nightly: Int, nights: Int) -> Int {
+  max(0, min(queue[position].version.megabytes(), nightly * nights - total(queue[..position])))
+}
+
+pub fn megabytes_due_by(queue: [Booking], day: Day) -> Int {
+  claim result == total_due_by(queue, day)
+
+  queue.sum(booking => if booking.due <= day { booking.version.megabytes() } else { 0 })
+}
+
+// The largest download that could still be due on this day. That can be less than what's unused by
+// then, since it must also leave enough for the lessons that are due later.
+pub fn spare_megabytes(queue: [Booking], nightly: Allowance, due: Day) -> Int {
+  claim every day in due..=last_day { total_due_by(queue, day) + result <= nightly * day }
+  claim any day in due..=last_day { total_due_by(queue, day) + result == nightly * day }
+
+  var spare = nightly * due - megabytes_due_by(queue, due)
+  for day in due + 1..=last_day {
+    spare = min(spare, nightly * day - megabytes_due_by(queue, day))
+  }
+
+  spare
+}
+
+// The first day by which the dish has fetched this much.
+pub fn finishing_day(megabytes: Int, nightly: Allowance) -> Day? {
+  claim if result is some(day) { megabytes <= nightly * day }
+  claim every day: Day {
+    if megabytes <= nightly * day { result is some(first) and first <= day }
+  }
+
+  for day in 1..=last_day {
+    if megabytes <= nightly * day { return day }
+  }
+
+  none
+}
+
+// How much each booking in the queue downloads on one night.
+pub fn shares(queue: [Booking], nightly: Allowance, night: Day) -> List<Int> {
+  claim result.size == queue.size
+  claim every i in 0..queue.size {
+    result[i] == received(queue, i, nightly, night) - received(queue, i, nightly, night - 1)
+  }
+
+  // No night goes over the allowance.
+  claim result.sum() <= nightly
+
+  // Laid end to end, the files fill a line, and each night fetches the next stretch of it.
+  (from, to) = (nightly * (night - 1), nightly * night)
+  var found = List<Int>(), ahead = 0
+  for at, booking in queue {
+    invariant ahead == total(queue[..at]) and found.size == at
+    invariant found.sum() == max(0, min(ahead, to) - from)
+    invariant every i in 0..at {
+      found[i] == received(queue, i, nightly, night) - received(queue, i, nightly, night - 1)
+    }
+
+    end = ahead + booking.version.megabytes()
+    found.push(max(0, min(end, to) - max(ahead, from)))
+    ahead = end
+  }
+
+  found
+}
