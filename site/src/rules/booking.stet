@@ -47,6 +47,16 @@ pub fn hears_all(sessions: [Session], episodes: [Episode], due: Day) -> Bool {
     })
 }
 
+pub fn Booking.minutes_on(self, day: Day) -> Int {
+  claim result >= 0
+
+  @sessions.sum(session => if session.day == day { Int(session.minutes) } else { 0 })
+}
+
+pub fn Booking.clashes_with(self, other: Session) -> Bool {
+  @sessions.any(session => session.overlaps(other))
+}
+
 // Whether the booking keeps the rules that don't depend on what else is booked.
 pub fn Booking.is_sound(self, connection: Connection) -> Bool {
   @lesson.works_as(@version)

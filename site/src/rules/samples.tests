@@ -1,7 +1,7 @@
 // Small lessons and bookings for the rules' tests.
-import ./booking { Booking }
-import ./calendar { Day }
-import ./lesson { Download, Lesson, Medium, Version }
+import ./booking { Booking, Session }
+import ./calendar { Day, TimeOfDay, Weekday, weekday_of }
+import ./lesson { Download, Episode, Lesson, Medium, Slot, Version }
 
 pub fn file(medium: Medium, megabytes: u16) -> Version {
   Version { downloads: [Download { name: medium.name, medium, megabytes }] }
@@ -14,4 +14,18 @@ pub fn lesson_of(id: Str, versions: List<Version>, needs_pictures: Bool = false)
 pub fn video_booking(id: Str, megabytes: u16, due: Day) -> Booking {
   version = file(:video, megabytes)
   Booking { pupil: "Ruby", lesson: lesson_of(id, [version]), version, due }
+}
+
+pub fn episode(minutes: u8, slots: [(Weekday, TimeOfDay)]) -> Episode {
+  Episode {
+    name: "Episode",
+    minutes,
+    slots: slots.map(((weekday, start)) => Slot { weekday, start }),
+  }
+}
+
+pub fn radio_booking(id: Str, day: Day, start: TimeOfDay, minutes: u8) -> Booking {
+  version = Version { episodes: [episode(minutes, [(weekday_of(day), start)])] }
+  sessions: List<Session> = [Session { day, start, minutes }]
+  Booking { pupil: "Tom", lesson: lesson_of(id, [version]), version, due: day, sessions }
 }

@@ -1,0 +1,95 @@
+// A household has one radio, and only so long each day to sit at it. Once a broadcast is booked it
+// stays where it is, since the family will have planned their day around it.
+import ./booking { Booking, Session, hears_all }
+import ./calendar { Day, weekday_of }
+import ./connection { ListeningTime }
+import ./lesson { Episode }
+
+pub spec fn listening_on(bookings: [Booking], day: Day) -> Int {
+  bookings.sum(booking => booking.minutes_on(day))
+}
+
+pub fn minutes_on(bookings: [Booking], day: Day) -> Int {
+  claim result == listening_on(bookings, day)
+
+  bookings.sum(booking => booking.minutes_on(day))
+}
+
+pub fn is_free(bookings: [Booking], limit: ListeningTime, session: Session) -> Bool {
+  minutes_on(bookings, session.day) + session.minutes <= limit
+    and not bookings.any(booking => booking.clashes_with(session))
+}
+
+// The first airing from one day to another that the household is free to hear.
+fn first_airing(
+  bookings: [Booking],
+  limit: ListeningTime,
+  episode: Episode,
+  after: Int,
+  due: Day,
+) -> Session? {
+  require after >= 0
+  claim if result is some(session) {
+    after < session.day <= due
+      and session.is_airing_of(episode)
+      and is_free(bookings, limit, session)
+  }
+
+  claim every other: Session {
+    if after < other.day <= due
+        and other.is_airing_of(episode)
+        and is_free(bookings, limit, other) {
+      result is some(session) and session.day <= other.day
+    }
+  }
+
+  for day in after + 1..=due {
+    for slot in episode.slots {
+      session = Session { day, start: slot.start, minutes: episode.minutes }
+      if slot.weekday == weekday_of(day) and is_free(bookings, limit, session) { return session }
+    }
+  }
+
+  none
+}
+
+pub spec fn is_a_way(
+  sessions: [Session],
+  bookings: [Booking],
+  limit: ListeningTime,
+  episodes: [Episode],
+  due: Day,
+) -> Bool {
+  hears_all(sessions, episodes, due) and sessions.all(session => is_free(bookings, limit, session))
+}
+
+// Picks a session for each episode. Taking the earliest each time leaves the most days for the
+// rest, so this finds a way whenever there is one.
+pub fn tune_in(
+  bookings: [Booking],
+  limit: ListeningTime,
+  episodes: [Episode],
+  due: Day,
+) -> List<Session>? {
+  claim if result is some(sessions) { is_a_way(sessions, bookings, limit, episodes, due) }
+  claim every other: List<Session> {
+    if is_a_way(other, bookings, limit, episodes, due) { result is not none }
+  }
+
+  var sessions = List<Session>(), after = 0
+  for at, episode in episodes {
+    invariant is_a_way(sessions, bookings, limit, episodes[..at], due)
+    invariant after >= 0 and sessions.all(session => session.day <= after)
+    invariant every other: List<Session> {
+      if is_a_way(other, bookings, limit, episodes, due) and at < episodes.size {
+        after < other[at].day
+      }
+    }
+
+    session = try first_airing(bookings, limit, episode, after, due)
+    after = session.day
+    sessions.push(session)
+  }
+
+  sessions
+}
