@@ -93,3 +93,17 @@ pub fn tune_in(
 
   sessions
 }
+
+// A lesson has at most one session a day, so if each of them fits by itself, they all fit together.
+pub proof fn one_session_a_day(sessions: [Session], day: Day, room: Int) {
+  require room >= 0 and sessions.all(session => session.day != day or session.minutes <= room)
+  require every later in 0..sessions.size {
+    every earlier in 0..later { sessions[earlier].day < sessions[later].day }
+  }
+
+  spec heard = sessions.sum(session => if session.day == day { Int(session.minutes) } else { 0 })
+  claim heard <= room
+  claim if sessions.all(session => session.day != day) { heard == 0 }
+
+  if sessions.size > 0 { one_session_a_day(sessions[..sessions.size - 1], day, room) }
+}

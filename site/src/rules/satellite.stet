@@ -77,3 +77,10 @@ pub fn shares(queue: [Booking], nightly: Allowance, night: Day) -> List<Int> {
 
   found
 }
+
+pub proof fn front_is_due_first(queue: [Booking], count: Int, day: Day) {
+  require 0 <= count <= queue.size and (every i in 0..count { queue[i].due <= day })
+  claim total(queue[..count]) <= total_due_by(queue, day)
+
+  if count > 0 { front_is_due_first(queue[1..], count - 1, day) }
+}

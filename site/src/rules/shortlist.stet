@@ -1,0 +1,98 @@
+// A household's shortlist. Brothers and sisters share one, since they share the dish and the radio.
+// Other files can't write its fields, so only the functions here have to keep its claims.
+import ./booking { Booking }
+import ./calendar { Day, last_day }
+import ./connection { Connection }
+import ./radio
+import ./satellite
+
+pub type Shortlist { pub readonly connection: Connection, pub readonly bookings: List<Booking> }
+  // Every lesson has the pictures that it needs, and its broadcasts and packs come on time.
+  claim every booking in @bookings { booking.is_sound(@connection) }
+  // What's due by each day fits in the nights up to that day.
+  claim every day: Day {
+    satellite.total_due_by(@bookings, day) <= @connection.nightly_megabytes * day
+  }
+  // No day has more broadcasts than the household can listen to.
+  claim every day: Day {
+    radio.listening_on(@bookings, day) <= @connection.listening_minutes
+  }
+  // No two lessons' broadcasts overlap, and no lesson is listed twice.
+  claim every i in 0..@bookings.size {
+    every j in 0..@bookings.size { i == j or are_apart(@bookings[i], @bookings[j]) }
+  }
+  // The list is the download queue, so it's in order of due date.
+  claim every later in 0..@bookings.size {
+    every earlier in 0..later { @bookings[earlier].due <= @bookings[later].due }
+  }
+
+spec fn are_apart(first: Booking, second: Booking) -> Bool {
+  first.lesson.id != second.lesson.id
+    and (every mine in first.sessions {
+      every theirs in second.sessions { not mine.overlaps(theirs) }
+    })
+}
+
+pub fn Shortlist.new(connection: Connection) -> Shortlist {
+  claim result.connection == connection and result.bookings.is_empty()
+
+  Shortlist { connection, bookings: [] }
+}
+
+pub fn Shortlist.has(self, lesson_id: Str) -> Bool {
+  @bookings.any(booking => booking.lesson.id == lesson_id)
+}
+
+pub fn Shortlist.spare_megabytes(self, due: Day) -> Int {
+  satellite.spare_megabytes(@bookings, @connection.nightly_megabytes, due)
+}
+
+pub fn Shortlist.has_room_for(self, booking: Booking) -> Bool {
+  not @has(booking.lesson.id)
+    and booking.is_sound(@connection)
+    and booking.version.megabytes() <= @spare_megabytes(booking.due)
+    and booking.sessions.all(
+      session => radio.is_free(@bookings, @connection.listening_minutes, session)
+    )
+}
+
+// Returns false, and changes nothing, if there's no room for the booking.
+pub fn Shortlist.add(edit self, booking: Booking) -> Bool {
+  claim result == old @has_room_for(booking)
+  claim @connection == old @connection
+  claim if result { is_permutation(@bookings, old @bookings + [booking]) }
+  claim if not result { identical(self, old self) }
+
+  if not @has_room_for(booking) { return false }
+  spec limit = @connection.listening_minutes
+  prove every day: Day {
+    radio.listening_on(@bookings, day) + booking.minutes_on(day) <= limit
+  } by {
+    radio.one_session_a_day(booking.sessions, day, limit - radio.listening_on(@bookings, day))
+  }
+
+  position = @bookings.find_where(other => other.due > booking.due) else @bookings.size
+  @bookings.insert(position, booking)
+  true
+}
+
+pub fn Shortlist.remove(edit self, lesson_id: Str) -> Booking? {
+  claim @connection == old @connection
+  claim not @has(lesson_id)
+  claim every booking in old @bookings { booking.lesson.id == lesson_id or @bookings.has(booking) }
+
+  position = try @bookings.find_where(booking => booking.lesson.id == lesson_id)
+  @bookings.remove(position)
+}
+
+// Every download has finished by its own due date, whatever is ahead of it in the queue.
+pub proof fn downloads_finish_on_time(shortlist: Shortlist, position: Int) {
+  require 0 <= position < shortlist.bookings.size
+
+  spec booking = shortlist.bookings[position]
+  spec nightly = shortlist.connection.nightly_megabytes
+  claim satellite.received(shortlist.bookings, position, nightly, booking.due)
+    == booking.version.megabytes()
+
+  satellite.front_is_due_first(shortlist.bookings, position + 1, booking.due)
+}

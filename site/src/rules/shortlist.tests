@@ -1,0 +1,43 @@
+import ./booking { Session }
+import ./samples { file, lesson_of, radio_booking, video_booking }
+
+fn ids(shortlist: Shortlist) -> List<Text> { shortlist.bookings.map(booking => booking.lesson.id) }
+
+test "the allowance can be filled exactly, and removing a lesson gives it back" {
+  var shortlist = Shortlist(Connection { nightly_megabytes: 50 })
+  expect shortlist.add(video_booking("a", 120, 3))
+  expect not shortlist.add(video_booking("b", 31, 3))
+  expect shortlist.add(video_booking("b", 30, 3))
+  expect shortlist.remove("a") is not none
+  expect shortlist.spare_megabytes(3) == 120
+}
+
+test "an urgent lesson jumps the queue, unless that would make another late" {
+  var shortlist = Shortlist(Connection { nightly_megabytes: 50 })
+  expect shortlist.add(video_booking("later", 440, 10))
+  expect shortlist.add(video_booking("urgent", 50, 1))
+  expect not shortlist.add(video_booking("greedy", 11, 2))
+  expect ids(shortlist) == ["urgent", "later"]
+}
+
+test "a lesson can't be listed twice" {
+  var shortlist = Shortlist(Connection { nightly_megabytes: 50 })
+  expect shortlist.add(video_booking("a", 1, 3))
+  expect not shortlist.add(video_booking("a", 1, 9))
+}
+
+test "an overlapping broadcast is refused, and so is one at a time when it isn't on air" {
+  var shortlist = Shortlist(Connection { listening_minutes: 60 })
+  expect shortlist.add(radio_booking("a", 1, 540, 20))
+  expect not shortlist.add(radio_booking("b", 1, 559, 20))
+  off_air: List<Session> = [Session { day: 1, start: 700, minutes: 20 }]
+  expect not shortlist.add(Booking { ..radio_booking("b", 1, 560, 20), sessions: off_air })
+  expect shortlist.add(radio_booking("b", 1, 560, 20))
+}
+
+test "audio alone is refused for a lesson that needs pictures" {
+  var shortlist = Shortlist(Connection { nightly_megabytes: 50 })
+  version = file(:audio, 5)
+  lesson = lesson_of("a", [version], needs_pictures: true)
+  expect not shortlist.add(Booking { pupil: "Ruby", lesson, version, due: 9 })
+}
