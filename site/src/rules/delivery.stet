@@ -1,0 +1,92 @@
+// Works out the day on which each part of a booking arrives.
+import ./booking { Booking }
+import ./calendar { Day, TimeOfDay }
+import ./connection { Connection }
+import ./lesson { Version }
+import ./satellite
+import ./shortlist { Shortlist, downloads_finish_on_time }
+
+pub type Route = satellite(megabytes: u16) | radio(start: TimeOfDay, minutes: u8) | mail
+pub data Delivery { part: Text, route: Route, day: Day }
+
+// A booking, and when its parts come.
+pub type Schedule { pub readonly booking: Booking, pub readonly deliveries: List<Delivery> }
+  // There's a delivery for every part, and none is after the due date.
+  claim @deliveries.size == part_count(@booking.version)
+  claim every delivery in @deliveries { delivery.day <= @booking.due }
+
+spec fn part_count(version: Version) -> Int {
+  version.downloads.size + version.episodes.size + version.packs.size
+}
+
+// The day that the last part arrives.
+pub fn Schedule.complete_on(self) -> Day {
+  claim result <= @booking.due
+  claim every delivery in @deliveries { delivery.day <= result }
+
+  var last: Day = 1
+  for delivery in @deliveries { last = max(last, delivery.day) }
+
+  last
+}
+
+// `ahead` is the number of megabytes that the dish has to fetch first.
+fn schedule(booking: Booking, connection: Connection, ahead: Int) -> Schedule {
+  proved require booking.is_sound(connection)
+  require ahead + booking.version.megabytes() <= connection.nightly_megabytes * booking.due
+  claim result.booking == booking
+
+  version = booking.version
+  var deliveries = List<Delivery>(), fetched = ahead
+  for at, download in version.downloads {
+    invariant deliveries.size == at and deliveries.all(delivery => delivery.day <= booking.due)
+    invariant fetched + version.downloads[at..].sum(rest => Int(rest.megabytes))
+      == ahead + version.megabytes()
+
+    fetched += download.megabytes
+    day = satellite.finishing_day(fetched, connection.nightly_megabytes)
+      else panic("it was booked too late")
+    deliveries.push(Delivery { part: download.name, route: :satellite(download.megabytes), day })
+  }
+
+  for at, session in booking.sessions {
+    route = Route.radio(session.start, session.minutes)
+    deliveries.push(Delivery { part: version.episodes[at].name, route, day: session.day })
+  }
+
+  for pack in version.packs {
+    day = connection.landing(pack) else panic("it was booked with no plane")
+    deliveries.push(Delivery { part: pack.name, route: :mail, day })
+  }
+
+  Schedule { booking, deliveries }
+}
+
+// When a booking would arrive, if it were added.
+pub fn forecast(shortlist: Shortlist, booking: Booking) -> Schedule {
+  proved require shortlist.has_room_for(booking)
+  claim result.booking == booking
+
+  schedule(
+    booking,
+    shortlist.connection,
+    satellite.megabytes_due_by(shortlist.bookings, booking.due),
+  )
+}
+
+// When everything on the shortlist arrives.
+pub fn schedules(shortlist: Shortlist) -> List<Schedule> {
+  claim result.map(found => found.booking) == shortlist.bookings
+
+  var found = List<Schedule>(), ahead = 0
+  for at, booking in shortlist.bookings {
+    invariant ahead == satellite.total(shortlist.bookings[..at])
+    invariant found.map(each => each.booking) == shortlist.bookings[..at]
+
+    proof downloads_finish_on_time(shortlist, at)
+    found.push(schedule(booking, shortlist.connection, ahead))
+    ahead += booking.version.megabytes()
+  }
+
+  found
+}
