@@ -1,11 +1,11 @@
 // A booking is one version of a lesson, promised to a pupil by a due date.
 import json { Json }
-import ./calendar { Day, TimeOfDay, weekday_of }
+import ./calendar { Day, weekday_of }
 import ./connection { Connection }
-import ./lesson { Episode, Lesson, Version }
+import ./lesson { AirTime, Episode, Lesson, Version }
 
 // A time that the household has to be at the radio.
-pub data Session { day: Day, start: TimeOfDay, minutes: u8 }
+pub data Session { day: Day, start: AirTime, minutes: u8 }
 pub Session is Json
 
 pub data Booking {
@@ -24,11 +24,13 @@ pub fn Session.overlaps(self, other: Session) -> Bool {
   @day == other.day and @start < other.end() and other.start < @end()
 }
 
-pub proof fn overlapping_means_sharing_a_minute(first: Session, second: Session, minute: Int) {
-  require first.day == second.day
-  require first.start <= minute < first.start + first.minutes
-  require second.start <= minute < second.start + second.minutes
-  claim first.overlaps(second)
+spec fn is_on_air(session: Session, minute_of_month: Int) -> Bool {
+  0 <= minute_of_month - (session.day * 24 * 60 + session.start) < session.minutes
+}
+
+// Nobody is asked to listen to two things at once.
+pub proof fn sharing_a_minute_is_overlapping(first: Session, second: Session, minute: Int) {
+  claim if is_on_air(first, minute) and is_on_air(second, minute) { first.overlaps(second) }
 }
 
 pub fn Session.is_airing_of(self, episode: Episode) -> Bool {

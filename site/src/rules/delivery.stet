@@ -4,7 +4,7 @@ import ./calendar { Day, TimeOfDay }
 import ./connection { Connection }
 import ./lesson { Version }
 import ./satellite
-import ./shortlist { Shortlist, downloads_finish_on_time }
+import ./shortlist { Shortlist, can_take, downloads_finish_on_time }
 
 pub type Route = satellite(megabytes: u16) | radio(start: TimeOfDay, minutes: u8) | mail
 pub data Delivery { part: Text, route: Route, day: Day }
@@ -64,7 +64,7 @@ fn schedule(booking: Booking, connection: Connection, ahead: Int) -> Schedule {
 
 // When a booking would arrive, if it were added.
 pub fn forecast(shortlist: Shortlist, booking: Booking) -> Schedule {
-  proved require shortlist.has_room_for(booking)
+  proved require can_take(shortlist, booking)
   claim result.booking == booking
 
   schedule(

@@ -1,6 +1,6 @@
 // A lesson comes in several versions, and each version is made of parts: files to download,
 // episodes to hear on the radio, and printed packs that come in the mail.
-import ./calendar { Day, TimeOfDay, Weekday }
+import ./calendar { Day, Weekday }
 
 pub table Topic | label: Str {
   science       | "Science"
@@ -12,8 +12,11 @@ pub table Topic | label: Str {
 pub type Medium = video | pictures | audio
 pub data Download { name: Text, medium: Medium, megabytes: u16 } where megabytes > 0
 
+// The school's radio starts nothing after 7 pm, so no episode can run past midnight.
+pub type AirTime = Int where 0 <= it <= 19 * 60
+
 // An episode goes to air at each of its slots, every week.
-pub data Slot { weekday: Weekday, start: TimeOfDay }
+pub data Slot { weekday: Weekday, start: AirTime }
 pub data Episode { name: Text, minutes: u8, slots: List<Slot> } where minutes > 0
 
 // `ready` is the first day that the school can have the pack at the airfield.

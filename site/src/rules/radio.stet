@@ -15,7 +15,16 @@ pub fn minutes_on(bookings: [Booking], day: Day) -> Int {
   bookings.sum(booking => booking.minutes_on(day))
 }
 
+pub spec fn can_hear(bookings: [Booking], limit: Int, session: Session) -> Bool {
+  listening_on(bookings, session.day) + session.minutes <= limit
+    and (every booking in bookings {
+      every other in booking.sessions { not other.overlaps(session) }
+    })
+}
+
 pub fn is_free(bookings: [Booking], limit: ListeningTime, session: Session) -> Bool {
+  claim result == can_hear(bookings, limit, session)
+
   minutes_on(bookings, session.day) + session.minutes <= limit
     and not bookings.any(booking => booking.clashes_with(session))
 }
@@ -32,13 +41,13 @@ fn first_airing(
   claim if result is some(session) {
     after < session.day <= due
       and session.is_airing_of(episode)
-      and is_free(bookings, limit, session)
+      and can_hear(bookings, limit, session)
   }
 
   claim every other: Session {
     if after < other.day <= due
         and other.is_airing_of(episode)
-        and is_free(bookings, limit, other) {
+        and can_hear(bookings, limit, other) {
       result is some(session) and session.day <= other.day
     }
   }
@@ -60,7 +69,7 @@ pub spec fn is_a_way(
   episodes: [Episode],
   due: Day,
 ) -> Bool {
-  hears_all(sessions, episodes, due) and sessions.all(session => is_free(bookings, limit, session))
+  hears_all(sessions, episodes, due) and sessions.all(session => can_hear(bookings, limit, session))
 }
 
 // Picks a session for each episode. Taking the earliest each time leaves the most days for the

@@ -1,7 +1,7 @@
 // Small lessons and bookings for the rules' tests.
 import ./booking { Booking, Session }
-import ./calendar { Day, TimeOfDay, Weekday, weekday_of }
-import ./lesson { Download, Episode, Lesson, Medium, Slot, Version }
+import ./calendar { Day, Weekday, weekday_of }
+import ./lesson { AirTime, Download, Episode, Lesson, Medium, Slot, Version }
 
 pub fn file(medium: Medium, megabytes: u16) -> Version {
   Version { downloads: [Download { name: medium.name, medium, megabytes }] }
@@ -16,7 +16,7 @@ pub fn video_booking(id: Str, megabytes: u16, due: Day) -> Booking {
   Booking { pupil: "Ruby", lesson: lesson_of(id, [version]), version, due }
 }
 
-pub fn episode(minutes: u8, slots: [(Weekday, TimeOfDay)]) -> Episode {
+pub fn episode(minutes: u8, slots: [(Weekday, AirTime)]) -> Episode {
   Episode {
     name: "Episode",
     minutes,
@@ -24,7 +24,7 @@ pub fn episode(minutes: u8, slots: [(Weekday, TimeOfDay)]) -> Episode {
   }
 }
 
-pub fn radio_booking(id: Str, day: Day, start: TimeOfDay, minutes: u8) -> Booking {
+pub fn radio_booking(id: Str, day: Day, start: AirTime, minutes: u8) -> Booking {
   version = Version { episodes: [episode(minutes, [(weekday_of(day), start)])] }
   sessions: List<Session> = [Session { day, start, minutes }]
   Booking { pupil: "Tom", lesson: lesson_of(id, [version]), version, due: day, sessions }

@@ -47,7 +47,23 @@ pub fn Shortlist.spare_megabytes(self, due: Day) -> Int {
   satellite.spare_megabytes(@bookings, @connection.nightly_megabytes, due)
 }
 
-pub fn Shortlist.has_room_for(self, booking: Booking) -> Bool {
+// Whether the rules would all still hold with this booking added.
+pub spec fn can_take(shortlist: Shortlist, booking: Booking) -> Bool {
+  (connection, booked) = (shortlist.connection, shortlist.bookings)
+  booking.is_sound(connection)
+    and (every other in booked { are_apart(other, booking) })
+    and (every day in booking.due..=last_day {
+      satellite.total_due_by(booked, day) + booking.version.megabytes()
+        <= connection.nightly_megabytes * day
+    })
+    and (every session in booking.sessions {
+      radio.listening_on(booked, session.day) + session.minutes <= connection.listening_minutes
+    })
+}
+
+fn Shortlist.has_room_for(self, booking: Booking) -> Bool {
+  claim result == can_take(self, booking)
+
   not @has(booking.lesson.id)
     and booking.is_sound(@connection)
     and booking.version.megabytes() <= @spare_megabytes(booking.due)
@@ -58,7 +74,7 @@ pub fn Shortlist.has_room_for(self, booking: Booking) -> Bool {
 
 // Returns false, and changes nothing, if there's no room for the booking.
 pub fn Shortlist.add(edit self, booking: Booking) -> Bool {
-  claim result == old @has_room_for(booking)
+  claim result == can_take(old self, booking)
   claim @connection == old @connection
   claim if result { is_permutation(@bookings, old @bookings + [booking]) }
   claim if not result { identical(self, old self) }

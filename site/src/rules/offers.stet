@@ -1,0 +1,101 @@
+// Decides which versions of a lesson a pupil can be offered, and says what stops the others.
+import ./booking { Booking, Session }
+import ./calendar { Day, last_day }
+import ./connection { Connection }
+import ./delivery { Schedule, forecast }
+import ./lesson { Episode, Lesson, Version }
+import ./radio
+import ./shortlist { Shortlist, can_take }
+
+pub data Request { pupil: Text, due: Day }
+
+pub type Obstacle =
+  | already_listed
+  | no_pictures
+  | no_satellite
+  | too_big(needed: Int, spare: Int)
+  | no_radio
+  | not_on_air
+  | clash(title: Text)
+  | no_listening_time
+  | no_plane
+  | late_plane(landing: Day)
+
+pub type Outcome = offered(Schedule) | blocked(Obstacle)
+
+pub fn consider(
+  shortlist: Shortlist,
+  request: Request,
+  lesson: Lesson,
+  version: Version,
+) -> Outcome {
+  spec plain = Booking { pupil: request.pupil, lesson, version, due: request.due }
+
+  // What's offered is what was asked for, and the shortlist will take it.
+  claim if result is :offered(offer) {
+    offer.booking == Booking { ..plain, sessions: offer.booking.sessions }
+      and can_take(shortlist, offer.booking)
+  }
+
+  // A version is only turned down if no choice of broadcasts would make it fit.
+  claim every sessions: List<Session> {
+    if can_take(shortlist, Booking { ..plain, sessions }) { result is :offered(_) }
+  }
+
+  // No child is kept waiting past the due date, or left to imagine the pictures.
+  claim if result is :offered(offer) {
+    offer.deliveries.all(delivery => delivery.day <= request.due)
+      and not (lesson.needs_pictures and offer.booking.version.is_audio_alone())
+  }
+
+  (connection, due) = (shortlist.connection, request.due)
+  if shortlist.has(lesson.id) { return :blocked(:already_listed) }
+  if not lesson.works_as(version) { return :blocked(:no_pictures) }
+
+  (needed, spare) = (version.megabytes(), shortlist.spare_megabytes(due))
+  if needed > spare {
+    return :blocked(
+      if connection.has_satellite() { :too_big(needed, spare) } else { :no_satellite }
+    )
+  }
+
+  sessions = radio.tune_in(shortlist.bookings, connection.listening_minutes, version.episodes, due)
+    else return :blocked(radio_obstacle(shortlist, version.episodes, due))
+  if version.packs.first_where(pack => not connection.lands_by(pack, due)) is some(pack) {
+    return :blocked(
+      if connection.landing(pack) is some(day) { :late_plane(day) } else { :no_plane }
+    )
+  }
+
+  :offered(forecast(shortlist, Booking { pupil: request.pupil, lesson, version, due, sessions }))
+}
+
+// Finds what stops these episodes from being heard, by trying again with fewer limits.
+fn radio_obstacle(shortlist: Shortlist, episodes: [Episode], due: Day) -> Obstacle {
+  all_day = 24 * 60
+  if not shortlist.connection.has_radio() { return :no_radio }
+  ideal = radio.tune_in([], all_day, episodes, due) else return :not_on_air
+  if radio.tune_in(shortlist.bookings, all_day, episodes, due) is none {
+    for booking in shortlist.bookings {
+      if ideal.any(session => booking.clashes_with(session)) { return :clash(booking.lesson.title) }
+    }
+  }
+
+  :no_listening_time
+}
+
+// The position of the richest version that can be offered.
+pub fn best_version(shortlist: Shortlist, request: Request, lesson: Lesson) -> Size? {
+  lesson.versions.find_where(
+    version => consider(shortlist, request, lesson, version) is :offered(_)
+  )
+}
+
+// The first due date for which any version could be offered.
+pub fn earliest_due(shortlist: Shortlist, pupil: Str, lesson: Lesson) -> Day? {
+  for due in 1..=last_day {
+    if best_version(shortlist, Request { pupil, due }, lesson) is not none { return due }
+  }
+
+  none
+}
