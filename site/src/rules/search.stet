@@ -1,0 +1,65 @@
+// Searches the library for one pupil, and works out what adding a lesson would do to the others.
+import text_search
+import ./booking { Booking }
+import ./delivery { Schedule }
+import ./lesson { Lesson, Topic }
+import ./offers { Outcome, Request, best_version, consider }
+import ./shortlist { Shortlist }
+
+// With no topic, every topic matches.
+pub fn matching(lessons: [Lesson], topic: Topic?, typed: Str) -> List<Lesson> {
+  lessons.filter(lesson => {
+    about = "{lesson.title} {lesson.summary}"
+    (topic is none or topic == lesson.topic)
+      and typed.words().list().all(word => text_search.contains(about, word))
+  })
+}
+
+pub data Listing {
+  lesson: Lesson,
+  // There's one for each version.
+  outcomes: List<Outcome>,
+  // The richest version that could be offered if nothing were on the shortlist.
+  unhindered: Size?,
+}
+
+pub fn listing(shortlist: Shortlist, request: Request, lesson: Lesson) -> Listing {
+  Listing {
+    lesson,
+    outcomes: lesson.versions.map(version => consider(shortlist, request, lesson, version)),
+    unhindered: best_version(Shortlist(shortlist.connection), request, lesson),
+  }
+}
+
+pub fn Listing.best(self) -> Size? { @outcomes.find_where(outcome => outcome is :offered(_)) }
+
+pub fn Listing.offer(self, position: Size) -> Schedule? {
+  if @outcomes.get(position) is some(:offered(offer)) { offer } else { none }
+}
+
+// Whether the shortlist has taken what this lesson's richest version needed.
+pub fn Listing.is_squeezed(self) -> Bool { @best() != @unhindered }
+
+pub fn count_offered(shortlist: Shortlist, request: Request, lessons: [Lesson]) -> Int {
+  lessons.count(lesson => best_version(shortlist, request, lesson) is not none)
+}
+
+// The titles of the lessons that a booking would affect.
+pub data KnockOn { lighter: List<Text> = [], dropped: List<Text> = [] }
+
+pub fn knock_on(shortlist: Shortlist, booking: Booking, listings: [Listing]) -> KnockOn {
+  var after = shortlist, found = KnockOn {}
+  if not after.add(booking) { return found }
+
+  request = Request { pupil: booking.pupil, due: booking.due }
+  for other in listings {
+    if other.lesson.id == booking.lesson.id { continue }
+    before = other.best() else continue
+    match best_version(after, request, other.lesson) {
+      none => found.dropped.push(other.lesson.title)
+      some(now) => if now > before { found.lighter.push(other.lesson.title) }
+    }
+  }
+
+  found
+}
