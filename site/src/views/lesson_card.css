@@ -1,0 +1,44 @@
+.lesson {
+  display: grid;
+  gap: .75rem;
+  padding: 1rem 1.1rem;
+  border: 1px solid var(--border);
+  border-radius: 12px;
+  background: var(--card);
+  box-shadow: 0 1px 2px #3a1d0a12;
+}
+.lesson.missed { border-style: dashed; background: none; box-shadow: none }
+
+header { display: flex; gap: 1rem; align-items: start; justify-content: space-between }
+header > :last-child { flex: none }
+.heading { display: flex; flex-wrap: wrap; gap: .15rem .6rem; align-items: center }
+.heading p { flex-basis: 100%; color: var(--muted-foreground); font-size: .9rem }
+h3 { font: 600 1.15rem var(--font-heading) }
+
+.complete { display: grid; text-align: end; line-height: 1.25 }
+.complete small, .never { color: var(--muted-foreground); font-size: .78rem }
+.complete b { font-size: 1.05rem }
+
+.versions { display: flex; flex-wrap: wrap; gap: .4rem }
+.version {
+  position: relative;
+  display: grid;
+  gap: 0;
+  align-content: start;
+  padding: .35rem .65rem;
+  border: 1px solid var(--input);
+  border-radius: 8px;
+  font-size: .85rem;
+  line-height: 1.35;
+}
+.version b { font-weight: 600 }
+.version small { color: var(--muted-foreground); font-size: .75rem }
+.version input { position: absolute; inset: 0; width: 100%; height: 100%; margin: 0; opacity: 0; cursor: pointer }
+label.version:hover { border-color: var(--primary) }
+.version:has(:checked) {
+  border-color: var(--primary);
+  background: color-mix(in srgb, var(--primary) 9%, var(--card));
+  box-shadow: inset 0 0 0 1px var(--primary);
+}
+.version:has(:focus-visible) { outline: 2px solid var(--ring); outline-offset: 2px }
+.blocked { border-color: transparent; background: var(--muted); color: var(--muted-foreground) }

@@ -1,0 +1,97 @@
+// One lesson in the results, with each of its versions.
+import icons { Icon }
+import ../planner
+import ../rules/calendar { date_text }
+import ../rules/lesson { Lesson, Version }
+import ../rules/offers { Obstacle, earliest_due }
+import ../rules/search { Listing }
+import ../wording
+import ./journey { Journey }
+
+pub view OfferCard(listing: Listing) {
+  var picked: Size? = none
+
+  // The teacher's pick stands only for as long as that version can be offered.
+  live position = if @picked is some(choice) and listing.offer(choice) is not none {
+    choice
+  } else {
+    listing.best()
+  }
+
+  lesson = listing.lesson
+  offer = listing.offer(@position else return) else return
+
+  <li class="lesson" data-lesson={lesson.id}>
+    <header>
+      <Heading lesson={lesson}/>
+      <p class="complete"><small>"Complete"</small> " " <b>{date_text(offer.complete_on())}</b></p>
+    </header>
+    <div class="versions" role="radiogroup" aria-label="Versions of {lesson.title}">
+      for i, version in lesson.versions key i {
+        match listing.outcomes[i] {
+          :blocked(obstacle) => <Blocked version={version} obstacle={obstacle}/>
+          :offered(schedule) => {
+            <label class="version">
+              <input
+                type="radio"
+                name="version-{lesson.id}"
+                aria-label="{lesson.title}: {wording.version_name(version)}"
+                checked={@position == i}
+                on.change={@picked = i}
+              />
+              <b>{wording.version_name(version)}</b> " "
+              <small>"{wording.cost(version)} · {schedule.complete_on()} Feb"</small>
+            </label>
+          }
+        }
+      }
+    </div>
+    <Journey schedule={offer} connection={planner.shortlist.connection}/>
+  </li>
+}
+
+pub view MissedCard(listing: Listing) {
+  live earliest = earliest_due(planner.shortlist, planner.pupil, listing.lesson)
+
+  lesson = listing.lesson
+
+  <li class="lesson missed" data-lesson={lesson.id}>
+    <header>
+      <Heading lesson={lesson}/>
+      if @earliest is some(day) {
+        <button
+          class="small"
+          aria-label="Try {date_text(day)} for {lesson.title}"
+          on.click={planner.pick_due(day)}
+        >
+          "Try {date_text(day)}"
+        </button>
+      } else {
+        <p class="never">"Not this month"</p>
+      }
+    </header>
+    <div class="versions">
+      for i, version in lesson.versions key i {
+        if listing.outcomes[i] is :blocked(obstacle) {
+          <Blocked version={version} obstacle={obstacle}/>
+        }
+      }
+    </div>
+  </li>
+}
+
+view Heading(lesson: Lesson) {
+  <div class="heading">
+    <h3>{lesson.title}</h3>
+    if lesson.needs_pictures {
+      <span class="badge"><Icon name={icons.eye}/>"Needs pictures"</span>
+    }
+    <p>{lesson.summary}</p>
+  </div>
+}
+
+view Blocked(version: Version, obstacle: Obstacle) {
+  <p class="version blocked">
+    <s>{wording.version_name(version)}</s> " " <small>{wording.obstacle(obstacle)}</small>
+  </p>
+}

@@ -1,0 +1,57 @@
+// The words for versions, parts and obstacles.
+import ./rules/calendar { date_text, time_text }
+import ./rules/delivery { Route }
+import ./rules/lesson { Version }
+import ./rules/offers { Obstacle }
+
+pub fn megabytes(amount: Int) -> Text { "{amount.with_commas()} MB" }
+
+// The name comes from the parts, so it can't promise something that isn't there.
+pub fn version_name(version: Version) -> Text {
+  var kinds = List<Text>()
+  if not version.episodes.is_empty() { kinds.push("radio") }
+  for download in version.downloads {
+    kinds.push(match download.medium {
+      :video => "video"
+      :pictures => "slides"
+      :audio => "audio"
+    })
+  }
+
+  if not version.packs.is_empty() {
+    kinds.push(if kinds.is_empty() { "printed pack" } else { "print" })
+  }
+
+  name = kinds.join(" + ")
+  "{name[..1].upper_ascii()}{name[1..]}"
+}
+
+pub fn cost(version: Version) -> Text {
+  var costs = List<Text>()
+  if version.megabytes() > 0 { costs.push(megabytes(version.megabytes())) }
+  if version.minutes() > 0 { costs.push("{version.minutes()} min") }
+  if costs.is_empty() { "No data" } else { costs.join(", ") }
+}
+
+pub fn route(way: Route) -> Text {
+  match way {
+    :satellite(size) => megabytes(size)
+    :radio(start, minutes) => "{time_text(start)}, {minutes} min"
+    :mail => "by plane"
+  }
+}
+
+pub fn obstacle(found: Obstacle) -> Text {
+  match found {
+    :already_listed => "Already on the shortlist"
+    :no_pictures => "No pictures"
+    :no_satellite => "No satellite"
+    :too_big(needed, spare) => "Needs {megabytes(needed)}, has {spare.with_commas()}"
+    :no_radio => "No radio"
+    :not_on_air => "Not on air in time"
+    :clash(title) => "Clashes with “{title}”"
+    :no_listening_time => "Not enough listening time"
+    :no_plane => "No plane this month"
+    :late_plane(day) => "Lands {date_text(day)}"
+  }
+}
