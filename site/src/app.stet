@@ -1,7 +1,10 @@
+import widgets/toasts
+import widgets/tooltips
 import ./planner
 import ./school/stations
 import ./views/choices { Choices }
 import ./views/results { Results }
+import ./views/shortlist_panel { ShortlistPanel }
 
 view Page() {
   <header class="row">
@@ -15,5 +18,8 @@ view Page() {
   <main class="desk">
     <Choices/>
     <Results/>
+    <ShortlistPanel/>
   </main>
+  <toasts.ToastList/>
+  <tooltips.Tooltips/>
 }

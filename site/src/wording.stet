@@ -3,6 +3,7 @@ import ./rules/calendar { date_text, time_text }
 import ./rules/delivery { Route }
 import ./rules/lesson { Version }
 import ./rules/offers { Obstacle }
+import ./rules/search { KnockOn }
 
 pub fn megabytes(amount: Int) -> Text { "{amount.with_commas()} MB" }
 
@@ -54,4 +55,17 @@ pub fn obstacle(found: Obstacle) -> Text {
     :no_plane => "No plane this month"
     :late_plane(day) => "Lands {date_text(day)}"
   }
+}
+
+pub fn knock_on(effect: KnockOn) -> Text {
+  var results = List<Text>()
+  if not effect.lighter.is_empty() {
+    results.push("{effect.lighter.size.with_noun("lesson")} would go lighter")
+  }
+
+  if not effect.dropped.is_empty() {
+    results.push("{effect.dropped.size.with_noun("lesson")} would drop out")
+  }
+
+  if results.is_empty() { "Leaves the others here as they are" } else { results.join(", and ") }
 }

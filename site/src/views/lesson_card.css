@@ -42,3 +42,27 @@ label.version:hover { border-color: var(--primary) }
 }
 .version:has(:focus-visible) { outline: 2px solid var(--ring); outline-offset: 2px }
 .blocked { border-color: transparent; background: var(--muted); color: var(--muted-foreground) }
+
+footer { display: flex; flex-wrap: wrap; gap: .5rem 1rem; align-items: center; justify-content: space-between }
+footer button { border-color: var(--primary); color: var(--primary-text) }
+footer button:hover { background: var(--primary); color: var(--primary-foreground) }
+.knock-on { color: var(--muted-foreground); font-size: .82rem }
+.knock-on.costly { color: var(--primary-text); text-decoration: underline dotted; text-underline-offset: 3px }
+
+.squeezed {
+  display: flex;
+  gap: .45rem;
+  align-items: center;
+  padding: .3rem .6rem;
+  border-radius: 8px;
+  background: light-dark(#fdf0cf, #3a2d10);
+  color: light-dark(#664400, #f3d58e);
+  font-size: .82rem;
+}
+@media (prefers-reduced-motion: no-preference) { .squeezed { animation: appear .5s } }
+@keyframes appear { from { opacity: 0; translate: 0 -4px } }
+
+.listed { display: flex; flex-wrap: wrap; gap: .2rem .5rem; align-items: center; padding-block: .65rem; box-shadow: none }
+.listed > :global(svg) { color: var(--primary-text) }
+.listed h3 { font-size: 1rem }
+.listed p { margin-inline-start: auto; color: var(--muted-foreground); font-size: .82rem }

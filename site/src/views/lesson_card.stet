@@ -2,9 +2,10 @@
 import icons { Icon }
 import ../planner
 import ../rules/calendar { date_text }
+import ../rules/delivery { Schedule }
 import ../rules/lesson { Lesson, Version }
 import ../rules/offers { Obstacle, earliest_due }
-import ../rules/search { Listing }
+import ../rules/search { Listing, knock_on }
 import ../wording
 import ./journey { Journey }
 
@@ -26,6 +27,7 @@ pub view OfferCard(listing: Listing) {
       <Heading lesson={lesson}/>
       <p class="complete"><small>"Complete"</small> " " <b>{date_text(offer.complete_on())}</b></p>
     </header>
+    if listing.is_squeezed() { <Squeezed listing={listing}/> }
     <div class="versions" role="radiogroup" aria-label="Versions of {lesson.title}">
       for i, version in lesson.versions key i {
         match listing.outcomes[i] {
@@ -47,6 +49,40 @@ pub view OfferCard(listing: Listing) {
       }
     </div>
     <Journey schedule={offer} connection={planner.shortlist.connection}/>
+    <AddRow offer={offer}/>
+  </li>
+}
+
+view AddRow(offer: Schedule) {
+  live effect = knock_on(planner.shortlist, offer.booking, planner.listings)
+
+  affected = @effect.lighter + @effect.dropped
+
+  <footer>
+    <p
+      class="knock-on"
+      class.costly={not affected.is_empty()}
+      data-tip={if affected.is_empty() { none } else { some(affected.join(" · ")) }}
+    >
+      {wording.knock_on(@effect)}
+    </p>
+    <button
+      aria-label="Add to shortlist: {offer.booking.lesson.title}"
+      on.click={planner.add(offer.booking)}
+    >
+      <Icon name={icons.plus}/>"Add to shortlist"
+    </button>
+  </footer>
+}
+
+// A lesson on the shortlist keeps its place in the results, whichever child it was added for.
+pub view ListedCard(schedule: Schedule) {
+  booking = schedule.booking
+
+  <li class="lesson listed" data-lesson={booking.lesson.id}>
+    <Icon name={icons.circle_check}/>
+    <h3>{booking.lesson.title}</h3>
+    <p>"On the shortlist for {booking.pupil}, complete {date_text(schedule.complete_on())}"</p>
   </li>
 }
 
@@ -70,6 +106,7 @@ pub view MissedCard(listing: Listing) {
         <p class="never">"Not this month"</p>
       }
     </header>
+    if listing.is_squeezed() { <Squeezed listing={listing}/> }
     <div class="versions">
       for i, version in lesson.versions key i {
         if listing.outcomes[i] is :blocked(obstacle) {
@@ -88,6 +125,20 @@ view Heading(lesson: Lesson) {
     }
     <p>{lesson.summary}</p>
   </div>
+}
+
+view Squeezed(listing: Listing) {
+  versions = listing.lesson.versions
+  was = wording.version_name(versions[listing.unhindered else return])
+
+  <p class="squeezed">
+    if listing.best() is some(now) {
+      <Icon name={icons.feather}/>
+      "Switched from {was} to {wording.version_name(versions[now])}, to fit around the shortlist"
+    } else {
+      <Icon name={icons.circle_slash}/>"Dropped out, since the shortlist leaves no room for it"
+    }
+  </p>
 }
 
 view Blocked(version: Version, obstacle: Obstacle) {

@@ -1,11 +1,12 @@
 // The lessons that match the search, split into those that can arrive in time and the rest.
 import ../planner
 import ../rules/calendar { date_text }
-import ./lesson_card { MissedCard, OfferCard }
+import ./lesson_card { ListedCard, MissedCard, OfferCard }
 
 pub view Results() {
-  live offered = planner.listings.filter(listing => listing.best() is not none)
-  live missed = planner.listings.filter(listing => listing.best() is none)
+  live missed = planner.listings.filter(
+    listing => listing.best() is none and not planner.shortlist.has(listing.lesson.id)
+  )
 
   <div class="results">
     if planner.lessons.is_empty() {
@@ -16,19 +17,29 @@ pub view Results() {
       return
     }
 
-    <h2 role="status">
-      "{@offered.size.with_noun("lesson")} can reach {planner.pupil} by {date_text(planner.due)}"
-    </h2>
-    <ul class="offered">
-      for listing in @offered key (planner.pupil, listing.lesson.id) {
-        <OfferCard listing={listing}/>
+    <h2 role="status">{headline()}</h2>
+    <ul class="offered" tabindex="-1">
+      for listing in planner.listings key (planner.pupil, listing.lesson.id) {
+        if planner.schedules.first_where(found => found.booking.lesson.id == listing.lesson.id)
+            is some(schedule) {
+          <ListedCard schedule={schedule}/>
+        } else if listing.best() is not none {
+          <OfferCard listing={listing}/>
+        }
       }
     </ul>
     if not @missed.is_empty() {
       <h2 class="missed-heading">"{@missed.size} can't arrive in time"</h2>
-      <ul class="missed">
+      <ul class="missed" tabindex="-1">
         for listing in @missed key listing.lesson.id { <MissedCard listing={listing}/> }
       </ul>
     }
   </div>
+}
+
+fn headline() -> Text {
+  count = planner.listings.count(listing => listing.best() is not none)
+  more = if planner.lessons.any(lesson => planner.shortlist.has(lesson.id)) { "more " } else { "" }
+  lessons = if count == 0 { "No {more}lessons" } else { count.with_noun("{more}lesson") }
+  "{lessons} can reach {planner.pupil} by {date_text(planner.due)}"
 }

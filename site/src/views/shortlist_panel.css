@@ -1,0 +1,22 @@
+.panel {
+  display: grid;
+  gap: .9rem;
+  padding: 1.1rem;
+  border: 1px solid var(--border);
+  border-radius: 12px;
+  background: var(--card);
+  box-shadow: 0 1px 2px #3a1d0a12;
+}
+h2 { font-size: 1.15rem }
+
+.entries { margin: 0; padding: 0; list-style: none; outline: none }
+.entries:empty { display: none }
+li { display: flex; gap: .5rem; align-items: start; justify-content: space-between; margin: 0; padding: .55rem 0; border-top: 1px solid var(--border) }
+li b { font-size: .92rem; font-weight: 600 }
+li small { display: flex; gap: .3rem; align-items: center; color: var(--muted-foreground); font-size: .78rem }
+
+.nothing { padding: .9rem; border: 1px dashed var(--input); border-radius: 8px; color: var(--muted-foreground); font-size: .85rem; text-align: center }
+
+@media screen and (width > 900px) {
+  .panel { position: sticky; top: 1rem; max-height: calc(100dvh - 2rem); overflow-y: auto }
+}

@@ -1,0 +1,56 @@
+// The household's shortlist, and what it leaves of the allowance and the listening time.
+import icons { Icon }
+import ../planner
+import ../rules/calendar { date_text }
+import ../rules/delivery { Schedule }
+import ../wording
+import ./symbols { ChannelIcon, channel_of }
+
+pub view ShortlistPanel() {
+  <aside class="panel" id="shortlist" aria-label="Shortlist">
+    <header>
+      <h2>"Shortlist for {planner.station.name}"</h2>
+      if planner.station.pupils.size > 1 {
+        <p class="hint">
+          "{planner.station.pupils.join(" and ")} share it, as they share everything below."
+        </p>
+      }
+    </header>
+    <ul class="entries" tabindex="-1">
+      for schedule in planner.schedules key schedule.booking.lesson.id {
+        <Entry schedule={schedule}/>
+      }
+    </ul>
+    if planner.schedules.is_empty() {
+      <p class="nothing">"Nothing yet. Add a lesson, and watch the others make room."</p>
+    }
+  </aside>
+}
+
+view Entry(schedule: Schedule) {
+  booking = schedule.booking
+
+  <li>
+    <div>
+      <b>{booking.lesson.title}</b>
+      <small class="what">
+        for i, delivery in schedule.deliveries key i {
+          if i == 0 or channel_of(schedule.deliveries[i - 1].route) != channel_of(delivery.route) {
+            <ChannelIcon channel={channel_of(delivery.route)}/>
+          }
+        }
+        "{wording.version_name(booking.version)} for {booking.pupil} · {wording.cost(booking.version)}"
+      </small>
+      <small class="when">
+        "Complete {date_text(schedule.complete_on())} · due {date_text(booking.due)}"
+      </small>
+    </div>
+    <button
+      class="ghost icon small"
+      aria-label="Remove {booking.lesson.title}"
+      on.click={planner.remove(booking.lesson.id)}
+    >
+      <Icon name={icons.x}/>
+    </button>
+  </li>
+}

@@ -1,0 +1,90 @@
+import test_tabs { css, open_tab }
+import ../steps { add, card, missed, offered, shortlisted }
+
+with test_tabs
+
+const moon = "Why the Moon changes shape"
+
+test "adding a lesson does to the others just what its card warned of" {
+  tab = open_tab("/")
+
+  // This leaves 220 of the 480 MB, which is too little for the 310 and 340 MB videos.
+  expect card(tab, "moon", ".knock-on")
+    == ["1 lesson would go lighter, and 1 lesson would drop out"]
+  add(tab, moon)
+  expect tab.texts(css(".entries small"))
+    == ["Video for Ruby · 260 MB", "Complete Fri 5 Feb · due Mon 8 Feb"]
+  expect tab.is_visible("4 more lessons can reach Ruby by Mon 8 Feb")
+  expect card(tab, "water", ".squeezed")
+    == ["Switched from Video to Audio, to fit around the shortlist"]
+  expect card(tab, "water", ".blocked") == ["Video Needs 310 MB, has 220"]
+  expect missed(tab) == ["Build a torch"]
+  expect tab.count(css(".squeezed")) == 2
+  expect card(tab, "tracks", ".complete") == ["Complete Mon 8 Feb"]
+}
+
+test "the version that's picked is the one that's added" {
+  tab = open_tab("/")
+  tab.click("{moon}: Radio + print")
+  expect card(tab, "moon", ".knock-on") == ["Leaves the others here as they are"]
+  add(tab, moon)
+  expect tab.texts(css(".entries .what")) == ["Radio + print for Ruby · 20 min"]
+  expect card(tab, "birds", ".blocked") == ["Radio Clashes with “{moon}”"]
+}
+
+test "brothers and sisters share an allowance, and other households don't" {
+  tab = open_tab("/")
+  add(tab, moon)
+  tab.click("Tom")
+  expect missed(tab) == ["Build a torch"]
+  expect card(tab, "moon", "p") == ["On the shortlist for Ruby, complete Fri 5 Feb"]
+  tab.click("Mei")
+  expect shortlisted(tab).is_empty() and offered(tab).size == 6
+}
+
+test "a double click adds one lesson, and removes one" {
+  tab = open_tab("/")
+  tab.double_click("Add to shortlist: {moon}")
+  expect shortlisted(tab) == [moon]
+  add(tab, "Birds by ear")
+  tab.double_click("Remove {moon}")
+  expect shortlisted(tab) == ["Birds by ear"]
+}
+
+test "removing a lesson gives its room back, and Undo returns it to its own station" {
+  tab = open_tab("/")
+  add(tab, moon)
+  tab.click("Remove {moon}")
+  expect offered(tab).size == 6 and tab.count(css(".squeezed")) == 0
+  tab.click("Mei")
+  tab.click("Undo")
+  expect shortlisted(tab).is_empty()
+  tab.click("Ruby")
+  expect shortlisted(tab) == [moon]
+}
+
+test "Undo is refused once the room has gone to something else" {
+  tab = open_tab("/")
+  add(tab, moon)
+  tab.click("Remove {moon}")
+  add(tab, "Build a torch")
+  tab.click("Undo")
+  expect tab.is_visible("“{moon}” no longer fits on the shortlist.")
+  expect shortlisted(tab) == ["Build a torch"]
+}
+
+test "two tabs spend one allowance, and the shortlist outlasts a reload" {
+  (first, second) = (open_tab("/"), open_tab("/"))
+  add(first, moon)
+  add(second, "Where bore water comes from")
+  first.reload()
+  expect first.texts(css(".entries .what")) == ["Video for Ruby · 260 MB", "Audio for Ruby · 18 MB"]
+}
+
+test "the page still works when what's saved can't be read" {
+  tab = open_tab("/")
+  tab.store(:local, "station-lessons", "not a shortlist")
+  tab.reload()
+  add(tab, moon)
+  expect shortlisted(tab) == [moon]
+}
