@@ -5,10 +5,15 @@
 :root {
   --font-heading: "Iowan Old Style", "Palatino Linotype", Palatino, Georgia, "Liberation Serif", serif;
   --paper: light-dark(#faf4ea, #191412);
-  --hatching: repeating-linear-gradient(135deg, light-dark(#7a4a2a1f, #ffffff1a) 0 1px, transparent 0 5px);
+  --too-late: light-dark(#7a4a2a12, #ffffff0d);
+  --secondary: light-dark(#efe4d2, #33291f);
+  --muted: light-dark(#f3ebdd, #2a231d);
+  --border: light-dark(#e5d8c3, #3b3129);
 }
 
 body { background: var(--paper) }
+h1, h2, h3, p { margin: 0 }
+h2, h3 { font-family: var(--font-heading); letter-spacing: 0 }
 
 .by-satellite { --channel: light-dark(#2563a8, #7db4f0) }
 .by-radio { --channel: light-dark(#22795a, #66cfa6) }

@@ -6,7 +6,7 @@ import ./rules/calendar { Day }
 import ./rules/delivery
 import ./rules/lesson { Topic }
 import ./rules/offers { Request }
-import ./rules/search
+import ./rules/search { Listing }
 import ./school/library
 import ./school/stations
 
@@ -15,6 +15,10 @@ pub var topic: Topic? = :science
 pub var typed = ""
 pub var due: Day = 8
 
+// The versions that she has picked in place of the richest, by lesson id.
+var picks = Map<Text, Size>()
+var pointed_lesson: Text? = none
+
 pub live station = stations.home_of(@pupil)
 pub live shortlist = households.shortlist_of(@station)
 pub live schedules = delivery.schedules(@shortlist)
@@ -22,12 +26,33 @@ pub live request = Request { pupil: @pupil, due: @due }
 pub live lessons = search.matching(library.lessons, @topic, @typed)
 pub live listings = @lessons.map(lesson => search.listing(@shortlist, @request, lesson))
 
-pub fn pick_pupil(name: Str) { @pupil = name }
+// What would be added for the lesson that has the pointer or the focus.
+pub live preview: Booking? = pointed_booking()
+
+fn pointed_booking() -> Booking? {
+  listing = try @listings.first_where(listing => listing.lesson.id == @pointed_lesson)
+  (try listing.offer(try chosen_version(listing))).booking
+}
+
+// A pick stands only for as long as that version can be offered.
+pub fn chosen_version(listing: Listing) -> Size? {
+  if @picks.get(listing.lesson.id) is some(pick) and listing.offer(pick) is not none { return pick }
+  listing.best()
+}
+
+pub fn pick_pupil(name: Str) {
+  if name != @pupil { @picks.clear() }
+  @pupil = name
+}
+
 pub fn pick_topic(choice: Topic?) { @topic = choice }
 pub fn pick_due(day: Day) { @due = day }
 pub fn search_for(words: Str) { @typed = words }
+pub fn pick_version(lesson_id: Str, position: Size) { @picks[lesson_id] = position }
+pub fn point_at(lesson_id: Text?) { @pointed_lesson = lesson_id }
 
 pub fn add(booking: Booking) {
+  @pointed_lesson = none
   if not households.add(stations.home_of(booking.pupil), booking) {
     toasts.show("“{booking.lesson.title}” no longer fits on the shortlist.", kind: :warning)
   }

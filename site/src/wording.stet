@@ -1,5 +1,6 @@
 // The words for versions, parts and obstacles.
 import ./rules/calendar { date_text, time_text }
+import ./rules/connection { Connection }
 import ./rules/delivery { Route }
 import ./rules/lesson { Version }
 import ./rules/offers { Obstacle }
@@ -68,4 +69,22 @@ pub fn knock_on(effect: KnockOn) -> Text {
   }
 
   if results.is_empty() { "Leaves the others here as they are" } else { results.join(", and ") }
+}
+
+pub fn satellite(connection: Connection) -> Text {
+  if connection.has_satellite() {
+    "{megabytes(connection.nightly_megabytes)} a night"
+  } else {
+    "No satellite"
+  }
+}
+
+pub fn radio(connection: Connection) -> Text {
+  if connection.has_radio() { "{connection.listening_minutes} min a day" } else { "No radio" }
+}
+
+pub fn mail(connection: Connection) -> Text {
+  weekday = connection.mail_day else return "No mail plane"
+  if connection.airstrip_opens == 1 { return "{weekday.label}s" }
+  "{weekday.label}s from {connection.airstrip_opens} Feb"
 }

@@ -4,7 +4,7 @@ small { color: var(--muted-foreground); white-space: nowrap }
 .date { text-align: end; white-space: nowrap }
 .extra { color: var(--muted-foreground) }
 
-/* The track is the month. It's hatched after the due date. */
+/* The track is the month. It's shaded after the due date. */
 .track {
   --due-at: calc(var(--due) / 28 * 100%);
   position: relative;
@@ -16,7 +16,7 @@ small { color: var(--muted-foreground); white-space: nowrap }
   position: absolute;
   inset: 0 0 0 var(--due-at);
   border-left: 2px solid var(--primary);
-  background: var(--hatching);
+  background: var(--too-late);
 }
 i {
   position: absolute;

@@ -44,7 +44,7 @@ label.version:hover { border-color: var(--primary) }
 .blocked { border-color: transparent; background: var(--muted); color: var(--muted-foreground) }
 
 footer { display: flex; flex-wrap: wrap; gap: .5rem 1rem; align-items: center; justify-content: space-between }
-footer button { border-color: var(--primary); color: var(--primary-text) }
+footer button { border: 1px solid var(--primary); background: none; color: var(--primary-text) }
 footer button:hover { background: var(--primary); color: var(--primary-foreground) }
 .knock-on { color: var(--muted-foreground); font-size: .82rem }
 .knock-on.costly { color: var(--primary-text); text-decoration: underline dotted; text-underline-offset: 3px }

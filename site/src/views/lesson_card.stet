@@ -10,19 +10,19 @@ import ../wording
 import ./journey { Journey }
 
 pub view OfferCard(listing: Listing) {
-  var picked: Size? = none
-
-  // The teacher's pick stands only for as long as that version can be offered.
-  live position = if @picked is some(choice) and listing.offer(choice) is not none {
-    choice
-  } else {
-    listing.best()
-  }
+  live position = planner.chosen_version(listing)
 
   lesson = listing.lesson
   offer = listing.offer(@position else return) else return
 
-  <li class="lesson" data-lesson={lesson.id}>
+  <li
+    class="lesson"
+    data-lesson={lesson.id}
+    on.pointerenter={planner.point_at(lesson.id)}
+    on.pointerleave={planner.point_at(none)}
+    on.focusin={planner.point_at(lesson.id)}
+    on.focusout={planner.point_at(none)}
+  >
     <header>
       <Heading lesson={lesson}/>
       <p class="complete"><small>"Complete"</small> " " <b>{date_text(offer.complete_on())}</b></p>
@@ -39,7 +39,7 @@ pub view OfferCard(listing: Listing) {
                 name="version-{lesson.id}"
                 aria-label="{lesson.title}: {wording.version_name(version)}"
                 checked={@position == i}
-                on.change={@picked = i}
+                on.change={planner.pick_version(lesson.id, i)}
               />
               <b>{wording.version_name(version)}</b> " "
               <small>"{wording.cost(version)} · {schedule.complete_on()} Feb"</small>

@@ -19,7 +19,7 @@ pub view Results() {
 
     <h2 role="status">{headline()}</h2>
     <ul class="offered" tabindex="-1">
-      for listing in planner.listings key (planner.pupil, listing.lesson.id) {
+      for listing in planner.listings key listing.lesson.id {
         if planner.schedules.first_where(found => found.booking.lesson.id == listing.lesson.id)
             is some(schedule) {
           <ListedCard schedule={schedule}/>

@@ -4,6 +4,7 @@ import ../planner
 import ../rules/calendar { date_text }
 import ../rules/delivery { Schedule }
 import ../wording
+import ./month_chart { MonthChart }
 import ./symbols { ChannelIcon, channel_of }
 
 pub view ShortlistPanel() {
@@ -12,10 +13,11 @@ pub view ShortlistPanel() {
       <h2>"Shortlist for {planner.station.name}"</h2>
       if planner.station.pupils.size > 1 {
         <p class="hint">
-          "{planner.station.pupils.join(" and ")} share it, as they share everything below."
+          "{planner.station.pupils.join(" and ")} share it, along with the data and the radio."
         </p>
       }
     </header>
+    <MonthChart/>
     <ul class="entries" tabindex="-1">
       for schedule in planner.schedules key schedule.booking.lesson.id {
         <Entry schedule={schedule}/>

@@ -1,0 +1,27 @@
+// What a shortlist asks of the household on each day, for the chart.
+import ./calendar { Day }
+import ./satellite
+import ./shortlist { Shortlist }
+
+// These two have an amount for each booking, in the shortlist's order.
+pub fn megabytes_on(shortlist: Shortlist, day: Day) -> List<Int> {
+  claim result.sum() <= shortlist.connection.nightly_megabytes
+
+  satellite.shares(shortlist.bookings, shortlist.connection.nightly_megabytes, day)
+}
+
+pub fn minutes_on(shortlist: Shortlist, day: Day) -> List<Int> {
+  claim result.sum() <= shortlist.connection.listening_minutes
+
+  shortlist.bookings.map(booking => booking.minutes_on(day))
+}
+
+// This counts the optional extras too.
+pub fn packs_on(shortlist: Shortlist, day: Day) -> List<Int> {
+  connection = shortlist.connection
+  shortlist.bookings.map(booking => {
+    has_extra = booking.lesson.extra is some(extra) and connection.landing(extra) == day
+    booking.version.packs.count(pack => connection.landing(pack) == day)
+      + (if has_extra { 1 } else { 0 })
+  })
+}
