@@ -31,3 +31,12 @@ h2, h3 { font-family: var(--font-heading); letter-spacing: 0 }
   margin-inline: auto;
   padding: 1.5rem 1.5rem 4rem;
 }
+
+@media (width <= 1180px) {
+  .desk { grid-template-columns: minmax(0, 1fr) 21rem; gap: 1.25rem; padding-inline: 1rem }
+  .desk > :first-child { grid-column: 1 / -1 }
+}
+
+@media (width <= 900px) {
+  .desk { grid-template-columns: minmax(0, 1fr) }
+}

@@ -37,3 +37,7 @@ abbr { font-size: .7rem; color: var(--muted-foreground); text-decoration: none }
 @media (640px < width <= 1180px) {
   .choices { grid-template-columns: 1fr 1fr }
 }
+
+@media (width > 1180px) and (height > 34rem) {
+  .choices { position: sticky; top: 1rem }
+}
