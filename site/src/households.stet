@@ -2,6 +2,8 @@
 // saved copy, so two tabs can't spend the same allowance twice.
 import storage
 import ./rules/booking { Booking }
+import ./rules/connection { Connection }
+import ./rules/rebooking { rebook }
 import ./rules/shortlist { Shortlist }
 import ./school/saved { Saved }
 import ./school/stations { Station }
@@ -27,4 +29,8 @@ pub fn remove(station: Station, lesson_id: Str) -> Booking? {
     saved.keep(station, shortlist)
     removed
   })
+}
+
+pub fn reconnect(station: Station, connection: Connection) {
+  @store.change(saved => saved.keep(station, rebook(saved.shortlist(station), connection)))
 }

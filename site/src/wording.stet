@@ -1,9 +1,11 @@
 // The words for versions, parts and obstacles.
+import ./rules/booking { Booking }
 import ./rules/calendar { date_text, time_text }
 import ./rules/connection { Connection }
 import ./rules/delivery { Route }
 import ./rules/lesson { Version }
 import ./rules/offers { Obstacle }
+import ./rules/rebooking { Fate }
 import ./rules/search { KnockOn }
 
 pub fn megabytes(amount: Int) -> Text { "{amount.with_commas()} MB" }
@@ -87,4 +89,16 @@ pub fn mail(connection: Connection) -> Text {
   weekday = connection.mail_day else return "No mail plane"
   if connection.airstrip_opens == 1 { return "{weekday.label}s" }
   "{weekday.label}s from {connection.airstrip_opens} Feb"
+}
+
+pub fn fate(booking: Booking, found: Fate) -> Text? {
+  change = match found {
+    :unchanged => return none
+    :moved_broadcast => "would be heard at another time"
+    :switched(version) =>
+      "would switch from {version_name(booking.version)} to {version_name(version)}"
+    :dropped => "couldn't arrive in time, and would come off the shortlist"
+  }
+
+  "“{booking.lesson.title}” {change}."
 }

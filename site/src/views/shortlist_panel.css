@@ -17,6 +17,9 @@ li small { display: flex; gap: .3rem; align-items: center; color: var(--muted-fo
 
 .nothing { padding: .9rem; border: 1px dashed var(--input); border-radius: 8px; color: var(--muted-foreground); font-size: .85rem; text-align: center }
 
+footer { display: flex; flex-wrap: wrap; gap: .5rem }
+footer button { flex: 1 }
+
 @media screen and (width > 900px) {
   .panel { position: sticky; top: 1rem; max-height: calc(100dvh - 2rem); overflow-y: auto }
 }

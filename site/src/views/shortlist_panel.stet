@@ -4,17 +4,18 @@ import ../planner
 import ../rules/calendar { date_text }
 import ../rules/delivery { Schedule }
 import ../wording
+import ./connection_dialog { ConnectionDialog }
 import ./month_chart { MonthChart }
 import ./symbols { ChannelIcon, channel_of }
 
 pub view ShortlistPanel() {
+  var is_editing = false
+
   <aside class="panel" id="shortlist" aria-label="Shortlist">
     <header>
       <h2>"Shortlist for {planner.station.name}"</h2>
       if planner.station.pupils.size > 1 {
-        <p class="hint">
-          "{planner.station.pupils.join(" and ")} share it, along with the data and the radio."
-        </p>
+        <p class="hint">"{planner.station.pupils.join(" and ")} share it, and all its limits."</p>
       }
     </header>
     <MonthChart/>
@@ -26,7 +27,19 @@ pub view ShortlistPanel() {
     if planner.schedules.is_empty() {
       <p class="nothing">"Nothing yet. Add a lesson, and watch the others make room."</p>
     }
+    <footer>
+      <button class="small" on.click={@is_editing = true}>
+        <Icon name={icons.settings_2}/>"Change connection"
+      </button>
+    </footer>
   </aside>
+  if @is_editing {
+    <ConnectionDialog
+      station={planner.station}
+      shortlist={planner.shortlist}
+      on.close={@is_editing = false}
+    />
+  }
 }
 
 view Entry(schedule: Schedule) {

@@ -1,0 +1,45 @@
+// Fits a shortlist to a connection that has changed, as when the airstrip floods.
+import ./booking { Booking }
+import ./connection { Connection }
+import ./lesson { Version }
+import ./offers { Request, consider }
+import ./shortlist { Shortlist }
+
+pub fn rebook(shortlist: Shortlist, connection: Connection) -> Shortlist {
+  claim result.connection == connection
+
+  // Whatever still fits as it is goes in first, so that a substitute can't take its place.
+  var rebooked = Shortlist(connection), stranded = List<Booking>()
+  for booking in shortlist.bookings {
+    if not rebooked.add(booking) { stranded.push(booking) }
+  }
+
+  for booking in stranded {
+    if substitute(rebooked, booking) is some(other) { _ = rebooked.add(other) }
+  }
+
+  rebooked
+}
+
+// Tries the same version at other times, then the lighter ones, and only then a richer one.
+fn substitute(shortlist: Shortlist, booking: Booking) -> Booking? {
+  (request, versions) =
+    (Request { pupil: booking.pupil, due: booking.due }, booking.lesson.versions)
+  position = try versions.find(booking.version)
+  for version in versions[position..] + versions[..position].reversed() {
+    if consider(shortlist, request, booking.lesson, version) is :offered(offer) {
+      return offer.booking
+    }
+  }
+
+  none
+}
+
+pub type Fate = unchanged | moved_broadcast | switched(Version) | dropped
+
+pub fn fate_of(booking: Booking, rebooked: Shortlist) -> Fate {
+  now = rebooked.bookings.first_where(other => other.lesson.id == booking.lesson.id)
+    else return :dropped
+  if now.version != booking.version { return :switched(now.version) }
+  if now.sessions != booking.sessions { :moved_broadcast } else { :unchanged }
+}

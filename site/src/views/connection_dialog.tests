@@ -1,0 +1,53 @@
+import test_tabs { css, open_tab }
+import ../steps { add, shortlisted }
+
+with test_tabs
+
+test "a smaller allowance warns of what will change, and then does just that" {
+  tab = open_tab("/")
+  add(tab, "Why the Moon changes shape")
+  add(tab, "Who left these tracks?")
+  tab.click("Change connection")
+  expect tab.is_visible("Everything on the shortlist would still arrive in time.")
+  tab.type("Megabytes a night", "10")
+  expect tab.texts(css(".consequences li")) == [
+    "“Why the Moon changes shape” would switch from Video to Audio + slides.",
+    "“Who left these tracks?” couldn't arrive in time, and would come off the shortlist.",
+  ]
+  tab.click("Save")
+  tab.reload()
+  expect tab.texts(css(".entries small"))
+    == ["Audio + slides for Ruby · 60 MB", "Complete Sat 6 Feb · due Mon 8 Feb"]
+  expect tab.is_visible("20 MB free by 8 Feb")
+}
+
+test "a flooded airstrip holds the mail back, until the usual connection is restored" {
+  tab = open_tab("/")
+  tab.click("Change connection")
+  tab.type("Mail plane", "Mondays")
+  tab.type("Airstrip", "Reopens Tue 9 Feb")
+  tab.click("Save")
+  expect tab.is_visible("Mondays from 9 Feb") and tab.is_visible("Lands Mon 15 Feb")
+  expect tab.count(css("[data-station=gidgee] .flood")) == 1
+  tab.click("Change connection")
+  tab.click("Fill in the usual")
+  tab.click("Save")
+  expect tab.texts(css(".lane p b")) == ["60 MB a night", "40 min a day", "Thursdays"]
+}
+
+test "a form that's blank or wrong can't be saved, and one that's canceled changes nothing" {
+  tab = open_tab("/")
+  add(tab, "Birds by ear")
+  tab.click("Change connection")
+  for wrong in ["", "-1", "2.5", "lots", "100001"] {
+    tab.type("Megabytes a night", wrong)
+    expect tab.is_disabled("Save")
+  }
+
+  tab.type("Megabytes a night", "0")
+  expect not tab.is_disabled("Save")
+  tab.click("Cancel")
+  expect shortlisted(tab) == ["Birds by ear"]
+  tab.click("Change connection")
+  expect tab.value("Megabytes a night") == "60"
+}
