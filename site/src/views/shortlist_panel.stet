@@ -6,10 +6,12 @@ import ../rules/delivery { Schedule }
 import ../wording
 import ./connection_dialog { ConnectionDialog }
 import ./month_chart { MonthChart }
+import ./note_dialog { NoteDialog }
 import ./symbols { ChannelIcon, channel_of }
 
 pub view ShortlistPanel() {
   var is_editing = false
+  var is_reading_note = false
 
   <aside class="panel" id="shortlist" aria-label="Shortlist">
     <header>
@@ -31,8 +33,22 @@ pub view ShortlistPanel() {
       <button class="small" on.click={@is_editing = true}>
         <Icon name={icons.settings_2}/>"Change connection"
       </button>
+      <button
+        class="small primary"
+        disabled={planner.schedules.is_empty()}
+        on.click={@is_reading_note = true}
+      >
+        <Icon name={icons.scroll_text}/>"Note for the family"
+      </button>
     </footer>
   </aside>
+  if @is_reading_note {
+    <NoteDialog
+      station_name={planner.station.name}
+      shortlist={planner.shortlist}
+      on.close={@is_reading_note = false}
+    />
+  }
   if @is_editing {
     <ConnectionDialog
       station={planner.station}
