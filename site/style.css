@@ -32,7 +32,12 @@ h2, h3 { font-family: var(--font-heading); letter-spacing: 0 }
   padding: 1.5rem 1.5rem 4rem;
 }
 
+.lessons { display: grid; grid-template-columns: minmax(0, 1fr); gap: .9rem; margin-top: -.5rem }
+.lessons [role="tabpanel"] { padding: 0; margin: 0 }
+.for-class .lessons { grid-column-end: -1; grid-column-start: 2 }
+
 @media (width <= 1180px) {
+  .for-class .lessons { grid-column-start: 1 }
   .desk { grid-template-columns: minmax(0, 1fr) 21rem; gap: 1.25rem; padding-inline: 1rem }
   .desk > :first-child { grid-column: 1 / -1 }
 }

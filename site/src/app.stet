@@ -1,16 +1,43 @@
+// A lesson finder for a distance school. The rules are in rules/, the made-up school is in school/,
+// and the parts of the page are in views/.
+import widgets/tabs
 import widgets/toasts
 import widgets/tooltips
+import ./planner
 import ./views/choices { Choices }
+import ./views/class_table { ClassTable }
 import ./views/horizon { Horizon }
-import ./views/results { Results }
+import ./views/results { NoMatches, Results }
 import ./views/shortlist_panel { ShortlistPanel }
 
 view Page() {
   <Horizon/>
-  <main class="desk">
+  <main class="desk" class.for-class={planner.scope == :whole_class}>
     <Choices/>
-    <Results/>
-    <ShortlistPanel/>
+    <div class="lessons">
+      <tabs.Tabs
+        id="scope"
+        aria-label="Show lessons for"
+        items={planner.Scope.all}
+        selected={planner.scope}
+        on.select={planner.pick_scope(value)}
+      >
+        view label(scope) {
+          match scope {
+            :one_pupil => "For {planner.pupil}"
+            :whole_class => "For the whole class"
+          }
+        }
+      </tabs.Tabs>
+      <tabs.Panel id="scope">
+        match planner.scope {
+          _ if planner.lessons.is_empty() => <NoMatches/>
+          :one_pupil => <Results/>
+          :whole_class => <ClassTable/>
+        }
+      </tabs.Panel>
+    </div>
+    if planner.scope == :one_pupil { <ShortlistPanel/> }
   </main>
   <toasts.ToastList/>
   <tooltips.Tooltips/>

@@ -8,8 +8,11 @@ import ./rules/lesson { Topic }
 import ./rules/offers { Request }
 import ./rules/search { Listing }
 import ./school/library
-import ./school/stations
+import ./school/stations { Station }
 
+pub type Scope = one_pupil | whole_class
+
+pub var scope = Scope.one_pupil
 pub var pupil = "Ruby"
 pub var topic: Topic? = :science
 pub var typed = ""
@@ -42,9 +45,15 @@ pub fn chosen_version(listing: Listing) -> Size? {
 
 pub fn pick_pupil(name: Str) {
   if name != @pupil { @picks.clear() }
-  @pupil = name
+  (@pupil, @scope) = (name, :one_pupil)
 }
 
+pub fn pick_station(choice: Station) {
+  name = if choice.pupils.has(@pupil) { copy @pupil } else { choice.pupils[0] }
+  pick_pupil(name)
+}
+
+pub fn pick_scope(choice: Scope) { @scope = choice }
 pub fn pick_topic(choice: Topic?) { @topic = choice }
 pub fn pick_due(day: Day) { @due = day }
 pub fn search_for(words: Str) { @typed = words }

@@ -90,3 +90,8 @@ pub fn schedules(shortlist: Shortlist) -> List<Schedule> {
 
   found
 }
+
+pub fn schedule_of(shortlist: Shortlist, lesson_id: Str) -> Schedule? {
+  position = try shortlist.bookings.find_where(booking => booking.lesson.id == lesson_id)
+  schedules(shortlist)[position]
+}

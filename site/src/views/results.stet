@@ -9,14 +9,6 @@ pub view Results() {
   )
 
   <div class="results">
-    if planner.lessons.is_empty() {
-      <div class="empty">
-        <p>"No lessons here match “{planner.typed.trim()}”."</p>
-        <button on.click={planner.search_for("")}>"Clear the search"</button>
-      </div>
-      return
-    }
-
     <h2 role="status">{headline()}</h2>
     <ul class="offered" tabindex="-1">
       for listing in planner.listings key listing.lesson.id {
@@ -42,4 +34,11 @@ fn headline() -> Text {
   more = if planner.lessons.any(lesson => planner.shortlist.has(lesson.id)) { "more " } else { "" }
   lessons = if count == 0 { "No {more}lessons" } else { count.with_noun("{more}lesson") }
   "{lessons} can reach {planner.pupil} by {date_text(planner.due)}"
+}
+
+pub view NoMatches() {
+  <div class="empty">
+    <p>"No lessons here match “{planner.typed.trim()}”."</p>
+    <button on.click={planner.search_for("")}>"Clear the search"</button>
+  </div>
 }

@@ -7,7 +7,7 @@ import ../wording
 import ./connection_dialog { ConnectionDialog }
 import ./month_chart { MonthChart }
 import ./note_dialog { NoteDialog }
-import ./symbols { ChannelIcon, channel_of }
+import ./symbols { ChannelIcons }
 
 pub view ShortlistPanel() {
   var is_editing = false
@@ -65,11 +65,7 @@ view Entry(schedule: Schedule) {
     <div>
       <b>{booking.lesson.title}</b>
       <small class="what">
-        for i, delivery in schedule.deliveries key i {
-          if i == 0 or channel_of(schedule.deliveries[i - 1].route) != channel_of(delivery.route) {
-            <ChannelIcon channel={channel_of(delivery.route)}/>
-          }
-        }
+        <ChannelIcons schedule={schedule}/>
         "{wording.version_name(booking.version)} for {booking.pupil} · {wording.cost(booking.version)}"
       </small>
       <small class="when">

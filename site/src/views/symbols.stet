@@ -1,6 +1,6 @@
 // Each way of reaching a station has the same icon and color all over the page.
 import icons { Icon }
-import ../rules/delivery { Route }
+import ../rules/delivery { Route, Schedule }
 
 pub table Channel | label: Str {
   satellite       | "Satellite"
@@ -24,4 +24,12 @@ pub view ChannelIcon(channel: Channel) {
   }
 
   <Icon name={drawing} class="channel-icon by-{channel.name}"/>
+}
+
+pub view ChannelIcons(schedule: Schedule) {
+  for channel in Channel.all {
+    if schedule.deliveries.any(delivery => channel_of(delivery.route) == channel) {
+      <ChannelIcon channel={channel}/>
+    }
+  }
 }

@@ -1,0 +1,37 @@
+import test_tabs { BrowserTab, css, open_tab }
+import ../steps { add }
+
+with test_tabs
+
+fn row(tab: BrowserTab, lesson_id: Str) -> List<Text> {
+  tab.texts(css("[data-cell$='-{lesson_id}']"))
+}
+
+test "the class's table has each station's best version, with the widest reach first" {
+  tab = open_tab("/")
+  tab.click("For the whole class")
+  expect tab.is_visible("2 of 6 lessons can reach the whole class by Mon 8 Feb")
+  expect tab.texts(css(".reached")) == ["5 of 5", "5 of 5", "4 of 5", "3 of 5", "3 of 5", "2 of 5"]
+  expect row(tab, "moon") == [
+    "Video Tue 2 Feb",
+    "Video Fri 5 Feb",
+    "Radio + print Wed 3 Feb",
+    "Audio + slides Fri 5 Feb",
+    "Can't arrive",
+  ]
+  tab.click(css("[data-cell=mulga-moon]"))
+  expect tab.is_visible("3 lessons can reach Jarrah by Mon 8 Feb")
+}
+
+test "a shortlisted lesson only counts if it's complete by the date that's asked about" {
+  tab = open_tab("/")
+  add(tab, "Why the Moon changes shape")
+  tab.click("For the whole class")
+  tab.type("Search lessons", "moon")
+  tab.click("Due Fri 5 Feb")
+  expect row(tab, "moon")[1] == "Video Fri 5 Feb Shortlisted"
+  expect tab.texts(css(".reached")) == ["4 of 5"]
+  tab.click("Due Thu 4 Feb")
+  expect row(tab, "moon")[1] == "Video Fri 5 Feb Shortlisted, later"
+  expect tab.texts(css(".reached")) == ["2 of 5"]
+}
