@@ -8,7 +8,7 @@ import ./views/choices { Choices }
 import ./views/class_table { ClassTable }
 import ./views/horizon { Horizon }
 import ./views/results { NoMatches, Results }
-import ./views/shortlist_panel { ShortlistPanel }
+import ./views/shortlist_panel { ShortlistBar, ShortlistPanel }
 
 view Page() {
   <Horizon/>
@@ -36,6 +36,7 @@ view Page() {
           :whole_class => <ClassTable/>
         }
       </tabs.Panel>
+      if planner.scope == :one_pupil { <ShortlistBar/> }
     </div>
     if planner.scope == :one_pupil { <ShortlistPanel/> }
   </main>

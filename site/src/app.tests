@@ -1,5 +1,5 @@
-import test_tabs { css, open_tab }
-import ./steps { card, missed, offered }
+import test_tabs { css, open_tab, wait }
+import ./steps { add, card, missed, offered }
 
 with test_tabs
 
@@ -15,7 +15,7 @@ test "each version shows when it would arrive, or what stops it" {
     "Radio + print 20 min · 4 Feb",
   ]
   expect card(tab, "moon", ".complete") == ["Complete Fri 5 Feb"]
-  expect card(tab, "moon", ".extra") == ["Moon diary optional Thu 11 Feb"]
+  expect card(tab, "moon", ".extra") == ["Moon diary (optional) Thu 11 Feb"]
 }
 
 test "picking another version shows its parts" {
@@ -67,4 +67,21 @@ test "the topic and the search narrow the lessons" {
   expect tab.is_visible("No lessons here match “torch”.")
   tab.click("Clear the search")
   expect offered(tab).size == 6 and tab.value("Search lessons") == ""
+}
+
+test "the page fits a phone, where a button leads down to the shortlist" {
+  tab = open_tab("/")
+  tab.resize(360, 740)
+  add(tab, "Why the Moon changes shape")
+  expect not tab.overflows_horizontally(css("html"))
+  tab.click("Shortlist (1) 220 MB free")
+  wait(2s)
+  expect tab.bounding_box(css("#shortlist")).y < 400.0
+  tab.click("For the whole class")
+  expect not tab.overflows_horizontally(css("html"))
+}
+
+test "random use never breaks the page" {
+  set_time_limit(120s)
+  open_tab("/").run_random_steps(80)
 }

@@ -50,7 +50,7 @@ pub fn obstacle(found: Obstacle) -> Text {
     :already_listed => "Already on the shortlist"
     :no_pictures => "No pictures"
     :no_satellite => "No satellite"
-    :too_big(needed, spare) => "Needs {megabytes(needed)}, has {spare.with_commas()}"
+    :too_big(needed, spare) => "{megabytes(needed)}, only {spare.with_commas()} free"
     :no_radio => "No radio"
     :not_on_air => "Not on air in time"
     :clash(title) => "Clashes with “{title}”"
@@ -63,14 +63,18 @@ pub fn obstacle(found: Obstacle) -> Text {
 pub fn knock_on(effect: KnockOn) -> Text {
   var results = List<Text>()
   if not effect.lighter.is_empty() {
-    results.push("{effect.lighter.size.with_noun("lesson")} would go lighter")
+    results.push("{name_or_count(effect.lighter)} would go lighter")
   }
 
   if not effect.dropped.is_empty() {
-    results.push("{effect.dropped.size.with_noun("lesson")} would drop out")
+    results.push("{name_or_count(effect.dropped)} would drop out")
   }
 
   if results.is_empty() { "Leaves the others here as they are" } else { results.join(", and ") }
+}
+
+fn name_or_count(titles: [Text]) -> Text {
+  if titles.size == 1 { "“{titles[0]}”" } else { "{titles.size} lessons" }
 }
 
 pub fn satellite(connection: Connection) -> Text {

@@ -28,7 +28,7 @@ pub view Choices() {
         for day in 1..=last_day { <DueDay day={day}/> }
       </div>
       <p class="hint">
-        "Under each date is how many more lessons could reach {planner.pupil} by then."
+        "Under each date is how many lessons you could choose from for {planner.pupil}."
       </p>
     </section>
   </aside>

@@ -3,13 +3,18 @@ h2 { font-size: 1.35rem }
 .title { font: 600 1rem/1.25 var(--font-heading) }
 
 .sheet {
-  --row-background: var(--card);
-  padding: .3rem 1rem;
+  --background: var(--card);
+  --muted: var(--paper);
+  margin: 0;
+  padding: 0;
   border: 1px solid var(--border);
   border-radius: 12px;
   background: var(--card);
 }
 .sheet :global(th) { background: var(--card) }
+.sheet :global(th:nth-child(n + 3)) { padding-inline: .7rem }
+.sheet :global(tr > :first-child) { min-width: 8.5rem; padding-inline-start: 1rem }
+.sheet :global(tr > .station:last-child) { padding-inline-end: .8rem }
 .sheet :global(.station) { width: 14.5%; padding-inline: .2rem }
 
 .cell {
@@ -20,7 +25,7 @@ h2 { font-size: 1.35rem }
   min-height: 3rem;
   padding: .25rem .5rem;
   border-radius: 8px;
-  background: var(--muted);
+  background: color-mix(in srgb, var(--secondary) 75%, var(--card));
   font-size: .8rem;
   text-align: start;
 }

@@ -56,7 +56,12 @@ pub view ClassTable() {
     <h2 role="status">
       "{@for_everyone} of {@rows.size.with_noun("lesson")} can reach the whole class by {date_text(planner.due)}"
     </h2>
-    <data_table.Table table={@table} label="Lessons by station" class="in-pane sheet">
+    <data_table.Table
+      table={@table}
+      label="Lessons by station"
+      class="sheet pin-first"
+      cards={false}
+    >
       view cell(row, field) {
         if stations.find_where(station => station.id == field) is some(position) {
           lesson = library.find(row.id) else return

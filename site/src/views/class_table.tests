@@ -1,4 +1,5 @@
 import test_tabs { BrowserTab, css, open_tab }
+import ../school/library
 import ../steps { add }
 
 with test_tabs
@@ -34,4 +35,12 @@ test "a shortlisted lesson only counts if it's complete by the date that's asked
   tab.click("Due Thu 4 Feb")
   expect row(tab, "moon")[1] == "Video Fri 5 Feb Shortlisted, later"
   expect tab.texts(css(".reached")) == ["2 of 5"]
+}
+
+// The table has no buttons for paging, so this fails if the library outgrows one page.
+test "every lesson has a row" {
+  tab = open_tab("/")
+  tab.click("For the whole class")
+  tab.click("Everything")
+  expect tab.count(css(".reached")) == library.lessons.size
 }

@@ -1,5 +1,5 @@
 .journey { display: grid; margin: 0; padding: 0; list-style: none; font-size: .85rem }
-li { display: grid; grid-template-columns: 1rem 12rem 1fr 5rem; gap: .5rem; align-items: center; margin: 0 }
+li { display: grid; grid-template-columns: 1rem 12rem 1fr 5.6rem; gap: .5rem; align-items: center; margin: 0 }
 small { color: var(--muted-foreground); white-space: nowrap }
 .date { text-align: end; white-space: nowrap }
 .extra { color: var(--muted-foreground) }
@@ -17,6 +17,14 @@ small { color: var(--muted-foreground); white-space: nowrap }
   inset: 0 0 0 var(--due-at);
   border-left: 2px solid var(--primary);
   background: var(--too-late);
+}
+.part:first-child .track::before {
+  content: "due";
+  position: absolute;
+  top: -2px;
+  left: calc(var(--due-at) + 5px);
+  color: var(--primary-text);
+  font-size: .66rem;
 }
 i {
   position: absolute;

@@ -26,7 +26,7 @@ view Extra(pack: Pack, connection: Connection) {
 
   <li class="extra by-mail">
     <ChannelIcon channel={:mail}/>
-    <span>"{pack.name} " <small>"optional"</small></span>
+    <span>"{pack.name} " <small>"(optional)"</small></span>
     <Track day={day}/>
     <span class="date">{date_text(day)}</span>
   </li>

@@ -46,8 +46,9 @@ label.version:hover { border-color: var(--primary) }
 footer { display: flex; flex-wrap: wrap; gap: .5rem 1rem; align-items: center; justify-content: space-between }
 footer button { border: 1px solid var(--primary); background: none; color: var(--primary-text) }
 footer button:hover { background: var(--primary); color: var(--primary-foreground) }
-.knock-on { color: var(--muted-foreground); font-size: .82rem }
-.knock-on.costly { color: var(--primary-text); text-decoration: underline dotted; text-underline-offset: 3px }
+.knock-on { flex: 1 1 9rem; color: var(--muted-foreground); font-size: .82rem }
+.knock-on.costly { color: var(--primary-text) }
+.knock-on[data-tip] { cursor: help }
 
 .squeezed {
   display: flex;
@@ -66,3 +67,8 @@ footer button:hover { background: var(--primary); color: var(--primary-foregroun
 .listed > :global(svg) { color: var(--primary-text) }
 .listed h3 { font-size: 1rem }
 .listed p { margin-inline-start: auto; color: var(--muted-foreground); font-size: .82rem }
+
+@media (width <= 520px) {
+  .listed p { flex-basis: 100% }
+  .versions { display: grid; grid-template-columns: 1fr 1fr }
+}

@@ -56,20 +56,22 @@ pub view OfferCard(listing: Listing) {
 view AddRow(offer: Schedule) {
   live effect = knock_on(planner.shortlist, offer.booking, planner.listings)
 
+  fn add() {
+    planner.add(offer.booking)
+    Window.focus("listed-{offer.booking.lesson.id}")
+  }
+
   affected = @effect.lighter + @effect.dropped
 
   <footer>
     <p
       class="knock-on"
       class.costly={not affected.is_empty()}
-      data-tip={if affected.is_empty() { none } else { some(affected.join(" · ")) }}
+      data-tip={if affected.size < 2 { none } else { some(affected.join(" · ")) }}
     >
       {wording.knock_on(@effect)}
     </p>
-    <button
-      aria-label="Add to shortlist: {offer.booking.lesson.title}"
-      on.click={planner.add(offer.booking)}
-    >
+    <button aria-label="Add to shortlist: {offer.booking.lesson.title}" on.click={add()}>
       <Icon name={icons.plus}/>"Add to shortlist"
     </button>
   </footer>
@@ -78,11 +80,21 @@ view AddRow(offer: Schedule) {
 // A lesson on the shortlist keeps its place in the results, whichever child it was added for.
 pub view ListedCard(schedule: Schedule) {
   booking = schedule.booking
+  complete = if schedule.complete_on() <= planner.due {
+    "complete"
+  } else {
+    "but not complete until"
+  }
 
-  <li class="lesson listed" data-lesson={booking.lesson.id}>
+  <li
+    class="lesson listed"
+    id="listed-{booking.lesson.id}"
+    tabindex="-1"
+    data-lesson={booking.lesson.id}
+  >
     <Icon name={icons.circle_check}/>
     <h3>{booking.lesson.title}</h3>
-    <p>"On the shortlist for {booking.pupil}, complete {date_text(schedule.complete_on())}"</p>
+    <p>"On the shortlist for {booking.pupil}, {complete} {date_text(schedule.complete_on())}"</p>
   </li>
 }
 

@@ -36,7 +36,7 @@ test "pointing at a lesson previews it, without spending anything" {
   expect tab.is_visible("Striped: “How a storm builds”, if added")
   expect tab.is_visible("480 MB free by 8 Feb")
   tab.hover(css("h1"))
-  expect tab.count(css(".bar i")) == 0
+  expect tab.count(css(".chart .bar i")) == 0
 }
 
 test "the chart follows the pupil's connection" {
@@ -46,5 +46,5 @@ test "the chart follows the pupil's connection" {
   expect tab.count(css(".chart .plane")) == 2 and reading(tab, "mail", 19) == "Fri 19 Feb: 0 packs"
   tab.click("Sami")
   expect tab.texts(css(".lane p b")) == ["No satellite", "45 min a day", "No mail plane"]
-  expect tab.count(css(".bar")) == 28
+  expect tab.count(css(".chart .bar")) == 28
 }

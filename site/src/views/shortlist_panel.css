@@ -18,8 +18,12 @@ li small { display: flex; gap: .3rem; align-items: center; color: var(--muted-fo
 .nothing { padding: .9rem; border: 1px dashed var(--input); border-radius: 8px; color: var(--muted-foreground); font-size: .85rem; text-align: center }
 
 footer { display: flex; flex-wrap: wrap; gap: .5rem }
-footer button { flex: 1 }
+footer button { flex: 1; padding-inline: .4rem }
+
+.bar { position: sticky; z-index: 2; bottom: .75rem; justify-self: center; border-radius: 2rem; box-shadow: 0 4px 14px #0005 }
+.bar small { color: inherit; font-weight: 400 }
 
 @media screen and (width > 900px) {
   .panel { position: sticky; top: 1rem; max-height: calc(100dvh - 2rem); overflow-y: auto }
+  .bar { display: none }
 }

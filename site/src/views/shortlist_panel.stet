@@ -17,7 +17,9 @@ pub view ShortlistPanel() {
     <header>
       <h2>"Shortlist for {planner.station.name}"</h2>
       if planner.station.pupils.size > 1 {
-        <p class="hint">"{planner.station.pupils.join(" and ")} share it, and all its limits."</p>
+        <p class="hint">
+          "{planner.station.pupils.join(" and ")} share this list, the data and the radio."
+        </p>
       }
     </header>
     <MonthChart/>
@@ -27,7 +29,7 @@ pub view ShortlistPanel() {
       }
     </ul>
     if planner.schedules.is_empty() {
-      <p class="nothing">"Nothing yet. Add a lesson, and watch the others make room."</p>
+      <p class="nothing">"Nothing yet. Each lesson that you add leaves less room for the rest."</p>
     }
     <footer>
       <button class="small" on.click={@is_editing = true}>
@@ -56,6 +58,17 @@ pub view ShortlistPanel() {
       on.close={@is_editing = false}
     />
   }
+}
+
+// On a narrow screen the shortlist is below the lessons, so this stays in view and leads to it.
+pub view ShortlistBar() {
+  <button class="bar primary" on.click={Window.scroll_into_view("shortlist")}>
+    <span>"Shortlist ({planner.schedules.size})"</span>
+    if planner.shortlist.connection.has_satellite() {
+      " " <small>"{wording.megabytes(planner.shortlist.spare_megabytes(planner.due))} free"</small>
+    }
+    <Icon name={icons.arrow_down}/>
+  </button>
 }
 
 view Entry(schedule: Schedule) {

@@ -10,17 +10,19 @@ test "adding a lesson does to the others just what its card warned of" {
 
   // This leaves 220 of the 480 MB, which is too little for the 310 and 340 MB videos.
   expect card(tab, "moon", ".knock-on")
-    == ["1 lesson would go lighter, and 1 lesson would drop out"]
+    == ["“Where bore water comes from” would go lighter, and “Build a torch” would drop out"]
   add(tab, moon)
   expect tab.texts(css(".entries small"))
     == ["Video for Ruby · 260 MB", "Complete Fri 5 Feb · due Mon 8 Feb"]
   expect tab.is_visible("4 more lessons can reach Ruby by Mon 8 Feb")
   expect card(tab, "water", ".squeezed")
     == ["Switched from Video to Audio, to fit around the shortlist"]
-  expect card(tab, "water", ".blocked") == ["Video Needs 310 MB, has 220"]
+  expect card(tab, "water", ".blocked") == ["Video 310 MB, only 220 free"]
   expect missed(tab) == ["Build a torch"]
   expect tab.count(css(".squeezed")) == 2
   expect card(tab, "tracks", ".complete") == ["Complete Mon 8 Feb"]
+  expect card(tab, "tracks", ".knock-on") == ["2 lessons would go lighter"]
+  expect tab.is_focused(css("[data-lesson=moon]"))
 }
 
 test "the version that's picked is the one that's added" {
@@ -38,6 +40,9 @@ test "brothers and sisters share an allowance, and other households don't" {
   tab.click("Tom")
   expect missed(tab) == ["Build a torch"]
   expect card(tab, "moon", "p") == ["On the shortlist for Ruby, complete Fri 5 Feb"]
+  tab.click("Due Thu 4 Feb")
+  expect card(tab, "moon", "p") == ["On the shortlist for Ruby, but not complete until Fri 5 Feb"]
+  tab.click("Due Mon 8 Feb")
   tab.click("Mei")
   expect shortlisted(tab).is_empty() and offered(tab).size == 6
 }
