@@ -25,5 +25,6 @@ footer button { flex: 1; padding-inline: .4rem }
 
 @media screen and (width > 900px) {
   .panel { position: sticky; top: 1rem; max-height: calc(100dvh - 2rem); overflow-y: auto }
+  footer { position: sticky; bottom: -1.1rem; margin-block: -.6rem -1.1rem; padding-block: .6rem 1.1rem; background: var(--card) }
   .bar { display: none }
 }
