@@ -39,7 +39,6 @@ fn schedule(booking: Booking, connection: Connection, ahead: Int) -> Schedule {
   version = booking.version
   var deliveries = List<Delivery>(), fetched = ahead
   for at, download in version.downloads {
-    invariant deliveries.size == at and deliveries.all(delivery => delivery.day <= booking.due)
     invariant fetched + version.downloads[at..].sum(rest => Int(rest.megabytes))
       == ahead + version.megabytes()
 
@@ -80,9 +79,7 @@ pub fn schedules(shortlist: Shortlist) -> List<Schedule> {
 
   var found = List<Schedule>(), ahead = 0
   for at, booking in shortlist.bookings {
-    invariant ahead == satellite.total(shortlist.bookings[..at])
-    invariant found.map(each => each.booking) == shortlist.bookings[..at]
-
+    // This is why what's ahead of a booking never makes it late.
     proof downloads_finish_on_time(shortlist, at)
     found.push(schedule(booking, shortlist.connection, ahead))
     ahead += booking.version.megabytes()

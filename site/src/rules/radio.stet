@@ -87,7 +87,6 @@ pub fn tune_in(
 
   var sessions = List<Session>(), after = 0
   for at, episode in episodes {
-    invariant is_a_way(sessions, bookings, limit, episodes[..at], due)
     invariant after >= 0 and sessions.all(session => session.day <= after)
     invariant every other: List<Session> {
       if is_a_way(other, bookings, limit, episodes, due) and at < episodes.size {

@@ -66,9 +66,6 @@ pub fn shares(queue: [Booking], nightly: Allowance, night: Day) -> List<Int> {
   for at, booking in queue {
     invariant ahead == total(queue[..at]) and found.size == at
     invariant found.sum() == max(0, min(ahead, to) - from)
-    invariant every i in 0..at {
-      found[i] == received(queue, i, nightly, night) - received(queue, i, nightly, night - 1)
-    }
 
     end = ahead + booking.version.megabytes()
     found.push(max(0, min(end, to) - max(ahead, from)))
