@@ -6,7 +6,7 @@
   --font-heading: "Iowan Old Style", "Palatino Linotype", Palatino, Georgia, "Liberation Serif", serif;
   --paper: light-dark(#faf4ea, #191412);
   --too-late: light-dark(#7a4a2a12, #ffffff0d);
-  --secondary: light-dark(#efe4d2, #33291f);
+  --secondary: light-dark(#f2e8d8, #33291f);
   --muted: light-dark(#f3ebdd, #2a231d);
   --border: light-dark(#e5d8c3, #3b3129);
 }

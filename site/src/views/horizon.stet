@@ -40,7 +40,7 @@ view StationStop(station: Station, has_windmill: Bool) {
 
   <li class.picked={@is_picked} data-station={station.id}>
     // The buttons below do the same for the keyboard.
-    <div class="drawing" on.click={planner.pick_station(station)}>
+    <div class="drawing" role="presentation" on.click={planner.pick_station(station)}>
       <Homestead
         connection={@shortlist.connection}
         is_picked={@is_picked}
