@@ -32,6 +32,22 @@ test "picking another version shows its parts" {
   expect card(tab, "moon", ".complete") == ["Complete Mon 1 Feb"]
 }
 
+test "a version that's picked for one pupil isn't picked for the next" {
+  tab = open_tab("/")
+  tab.click("Birds by ear: Radio")
+  tab.click("Ruby")
+  expect tab.is_checked("Birds by ear: Radio")
+  tab.click("Tom")
+  expect tab.is_checked("Birds by ear: Audio")
+}
+
+test "the due date is drawn in the same place on a card and on the chart" {
+  tab = open_tab("/")
+  tab.click("Due Wed 17 Feb")
+  expect tab.attribute(css("[data-lesson=moon] .journey"), "style") == "--due: 17;"
+  expect tab.attribute(css(".chart"), "style") == "--due: 17;"
+}
+
 test "a pupil with only a radio is offered nothing that needs pictures" {
   tab = open_tab("/")
   tab.click("Sami")

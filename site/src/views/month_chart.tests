@@ -44,6 +44,7 @@ test "the chart follows the pupil's connection" {
   tab.click("Lachie")
   expect tab.texts(css(".lane p b")) == ["12 MB a night", "30 min a day", "Fridays from 15 Feb"]
   expect tab.count(css(".chart .plane")) == 2 and reading(tab, "mail", 19) == "Fri 19 Feb: 0 packs"
+  expect tab.attribute(css(".plane[data-day='19']"), "style") == "--day: 19;"
   tab.click("Sami")
   expect tab.texts(css(".lane p b")) == ["No satellite", "45 min a day", "No mail plane"]
   expect tab.count(css(".chart .bar")) == 28

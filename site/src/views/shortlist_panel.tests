@@ -47,6 +47,29 @@ test "brothers and sisters share an allowance, and other households don't" {
   expect shortlisted(tab).is_empty() and offered(tab).size == 6
 }
 
+test "an urgent lesson goes first, and each keeps its own due date" {
+  tab = open_tab("/")
+  add(tab, moon)
+  tab.click("Due Wed 3 Feb")
+  add(tab, "How a storm builds")
+  expect shortlisted(tab) == ["How a storm builds", moon]
+  expect tab.texts(css(".entries .when"))
+    == ["Complete Wed 3 Feb · due Wed 3 Feb", "Complete Sun 7 Feb · due Mon 8 Feb"]
+}
+
+test "a switch is told from the best that this household could have had" {
+  tab = open_tab("/")
+  tab.click("Lachie")
+
+  // The slides take 82 of Lachie's 96 MB. The videos were never in reach.
+  add(tab, "Who left these tracks?")
+  expect card(tab, "water", ".squeezed")
+    == ["Switched from Audio to Radio, to fit around the shortlist"]
+  expect card(tab, "moon", ".squeezed")
+    == ["Dropped out, since the shortlist leaves no room for it"]
+  expect card(tab, "circuits", ".squeezed").is_empty()
+}
+
 test "a double click adds one lesson, and removes one" {
   tab = open_tab("/")
   tab.double_click("Add to shortlist: {moon}")
