@@ -46,7 +46,7 @@ These hold for any lessons and any connection, in calls that return. The claims 
 ## What's only tested
 
 - That the arrival dates are the right ones, and not just on time. Generated tests compare them with a separate model that lives through the month a day at a time.
-- Adding up a version's megabytes and a lesson's minutes on a day, and the mail plane's timetable. The claims share those few lines with the code.
+- Adding up a version's megabytes and a lesson's minutes on a day, and reading the radio's and the plane's timetables. The claims share those few lines with the code.
 - Choosing the richest version, the reasons given, the warnings on the cards, the search, and which version a lesson gets when it's rebooked.
 - That a saved shortlist loads as it was. A saved entry that breaks a rule or names an unknown lesson is left out without a notice.
 - Everything that's drawn, and the note for the family. Page tests read back the figures, lists and charts. Printing isn't tested.
