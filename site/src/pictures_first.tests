@@ -1,0 +1,120 @@
+// A lesson that needs pictures isn't heard on the radio until they're in the house.
+import test_tabs { BrowserTab, css, open_tab }
+import ./steps { add, card, missed, shortlisted }
+
+with test_tabs
+
+const moon = "Why the Moon changes shape"
+const storm = "How a storm builds"
+const water = "Where bore water comes from"
+
+fn open_for(pupil: Str, due: Str) -> BrowserTab {
+  tab = open_tab("/")
+  tab.click(pupil)
+  tab.click("Due {due}")
+  tab
+}
+
+fn add_as(tab: BrowserTab, title: Str, version: Str) {
+  tab.click("{title}: {version}")
+  add(tab, title)
+}
+
+// The days in the family's note, each followed by its lines.
+fn note(tab: BrowserTab) -> List<Text> {
+  tab.click("Note for the family")
+  found = tab.texts(css("dialog dt, dialog dd"))
+  tab.click("Close")
+  found
+}
+
+test "a broadcast waits for the cards, and one on the plane's own day doesn't count" {
+  tab = open_for("Jarrah", "Mon 8 Feb")
+  expect card(tab, "moon", ".part")
+    == ["Broadcast 9:00 am, 20 min Mon 8 Feb", "Moon cards by plane Wed 3 Feb"]
+  expect card(tab, "moon", ".complete") == ["Complete Mon 8 Feb"]
+
+  tab.click("Due Sun 7 Feb")
+  expect missed(tab).has(moon)
+  expect card(tab, "moon", ".blocked").last() == "Radio + print Pictures would miss the broadcast"
+  expect tab.is_visible("Try Mon 8 Feb for {moon}")
+}
+
+test "a broadcast waits for a flooded airstrip" {
+  tab = open_for("Isla", "Mon 22 Feb")
+  tab.click("{moon}: Radio + print")
+  expect card(tab, "moon", ".part")
+    == ["Broadcast 9:00 am, 20 min Mon 22 Feb", "Moon cards by plane Fri 19 Feb"]
+  tab.click("Due Sun 21 Feb")
+  expect card(tab, "moon", ".blocked").last() == "Radio + print Pictures would miss the broadcast"
+}
+
+test "a later lesson can't push the slides past their broadcast" {
+  tab = open_for("Isla", "Mon 8 Feb")
+  add_as(tab, storm, "Radio + slides")
+  expect note(tab) == [
+    "Tue 2 Feb",
+    "Downloaded overnight: “{storm}” for Isla (Slides)",
+    "Radio at 9:15 am, 20 min: “{storm}” for Isla (Broadcast)",
+  ]
+  tab.click("Due Tue 2 Feb")
+  expect card(tab, "water", ".blocked")
+    == ["Video 310 MB, only 0 free", "Audio 18 MB, only 0 free", "Radio Clashes with “{storm}”"]
+}
+
+test "a broadcast waits for slides that are behind a more urgent download" {
+  tab = open_for("Isla", "Tue 2 Feb")
+  add_as(tab, water, "Audio")
+  tab.click("Due Mon 8 Feb")
+  expect card(tab, "storms", ".part")
+    == ["Slides 24 MB Thu 4 Feb", "Broadcast 2:00 pm, 20 min Fri 5 Feb"]
+}
+
+test "slides take their turn by the broadcast's day, and the list stays in order of due date" {
+  tab = open_for("Ruby", "Mon 8 Feb")
+  add_as(tab, moon, "Video")
+  add_as(tab, "Who left these tracks?", "Video")
+  tab.click("{storm}: Radio + slides")
+  expect card(tab, "storms", ".part")
+    == ["Slides 24 MB Mon 1 Feb", "Broadcast 9:15 am, 20 min Tue 2 Feb"]
+  add(tab, storm)
+  expect shortlisted(tab) == [moon, "Who left these tracks?", storm]
+  expect tab.texts(css(".entries .when")) == [
+    "Complete Fri 5 Feb · due Mon 8 Feb",
+    "Complete Mon 8 Feb · due Mon 8 Feb",
+    "Complete Tue 2 Feb · due Mon 8 Feb",
+  ]
+  expect note(tab)[..2] == ["Mon 1 Feb", "Downloaded overnight: “{storm}” for Ruby (Slides)"]
+}
+
+fn flood_the_airstrip(tab: BrowserTab) {
+  tab.click("Change connection")
+  tab.type("Airstrip", "Reopens Tue 9 Feb")
+}
+
+test "a flood that holds up the cards moves the broadcast" {
+  tab = open_for("Ruby", "Mon 15 Feb")
+  add_as(tab, moon, "Radio + print")
+  (cards, broadcast) = (
+    "On the mail plane: “{moon}” for Ruby (Moon cards)",
+    "Radio at 9:00 am, 20 min: “{moon}” for Ruby (Broadcast)",
+  )
+  diary = "On the mail plane: “{moon}” for Ruby (Moon diary, optional)"
+  expect note(tab) == ["Thu 4 Feb", cards, "Mon 8 Feb", broadcast, "Thu 11 Feb", diary]
+
+  flood_the_airstrip(tab)
+  expect tab.texts(css(".consequences li")) == ["“{moon}” would be heard at another time."]
+  tab.click("Save")
+  expect note(tab) == ["Thu 11 Feb", cards, diary, "Mon 15 Feb", broadcast]
+}
+
+test "Undo is refused once the cards would miss the broadcast" {
+  tab = open_for("Ruby", "Mon 15 Feb")
+  add_as(tab, moon, "Radio + print")
+  tab.click("Remove {moon}")
+  flood_the_airstrip(tab)
+  tab.click("Save")
+  tab.click("Undo")
+  expect shortlisted(tab).is_empty()
+  expect tab.is_visible("“{moon}” no longer fits on the shortlist.")
+}
