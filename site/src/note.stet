@@ -34,7 +34,7 @@ fn lines(shortlist: Shortlist) -> List<Line> {
 
 fn line_for(delivery: Delivery, about: Str) -> Line {
   how = match delivery.route {
-    :satellite(_) => "Downloaded overnight"
+    :satellite(_, _) => "Downloaded overnight"
     :radio(start, minutes) => "Radio at {time_text(start)}, {minutes} min"
     :mail => "On the mail plane"
   }
@@ -45,7 +45,7 @@ fn line_for(delivery: Delivery, about: Str) -> Line {
 // A day begins with the night's downloads, and the plane is listed last.
 fn time_of(route: Route) -> Int {
   match route {
-    :satellite(_) => -1
+    :satellite(_, _) => -1
     :radio(start, _) => start
     :mail => 24 * 60
   }

@@ -39,7 +39,7 @@ pub fn cost(version: Version) -> Text {
 
 pub fn route(way: Route) -> Text {
   match way {
-    :satellite(size) => megabytes(size)
+    :satellite(size, _) => megabytes(size)
     :radio(start, minutes) => "{time_text(start)}, {minutes} min"
     :mail => "by plane"
   }

@@ -2,11 +2,11 @@
 import ./booking { Booking }
 import ./calendar { Day, TimeOfDay }
 import ./connection { Connection }
-import ./lesson { Version }
+import ./lesson { Medium, Version }
 import ./satellite
 import ./shortlist { Shortlist, can_take, downloads_finish_on_time }
 
-pub type Route = satellite(megabytes: u16) | radio(start: TimeOfDay, minutes: u8) | mail
+pub type Route = satellite(megabytes: u16, medium: Medium) | radio(start: TimeOfDay, minutes: u8) | mail
 pub data Delivery { part: Text, route: Route, day: Day }
 
 // A booking, and when its parts come.
@@ -14,6 +14,23 @@ pub type Schedule { pub readonly booking: Booking, pub readonly deliveries: List
   // There's a delivery for every part, and none is after the due date.
   claim @deliveries.size == part_count(@booking.version)
   claim every delivery in @deliveries { delivery.day <= @booking.due }
+  // No child hears a lesson that needs pictures before they're in the house.
+  claim if @booking.lesson.needs_pictures {
+    every heard in @deliveries {
+      every seen in @deliveries {
+        if heard.route is :radio(_, _) { not seen.has_pictures_after(heard.day) }
+      }
+    }
+  }
+
+// Whether this part has pictures that a child could still be waiting for at some time on that day.
+spec fn Delivery.has_pictures_after(self, day: Day) -> Bool {
+  match @route {
+    :satellite(_, medium) => medium != :audio and @day > day
+    :mail => @day >= day
+    :radio(_, _) => false
+  }
+}
 
 spec fn part_count(version: Version) -> Int {
   version.downloads.size + version.episodes.size + version.packs.size
@@ -45,7 +62,8 @@ fn schedule(booking: Booking, connection: Connection, ahead: Int) -> Schedule {
     fetched += download.megabytes
     day = satellite.finishing_day(fetched, connection.nightly_megabytes)
       else panic("it was booked too late")
-    deliveries.push(Delivery { part: download.name, route: :satellite(download.megabytes), day })
+    route = Route.satellite(download.megabytes, download.medium)
+    deliveries.push(Delivery { part: download.name, route, day })
   }
 
   for at, session in booking.sessions {

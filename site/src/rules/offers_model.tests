@@ -1,25 +1,39 @@
 // Compares the offers with a slow model that lives through the month a day at a time. The model
 // shares no code with the rules, so keep it that way.
 import ../school/library
+import ../school/versions { at, audio, radio, serial, with_pack, with_slides }
 import ./booking { Booking }
 import ./calendar { Day, Weekday }
 import ./connection { Connection }
 import ./delivery { schedules }
 import ./lesson { Episode, Lesson, Pack, Version }
 import ./offers { Request, consider }
+import ./samples { lesson_of }
 import ./shortlist { Shortlist }
 
-data Job { due: Int, left: Int, finished: Int = 1 }
+data Job { due: Int, lesson_due: Int, left: Int, finished: Int = 1 }
 
-fn job_for(version: Version, due: Day) -> Job {
-  Job { due, left: version.downloads.sum(download => Int(download.megabytes)) }
+fn job_for(lesson: Lesson, version: Version, due: Day, first_heard: Int?) -> Job {
+  has_slides = version.downloads.any(download => download.medium != :audio)
+  Job {
+    due: if lesson.needs_pictures and has_slides { first_heard else due } else { due },
+    lesson_due: due,
+    left: version.downloads.sum(download => Int(download.megabytes)),
+  }
+}
+
+fn jobs_for(booked: [Booking]) -> List<Job> {
+  booked.map(booking => {
+    first_heard = booking.sessions.map(session => Int(session.day)).min()
+    job_for(booking.lesson, booking.version, booking.due, first_heard)
+  })
 }
 
 // Returns the day that each job finishes, or none if any would be late.
 fn run_the_dish(take jobs: List<Job>, nightly: Int) -> List<Int>? {
   for night in 1..=28 {
     var budget = nightly
-    for i in List.filled_by(jobs.size, i => i).sorted_by(i => jobs[i].due) {
+    for i in List.filled_by(jobs.size, i => i).sorted_by(i => (jobs[i].due, jobs[i].lesson_due)) {
       taken = min(budget, jobs[i].left)
       budget -= taken
       jobs[i].left -= taken
@@ -41,19 +55,24 @@ fn is_radio_free(booked: [Booking], limit: Int, day: Int, start: Int, minutes: I
   busy.size + minutes <= limit and not busy.any(minute => start <= minute < start + minutes)
 }
 
-// Tries every choice of airings, and returns the earliest day that the last could be heard.
-fn finish_listening(booked: [Booking], limit: Int, episodes: [Episode], after: Int) -> Int? {
-  episode = episodes.first() else return after
-  var endings = List<Int>()
+// Every choice of days on which the episodes could be heard, with the earliest first.
+fn ways_to_listen(
+  booked: [Booking],
+  limit: Int,
+  episodes: [Episode],
+  after: Int,
+) -> List<List<Int>> {
+  episode = episodes.first() else return [[]]
+  var ways = List<List<Int>>()
   for day in after + 1..=28 {
     for slot in episode.slots {
       if (day - 1) % 7 != Int(slot.weekday) { continue }
       if not is_radio_free(booked, limit, day, slot.start, episode.minutes) { continue }
-      if finish_listening(booked, limit, episodes[1..], day) is some(last) { endings.push(last) }
+      for rest in ways_to_listen(booked, limit, episodes[1..], day) { ways.push([day] + rest) }
     }
   }
 
-  endings.min()
+  ways
 }
 
 fn wait_for_plane(connection: Connection, pack: Pack) -> Int? {
@@ -63,24 +82,48 @@ fn wait_for_plane(connection: Connection, pack: Pack) -> Int? {
   day
 }
 
+data Arrival { heard: List<Int>, complete: Int }
+
 fn arrival(
   connection: Connection,
   booked: [Booking],
   lesson: Lesson,
   version: Version,
   due: Day,
-) -> Int? {
+) -> Arrival? {
   if booked.any(booking => booking.lesson.id == lesson.id) { return none }
   pictures = version.packs.size + version.downloads.count(download => download.medium != :audio)
   if lesson.needs_pictures and pictures == 0 { return none }
 
-  var jobs = booked.map(booking => job_for(booking.version, booking.due))
-  jobs.push(job_for(version, due))
-  var day = (try run_the_dish(jobs, connection.nightly_megabytes))[booked.size]
-  day = max(day, try finish_listening(booked, connection.listening_minutes, version.episodes, 0))
-  for pack in version.packs { day = max(day, try wait_for_plane(connection, pack)) }
+  var landed = 0
+  for pack in version.packs { landed = max(landed, try wait_for_plane(connection, pack)) }
 
-  if day <= due { day } else { none }
+  for heard in ways_to_listen(booked, connection.listening_minutes, version.episodes, 0) {
+    if lesson.needs_pictures and heard.any(day => day <= landed) { continue }
+    jobs = jobs_for(booked) + [job_for(lesson, version, due, heard.min())]
+    finished = run_the_dish(jobs, connection.nightly_megabytes) else continue
+    complete = max(max(finished[booked.size], landed), heard.max() else 1)
+    if complete <= due { return Arrival { heard, complete } }
+  }
+
+  none
+}
+
+// The library has just one broadcast with slides, so these add more ways to mix the parts.
+const mixtures: List<Version> = [
+  with_slides(radio(10, [at(:monday, 11), at(:wednesday, 11), at(:saturday, 11)]), 90),
+  with_slides(serial(10, [at(:tuesday, 12), at(:thursday, 12)]), 200),
+  with_pack(with_slides(radio(10, [at(:friday, 13), at(:sunday, 13)]), 150), "Cards", 3),
+  with_pack(Version { ..radio(10, [at(:monday, 15)]), downloads: audio(250).downloads }, "Map", 1),
+]
+
+fn drawn_lesson(number: u8) -> Lesson {
+  if number % 2 == 0 {
+    return library.lessons[Int(number / 2) % library.lessons.size]
+  }
+
+  mixture = mixtures[Int(number / 2) % mixtures.size]
+  lesson_of("mixed {number}", [mixture], needs_pictures: number % 5 != 0)
 }
 
 type Step = add(lesson: u8, due: Day, prefers_light: Bool) | remove(position: u8)
@@ -104,14 +147,15 @@ test "every version is offered just when the model says, and for the same day" (
   for step in steps {
     match step {
       :add(number, due, prefers_light) => {
-        lesson = library.lessons[Int(number) % library.lessons.size]
+        lesson = drawn_lesson(number)
         var choices = List<Booking>()
         for version in lesson.versions {
           expected = arrival(connection, booked, lesson, version, due)
           match consider(shortlist, Request { pupil: "Ruby", due }, lesson, version) {
             :blocked(_) => expect expected is none
             :offered(offer) => {
-              expect expected == Int(offer.complete_on())
+              heard = offer.booking.sessions.map(session => Int(session.day))
+              expect expected == Arrival { heard, complete: offer.complete_on() }
               choices.push(offer.booking)
             }
           }
@@ -132,12 +176,12 @@ test "every version is offered just when the model says, and for the same day" (
 }
 
 fn expect_same_downloads(shortlist: Shortlist, booked: [Booking]) {
-  jobs = booked.map(booking => job_for(booking.version, booking.due))
-  finished = run_the_dish(jobs, shortlist.connection.nightly_megabytes) else panic("one is late")
+  finished =
+    run_the_dish(jobs_for(booked), shortlist.connection.nightly_megabytes) else panic("one is late")
   expect shortlist.bookings.size == booked.size
   for schedule in schedules(shortlist) {
     position = booked.find(schedule.booking) else panic("it was never added")
-    downloads = schedule.deliveries.filter(delivery => delivery.route is :satellite(_))
+    downloads = schedule.deliveries.filter(delivery => delivery.route is :satellite(_, _))
     expect (downloads.map(delivery => Int(delivery.day)).max() else 1) == finished[position]
   }
 }

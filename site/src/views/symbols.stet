@@ -10,7 +10,7 @@ pub table Channel | label: Str {
 
 pub fn channel_of(route: Route) -> Channel {
   match route {
-    :satellite(_) => :satellite
+    :satellite(_, _) => :satellite
     :radio(_, _) => :radio
     :mail => :mail
   }
