@@ -22,14 +22,16 @@ It's a web page with no server, written in Stet. Stet's pages are experimental, 
 - A lesson is offered only if all its required parts arrive by the due date.
 - The shortlist never exceeds the household's data allowance or listening time, and never has overlapping broadcasts.
 - A lesson that depends on pictures is never offered as audio alone.
+- If such a lesson is heard on the radio, its pictures are in the house before its first broadcast, whatever is added, undone, changed or loaded. A download that finishes on a day came overnight, so it's there for that day's broadcast. A plane has no set hour, so a pack counts from the day after it lands.
 
 The brief left these open, and the page decides them so:
 
 - A part that arrives on the due date is on time.
 - Brothers and sisters share one shortlist, one allowance and one radio. A lesson is sent to a household once.
 - The allowance is nightly, and doesn't carry over. A download resumes the next night, and the earliest due date goes first. So an urgent lesson can delay another, but never past that one's due date.
+- Slides that go with a broadcast are due on the broadcast's day, and take their turn among the downloads by that day. Between downloads that are due on the same day, the lesson that's due sooner goes first, and then the one that was added first. A version's downloads travel together, so a recording that came with such slides would be due with them, though no lesson has one today.
 - Listening time is the minutes a day that a household can spend at the radio. A downloaded recording doesn't use it.
-- Broadcasts repeat weekly, and a serial is heard in order, on separate days. A lesson takes the first airings that are free, and they aren't moved to make room for another lesson.
+- Broadcasts repeat weekly, and a serial is heard in order, on separate days. A lesson takes the first airings that are free, and for which any pictures that it needs can be there without making anything else late. They aren't moved to make room for another lesson. If every part could come by the due date but no such airing is left, the reason given is that the pictures would miss the broadcast.
 - A pack goes on the first plane after it's ready, and the plane has room for any number. Every pack counts as having pictures.
 - An optional extra comes by mail. It never holds a lesson back, and doesn't count as the lesson's pictures.
 - When a connection changes, what still fits stays. Each other lesson tries other airings, then lighter versions, then richer ones, and otherwise comes off the shortlist.
@@ -38,15 +40,16 @@ The brief left these open, and the page decides them so:
 
 These hold for any lessons and any connection, in calls that return. The claims are in site/src/rules/.
 
-- **A shortlist can't break the rules** (shortlist.stet). The downloads that are due by each day fit in the nights up to it, and each finishes by its own due date. Every episode is booked at a real airing by the due date, and every pack has a plane by then. No day goes over the listening time, no two broadcasts overlap, and a lesson that needs pictures has a video, slides or a pack. That includes a shortlist that was loaded or rebooked, since those are built by the same functions.
+- **A shortlist can't break the rules** (shortlist.stet). The downloads that are due by each day fit in the nights up to it, and each finishes by the day that it's due. Every episode is booked at a real airing by the due date, and every pack has a plane by then. No day goes over the listening time, no two broadcasts overlap, and a lesson that needs pictures has a video, slides or a pack. That includes a shortlist that was loaded or rebooked, since those are built by the same functions.
+- **No child hears a lesson before the pictures that it needs** (`Schedule` in delivery.stet). In every offer and every shortlisted lesson, the slides finish no later than the day of the first broadcast, and the packs land before that day.
 - **A version is offered exactly when it fits** around what's already booked (`consider` in offers.stet). The shortlist will accept any offer that was worked out from it, and a version is only turned down if no choice of airings would make it fit.
 - **An offer has as many arrival dates as parts,** and none is after the due date (delivery.stet).
 - **No night's downloads go over the allowance,** in the figures that the chart is given (satellite.stet and usage.stet).
 
 ## What's only tested
 
-- That the arrival dates are the right ones, and not just on time. Generated tests compare them with a separate model that lives through the month a day at a time.
-- Adding up a version's megabytes and a lesson's minutes on a day, and reading the radio's and the plane's timetables. The claims share those few lines with the code.
+- That the arrival dates are the right ones, and not just on time, and that the airings taken are the first that would do. Generated tests compare them with a separate model that lives through the month a day at a time.
+- Adding up a version's megabytes and a lesson's minutes on a day, working out the day that its downloads are due, and reading the radio's and the plane's timetables. The claims share those few lines with the code.
 - Choosing the richest version, the reasons given, the warnings on the cards, the search, and which version a lesson gets when it's rebooked.
 - That a saved shortlist loads as it was. A saved entry that breaks a rule or names an unknown lesson is left out without a notice.
 - Everything that's drawn, and the note for the family. Page tests read back the figures, lists and charts. Printing isn't tested.

@@ -12,7 +12,7 @@ test "each version shows when it would arrive, or what stops it" {
     "Video 260 MB · 5 Feb",
     "Audio + slides 60 MB · 1 Feb",
     "Audio No pictures",
-    "Radio + print 20 min · 4 Feb",
+    "Radio + print 20 min · 8 Feb",
   ]
   expect card(tab, "moon", ".complete") == ["Complete Fri 5 Feb"]
   expect card(tab, "moon", ".extra") == ["Moon diary (optional) Thu 11 Feb"]
@@ -22,8 +22,8 @@ test "picking another version shows its parts" {
   tab = open_tab("/")
   tab.click("Why the Moon changes shape: Radio + print")
   expect card(tab, "moon", ".part")
-    == ["Broadcast 9:00 am, 20 min Mon 1 Feb", "Moon cards by plane Thu 4 Feb"]
-  expect card(tab, "moon", ".complete") == ["Complete Thu 4 Feb"]
+    == ["Broadcast 9:00 am, 20 min Mon 8 Feb", "Moon cards by plane Thu 4 Feb"]
+  expect card(tab, "moon", ".complete") == ["Complete Mon 8 Feb"]
   expect tab.attribute(css("[data-lesson=moon] .part.by-mail .track"), "style") == "--day: 4;"
 
   // Once the cards would be late, the pick gives way to a version that isn't.
@@ -70,7 +70,7 @@ test "a lesson that's too late suggests the first due date that works" {
 test "the calendar counts the lessons that could arrive by each day" {
   tab = open_tab("/")
   tab.click("Jarrah")
-  expect tab.texts(css(".day small"))[..11].join(" ") == "0 1 2 2 3 3 3 3 3 5 5"
+  expect tab.texts(css(".day small"))[..11].join(" ") == "0 1 1 1 2 2 2 3 3 5 5"
 }
 
 test "the topic and the search narrow the lessons" {

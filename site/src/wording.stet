@@ -57,6 +57,7 @@ pub fn obstacle(found: Obstacle) -> Text {
     :no_listening_time => "Not enough listening time"
     :no_plane => "No plane this month"
     :late_plane(day) => "Lands {date_text(day)}"
+    :pictures_too_late => "Pictures would miss the broadcast"
   }
 }
 

@@ -59,11 +59,26 @@ pub fn Booking.clashes_with(self, other: Session) -> Bool {
   @sessions.any(session => session.overlaps(other))
 }
 
+// A broadcast is live, so a lesson that needs pictures has to have them by its first one.
+fn Booking.pictures_needed_on(self) -> Day? {
+  if @lesson.needs_pictures { (try @sessions.first()).day } else { none }
+}
+
+// Downloads come overnight, so slides can finish on the very day of their broadcast.
+pub fn Booking.downloads_due(self) -> Day {
+  if @version.downloads_pictures() and @pictures_needed_on() is some(day) { day } else { @due }
+}
+
 // Whether the booking keeps the rules that don't depend on what else is booked.
 pub fn Booking.is_sound(self, connection: Connection) -> Bool {
   @lesson.works_as(@version)
     and hears_all(@sessions, @version.episodes, @due)
     and @version.packs.all(pack => connection.lands_by(pack, @due))
+    and (if @pictures_needed_on() is some(day) {
+      @version.packs.all(pack => connection.lands_before(pack, day))
+    } else {
+      true
+    })
 }
 
 test "broadcasts that only touch don't overlap" {

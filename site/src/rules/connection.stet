@@ -45,6 +45,13 @@ pub fn Connection.lands_by(self, pack: Pack, due: Day) -> Bool {
   @landing(pack) is some(day) and day <= due
 }
 
+// A plane has no set hour, so its pack can only be counted on from the day after.
+pub fn Connection.lands_before(self, pack: Pack, needed: Day) -> Bool {
+  claim result == (any day: Day { pack.ready <= day < needed and @has_plane_on(day) })
+
+  @landing(pack) is some(day) and day < needed
+}
+
 test "a pack goes on the first plane once it's ready" {
   thursdays = Connection { mail_day: :thursday }
   expect thursdays.landing(Pack { name: "Cards", ready: 4 }) == 4

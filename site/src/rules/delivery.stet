@@ -6,7 +6,11 @@ import ./lesson { Medium, Version }
 import ./satellite
 import ./shortlist { Shortlist, can_take, downloads_finish_on_time }
 
-pub type Route = satellite(megabytes: u16, medium: Medium) | radio(start: TimeOfDay, minutes: u8) | mail
+pub type Route =
+  | satellite(megabytes: u16, medium: Medium)
+  | radio(start: TimeOfDay, minutes: u8)
+  | mail
+
 pub data Delivery { part: Text, route: Route, day: Day }
 
 // A booking, and when its parts come.
@@ -47,15 +51,24 @@ pub fn Schedule.complete_on(self) -> Day {
   last
 }
 
+// No broadcast comes before the first session, and no picture that's needed comes after it.
+spec fn keeps_pictures_first(booking: Booking, delivery: Delivery) -> Bool {
+  first = booking.sessions.first() else return delivery.route is not :radio(_, _)
+  if delivery.route is :radio(_, _) { return delivery.day >= first.day }
+  not (booking.lesson.needs_pictures and delivery.has_pictures_after(first.day))
+}
+
 // `ahead` is the number of megabytes that the dish has to fetch first.
 fn schedule(booking: Booking, connection: Connection, ahead: Int) -> Schedule {
   proved require booking.is_sound(connection)
-  require ahead + booking.version.megabytes() <= connection.nightly_megabytes * booking.due
+  require ahead + booking.version.megabytes()
+    <= connection.nightly_megabytes * booking.downloads_due()
   claim result.booking == booking
 
   version = booking.version
   var deliveries = List<Delivery>(), fetched = ahead
   for at, download in version.downloads {
+    invariant deliveries.all(delivery => keeps_pictures_first(booking, delivery))
     invariant fetched + version.downloads[at..].sum(rest => Int(rest.megabytes))
       == ahead + version.megabytes()
 
@@ -67,11 +80,15 @@ fn schedule(booking: Booking, connection: Connection, ahead: Int) -> Schedule {
   }
 
   for at, session in booking.sessions {
+    invariant deliveries.all(delivery => keeps_pictures_first(booking, delivery))
+
     route = Route.radio(session.start, session.minutes)
     deliveries.push(Delivery { part: version.episodes[at].name, route, day: session.day })
   }
 
   for pack in version.packs {
+    invariant deliveries.all(delivery => keeps_pictures_first(booking, delivery))
+
     day = connection.landing(pack) else panic("it was booked with no plane")
     deliveries.push(Delivery { part: pack.name, route: :mail, day })
   }
@@ -84,23 +101,22 @@ pub fn forecast(shortlist: Shortlist, booking: Booking) -> Schedule {
   proved require can_take(shortlist, booking)
   claim result.booking == booking
 
-  schedule(
-    booking,
-    shortlist.connection,
-    satellite.megabytes_due_by(shortlist.bookings, booking.due),
-  )
+  schedule(booking, shortlist.connection, satellite.megabytes_ahead_of(shortlist.bookings, booking))
 }
 
 // When everything on the shortlist arrives.
 pub fn schedules(shortlist: Shortlist) -> List<Schedule> {
   claim result.map(found => found.booking) == shortlist.bookings
 
-  var found = List<Schedule>(), ahead = 0
-  for at, booking in shortlist.bookings {
+  queue = shortlist.queue()
+  var found = List<Schedule>()
+  for booking in shortlist.bookings {
+    turn = queue.find(booking) else panic("it isn't in the queue")
+
     // This is why what's ahead of a booking never makes it late.
-    proof downloads_finish_on_time(shortlist, at)
+    proof downloads_finish_on_time(shortlist, turn)
+    ahead = queue[..turn].sum(other => other.version.megabytes())
     found.push(schedule(booking, shortlist.connection, ahead))
-    ahead += booking.version.megabytes()
   }
 
   found

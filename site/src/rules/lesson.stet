@@ -49,9 +49,11 @@ pub fn Version.megabytes(self) -> Int {
 
 pub fn Version.minutes(self) -> Int { @episodes.sum(episode => Int(episode.minutes)) }
 
-pub fn Version.is_audio_alone(self) -> Bool {
-  @packs.is_empty() and @downloads.all(download => download.medium == :audio)
+pub fn Version.downloads_pictures(self) -> Bool {
+  @downloads.any(download => download.medium != :audio)
 }
+
+pub fn Version.is_audio_alone(self) -> Bool { @packs.is_empty() and not @downloads_pictures() }
 
 pub fn Lesson.works_as(self, version: Version) -> Bool {
   spec has_something_to_see = version.packs.size > 0

@@ -5,7 +5,7 @@ import ./connection { Connection }
 import ./delivery { Schedule, forecast }
 import ./lesson { Episode, Lesson, Version }
 import ./radio
-import ./shortlist { Shortlist, can_take }
+import ./shortlist { Shortlist, can_fetch, can_take }
 
 pub data Request { pupil: Text, due: Day }
 
@@ -20,6 +20,7 @@ pub type Obstacle =
   | no_listening_time
   | no_plane
   | late_plane(landing: Day)
+  | pictures_too_late
 
 pub type Outcome = offered(Schedule) | blocked(Obstacle)
 
@@ -59,7 +60,8 @@ pub fn consider(
     )
   }
 
-  sessions = radio.tune_in(shortlist.bookings, connection.listening_minutes, version.episodes, due)
+  (booked, limit) = (shortlist.bookings, connection.listening_minutes)
+  var sessions = radio.tune_in(booked, limit, version.episodes, due)
     else return :blocked(radio_obstacle(shortlist, version.episodes, due))
   if version.packs.first_where(pack => not connection.lands_by(pack, due)) is some(pack) {
     return :blocked(
@@ -67,7 +69,37 @@ pub fn consider(
     )
   }
 
+  // Every part can come by the due date, but the broadcasts may have to wait for the pictures.
+  if lesson.needs_pictures and not version.episodes.is_empty() {
+    from = first_day_with_pictures(shortlist, version) else return :blocked(:pictures_too_late)
+    sessions = radio.tune_in(booked, limit, version.episodes, due, from: from)
+      else return :blocked(:pictures_too_late)
+  }
+
   :offered(forecast(shortlist, Booking { pupil: request.pupil, lesson, version, due, sessions }))
+}
+
+// Whether the day could begin with a version's pictures in the house, and nothing else made late.
+spec fn has_pictures_on(shortlist: Shortlist, version: Version, day: Day) -> Bool {
+  version.packs.all(pack => shortlist.connection.lands_before(pack, day))
+    and (not version.downloads_pictures() or can_fetch(shortlist, version.megabytes(), day))
+}
+
+fn first_day_with_pictures(shortlist: Shortlist, version: Version) -> Day? {
+  claim every day: Day {
+    has_pictures_on(shortlist, version, day) == (result is some(first) and first <= day)
+  }
+
+  for day in 1..=last_day {
+    invariant every earlier in 1..day { not has_pictures_on(shortlist, version, earlier) }
+
+    has_packs = version.packs.all(pack => shortlist.connection.lands_before(pack, day))
+    has_slides =
+      not version.downloads_pictures() or version.megabytes() <= shortlist.spare_megabytes(day)
+    if has_packs and has_slides { return day }
+  }
+
+  none
 }
 
 // Finds what stops these episodes from being heard, by trying again with fewer limits.

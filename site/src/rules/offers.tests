@@ -44,6 +44,33 @@ test "a broadcast that's on time isn't offered while its picture cards are late"
   expect obstacle(Shortlist(Connection { listening_minutes: 30 }), version, 28) == :no_plane
 }
 
+test "only a lesson that needs pictures has to have its cards before the day of its broadcast" {
+  version = Version {
+    episodes: [episode(10, [(:thursday, 540)])],
+    packs: [Pack { name: "Cards", ready: 1 }],
+  }
+
+  expect obstacle(Shortlist(everything), version, 4) is none
+  expect obstacle(Shortlist(everything), version, 3, needs_pictures: true) == :not_on_air
+  expect obstacle(Shortlist(everything), version, 10, needs_pictures: true) == :pictures_too_late
+  expect obstacle(Shortlist(everything), version, 11, needs_pictures: true) is none
+
+  // With no broadcast, a pack that lands on the due date is still on time.
+  printed = Version { packs: version.packs }
+  expect obstacle(Shortlist(everything), printed, 4, needs_pictures: true) is none
+}
+
+test "slides may finish on the day of their broadcast, and no later" {
+  broadcast = episode(10, [(:tuesday, 540)])
+  fitting = Version { ..file(:pictures, 100), episodes: [broadcast] }
+  larger = Version { ..file(:pictures, 101), episodes: [broadcast] }
+  expect obstacle(Shortlist(everything), fitting, 2, needs_pictures: true) is none
+  expect obstacle(Shortlist(everything), larger, 2, needs_pictures: true) == :too_big(101, 100)
+  expect obstacle(Shortlist(everything), larger, 8, needs_pictures: true) == :pictures_too_late
+  expect obstacle(Shortlist(everything), larger, 9, needs_pictures: true) is none
+  expect obstacle(Shortlist(everything), larger, 8) is none
+}
+
 test "neither a recording nor a broadcast will do for a lesson that needs pictures" {
   broadcast = Version { episodes: [episode(10, [(:monday, 540)])] }
   expect obstacle(Shortlist(everything), file(:audio, 5), 9, needs_pictures: true) == :no_pictures

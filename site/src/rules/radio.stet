@@ -67,29 +67,32 @@ pub spec fn is_a_way(
   bookings: [Booking],
   limit: ListeningTime,
   episodes: [Episode],
+  from: Day,
   due: Day,
 ) -> Bool {
-  hears_all(sessions, episodes, due) and sessions.all(session => can_hear(bookings, limit, session))
+  hears_all(sessions, episodes, due)
+    and sessions.all(session => session.day >= from and can_hear(bookings, limit, session))
 }
 
-// Picks a session for each episode. Taking the earliest each time leaves the most days for the
-// rest, so this finds a way whenever there is one.
+// Picks a session for each episode, on or after the day `from`. Taking the earliest each time
+// leaves the most days for the rest, so this finds a way whenever there is one.
 pub fn tune_in(
   bookings: [Booking],
   limit: ListeningTime,
   episodes: [Episode],
   due: Day,
+  from: Day = 1,
 ) -> List<Session>? {
-  claim if result is some(sessions) { is_a_way(sessions, bookings, limit, episodes, due) }
+  claim if result is some(sessions) { is_a_way(sessions, bookings, limit, episodes, from, due) }
   claim every other: List<Session> {
-    if is_a_way(other, bookings, limit, episodes, due) { result is not none }
+    if is_a_way(other, bookings, limit, episodes, from, due) { result is not none }
   }
 
-  var sessions = List<Session>(), after = 0
+  var sessions = List<Session>(), after = from - 1
   for at, episode in episodes {
-    invariant after >= 0 and sessions.all(session => session.day <= after)
+    invariant after >= from - 1 and sessions.all(session => session.day <= after)
     invariant every other: List<Session> {
-      if is_a_way(other, bookings, limit, episodes, due) and at < episodes.size {
+      if is_a_way(other, bookings, limit, episodes, from, due) and at < episodes.size {
         after < other[at].day
       }
     }

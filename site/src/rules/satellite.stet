@@ -1,4 +1,4 @@
-// A household's downloads wait in one queue, with the earliest due date at the front. In the small
+// A household's downloads wait in one queue, with those due soonest at the front. In the small
 // hours of each day the dish works through as much of the queue as the allowance lets it, and a
 // file that doesn't finish resumes the next night. So day 3 has had three nights' allowance.
 import ./booking { Booking }
@@ -8,7 +8,7 @@ import ./connection { Allowance }
 pub spec fn total(queue: [Booking]) -> Int { queue.sum(booking => booking.version.megabytes()) }
 
 pub spec fn total_due_by(queue: [Booking], day: Int) -> Int {
-  queue.sum(booking => if booking.due <= day { booking.version.megabytes() } else { 0 })
+  queue.sum(booking => if booking.downloads_due() <= day { booking.version.megabytes() } else { 0 })
 }
 
 // How much of the booking at `position` has come after some nights.
@@ -19,7 +19,19 @@ pub spec fn received(queue: [Booking], position: Int, nightly: Int, nights: Int)
 pub fn megabytes_due_by(queue: [Booking], day: Day) -> Int {
   claim result == total_due_by(queue, day)
 
-  queue.sum(booking => if booking.due <= day { booking.version.megabytes() } else { 0 })
+  queue.sum(booking => if booking.downloads_due() <= day { booking.version.megabytes() } else { 0 })
+}
+
+// What the dish would fetch before a booking that's still to be added to a shortlist.
+pub fn megabytes_ahead_of(queue: [Booking], added: Booking) -> Int {
+  claim result <= total_due_by(queue, added.downloads_due())
+
+  turn = (added.downloads_due(), added.due)
+  queue.sum(booking => if (booking.downloads_due(), booking.due) <= turn {
+    booking.version.megabytes()
+  } else {
+    0
+  })
 }
 
 // The largest download that could still be due on this day. That can be less than what's unused by
@@ -76,7 +88,7 @@ pub fn shares(queue: [Booking], nightly: Allowance, night: Day) -> List<Int> {
 }
 
 pub proof fn front_is_due_first(queue: [Booking], count: Int, day: Day) {
-  require 0 <= count <= queue.size and (every i in 0..count { queue[i].due <= day })
+  require 0 <= count <= queue.size and (every i in 0..count { queue[i].downloads_due() <= day })
   claim total(queue[..count]) <= total_due_by(queue, day)
 
   if count > 0 { front_is_due_first(queue[1..], count - 1, day) }

@@ -21,7 +21,7 @@ pub type Shortlist { pub readonly connection: Connection, pub readonly bookings:
   claim every i in 0..@bookings.size {
     every j in 0..@bookings.size { i == j or are_apart(@bookings[i], @bookings[j]) }
   }
-  // The list is the download queue, so it's in order of due date.
+  // The list is in order of due date.
   claim every later in 0..@bookings.size {
     every earlier in 0..later { @bookings[earlier].due <= @bookings[later].due }
   }
@@ -43,8 +43,29 @@ pub fn Shortlist.has(self, lesson_id: Str) -> Bool {
   @bookings.any(booking => booking.lesson.id == lesson_id)
 }
 
+// The order in which the dish works. Slides go ahead of their place on the list, to be in time for
+// their broadcast.
+pub fn Shortlist.queue(self) -> List<Booking> {
+  claim is_permutation(result, @bookings)
+  claim every later in 0..result.size {
+    every earlier in 0..later {
+      result[earlier].downloads_due() <= result[later].downloads_due()
+    }
+  }
+
+  @bookings.sorted_by(booking => booking.downloads_due())
+}
+
 pub fn Shortlist.spare_megabytes(self, due: Day) -> Int {
   satellite.spare_megabytes(@bookings, @connection.nightly_megabytes, due)
+}
+
+// Whether the dish could fetch this much more by a day, without making anything else late.
+pub spec fn can_fetch(shortlist: Shortlist, megabytes: Int, due: Day) -> Bool {
+  every day in due..=last_day {
+    satellite.total_due_by(shortlist.bookings, day) + megabytes
+      <= shortlist.connection.nightly_megabytes * day
+  }
 }
 
 // Whether the rules would all still hold with this booking added.
@@ -52,10 +73,7 @@ pub spec fn can_take(shortlist: Shortlist, booking: Booking) -> Bool {
   (connection, booked) = (shortlist.connection, shortlist.bookings)
   booking.is_sound(connection)
     and (every other in booked { are_apart(other, booking) })
-    and (every day in booking.due..=last_day {
-      satellite.total_due_by(booked, day) + booking.version.megabytes()
-        <= connection.nightly_megabytes * day
-    })
+    and can_fetch(shortlist, booking.version.megabytes(), booking.downloads_due())
     and (every session in booking.sessions {
       radio.listening_on(booked, session.day) + session.minutes <= connection.listening_minutes
     })
@@ -66,7 +84,7 @@ fn Shortlist.has_room_for(self, booking: Booking) -> Bool {
 
   not @has(booking.lesson.id)
     and booking.is_sound(@connection)
-    and booking.version.megabytes() <= @spare_megabytes(booking.due)
+    and booking.version.megabytes() <= @spare_megabytes(booking.downloads_due())
     and booking.sessions.all(
       session => radio.is_free(@bookings, @connection.listening_minutes, session)
     )
@@ -101,14 +119,15 @@ pub fn Shortlist.remove(edit self, lesson_id: Str) -> Booking? {
   @bookings.remove(position)
 }
 
-// Every download has finished by its own due date, whatever is ahead of it in the queue.
+// Every download has finished by the day that it's due, whatever is ahead of it in the queue.
 pub proof fn downloads_finish_on_time(shortlist: Shortlist, position: Int) {
   require 0 <= position < shortlist.bookings.size
 
-  spec booking = shortlist.bookings[position]
+  spec queue = shortlist.queue()
+  spec booking = queue[position]
   spec nightly = shortlist.connection.nightly_megabytes
-  claim satellite.received(shortlist.bookings, position, nightly, booking.due)
+  claim satellite.received(queue, position, nightly, booking.downloads_due())
     == booking.version.megabytes()
 
-  satellite.front_is_due_first(shortlist.bookings, position + 1, booking.due)
+  satellite.front_is_due_first(queue, position + 1, booking.downloads_due())
 }

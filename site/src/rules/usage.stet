@@ -3,13 +3,14 @@ import ./calendar { Day }
 import ./satellite
 import ./shortlist { Shortlist }
 
-// These two have an amount for each booking, in the shortlist's order.
+// There's an amount for each booking, in the order of the download queue.
 pub fn megabytes_on(shortlist: Shortlist, day: Day) -> List<Int> {
   claim result.sum() <= shortlist.connection.nightly_megabytes
 
-  satellite.shares(shortlist.bookings, shortlist.connection.nightly_megabytes, day)
+  satellite.shares(shortlist.queue(), shortlist.connection.nightly_megabytes, day)
 }
 
+// There's an amount for each booking, in the shortlist's order.
 pub fn minutes_on(shortlist: Shortlist, day: Day) -> List<Int> {
   claim result.sum() <= shortlist.connection.listening_minutes
 

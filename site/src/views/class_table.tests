@@ -16,7 +16,7 @@ test "the class's table has each station's best version, with the widest reach f
   expect row(tab, "moon") == [
     "Video Tue 2 Feb",
     "Video Fri 5 Feb",
-    "Radio + print Wed 3 Feb",
+    "Radio + print Mon 8 Feb",
     "Audio + slides Fri 5 Feb",
     "Can't arrive",
   ]
@@ -31,10 +31,10 @@ test "a shortlisted lesson only counts if it's complete by the date that's asked
   tab.type("Search lessons", "moon")
   tab.click("Due Fri 5 Feb")
   expect row(tab, "moon")[1] == "Video Fri 5 Feb Shortlisted"
-  expect tab.texts(css(".reached")) == ["4 of 5"]
+  expect tab.texts(css(".reached")) == ["3 of 5"]
   tab.click("Due Thu 4 Feb")
   expect row(tab, "moon")[1] == "Video Fri 5 Feb Shortlisted, later"
-  expect tab.texts(css(".reached")) == ["2 of 5"]
+  expect tab.texts(css(".reached")) == ["1 of 5"]
 }
 
 // The table has no buttons for paging, so this fails if the library outgrows one page.

@@ -11,6 +11,7 @@ import ./symbols { Channel, ChannelIcon }
 pub view MonthChart() {
   live shown = with_preview(planner.shortlist, planner.preview)
   live previewed = @shown.bookings.find_where(booking => booking == planner.preview)
+  live previewed_download = @shown.queue().find_where(booking => booking == planner.preview)
 
   connection = planner.shortlist.connection
   spare = planner.shortlist.spare_megabytes(planner.due)
@@ -29,7 +30,7 @@ pub view MonthChart() {
           amounts={usage.megabytes_on(@shown, day)}
           limit={connection.nightly_megabytes}
           unit="MB"
-          previewed={@previewed}
+          previewed={@previewed_download}
         />
       }
     </Lane>

@@ -23,7 +23,7 @@ test "the chart shows each night's downloads, each day's listening and each plan
   expect reading(tab, "satellite", 8) == "Mon 8 Feb: 40 of 60 MB"
   expect tab.attribute(css(".by-satellite [data-day='8'] i"), "style") == "height: 66%;"
   expect reading(tab, "satellite", 9) == "Tue 9 Feb: 0 of 60 MB"
-  expect reading(tab, "radio", 1) == "Mon 1 Feb: 20 of 40 min"
+  expect reading(tab, "radio", 8) == "Mon 8 Feb: 20 of 40 min"
   expect reading(tab, "radio", 3) == "Wed 3 Feb: 0 of 40 min"
   expect [4, 11, 18].map(day => reading(tab, "mail", day) else "")
     == ["Thu 4 Feb: 1 pack", "Thu 11 Feb: 1 pack", "Thu 18 Feb: 0 packs"]
@@ -37,6 +37,15 @@ test "pointing at a lesson previews it, without spending anything" {
   expect tab.is_visible("480 MB free by 8 Feb")
   tab.hover(css("h1"))
   expect tab.count(css(".chart .bar i")) == 0
+}
+
+test "slides are previewed at the front of the queue, though their lesson is last on the list" {
+  tab = open_tab("/")
+  add(tab, "Why the Moon changes shape")
+  tab.click("How a storm builds: Radio + slides")
+  expect tab.count(css(".by-satellite .striped")) == 1
+  expect tab.attribute(css(".by-satellite [data-day='1'] .striped"), "style") == "height: 40%;"
+  expect tab.count(css(".by-radio [data-day='2'] .striped")) == 1
 }
 
 test "the chart follows the pupil's connection" {

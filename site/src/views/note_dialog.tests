@@ -16,7 +16,8 @@ test "the note lists every part for both children, in the order that they come" 
   tab.click("Where bore water comes from: Radio")
   add(tab, "Where bore water comes from")
   tab.click("Note for the family")
-  expect tab.texts(css("dialog dt")) == ["Mon 1 Feb", "Tue 2 Feb", "Thu 4 Feb", "Thu 11 Feb"]
+  expect tab.texts(css("dialog dt"))
+    == ["Mon 1 Feb", "Tue 2 Feb", "Thu 4 Feb", "Mon 8 Feb", "Thu 11 Feb"]
   expect tab.count(css("dialog dd")) == 6
 
   tab.click("Copy")
@@ -26,7 +27,6 @@ test "the note lists every part for both children, in the order that they come" 
 
     Mon 1 Feb
     - Downloaded overnight: “How a storm builds” for Tom (Slides)
-    - Radio at 9:00 am, 20 min: “Why the Moon changes shape” for Ruby (Broadcast)
 
     Tue 2 Feb
     - Radio at 9:15 am, 20 min: “How a storm builds” for Tom (Broadcast)
@@ -34,6 +34,9 @@ test "the note lists every part for both children, in the order that they come" 
     Thu 4 Feb
     - Radio at 2:00 pm, 25 min: “Where bore water comes from” for Tom (Broadcast)
     - On the mail plane: “Why the Moon changes shape” for Ruby (Moon cards)
+
+    Mon 8 Feb
+    - Radio at 9:00 am, 20 min: “Why the Moon changes shape” for Ruby (Broadcast)
 
     Thu 11 Feb
     - On the mail plane: “Why the Moon changes shape” for Ruby (Moon diary, optional)

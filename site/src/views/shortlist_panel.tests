@@ -31,7 +31,13 @@ test "the version that's picked is the one that's added" {
   expect card(tab, "moon", ".knock-on") == ["Leaves the others here as they are"]
   add(tab, moon)
   expect tab.texts(css(".entries .what")) == ["Radio + print for Ruby · 20 min"]
-  expect card(tab, "birds", ".blocked") == ["Radio Clashes with “{moon}”"]
+
+  // The Moon is heard on Mon 8 Feb, and the tables hold the Monday before it.
+  tab.click("Maths")
+  tab.click("Times tables muster: Radio")
+  add(tab, "Times tables muster")
+  tab.click("Science")
+  expect card(tab, "birds", ".blocked") == ["Radio Clashes with “Times tables muster”"]
 }
 
 test "brothers and sisters share an allowance, and other households don't" {
