@@ -1,0 +1,52 @@
+// Opening the page on a shortlist that no longer keeps the rules.
+import test_tabs { BrowserTab, css, open_tab }
+import ./steps { card, shortlisted }
+
+with test_tabs
+
+const moon = "Why the Moon changes shape"
+
+fn open_with(saved: Str) -> BrowserTab {
+  tab = open_tab("/")
+  tab.store(:local, "station-lessons", saved)
+  tab.reload()
+  tab
+}
+
+// Jarrah's Moon is heard on Mon 1 Feb, and its cards land on Wed 3 Feb.
+fn early_moon(due: Int) -> Text {
+  `{"households":{"mulga":{"connection":{"nightly_megabytes":0,"listening_minutes":60,`
+    + `"mail_day":"wednesday","airstrip_opens":1},"entries":[{"lesson":"moon","version":3,`
+    + `"pupil":"Jarrah","due":`
+    + "{due}"
+    + `,"sessions":[{"day":1,"start":540,"minutes":20}]}]}}}`
+}
+
+fn notices(tab: BrowserTab) -> List<Text> { tab.texts(css(".notices li")) }
+
+const moon_moved = "“{moon}” for Jarrah has moved, and is now heard on Mon 8 Feb at 9:00 am."
+
+test "a saved broadcast that's before its pictures moves, and the first screen says so" {
+  tab = open_with(early_moon(8))
+  expect notices(tab) == [moon_moved]
+  tab.click("Jarrah")
+  expect shortlisted(tab) == [moon]
+  expect card(tab, "moon", "p") == ["On the shortlist for Jarrah, complete Mon 8 Feb"]
+  tab.click("Note for the family")
+  expect tab.texts(css("dialog dt, dialog dd"))[2..4]
+    == ["Mon 8 Feb", "Radio at 9:00 am, 20 min: “{moon}” for Jarrah (Broadcast)"]
+}
+
+test "a saved lesson with no airing left comes off, and the first screen says so" {
+  tab = open_with(early_moon(5))
+  expect notices(tab)
+    == ["“{moon}” for Jarrah can't arrive by Fri 5 Feb, and has come off the shortlist."]
+  tab.click("Jarrah")
+  expect shortlisted(tab).is_empty()
+}
+
+test "the page says when nothing that was saved can be read" {
+  lost = "The saved shortlists couldn't be read, so they've all been started again."
+  expect not open_tab("/").is_visible(lost)
+  expect open_with("not a shortlist").is_visible(lost)
+}
