@@ -28,6 +28,9 @@ pub fn Saved.shortlist(self, station: Station) -> Shortlist {
   shortlist
 }
 
+// What the teacher has to be told about the lessons that didn't load as they were saved.
+pub fn Saved.notices(self, station: Station) -> List<Text> { [] }
+
 pub fn Saved.keep(edit self, station: Station, shortlist: Shortlist) {
   @households[station.id] = Household {
     connection: shortlist.connection,
