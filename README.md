@@ -35,6 +35,8 @@ The brief left these open, and the page decides them so:
 - A pack goes on the first plane after it's ready, and the plane has room for any number. Every pack counts as having pictures.
 - An optional extra comes by mail. It never holds a lesson back, and doesn't count as the lesson's pictures.
 - When a connection changes, what still fits stays. Each other lesson tries other airings, then lighter versions, then richer ones, and otherwise comes off the shortlist.
+- A saved shortlist that no longer keeps the rules is refitted in the same way as it's loaded, and an entry that names an unknown lesson, version or pupil comes off. A notice above the lessons says which moved, switched or came off, at every station, and stays until it's dismissed. The page also says so if what was saved can't be read at all.
+- Undo puts a lesson back with the airings that it had, and is refused if they no longer keep the rules.
 
 ## What's proved
 
@@ -51,7 +53,7 @@ These hold for any lessons and any connection, in calls that return. The claims 
 - That the arrival dates are the right ones, and not just on time, and that the airings taken are the first that would do. Generated tests compare them with a separate model that lives through the month a day at a time.
 - Adding up a version's megabytes and a lesson's minutes on a day, working out the day that its downloads are due, and reading the radio's and the plane's timetables. The claims share those few lines with the code.
 - Choosing the richest version, the reasons given, the warnings on the cards, the search, and which version a lesson gets when it's rebooked.
-- That a saved shortlist loads as it was. A saved entry that breaks a rule or names an unknown lesson is left out without a notice.
+- That each saved lesson loads as it was, or else is named in a notice.
 - Everything that's drawn, and the note for the family. Page tests read back the figures, lists and charts. Printing isn't tested.
 
 ## The code

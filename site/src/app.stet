@@ -7,11 +7,13 @@ import ./planner
 import ./views/choices { Choices }
 import ./views/class_table { ClassTable }
 import ./views/horizon { Horizon }
+import ./views/notices { Notices }
 import ./views/results { NoMatches, Results }
 import ./views/shortlist_panel { ShortlistBar, ShortlistPanel }
 
 view Page() {
   <Horizon/>
+  <Notices/>
   <main class="desk" class.for-class={planner.scope == :whole_class}>
     <Choices/>
     <div class="lessons">

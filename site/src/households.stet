@@ -9,8 +9,13 @@ import ./school/saved { Saved }
 import ./school/stations { Station }
 
 live store = storage.slot("station-lessons", Saved())
+pub live is_unreadable = @store.is_unreadable
 
 pub fn shortlist_of(station: Station) -> Shortlist { @store.value.shortlist(station) }
+
+pub fn notices_for(station: Station) -> List<Text> { @store.value.notices(station) }
+
+pub fn dismiss_notices(station: Station) { @store.change(saved => saved.dismiss_notices(station)) }
 
 // Returns false if the booking no longer fits.
 pub fn add(station: Station, booking: Booking) -> Bool {
@@ -32,5 +37,5 @@ pub fn remove(station: Station, lesson_id: Str) -> Booking? {
 }
 
 pub fn reconnect(station: Station, connection: Connection) {
-  @store.change(saved => saved.keep(station, rebook(saved.shortlist(station), connection)))
+  @store.change(saved => saved.keep(station, rebook(saved.shortlist(station).bookings, connection)))
 }

@@ -1,6 +1,6 @@
 // Opening the page on a shortlist that no longer keeps the rules.
 import test_tabs { BrowserTab, css, open_tab }
-import ./steps { card, shortlisted }
+import ./steps { add, card, shortlisted }
 
 with test_tabs
 
@@ -43,6 +43,25 @@ test "a saved lesson with no airing left comes off, and the first screen says so
     == ["“{moon}” for Jarrah can't arrive by Fri 5 Feb, and has come off the shortlist."]
   tab.click("Jarrah")
   expect shortlisted(tab).is_empty()
+}
+
+test "a notice outlasts a reload and other changes, until it's dismissed in any tab" {
+  (first, second) = (open_with(early_moon(8)), open_tab("/"))
+  second.click("Jarrah")
+  add(second, "Birds by ear")
+  first.reload()
+  expect notices(first) == [moon_moved] and notices(second) == [moon_moved]
+  first.click("Dismiss the notice for Mulga Bore")
+  expect notices(first).is_empty() and notices(second).is_empty()
+  expect shortlisted(second) == [moon, "Birds by ear"]
+}
+
+test "a notice that's dismissed at once doesn't come back" {
+  tab = open_with(early_moon(8))
+  tab.click("Dismiss the notice for Mulga Bore")
+  tab.reload()
+  tab.click("Jarrah")
+  expect notices(tab).is_empty() and shortlisted(tab) == [moon]
 }
 
 test "the page says when nothing that was saved can be read" {

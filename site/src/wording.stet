@@ -99,11 +99,31 @@ pub fn mail(connection: Connection) -> Text {
 pub fn fate(booking: Booking, found: Fate) -> Text? {
   change = match found {
     :unchanged => return none
-    :moved_broadcast => "would be heard at another time"
+    :moved_broadcast(_) => "would be heard at another time"
     :switched(version) =>
       "would switch from {version_name(booking.version)} to {version_name(version)}"
     :dropped => "couldn't arrive in time, and would come off the shortlist"
   }
 
   "“{booking.lesson.title}” {change}."
+}
+
+// What became of a saved booking as it was loaded.
+pub fn refitted(booking: Booking, found: Fate) -> Text? {
+  change = match found {
+    :unchanged => return none
+    :moved_broadcast(sessions) => {
+      times = sessions.map(session => "{date_text(session.day)} at {time_text(session.start)}")
+      "has moved, and is now heard on {times.join(" and ")}"
+    }
+    :switched(version) =>
+      "has switched from {version_name(booking.version)} to {version_name(version)}"
+    :dropped => "can't arrive by {date_text(booking.due)}, and has come off the shortlist"
+  }
+
+  "“{booking.lesson.title}” for {booking.pupil} {change}."
+}
+
+pub fn unrecognised(title: Str, pupil: Str) -> Text {
+  "“{title}” for {pupil} doesn't match the school's records, and has come off the shortlist."
 }

@@ -1,16 +1,16 @@
-// Fits a shortlist to a connection that has changed, as when the airstrip floods.
-import ./booking { Booking }
+// Fits bookings to a connection, when it has changed or when they've been loaded.
+import ./booking { Booking, Session }
 import ./connection { Connection }
 import ./lesson { Version }
 import ./offers { Request, consider }
 import ./shortlist { Shortlist }
 
-pub fn rebook(shortlist: Shortlist, connection: Connection) -> Shortlist {
+pub fn rebook(bookings: [Booking], connection: Connection) -> Shortlist {
   claim result.connection == connection
 
   // Whatever still fits as it is goes in first, so that a substitute can't take its place.
   var rebooked = Shortlist(connection), stranded = List<Booking>()
-  for booking in shortlist.bookings {
+  for booking in bookings {
     if not rebooked.add(booking) { stranded.push(booking) }
   }
 
@@ -35,11 +35,11 @@ fn substitute(shortlist: Shortlist, booking: Booking) -> Booking? {
   none
 }
 
-pub type Fate = unchanged | moved_broadcast | switched(Version) | dropped
+pub type Fate = unchanged | moved_broadcast(List<Session>) | switched(Version) | dropped
 
 pub fn fate_of(booking: Booking, rebooked: Shortlist) -> Fate {
   now = rebooked.bookings.first_where(other => other.lesson.id == booking.lesson.id)
     else return :dropped
   if now.version != booking.version { return :switched(now.version) }
-  if now.sessions != booking.sessions { :moved_broadcast } else { :unchanged }
+  if now.sessions != booking.sessions { :moved_broadcast(now.sessions) } else { :unchanged }
 }

@@ -8,7 +8,7 @@ fn shortlist_of(connection: Connection, bookings: [Booking]) -> Shortlist {
 }
 
 fn fates(shortlist: Shortlist, connection: Connection) -> List<Fate> {
-  shortlist.bookings.map(booking => fate_of(booking, rebook(shortlist, connection)))
+  shortlist.bookings.map(booking => fate_of(booking, rebook(shortlist.bookings, connection)))
 }
 
 fn flexible(id: Str, due: Int) -> Booking {
@@ -30,7 +30,8 @@ test "with less listening time, a broadcast moves to a later airing" {
   second = Booking { ..radio_booking("b", 1, 600, 20), due: 8 }
   before =
     shortlist_of(Connection { listening_minutes: 40 }, [radio_booking("a", 1, 540, 20), second])
-  expect fates(before, Connection { listening_minutes: 20 }) == [:unchanged, :moved_broadcast]
+  expect fates(before, Connection { listening_minutes: 20 })
+    == [:unchanged, :moved_broadcast([Session { day: 8, start: 600, minutes: 20 }])]
 }
 
 test "a richer version is used sooner than losing the lesson" {

@@ -53,11 +53,11 @@ test "each saved lesson loads as it was or is named in a notice, and stays if it
   expect saved.shortlist(station) == shortlist and saved.notices(station) == notices
 }
 
-test "entries that break the rules or make no sense are left out" {
+test "entries that break the rules are refitted, those that make no sense come off, and each is told" {
   station = stations.home_of("Ruby")
   moon = Entry { lesson: "moon", version: 0, pupil: "Ruby", due: 8, sessions: [] }
   entries: List<Entry> = [
-    Entry { ..moon, version: 2 },
+    Entry { ..moon, lesson: "fractions", version: 2 },
     Entry { ..moon, version: 9 },
     Entry { ..moon, pupil: "Mei" },
     Entry { ..moon, lesson: "gone" },
@@ -66,5 +66,35 @@ test "entries that break the rules or make no sense are left out" {
   ]
   var saved = Saved()
   saved.households[station.id] = Household { connection: station.connection, entries }
-  expect saved.shortlist(station).bookings.map(entry_for) == [moon]
+  expect saved.shortlist(station).bookings.map(entry_for) == [
+    moon,
+    Entry { ..moon, lesson: "fractions", version: 3 },
+    Entry { ..moon, lesson: "water", version: 1 },
+  ]
+
+  unknown = "doesn't match the school's records, and has come off the shortlist."
+  expect saved.notices(station) == [
+    "“Fractions of a damper” for Ruby has switched from Audio to Printed pack.",
+    "“Why the Moon changes shape” for Ruby {unknown}",
+    "“Why the Moon changes shape” for Mei {unknown}",
+    "“gone” for Ruby {unknown}",
+    "“Where bore water comes from” for Ruby has switched from Video to Audio.",
+  ]
+}
+
+test "saved slides that a later lesson pushed past their broadcast move it, and that lesson stays" {
+  station = stations.home_of("Isla")
+  water = Entry { lesson: "water", version: 1, pupil: "Isla", due: 2, sessions: [] }
+  tuesday = Session { day: 2, start: 9 * 60 + 15, minutes: 20 }
+  storm = Entry { lesson: "storms", version: 1, pupil: "Isla", due: 8, sessions: [tuesday] }
+  var saved = Saved()
+  saved.households[station.id] = Household {
+    connection: station.connection,
+    entries: [water, storm],
+  }
+
+  expect saved.shortlist(station).bookings.map(entry_for)
+    == [water, Entry { ..storm, sessions: [Session { day: 5, start: 14 * 60, minutes: 20 }] }]
+  expect saved.notices(station)
+    == ["“How a storm builds” for Isla has moved, and is now heard on Fri 5 Feb at 2:00 pm."]
 }

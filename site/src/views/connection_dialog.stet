@@ -79,7 +79,7 @@ pub view ConnectionDialog(station: Station, shortlist: Shortlist, on.close) {
 }
 
 view Consequences(shortlist: Shortlist, connection: Connection) {
-  live rebooked = rebook(shortlist, connection)
+  live rebooked = rebook(shortlist.bookings, connection)
   live changes =
     shortlist.bookings.filter_map(booking => wording.fate(booking, fate_of(booking, @rebooked)))
 
