@@ -17,3 +17,49 @@ await withPage(async (page) => {
     `),
   ]);
 });
+
+const papers = {
+  A4: { paperWidth: 8.27, paperHeight: 11.69 },
+  "Letter, sideways, with backgrounds": { landscape: true, printBackground: true },
+  A5: { paperWidth: 5.83, paperHeight: 8.27 },
+};
+
+// Whatever is behind or above the note, the sheets hold just its text, and each holds some of it.
+async function expectTheNoteAlone(page, situation) {
+  const note = await page.texts("dialog h2, dialog dt, dialog dd");
+  for (const [name, paper] of Object.entries(papers)) {
+    const sheets = sheetsOf(await page.print(paper));
+    assert.ok(sheets.join("") === squeezed(note.join("")), `${situation}, on ${name}: it isn't just the note`);
+    assert.ok(!sheets.includes(""), `${situation}, on ${name}: a sheet is blank`);
+  }
+}
+
+// The note grows to the whole library, so that it ends at many places on a sheet.
+await withPage(async (page) => {
+  await page.click("Everything");
+  await page.click("Due Sun 28 Feb");
+  const titles = await page.texts("ul.offered h3");
+  assert.equal(titles.length, 24);
+  for (const title of titles) {
+    // The lightest version leaves room for the rest.
+    await page.until((title) => {
+      const versions = [...document.querySelectorAll(`[aria-label="Versions of ${title}"] input`)];
+      versions.at(-1).click();
+      return true;
+    }, title);
+    await page.click(`Add to shortlist: ${title}`);
+    await page.click("Note for the family");
+    await expectTheNoteAlone(page, `up to “${title}”`);
+    await page.click("Close");
+  }
+
+  await page.click(`Remove ${titles[0]}`);
+  await page.click("Note for the family");
+  await page.click("Copy");
+  await page.until(() => /Removed “.*(is copied|wouldn't copy)|(is copied|wouldn't copy).*Removed “/s.test(document.body.textContent));
+  await expectTheNoteAlone(page, "with toasts showing");
+
+  await page.send("Emulation.setDeviceMetricsOverride", { width: 360, height: 640, deviceScaleFactor: 1, mobile: true });
+  await page.until(() => (document.querySelector("dialog").scrollTop = 500));
+  await expectTheNoteAlone(page, "scrolled down, on a phone");
+});
