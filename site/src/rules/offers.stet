@@ -1,7 +1,6 @@
 // Decides which versions of a lesson a pupil can be offered, and says what stops the others.
 import ./booking { Booking, Session }
 import ./calendar { Day, last_day }
-import ./connection { Connection }
 import ./delivery { Schedule, forecast }
 import ./lesson { Episode, Lesson, Version }
 import ./radio

@@ -1,3 +1,4 @@
+import ./connection { Connection }
 import ./lesson { Pack }
 import ./samples { episode, file, lesson_of, radio_booking, video_booking }
 
