@@ -5,7 +5,7 @@ A lesson finder for a distance school. It checks which version of each lesson a 
 It's a web page with no server, written in Stet. Stet's pages are experimental, and this one has only been tried in Chromium.
 
     stet run --watch    # serves it at http://127.0.0.1:8080, and needs Node 22.15 or later
-    stet test
+    stet test --scripts
     stet prove
 
 ## Using it
@@ -54,7 +54,8 @@ These hold for any lessons and any connection, in calls that return. The claims 
 - Adding up a version's megabytes and a lesson's minutes on a day, working out the day that its downloads are due, and reading the radio's and the plane's timetables. The claims share those few lines with the code.
 - Choosing the richest version, the reasons given, the warnings on the cards, the search, and which version a lesson gets when it's rebooked.
 - That each saved lesson loads as it was, or else is named in a notice.
-- Everything that's drawn, and the note for the family. Page tests read back the figures, lists and charts. Printing isn't tested.
+- Everything that's drawn, and the note for the family. Page tests read back the figures, lists and charts.
+- That a printout has the whole note and nothing else, with no blank sheet. test/print_note.mjs has Chromium print notes of up to 24 lessons to PDF, and reads back each sheet's text.
 
 ## The code
 

@@ -45,3 +45,9 @@ h2, h3 { font-family: var(--font-heading); letter-spacing: 0 }
 @media (width <= 900px) {
   .desk { grid-template-columns: minmax(0, 1fr) }
 }
+
+/* The look prints a dialog on top of the page, which would still fill sheets of its own behind it. */
+@media print {
+  :has(~ dialog[open], ~ main dialog[open]) { display: none }
+  main:has(dialog[open]) { display: contents }
+}

@@ -16,6 +16,12 @@ await withPage(async (page) => {
       Thu 11 Feb  On the mail plane: “Why the Moon changes shape” for Ruby (Moon diary, optional)
     `),
   ]);
+
+  // Nor does a margin spill onto a blank sheet, when the last line only just fits.
+  for (let paperHeight = 2; paperHeight < 3; paperHeight += 0.05) {
+    const sheets = sheetsOf(await page.print({ paperHeight }));
+    assert.ok(!sheets.includes(""), `on paper ${paperHeight.toFixed(2)} inches high, a sheet is blank`);
+  }
 });
 
 const papers = {

@@ -45,7 +45,7 @@ export async function withPage(steps) {
   if (process.getuid() === 0) flags.push("--no-sandbox"); // Chromium won't start as root with it.
   const chromium = spawn(process.env.CHROME_PATH || "chromium", flags, {
     stdio: ["ignore", "ignore", "ignore", "pipe", "pipe"],
-    timeout: 120_000,
+    timeout: 300_000,
   });
   const closed = once(chromium, "close");
   const send = connect(chromium);

@@ -14,4 +14,8 @@ footer { display: flex; gap: .5rem; justify-content: end }
 
 @media print {
   footer { display: none }
+
+  /* Space after the last line could push it onto another sheet. */
+  .family-note { padding-bottom: 0 }
+  dl { margin-bottom: 0 }
 }
