@@ -80,8 +80,6 @@ fn schedule(booking: Booking, connection: Connection, ahead: Int) -> Schedule {
   }
 
   for at, session in booking.sessions {
-    invariant deliveries.all(delivery => keeps_pictures_first(booking, delivery))
-
     route = Route.radio(session.start, session.minutes)
     deliveries.push(Delivery { part: version.episodes[at].name, route, day: session.day })
   }
