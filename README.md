@@ -35,7 +35,7 @@ The brief left these open, and the page decides them so:
 - A pack goes on the first plane after it's ready, and the plane has room for any number. Every pack counts as having pictures.
 - An optional extra comes by mail. It never holds a lesson back, and doesn't count as the lesson's pictures.
 - When a connection changes, what still fits stays. Each other lesson tries other airings, then lighter versions, then richer ones, and otherwise comes off the shortlist.
-- A saved shortlist that no longer keeps the rules is refitted in the same way as it's loaded, and an entry that names an unknown lesson, version or pupil comes off. A notice above the lessons says which moved, switched or came off, at every station, and stays until it's dismissed. The page also says so if what was saved can't be read at all.
+- A saved shortlist that no longer keeps the rules is refitted in the same way as it's loaded, and an entry that names an unknown lesson, version or pupil comes off. A notice above the lessons says which moved, switched or came off, at every station, and stays until it's dismissed, which is why it isn't a toast. As after a change of connection, a download that only comes on another night isn't reported. The page also says so if what was saved can't be read at all.
 - Undo puts a lesson back with the airings that it had, and is refused if they no longer keep the rules.
 
 ## What's proved
@@ -43,7 +43,7 @@ The brief left these open, and the page decides them so:
 These hold for any lessons and any connection, in calls that return. The claims are in site/src/rules/.
 
 - **A shortlist can't break the rules** (shortlist.stet). The downloads that are due by each day fit in the nights up to it, and each finishes by the day that it's due. Every episode is booked at a real airing by the due date, and every pack has a plane by then. No day goes over the listening time, no two broadcasts overlap, and a lesson that needs pictures has a video, slides or a pack. That includes a shortlist that was loaded or rebooked, since those are built by the same functions.
-- **No child hears a lesson before the pictures that it needs** (`Schedule` in delivery.stet). In every offer and every shortlisted lesson, the slides finish no later than the day of the first broadcast, and the packs land before that day.
+- **No child hears a lesson before the pictures that it needs** (`Schedule` in delivery.stet). In the dates given for every offer and every shortlisted lesson, the slides finish no later than the day of the first broadcast, and the packs land before that day. That those dates are the true ones is only tested.
 - **A version is offered exactly when it fits** around what's already booked (`consider` in offers.stet). The shortlist will accept any offer that was worked out from it, and a version is only turned down if no choice of airings would make it fit.
 - **An offer has as many arrival dates as parts,** and none is after the due date (delivery.stet).
 - **No night's downloads go over the allowance,** in the figures that the chart is given (satellite.stet and usage.stet).
