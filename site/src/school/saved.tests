@@ -36,6 +36,7 @@ test "each saved lesson loads as it was or is named in a notice, and stays if it
   connection: Connection,
   picks: List<(u8, u8, Day)>,
 ) {
+  set_time_limit(120s)
   (station, entries) = (stations.home_of("Tom"), careless_entries(picks))
   var saved = Saved()
   saved.households[station.id] = Household { connection, entries }
