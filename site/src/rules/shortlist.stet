@@ -90,11 +90,20 @@ fn Shortlist.has_room_for(self, booking: Booking) -> Bool {
     )
 }
 
+// The others keep their order, and the new booking follows all that are due no later than it is.
+pub spec fn is_added_last_for_its_day(before: [Booking], added: Booking, after: [Booking]) -> Bool {
+  any place in 0..=before.size {
+    after == before[..place] + [added] + before[place..]
+      and (every i, other in before { (i < place) == (other.due <= added.due) })
+  }
+}
+
 // Returns false, and changes nothing, if there's no room for the booking.
 pub fn Shortlist.add(edit self, booking: Booking) -> Bool {
   claim result == can_take(old self, booking)
   claim @connection == old @connection
   claim if result { is_permutation(@bookings, old @bookings + [booking]) }
+  claim if result { is_added_last_for_its_day(old @bookings, booking, @bookings) }
   claim if not result { identical(self, old self) }
 
   if not @has_room_for(booking) { return false }
@@ -115,8 +124,25 @@ pub fn Shortlist.remove(edit self, lesson_id: Str) -> Booking? {
   claim not @has(lesson_id)
   claim every booking in old @bookings { booking.lesson.id == lesson_id or @bookings.has(booking) }
 
+  // Nothing is added, changed or put out of order.
+  claim @bookings == old @bookings.filter(booking => booking.lesson.id != lesson_id)
+
+  // It returns the very booking that came off, and there's room for Undo to put that back.
+  claim (result is none) == not old @has(lesson_id)
+  claim if result is some(removed) {
+    removed.lesson.id == lesson_id
+      and is_permutation(old @bookings, @bookings + [removed])
+      and can_take(self, removed)
+  }
+
   position = try @bookings.find_where(booking => booking.lesson.id == lesson_id)
-  @bookings.remove(position)
+  removed = @bookings.remove(position)
+  prove every session in removed.sessions { session.minutes <= removed.minutes_on(session.day) }
+  prove every day: Day {
+    radio.listening_on(@bookings, day) + removed.minutes_on(day) <= @connection.listening_minutes
+  }
+
+  removed
 }
 
 // Every download has finished by the day that it's due, whatever is ahead of it in the queue.

@@ -41,3 +41,24 @@ test "audio alone is refused for a lesson that needs pictures" {
   lesson = lesson_of("a", [version], needs_pictures: true)
   expect not shortlist.add(Booking { pupil: "Ruby", lesson, version, due: 9 })
 }
+
+test "removing a lesson returns its booking, and leaves the others in their order" {
+  var shortlist = Shortlist(Connection { nightly_megabytes: 50, listening_minutes: 20 })
+  heard = radio_booking("heard", 3, 540, 20)
+  for booking in [
+    video_booking("b", 9, 3),
+    heard,
+    video_booking("c", 9, 3),
+    video_booking("a", 9, 3),
+  ] {
+    expect shortlist.add(booking)
+  }
+
+  expect shortlist.remove("unknown") is none
+  expect shortlist.remove("heard") == heard
+  expect ids(shortlist) == ["b", "c", "a"]
+
+  // Undo adds it afresh, so it's the last of those that are due that day.
+  expect shortlist.add(heard)
+  expect ids(shortlist) == ["b", "c", "a", "heard"]
+}
