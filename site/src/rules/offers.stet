@@ -23,6 +23,38 @@ pub type Obstacle =
 
 pub type Outcome = offered(Schedule) | blocked(Obstacle)
 
+// Whether some choice of broadcasts would let the shortlist take this version.
+pub spec fn fits(shortlist: Shortlist, request: Request, lesson: Lesson, version: Version) -> Bool {
+  any sessions: List<Session> {
+    can_take(shortlist, Booking {
+      pupil: request.pupil,
+      lesson,
+      version,
+      due: request.due,
+      sessions,
+    })
+  }
+}
+
+pub spec fn any_version_fits(shortlist: Shortlist, request: Request, lesson: Lesson) -> Bool {
+  any version in lesson.versions { fits(shortlist, request, lesson, version) }
+}
+
+// Whether `choice` is the position of the richest version that fits, or none because none does.
+pub spec fn is_richest(
+  choice: Size?,
+  shortlist: Shortlist,
+  request: Request,
+  lesson: Lesson,
+) -> Bool {
+  best = choice else return not any_version_fits(shortlist, request, lesson)
+  best < lesson.versions.size
+    and fits(shortlist, request, lesson, lesson.versions[best])
+    and (every richer in 0..best {
+      not fits(shortlist, request, lesson, lesson.versions[richer])
+    })
+}
+
 pub fn consider(
   shortlist: Shortlist,
   request: Request,
@@ -38,9 +70,7 @@ pub fn consider(
   }
 
   // A version is only turned down if no choice of broadcasts would make it fit.
-  claim every sessions: List<Session> {
-    if can_take(shortlist, Booking { ..plain, sessions }) { result is :offered(_) }
-  }
+  claim (result is :offered(_)) == fits(shortlist, request, lesson, version)
 
   // No child is kept waiting past the due date, or left to imagine the pictures.
   claim if result is :offered(offer) {
@@ -117,6 +147,8 @@ fn radio_obstacle(shortlist: Shortlist, episodes: [Episode], due: Day) -> Obstac
 
 // The position of the richest version that can be offered.
 pub fn best_version(shortlist: Shortlist, request: Request, lesson: Lesson) -> Size? {
+  claim is_richest(result, shortlist, request, lesson)
+
   lesson.versions.find_where(
     version => consider(shortlist, request, lesson, version) is :offered(_)
   )
@@ -124,6 +156,12 @@ pub fn best_version(shortlist: Shortlist, request: Request, lesson: Lesson) -> S
 
 // The first due date for which any version could be offered.
 pub fn earliest_due(shortlist: Shortlist, pupil: Str, lesson: Lesson) -> Day? {
+  // The date works, and so does every later one, but no earlier one does.
+  claim every due: Day {
+    any_version_fits(shortlist, Request { pupil, due }, lesson)
+      == (result is some(first) and first <= due)
+  }
+
   for due in 1..=last_day {
     if best_version(shortlist, Request { pupil, due }, lesson) is not none { return due }
   }

@@ -99,3 +99,11 @@ test "as the allowance is used up, a lesson goes lighter and then drops out" {
   expect best_version(shortlist, request, lesson) is none
   expect earliest_due(shortlist, "Ruby", lesson) == 5
 }
+
+test "the first due date can be the month's first day or its last, and there may be none" {
+  shortlist = Shortlist(everything)
+  expect earliest_due(shortlist, "Ruby", lesson_of("a", [file(:video, 50)])) == 1
+  expect earliest_due(shortlist, "Ruby", lesson_of("a", [file(:video, 1400)])) == 28
+  expect earliest_due(shortlist, "Ruby", lesson_of("a", [file(:video, 1401)])) is none
+  expect earliest_due(shortlist, "Ruby", lesson_of("a", [])) is none
+}

@@ -1,7 +1,7 @@
 // How far across the class a lesson can reach by a due date.
 import ./delivery { Schedule, schedule_of }
 import ./lesson { Lesson }
-import ./offers { Request }
+import ./offers { Request, any_version_fits, is_richest }
 import ./search
 import ./shortlist { Shortlist }
 
@@ -9,6 +9,21 @@ import ./shortlist { Shortlist }
 pub type Reach = offered(Schedule) | listed(Schedule) | listed_later(Schedule) | out_of_reach
 
 pub fn reach_of(shortlist: Shortlist, request: Request, lesson: Lesson) -> Reach {
+  claim (result is :listed(_) | :listed_later(_)) == shortlist.has(lesson.id)
+  claim (result is :offered(_)) == any_version_fits(shortlist, request, lesson)
+  claim if result is :offered(offer) {
+    any best in 0..lesson.versions.size {
+      is_richest(best, shortlist, request, lesson)
+        and offer.booking.version == lesson.versions[best]
+    }
+  }
+
+  // A station is only counted as reached if every part is there by the date that was asked about.
+  claim if result is :offered(schedule) | :listed(schedule) {
+    schedule.booking.lesson.id == lesson.id
+      and schedule.deliveries.all(delivery => delivery.day <= request.due)
+  }
+
   if schedule_of(shortlist, lesson.id) is some(schedule) {
     return if schedule.complete_on() <= request.due {
       :listed(schedule)

@@ -3,8 +3,8 @@ import text_search
 import ./booking { Booking }
 import ./delivery { Schedule }
 import ./lesson { Lesson, Topic }
-import ./offers { Outcome, Request, best_version, consider }
-import ./shortlist { Shortlist }
+import ./offers { Outcome, Request, any_version_fits, best_version, consider, fits, is_richest }
+import ./shortlist { Shortlist, can_take }
 
 // With no topic, every topic matches.
 pub fn matching(lessons: [Lesson], topic: Topic?, typed: Str) -> List<Lesson> {
@@ -24,6 +24,24 @@ pub data Listing {
 }
 
 pub fn listing(shortlist: Shortlist, request: Request, lesson: Lesson) -> Listing {
+  claim result.lesson == lesson and result.outcomes.size == lesson.versions.size
+
+  // A card selects the richest version that fits, and each of its choices books what it names.
+  claim is_richest(result.best(), shortlist, request, lesson)
+  claim every position, version in lesson.versions {
+    if result.offer(position) is some(offer) {
+      offer.booking == Booking {
+        pupil: request.pupil,
+        lesson,
+        version,
+        due: request.due,
+        sessions: offer.booking.sessions,
+      } and can_take(shortlist, offer.booking)
+    } else {
+      not fits(shortlist, request, lesson, version)
+    }
+  }
+
   Listing {
     lesson,
     outcomes: lesson.versions.map(version => consider(shortlist, request, lesson, version)),
@@ -41,6 +59,8 @@ pub fn Listing.offer(self, position: Size) -> Schedule? {
 pub fn Listing.is_squeezed(self) -> Bool { @best() != @unhindered }
 
 pub fn count_offered(shortlist: Shortlist, request: Request, lessons: [Lesson]) -> Int {
+  claim result == lessons.count(lesson => any_version_fits(shortlist, request, lesson))
+
   lessons.count(lesson => best_version(shortlist, request, lesson) is not none)
 }
 
