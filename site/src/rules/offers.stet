@@ -1,5 +1,5 @@
 // Decides which versions of a lesson a pupil can be offered, and says what stops the others.
-import ./booking { Booking, Session }
+import ./booking { Booking, Session, hears_all }
 import ./calendar { Day, last_day }
 import ./delivery { Schedule, forecast }
 import ./lesson { Episode, Lesson, Version }
@@ -72,6 +72,11 @@ pub fn consider(
   // A version is only turned down if no choice of broadcasts would make it fit.
   claim (result is :offered(_)) == fits(shortlist, request, lesson, version)
 
+  // The reason that's given is a true one.
+  claim if result is :blocked(obstacle) {
+    obstacle.is_true_of(shortlist, lesson, version, request.due)
+  }
+
   // No child is kept waiting past the due date, or left to imagine the pictures.
   claim if result is :offered(offer) {
     offer.deliveries.all(delivery => delivery.day <= request.due)
@@ -133,6 +138,8 @@ fn first_day_with_pictures(shortlist: Shortlist, version: Version) -> Day? {
 
 // Finds what stops these episodes from being heard, by trying again with fewer limits.
 fn radio_obstacle(shortlist: Shortlist, episodes: [Episode], due: Day) -> Obstacle {
+  claim result.is_true_of_radio(shortlist, episodes, due)
+
   all_day = 24 * 60
   if not shortlist.connection.has_radio() { return :no_radio }
   ideal = radio.tune_in([], all_day, episodes, due) else return :not_on_air
@@ -167,4 +174,69 @@ pub fn earliest_due(shortlist: Shortlist, pupil: Str, lesson: Lesson) -> Day? {
   }
 
   none
+}
+
+// What each reason tells the teacher.
+spec fn Obstacle.is_true_of(
+  self,
+  shortlist: Shortlist,
+  lesson: Lesson,
+  version: Version,
+  due: Day,
+) -> Bool {
+  connection = shortlist.connection
+  match self {
+    :already_listed => shortlist.has(lesson.id)
+    :no_pictures => not lesson.works_as(version)
+    :no_satellite => connection.nightly_megabytes == 0 and version.megabytes() > 0
+    :too_big(needed, spare) => needed == version.megabytes()
+      and needed > spare
+      and can_fetch(shortlist, spare, due)
+      and not can_fetch(shortlist, spare + 1, due)
+    :no_radio | :not_on_air | :clash(_) | :no_listening_time => not can_listen(
+      shortlist, version.episodes, due,
+    ) and @is_true_of_radio(shortlist, version.episodes, due)
+    :no_plane => version.packs.any(pack => not connection.lands_by(pack, last_day))
+    :late_plane(day) => day > due and version.packs.any(pack => connection.landing(pack) == day)
+    :pictures_too_late => lesson.needs_pictures
+      and not version.episodes.is_empty()
+      and can_fetch(shortlist, version.megabytes(), due)
+      and can_listen(shortlist, version.episodes, due)
+      and version.packs.all(pack => connection.lands_by(pack, due))
+  }
+}
+
+spec fn Obstacle.is_true_of_radio(
+  self,
+  shortlist: Shortlist,
+  episodes: [Episode],
+  due: Day,
+) -> Bool {
+  is_on_air = any sessions: List<Session> { hears_all(sessions, episodes, due) }
+  match self {
+    :no_radio => shortlist.connection.listening_minutes == 0
+    :not_on_air => not is_on_air
+    :clash(title) => any booking in shortlist.bookings {
+      booking.lesson.title == title
+        and (any sessions: List<Session> {
+          hears_all(sessions, episodes, due)
+            and sessions.any(session => booking.clashes_with(session))
+        })
+    }
+    :no_listening_time => is_on_air
+    else => false
+  }
+}
+
+spec fn can_listen(shortlist: Shortlist, episodes: [Episode], due: Day) -> Bool {
+  any sessions: List<Session> {
+    radio.is_a_way(
+      sessions,
+      shortlist.bookings,
+      shortlist.connection.listening_minutes,
+      episodes,
+      1,
+      due,
+    )
+  }
 }

@@ -107,3 +107,14 @@ test "the first due date can be the month's first day or its last, and there may
   expect earliest_due(shortlist, "Ruby", lesson_of("a", [file(:video, 1401)])) is none
   expect earliest_due(shortlist, "Ruby", lesson_of("a", [])) is none
 }
+
+test "a broadcast has no day to wait for if its cards land on the month's last" {
+  version = Version {
+    episodes: [episode(10, [(:sunday, 540)])],
+    packs: [Pack { name: "Cards", ready: 22 }],
+  }
+
+  shortlist = Shortlist(Connection { listening_minutes: 10, mail_day: :sunday })
+  expect obstacle(shortlist, version, 28) is none
+  expect obstacle(shortlist, version, 28, needs_pictures: true) == :pictures_too_late
+}

@@ -1,0 +1,14 @@
+// A reason is proved to be true as a value. These are the words that the teacher reads for each.
+test obstacle {
+  :already_listed        => "Already on the shortlist"
+  :no_pictures           => "No pictures"
+  :no_satellite          => "No satellite"
+  :too_big(1260, 1200)   => "1,260 MB, only 1,200 free"
+  :no_radio              => "No radio"
+  :not_on_air            => "Not on air in time"
+  :clash("Birds by ear") => "Clashes with “Birds by ear”"
+  :no_listening_time     => "Not enough listening time"
+  :no_plane              => "No plane this month"
+  :late_plane(11)        => "Lands Thu 11 Feb"
+  :pictures_too_late     => "Pictures would miss the broadcast"
+}
