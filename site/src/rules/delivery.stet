@@ -70,7 +70,7 @@ fn schedule(booking: Booking, connection: Connection, ahead: Int) -> Schedule {
   for at, download in version.downloads {
     invariant deliveries.all(delivery => keeps_pictures_first(booking, delivery))
     invariant fetched + version.downloads[at..].sum(rest => Int(rest.megabytes))
-      == ahead + version.megabytes()
+      == ahead + version.total_megabytes()
 
     fetched += download.megabytes
     day = satellite.finishing_day(fetched, connection.nightly_megabytes)

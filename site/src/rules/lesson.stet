@@ -41,8 +41,15 @@ pub data Lesson {
   extra: Pack? = none,
 }
 
-pub fn Version.megabytes(self) -> Int {
+// Claims use this in place of `megabytes`, so they don't share a slip in it, and can't overflow.
+pub spec fn Version.total_megabytes(self) -> Int {
   claim result >= 0
+
+  @downloads.sum(download => Int(download.megabytes))
+}
+
+pub fn Version.megabytes(self) -> Int {
+  claim result == @total_megabytes()
 
   @downloads.sum(download => Int(download.megabytes))
 }

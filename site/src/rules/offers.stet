@@ -116,7 +116,7 @@ pub fn consider(
 // Whether the day could begin with a version's pictures in the house, and nothing else made late.
 spec fn has_pictures_on(shortlist: Shortlist, version: Version, day: Day) -> Bool {
   version.packs.all(pack => shortlist.connection.lands_before(pack, day))
-    and (not version.downloads_pictures() or can_fetch(shortlist, version.megabytes(), day))
+    and (not version.downloads_pictures() or can_fetch(shortlist, version.total_megabytes(), day))
 }
 
 fn first_day_with_pictures(shortlist: Shortlist, version: Version) -> Day? {
@@ -188,8 +188,8 @@ spec fn Obstacle.is_true_of(
   match self {
     :already_listed => shortlist.has(lesson.id)
     :no_pictures => not lesson.works_as(version)
-    :no_satellite => connection.nightly_megabytes == 0 and version.megabytes() > 0
-    :too_big(needed, spare) => needed == version.megabytes()
+    :no_satellite => connection.nightly_megabytes == 0 and version.total_megabytes() > 0
+    :too_big(needed, spare) => needed == version.total_megabytes()
       and needed > spare
       and can_fetch(shortlist, spare, due)
       and not can_fetch(shortlist, spare + 1, due)
@@ -200,7 +200,7 @@ spec fn Obstacle.is_true_of(
     :late_plane(day) => day > due and version.packs.any(pack => connection.landing(pack) == day)
     :pictures_too_late => lesson.needs_pictures
       and not version.episodes.is_empty()
-      and can_fetch(shortlist, version.megabytes(), due)
+      and can_fetch(shortlist, version.total_megabytes(), due)
       and can_listen(shortlist, version.episodes, due)
       and version.packs.all(pack => connection.lands_by(pack, due))
   }

@@ -2,30 +2,118 @@
 import ./booking { Booking, Session }
 import ./connection { Connection }
 import ./lesson { Version }
-import ./offers { Request, consider }
-import ./shortlist { Shortlist }
+import ./offers { Request, any_version_fits, consider, fits }
+import ./shortlist { Shortlist, can_take, fewer_leave_more_room, fits_beside }
+
+part proofs/rebooking
 
 pub fn rebook(bookings: [Booking], connection: Connection) -> Shortlist {
   claim result.connection == connection
 
-  // Whatever still fits as it is goes in first, so that a substitute can't take its place.
-  var rebooked = Shortlist(connection), stranded = List<Booking>()
-  for booking in bookings {
-    if not rebooked.add(booking) { stranded.push(booking) }
+  // No lesson is made up, or given to another child, or promised for another day.
+  claim every now in result.bookings {
+    any was in bookings { stands_in_for(now, was) }
   }
 
-  for booking in stranded {
-    if substitute(rebooked, booking) is some(other) { _ = rebooked.add(other) }
+  // What still fits stays. A lesson only gives way to those above it that stay as they were.
+  claim every at, was in bookings {
+    result.bookings.has(was) or not fits_beside(staying(bookings[..at], result), connection, was)
+  }
+
+  // A lesson only comes off if none of its versions would fit, at any airings.
+  claim every was in bookings {
+    result.has(was.lesson.id) or not any_version_fits(result, request_for(was), was.lesson)
+  }
+
+  // Whatever still fits as it is goes in first, so that a substitute can't take its place.
+  (kept, stranded) = keep_what_fits(bookings, connection)
+  spec before = kept
+  rebooked = with_substitutes(kept, stranded)
+  prove every at, was in bookings {
+    rebooked.bookings.has(was)
+      or not fits_beside(staying(bookings[..at], rebooked), connection, was)
+  } by {
+    still_crowded_out(was, bookings[..at], before, rebooked)
   }
 
   rebooked
 }
 
+spec fn stands_in_for(now: Booking, was: Booking) -> Bool {
+  now == Booking { ..was, version: now.version, sessions: now.sessions }
+    and (now.version == was.version or was.lesson.versions.has(now.version))
+}
+
+spec fn staying(bookings: [Booking], rebooked: Shortlist) -> [Booking] {
+  bookings.filter(booking => rebooked.bookings.has(booking))
+}
+
+spec fn request_for(booking: Booking) -> Request {
+  Request { pupil: booking.pupil, due: booking.due }
+}
+
+// Also returns the bookings that don't fit.
+fn keep_what_fits(bookings: [Booking], connection: Connection) -> (Shortlist, List<Booking>) {
+  claim result.0.connection == connection
+  claim every booking in result.0.bookings { bookings.has(booking) }
+  claim every booking in result.1 { bookings.has(booking) }
+  claim every booking in bookings { result.0.bookings.has(booking) or result.1.has(booking) }
+  claim every at, was in bookings {
+    result.0.bookings.has(was) or is_crowded_out(was, bookings[..at], result.0)
+  }
+
+  var kept = Shortlist(connection), stranded = List<Booking>()
+  for at, booking in bookings {
+    invariant kept.connection == connection
+    invariant every now in kept.bookings { bookings[..at].has(now) }
+    invariant every was in stranded { bookings.has(was) }
+    invariant every was in bookings[..at] { kept.bookings.has(was) or stranded.has(was) }
+    invariant every done in 0..at {
+      kept.bookings.has(bookings[done]) or is_crowded_out(bookings[done], bookings[..done], kept)
+    }
+
+    if not kept.add(booking) { stranded.push(booking) }
+  }
+
+  (kept, stranded)
+}
+
+fn with_substitutes(take shortlist: Shortlist, stranded: [Booking]) -> Shortlist {
+  claim is_part_of(old shortlist, result)
+  claim every now in result.bookings {
+    (old shortlist).bookings.has(now) or (any was in stranded { stands_in_for(now, was) })
+  }
+
+  claim every was in stranded { not any_version_fits(result, request_for(was), was.lesson) }
+
+  for at, booking in stranded {
+    invariant is_part_of(old shortlist, shortlist)
+    invariant every now in shortlist.bookings {
+      (old shortlist).bookings.has(now) or (any was in stranded { stands_in_for(now, was) })
+    }
+
+    invariant every was in stranded[..at] {
+      not any_version_fits(shortlist, request_for(was), was.lesson)
+    }
+
+    spec before = shortlist
+    if substitute(shortlist, booking) is some(other) { _ = shortlist.add(other) }
+    proof fewer_leave_more_room(before, shortlist.bookings)
+  }
+
+  shortlist
+}
+
 // Tries the same version at other times, then the lighter ones, and only then a richer one.
 fn substitute(shortlist: Shortlist, booking: Booking) -> Booking? {
+  claim (result is none) == not any_version_fits(shortlist, request_for(booking), booking.lesson)
+  claim if result is some(other) { stands_in_for(other, booking) and can_take(shortlist, other) }
+
   (request, versions) =
     (Request { pupil: booking.pupil, due: booking.due }, booking.lesson.versions)
-  position = try versions.find(booking.version)
+
+  // If the lesson no longer has that version, start from its richest.
+  position = versions.find(booking.version) else 0
   for version in versions[position..] + versions[..position].reversed() {
     if consider(shortlist, request, booking.lesson, version) is :offered(offer) {
       return offer.booking

@@ -44,3 +44,15 @@ test "a richer version is used sooner than losing the lesson" {
   before = shortlist_of(Connection { listening_minutes: 20 }, [booking])
   expect fates(before, Connection { nightly_megabytes: 50 }) == [:switched(file(:audio, 5))]
 }
+
+test "a version that the lesson no longer has gives way to one that it does" {
+  withdrawn = Booking { ..flexible("a", 2), version: file(:video, 500) }
+  expect rebook([withdrawn], Connection { nightly_megabytes: 30 }).bookings
+    == [Booking { ..withdrawn, version: file(:pictures, 50) }]
+}
+
+test "of two lessons that no longer both fit, the one that's higher on the list stays" {
+  (first, second) = (video_booking("b", 60, 2), video_booking("a", 50, 2))
+  expect rebook([first, second], Connection { nightly_megabytes: 30 }).bookings == [first]
+  expect rebook([], Connection {}).bookings.is_empty()
+}

@@ -5,15 +5,29 @@ import ./booking { Booking }
 import ./calendar { Day, last_day }
 import ./connection { Allowance }
 
-pub spec fn total(queue: [Booking]) -> Int { queue.sum(booking => booking.version.megabytes()) }
+pub spec fn total(queue: [Booking]) -> Int {
+  queue.sum(booking => booking.version.total_megabytes())
+}
 
 pub spec fn total_due_by(queue: [Booking], day: Int) -> Int {
-  queue.sum(booking => if booking.downloads_due() <= day { booking.version.megabytes() } else { 0 })
+  queue.sum(booking => if booking.downloads_due() <= day {
+    booking.version.total_megabytes()
+  } else {
+    0
+  })
+}
+
+// Whether the dish could fetch this much more by a day, without making anything else late.
+pub spec fn can_fetch(queue: [Booking], nightly: Allowance, megabytes: Int, due: Day) -> Bool {
+  every day in due..=last_day { total_due_by(queue, day) + megabytes <= nightly * day }
 }
 
 // How much of the booking at `position` has come after some nights.
 pub spec fn received(queue: [Booking], position: Int, nightly: Int, nights: Int) -> Int {
-  max(0, min(queue[position].version.megabytes(), nightly * nights - total(queue[..position])))
+  max(
+    0,
+    min(queue[position].version.total_megabytes(), nightly * nights - total(queue[..position])),
+  )
 }
 
 pub fn megabytes_due_by(queue: [Booking], day: Day) -> Int {

@@ -60,23 +60,28 @@ pub fn Shortlist.spare_megabytes(self, due: Day) -> Int {
   satellite.spare_megabytes(@bookings, @connection.nightly_megabytes, due)
 }
 
-// Whether the dish could fetch this much more by a day, without making anything else late.
 pub spec fn can_fetch(shortlist: Shortlist, megabytes: Int, due: Day) -> Bool {
-  every day in due..=last_day {
-    satellite.total_due_by(shortlist.bookings, day) + megabytes
-      <= shortlist.connection.nightly_megabytes * day
-  }
+  satellite.can_fetch(shortlist.bookings, shortlist.connection.nightly_megabytes, megabytes, due)
 }
 
-// Whether the rules would all still hold with this booking added.
-pub spec fn can_take(shortlist: Shortlist, booking: Booking) -> Bool {
-  (connection, booked) = (shortlist.connection, shortlist.bookings)
+// Whether the rules would all still hold with this booking added to those.
+pub spec fn fits_beside(booked: [Booking], connection: Connection, booking: Booking) -> Bool {
+  nightly = connection.nightly_megabytes
   booking.is_sound(connection)
     and (every other in booked { are_apart(other, booking) })
-    and can_fetch(shortlist, booking.version.megabytes(), booking.downloads_due())
+    and satellite.can_fetch(
+      booked,
+      nightly,
+      booking.version.total_megabytes(),
+      booking.downloads_due(),
+    )
     and (every session in booking.sessions {
       radio.listening_on(booked, session.day) + session.minutes <= connection.listening_minutes
     })
+}
+
+pub spec fn can_take(shortlist: Shortlist, booking: Booking) -> Bool {
+  fits_beside(shortlist.bookings, shortlist.connection, booking)
 }
 
 fn Shortlist.has_room_for(self, booking: Booking) -> Bool {
@@ -153,7 +158,36 @@ pub proof fn downloads_finish_on_time(shortlist: Shortlist, position: Int) {
   spec booking = queue[position]
   spec nightly = shortlist.connection.nightly_megabytes
   claim satellite.received(queue, position, nightly, booking.downloads_due())
-    == booking.version.megabytes()
+    == booking.version.total_megabytes()
 
   satellite.front_is_due_first(queue, position + 1, booking.downloads_due())
+}
+
+// Taking lessons away never leaves less room. So what doesn't fit now won't once more are added.
+pub proof fn fewer_leave_more_room(fewer: Shortlist, more: [Booking]) {
+  require every booking in fewer.bookings { more.has(booking) }
+  claim every booking: Booking {
+    if fits_beside(more, fewer.connection, booking) { can_take(fewer, booking) }
+  }
+
+  part_uses_no_more(fewer.bookings, more)
+}
+
+proof fn part_uses_no_more(some_of: [Booking], all: [Booking]) {
+  require every booking in some_of { all.has(booking) }
+  require every later in 0..some_of.size {
+    every earlier in 0..later { some_of[earlier] != some_of[later] }
+  }
+
+  claim every day: Day {
+    satellite.total_due_by(some_of, day) <= satellite.total_due_by(all, day)
+  }
+
+  claim every day: Day {
+    radio.listening_on(some_of, day) <= radio.listening_on(all, day)
+  }
+
+  if some_of.last() is some(last) and all.find(last) is some(at) {
+    part_uses_no_more(some_of[..some_of.size - 1], all.without(at))
+  }
 }
