@@ -25,6 +25,15 @@ pub fn rebook(bookings: [Booking], connection: Connection) -> Shortlist {
     result.has(was.lesson.id) or not any_version_fits(result, request_for(was), was.lesson)
   }
 
+  // A lesson that changes only passes over versions that the rest leave no room for.
+  claim every now in result.bookings {
+    bookings.has(now)
+      or (any was in bookings { is_next_best(now, was, all_but(now, result), connection) })
+  }
+
+  // If everything fits, as when a shortlist is loaded, even the order stays as it was.
+  claim if all_fit(bookings, connection) { result.bookings == bookings }
+
   // Whatever still fits as it is goes in first, so that a substitute can't take its place.
   (kept, stranded) = keep_what_fits(bookings, connection)
   spec before = kept
@@ -36,12 +45,66 @@ pub fn rebook(bookings: [Booking], connection: Connection) -> Shortlist {
     still_crowded_out(was, bookings[..at], before, rebooked)
   }
 
+  prove every now in rebooked.bookings {
+    bookings.has(now)
+      or (any was in bookings { is_next_best(now, was, all_but(now, rebooked), connection) })
+  } by {
+    still_next_best(now, stranded, rebooked)
+  }
+
   rebooked
+}
+
+pub proof fn the_same_connection_changes_nothing(shortlist: Shortlist) {
+  claim rebook(shortlist.bookings, shortlist.connection) == shortlist
+
+  prove all_fit(shortlist.bookings, shortlist.connection) by { a_shortlist_all_fits(shortlist) }
 }
 
 spec fn stands_in_for(now: Booking, was: Booking) -> Bool {
   now == Booking { ..was, version: now.version, sessions: now.sessions }
     and (now.version == was.version or was.lesson.versions.has(now.version))
+}
+
+spec fn is_next_best(
+  now: Booking,
+  was: Booking,
+  others: [Booking],
+  connection: Connection,
+) -> Bool {
+  versions = was.lesson.versions
+  stands_in_for(now, was)
+    and (any chosen in 0..versions.size {
+      now.version == versions[chosen]
+        and (every passed in 0..versions.size {
+          if is_tried_before(passed, chosen, versions.find(was.version) else 0) {
+            every sessions: List<Session> {
+              not fits_beside(others, connection, Booking {
+                ..was,
+                version: versions[passed],
+                sessions,
+              })
+            }
+          }
+        })
+    })
+}
+
+// These are positions among a lesson's versions, which go from the richest to the lightest.
+spec fn is_tried_before(first: Int, second: Int, booked: Int) -> Bool {
+  // From the one that was booked they're tried forward, and then the rest are tried backward.
+  if second >= booked { booked <= first < second } else { first > second }
+}
+
+spec fn all_but(booking: Booking, shortlist: Shortlist) -> [Booking] {
+  shortlist.bookings.filter(other => other.lesson.id != booking.lesson.id)
+}
+
+spec fn all_fit(bookings: [Booking], connection: Connection) -> Bool {
+  every at, booking in bookings {
+    fits_beside(bookings[..at], connection, booking)
+      and (every above in bookings[..at] { above.due <= booking.due })
+  }
 }
 
 spec fn staying(bookings: [Booking], rebooked: Shortlist) -> [Booking] {
@@ -62,9 +125,15 @@ fn keep_what_fits(bookings: [Booking], connection: Connection) -> (Shortlist, Li
     result.0.bookings.has(was) or is_crowded_out(was, bookings[..at], result.0)
   }
 
+  claim if all_fit(bookings, connection) { result.0.bookings == bookings and result.1.is_empty() }
+
   var kept = Shortlist(connection), stranded = List<Booking>()
   for at, booking in bookings {
     invariant kept.connection == connection
+    invariant if all_fit(bookings, connection) {
+      kept.bookings == bookings[..at] and stranded.is_empty()
+    }
+
     invariant every now in kept.bookings { bookings[..at].has(now) }
     invariant every was in stranded { bookings.has(was) }
     invariant every was in bookings[..at] { kept.bookings.has(was) or stranded.has(was) }
@@ -80,16 +149,18 @@ fn keep_what_fits(bookings: [Booking], connection: Connection) -> (Shortlist, Li
 
 fn with_substitutes(take shortlist: Shortlist, stranded: [Booking]) -> Shortlist {
   claim is_part_of(old shortlist, result)
+  claim if stranded.is_empty() { result == old shortlist }
   claim every now in result.bookings {
-    (old shortlist).bookings.has(now) or (any was in stranded { stands_in_for(now, was) })
+    (old shortlist).bookings.has(now) or was_next_best(now, stranded, result)
   }
 
   claim every was in stranded { not any_version_fits(result, request_for(was), was.lesson) }
 
   for at, booking in stranded {
     invariant is_part_of(old shortlist, shortlist)
+    invariant if at == 0 { shortlist == old shortlist }
     invariant every now in shortlist.bookings {
-      (old shortlist).bookings.has(now) or (any was in stranded { stands_in_for(now, was) })
+      (old shortlist).bookings.has(now) or was_next_best(now, stranded, shortlist)
     }
 
     invariant every was in stranded[..at] {
@@ -107,7 +178,10 @@ fn with_substitutes(take shortlist: Shortlist, stranded: [Booking]) -> Shortlist
 // Tries the same version at other times, then the lighter ones, and only then a richer one.
 fn substitute(shortlist: Shortlist, booking: Booking) -> Booking? {
   claim (result is none) == not any_version_fits(shortlist, request_for(booking), booking.lesson)
-  claim if result is some(other) { stands_in_for(other, booking) and can_take(shortlist, other) }
+  claim if result is some(other) {
+    is_next_best(other, booking, shortlist.bookings, shortlist.connection)
+      and can_take(shortlist, other)
+  }
 
   (request, versions) =
     (Request { pupil: booking.pupil, due: booking.due }, booking.lesson.versions)
