@@ -1,5 +1,5 @@
-// Compares the offers with a slow model that lives through the month a day at a time. The model
-// shares no code with the rules, so keep it that way.
+// Compares offers and rebooking with a slow model that lives through the month a day at a time. The
+// model shares no code with the rules, so keep it that way.
 import ../school/library
 import ../school/versions { at, audio, radio, serial, with_pack, with_slides }
 import ./booking { Booking }
@@ -8,6 +8,7 @@ import ./connection { Connection }
 import ./delivery { schedules }
 import ./lesson { Episode, Lesson, Pack, Version }
 import ./offers { Request, consider }
+import ./rebooking { rebook }
 import ./samples { lesson_of }
 import ./shortlist { Shortlist }
 
@@ -183,5 +184,87 @@ fn expect_same_downloads(shortlist: Shortlist, booked: [Booking]) {
     position = booked.find(schedule.booking) else panic("it was never added")
     downloads = schedule.deliveries.filter(delivery => delivery.route is :satellite(_, _))
     expect (downloads.map(delivery => Int(delivery.day)).max() else 1) == finished[position]
+  }
+}
+
+fn still_fits(connection: Connection, booked: [Booking], booking: Booking) -> Bool {
+  for pack in booking.version.packs {
+    landed = wait_for_plane(connection, pack) else return false
+    is_heard_too_soon = booking.sessions.any(session => session.day <= landed)
+    if landed > booking.due or (booking.lesson.needs_pictures and is_heard_too_soon) {
+      return false
+    }
+  }
+
+  limit = connection.listening_minutes
+  booking.sessions.all(
+    session => is_radio_free(booked, limit, session.day, session.start, session.minutes)
+  ) and run_the_dish(jobs_for(booked + [booking]), connection.nightly_megabytes) is not none
+}
+
+fn next_best(connection: Connection, booked: [Booking], was: Booking) -> (Version, List<Int>)? {
+  var lighter = List<Version>(), richer = List<Version>()
+  for version in was.lesson.versions {
+    if version == was.version or not lighter.is_empty() {
+      lighter.push(version)
+    } else {
+      richer.insert(0, version)
+    }
+  }
+
+  for version in lighter + richer {
+    if arrival(connection, booked, was.lesson, version, was.due) is some(found) {
+      return (version, found.heard)
+    }
+  }
+
+  none
+}
+
+// These are small enough that lessons have to compete.
+data Limits { nightly: u8, listening: u8, mail_day: Weekday?, airstrip_opens: Day }
+
+test "after each change of connection, every lesson fares as the model says" (
+  picks: List<(u8, u8, Day)>,
+  changes: [Limits; 3],
+) {
+  set_time_limit(120s)
+  var shortlist =
+    Shortlist(Connection { nightly_megabytes: 200, listening_minutes: 70, mail_day: :monday })
+  for (number, choice, due) in picks {
+    lesson = drawn_lesson(number)
+    version = lesson.versions[Int(choice) % lesson.versions.size]
+    request = Request { pupil: if choice % 3 == 0 { "Tom" } else { "Ruby" }, due }
+    if consider(shortlist, request, lesson, version) is :offered(offer) {
+      expect shortlist.add(offer.booking)
+    }
+  }
+
+  for limits in changes {
+    connection = Connection {
+      nightly_megabytes: limits.nightly,
+      listening_minutes: limits.listening % 70,
+      mail_day: limits.mail_day,
+      airstrip_opens: limits.airstrip_opens,
+    }
+
+    rebooked = rebook(shortlist.bookings, connection)
+    var booked = List<Booking>(), stranded = List<Booking>()
+    for was in shortlist.bookings {
+      if still_fits(connection, booked, was) { booked.push(was) } else { stranded.push(was) }
+    }
+
+    for was in stranded {
+      (version, heard) = next_best(connection, booked, was) else continue
+      now = rebooked.bookings.first_where(other => other.lesson == was.lesson)
+        else panic("it came off")
+      expect now == Booking { ..was, version, sessions: now.sessions }
+      expect now.sessions.map(session => Int(session.day)) == heard
+      booked.push(now)
+    }
+
+    expect rebooked.bookings == booked.sorted_by(booking => booking.due)
+    expect_same_downloads(rebooked, booked)
+    shortlist = rebooked
   }
 }
