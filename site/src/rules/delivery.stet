@@ -2,9 +2,11 @@
 import ./booking { Booking }
 import ./calendar { Day, TimeOfDay }
 import ./connection { Connection }
-import ./lesson { Medium, Version }
+import ./lesson { Medium, Pack, Version }
 import ./satellite
-import ./shortlist { Shortlist, can_take, downloads_finish_on_time }
+import ./shortlist { Shortlist, can_take, is_added_last_for_its_day }
+
+part proofs/delivery
 
 pub type Route =
   | satellite(megabytes: u16, medium: Medium)
@@ -43,6 +45,7 @@ spec fn part_count(version: Version) -> Int {
 // The day that the last part arrives.
 pub fn Schedule.complete_on(self) -> Day {
   claim result <= @booking.due
+  claim @deliveries.is_empty() or @deliveries.any(delivery => delivery.day == result)
   claim every delivery in @deliveries { delivery.day <= result }
 
   var last: Day = 1
@@ -58,16 +61,60 @@ spec fn keeps_pictures_first(booking: Booking, delivery: Delivery) -> Bool {
   not (booking.lesson.needs_pictures and delivery.has_pictures_after(first.day))
 }
 
+// Whether each part is listed for the very day that it comes, when the dish has `ahead` megabytes
+// to fetch first.
+spec fn Schedule.is_exact(self, connection: Connection, ahead: Int) -> Bool {
+  every at, delivery in @deliveries { is_exact_part(delivery, at, @booking, connection, ahead) }
+}
+
+// The downloads are listed first, then the broadcasts, and then the packs.
+spec fn is_exact_part(
+  delivery: Delivery,
+  at: Int,
+  booking: Booking,
+  connection: Connection,
+  ahead: Int,
+) -> Bool {
+  (version, nightly) = (booking.version, connection.nightly_megabytes)
+  if version.downloads.get(at) is some(file) {
+    needed = ahead + version.downloads[..at + 1].sum(download => Int(download.megabytes))
+    return delivery.part == file.name
+      and delivery.route == :satellite(file.megabytes, file.medium)
+      and nightly * (delivery.day - 1) < needed <= nightly * delivery.day
+  }
+
+  number = at - version.downloads.size
+  if booking.sessions.get(number) is some(session)
+      and version.episodes.get(number) is some(episode) {
+    return delivery == Delivery {
+      part: episode.name,
+      route: :radio(session.start, episode.minutes),
+      day: session.day,
+    }
+  }
+
+  pack = version.packs.get(number - version.episodes.size) else return false
+  delivery.part == pack.name
+    and delivery.route == :mail
+    and connection.landing(pack) == delivery.day
+}
+
 // `ahead` is the number of megabytes that the dish has to fetch first.
 fn schedule(booking: Booking, connection: Connection, ahead: Int) -> Schedule {
   proved require booking.is_sound(connection)
-  require ahead + booking.version.megabytes()
+  proved require ahead >= 0
+  proved require ahead + booking.version.total_megabytes()
     <= connection.nightly_megabytes * booking.downloads_due()
-  claim result.booking == booking
+  claim result.booking == booking and result.is_exact(connection, ahead)
 
   version = booking.version
   var deliveries = List<Delivery>(), fetched = ahead
   for at, download in version.downloads {
+    invariant fetched == ahead + version.downloads[..at].sum(done => Int(done.megabytes))
+    invariant every i, delivery in deliveries {
+      is_exact_part(delivery, i, booking, connection, ahead)
+    }
+
     invariant deliveries.all(delivery => keeps_pictures_first(booking, delivery))
     invariant fetched + version.downloads[at..].sum(rest => Int(rest.megabytes))
       == ahead + version.total_megabytes()
@@ -80,11 +127,19 @@ fn schedule(booking: Booking, connection: Connection, ahead: Int) -> Schedule {
   }
 
   for at, session in booking.sessions {
+    invariant every i, delivery in deliveries {
+      is_exact_part(delivery, i, booking, connection, ahead)
+    }
+
     route = Route.radio(session.start, session.minutes)
     deliveries.push(Delivery { part: version.episodes[at].name, route, day: session.day })
   }
 
   for pack in version.packs {
+    invariant every i, delivery in deliveries {
+      is_exact_part(delivery, i, booking, connection, ahead)
+    }
+
     invariant deliveries.all(delivery => keeps_pictures_first(booking, delivery))
 
     day = connection.landing(pack) else panic("it was booked with no plane")
@@ -98,6 +153,10 @@ fn schedule(booking: Booking, connection: Connection, ahead: Int) -> Schedule {
 pub fn forecast(shortlist: Shortlist, booking: Booking) -> Schedule {
   proved require can_take(shortlist, booking)
   claim result.booking == booking
+  claim result.is_exact(
+    shortlist.connection,
+    satellite.total_ahead_if_added(shortlist.bookings, booking),
+  )
 
   schedule(booking, shortlist.connection, satellite.megabytes_ahead_of(shortlist.bookings, booking))
 }
@@ -105,22 +164,61 @@ pub fn forecast(shortlist: Shortlist, booking: Booking) -> Schedule {
 // When everything on the shortlist arrives.
 pub fn schedules(shortlist: Shortlist) -> List<Schedule> {
   claim result.map(found => found.booking) == shortlist.bookings
+  claim every place, found in result {
+    found.is_exact(shortlist.connection, satellite.total_ahead_at(shortlist.bookings, place))
+  }
 
   queue = shortlist.queue()
   var found = List<Schedule>()
-  for booking in shortlist.bookings {
+  for place, booking in shortlist.bookings {
+    invariant found.size == place
+    invariant every done, earlier in found {
+      earlier.is_exact(shortlist.connection, satellite.total_ahead_at(shortlist.bookings, done))
+    }
+
     turn = queue.find(booking) else panic("it isn't in the queue")
+    ahead = queue[..turn].sum(other => other.version.megabytes())
+    prove ahead == satellite.total(queue[..turn])
+    proof queue_is_in_turn(shortlist, place, turn)
 
     // This is why what's ahead of a booking never makes it late.
-    proof downloads_finish_on_time(shortlist, turn)
-    ahead = queue[..turn].sum(other => other.version.megabytes())
+    proof satellite.front_is_due_first(queue, turn + 1, booking.downloads_due())
+    prove ahead + booking.version.total_megabytes() == satellite.total(queue[..turn + 1])
+    prove satellite.total_due_by(queue, booking.downloads_due())
+      == satellite.total_due_by(shortlist.bookings, booking.downloads_due())
     found.push(schedule(booking, shortlist.connection, ahead))
   }
 
   found
 }
 
+// The dates on a lesson's card are the ones that it has once it's added.
+pub proof fn an_offer_keeps_its_dates(before: Shortlist, booking: Booking, after: Shortlist) {
+  require can_take(before, booking) and after.connection == before.connection
+  require is_added_last_for_its_day(before.bookings, booking, after.bookings)
+  claim schedules(after).has(forecast(before, booking))
+
+  spec place = after.bookings.find(booking) else 0
+  prove after.bookings[place] == booking
+      and satellite.total_ahead_at(after.bookings, place)
+        == satellite.total_ahead_if_added(before.bookings, booking) by {
+    same_is_ahead_once_added(before, booking, after)
+  }
+
+  one_schedule_is_exact(
+    schedules(after)[place],
+    forecast(before, booking),
+    after.connection,
+    satellite.total_ahead_at(after.bookings, place),
+  )
+}
+
 pub fn schedule_of(shortlist: Shortlist, lesson_id: Str) -> Schedule? {
+  claim (result is none) == not shortlist.has(lesson_id)
+  claim if result is some(found) {
+    found.booking.lesson.id == lesson_id and schedules(shortlist).has(found)
+  }
+
   position = try shortlist.bookings.find_where(booking => booking.lesson.id == lesson_id)
   schedules(shortlist)[position]
 }

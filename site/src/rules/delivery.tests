@@ -30,3 +30,12 @@ test "an urgent lesson arrives first, and the one that it passed is still on tim
   expect shortlist.add(video_booking("urgent", 150, 3))
   expect schedules(shortlist).map(days) == [[3], [5]]
 }
+
+test "of two downloads that are due on one day, the first added comes first, as its card said" {
+  var shortlist = Shortlist(Connection { nightly_megabytes: 50 })
+  (first, second) = (video_booking("z", 100, 9), video_booking("a", 1, 9))
+  expect shortlist.add(first)
+  expect days(forecast(shortlist, second)) == [3]
+  expect shortlist.add(second)
+  expect schedules(shortlist).map(days) == [[2], [3]]
+}

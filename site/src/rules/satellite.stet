@@ -17,6 +17,22 @@ pub spec fn total_due_by(queue: [Booking], day: Int) -> Int {
   })
 }
 
+// What's fetched before a booking: all that's due sooner, and what's due on the same day but is
+// above it on the shortlist.
+pub spec fn total_ahead(above: [Booking], booking: Booking, below: [Booking]) -> Int {
+  total_due_by(above, booking.downloads_due()) + total_due_by(below, booking.downloads_due() - 1)
+}
+
+pub spec fn total_ahead_at(bookings: [Booking], place: Int) -> Int {
+  total_ahead(bookings[..place], bookings[place], bookings[place + 1..])
+}
+
+pub spec fn total_ahead_if_added(bookings: [Booking], added: Booking) -> Int {
+  above = bookings.filter(other => other.due <= added.due)
+  below = bookings.filter(other => other.due > added.due)
+  total_ahead(above, added, below)
+}
+
 // Whether the dish could fetch this much more by a day, without making anything else late.
 pub spec fn can_fetch(queue: [Booking], nightly: Allowance, megabytes: Int, due: Day) -> Bool {
   every day in due..=last_day { total_due_by(queue, day) + megabytes <= nightly * day }
@@ -38,7 +54,8 @@ pub fn megabytes_due_by(queue: [Booking], day: Day) -> Int {
 
 // What the dish would fetch before a booking that's still to be added to a shortlist.
 pub fn megabytes_ahead_of(queue: [Booking], added: Booking) -> Int {
-  claim result <= total_due_by(queue, added.downloads_due())
+  claim 0 <= result <= total_due_by(queue, added.downloads_due())
+  claim result == total_ahead_if_added(queue, added)
 
   turn = (added.downloads_due(), added.due)
   queue.sum(booking => if (booking.downloads_due(), booking.due) <= turn {

@@ -53,6 +53,15 @@ pub fn Shortlist.queue(self) -> List<Booking> {
     }
   }
 
+  // Those that are due on the same day keep their order on the list.
+  claim every later in 0..result.size {
+    every earlier in 0..later {
+      if result[earlier].downloads_due() == result[later].downloads_due() {
+        appears_before(@bookings, result[earlier], result[later])
+      }
+    }
+  }
+
   @bookings.sorted_by(booking => booking.downloads_due())
 }
 

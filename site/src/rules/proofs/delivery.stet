@@ -1,0 +1,87 @@
+// The steps behind the claims that the dates are exact.
+part of delivery
+
+proof fn queue_is_in_turn(shortlist: Shortlist, place: Int, turn: Int) {
+  spec bookings = shortlist.bookings
+  spec queue = shortlist.queue()
+
+  require 0 <= place < bookings.size and 0 <= turn < queue.size and queue[turn] == bookings[place]
+
+  claim satellite.total(queue[..turn]) == satellite.total_ahead_at(bookings, place)
+
+  prove every i, other in queue { (i < turn) == goes_before(other, bookings, place) }
+  prove satellite.total(queue[..turn]) == total_going_before(queue[..turn], bookings, place)
+  prove total_going_before(queue[turn..], bookings, place) == 0
+  prove total_going_before(queue, bookings, place) == total_going_before(bookings, bookings, place)
+  spec day = bookings[place].downloads_due()
+  prove total_going_before(bookings[..place], bookings, place)
+    == satellite.total_due_by(bookings[..place], day)
+  prove every other in bookings[place..] { not bookings[..place].has(other) }
+  prove total_going_before(bookings[place..], bookings, place)
+    == satellite.total_due_by(bookings[place..], day - 1)
+}
+
+spec fn goes_before(other: Booking, bookings: [Booking], place: Int) -> Bool {
+  day = bookings[place].downloads_due()
+  other.downloads_due() < day or (other.downloads_due() == day and bookings[..place].has(other))
+}
+
+spec fn total_going_before(others: [Booking], bookings: [Booking], place: Int) -> Int {
+  others.sum(other => if goes_before(other, bookings, place) {
+    other.version.total_megabytes()
+  } else {
+    0
+  })
+}
+
+// `is_exact` leaves no choice of dates.
+proof fn one_schedule_is_exact(
+  first: Schedule,
+  second: Schedule,
+  connection: Connection,
+  ahead: Int,
+) {
+  require first.booking == second.booking
+  require first.is_exact(connection, ahead) and second.is_exact(connection, ahead)
+  claim first == second
+
+  prove every at in 0..first.deliveries.size { first.deliveries[at] == second.deliveries[at] }
+}
+
+proof fn same_is_ahead_once_added(before: Shortlist, booking: Booking, after: Shortlist) {
+  require is_added_last_for_its_day(before.bookings, booking, after.bookings)
+  claim every place, listed in after.bookings {
+    if listed == booking {
+      satellite.total_ahead_at(after.bookings, place)
+        == satellite.total_ahead_if_added(before.bookings, booking)
+    }
+  } by {
+    prove if listed == booking {
+      before.bookings == after.bookings[..place] + after.bookings[place + 1..]
+    }
+
+    prove if listed == booking {
+      every other in after.bookings[place + 1..] { other.due > booking.due }
+    }
+
+    prove if listed == booking {
+      splits_at(after.bookings[..place], booking, after.bookings[place + 1..])
+    } by {
+      filters_split(after.bookings[..place], booking, after.bookings[place + 1..])
+    }
+  }
+}
+
+spec fn splits_at(above: [Booking], booking: Booking, below: [Booking]) -> Bool {
+  satellite.total_ahead_if_added(above + below, booking)
+    == satellite.total_ahead(above, booking, below)
+}
+
+proof fn filters_split(above: [Booking], booking: Booking, below: [Booking]) {
+  require above.all(other => other.due <= booking.due)
+    and below.all(other => other.due > booking.due)
+  claim splits_at(above, booking, below)
+
+  prove (above + below).filter(other => other.due <= booking.due) == above
+  prove (above + below).filter(other => other.due > booking.due) == below
+}
