@@ -1,6 +1,6 @@
 // The note that tells a family what to listen to and look out for, day by day.
 import ./rules/calendar { Day, date_text, last_day, time_text }
-import ./rules/delivery { Delivery, Route, schedules }
+import ./rules/delivery { Delivery, Route, Schedule, schedules }
 import ./rules/shortlist { Shortlist }
 
 pub data Line { day: Day, route: Route, text: Text }
@@ -8,9 +8,28 @@ pub data Entry { key day: Day, lines: List<Line> }
 
 // Days on which nothing comes are left out.
 pub fn entries(shortlist: Shortlist) -> List<Entry> {
+  // The days are in order, and each has just what comes on it, from the night's downloads to the
+  // plane.
+  claim every later in 1..result.size { result[later - 1].day < result[later].day }
+  claim every entry in result {
+    not entry.lines.is_empty()
+      and is_permutation(entry.lines, lines(shortlist).filter(line => line.day == entry.day))
+      and (every later in 1..entry.lines.size {
+        time_of(entry.lines[later - 1].route) <= time_of(entry.lines[later].route)
+      })
+  }
+
+  claim every line in lines(shortlist) {
+    any entry in result { entry.day == line.day }
+  }
+
   all = lines(shortlist).sorted_by(line => time_of(line.route))
   var found = List<Entry>()
   for day in 1..=last_day {
+    invariant every line in all {
+      line.day >= day or (any entry in found { entry.day == line.day })
+    }
+
     today = all.filter(line => line.day == day)
     if not today.is_empty() { found.push(Entry { day, lines: today }) }
   }
@@ -19,10 +38,25 @@ pub fn entries(shortlist: Shortlist) -> List<Entry> {
 }
 
 fn lines(shortlist: Shortlist) -> List<Line> {
+  // Every part has a line for its own day.
+  claim every schedule in schedules(shortlist) {
+    every delivery in schedule.deliveries { result.has(line_for(delivery, subject_of(schedule))) }
+  }
+
+  // Any other line is for an optional extra, on the day that it lands.
+  claim every line in result {
+    any schedule in schedules(shortlist) {
+      (any delivery in schedule.deliveries { line == line_for(delivery, subject_of(schedule)) })
+        or (schedule.booking.lesson.extra is some(pack)
+          and line.route == :mail
+          and shortlist.connection.landing(pack) == line.day)
+    }
+  }
+
   var found = List<Line>()
   for schedule in schedules(shortlist) {
     lesson = schedule.booking.lesson
-    about = "“{lesson.title}” for {schedule.booking.pupil}"
+    about = subject_of(schedule)
     for delivery in schedule.deliveries { found.push(line_for(delivery, about)) }
     if lesson.extra is some(pack) and shortlist.connection.landing(pack) is some(day) {
       found.push(line_for(Delivery { part: "{pack.name}, optional", route: :mail, day }, about))
@@ -32,7 +66,13 @@ fn lines(shortlist: Shortlist) -> List<Line> {
   found
 }
 
+fn subject_of(schedule: Schedule) -> Text {
+  "“{schedule.booking.lesson.title}” for {schedule.booking.pupil}"
+}
+
 fn line_for(delivery: Delivery, about: Str) -> Line {
+  claim result.day == delivery.day and result.route == delivery.route
+
   how = match delivery.route {
     :satellite(_, _) => "Downloaded overnight"
     :radio(start, minutes) => "Radio at {time_text(start)}, {minutes} min"

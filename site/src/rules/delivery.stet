@@ -192,6 +192,44 @@ pub fn schedules(shortlist: Shortlist) -> List<Schedule> {
   found
 }
 
+// The size of the files that a schedule says have come by the end of a day.
+spec fn Schedule.megabytes_by(self, day: Day) -> Int {
+  @deliveries.sum(delivery => delivery.megabytes_by(day))
+}
+
+spec fn Delivery.megabytes_by(self, day: Day) -> Int {
+  if @route is :satellite(megabytes, _) and @day <= day { Int(megabytes) } else { 0 }
+}
+
+// Whatever the order of the queue, no family is told to expect more than the dish could have
+// fetched.
+pub proof fn no_download_is_promised_too_soon(shortlist: Shortlist, day: Day) {
+  spec budget = shortlist.connection.nightly_megabytes * day
+  spec all = schedules(shortlist)
+  claim all.sum(found => found.megabytes_by(day)) <= budget
+
+  spec queue = shortlist.queue()
+  prove every place, found in all {
+    found.megabytes_by(day) <= share_of(found.booking, queue, budget)
+  } by {
+    spec turn = queue.find(found.booking) else 0
+    queue_is_in_turn(shortlist, place, turn)
+    files_come_within_budget(
+      found,
+      shortlist.connection,
+      satellite.total(queue[..turn]),
+      day,
+      found.deliveries.size,
+    )
+  }
+
+  prove all.sum(found => found.megabytes_by(day))
+    <= all.sum(found => share_of(found.booking, queue, budget))
+  prove all.sum(found => share_of(found.booking, queue, budget))
+    == shortlist.bookings.sum(booking => share_of(booking, queue, budget))
+  shares_fit_budget(queue, budget, queue.size)
+}
+
 // The dates on a lesson's card are the ones that it has once it's added.
 pub proof fn an_offer_keeps_its_dates(before: Shortlist, booking: Booking, after: Shortlist) {
   require can_take(before, booking) and after.connection == before.connection

@@ -85,3 +85,44 @@ proof fn filters_split(above: [Booking], booking: Booking, below: [Booking]) {
   prove (above + below).filter(other => other.due <= booking.due) == above
   prove (above + below).filter(other => other.due > booking.due) == below
 }
+
+// How much of a booking has come once the dish has fetched `budget` megabytes of the queue.
+spec fn share_of(booking: Booking, queue: [Booking], budget: Int) -> Int {
+  turn = queue.find(booking) else 0
+  max(0, min(booking.version.total_megabytes(), budget - satellite.total(queue[..turn])))
+}
+
+proof fn shares_fit_budget(queue: [Booking], budget: Int, count: Int) {
+  require budget >= 0 and 0 <= count <= queue.size
+  require every later in 0..queue.size {
+    every earlier in 0..later { queue[earlier] != queue[later] }
+  }
+
+  claim queue[..count].sum(booking => share_of(booking, queue, budget))
+    == min(budget, satellite.total(queue[..count]))
+
+  if count > 0 {
+    shares_fit_budget(queue, budget, count - 1)
+    prove queue.find(queue[count - 1]) == count - 1
+  }
+}
+
+proof fn files_come_within_budget(
+  found: Schedule,
+  connection: Connection,
+  ahead: Int,
+  day: Day,
+  count: Int,
+) {
+  require found.is_exact(connection, ahead) and 0 <= count <= found.deliveries.size
+
+  spec files = found.booking.version.downloads
+  spec come = found.deliveries[..count].sum(delivery => delivery.megabytes_by(day))
+  claim come <= files[..min(count, files.size)].sum(download => Int(download.megabytes))
+  claim come <= max(0, connection.nightly_megabytes * day - ahead)
+
+  if count > 0 {
+    files_come_within_budget(found, connection, ahead, day, count - 1)
+    prove is_exact_part(found.deliveries[count - 1], count - 1, found.booking, connection, ahead)
+  }
+}
