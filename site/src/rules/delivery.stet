@@ -152,6 +152,9 @@ fn schedule(booking: Booking, connection: Connection, ahead: Int) -> Schedule {
 // When a booking would arrive, if it were added.
 pub fn forecast(shortlist: Shortlist, booking: Booking) -> Schedule {
   proved require can_take(shortlist, booking)
+
+  // It would take trillions of files for a sum to overflow.
+  claim never panics except [prelude.Slice.sum]
   claim result.booking == booking
   claim result.is_exact(
     shortlist.connection,
@@ -163,6 +166,7 @@ pub fn forecast(shortlist: Shortlist, booking: Booking) -> Schedule {
 
 // When everything on the shortlist arrives.
 pub fn schedules(shortlist: Shortlist) -> List<Schedule> {
+  claim never panics except [prelude.Slice.sum]
   claim result.map(found => found.booking) == shortlist.bookings
   claim every place, found in result {
     found.is_exact(shortlist.connection, satellite.total_ahead_at(shortlist.bookings, place))
