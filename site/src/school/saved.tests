@@ -99,3 +99,59 @@ test "saved slides that a later lesson pushed past their broadcast move it, and 
   expect saved.notices(station)
     == ["“How a storm builds” for Isla has moved, and is now heard on Fri 5 Feb at 2:00 pm."]
 }
+
+// What each version's number means in the saves that teachers already have, counting from 0. Only
+// ever add to the end of a row, and write "withdrawn" for a version that the library has lost.
+const saved_meanings: List<(Text, Text)> = [
+  ("moon", "Video, Audio + slides, Audio, Radio + print"),
+  ("water", "Video, Audio, Radio"),
+  ("birds", "Audio, Radio"),
+  ("tracks", "Video, Audio + slides, Printed pack"),
+  ("circuits", "Video, Audio, Printed pack"),
+  ("storms", "Video, Radio + slides, Radio"),
+  ("fractions", "Video, Audio + slides, Audio, Printed pack"),
+  ("tables", "Audio, Radio"),
+  ("paddock", "Video, Audio + print, Radio + print"),
+  ("rainfall", "Video, Audio + slides, Printed pack"),
+  ("estimating", "Video, Audio, Radio"),
+  ("angles", "Video, Audio + slides, Audio"),
+  ("ballads", "Video, Audio, Radio, Printed pack"),
+  ("serial", "Audio, Radio, Printed pack"),
+  ("handwriting", "Video, Audio, Printed pack"),
+  ("letters", "Audio + slides, Audio, Radio"),
+  ("comics", "Video, Audio + slides, Printed pack"),
+  ("spelling", "Radio"),
+  ("pedal", "Video, Audio, Radio"),
+  ("maps", "Video, Audio + slides, Radio + print"),
+  ("cameleers", "Video, Audio, Radio, Printed pack"),
+  ("seasons", "Video, Audio + print, Audio"),
+  ("telegraph", "Audio, Radio"),
+  ("space", "Video, Audio + slides, Printed pack"),
+]
+
+test "every entry that was ever saved still means the same version" {
+  for (lesson, meanings) in saved_meanings {
+    for version, meaning in meanings.split_text(", ").list() {
+      entry = Entry { lesson, version, pupil: "Tom", due: 8, sessions: [] }
+      booking = entry.booking(stations.home_of("Tom"))
+      loaded = booking.map(found => wording.version_name(found.version)) else "withdrawn"
+      expect (lesson, loaded) == (lesson, meaning)
+    }
+  }
+
+  // A new version has to be recorded too.
+  recorded = saved_meanings.flat_map(((_, meanings)) => meanings.split_text(", ").list())
+  expect recorded.count(meaning => meaning != "withdrawn")
+    == library.lessons.sum(lesson => lesson.versions.size)
+}
+
+// A household that was saved under another id would be passed over, with no notice.
+test "every station keeps the id and the pupils that it's been saved with" {
+  expect stations.stations.map(station => "{station.id}: {station.pupils.join(", ")}").sorted() == [
+    "brolga: Mei",
+    "coolibah: Lachie, Isla",
+    "gidgee: Ruby, Tom",
+    "mulga: Jarrah",
+    "saltbush: Sami",
+  ]
+}
