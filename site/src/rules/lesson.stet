@@ -24,6 +24,8 @@ pub data Pack { name: Text, ready: Day }
 
 // Every part of a version is required.
 pub data Version {
+  // A saved shortlist knows it by this. It has nothing to do with its place in the lesson's list.
+  number: Size = 0,
   downloads: List<Download> = [],
   episodes: List<Episode> = [],
   packs: List<Pack> = [],

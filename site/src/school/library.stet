@@ -1,9 +1,11 @@
 // The school's made-up lessons. It makes sound-only versions even of some that need pictures, and
 // it's up to the rules to hold those back.
 import ../rules/lesson { Lesson, Pack }
-import ./versions { at, audio, printed, radio, serial, video, with_pack, with_slides }
+import ./versions { at, audio, numbered, printed, radio, serial, video, with_pack, with_slides }
 
-// A saved shortlist refers to a lesson by its id, and to a version by its position.
+// A saved shortlist refers to a lesson by its id, and to a version by its number. So a version
+// keeps its number wherever it moves in the list, and a new one takes a number that's never been
+// used.
 pub const lessons: List<Lesson> = [
   Lesson {
     id: "moon",
@@ -12,10 +14,10 @@ pub const lessons: List<Lesson> = [
     summary: "Use a torch and an orange to follow the Moon through a month.",
     needs_pictures: true,
     versions: [
-      video(260),
-      with_slides(audio(14), 46),
-      audio(14),
-      with_pack(radio(20, [at(:monday, 9), at(:wednesday, 14)]), "Moon cards", 2),
+      numbered(0, video(260)),
+      numbered(1, with_slides(audio(14), 46)),
+      numbered(2, audio(14)),
+      numbered(3, with_pack(radio(20, [at(:monday, 9), at(:wednesday, 14)]), "Moon cards", 2)),
     ],
     extra: Pack { name: "Moon diary", ready: 6 },
   },
@@ -25,7 +27,11 @@ pub const lessons: List<Lesson> = [
     title: "Where bore water comes from",
     summary: "Trace a raindrop two million years down, into the Great Artesian Basin.",
     needs_pictures: false,
-    versions: [video(310), audio(18), radio(25, [at(:tuesday, 9), at(:thursday, 14)])],
+    versions: [
+      numbered(0, video(310)),
+      numbered(1, audio(18)),
+      numbered(2, radio(25, [at(:tuesday, 9), at(:thursday, 14)])),
+    ],
   },
   Lesson {
     id: "birds",
@@ -33,7 +39,10 @@ pub const lessons: List<Lesson> = [
     title: "Birds by ear",
     summary: "Tell a butcherbird from a magpie, and count the dawn chorus at home.",
     needs_pictures: false,
-    versions: [audio(32), serial(15, [at(:monday, 9, 10), at(:friday, 9)])],
+    versions: [
+      numbered(0, audio(32)),
+      numbered(1, serial(15, [at(:monday, 9, 10), at(:friday, 9)])),
+    ],
     extra: Pack { name: "Bird poster", ready: 3 },
   },
   Lesson {
@@ -42,7 +51,10 @@ pub const lessons: List<Lesson> = [
     title: "Who left these tracks?",
     summary: "Read the night's traffic in the sand, from goanna to bilby.",
     needs_pictures: true,
-    versions: [video(190), with_slides(audio(12), 70), printed("Field guide", 5)],
+    versions: [
+      numbered(0, video(190)), numbered(1, with_slides(audio(12), 70)),
+      numbered(2, printed("Field guide", 5)),
+    ],
   },
   Lesson {
     id: "circuits",
@@ -50,7 +62,9 @@ pub const lessons: List<Lesson> = [
     title: "Build a torch",
     summary: "Make a circuit that works, and find the fault in one that doesn't.",
     needs_pictures: true,
-    versions: [video(340), audio(16), printed("Torch kit", 9)],
+    versions: [
+      numbered(0, video(340)), numbered(1, audio(16)), numbered(2, printed("Torch kit", 9)),
+    ],
   },
   Lesson {
     id: "storms",
@@ -59,9 +73,9 @@ pub const lessons: List<Lesson> = [
     summary: "Watch a thunderhead grow, and learn to read the afternoon sky.",
     needs_pictures: true,
     versions: [
-      video(150),
-      with_slides(radio(20, [at(:tuesday, 9, 15), at(:friday, 14)]), 24),
-      radio(20, [at(:tuesday, 9, 15), at(:friday, 14)]),
+      numbered(0, video(150)),
+      numbered(1, with_slides(radio(20, [at(:tuesday, 9, 15), at(:friday, 14)]), 24)),
+      numbered(2, radio(20, [at(:tuesday, 9, 15), at(:friday, 14)])),
     ],
   },
   Lesson {
@@ -70,7 +84,10 @@ pub const lessons: List<Lesson> = [
     title: "Fractions of a damper",
     summary: "Cut, share and compare halves, thirds and eighths.",
     needs_pictures: true,
-    versions: [video(220), with_slides(audio(12), 28), audio(12), printed("Workbook", 1)],
+    versions: [
+      numbered(0, video(220)), numbered(1, with_slides(audio(12), 28)), numbered(2, audio(12)),
+      numbered(3, printed("Workbook", 1)),
+    ],
   },
   Lesson {
     id: "tables",
@@ -78,7 +95,10 @@ pub const lessons: List<Lesson> = [
     title: "Times tables muster",
     summary: "Round up the sevens and eights in a quick call-and-answer game.",
     needs_pictures: false,
-    versions: [audio(24), serial(10, [at(:monday, 9), at(:wednesday, 9), at(:friday, 9)])],
+    versions: [
+      numbered(0, audio(24)),
+      numbered(1, serial(10, [at(:monday, 9), at(:wednesday, 9), at(:friday, 9)])),
+    ],
   },
   Lesson {
     id: "paddock",
@@ -87,9 +107,12 @@ pub const lessons: List<Lesson> = [
     summary: "Find the most grass that a kilometre of wire can hold.",
     needs_pictures: true,
     versions: [
-      video(280),
-      with_pack(audio(15), "Paddock plans", 3),
-      with_pack(radio(25, [at(:tuesday, 9, 10), at(:thursday, 10)]), "Paddock plans", 3),
+      numbered(0, video(280)),
+      numbered(1, with_pack(audio(15), "Paddock plans", 3)),
+      numbered(
+        2,
+        with_pack(radio(25, [at(:tuesday, 9, 10), at(:thursday, 10)]), "Paddock plans", 3),
+      ),
     ],
   },
   Lesson {
@@ -98,7 +121,10 @@ pub const lessons: List<Lesson> = [
     title: "Graphing the rain gauge",
     summary: "Turn ten years of station rainfall into a picture of drought and flood.",
     needs_pictures: true,
-    versions: [video(170), with_slides(audio(10), 36), printed("Graph book", 8)],
+    versions: [
+      numbered(0, video(170)), numbered(1, with_slides(audio(10), 36)),
+      numbered(2, printed("Graph book", 8)),
+    ],
   },
   Lesson {
     id: "estimating",
@@ -106,7 +132,11 @@ pub const lessons: List<Lesson> = [
     title: "How many in the mob?",
     summary: "Estimate big numbers in your head, the way a drover does.",
     needs_pictures: false,
-    versions: [video(140), audio(14), radio(20, [at(:wednesday, 14, 10)])],
+    versions: [
+      numbered(0, video(140)),
+      numbered(1, audio(14)),
+      numbered(2, radio(20, [at(:wednesday, 14, 10)])),
+    ],
     extra: Pack { name: "Tally sheets", ready: 2 },
   },
   Lesson {
@@ -115,7 +145,9 @@ pub const lessons: List<Lesson> = [
     title: "Angles on a windmill",
     summary: "Measure turns, and meet acute, right and obtuse angles.",
     needs_pictures: true,
-    versions: [video(360), with_slides(audio(14), 90), audio(14)],
+    versions: [
+      numbered(0, video(360)), numbered(1, with_slides(audio(14), 90)), numbered(2, audio(14)),
+    ],
   },
   Lesson {
     id: "ballads",
@@ -124,10 +156,10 @@ pub const lessons: List<Lesson> = [
     summary: "Hear the gallop in a poem, and then write four lines of your own.",
     needs_pictures: false,
     versions: [
-      video(200),
-      audio(22),
-      radio(30, [at(:monday, 14), at(:thursday, 9)]),
-      printed("Book of ballads", 4),
+      numbered(0, video(200)),
+      numbered(1, audio(22)),
+      numbered(2, radio(30, [at(:monday, 14), at(:thursday, 9)])),
+      numbered(3, printed("Book of ballads", 4)),
     ],
   },
   Lesson {
@@ -137,9 +169,9 @@ pub const lessons: List<Lesson> = [
     summary: "Follow a story in three parts, and predict how each will end.",
     needs_pictures: false,
     versions: [
-      audio(66),
-      serial(20, [at(:monday, 14, 15), at(:wednesday, 14), at(:friday, 14)]),
-      printed("Storybook", 10),
+      numbered(0, audio(66)),
+      numbered(1, serial(20, [at(:monday, 14, 15), at(:wednesday, 14), at(:friday, 14)])),
+      numbered(2, printed("Storybook", 10)),
     ],
   },
   Lesson {
@@ -148,7 +180,7 @@ pub const lessons: List<Lesson> = [
     title: "Joined-up handwriting",
     summary: "Learn the four joins, one stroke at a time.",
     needs_pictures: true,
-    versions: [video(180), audio(9), printed("Copybook", 1)],
+    versions: [numbered(0, video(180)), numbered(1, audio(9)), numbered(2, printed("Copybook", 1))],
   },
   Lesson {
     id: "letters",
@@ -157,9 +189,9 @@ pub const lessons: List<Lesson> = [
     summary: "Tell a pen friend about a day that they'd never believe.",
     needs_pictures: false,
     versions: [
-      with_slides(audio(12), 30),
-      audio(12),
-      radio(15, [at(:tuesday, 14), at(:friday, 10)]),
+      numbered(0, with_slides(audio(12), 30)),
+      numbered(1, audio(12)),
+      numbered(2, radio(15, [at(:tuesday, 14), at(:friday, 10)])),
     ],
     extra: Pack { name: "Stamped envelopes", ready: 2 },
   },
@@ -169,7 +201,10 @@ pub const lessons: List<Lesson> = [
     title: "Reading a comic",
     summary: "See how panels, faces and gaps tell the story between the words.",
     needs_pictures: true,
-    versions: [video(320), with_slides(audio(11), 120), printed("Comic", 12)],
+    versions: [
+      numbered(0, video(320)), numbered(1, with_slides(audio(11), 120)),
+      numbered(2, printed("Comic", 12)),
+    ],
   },
   Lesson {
     id: "spelling",
@@ -177,7 +212,7 @@ pub const lessons: List<Lesson> = [
     title: "Spelling bee of the air",
     summary: "Take on the silent letters, with the whole school listening in.",
     needs_pictures: false,
-    versions: [radio(25, [at(:thursday, 9, 15)])],
+    versions: [numbered(0, radio(25, [at(:thursday, 9, 15)]))],
     extra: Pack { name: "Word list", ready: 1 },
   },
   Lesson {
@@ -186,7 +221,11 @@ pub const lessons: List<Lesson> = [
     title: "The pedal radio",
     summary: "Meet the invention that brought doctors and teachers to the bush.",
     needs_pictures: false,
-    versions: [video(230), audio(20), radio(25, [at(:wednesday, 9), at(:friday, 14, 10)])],
+    versions: [
+      numbered(0, video(230)),
+      numbered(1, audio(20)),
+      numbered(2, radio(25, [at(:wednesday, 9), at(:friday, 14, 10)])),
+    ],
   },
   Lesson {
     id: "maps",
@@ -195,9 +234,9 @@ pub const lessons: List<Lesson> = [
     summary: "Draw home from above, with a scale, a key and a north point.",
     needs_pictures: true,
     versions: [
-      video(250),
-      with_slides(audio(13), 52),
-      with_pack(radio(20, [at(:monday, 10), at(:thursday, 14, 10)]), "Map sheets", 4),
+      numbered(0, video(250)),
+      numbered(1, with_slides(audio(13), 52)),
+      numbered(2, with_pack(radio(20, [at(:monday, 10), at(:thursday, 14, 10)]), "Map sheets", 4)),
     ],
   },
   Lesson {
@@ -207,10 +246,10 @@ pub const lessons: List<Lesson> = [
     summary: "Travel with the camel strings that supplied the inland before trucks.",
     needs_pictures: false,
     versions: [
-      video(380),
-      audio(36),
-      serial(20, [at(:tuesday, 10), at(:thursday, 10)]),
-      printed("Reader", 7),
+      numbered(0, video(380)),
+      numbered(1, audio(36)),
+      numbered(2, serial(20, [at(:tuesday, 10), at(:thursday, 10)])),
+      numbered(3, printed("Reader", 7)),
     ],
   },
   Lesson {
@@ -219,7 +258,11 @@ pub const lessons: List<Lesson> = [
     title: "More than four seasons",
     summary: "Compare First Nations seasonal calendars with what you see outside.",
     needs_pictures: true,
-    versions: [video(210), with_pack(audio(19), "Calendar wheel", 6), audio(19)],
+    versions: [
+      numbered(0, video(210)),
+      numbered(1, with_pack(audio(19), "Calendar wheel", 6)),
+      numbered(2, audio(19)),
+    ],
   },
   Lesson {
     id: "telegraph",
@@ -227,7 +270,7 @@ pub const lessons: List<Lesson> = [
     title: "The Overland Telegraph",
     summary: "Follow one wire across the continent, and tap your name in Morse.",
     needs_pictures: false,
-    versions: [audio(26), radio(30, [at(:wednesday, 9, 15)])],
+    versions: [numbered(0, audio(26)), numbered(1, radio(30, [at(:wednesday, 9, 15)]))],
     extra: Pack { name: "Morse chart", ready: 3 },
   },
   Lesson {
@@ -236,11 +279,20 @@ pub const lessons: List<Lesson> = [
     title: "Australia from orbit",
     summary: "Find deserts, salt lakes and your own roof in satellite photos.",
     needs_pictures: true,
-    versions: [video(420), with_slides(audio(12), 160), printed("Photo atlas", 15)],
+    versions: [
+      numbered(0, video(420)), numbered(1, with_slides(audio(12), 160)),
+      numbered(2, printed("Photo atlas", 15)),
+    ],
   },
 ]
 
 pub fn find(id: Str) -> Lesson? { lessons.first_where(lesson => lesson.id == id) }
+
+test "each of a lesson's versions has its own number" {
+  for lesson in lessons {
+    expect Set.of(lesson.versions.map(version => version.number)).size == lesson.versions.size
+  }
+}
 
 test "each lesson has its own id, and a version that can be taught" {
   expect Set.of(lessons.map(lesson => lesson.id)).size == lessons.size

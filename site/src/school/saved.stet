@@ -4,12 +4,14 @@ import json { Json }
 import ../rules/booking { Booking, Session }
 import ../rules/calendar { Day }
 import ../rules/connection { Connection }
+import ../rules/lesson { Lesson }
 import ../rules/rebooking { fate_of, rebook }
 import ../rules/shortlist { Shortlist }
 import ../wording
 import ./library
 import ./stations { Station }
 
+// `version` is a version's number. Early builds saved its position, which the numbers began as.
 data Entry is Json { lesson: Text, version: Size, pupil: Text, due: Day, sessions: List<Session> }
 
 data Household is Json {
@@ -52,8 +54,21 @@ pub fn Saved.dismiss_notices(edit self, station: Station) {
 
 fn Entry.booking(self, station: Station) -> Booking? {
   if not station.pupils.has(@pupil) { return none }
-  lesson = try library.find(@lesson)
-  version = try lesson.versions.get(@version)
+  @booking_of(try library.find(@lesson))
+}
+
+fn Entry.booking_of(self, lesson: Lesson) -> Booking? {
+  // The order of the versions doesn't come into it.
+  claim (result is none) == lesson.versions.all(version => version.number != @version)
+  claim if result is some(booking) {
+    booking.lesson == lesson
+      and lesson.versions.has(booking.version)
+      and booking.version.number == @version
+      and (booking.pupil, booking.due) == (@pupil, @due)
+      and booking.sessions == @sessions
+  }
+
+  version = try lesson.versions.first_where(version => version.number == @version)
   Booking { pupil: @pupil, lesson, version, due: @due, sessions: @sessions }
 }
 
@@ -64,10 +79,11 @@ fn Entry.notice(self, station: Station, loaded: Shortlist) -> Text? {
 }
 
 fn entry_for(booking: Booking) -> Entry {
+  require booking.lesson.versions.has(booking.version)
+
   Entry {
     lesson: booking.lesson.id,
-    version: booking.lesson.versions.find(booking.version)
-      else panic("it isn't one of the lesson's versions"),
+    version: booking.version.number,
     pupil: booking.pupil,
     due: booking.due,
     sessions: booking.sessions,

@@ -23,10 +23,9 @@ fn careless_entries(picks: [(u8, u8, Day)]) -> List<Entry> {
   for (number, choice, due) in picks {
     lesson = library.lessons[Int(number) % library.lessons.size]
     if entries.any(entry => entry.lesson == lesson.id) { continue }
-    version = Int(choice) % lesson.versions.size
-    sessions =
-      radio.tune_in([], 24 * 60, lesson.versions[version].episodes, 28) else panic("off air")
-    entries.push(Entry { lesson: lesson.id, version, pupil: "Tom", due, sessions })
+    version = lesson.versions[Int(choice) % lesson.versions.size]
+    sessions = radio.tune_in([], 24 * 60, version.episodes, 28) else panic("off air")
+    entries.push(Entry { lesson: lesson.id, version: version.number, pupil: "Tom", due, sessions })
   }
 
   entries
@@ -143,6 +142,22 @@ test "every entry that was ever saved still means the same version" {
   recorded = saved_meanings.flat_map(((_, meanings)) => meanings.split_text(", ").list())
   expect recorded.count(meaning => meaning != "withdrawn")
     == library.lessons.sum(lesson => lesson.versions.size)
+}
+
+test "a saved booking keeps its version, though the lesson's versions are reordered or withdrawn" {
+  for lesson in library.lessons {
+    reordered = Lesson { ..lesson, versions: lesson.versions.reversed() }
+    for version in lesson.versions {
+      booking = Booking { pupil: "Tom", lesson, version, due: 8 }
+      entry = entry_for(booking)
+      expect entry.booking_of(reordered)?.version == version
+      expect entry_for(Booking { ..booking, lesson: reordered }) == entry
+      expect entry.booking_of(Lesson {
+        ..lesson,
+        versions: lesson.versions.filter(other => other != version),
+      }) is none
+    }
+  }
 }
 
 // A household that was saved under another id would be passed over, with no notice.

@@ -2,6 +2,8 @@
 import ../rules/calendar { Day, Weekday }
 import ../rules/lesson { Download, Episode, Pack, Slot, Version }
 
+pub fn numbered(number: Size, take version: Version) -> Version { Version { ..version, number } }
+
 pub fn video(megabytes: u16) -> Version {
   Version { downloads: [Download { name: "Video", medium: :video, megabytes }] }
 }
