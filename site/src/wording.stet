@@ -103,6 +103,7 @@ pub fn fate(booking: Booking, found: Fate) -> Text? {
     :switched(version) =>
       "would switch from {version_name(booking.version)} to {version_name(version)}"
     :dropped => "couldn't arrive in time, and would come off the shortlist"
+    :listed_twice(pupil, _) => "would only be on the shortlist for {pupil}"
   }
 
   "“{booking.lesson.title}” {change}."
@@ -119,6 +120,8 @@ pub fn refitted(booking: Booking, found: Fate) -> Text? {
     :switched(version) =>
       "has switched from {version_name(booking.version)} to {version_name(version)}"
     :dropped => "can't arrive by {date_text(booking.due)}, and has come off the shortlist"
+    :listed_twice(pupil, due) =>
+      "was saved twice, and is now only on the shortlist for {pupil}, due {date_text(due)}"
   }
 
   "“{booking.lesson.title}” for {booking.pupil} {change}."

@@ -1,5 +1,6 @@
 // Fits bookings to a connection, when it has changed or when they've been loaded.
 import ./booking { Booking, Session }
+import ./calendar { Day }
 import ./connection { Connection }
 import ./lesson { Version }
 import ./offers { Request, any_version_fits, consider, fits }
@@ -197,11 +198,44 @@ fn substitute(shortlist: Shortlist, booking: Booking) -> Booking? {
   none
 }
 
-pub type Fate = unchanged | moved_broadcast(List<Session>) | switched(Version) | dropped
+pub type Fate =
+  | unchanged
+  | moved_broadcast(List<Session>)
+  | switched(Version)
+  | dropped
+  // The lesson was there twice, and this is whose it is now.
+  | listed_twice(pupil: Text, due: Day)
 
 pub fn fate_of(booking: Booking, rebooked: Shortlist) -> Fate {
+  // Nothing changes without the teacher being told, and what she's told is so.
+  claim (result is :unchanged) == rebooked.bookings.has(booking)
+  claim (result is :dropped) == not rebooked.has(booking.lesson.id)
+  claim if result is :moved_broadcast(sessions) {
+    rebooked.bookings.has(Booking { ..booking, sessions })
+  }
+
+  claim if result is :switched(version) {
+    version != booking.version
+      and (any now in rebooked.bookings {
+        now == Booking { ..booking, version, sessions: now.sessions }
+      })
+  }
+
+  claim if result is :listed_twice(pupil, due) {
+    any now in rebooked.bookings {
+      now.lesson.id == booking.lesson.id
+        and now.pupil == pupil
+        and now.due == due
+        and not stands_in_for(now, booking)
+    }
+  }
+
   now = rebooked.bookings.first_where(other => other.lesson.id == booking.lesson.id)
     else return :dropped
+  if (now.pupil, now.due) != (booking.pupil, booking.due) or now.lesson != booking.lesson {
+    return :listed_twice(now.pupil, now.due)
+  }
+
   if now.version != booking.version { return :switched(now.version) }
   if now.sessions != booking.sessions { :moved_broadcast(now.sessions) } else { :unchanged }
 }

@@ -170,3 +170,20 @@ test "every station keeps the id and the pupils that it's been saved with" {
     "saltbush: Sami",
   ]
 }
+
+test "a lesson that's saved twice, for another child or another day, is told of" {
+  station = stations.home_of("Ruby")
+  moon = Entry { lesson: "moon", version: 1, pupil: "Ruby", due: 8, sessions: [] }
+  var saved = Saved()
+  saved.households[station.id] = Household {
+    connection: station.connection,
+    entries: [moon, Entry { ..moon, pupil: "Tom" }, Entry { ..moon, due: 2 }],
+  }
+
+  expect saved.shortlist(station).bookings.map(entry_for) == [moon]
+  twice = "was saved twice, and is now only on the shortlist for Ruby, due Mon 8 Feb."
+  expect saved.notices(station) == [
+    "“Why the Moon changes shape” for Tom {twice}",
+    "“Why the Moon changes shape” for Ruby {twice}",
+  ]
+}
