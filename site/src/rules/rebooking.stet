@@ -32,8 +32,12 @@ pub fn rebook(bookings: [Booking], connection: Connection) -> Shortlist {
       or (any was in bookings { is_next_best(now, was, all_but(now, result), connection) })
   }
 
-  // If everything fits, as when a shortlist is loaded, even the order stays as it was.
-  claim if all_fit(bookings, connection) { result.bookings == bookings }
+  // A shortlist that already suits the connection, as when it's reloaded, even keeps its order.
+  claim every same: Shortlist {
+    if same.bookings == bookings and same.connection == connection { result == same }
+  } by {
+    a_shortlist_all_fits(same)
+  }
 
   // Whatever still fits as it is goes in first, so that a substitute can't take its place.
   (kept, stranded) = keep_what_fits(bookings, connection)
@@ -54,12 +58,6 @@ pub fn rebook(bookings: [Booking], connection: Connection) -> Shortlist {
   }
 
   rebooked
-}
-
-pub proof fn the_same_connection_changes_nothing(shortlist: Shortlist) {
-  claim rebook(shortlist.bookings, shortlist.connection) == shortlist
-
-  prove all_fit(shortlist.bookings, shortlist.connection) by { a_shortlist_all_fits(shortlist) }
 }
 
 spec fn stands_in_for(now: Booking, was: Booking) -> Bool {
@@ -99,13 +97,6 @@ spec fn is_tried_before(first: Int, second: Int, booked: Int) -> Bool {
 
 spec fn all_but(booking: Booking, shortlist: Shortlist) -> [Booking] {
   shortlist.bookings.filter(other => other.lesson.id != booking.lesson.id)
-}
-
-spec fn all_fit(bookings: [Booking], connection: Connection) -> Bool {
-  every at, booking in bookings {
-    fits_beside(bookings[..at], connection, booking)
-      and (every above in bookings[..at] { above.due <= booking.due })
-  }
 }
 
 spec fn staying(bookings: [Booking], rebooked: Shortlist) -> [Booking] {

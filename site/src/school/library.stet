@@ -286,7 +286,20 @@ pub const lessons: List<Lesson> = [
   },
 ]
 
-pub fn find(id: Str) -> Lesson? { lessons.first_where(lesson => lesson.id == id) }
+const numbers_are_distinct = lessons.all(lesson => has_distinct_numbers(lesson))
+
+pub fn has_distinct_numbers(lesson: Lesson) -> Bool {
+  lesson.versions.all(
+    first => lesson.versions.all(second => first.number != second.number or first == second)
+  )
+}
+
+pub fn find(id: Str) -> Lesson? {
+  claim if result is some(lesson) { lesson.id == id and has_distinct_numbers(lesson) }
+
+  prove numbers_are_distinct
+  lessons.first_where(lesson => lesson.id == id)
+}
 
 test "each of a lesson's versions has its own number" {
   for lesson in lessons {

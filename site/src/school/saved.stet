@@ -27,23 +27,50 @@ pub Saved is Json
 pub fn Saved.new() -> Saved { Saved {} }
 
 pub fn Saved.shortlist(self, station: Station) -> Shortlist {
+  // What was kept loads just as it was.
+  claim every kept: Shortlist {
+    if @holds(station, kept) { result == kept }
+  }
+
   household = @households.get(station.id) else return Shortlist(station.connection)
   rebook(household.entries.filter_map(entry => entry.booking(station)), household.connection)
 }
 
 // What the teacher has to be told about the lessons that didn't load as they were saved.
 pub fn Saved.notices(self, station: Station) -> List<Text> {
+  // Old notices stay, and there's a new one for each entry that isn't on the shortlist as saved.
+  claim if @households.get(station.id) is some(household) {
+    if @shortlist(station) returns loaded {
+      result.size
+          == household.notices.size
+            + household.entries.count(entry => not entry.is_on(loaded, station))
+        and result[..household.notices.size] == household.notices
+    }
+  }
+
   household = @households.get(station.id) else return []
   loaded = @shortlist(station)
   household.notices + household.entries.filter_map(entry => entry.notice(station, loaded))
 }
 
 pub fn Saved.keep(edit self, station: Station, shortlist: Shortlist) {
+  claim if shortlist.bookings.all(booking => is_from_records(booking, station)) {
+    @holds(station, shortlist)
+  }
+
+  // No notice is lost, and no other station is touched.
+  claim if (old self).notices(station) returns told { @households.get(station.id)?.notices == told }
+  claim every id: Text {
+    id == station.id or @households.get(id) == (old @households).get(id)
+  }
+
   @households[station.id] = Household {
     connection: shortlist.connection,
     entries: shortlist.bookings.map(entry_for),
     notices: @notices(station),
   }
+
+  proof entries_read_back(shortlist.bookings, station)
 }
 
 pub fn Saved.dismiss_notices(edit self, station: Station) {
@@ -52,7 +79,35 @@ pub fn Saved.dismiss_notices(edit self, station: Station) {
   @households[station.id].notices.clear()
 }
 
+spec fn Saved.holds(self, station: Station, shortlist: Shortlist) -> Bool {
+  @households.get(station.id) is some(household)
+    and household.connection == shortlist.connection
+    and household.entries.filter_map(entry => entry.booking(station)) == shortlist.bookings
+}
+
+spec fn is_from_records(booking: Booking, station: Station) -> Bool {
+  station.pupils.has(booking.pupil)
+    and library.find(booking.lesson.id) == booking.lesson
+    and booking.lesson.versions.has(booking.version)
+}
+
+spec fn Entry.is_on(self, loaded: Shortlist, station: Station) -> Bool {
+  @booking(station) is some(booking) and loaded.bookings.has(booking)
+}
+
+proof fn entries_read_back(bookings: [Booking], station: Station) {
+  claim if bookings.all(booking => is_from_records(booking, station)) {
+    bookings.map(entry_for).filter_map(entry => entry.booking(station)) == bookings
+  } by {
+    prove every booking in bookings { entry_for(booking).booking(station) == booking }
+  }
+}
+
 fn Entry.booking(self, station: Station) -> Booking? {
+  claim if result is some(booking) {
+    is_from_records(booking, station) and entry_for(booking) == self
+  }
+
   if not station.pupils.has(@pupil) { return none }
   @booking_of(try library.find(@lesson))
 }
@@ -73,6 +128,8 @@ fn Entry.booking_of(self, lesson: Lesson) -> Booking? {
 }
 
 fn Entry.notice(self, station: Station, loaded: Shortlist) -> Text? {
+  claim (result is none) == @is_on(loaded, station)
+
   booking = @booking(station)
     else return wording.unrecognised(library.find(@lesson)?.title else @lesson, @pupil)
   wording.refitted(booking, fate_of(booking, loaded))

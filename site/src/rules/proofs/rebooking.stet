@@ -76,6 +76,13 @@ proof fn still_next_best(now: Booking, stranded: [Booking], rebooked: Shortlist)
   }
 }
 
+spec fn all_fit(bookings: [Booking], connection: Connection) -> Bool {
+  every at, booking in bookings {
+    fits_beside(bookings[..at], connection, booking)
+      and (every above in bookings[..at] { above.due <= booking.due })
+  }
+}
+
 proof fn a_shortlist_all_fits(shortlist: Shortlist) {
   claim every at, booking in shortlist.bookings {
     fits_beside(shortlist.bookings[..at], shortlist.connection, booking)
