@@ -51,6 +51,8 @@ pub fn hears_all(sessions: [Session], episodes: [Episode], due: Day) -> Bool {
 
 pub fn Booking.minutes_on(self, day: Day) -> Int {
   claim result >= 0
+  claim result
+    == @sessions.filter(session => session.day == day).sum(session => Int(session.minutes))
 
   @sessions.sum(session => if session.day == day { Int(session.minutes) } else { 0 })
 }

@@ -26,6 +26,8 @@ pub data Listing {
 pub fn listing(shortlist: Shortlist, request: Request, lesson: Lesson) -> Listing {
   claim result.lesson == lesson and result.outcomes.size == lesson.versions.size
 
+  claim is_richest(result.unhindered, Shortlist(shortlist.connection), request, lesson)
+
   // A card selects the richest version that fits, and each of its choices books what it names.
   claim is_richest(result.best(), shortlist, request, lesson)
   claim every position, version in lesson.versions {

@@ -5,7 +5,14 @@ import ./shortlist { Shortlist }
 
 // There's an amount for each booking, in the order of the download queue.
 pub fn megabytes_on(shortlist: Shortlist, day: Day) -> List<Int> {
-  claim result.sum() <= shortlist.connection.nightly_megabytes
+  spec queue = shortlist.queue()
+  spec nightly = shortlist.connection.nightly_megabytes
+  claim result.sum() <= nightly and result.size == queue.size
+  claim every turn, amount in result {
+    amount
+      == satellite.received(queue, turn, nightly, day)
+        - satellite.received(queue, turn, nightly, day - 1)
+  }
 
   satellite.shares(shortlist.queue(), shortlist.connection.nightly_megabytes, day)
 }
@@ -13,6 +20,8 @@ pub fn megabytes_on(shortlist: Shortlist, day: Day) -> List<Int> {
 // There's an amount for each booking, in the shortlist's order.
 pub fn minutes_on(shortlist: Shortlist, day: Day) -> List<Int> {
   claim result.sum() <= shortlist.connection.listening_minutes
+  claim result.size == shortlist.bookings.size
+  claim every place, booking in shortlist.bookings { result[place] == booking.minutes_on(day) }
 
   shortlist.bookings.map(booking => booking.minutes_on(day))
 }
