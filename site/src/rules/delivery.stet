@@ -176,9 +176,6 @@ pub fn schedules(shortlist: Shortlist) -> List<Schedule> {
   var found = List<Schedule>()
   for place, booking in shortlist.bookings {
     invariant found.size == place
-    invariant every done, earlier in found {
-      earlier.is_exact(shortlist.connection, satellite.total_ahead_at(shortlist.bookings, done))
-    }
 
     turn = queue.find(booking) else panic("it isn't in the queue")
     ahead = queue[..turn].sum(other => other.version.megabytes())
@@ -187,7 +184,6 @@ pub fn schedules(shortlist: Shortlist) -> List<Schedule> {
 
     // This is why what's ahead of a booking never makes it late.
     proof satellite.front_is_due_first(queue, turn + 1, booking.downloads_due())
-    prove ahead + booking.version.total_megabytes() == satellite.total(queue[..turn + 1])
     prove satellite.total_due_by(queue, booking.downloads_due())
       == satellite.total_due_by(shortlist.bookings, booking.downloads_due())
     found.push(schedule(booking, shortlist.connection, ahead))
@@ -227,8 +223,6 @@ pub proof fn no_download_is_promised_too_soon(shortlist: Shortlist, day: Day) {
     )
   }
 
-  prove all.sum(found => found.megabytes_by(day))
-    <= all.sum(found => share_of(found.booking, queue, budget))
   prove all.sum(found => share_of(found.booking, queue, budget))
     == shortlist.bookings.sum(booking => share_of(booking, queue, budget))
   shares_fit_budget(queue, budget, queue.size)

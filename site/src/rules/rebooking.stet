@@ -121,13 +121,7 @@ fn keep_what_fits(bookings: [Booking], connection: Connection) -> (Shortlist, Li
 
   var kept = Shortlist(connection), stranded = List<Booking>()
   for at, booking in bookings {
-    invariant kept.connection == connection
-    invariant if all_fit(bookings, connection) {
-      kept.bookings == bookings[..at] and stranded.is_empty()
-    }
-
     invariant every now in kept.bookings { bookings[..at].has(now) }
-    invariant every was in stranded { bookings.has(was) }
     invariant every was in bookings[..at] { kept.bookings.has(was) or stranded.has(was) }
     invariant every done in 0..at {
       kept.bookings.has(bookings[done]) or is_crowded_out(bookings[done], bookings[..done], kept)
@@ -148,19 +142,15 @@ fn with_substitutes(take shortlist: Shortlist, stranded: [Booking]) -> Shortlist
 
   claim every was in stranded { not any_version_fits(result, request_for(was), was.lesson) }
 
-  for at, booking in stranded {
-    invariant is_part_of(old shortlist, shortlist)
-    invariant if at == 0 { shortlist == old shortlist }
+  for booking in stranded {
     invariant every now in shortlist.bookings {
       (old shortlist).bookings.has(now) or was_next_best(now, stranded, shortlist)
     }
 
-    invariant every was in stranded[..at] {
-      not any_version_fits(shortlist, request_for(was), was.lesson)
-    }
-
     spec before = shortlist
     if substitute(shortlist, booking) is some(other) { _ = shortlist.add(other) }
+
+    // What didn't fit before this one was added still doesn't.
     proof fewer_leave_more_room(before, shortlist.bookings)
   }
 

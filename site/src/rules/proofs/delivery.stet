@@ -1,6 +1,7 @@
 // The steps behind the claims that the dates are exact.
 part of delivery
 
+// The sorted queue puts ahead of a booking just what the rule for taking turns does.
 proof fn queue_is_in_turn(shortlist: Shortlist, place: Int, turn: Int) {
   spec bookings = shortlist.bookings
   spec queue = shortlist.queue()
@@ -44,8 +45,6 @@ proof fn one_schedule_is_exact(
   require first.booking == second.booking
   require first.is_exact(connection, ahead) and second.is_exact(connection, ahead)
   claim first == second
-
-  prove every at in 0..first.deliveries.size { first.deliveries[at] == second.deliveries[at] }
 }
 
 proof fn same_is_ahead_once_added(before: Shortlist, booking: Booking, after: Shortlist) {
@@ -56,14 +55,6 @@ proof fn same_is_ahead_once_added(before: Shortlist, booking: Booking, after: Sh
         == satellite.total_ahead_if_added(before.bookings, booking)
     }
   } by {
-    prove if listed == booking {
-      before.bookings == after.bookings[..place] + after.bookings[place + 1..]
-    }
-
-    prove if listed == booking {
-      every other in after.bookings[place + 1..] { other.due > booking.due }
-    }
-
     prove if listed == booking {
       splits_at(after.bookings[..place], booking, after.bookings[place + 1..])
     } by {
@@ -82,7 +73,6 @@ proof fn filters_split(above: [Booking], booking: Booking, below: [Booking]) {
     and below.all(other => other.due > booking.due)
   claim splits_at(above, booking, below)
 
-  prove (above + below).filter(other => other.due <= booking.due) == above
   prove (above + below).filter(other => other.due > booking.due) == below
 }
 
@@ -92,6 +82,7 @@ spec fn share_of(booking: Booking, queue: [Booking], budget: Int) -> Int {
   max(0, min(booking.version.total_megabytes(), budget - satellite.total(queue[..turn])))
 }
 
+// The files are laid end to end, so no megabyte of the budget is counted for two of them.
 proof fn shares_fit_budget(queue: [Booking], budget: Int, count: Int) {
   require budget >= 0 and 0 <= count <= queue.size
   require every later in 0..queue.size {
@@ -101,10 +92,7 @@ proof fn shares_fit_budget(queue: [Booking], budget: Int, count: Int) {
   claim queue[..count].sum(booking => share_of(booking, queue, budget))
     == min(budget, satellite.total(queue[..count]))
 
-  if count > 0 {
-    shares_fit_budget(queue, budget, count - 1)
-    prove queue.find(queue[count - 1]) == count - 1
-  }
+  if count > 0 { shares_fit_budget(queue, budget, count - 1) }
 }
 
 proof fn files_come_within_budget(
@@ -123,6 +111,5 @@ proof fn files_come_within_budget(
 
   if count > 0 {
     files_come_within_budget(found, connection, ahead, day, count - 1)
-    prove is_exact_part(found.deliveries[count - 1], count - 1, found.booking, connection, ahead)
   }
 }

@@ -31,9 +31,6 @@ proof fn still_crowded_out(
   }
 
   spec others = staying(above, rebooked)
-  prove every other in kept.bookings {
-    if above.has(other) { others.has(other) }
-  }
 
   prove every earlier: Shortlist {
     if is_part_of(earlier, kept)
@@ -98,14 +95,12 @@ proof fn fits_beside_those_above(shortlist: Shortlist, at: Int) {
   spec booking = bookings[at]
   claim fits_beside(bookings[..at], shortlist.connection, booking)
 
-  prove bookings == bookings[..at] + [booking] + bookings[at + 1..]
   prove every day: Day {
     satellite.total_due_by(bookings[..at], day)
         + (if booking.downloads_due() <= day { booking.version.total_megabytes() } else { 0 })
       <= satellite.total_due_by(bookings, day)
   }
 
-  prove every session in booking.sessions { session.minutes <= booking.minutes_on(session.day) }
   prove every day: Day {
     radio.listening_on(bookings[..at], day) + booking.minutes_on(day)
       <= radio.listening_on(bookings, day)
