@@ -1,3 +1,6 @@
+import ./rules/booking { Session }
+import ./rules/samples { radio_booking }
+
 // A reason is proved to be true as a value. These are the words that the teacher reads for each.
 test obstacle {
   :already_listed        => "Already on the shortlist"
@@ -11,4 +14,13 @@ test obstacle {
   :no_plane              => "No plane this month"
   :late_plane(11)        => "Lands Thu 11 Feb"
   :pictures_too_late     => "Pictures would miss the broadcast"
+}
+
+test "the notice for a serial that has moved gives every episode's time" {
+  sessions: List<Session> = [
+    Session { day: 8, start: 550, minutes: 15 },
+    Session { day: 12, start: 540, minutes: 15 },
+  ]
+  expect refitted(radio_booking("Birds", 1, 550, 15), :moved_broadcast(sessions))
+    == "“Birds” for Tom has moved, and is now heard on Mon 8 Feb at 9:10 am and Fri 12 Feb at 9:00 am."
 }

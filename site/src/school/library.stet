@@ -318,3 +318,13 @@ test "a later version never needs more data than an earlier one" {
     expect sizes == sizes.sorted().reversed()
   }
 }
+
+// The rule about audio alone is only as good as these marks.
+test "only these lessons can do without pictures" {
+  expect lessons
+      .filter(lesson => not lesson.needs_pictures)
+      .map(lesson => lesson.id)
+      .sorted()
+      .join(" ")
+    == "ballads birds cameleers estimating letters pedal serial spelling tables telegraph water"
+}

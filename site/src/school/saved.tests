@@ -51,6 +51,10 @@ test "each saved lesson loads as it was or is named in a notice, and stays if it
   // Saving again doesn't lose the notices, or repeat them.
   saved.keep(station, shortlist)
   expect saved.shortlist(station) == shortlist and saved.notices(station) == notices
+
+  // Dismissing them changes nothing else.
+  saved.dismiss_notices(station)
+  expect saved.shortlist(station) == shortlist and saved.notices(station).is_empty()
 }
 
 test "entries that break the rules are refitted, those that make no sense come off, and each is told" {

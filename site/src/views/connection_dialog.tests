@@ -51,3 +51,35 @@ test "a form that's blank or wrong can't be saved, and one that's canceled chang
   tab.click("Change connection")
   expect tab.value("Megabytes a night") == "60"
 }
+
+test "less listening time takes a broadcast off the radio, and the lesson stays Tom's" {
+  tab = open_tab("/")
+  tab.click("Tom")
+  tab.click("Where bore water comes from: Radio")
+  add(tab, "Where bore water comes from")
+  tab.click("Ruby")
+  tab.click("Due Wed 17 Feb")
+  tab.click("Change connection")
+  tab.type("Radio minutes a day", "24")
+  tab.click("Save")
+  expect tab.texts(css(".entries small"))
+    == ["Audio for Tom · 18 MB", "Complete Mon 1 Feb · due Mon 8 Feb"]
+}
+
+test "changing one part of a connection leaves the others as they were last saved" {
+  tab = open_tab("/")
+  for (field, entered) in [
+    ("Airstrip", "Reopens Tue 9 Feb"),
+    ("Mail plane", "Mondays"),
+    ("Radio minutes a day", "25"),
+    ("Megabytes a night", "7"),
+  ] {
+    tab.click("Change connection")
+    tab.type(field, entered)
+    tab.click("Save")
+  }
+
+  tab.click("Change connection")
+  tab.click("Save")
+  expect tab.texts(css(".lane p b")) == ["7 MB a night", "25 min a day", "Mondays from 9 Feb"]
+}

@@ -1,4 +1,4 @@
-import test_tabs { css, open_tab }
+import test_tabs { css, open_tab, wait }
 import ../steps { add, card, missed, offered, shortlisted }
 
 with test_tabs
@@ -105,6 +105,33 @@ test "Undo is refused once the room has gone to something else" {
   tab.click("Undo")
   expect tab.is_visible("“{moon}” no longer fits on the shortlist.")
   expect shortlisted(tab) == ["Build a torch"]
+}
+
+test "the date to try and the calendar's counts allow for what's on the shortlist" {
+  tab = open_tab("/")
+  add(tab, moon)
+
+  // The torch's 340 MB and the Moon's 260 take ten nights between them. Alone, it would take six.
+  expect tab.texts(css(".day small"))[..10].join(" ") == "2 4 4 4 4 4 4 4 4 5"
+  tab.click("Try Wed 10 Feb for Build a torch")
+  expect card(tab, "circuits", ".complete") == ["Complete Wed 10 Feb"]
+}
+
+test "Undo in one tab doesn't erase what another has added, or take the room that it's used" {
+  (first, second) = (open_tab("/"), open_tab("/"))
+  first.click("Tom")
+  add(first, moon)
+  first.click("Remove {moon}")
+  add(second, "Birds by ear")
+  first.click("Undo")
+  expect second.texts(css(".entries .what")) == ["Audio for Ruby · 32 MB", "Video for Tom · 260 MB"]
+
+  wait(1s)
+  first.click("Remove {moon}")
+  add(second, "Build a torch")
+  first.click("Undo")
+  expect first.is_visible("“{moon}” no longer fits on the shortlist.")
+  expect shortlisted(first) == ["Birds by ear", "Build a torch"]
 }
 
 test "two tabs spend one allowance, and the shortlist outlasts a reload" {
