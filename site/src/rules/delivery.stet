@@ -67,6 +67,10 @@ spec fn Schedule.is_exact(self, connection: Connection, ahead: Int) -> Bool {
   every at, delivery in @deliveries { is_exact_part(delivery, at, @booking, connection, ahead) }
 }
 
+pub spec fn Schedule.is_exact_if_added_to(self, shortlist: Shortlist) -> Bool {
+  @is_exact(shortlist.connection, satellite.total_ahead_if_added(shortlist.bookings, @booking))
+}
+
 // The downloads are listed first, then the broadcasts, and then the packs.
 spec fn is_exact_part(
   delivery: Delivery,
@@ -155,11 +159,7 @@ pub fn forecast(shortlist: Shortlist, booking: Booking) -> Schedule {
 
   // It would take trillions of files for a sum to overflow.
   claim never panics except [prelude.Slice.sum]
-  claim result.booking == booking
-  claim result.is_exact(
-    shortlist.connection,
-    satellite.total_ahead_if_added(shortlist.bookings, booking),
-  )
+  claim result.booking == booking and result.is_exact_if_added_to(shortlist)
 
   schedule(booking, shortlist.connection, satellite.megabytes_ahead_of(shortlist.bookings, booking))
 }
@@ -229,10 +229,13 @@ pub proof fn no_download_is_promised_too_soon(shortlist: Shortlist, day: Day) {
 }
 
 // The dates on a lesson's card are the ones that it has once it's added.
-pub proof fn an_offer_keeps_its_dates(before: Shortlist, booking: Booking, after: Shortlist) {
-  require can_take(before, booking) and after.connection == before.connection
+pub proof fn an_offer_keeps_its_dates(before: Shortlist, offer: Schedule, after: Shortlist) {
+  spec booking = offer.booking
+
+  require offer.is_exact_if_added_to(before) and after.connection == before.connection
   require is_added_last_for_its_day(before.bookings, booking, after.bookings)
-  claim schedules(after).has(forecast(before, booking))
+
+  claim schedules(after).has(offer)
 
   spec place = after.bookings.find(booking) else 0
   prove after.bookings[place] == booking
@@ -243,7 +246,7 @@ pub proof fn an_offer_keeps_its_dates(before: Shortlist, booking: Booking, after
 
   one_schedule_is_exact(
     schedules(after)[place],
-    forecast(before, booking),
+    offer,
     after.connection,
     satellite.total_ahead_at(after.bookings, place),
   )

@@ -67,6 +67,7 @@ pub fn consider(
   claim if result is :offered(offer) {
     offer.booking == Booking { ..plain, sessions: offer.booking.sessions }
       and can_take(shortlist, offer.booking)
+      and offer.is_exact_if_added_to(shortlist)
   }
 
   // A version is only turned down if no choice of broadcasts would make it fit.
@@ -177,7 +178,7 @@ pub fn earliest_due(shortlist: Shortlist, pupil: Str, lesson: Lesson) -> Day? {
 }
 
 // What each reason tells the teacher.
-spec fn Obstacle.is_true_of(
+pub spec fn Obstacle.is_true_of(
   self,
   shortlist: Shortlist,
   lesson: Lesson,

@@ -18,6 +18,8 @@ pub fn reach_of(shortlist: Shortlist, request: Request, lesson: Lesson) -> Reach
     }
   }
 
+  claim if result is :offered(offer) { offer.is_exact_if_added_to(shortlist) }
+
   // A station is only counted as reached if every part is there by the date that was asked about.
   claim if result is :offered(schedule) | :listed(schedule) {
     schedule.booking.lesson.id == lesson.id

@@ -28,6 +28,12 @@ pub fn listing(shortlist: Shortlist, request: Request, lesson: Lesson) -> Listin
 
   claim is_richest(result.unhindered, Shortlist(shortlist.connection), request, lesson)
 
+  claim every position, outcome in result.outcomes {
+    if outcome is :blocked(obstacle) {
+      obstacle.is_true_of(shortlist, lesson, lesson.versions[position], request.due)
+    }
+  }
+
   // A card selects the richest version that fits, and each of its choices books what it names.
   claim is_richest(result.best(), shortlist, request, lesson)
   claim every position, version in lesson.versions {
@@ -38,7 +44,9 @@ pub fn listing(shortlist: Shortlist, request: Request, lesson: Lesson) -> Listin
         version,
         due: request.due,
         sessions: offer.booking.sessions,
-      } and can_take(shortlist, offer.booking)
+      }
+        and can_take(shortlist, offer.booking)
+        and offer.is_exact_if_added_to(shortlist)
     } else {
       not fits(shortlist, request, lesson, version)
     }
