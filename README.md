@@ -29,33 +29,46 @@ The brief left these open, and the page decides them so:
 - A part that arrives on the due date is on time.
 - Brothers and sisters share one shortlist, one allowance and one radio. A lesson is sent to a household once.
 - The allowance is nightly, and doesn't carry over. A download resumes the next night, and the earliest due date goes first. So an urgent lesson can delay another, but never past that one's due date.
-- Slides that go with a broadcast are due on the broadcast's day, and take their turn among the downloads by that day. Between downloads that are due on the same day, the lesson that's due sooner goes first, and then the one that was added first. A version's downloads travel together, so a recording that came with such slides would be due with them, though no lesson has one today.
+- Slides that go with a broadcast are due on the broadcast's day, and take their turn among the downloads by that day. Between downloads that are due on the same day, the lesson that's due sooner goes first, and then the one that was added first. A lesson that's put back by Undo, or is moved or switched, counts as newly added. A version's downloads travel together, so a recording that came with such slides would be due with them, though no lesson has one today.
 - Listening time is the minutes a day that a household can spend at the radio. A downloaded recording doesn't use it.
 - Broadcasts repeat weekly, and a serial is heard in order, on separate days. A lesson takes the first airings that are free, and for which any pictures that it needs can be there without making anything else late. They aren't moved to make room for another lesson. If every part could come by the due date but no such airing is left, the reason given is that the pictures would miss the broadcast.
 - A pack goes on the first plane after it's ready, and the plane has room for any number. Every pack counts as having pictures.
 - An optional extra comes by mail. It never holds a lesson back, and doesn't count as the lesson's pictures.
-- When a connection changes, what still fits stays. Each other lesson tries other airings, then lighter versions, then richer ones, and otherwise comes off the shortlist.
-- A saved shortlist that no longer keeps the rules is refitted in the same way as it's loaded, and an entry that names an unknown lesson, version or pupil comes off. A notice above the lessons says which moved, switched or came off, at every station, and stays until it's dismissed, which is why it isn't a toast. As after a change of connection, a download that only comes on another night isn't reported. The page also says so if what was saved can't be read at all.
+- When a connection changes, what still fits stays. Each other lesson tries other airings, then lighter versions, then richer ones, and otherwise comes off the shortlist. If two no longer fit together, the one that's higher on the list stays as it is.
+- A saved shortlist that no longer keeps the rules is refitted in the same way as it's loaded, and an entry that names an unknown lesson, version or pupil comes off. A lesson that was saved twice is only kept once. A notice above the lessons says which moved, switched or came off, at every station, and stays until it's dismissed, which is why it isn't a toast. As after a change of connection, a download that only comes on another night isn't reported. The page also says so if what was saved can't be read at all.
+- A saved entry names its version by a number that the version keeps for good, so reordering a lesson's versions changes no booking.
 - Undo puts a lesson back with the airings that it had, and is refused if they no longer keep the rules.
 
 ## What's proved
 
-These hold for any lessons and any connection, in calls that return. The claims are in site/src/rules/.
+These hold for any lessons and any connection, in calls that return. The claims are in site/src/rules/ unless another folder is named, and the longer proofs are in its proofs/.
 
 - **A shortlist can't break the rules** (shortlist.stet). The downloads that are due by each day fit in the nights up to it, and each finishes by the day that it's due. Every episode is booked at a real airing by the due date, and every pack has a plane by then. No day goes over the listening time, no two broadcasts overlap, and a lesson that needs pictures has a video, slides or a pack. That includes a shortlist that was loaded or rebooked, since those are built by the same functions.
-- **No child hears a lesson before the pictures that it needs** (`Schedule` in delivery.stet). In the dates given for every offer and every shortlisted lesson, the slides finish no later than the day of the first broadcast, and the packs land before that day. That those dates are the true ones is only tested.
-- **A version is offered exactly when it fits** around what's already booked (`consider` in offers.stet). The shortlist will accept any offer that was worked out from it, and a version is only turned down if no choice of airings would make it fit.
-- **An offer has as many arrival dates as parts,** and none is after the due date (delivery.stet).
-- **No night's downloads go over the allowance,** in the figures that the chart is given (satellite.stet and usage.stet).
+- **Adding or removing a lesson touches no other booking** (shortlist.stet). Removing gives back the very booking that came off, and there's room for Undo to put it back if nothing else has changed.
+- **A version is offered exactly when it fits** around what's already booked (offers.stet). The shortlist will accept any offer that was worked out from it, and a version is only turned down if no choice of airings would make it fit. The reason given is a true one, though there may be others.
+- **The richest version is the first in the lesson's list that fits,** for the cards and for the class's table, and the calendar's counts are of just the lessons that have one (offers.stet, search.stet and reach.stet). A **Try** date is the first that works, and every later one works too.
+- **Each part is dated on the very day that it comes** (delivery.stet), in every offer and on the shortlist, and none is after the due date. A file has the night that it finishes, with the queue in the order given above. A broadcast has its booked airing, and a pack has the first plane that can take it. An offer keeps its dates when it's added. Whatever the order, the files that are said to have come by a day fit in the nights up to it.
+- **No child hears a lesson before the pictures that it needs** (`Schedule` in delivery.stet). The slides finish no later than the day of the first broadcast, and the packs land before that day.
+- **The family's note has a line for every required part, under its own day,** and any other line is for an optional extra on the day that it lands (site/src/note.stet).
+- **Rebooking loses no lesson that it could keep** (rebooking.stet). A booking stays as it is if it fits beside those above it that stay. Otherwise the lesson gets the first version, in the order given above, that the rest of the new shortlist leaves room for, and it only comes off if there's none. No lesson is made up, or changes its pupil or its due date. A shortlist that already suits the connection doesn't change at all. Whether a lesson is said to have stayed, moved, switched or come off is true.
+- **A shortlist of the school's own lessons and pupils loads as it was kept,** and keeping one touches no other station (site/src/school/saved.stet). An entry gets the version that has its number, in whatever order the versions are. Each entry that doesn't load as it was saved gets a notice. These stop short of the JSON and the browser's storage.
+- **No night's downloads go over the allowance, and no day's broadcasts over the listening time,** in the figures that the chart is given. Each figure is that booking's share of the night or the day (satellite.stet and usage.stet).
+
+The claims share a few short definitions with the code, so a slip in one could change both. They say when a version's downloads are due, when a booking is sound, when an episode is on air, when two broadcasts overlap, and on which days a plane lands.
 
 ## What's only tested
 
-- That the arrival dates are the right ones, and not just on time, and that the airings taken are the first that would do. Generated tests compare them with a separate model that lives through the month a day at a time.
-- Adding up a version's megabytes and a lesson's minutes on a day, working out the day that its downloads are due, and reading the radio's and the plane's timetables. The claims share those few lines with the code.
-- Choosing the richest version, the reasons given, the warnings on the cards, the search, and which version a lesson gets when it's rebooked.
-- That each saved lesson loads as it was, or else is named in a notice.
-- Everything that's drawn, and the note for the family. Page tests read back the figures, lists and charts.
+- Those shared definitions, and that the airings taken are the first that would do. Generated tests compare offers and rebooking with a separate model that lives through the month a day at a time.
+- The made-up data: that each lesson's versions go from the richest to the lightest, which lessons need pictures, and that a version's number and a station's id still mean what they did in old saves.
+- The warnings on the cards, the search, and the chart's counts of packs.
+- That the page hands the rules the right pupil, date, shortlist and connection, and saves what they give back. That includes the version that the teacher picks, Undo, dismissing a notice, two tabs taking turns, and the JSON. A browser has no lock on its storage, so if two tabs save within a few milliseconds, one change may be lost.
+- Everything that's drawn, and all the wording, including that of the notices and the note. So is that the note has no line twice, and has each optional extra that lands. Page tests read back the figures, lists and charts.
 - That a printout has the whole note and nothing else, with no blank sheet. test/print_note.mjs has Chromium print notes of up to 24 lessons to PDF, and reads back each sheet's text.
+
+## What's checked as it runs
+
+- That a booking's version is one of its lesson's, as it's saved, and that a pupil belongs to a station.
+- That saved and typed numbers are in range, and that no total overflows.
 
 ## The code
 

@@ -122,7 +122,6 @@ fn keep_what_fits(bookings: [Booking], connection: Connection) -> (Shortlist, Li
   var kept = Shortlist(connection), stranded = List<Booking>()
   for at, booking in bookings {
     invariant every now in kept.bookings { bookings[..at].has(now) }
-    invariant every was in bookings[..at] { kept.bookings.has(was) or stranded.has(was) }
     invariant every done in 0..at {
       kept.bookings.has(bookings[done]) or is_crowded_out(bookings[done], bookings[..done], kept)
     }
