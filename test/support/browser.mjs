@@ -1,5 +1,5 @@
-// Opens the built site in Chromium. Stet's page tests can't split a page into sheets, so this is for
-// the tests that need a real printout.
+// Opens the built site in Chromium. Stet's page tests can't split a page into sheets or kill the
+// browser, so this is for the tests that need a real printout or a real crash.
 import { spawn } from "node:child_process";
 import { once } from "node:events";
 import { mkdtemp, readFile, rm } from "node:fs/promises";
@@ -38,31 +38,50 @@ function connect(chromium) {
 }
 
 // Runs `steps` on a tab of its own, with nothing saved.
-export async function withPage(steps) {
+export const withPage = (steps) =>
+  withProfile((start) => start(async (browser) => steps(await browser.openTab())));
+
+// Gives `steps` a function that starts Chromium, each time with what the last one left on the disk.
+export async function withProfile(steps) {
   const server = await serve(process.env.SITE);
-  const profile = await mkdtemp(join(tmpdir(), "printing-"));
+  const profile = await mkdtemp(join(tmpdir(), "lessons-"));
+  const url = `http://127.0.0.1:${server.address().port}/`;
+  try {
+    await steps((session) => withBrowser(profile, url, session));
+  } finally {
+    server.close();
+    await rm(profile, { recursive: true, force: true, maxRetries: 5 });
+  }
+}
+
+async function withBrowser(profile, url, session) {
   const flags = ["--headless", "--remote-debugging-pipe", `--user-data-dir=${profile}`];
   if (process.getuid() === 0) flags.push("--no-sandbox"); // Chromium won't start as root with it.
   const chromium = spawn(process.env.CHROME_PATH || "chromium", flags, {
     stdio: ["ignore", "ignore", "ignore", "pipe", "pipe"],
+    detached: true, // Its processes get a group of their own, so that a crash can take them all.
     timeout: 300_000,
   });
   const closed = once(chromium, "close");
   const send = connect(chromium);
-  const run = async () => {
-    const { targetId } = await send("Target.createTarget", { url: "about:blank" });
-    const { sessionId } = await send("Target.attachToTarget", { targetId, flatten: true });
-    const page = pageFor((method, params) => send(method, params, sessionId));
-    await page.send("Page.navigate", { url: `http://127.0.0.1:${server.address().port}/` });
-    await steps(page);
+  let end = () => send("Browser.close");
+  const browser = {
+    async openTab() {
+      const { targetId } = await send("Target.createTarget", { url: "about:blank" });
+      const { sessionId } = await send("Target.attachToTarget", { targetId, flatten: true });
+      const page = pageFor((method, params) => send(method, params, sessionId));
+      await page.send("Page.navigate", { url });
+      return page;
+    },
+    endInCrash() {
+      end = () => process.kill(-chromium.pid, "SIGKILL");
+    },
   };
   try {
-    await Promise.race([run(), closed.then(() => Promise.reject(Error("Chromium has stopped")))]);
+    await Promise.race([session(browser), closed.then(() => Promise.reject(Error("Chromium has stopped")))]);
   } finally {
-    send("Browser.close");
+    end();
     await closed;
-    server.close();
-    await rm(profile, { recursive: true, force: true, maxRetries: 5 });
   }
 }
 

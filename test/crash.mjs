@@ -1,0 +1,35 @@
+#!/usr/bin/env node
+// Kills Chromium just after a change, and starts it again to see that the change was kept.
+import assert from "node:assert/strict";
+import { setTimeout as sleep } from "node:timers/promises";
+import { withProfile } from "./support/browser.mjs";
+
+const moon = "Why the Moon changes shape";
+
+const changes = {
+  "adding a lesson": (page) => page.click(`Add to shortlist: ${moon}`),
+};
+
+const shown = async (page) => (await page.texts(".lane p b, .entries li")).join("\n");
+
+// What a crash took comes back a moment after the page opens.
+async function expectToShow(page, expected, message) {
+  for (let tries = 0; tries < 100 && (await shown(page)) !== expected; tries++) await sleep(100);
+  assert.equal(await shown(page), expected, message);
+}
+
+await withProfile(async (start) => {
+  for (const [name, change] of Object.entries(changes)) {
+    let expected;
+    await start(async (browser) => {
+      const page = await browser.openTab();
+      const before = await shown(page);
+      await change(page);
+      await sleep(2000);
+      expected = await shown(page);
+      assert.notEqual(expected, before, `${name} changed nothing`);
+      browser.endInCrash();
+    });
+    await start(async (browser) => expectToShow(await browser.openTab(), expected, `a crash undid ${name}`));
+  }
+});
