@@ -1,5 +1,5 @@
 #!/usr/bin/env node
-// Kills Chromium just after a change, and starts it again to see that the change was kept.
+// Kills Chromium just after each kind of change, and starts it again to see that the change was kept.
 import assert from "node:assert/strict";
 import { setTimeout as sleep } from "node:timers/promises";
 import { withProfile } from "./support/browser.mjs";
@@ -8,6 +8,23 @@ const moon = "Why the Moon changes shape";
 
 const changes = {
   "adding a lesson": (page) => page.click(`Add to shortlist: ${moon}`),
+  "changing a connection": async (page) => {
+    await page.click("Change connection");
+    await page.until(() => {
+      const field = document.querySelector("dialog input");
+      field.focus();
+      field.select();
+      return true;
+    });
+    await page.send("Input.insertText", { text: "10" });
+    await page.click("Save");
+  },
+  "putting a lesson back": async (page) => {
+    await page.click("Add to shortlist: Birds by ear");
+    await page.click("Remove Birds by ear");
+    await page.click("Undo");
+  },
+  "removing a lesson": (page) => page.click(`Remove ${moon}`),
 };
 
 const shown = async (page) => (await page.texts(".lane p b, .entries li")).join("\n");
