@@ -15,7 +15,7 @@ It's a web page with no server, written in Stet. Stet's pages are experimental, 
 3. Add a lesson to the shortlist. That uses up data and listening time, so other lessons switch to lighter versions or drop out. Each card warns of that beforehand, for the lessons in the current search.
 4. Print or copy the **Note for the family**, which says what comes on each day.
 
-**For the whole class** compares all five stations. **Change connection** cuts an allowance or floods an airstrip, and shows what that would do to the shortlist before you save. Shortlists and connections are kept in the browser.
+**For the whole class** compares all five stations. **Change connection** cuts an allowance or floods an airstrip, and shows what that would do to the shortlist before you save. Shortlists and connections are kept in the browser, and outlast a crash of it.
 
 ## The rules
 
@@ -63,6 +63,7 @@ The claims share a few short definitions with the code, so a slip in one could c
 - The warnings on the cards, the search, and the chart's counts of packs.
 - That the page hands the rules the right pupil, date, shortlist and connection, and saves what they give back. That includes the version that the teacher picks, Undo, dismissing a notice, two tabs taking turns, and the JSON. A browser has no lock on its storage, so if two tabs save within a few milliseconds, one change may be lost.
 - Everything that's drawn, and all the wording, including that of the notices and the note. So is that the note has no line twice, and has each optional extra that lands. Page tests read back the figures, lists and charts.
+- That a change outlasts a crash, and that what earlier builds saved still opens. test/crash.mjs kills Chromium two seconds after each kind of change, and starts it again.
 - That a printout has the whole note and nothing else, with no blank sheet. test/print_note.mjs has Chromium print notes of up to 24 lessons to PDF, and reads back each sheet's text.
 
 ## What's checked as it runs

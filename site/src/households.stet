@@ -8,18 +8,34 @@ import ./rules/shortlist { Shortlist }
 import ./school/saved { Saved }
 import ./school/stations { Station }
 
-live store = storage.slot("station-lessons", Saved())
-pub live is_unreadable = @store.is_unreadable
+// Earlier builds only know this copy. It stands in until there's something in `store`, and is kept
+// up to date in case of a rollback.
+live fallback = storage.slot("station-lessons", Saved(), shows_notice: false)
+
+// Only this area outlasts a crash.
+live store = storage.slot("station-lessons", @fallback.value, area: :unsent)
+
+pub live is_unreadable = (@store.is_unreadable or @fallback.is_unreadable)
+  and @store.found is none
+  and @fallback.found is none
+
+fn change<R: Owned>(make_change: pure fn(edit Saved) -> R) -> R {
+  outcome = @store.change(make_change)
+
+  // The slots share a name, so saving the second would take down the notice that the first failed.
+  if not @store.has_failed { @fallback.set(@store.value) }
+  outcome
+}
 
 pub fn shortlist_of(station: Station) -> Shortlist { @store.value.shortlist(station) }
 
 pub fn notices_for(station: Station) -> List<Text> { @store.value.notices(station) }
 
-pub fn dismiss_notices(station: Station) { @store.change(saved => saved.dismiss_notices(station)) }
+pub fn dismiss_notices(station: Station) { change(saved => saved.dismiss_notices(station)) }
 
 // Returns false if the booking no longer fits.
 pub fn add(station: Station, booking: Booking) -> Bool {
-  @store.change(saved => {
+  change(saved => {
     var shortlist = saved.shortlist(station)
     is_added = shortlist.add(booking)
     saved.keep(station, shortlist)
@@ -28,7 +44,7 @@ pub fn add(station: Station, booking: Booking) -> Bool {
 }
 
 pub fn remove(station: Station, lesson_id: Str) -> Booking? {
-  @store.change(saved => {
+  change(saved => {
     var shortlist = saved.shortlist(station)
     removed = shortlist.remove(lesson_id)
     saved.keep(station, shortlist)
@@ -37,5 +53,5 @@ pub fn remove(station: Station, lesson_id: Str) -> Booking? {
 }
 
 pub fn reconnect(station: Station, connection: Connection) {
-  @store.change(saved => saved.keep(station, rebook(saved.shortlist(station).bookings, connection)))
+  change(saved => saved.keep(station, rebook(saved.shortlist(station).bookings, connection)))
 }

@@ -64,8 +64,43 @@ test "a notice that's dismissed at once doesn't come back" {
   expect notices(tab).is_empty() and shortlisted(tab) == [moon]
 }
 
+const lost = "The saved shortlists couldn't be read, so they've all been started again."
+
 test "the page says when nothing that was saved can be read" {
-  lost = "The saved shortlists couldn't be read, so they've all been started again."
   expect not open_tab("/").is_visible(lost)
   expect open_with("not a shortlist").is_visible(lost)
+}
+
+test "what an earlier build saved outlasts a change at another station" {
+  tab = open_with(early_moon(8))
+  add(tab, "Birds by ear")
+  tab.reload()
+  expect shortlisted(tab) == ["Birds by ear"]
+  tab.click("Jarrah")
+  expect shortlisted(tab) == [moon] and notices(tab) == [moon_moved]
+}
+
+test "the copy that earlier builds read is up to date, and stands in if the other is damaged" {
+  tab = open_tab("/")
+  add(tab, moon)
+  add(tab, "Birds by ear")
+  expect tab.stored(:local, "station-lessons") == tab.stored(:unsent, "station-lessons")
+  tab.store(:unsent, "station-lessons", "not a shortlist")
+  tab.reload()
+  expect shortlisted(tab) == [moon, "Birds by ear"] and not tab.is_visible(lost)
+
+  tab.store(:local, "station-lessons", "nor is this")
+  tab.reload()
+  expect shortlisted(tab).is_empty() and tab.is_visible(lost)
+}
+
+test "the page says when the device is full, and saves everything once there's room" {
+  tab = open_tab("/")
+  tab.set_storage_full(true)
+  add(tab, moon)
+  expect tab.is_visible("Your changes couldn't be saved on this device.")
+  tab.set_storage_full(false)
+  add(tab, "Birds by ear")
+  tab.reload()
+  expect shortlisted(tab) == [moon, "Birds by ear"]
 }
