@@ -83,3 +83,14 @@ test "changing one part of a connection leaves the others as they were last save
   tab.click("Save")
   expect tab.texts(css(".lane p b")) == ["7 MB a night", "25 min a day", "Mondays from 9 Feb"]
 }
+
+test "a dialog that was left open doesn't undo a cut that another tab has saved" {
+  (first, second) = (open_tab("/"), open_tab("/"))
+  first.click("Change connection")
+  second.click("Change connection")
+  second.type("Megabytes a night", "10")
+  second.click("Save")
+  first.type("Mail plane", "Mondays")
+  first.click("Save")
+  expect second.texts(css(".lane p b")) == ["10 MB a night", "40 min a day", "Mondays"]
+}
