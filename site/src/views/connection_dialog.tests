@@ -94,3 +94,33 @@ test "a dialog that was left open doesn't undo a cut that another tab has saved"
   first.click("Save")
   expect second.texts(css(".lane p b")) == ["10 MB a night", "40 min a day", "Mondays"]
 }
+
+// Each field, with what one tab enters and what the other does.
+const edits: List<(Text, Text, Text)> = [
+  ("Megabytes a night", "7", "0"),
+  ("Radio minutes a day", "25", "90"),
+  ("Mail plane", "monday", "friday"),
+  ("Airstrip", "9", "20"),
+]
+
+test "a save changes just the fields that were edited, whatever another tab saved meanwhile" {
+  set_time_limit(120s)
+  (first, second) = (open_tab("/"), open_tab("/"))
+  for (edited, mine, _) in edits {
+    first.click("Change connection")
+    first.type(edited, mine)
+    second.click("Change connection")
+    for (field, _, theirs) in edits { second.type(field, theirs) }
+    second.click("Save")
+
+    // What she sees before she saves is what's saved.
+    expected = edits.map(((field, _, theirs)) => if field == edited { mine } else { theirs })
+    expect edits.map(((field, _, _)) => first.value(field)) == expected
+    first.click("Save")
+    second.click("Change connection")
+    expect edits.map(((field, _, _)) => second.value(field)) == expected
+
+    second.click("Fill in the usual")
+    second.click("Save")
+  }
+}
