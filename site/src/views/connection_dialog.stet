@@ -13,6 +13,19 @@ pub view ConnectionDialog(station: Station, shortlist: Shortlist, on.close) {
   var minutes: ListeningTime? = shortlist.connection.listening_minutes
   var mail_day: Weekday? = shortlist.connection.mail_day
   var airstrip_opens: Day = shortlist.connection.airstrip_opens
+  var last_saved = shortlist.connection
+
+  // A field that she hasn't changed follows what another tab saves, or her save would undo that.
+  task follow_other_tabs {
+    restart on shortlist.connection
+
+    (was, now) = (@last_saved, shortlist.connection)
+    if @megabytes == was.nightly_megabytes { @megabytes = now.nightly_megabytes }
+    if @minutes == was.listening_minutes { @minutes = now.listening_minutes }
+    if @mail_day == was.mail_day { @mail_day = now.mail_day }
+    if @airstrip_opens == was.airstrip_opens { @airstrip_opens = now.airstrip_opens }
+    @last_saved = now
+  }
 
   fn entered() -> Connection? {
     Connection {
