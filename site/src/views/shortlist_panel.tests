@@ -149,3 +149,14 @@ test "the page still works when what's saved can't be read" {
   add(tab, moon)
   expect shortlisted(tab) == [moon]
 }
+
+test "Undo gives every lesson the dates that it had" {
+  tab = open_tab("/")
+  add(tab, moon)
+  add(tab, "Who left these tracks?")
+  tab.click("Remove {moon}")
+  tab.click("Undo")
+  tab.reload()
+  expect card(tab, "moon", "p") == ["On the shortlist for Ruby, complete Fri 5 Feb"]
+  expect card(tab, "tracks", "p") == ["On the shortlist for Ruby, complete Mon 8 Feb"]
+}
