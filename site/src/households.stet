@@ -4,7 +4,7 @@ import storage
 import ./rules/booking { Booking }
 import ./rules/connection { Connection }
 import ./rules/rebooking { rebook }
-import ./rules/shortlist { Shortlist }
+import ./rules/shortlist { Removal, Shortlist }
 import ./school/saved { Saved }
 import ./school/stations { Station }
 
@@ -43,12 +43,22 @@ pub fn add(station: Station, booking: Booking) -> Bool {
   })
 }
 
-pub fn remove(station: Station, lesson_id: Str) -> Booking? {
+pub fn remove(station: Station, lesson_id: Str) -> Removal? {
   change(saved => {
     var shortlist = saved.shortlist(station)
     removed = shortlist.remove(lesson_id)
     saved.keep(station, shortlist)
     removed
+  })
+}
+
+// Returns false if the booking no longer fits.
+pub fn put_back(station: Station, removal: Removal) -> Bool {
+  change(saved => {
+    var shortlist = saved.shortlist(station)
+    is_back = shortlist.put_back(removal)
+    saved.keep(station, shortlist)
+    is_back
   })
 }
 

@@ -62,14 +62,19 @@ pub fn point_at(lesson_id: Text?) { @pointed_lesson = lesson_id }
 
 pub fn add(booking: Booking) {
   @pointed_lesson = none
-  if not households.add(stations.home_of(booking.pupil), booking) {
-    toasts.show("“{booking.lesson.title}” no longer fits on the shortlist.", kind: :warning)
-  }
+  if not households.add(stations.home_of(booking.pupil), booking) { show_refusal(booking) }
 }
 
 pub action remove(lesson_id: Text) {
   overlap if running
 
-  booking = households.remove(@station, lesson_id) else return
-  if await toasts.show_with_button("Removed “{booking.lesson.title}”.", "Undo") { add(booking) }
+  removal = households.remove(@station, lesson_id) else return
+  booking = removal.booking
+  if not await toasts.show_with_button("Removed “{booking.lesson.title}”.", "Undo") { return }
+  @pointed_lesson = none
+  if not households.put_back(stations.home_of(booking.pupil), removal) { show_refusal(booking) }
+}
+
+fn show_refusal(booking: Booking) {
+  toasts.show("“{booking.lesson.title}” no longer fits on the shortlist.", kind: :warning)
 }

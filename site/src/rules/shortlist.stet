@@ -133,7 +133,18 @@ pub fn Shortlist.add(edit self, booking: Booking) -> Bool {
   true
 }
 
-pub fn Shortlist.remove(edit self, lesson_id: Str) -> Booking? {
+// A booking that came off, and those that were above it on the list.
+pub data Removal { booking: Booking, above: List<Booking> }
+
+spec fn is_taken_from(before: [Booking], removal: Removal, after: [Booking]) -> Bool {
+  place = removal.above.size
+  place < before.size
+    and removal.above == before[..place]
+    and removal.booking == before[place]
+    and after == before.without(place)
+}
+
+pub fn Shortlist.remove(edit self, lesson_id: Str) -> Removal? {
   claim @connection == old @connection
   claim not @has(lesson_id)
   claim every booking in old @bookings { booking.lesson.id == lesson_id or @bookings.has(booking) }
@@ -143,10 +154,10 @@ pub fn Shortlist.remove(edit self, lesson_id: Str) -> Booking? {
 
   // It returns the very booking that came off, and there's room for Undo to put that back.
   claim (result is none) == not old @has(lesson_id)
-  claim if result is some(removed) {
-    removed.lesson.id == lesson_id
-      and is_permutation(old @bookings, @bookings + [removed])
-      and can_take(self, removed)
+  claim if result is some(removal) {
+    removal.booking.lesson.id == lesson_id
+      and is_taken_from(old @bookings, removal, @bookings)
+      and can_take(self, removal.booking)
   }
 
   position = try @bookings.find_where(booking => booking.lesson.id == lesson_id)
@@ -156,7 +167,24 @@ pub fn Shortlist.remove(edit self, lesson_id: Str) -> Booking? {
     radio.listening_on(@bookings, day) + removed.minutes_on(day) <= @connection.listening_minutes
   }
 
-  removed
+  Removal { booking: removed, above: @bookings[..position] }
+}
+
+// Returns false, and changes nothing, if there's no longer room for the booking.
+pub fn Shortlist.put_back(edit self, removal: Removal) -> Bool {
+  claim result == can_take(old self, removal.booking)
+  claim @connection == old @connection
+  claim if result { is_permutation(@bookings, old @bookings + [removal.booking]) }
+  claim if not result { identical(self, old self) }
+
+  // Straight after a removal, it gives back the very list that there was, and so the same dates.
+  claim every before: Shortlist {
+    if result and is_taken_from(before.bookings, removal, old @bookings) {
+      @bookings == before.bookings
+    }
+  }
+
+  @add(removal.booking)
 }
 
 // Every download has finished by the day that it's due, whatever is ahead of it in the queue.

@@ -55,10 +55,10 @@ test "removing a lesson returns its booking, and leaves the others in their orde
   }
 
   expect shortlist.remove("unknown") is none
-  expect shortlist.remove("heard") == heard
+  expect shortlist.remove("heard")?.booking == heard
   expect ids(shortlist) == ["b", "c", "a"]
 
-  // Undo adds it afresh, so it's the last of those that are due that day.
+  // If it's added afresh, it's the last of those that are due that day.
   expect shortlist.add(heard)
   expect ids(shortlist) == ["b", "c", "a", "heard"]
 }
