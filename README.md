@@ -29,7 +29,7 @@ The brief left these open, and the page decides them so:
 - A part that arrives on the due date is on time.
 - Brothers and sisters share one shortlist, one allowance and one radio. A lesson is sent to a household once.
 - The allowance is nightly, and doesn't carry over. A download resumes the next night, and the earliest due date goes first. So an urgent lesson can delay another, but never past that one's due date.
-- Slides that go with a broadcast are due on the broadcast's day, and take their turn among the downloads by that day. Between downloads that are due on the same day, the lesson that's due sooner goes first, and then the one that was added first. A lesson that's put back by Undo, or is moved or switched, counts as newly added. A version's downloads travel together, so a recording that came with such slides would be due with them, though no lesson has one today.
+- Slides that go with a broadcast are due on the broadcast's day, and take their turn among the downloads by that day. Between downloads that are due on the same day, the lesson that's due sooner goes first, and then the one that was added first. A lesson that's moved or switched counts as newly added. A version's downloads travel together, so a recording that came with such slides would be due with them, though no lesson has one today.
 - Listening time is the minutes a day that a household can spend at the radio. A downloaded recording doesn't use it.
 - Broadcasts repeat weekly, and a serial is heard in order, on separate days. A lesson takes the first airings that are free, and for which any pictures that it needs can be there without making anything else late. They aren't moved to make room for another lesson. If every part could come by the due date but no such airing is left, the reason given is that the pictures would miss the broadcast.
 - A pack goes on the first plane after it's ready, and the plane has room for any number. Every pack counts as having pictures.
@@ -37,14 +37,14 @@ The brief left these open, and the page decides them so:
 - When a connection changes, what still fits stays. Each other lesson tries other airings, then lighter versions, then richer ones, and otherwise comes off the shortlist. If two no longer fit together, the one that's higher on the list stays as it is.
 - A saved shortlist that no longer keeps the rules is refitted in the same way as it's loaded, and an entry that names an unknown lesson, version or pupil comes off. A lesson that was saved twice is only kept once. A notice above the lessons says which moved, switched or came off, at every station, and stays until it's dismissed, which is why it isn't a toast. As after a change of connection, a download that only comes on another night isn't reported. The page also says so if what was saved can't be read at all.
 - A saved entry names its version by a number that the version keeps for good, so reordering a lesson's versions changes no booking.
-- Undo puts a lesson back with the airings that it had, and is refused if they no longer keep the rules.
+- Undo puts a lesson back with the airings that it had, and is refused if they no longer keep the rules. Of the lessons that are due on its day, it follows only those that were above it when it came off.
 
 ## What's proved
 
 These hold for any lessons and any connection, in calls that return. The claims are in site/src/rules/ unless another folder is named, and the longer proofs are in its proofs/.
 
 - **A shortlist can't break the rules** (shortlist.stet). The downloads that are due by each day fit in the nights up to it, and each finishes by the day that it's due. Every episode is booked at a real airing by the due date, and every pack has a plane by then. No day goes over the listening time, no two broadcasts overlap, and a lesson that needs pictures has a video, slides or a pack. That includes a shortlist that was loaded or rebooked, since those are built by the same functions.
-- **Adding or removing a lesson touches no other booking** (shortlist.stet). Removing gives back the very booking that came off, and there's room for Undo to put it back if nothing else has changed.
+- **Adding or removing a lesson touches no other booking** (shortlist.stet). If nothing else has changed since a lesson was removed, Undo gives back the very list that there was, and so the same dates.
 - **A version is offered exactly when it fits** around what's already booked (offers.stet). The shortlist will accept any offer that was worked out from it, and a version is only turned down if no choice of airings would make it fit. The reason given is a true one, though there may be others.
 - **The richest version is the first in the lesson's list that fits,** for the cards and for the class's table, and the calendar's counts are of just the lessons that have one (offers.stet, search.stet and reach.stet). A **Try** date is the first that works, and every later one works too.
 - **Each part is dated on the very day that it comes** (delivery.stet), in every offer and on the shortlist, and none is after the due date. A file has the night that it finishes, with the queue in the order given above. A broadcast has its booked airing, and a pack has the first plane that can take it. An offer keeps its dates when it's added. Whatever the order, the files that are said to have come by a day fit in the nights up to it.
@@ -79,4 +79,4 @@ The page uses Stet's look, icons, tabs, dialogs, toasts, tooltips and data table
 
 - The combobox, since there are only seven pupils and four topics, and the search filters the cards in place.
 - extra/sortable, since the shortlist's order comes from its due dates.
-- extra/undo, since restoring an old copy could erase another tab's work. Undo adds the lesson again, through the rules.
+- extra/undo, since restoring an old copy could erase another tab's work. Undo puts back just that lesson, through the rules.

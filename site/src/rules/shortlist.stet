@@ -121,6 +121,20 @@ pub fn Shortlist.add(edit self, booking: Booking) -> Bool {
   claim if not result { identical(self, old self) }
 
   if not @has_room_for(booking) { return false }
+  position = @bookings.find_where(other => other.due > booking.due) else @bookings.size
+  @insert(position, booking)
+  true
+}
+
+fn Shortlist.insert(edit self, position: Size, booking: Booking) {
+  proved require can_take(self, booking) and position <= @bookings.size
+  proved require every i, other in @bookings {
+    if i < position { other.due <= booking.due } else { other.due >= booking.due }
+  }
+
+  claim @connection == old @connection
+  claim @bookings == (old @bookings)[..position] + [booking] + (old @bookings)[position..]
+
   spec limit = @connection.listening_minutes
   prove every day: Day {
     radio.listening_on(@bookings, day) + booking.minutes_on(day) <= limit
@@ -128,9 +142,7 @@ pub fn Shortlist.add(edit self, booking: Booking) -> Bool {
     radio.one_session_a_day(booking.sessions, day, limit - radio.listening_on(@bookings, day))
   }
 
-  position = @bookings.find_where(other => other.due > booking.due) else @bookings.size
   @bookings.insert(position, booking)
-  true
 }
 
 // A booking that came off, and those that were above it on the list.
@@ -184,7 +196,13 @@ pub fn Shortlist.put_back(edit self, removal: Removal) -> Bool {
     }
   }
 
-  @add(removal.booking)
+  booking = removal.booking
+  if not @has_room_for(booking) { return false }
+  position = @bookings.find_where(
+    other => other.due > booking.due or (other.due == booking.due and not removal.above.has(other))
+  ) else @bookings.size
+  @insert(position, booking)
+  true
 }
 
 // Every download has finished by the day that it's due, whatever is ahead of it in the queue.

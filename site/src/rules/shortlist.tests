@@ -62,3 +62,13 @@ test "removing a lesson returns its booking, and leaves the others in their orde
   expect shortlist.add(heard)
   expect ids(shortlist) == ["b", "c", "a", "heard"]
 }
+
+test "removals that are undone in reverse get their places back, ahead of a later addition" {
+  var shortlist = Shortlist(Connection { nightly_megabytes: 50 })
+  for id in ["a", "b", "c"] { expect shortlist.add(video_booking(id, 9, 3)) }
+  first = shortlist.remove(ids(shortlist)[each(0..3)]) else panic("it's listed")
+  second = shortlist.remove(ids(shortlist)[each(0..2)]) else panic("it's listed")
+  expect shortlist.add(video_booking("new", 9, 3)) and shortlist.add(video_booking("urgent", 9, 1))
+  expect shortlist.put_back(second) and shortlist.put_back(first)
+  expect ids(shortlist) == ["urgent", "a", "b", "c", "new"]
+}

@@ -124,7 +124,7 @@ test "Undo in one tab doesn't erase what another has added, or take the room tha
   first.click("Remove {moon}")
   add(second, "Birds by ear")
   first.click("Undo")
-  expect second.texts(css(".entries .what")) == ["Audio for Ruby · 32 MB", "Video for Tom · 260 MB"]
+  expect second.texts(css(".entries .what")) == ["Video for Tom · 260 MB", "Audio for Ruby · 32 MB"]
 
   wait(1s)
   first.click("Remove {moon}")
