@@ -160,3 +160,13 @@ test "Undo gives every lesson the dates that it had" {
   expect card(tab, "moon", "p") == ["On the shortlist for Ruby, complete Fri 5 Feb"]
   expect card(tab, "tracks", "p") == ["On the shortlist for Ruby, complete Mon 8 Feb"]
 }
+
+test "Undo says so if the lesson has already been added again" {
+  tab = open_tab("/")
+  add(tab, moon)
+  tab.click("Remove {moon}")
+  add(tab, moon)
+  tab.click("Undo")
+  expect tab.is_visible("“{moon}” is already on the shortlist for Ruby.")
+  expect shortlisted(tab) == [moon]
+}
