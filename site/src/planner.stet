@@ -9,6 +9,7 @@ import ./rules/offers { Request }
 import ./rules/search { Listing }
 import ./school/library
 import ./school/stations { Station }
+import ./wording
 
 pub type Scope = one_pupil | whole_class
 
@@ -76,5 +77,6 @@ pub action remove(lesson_id: Text) {
 }
 
 fn show_refusal(booking: Booking) {
-  toasts.show("“{booking.lesson.title}” no longer fits on the shortlist.", kind: :warning)
+  reason = households.shortlist_of(stations.home_of(booking.pupil)).refusal_of(booking)
+  toasts.show(wording.refusal(booking, reason), kind: :warning)
 }

@@ -7,6 +7,7 @@ import ./rules/lesson { Version }
 import ./rules/offers { Obstacle }
 import ./rules/rebooking { Fate }
 import ./rules/search { KnockOn }
+import ./rules/shortlist { Refusal }
 
 pub fn megabytes(amount: Int) -> Text { "{amount.with_commas()} MB" }
 
@@ -58,6 +59,13 @@ pub fn obstacle(found: Obstacle) -> Text {
     :no_plane => "No plane this month"
     :late_plane(day) => "Lands {date_text(day)}"
     :pictures_too_late => "Pictures would miss the broadcast"
+  }
+}
+
+pub fn refusal(booking: Booking, reason: Refusal) -> Text {
+  match reason {
+    :already_listed(pupil) => "“{booking.lesson.title}” is already on the shortlist for {pupil}."
+    :no_room => "“{booking.lesson.title}” no longer fits on the shortlist."
   }
 }
 
