@@ -216,7 +216,8 @@ pub fn Shortlist.refusal_of(self, booking: Booking) -> Refusal {
     }
   }
 
-  :no_room
+  listed = @bookings.first_where(other => other.lesson.id == booking.lesson.id) else return :no_room
+  :already_listed(listed.pupil)
 }
 
 // Every download has finished by the day that it's due, whatever is ahead of it in the queue.
