@@ -170,3 +170,25 @@ test "Undo says so if the lesson has already been added again" {
   expect tab.is_visible("“{moon}” is already on the shortlist for Ruby.")
   expect shortlisted(tab) == [moon]
 }
+
+test "a card warns when it would take away the version that was picked for another lesson" {
+  tab = open_tab("/")
+  tab.click("Due Wed 3 Feb")
+  tab.click("Where bore water comes from: Radio")
+  tab.click("How a storm builds: Radio + slides")
+  expect card(tab, "storms", ".knock-on")
+    == ["“Where bore water comes from” would lose the version that you picked"]
+  add(tab, "How a storm builds")
+  expect tab.is_checked("Where bore water comes from: Audio")
+  expect card(tab, "water", ".squeezed")
+    == ["Switched from Radio to Audio, to fit around the shortlist"]
+}
+
+test "a lesson isn't said to switch while the version that was picked still fits" {
+  tab = open_tab("/")
+  tab.click("Where bore water comes from: Radio")
+  expect card(tab, "moon", ".knock-on") == ["“Build a torch” would drop out"]
+  add(tab, moon)
+  expect tab.is_checked("Where bore water comes from: Radio")
+  expect card(tab, "water", ".squeezed").is_empty()
+}
