@@ -6,7 +6,7 @@ import ./rules/calendar { Day }
 import ./rules/delivery
 import ./rules/lesson { Topic }
 import ./rules/offers { Request }
-import ./rules/search { Listing }
+import ./rules/search
 import ./school/library
 import ./school/stations { Station }
 import ./wording
@@ -28,20 +28,16 @@ pub live shortlist = households.shortlist_of(@station)
 pub live schedules = delivery.schedules(@shortlist)
 pub live request = Request { pupil: @pupil, due: @due }
 pub live lessons = search.matching(library.lessons, @topic, @typed)
-pub live listings = @lessons.map(lesson => search.listing(@shortlist, @request, lesson))
+
+pub live listings =
+  @lessons.map(lesson => search.listing(@shortlist, @request, lesson, pick: @picks.get(lesson.id)))
 
 // What would be added for the lesson that has the pointer or the focus.
 pub live preview: Booking? = pointed_booking()
 
 fn pointed_booking() -> Booking? {
   listing = try @listings.first_where(listing => listing.lesson.id == @pointed_lesson)
-  (try listing.offer(try chosen_version(listing))).booking
-}
-
-// A pick stands only for as long as that version can be offered.
-pub fn chosen_version(listing: Listing) -> Size? {
-  if @picks.get(listing.lesson.id) is some(pick) and listing.offer(pick) is not none { return pick }
-  listing.best()
+  (try listing.offer(try listing.chosen())).booking
 }
 
 pub fn pick_pupil(name: Str) {

@@ -19,12 +19,20 @@ pub data Listing {
   lesson: Lesson,
   // There's one for each version.
   outcomes: List<Outcome>,
+  // The version that the teacher has picked in place of the richest.
+  pick: Size?,
   // The richest version that could be offered if nothing were on the shortlist.
   unhindered: Size?,
 }
 
-pub fn listing(shortlist: Shortlist, request: Request, lesson: Lesson) -> Listing {
-  claim result.lesson == lesson and result.outcomes.size == lesson.versions.size
+pub fn listing(
+  shortlist: Shortlist,
+  request: Request,
+  lesson: Lesson,
+  pick: Size? = none,
+) -> Listing {
+  claim result.lesson == lesson and result.pick == pick
+  claim result.outcomes.size == lesson.versions.size
 
   claim is_richest(result.unhindered, Shortlist(shortlist.connection), request, lesson)
 
@@ -55,6 +63,7 @@ pub fn listing(shortlist: Shortlist, request: Request, lesson: Lesson) -> Listin
   Listing {
     lesson,
     outcomes: lesson.versions.map(version => consider(shortlist, request, lesson, version)),
+    pick,
     unhindered: best_version(Shortlist(shortlist.connection), request, lesson),
   }
 }
@@ -63,6 +72,12 @@ pub fn Listing.best(self) -> Size? { @outcomes.find_where(outcome => outcome is 
 
 pub fn Listing.offer(self, position: Size) -> Schedule? {
   if @outcomes.get(position) is some(:offered(offer)) { offer } else { none }
+}
+
+// The version that the card selects. A pick stands only for as long as it can be offered.
+pub fn Listing.chosen(self) -> Size? {
+  if @pick is some(pick) and @offer(pick) is not none { return pick }
+  @best()
 }
 
 // Whether the shortlist has taken what this lesson's richest version needed.
@@ -74,8 +89,8 @@ pub fn count_offered(shortlist: Shortlist, request: Request, lessons: [Lesson]) 
   lessons.count(lesson => best_version(shortlist, request, lesson) is not none)
 }
 
-// The titles of the lessons that a booking would affect.
-pub data KnockOn { lighter: List<Text> = [], dropped: List<Text> = [] }
+// The titles of the lessons that a booking would affect. One only goes richer by losing its pick.
+pub data KnockOn { lighter: List<Text> = [], richer: List<Text> = [], dropped: List<Text> = [] }
 
 pub fn knock_on(shortlist: Shortlist, booking: Booking, listings: [Listing]) -> KnockOn {
   var after = shortlist, found = KnockOn {}

@@ -27,30 +27,46 @@ test "the knock-on names what goes lighter and what drops out, but not what was 
     == KnockOn { lighter: ["flexible"], dropped: ["rigid"] }
 }
 
-test "a card warns of just the lessons that go lighter or drop out when it's added" (
+// Some lessons have a version picked, and that may be one that can't be offered.
+fn cards(shortlist: Shortlist, request: Request, picks: [u8?]) -> List<Listing> {
+  List.filled_by(library.lessons.size, at => {
+    lesson = library.lessons[at]
+    pick = picks[at % picks.size].map(number => Size(Int(number) % lesson.versions.size))
+    listing(shortlist, request, lesson, pick: pick)
+  })
+}
+
+test "a card warns of just the lessons whose selected version changes when it's added" (
   nightly: u8,
   due: Day,
-  picks: List<(u8, u8)>,
+  picks: [u8?; 24],
+  additions: List<(u8, u8)>,
 ) {
   set_time_limit(120s)
   var shortlist =
     Shortlist(Connection { nightly_megabytes: nightly, listening_minutes: 40, mail_day: :thursday })
   request = Request { pupil: "Ruby", due }
-  for (number, choice) in picks {
-    before = library.lessons.map(lesson => listing(shortlist, request, lesson))
-    picked = before[Int(number) % before.size]
-    offer = picked.offer(Int(choice) % picked.outcomes.size) else continue
+  at_first = cards(shortlist, request, picks)
+  for (number, choice) in additions {
+    before = cards(shortlist, request, picks)
+    added = before[Int(number) % before.size]
+    offer = added.offer(Int(choice) % added.outcomes.size) else continue
     warned = knock_on(shortlist, offer.booking, before)
     expect shortlist.add(offer.booking)
 
     var seen = KnockOn {}
-    for was in before {
-      now = listing(shortlist, request, was.lesson)
-      if was.lesson == picked.lesson or now.best() == was.best() { continue }
-      if now.best() is none {
-        seen.dropped.push(was.lesson.title)
-      } else {
-        seen.lighter.push(was.lesson.title)
+    for at, card in cards(shortlist, request, picks) {
+      if card.lesson == added.lesson { continue }
+
+      // It says what it switched from, just when it no longer selects what it did at first.
+      expect card.unhindered == at_first[at].chosen()
+      expect card.is_squeezed() == (card.chosen() != at_first[at].chosen())
+
+      was = before[at].chosen() else continue
+      match card.chosen() {
+        none => seen.dropped.push(card.lesson.title)
+        some(now) if now > was => seen.lighter.push(card.lesson.title)
+        some(now) => if now < was { seen.richer.push(card.lesson.title) }
       }
     }
 

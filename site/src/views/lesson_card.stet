@@ -10,7 +10,7 @@ import ../wording
 import ./journey { Journey }
 
 pub view OfferCard(listing: Listing) {
-  live position = planner.chosen_version(listing)
+  live position = listing.chosen()
 
   lesson = listing.lesson
   offer = listing.offer(@position else return) else return
