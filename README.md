@@ -12,7 +12,7 @@ It's a web page with no server, written in Stet. Stet's pages are experimental, 
 
 1. Pick a pupil from the stations on the horizon, and then a topic and a due date.
 2. Each lesson shows its versions, with the day that each would be complete or the reason that it can't be. The richest one that fits is selected, and you can pick a lighter one.
-3. Add a lesson to the shortlist. That uses up data and listening time, so other lessons switch to lighter versions or drop out. Each card warns of that beforehand, for the lessons in the current search.
+3. Add a lesson to the shortlist. That uses up data and listening time, so other lessons switch to lighter versions or drop out. Each card warns of that beforehand, for the lessons in the current search, and also if another lesson would lose the version that you picked.
 4. Print or copy the **Note for the family**, which says what comes on each day.
 
 **For the whole class** compares all five stations. **Change connection** cuts an allowance or floods an airstrip, and shows what that would do to the shortlist before you save. Shortlists and connections are kept in the browser, and outlast a crash of it.
@@ -46,7 +46,7 @@ These hold for any lessons and any connection, in calls that return. The claims 
 - **A shortlist can't break the rules** (shortlist.stet). The downloads that are due by each day fit in the nights up to it, and each finishes by the day that it's due. Every episode is booked at a real airing by the due date, and every pack has a plane by then. No day goes over the listening time, no two broadcasts overlap, and a lesson that needs pictures has a video, slides or a pack. That includes a shortlist that was loaded or rebooked, since those are built by the same functions.
 - **Adding or removing a lesson touches no other booking** (shortlist.stet). If nothing else has changed since a lesson was removed, Undo gives back the very list that there was, and so the same dates.
 - **A version is offered exactly when it fits** around what's already booked (offers.stet). The shortlist will accept any offer that was worked out from it, and a version is only turned down if no choice of airings would make it fit. The reason given is a true one, though there may be others.
-- **The richest version is the first in the lesson's list that fits,** for the cards and for the class's table, and the calendar's counts are of just the lessons that have one (offers.stet, search.stet and reach.stet). A **Try** date is the first that works, and every later one works too.
+- **The richest version is the first in the lesson's list that fits,** for the cards and for the class's table, and the calendar's counts are of just the lessons that have one (offers.stet, search.stet and reach.stet). A card selects the teacher's pick while that fits, and otherwise the richest. A **Try** date is the first that works, and every later one works too.
 - **Each part is dated on the very day that it comes** (delivery.stet), in every offer and on the shortlist, and none is after the due date. A file has the night that it finishes, with the queue in the order given above. A broadcast has its booked airing, and a pack has the first plane that can take it. An offer keeps its dates when it's added. Whatever the order, the files that are said to have come by a day fit in the nights up to it.
 - **No child hears a lesson before the pictures that it needs** (`Schedule` in delivery.stet). The slides finish no later than the day of the first broadcast, and the packs land before that day.
 - **The family's note has a line for every required part, under its own day,** and any other line is for an optional extra on the day that it lands (site/src/note.stet).

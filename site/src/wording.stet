@@ -75,6 +75,10 @@ pub fn knock_on(effect: KnockOn) -> Text {
     results.push("{name_or_count(effect.lighter)} would go lighter")
   }
 
+  if not effect.richer.is_empty() {
+    results.push("{name_or_count(effect.richer)} would lose the version that you picked")
+  }
+
   if not effect.dropped.is_empty() {
     results.push("{name_or_count(effect.dropped)} would drop out")
   }

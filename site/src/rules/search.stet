@@ -21,8 +21,36 @@ pub data Listing {
   outcomes: List<Outcome>,
   // The version that the teacher has picked in place of the richest.
   pick: Size?,
-  // The richest version that could be offered if nothing were on the shortlist.
+  // The version that the card would select if nothing were on the shortlist.
   unhindered: Size?,
+}
+
+// A pick stands for as long as it fits, and otherwise gives way to the richest version that does.
+spec fn is_choice(
+  choice: Size?,
+  pick: Size?,
+  shortlist: Shortlist,
+  request: Request,
+  lesson: Lesson,
+) -> Bool {
+  if pick is some(at)
+      and lesson.versions.get(at) is some(version)
+      and fits(shortlist, request, lesson, version) {
+    choice == pick
+  } else {
+    is_richest(choice, shortlist, request, lesson)
+  }
+}
+
+// What a card would select, without working out every version.
+fn choose(shortlist: Shortlist, request: Request, lesson: Lesson, pick: Size?) -> Size? {
+  claim is_choice(result, pick, shortlist, request, lesson)
+
+  if pick is some(at) and lesson.versions.get(at) is some(version) {
+    if consider(shortlist, request, lesson, version) is :offered(_) { return pick }
+  }
+
+  best_version(shortlist, request, lesson)
 }
 
 pub fn listing(
@@ -34,7 +62,8 @@ pub fn listing(
   claim result.lesson == lesson and result.pick == pick
   claim result.outcomes.size == lesson.versions.size
 
-  claim is_richest(result.unhindered, Shortlist(shortlist.connection), request, lesson)
+  claim is_choice(result.chosen(), pick, shortlist, request, lesson)
+  claim is_choice(result.unhindered, pick, Shortlist(shortlist.connection), request, lesson)
 
   claim every position, outcome in result.outcomes {
     if outcome is :blocked(obstacle) {
@@ -42,7 +71,7 @@ pub fn listing(
     }
   }
 
-  // A card selects the richest version that fits, and each of its choices books what it names.
+  // A card knows the richest version that fits, and each of its choices books what it names.
   claim is_richest(result.best(), shortlist, request, lesson)
   claim every position, version in lesson.versions {
     if result.offer(position) is some(offer) {
@@ -64,7 +93,7 @@ pub fn listing(
     lesson,
     outcomes: lesson.versions.map(version => consider(shortlist, request, lesson, version)),
     pick,
-    unhindered: best_version(Shortlist(shortlist.connection), request, lesson),
+    unhindered: choose(Shortlist(shortlist.connection), request, lesson, pick),
   }
 }
 
@@ -74,14 +103,14 @@ pub fn Listing.offer(self, position: Size) -> Schedule? {
   if @outcomes.get(position) is some(:offered(offer)) { offer } else { none }
 }
 
-// The version that the card selects. A pick stands only for as long as it can be offered.
+// The version that the card selects.
 pub fn Listing.chosen(self) -> Size? {
   if @pick is some(pick) and @offer(pick) is not none { return pick }
   @best()
 }
 
-// Whether the shortlist has taken what this lesson's richest version needed.
-pub fn Listing.is_squeezed(self) -> Bool { @best() != @unhindered }
+// Whether the shortlist has taken the room for the version that the card would have selected.
+pub fn Listing.is_squeezed(self) -> Bool { @chosen() != @unhindered }
 
 pub fn count_offered(shortlist: Shortlist, request: Request, lessons: [Lesson]) -> Int {
   claim result == lessons.count(lesson => any_version_fits(shortlist, request, lesson))
@@ -99,10 +128,11 @@ pub fn knock_on(shortlist: Shortlist, booking: Booking, listings: [Listing]) -> 
   request = Request { pupil: booking.pupil, due: booking.due }
   for other in listings {
     if other.lesson.id == booking.lesson.id { continue }
-    before = other.best() else continue
-    match best_version(after, request, other.lesson) {
+    before = other.chosen() else continue
+    match choose(after, request, other.lesson, other.pick) {
       none => found.dropped.push(other.lesson.title)
-      some(now) => if now > before { found.lighter.push(other.lesson.title) }
+      some(now) if now > before => found.lighter.push(other.lesson.title)
+      some(now) => if now < before { found.richer.push(other.lesson.title) }
     }
   }
 

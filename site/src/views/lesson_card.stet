@@ -61,7 +61,7 @@ view AddRow(offer: Schedule) {
     Window.focus("listed-{offer.booking.lesson.id}")
   }
 
-  affected = @effect.lighter + @effect.dropped
+  affected = @effect.lighter + @effect.richer + @effect.dropped
 
   <footer>
     <p
@@ -144,7 +144,7 @@ view Squeezed(listing: Listing) {
   was = wording.version_name(versions[listing.unhindered else return])
 
   <p class="squeezed">
-    if listing.best() is some(now) {
+    if listing.chosen() is some(now) {
       <Icon name={icons.feather}/>
       "Switched from {was} to {wording.version_name(versions[now])}, to fit around the shortlist"
     } else {
