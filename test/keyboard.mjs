@@ -1,0 +1,49 @@
+#!/usr/bin/env node
+// Goes round the page by its keys, and reads each tooltip that appears.
+import assert from "node:assert/strict";
+import { withPage } from "./support/browser.mjs";
+
+const keyCodes = { Tab: 9, ArrowRight: 39 };
+
+async function press(page, key) {
+  for (const type of ["keyDown", "keyUp"]) {
+    await page.send("Input.dispatchKeyEvent", { type, key, windowsVirtualKeyCode: keyCodes[key] });
+  }
+}
+
+const focused = (page) =>
+  page.until(() => {
+    const element = document.activeElement;
+    window.visited ??= new Set();
+    const isNew = !visited.has(element);
+    visited.add(element);
+    return { isNew, tip: element.dataset.tip, isLast: element.textContent === "Note for the family" };
+  });
+
+// Tabs to the last control, and follows the right arrow from each one that has a tooltip.
+async function tipsByKeyboard(page) {
+  const tips = [];
+  await page.send("Emulation.setFocusEmulationEnabled", { enabled: true });
+  await page.until(() => (document.querySelector("button").focus(), true));
+  for (let stops = 0; stops < 200; stops++) {
+    await press(page, "Tab");
+    let now = await focused(page);
+    if (now.isLast) return tips;
+    while (now.isNew && now.tip) {
+      const isShown = (tip) => document.querySelector("[role=tooltip]")?.textContent.trim() === tip;
+      await page.until(isShown, now.tip);
+      tips.push(now.tip);
+      await press(page, "ArrowRight");
+      now = await focused(page);
+    }
+  }
+  assert.fail("Tab never reached the last control");
+}
+
+await withPage(async (page) => {
+  await page.click("Add to shortlist: Why the Moon changes shape");
+  await page.texts(".entries li");
+  const expected = ["Birds by ear · How a storm builds", "Fri 5 Feb: 20 of 60 MB"];
+  const reached = await tipsByKeyboard(page);
+  assert.deepEqual(expected.filter((tip) => !reached.includes(tip)), []);
+});
