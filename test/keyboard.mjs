@@ -1,5 +1,5 @@
 #!/usr/bin/env node
-// Goes round the page by its keys, and reads each tooltip that appears.
+// Goes round the page by its keys, and expects to see every tooltip that a mouse can.
 import assert from "node:assert/strict";
 import { withPage } from "./support/browser.mjs";
 
@@ -41,9 +41,20 @@ async function tipsByKeyboard(page) {
 }
 
 await withPage(async (page) => {
+  await page.click("Everything");
   await page.click("Add to shortlist: Why the Moon changes shape");
-  await page.texts(".entries li");
-  const expected = ["Birds by ear · How a storm builds", "Fri 5 Feb: 20 of 60 MB"];
+  await page.click("Birds by ear: Radio");
+  await page.click("Add to shortlist: Birds by ear");
+  await page.until(() => document.querySelectorAll(".entries li").length === 2);
+
+  // The chart's empty days are the only ones that are hidden, and anyone can see that they're 0.
+  const expected = await page.until(() =>
+    [...document.querySelectorAll("[data-tip]:not([aria-hidden=true])")].map((element) => element.dataset.tip)
+  );
+  for (const sample of [" · ", "Fri 5 Feb: 20 of 60 MB", "Fri 5 Feb: 15 of 40 min", "Thu 11 Feb: 1 pack"]) {
+    assert.ok(expected.some((tip) => tip.includes(sample)), `no tooltip has "${sample}"`);
+  }
+
   const reached = await tipsByKeyboard(page);
   assert.deepEqual(expected.filter((tip) => !reached.includes(tip)), []);
 });
