@@ -64,6 +64,7 @@ The claims share a few short definitions with the code, so a slip in one could c
 - That the page hands the rules the right pupil, date, shortlist and connection, and saves what they give back. That includes the version that the teacher picks, Undo, dismissing a notice, two tabs taking turns, and the JSON. A browser has no lock on its storage, so if two tabs save within a few milliseconds, one change may be lost.
 - Everything that's drawn, and all the wording, including that of the notices and the note. So is that the note has no line twice, and has each optional extra that lands. Page tests read back the figures, lists and charts.
 - That a change outlasts a crash, and that what earlier builds saved still opens. test/crash.mjs kills Chromium two seconds after each kind of change, and starts it again.
+- That the keyboard reaches every tooltip (test/keyboard.mjs). In the chart, the arrow keys go from day to day.
 - That a printout has the whole note and nothing else, with no blank sheet. test/print_note.mjs has Chromium print notes of up to 24 lessons to PDF, and reads back each sheet's text.
 
 ## What's checked as it runs

@@ -46,9 +46,12 @@ label.version:hover { border-color: var(--primary) }
 footer { display: flex; flex-wrap: wrap; gap: .5rem 1rem; align-items: center; justify-content: space-between }
 footer button { border: 1px solid var(--primary); background: none; color: var(--primary-text) }
 footer button:hover { background: var(--primary); color: var(--primary-foreground) }
-.knock-on { flex: 1 1 9rem; color: var(--muted-foreground); font-size: .82rem }
+footer > :first-child { flex: 1 1 9rem }
+.knock-on { color: var(--muted-foreground); font-size: .82rem }
 .knock-on.costly { color: var(--primary-text) }
-.knock-on[data-tip] { cursor: help }
+details { margin: 0; padding: 0; border: 0; background: none }
+summary { width: fit-content; margin: 0; padding: .25rem 0; font-weight: inherit }
+details p { margin: 0 }
 
 .squeezed {
   display: flex;

@@ -64,13 +64,14 @@ view AddRow(offer: Schedule) {
   affected = @effect.lighter + @effect.richer + @effect.dropped
 
   <footer>
-    <p
-      class="knock-on"
-      class.costly={not affected.is_empty()}
-      data-tip={if affected.size < 2 { none } else { some(affected.join(" · ")) }}
-    >
-      {wording.knock_on(@effect)}
-    </p>
+    if affected.size < 2 {
+      <p class="knock-on" class.costly={not affected.is_empty()}>{wording.knock_on(@effect)}</p>
+    } else {
+      <details>
+        <summary class="knock-on costly">{wording.knock_on(@effect)}</summary>
+        <p class="hint">{affected.join(" · ")}</p>
+      </details>
+    }
     <button aria-label="Add to shortlist: {offer.booking.lesson.title}" on.click={add()}>
       <Icon name={icons.plus}/>"Add to shortlist"
     </button>

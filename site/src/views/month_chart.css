@@ -53,3 +53,4 @@
 .axis { display: grid; grid-template-columns: repeat(4, 1fr); color: var(--muted-foreground); font-size: .7rem }
 .axis span { padding-inline-start: 3px; border-inline-start: 1px solid var(--border) }
 .caption { overflow: hidden; text-overflow: ellipsis; white-space: nowrap }
+.chart:not(:has(.bar:focus-visible)) .keys { display: none }

@@ -1,5 +1,6 @@
 // The household's February, with a lane for each way in and a column for each day.
 import icons { Icon }
+import widgets/list_keys
 import ../planner
 import ../rules/booking { Booking }
 import ../rules/calendar { Day, date_text, last_day }
@@ -24,15 +25,13 @@ pub view MonthChart() {
       is_open={connection.has_satellite()}
       note="{wording.megabytes(spare)} free by {planner.due} Feb"
     >
-      for day in 1..=last_day {
-        <Bar
-          day={day}
-          amounts={usage.megabytes_on(@shown, day)}
-          limit={connection.nightly_megabytes}
-          unit="MB"
-          previewed={@previewed_download}
-        />
-      }
+      <Bars
+        channel={:satellite}
+        days={List.filled_by(last_day, at => usage.megabytes_on(@shown, at + 1))}
+        limit={connection.nightly_megabytes}
+        unit="MB"
+        previewed={@previewed_download}
+      />
     </Lane>
     <Lane
       channel={:radio}
@@ -40,15 +39,13 @@ pub view MonthChart() {
       is_open={connection.has_radio()}
       note="{minutes} min booked"
     >
-      for day in 1..=last_day {
-        <Bar
-          day={day}
-          amounts={usage.minutes_on(@shown, day)}
-          limit={connection.listening_minutes}
-          unit="min"
-          previewed={@previewed}
-        />
-      }
+      <Bars
+        channel={:radio}
+        days={List.filled_by(last_day, at => usage.minutes_on(@shown, at + 1))}
+        limit={connection.listening_minutes}
+        unit="min"
+        previewed={@previewed}
+      />
     </Lane>
     <Lane
       channel={:mail}
@@ -69,7 +66,7 @@ pub view MonthChart() {
       if planner.preview is some(booking) {
         "Striped: “{booking.lesson.title}”, if added"
       } else {
-        "The line is the due date."
+        "The line is the due date." <span class="keys">" Press ← or → for other days."</span>
       }
     </p>
   </div>
@@ -90,24 +87,39 @@ view Lane(channel: Channel, limit: Str, note: Str, is_open: Bool, children: view
   </section>
 }
 
-// `previewed` is the position of the amount that hasn't been added yet.
-view Bar(day: Day, amounts: List<Int>, limit: Int, unit: Str, previewed: Size?) {
-  summary = "{date_text(day)}: {amounts.sum().with_commas()} of {limit.with_commas()} {unit}"
+// Each day has an amount for each booking, and `previewed` is the position of the one that hasn't
+// been added yet. Tab stops at one day, and the arrows go to the others.
+view Bars(channel: Channel, days: List<List<Int>>, limit: Int, unit: Str, previewed: Size?) {
+  var tab_stop: Size = 0
 
-  <div
-    class="bar"
-    role="img"
-    aria-label={summary}
-    aria-hidden={amounts.sum() == 0}
-    data-tip={summary}
-    data-day="{day}"
-  >
-    for i, amount in amounts key i {
-      if amount > 0 {
-        <i class.striped={previewed == i} style.height="{amount * 100 / max(1, limit)}%"></i>
+  fn move_focus(move: list_keys.Move, from: Size) {
+    @tab_stop = list_keys.item_after(move, from, days.size, :stop, _ => true) else return
+    Window.focus("bar-{channel.name}-{@tab_stop}")
+  }
+
+  for at, amounts in days key at {
+    summary = "{date_text(at + 1)}: {amounts.sum().with_commas()} of {limit.with_commas()} {unit}"
+    <div
+      class="bar"
+      id="bar-{channel.name}-{at}"
+      role="img"
+      aria-label={summary}
+      aria-hidden={amounts.sum() == 0 and at != @tab_stop}
+      tabindex={if at == @tab_stop { 0 } else { -1 }}
+      data-tip={summary}
+      data-day="{at + 1}"
+      on.keydown={
+        move_focus(list_keys.move_for(event.key, :row) else return, at)
+        event.prevent_default()
       }
-    }
-  </div>
+    >
+      for i, amount in amounts key i {
+        if amount > 0 {
+          <i class.striped={previewed == i} style.height="{amount * 100 / max(1, limit)}%"></i>
+        }
+      }
+    </div>
+  }
 }
 
 view Plane(day: Day, packs: List<Int>, previewed: Size?) {
@@ -117,6 +129,7 @@ view Plane(day: Day, packs: List<Int>, previewed: Size?) {
   <div
     class="plane"
     class.loaded={packs.sum() > 0}
+    tabindex="0"
     role="img"
     aria-label={summary}
     data-tip={summary}

@@ -192,3 +192,12 @@ test "a lesson isn't said to switch while the version that was picked still fits
   expect tab.is_checked("Where bore water comes from: Radio")
   expect card(tab, "water", ".squeezed").is_empty()
 }
+
+test "the keyboard can find out which lessons a warning counts" {
+  tab = open_tab("/")
+  add(tab, moon)
+  names = "Birds by ear · How a storm builds"
+  expect not tab.is_visible(names)
+  tab.press_in(css("[data-lesson=tracks] .knock-on"), "enter")
+  expect tab.is_visible(names)
+}
