@@ -45,6 +45,7 @@ spec fn part_count(version: Version) -> Int {
 // The day that the last part arrives.
 pub fn Schedule.complete_on(self) -> Day {
   claim result <= @booking.due
+  claim if @deliveries.is_empty() { result == 1 }
   claim @deliveries.is_empty() or @deliveries.any(delivery => delivery.day == result)
   claim every delivery in @deliveries { delivery.day <= result }
 

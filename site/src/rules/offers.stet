@@ -217,14 +217,24 @@ spec fn Obstacle.is_true_of_radio(
   match self {
     :no_radio => shortlist.connection.listening_minutes == 0
     :not_on_air => not is_on_air
-    :clash(title) => any booking in shortlist.bookings {
-      booking.lesson.title == title
-        and (any sessions: List<Session> {
-          hears_all(sessions, episodes, due)
-            and sessions.any(session => booking.clashes_with(session))
+    // More listening time wouldn't help.
+    :clash(title) => (every sessions: List<Session> {
+      not radio.is_a_way(sessions, shortlist.bookings, 24 * 60, episodes, 1, due)
+    })
+      and (any booking in shortlist.bookings {
+        booking.lesson.title == title
+          and (any sessions: List<Session> {
+            hears_all(sessions, episodes, due)
+              and sessions.any(session => booking.clashes_with(session))
+          })
+      })
+    // There are airings that clash with nothing, so it's only the time that's short.
+    :no_listening_time => any sessions: List<Session> {
+      hears_all(sessions, episodes, due)
+        and (every booking in shortlist.bookings {
+          not sessions.any(session => booking.clashes_with(session))
         })
     }
-    :no_listening_time => is_on_air
     else => false
   }
 }

@@ -1,5 +1,5 @@
 // How far across the class a lesson can reach by a due date.
-import ./delivery { Schedule, schedule_of }
+import ./delivery { Schedule, schedule_of, schedules }
 import ./lesson { Lesson }
 import ./offers { Request, any_version_fits, is_richest }
 import ./search
@@ -24,6 +24,15 @@ pub fn reach_of(shortlist: Shortlist, request: Request, lesson: Lesson) -> Reach
   claim if result is :offered(schedule) | :listed(schedule) {
     schedule.booking.lesson.id == lesson.id
       and schedule.deliveries.all(delivery => delivery.day <= request.due)
+  }
+
+  // Nor is it said to be late unless a part is. Either way, the dates are the shortlist's own.
+  claim if result is :listed_later(schedule) {
+    schedule.deliveries.any(delivery => delivery.day > request.due)
+  }
+
+  claim if result is :listed(schedule) | :listed_later(schedule) {
+    schedule.booking.lesson.id == lesson.id and schedules(shortlist).has(schedule)
   }
 
   if schedule_of(shortlist, lesson.id) is some(schedule) {

@@ -5,6 +5,7 @@ import ../rules/booking { Booking, Session }
 import ../rules/calendar { Day }
 import ../rules/connection { Connection }
 import ../rules/lesson { Lesson }
+import ../rules/offers { Request, any_version_fits }
 import ../rules/rebooking { fate_of, rebook }
 import ../rules/shortlist { Shortlist }
 import ../wording
@@ -30,6 +31,17 @@ pub fn Saved.shortlist(self, station: Station) -> Shortlist {
   // What was kept loads just as it was.
   claim every kept: Shortlist {
     if @holds(station, kept) { result == kept }
+  }
+
+  // Even one that has to be refitted is held to the household's own limits.
+  claim result.connection == (@households.get(station.id)?.connection else station.connection)
+
+  // A lesson that the school knows only comes off if there's no room for any version of it.
+  claim if @households.get(station.id) is some(household) {
+    every was in household.entries.filter_map(entry => entry.booking(station)) {
+      result.has(was.lesson.id)
+        or not any_version_fits(result, Request { pupil: was.pupil, due: was.due }, was.lesson)
+    }
   }
 
   household = @households.get(station.id) else return Shortlist(station.connection)
@@ -74,6 +86,8 @@ pub fn Saved.keep(edit self, station: Station, shortlist: Shortlist) {
 }
 
 pub fn Saved.dismiss_notices(edit self, station: Station) {
+  claim if (old self).shortlist(station) returns loaded { @holds(station, loaded) }
+
   // The old entries have to go too, or they'd give the same notices again.
   @keep(station, @shortlist(station))
   @households[station.id].notices.clear()

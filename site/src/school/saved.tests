@@ -1,4 +1,4 @@
-import ../rules/offers { Request, best_version, consider }
+import ../rules/offers { best_version, consider }
 import ../rules/radio
 
 test "a shortlist loads as it was saved" (picks: List<(u8, u8, Day)>) {
