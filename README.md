@@ -45,7 +45,7 @@ These hold for any lessons and any connection, in calls that return. The claims 
 
 - **A shortlist can't break the rules** (shortlist.stet). The downloads that are due by each day fit in the nights up to it, and each finishes by the day that it's due. Every episode is booked at a real airing by the due date, and every pack has a plane by then. No day goes over the listening time, no two broadcasts overlap, and a lesson that needs pictures has a video, slides or a pack. That includes a shortlist that was loaded or rebooked, since those are built by the same functions.
 - **Adding or removing a lesson touches no other booking** (shortlist.stet). If nothing else has changed since a lesson was removed, Undo gives back the very list that there was, and so the same dates.
-- **A version is offered exactly when it fits** around what's already booked (offers.stet). The shortlist will accept any offer that was worked out from it, and a version is only turned down if no choice of airings would make it fit. The reason given is a true one, though there may be others. A clash is only blamed if more listening time wouldn't help, and the listening time only if some airings clash with nothing.
+- **A version is offered exactly when it fits** around what's already booked (offers.stet). The shortlist will accept any offer that was worked out from it, and a version is only turned down if no choice of airings would make it fit. Each episode gets the first day that would do. The reason given is a true one, though there may be others. A clash is only blamed if more listening time wouldn't help, and the listening time only if some airings clash with nothing.
 - **The richest version is the first in the lesson's list that fits,** for the cards and for the class's table, and the calendar's counts are of just the lessons that have one (offers.stet, search.stet and reach.stet). A card selects the teacher's pick while that fits, and otherwise the richest. A **Try** date is the first that works, and every later one works too. The table calls a shortlisted lesson late just when a part comes after the date.
 - **Each part is dated on the very day that it comes** (delivery.stet), in every offer and on the shortlist, and none is after the due date. A file has the night that it finishes, with the queue in the order given above. A broadcast has its booked airing, and a pack has the first plane that can take it. An offer keeps its dates when it's added. Whatever the order, the files that are said to have come by a day fit in the nights up to it.
 - **No child hears a lesson before the pictures that it needs** (`Schedule` in delivery.stet). The slides finish no later than the day of the first broadcast, and the packs land before that day.
@@ -58,7 +58,7 @@ The claims share a few short definitions with the code, so a slip in one could c
 
 ## What's only tested
 
-- Those shared definitions, and that the airings taken are the first that would do. Generated tests compare offers and rebooking with a separate model that lives through the month a day at a time.
+- Those shared definitions, and that a rebooked lesson gets the first airings that would do. Generated tests compare offers and rebooking with a separate model that lives through the month a day at a time.
 - The made-up data: that each lesson's versions go from the richest to the lightest, which lessons need pictures, and that a version's number and a station's id still mean what they did in old saves.
 - The warnings on the cards, the search, and the chart's counts of packs.
 - That the page hands the rules the right pupil, date, shortlist and connection, and saves what they give back. That includes the version that the teacher picks, Undo, that a dismissed notice goes, two tabs taking turns, and the JSON. A browser has no lock on its storage, so if two tabs save within a few milliseconds, one change may be lost.

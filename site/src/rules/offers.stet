@@ -73,6 +73,15 @@ pub fn consider(
   // A version is only turned down if no choice of broadcasts would make it fit.
   claim (result is :offered(_)) == fits(shortlist, request, lesson, version)
 
+  // No other choice of broadcasts that fits has any episode on an earlier day.
+  claim if result is :offered(offer) {
+    every sessions: List<Session> {
+      if can_take(shortlist, Booking { ..plain, sessions }) {
+        radio.is_no_later(offer.booking.sessions, sessions)
+      }
+    }
+  }
+
   // The reason that's given is a true one.
   claim if result is :blocked(obstacle) {
     obstacle.is_true_of(shortlist, lesson, version, request.due)

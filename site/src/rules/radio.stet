@@ -74,6 +74,10 @@ pub spec fn is_a_way(
     and sessions.all(session => session.day >= from and can_hear(bookings, limit, session))
 }
 
+pub spec fn is_no_later(sessions: [Session], other: [Session]) -> Bool {
+  every i, session in sessions { i < other.size and session.day <= other[i].day }
+}
+
 // Picks a session for each episode, on or after the day `from`. Taking the earliest each time
 // leaves the most days for the rest, so this finds a way whenever there is one.
 pub fn tune_in(
@@ -85,7 +89,9 @@ pub fn tune_in(
 ) -> List<Session>? {
   claim if result is some(sessions) { is_a_way(sessions, bookings, limit, episodes, from, due) }
   claim every other: List<Session> {
-    if is_a_way(other, bookings, limit, episodes, from, due) { result is not none }
+    if is_a_way(other, bookings, limit, episodes, from, due) {
+      result is some(sessions) and is_no_later(sessions, other)
+    }
   }
 
   var sessions = List<Session>(), after = from - 1
@@ -95,6 +101,10 @@ pub fn tune_in(
       if is_a_way(other, bookings, limit, episodes, from, due) and at < episodes.size {
         after < other[at].day
       }
+    }
+
+    invariant every other: List<Session> {
+      if is_a_way(other, bookings, limit, episodes, from, due) { is_no_later(sessions, other) }
     }
 
     session = try first_airing(bookings, limit, episode, after, due)
