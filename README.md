@@ -8,6 +8,17 @@ It's a web page with no server, written in Stet. Stet's pages are experimental, 
     stet test --scripts
     stet prove
 
+## Open questions
+
+Each of these is how the page works today, and is for the owner to decide.
+
+1. **Should other lessons go lighter to save one?** Give Ruby the Moon and the tracks as videos, due 8 Feb, and cut her to 35 MB. The Moon stays and the tracks come off, though both would fit as Audio + slides. Saving it would mean changing a booking that still fits.
+2. **Should the page say when the family's note has gone out of date?** An urgent lesson, a removal or a new connection can change the day of another download or pack, within its due date, and an optional extra may no longer land. A lesson that's moved or switched also goes last among those due on its day. None of that is reported.
+3. **Should a recording wait for its pictures?** Isla's “Fencing a paddock” as Audio + print has the recording on 2 Feb and the plans on 19 Feb. The note could tell the family to wait, and doesn't.
+4. **Should a brother or sister be able to bring a due date forward?** If Ruby's lesson is due on 28 Feb, Tom's card and the class's table count it as complete on the day that it's now expected. A later addition can push that past the date that Tom needs.
+5. **Must two tabs be able to save at the same instant?** A browser has no lock on its storage, so of two saves within a few milliseconds, one can be lost. What's left keeps the rules. Keeping both would take a saved record for each booking.
+6. **How much of a damaged save should be rescued?** One value that can't be read starts all five stations again, unless the second copy is sound, and the page says so until the next change. A household under an unknown station id is kept, but never shown or reported. The page writes neither.
+
 ## Using it
 
 1. Pick a pupil from the stations on the horizon, and then a topic and a due date.
@@ -48,9 +59,9 @@ These hold for any lessons and any connection, in calls that return. The claims 
 - **A version is offered exactly when it fits** around what's already booked (offers.stet). The shortlist will accept any offer that was worked out from it, and a version is only turned down if no choice of airings would make it fit. Each episode gets the first day that would do. The reason given is a true one, though there may be others. A clash is only blamed if more listening time wouldn't help, and the listening time only if some airings clash with nothing.
 - **The richest version is the first in the lesson's list that fits,** for the cards and for the class's table, and the calendar's counts are of just the lessons that have one (offers.stet, search.stet and reach.stet). A card selects the teacher's pick while that fits, and otherwise the richest. A **Try** date is the first that works, and every later one works too. The table calls a shortlisted lesson late just when a part comes after the date.
 - **Each part is dated on the very day that it comes** (delivery.stet), in every offer and on the shortlist, and none is after the due date. A file has the night that it finishes, with the queue in the order given above. A broadcast has its booked airing, and a pack has the first plane that can take it. An offer keeps its dates when it's added. Whatever the order, the files that are said to have come by a day fit in the nights up to it.
-- **No child hears a lesson before the pictures that it needs** (`Schedule` in delivery.stet). The slides finish no later than the day of the first broadcast, and the packs land before that day.
+- **No broadcast comes before the pictures that its lesson needs** (`Schedule` in delivery.stet). The slides finish no later than the day of the first broadcast, and the packs land before that day. A downloaded recording can come before its pictures.
 - **The family's note has a line for every required part, under its own day,** and any other line is for an optional extra on the day that it lands (site/src/note.stet).
-- **Rebooking loses no lesson that it could keep** (rebooking.stet). A booking stays as it is if it fits beside those above it that stay. Otherwise the lesson gets the first version, in the order given above, that the rest of the new shortlist leaves room for, and it only comes off if there's none. No lesson is made up, or changes its pupil or its due date. A shortlist that already suits the connection doesn't change at all. Whether a lesson is said to have stayed, moved, switched or come off is true.
+- **Rebooking only drops a lesson that the others leave no room for** (rebooking.stet). A booking stays as it is if it fits beside those above it that stay. Otherwise the lesson gets the first version, in the order given above, that the rest of the new shortlist leaves room for, and it only comes off if there's none. Those others aren't made lighter to save it. No lesson is made up, or changes its pupil or its due date. A shortlist that already suits the connection doesn't change at all. Whether a lesson is said to have stayed, moved, switched or come off is true.
 - **A shortlist of the school's own lessons and pupils loads as it was kept,** and keeping one touches no other station (site/src/school/saved.stet). An entry gets the version that has its number, in whatever order the versions are. Each entry that doesn't load as it was saved gets a notice. A refitted shortlist is held to the household's saved connection, and a known lesson only comes off it if there's no room for any version. Dismissing the notices changes no booking. These stop short of the JSON and the browser's storage.
 - **No night's downloads go over the allowance, and no day's broadcasts over the listening time,** in the figures that the chart is given. Each figure is that booking's share of the night or the day (satellite.stet and usage.stet).
 
@@ -61,7 +72,7 @@ The claims share a few short definitions with the code, so a slip in one could c
 - Those shared definitions, and that a rebooked lesson gets the first airings that would do. Generated tests compare offers and rebooking with a separate model that lives through the month a day at a time.
 - The made-up data: that each lesson's versions go from the richest to the lightest, which lessons need pictures, and that a version's number and a station's id still mean what they did in old saves.
 - The warnings on the cards, the search, and the chart's counts of packs.
-- That the page hands the rules the right pupil, date, shortlist and connection, and saves what they give back. That includes the version that the teacher picks, Undo, that a dismissed notice goes, two tabs taking turns, and the JSON. A browser has no lock on its storage, so if two tabs save within a few milliseconds, one change may be lost.
+- That the page hands the rules the right pupil, date, shortlist and connection, and saves what they give back. That includes the version that the teacher picks, Undo, that a dismissed notice goes, two tabs taking turns, and the JSON. Also that an open **Change connection** follows what another tab saves, in the fields that weren't edited.
 - Everything that's drawn, and all the wording, including that of the notices and the note. So is that the note has no line twice, and has each optional extra that lands. Page tests read back the figures, lists and charts.
 - That a change outlasts a crash, and that what earlier builds saved still opens. test/crash.mjs kills Chromium two seconds after each kind of change, and starts it again.
 - That the keyboard reaches every tooltip (test/keyboard.mjs). In the chart, the arrow keys go from day to day.

@@ -20,7 +20,7 @@ pub type Schedule { pub readonly booking: Booking, pub readonly deliveries: List
   // There's a delivery for every part, and none is after the due date.
   claim @deliveries.size == part_count(@booking.version)
   claim every delivery in @deliveries { delivery.day <= @booking.due }
-  // No child hears a lesson that needs pictures before they're in the house.
+  // No lesson that needs pictures is broadcast before they're in the house.
   claim if @booking.lesson.needs_pictures {
     every heard in @deliveries {
       every seen in @deliveries {
