@@ -1,32 +1,12 @@
 // A lesson that needs pictures isn't heard on the radio until they're in the house.
-import test_tabs { BrowserTab, css, open_tab }
-import ./steps { add, card, missed, shortlisted }
+import test_tabs { BrowserTab, css }
+import ./steps { add, add_as, card, missed, note, open_for, shortlisted }
 
 with test_tabs
 
 const moon = "Why the Moon changes shape"
 const storm = "How a storm builds"
 const water = "Where bore water comes from"
-
-fn open_for(pupil: Str, due: Str) -> BrowserTab {
-  tab = open_tab("/")
-  tab.click(pupil)
-  tab.click("Due {due}")
-  tab
-}
-
-fn add_as(tab: BrowserTab, title: Str, version: Str) {
-  tab.click("{title}: {version}")
-  add(tab, title)
-}
-
-// The days in the family's note, each followed by its lines.
-fn note(tab: BrowserTab) -> List<Text> {
-  tab.click("Note for the family")
-  found = tab.texts(css("dialog dt, dialog dd"))
-  tab.click("Close")
-  found
-}
 
 test "a broadcast waits for the cards, and one on the plane's own day doesn't count" {
   tab = open_for("Jarrah", "Mon 8 Feb")

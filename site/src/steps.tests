@@ -1,5 +1,5 @@
 // Shared steps and readings for the page's tests.
-import test_tabs { BrowserTab, css }
+import test_tabs { BrowserTab, css, open_tab }
 
 pub fn offered(tab: BrowserTab) -> List<Text> { tab.texts(css("ul.offered header h3")) }
 pub fn missed(tab: BrowserTab) -> List<Text> { tab.texts(css("ul.missed h3")) }
@@ -11,3 +11,23 @@ pub fn card(tab: BrowserTab, id: Str, selector: Str) -> List<Text> {
 
 pub fn add(tab: BrowserTab, title: Str) { tab.click("Add to shortlist: {title}") }
 pub fn shortlisted(tab: BrowserTab) -> List<Text> { tab.texts(css(".entries b")) }
+
+pub fn open_for(pupil: Str, due: Str) -> BrowserTab {
+  tab = open_tab("/")
+  tab.click(pupil)
+  tab.click("Due {due}")
+  tab
+}
+
+pub fn add_as(tab: BrowserTab, title: Str, version: Str) {
+  tab.click("{title}: {version}")
+  add(tab, title)
+}
+
+// The days in the family's note, each followed by its lines.
+pub fn note(tab: BrowserTab) -> List<Text> {
+  tab.click("Note for the family")
+  found = tab.texts(css("dialog dt, dialog dd"))
+  tab.click("Close")
+  found
+}
