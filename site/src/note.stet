@@ -2,6 +2,7 @@
 import ./rules/calendar { Day, date_text, last_day, time_text }
 import ./rules/delivery { Delivery, Route, Schedule, schedules }
 import ./rules/shortlist { Shortlist }
+import ./wording
 
 pub data Line { day: Day, route: Route, text: Text }
 pub data Entry { key day: Day, lines: List<Line> }
@@ -67,7 +68,7 @@ fn lines(shortlist: Shortlist) -> List<Line> {
 }
 
 fn subject_of(schedule: Schedule) -> Text {
-  "“{schedule.booking.lesson.title}” for {schedule.booking.pupil}"
+  "“{schedule.booking.lesson.title}” for {wording.names(schedule.booking.pupils)}"
 }
 
 fn line_for(delivery: Delivery, about: Str) -> Line {

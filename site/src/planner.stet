@@ -26,7 +26,7 @@ var pointed_lesson: Text? = none
 pub live station = stations.home_of(@pupil)
 pub live shortlist = households.shortlist_of(@station)
 pub live schedules = delivery.schedules(@shortlist)
-pub live request = Request { pupil: @pupil, due: @due }
+pub live request = Request { pupils: [@pupil], due: @due }
 pub live lessons = search.matching(library.lessons, @topic, @typed)
 
 pub live listings =
@@ -59,7 +59,7 @@ pub fn point_at(lesson_id: Text?) { @pointed_lesson = lesson_id }
 
 pub fn add(booking: Booking) {
   @pointed_lesson = none
-  if not households.add(stations.home_of(booking.pupil), booking) { show_refusal(booking) }
+  if not households.add(stations.home_of(booking.pupils[0]), booking) { show_refusal(booking) }
 }
 
 pub action remove(lesson_id: Text) {
@@ -69,10 +69,10 @@ pub action remove(lesson_id: Text) {
   booking = removal.booking
   if not await toasts.show_with_button("Removed “{booking.lesson.title}”.", "Undo") { return }
   @pointed_lesson = none
-  if not households.put_back(stations.home_of(booking.pupil), removal) { show_refusal(booking) }
+  if not households.put_back(stations.home_of(booking.pupils[0]), removal) { show_refusal(booking) }
 }
 
 fn show_refusal(booking: Booking) {
-  reason = households.shortlist_of(stations.home_of(booking.pupil)).refusal_of(booking)
+  reason = households.shortlist_of(stations.home_of(booking.pupils[0])).refusal_of(booking)
   toasts.show(wording.refusal(booking, reason), kind: :warning)
 }

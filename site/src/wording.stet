@@ -1,5 +1,5 @@
 // The words for versions, parts and obstacles.
-import ./rules/booking { Booking }
+import ./rules/booking { Booking, Pupils }
 import ./rules/calendar { date_text, time_text }
 import ./rules/connection { Connection }
 import ./rules/delivery { Route }
@@ -10,6 +10,8 @@ import ./rules/search { KnockOn }
 import ./rules/shortlist { Refusal }
 
 pub fn megabytes(amount: Int) -> Text { "{amount.with_commas()} MB" }
+
+pub fn names(pupils: Pupils) -> Text { pupils.join(" and ") }
 
 // The name comes from the parts, so it can't promise something that isn't there.
 pub fn version_name(version: Version) -> Text {
@@ -64,7 +66,8 @@ pub fn obstacle(found: Obstacle) -> Text {
 
 pub fn refusal(booking: Booking, reason: Refusal) -> Text {
   match reason {
-    :already_listed(pupil) => "“{booking.lesson.title}” is already on the shortlist for {pupil}."
+    :already_listed(pupils) =>
+      "“{booking.lesson.title}” is already on the shortlist for {names(pupils)}."
     :no_room => "“{booking.lesson.title}” no longer fits on the shortlist."
   }
 }
@@ -115,7 +118,7 @@ pub fn fate(booking: Booking, found: Fate) -> Text? {
     :switched(version) =>
       "would switch from {version_name(booking.version)} to {version_name(version)}"
     :dropped => "couldn't arrive in time, and would come off the shortlist"
-    :listed_twice(pupil, _) => "would only be on the shortlist for {pupil}"
+    :listed_twice(pupils, _) => "would only be on the shortlist for {names(pupils)}"
   }
 
   "“{booking.lesson.title}” {change}."
@@ -132,13 +135,13 @@ pub fn refitted(booking: Booking, found: Fate) -> Text? {
     :switched(version) =>
       "has switched from {version_name(booking.version)} to {version_name(version)}"
     :dropped => "can't arrive by {date_text(booking.due)}, and has come off the shortlist"
-    :listed_twice(pupil, due) =>
-      "was saved twice, and is now only on the shortlist for {pupil}, due {date_text(due)}"
+    :listed_twice(pupils, due) =>
+      "was saved twice, and is now only on the shortlist for {names(pupils)}, due {date_text(due)}"
   }
 
-  "“{booking.lesson.title}” for {booking.pupil} {change}."
+  "“{booking.lesson.title}” for {names(booking.pupils)} {change}."
 }
 
-pub fn unrecognised(title: Str, pupil: Str) -> Text {
-  "“{title}” for {pupil} doesn't match the school's records, and has come off the shortlist."
+pub fn unrecognised(title: Str, pupils: Pupils) -> Text {
+  "“{title}” for {names(pupils)} doesn't match the school's records, and has come off the shortlist."
 }

@@ -1,4 +1,4 @@
-// A booking is one version of a lesson, promised to a pupil by a due date.
+// A booking is one version of a lesson, promised to one or more pupils by a due date.
 import json { Json }
 import ./calendar { Day, weekday_of }
 import ./connection { Connection }
@@ -8,8 +8,11 @@ import ./lesson { AirTime, Episode, Lesson, Version }
 pub data Session { day: Day, start: AirTime, minutes: u8 }
 pub Session is Json
 
+// Brothers and sisters, in their station's order.
+pub type Pupils = List<Text> where it.size > 0
+
 pub data Booking {
-  pupil: Text,
+  pupils: Pupils,
   lesson: Lesson,
   version: Version,
   due: Day,

@@ -15,7 +15,14 @@ test "a lesson is complete when its slowest part arrives" {
   }
 
   sessions: List<Session> = [Session { day: 2, start: 540, minutes: 20 }]
-  booking = Booking { pupil: "Ruby", lesson: lesson_of("a", [version]), version, due: 9, sessions }
+  booking = Booking {
+    pupils: ["Ruby"],
+    lesson: lesson_of("a", [version]),
+    version,
+    due: 9,
+    sessions,
+  }
+
   var shortlist =
     Shortlist(Connection { nightly_megabytes: 50, listening_minutes: 20, mail_day: :friday })
   expect shortlist.add(booking)

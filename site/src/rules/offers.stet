@@ -1,12 +1,12 @@
 // Decides which versions of a lesson a pupil can be offered, and says what stops the others.
-import ./booking { Booking, Session, hears_all }
+import ./booking { Booking, Pupils, Session, hears_all }
 import ./calendar { Day, last_day }
 import ./delivery { Schedule, forecast }
 import ./lesson { Episode, Lesson, Version }
 import ./radio
 import ./shortlist { Shortlist, can_fetch, can_take }
 
-pub data Request { pupil: Text, due: Day }
+pub data Request { pupils: Pupils, due: Day }
 
 pub type Obstacle =
   | already_listed
@@ -27,7 +27,7 @@ pub type Outcome = offered(Schedule) | blocked(Obstacle)
 pub spec fn fits(shortlist: Shortlist, request: Request, lesson: Lesson, version: Version) -> Bool {
   any sessions: List<Session> {
     can_take(shortlist, Booking {
-      pupil: request.pupil,
+      pupils: request.pupils,
       lesson,
       version,
       due: request.due,
@@ -61,7 +61,7 @@ pub fn consider(
   lesson: Lesson,
   version: Version,
 ) -> Outcome {
-  spec plain = Booking { pupil: request.pupil, lesson, version, due: request.due }
+  spec plain = Booking { pupils: request.pupils, lesson, version, due: request.due }
 
   // What's offered is what was asked for, and the shortlist will take it.
   claim if result is :offered(offer) {
@@ -120,7 +120,7 @@ pub fn consider(
       else return :blocked(:pictures_too_late)
   }
 
-  :offered(forecast(shortlist, Booking { pupil: request.pupil, lesson, version, due, sessions }))
+  :offered(forecast(shortlist, Booking { pupils: request.pupils, lesson, version, due, sessions }))
 }
 
 // Whether the day could begin with a version's pictures in the house, and nothing else made late.
@@ -175,12 +175,12 @@ pub fn best_version(shortlist: Shortlist, request: Request, lesson: Lesson) -> S
 pub fn earliest_due(shortlist: Shortlist, pupil: Str, lesson: Lesson) -> Day? {
   // The date works, and so does every later one, but no earlier one does.
   claim every due: Day {
-    any_version_fits(shortlist, Request { pupil, due }, lesson)
+    any_version_fits(shortlist, Request { pupils: [pupil], due }, lesson)
       == (result is some(first) and first <= due)
   }
 
   for due in 1..=last_day {
-    if best_version(shortlist, Request { pupil, due }, lesson) is not none { return due }
+    if best_version(shortlist, Request { pupils: [pupil], due }, lesson) is not none { return due }
   }
 
   none

@@ -11,7 +11,7 @@ fn obstacle(
   needs_pictures: Bool = false,
 ) -> Obstacle? {
   lesson = lesson_of("new", [version], needs_pictures: needs_pictures)
-  match consider(shortlist, Request { pupil: "Ruby", due }, lesson, version) {
+  match consider(shortlist, Request { pupils: ["Ruby"], due }, lesson, version) {
     :offered(_) => none
     :blocked(found) => found
   }
@@ -80,7 +80,7 @@ test "neither a recording nor a broadcast will do for a lesson that needs pictur
 }
 
 test "an optional extra doesn't hold a lesson back, or count as its pictures" {
-  request = Request { pupil: "Ruby", due: 9 }
+  request = Request { pupils: ["Ruby"], due: 9 }
   plain = lesson_of("a", [file(:audio, 5)])
   late = Lesson { ..plain, extra: Pack { name: "Poster", ready: 20 } }
   expect best_version(Shortlist(everything), request, late) == 0
@@ -90,7 +90,7 @@ test "an optional extra doesn't hold a lesson back, or count as its pictures" {
 
 test "as the allowance is used up, a lesson goes lighter and then drops out" {
   (request, lesson) =
-    (Request { pupil: "Ruby", due: 4 }, lesson_of("a", [file(:video, 120), file(:audio, 20)]))
+    (Request { pupils: ["Ruby"], due: 4 }, lesson_of("a", [file(:video, 120), file(:audio, 20)]))
   var shortlist = Shortlist(everything)
   expect best_version(shortlist, request, lesson) == 0
   expect shortlist.add(video_booking("b", 100, 4))

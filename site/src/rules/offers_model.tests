@@ -152,7 +152,7 @@ test "every version is offered just when the model says, and for the same day" (
         var choices = List<Booking>()
         for version in lesson.versions {
           expected = arrival(connection, booked, lesson, version, due)
-          match consider(shortlist, Request { pupil: "Ruby", due }, lesson, version) {
+          match consider(shortlist, Request { pupils: ["Ruby"], due }, lesson, version) {
             :blocked(_) => expect expected is none
             :offered(offer) => {
               heard = offer.booking.sessions.map(session => Int(session.day))
@@ -234,7 +234,7 @@ test "after each change of connection, every lesson fares as the model says" (
   for (number, choice, due) in picks {
     lesson = drawn_lesson(number)
     version = lesson.versions[Int(choice) % lesson.versions.size]
-    request = Request { pupil: if choice % 3 == 0 { "Tom" } else { "Ruby" }, due }
+    request = Request { pupils: [if choice % 3 == 0 { "Tom" } else { "Ruby" }], due }
     if consider(shortlist, request, lesson, version) is :offered(offer) {
       expect shortlist.add(offer.booking)
     }

@@ -1,5 +1,5 @@
 // Fits bookings to a connection, when it has changed or when they've been loaded.
-import ./booking { Booking, Session }
+import ./booking { Booking, Pupils, Session }
 import ./calendar { Day }
 import ./connection { Connection }
 import ./lesson { Version }
@@ -104,7 +104,7 @@ spec fn staying(bookings: [Booking], rebooked: Shortlist) -> [Booking] {
 }
 
 spec fn request_for(booking: Booking) -> Request {
-  Request { pupil: booking.pupil, due: booking.due }
+  Request { pupils: booking.pupils, due: booking.due }
 }
 
 // Also returns the bookings that don't fit.
@@ -165,7 +165,7 @@ fn substitute(shortlist: Shortlist, booking: Booking) -> Booking? {
   }
 
   (request, versions) =
-    (Request { pupil: booking.pupil, due: booking.due }, booking.lesson.versions)
+    (Request { pupils: booking.pupils, due: booking.due }, booking.lesson.versions)
 
   // If the lesson no longer has that version, start from its richest.
   position = versions.find(booking.version) else 0
@@ -184,7 +184,7 @@ pub type Fate =
   | switched(Version)
   | dropped
   // The lesson was there twice, and this is whose it is now.
-  | listed_twice(pupil: Text, due: Day)
+  | listed_twice(pupils: Pupils, due: Day)
 
 pub fn fate_of(booking: Booking, rebooked: Shortlist) -> Fate {
   // Nothing changes without the teacher being told, and what she's told is so.
@@ -201,10 +201,10 @@ pub fn fate_of(booking: Booking, rebooked: Shortlist) -> Fate {
       })
   }
 
-  claim if result is :listed_twice(pupil, due) {
+  claim if result is :listed_twice(pupils, due) {
     any now in rebooked.bookings {
       now.lesson.id == booking.lesson.id
-        and now.pupil == pupil
+        and now.pupils == pupils
         and now.due == due
         and not stands_in_for(now, booking)
     }
@@ -212,8 +212,8 @@ pub fn fate_of(booking: Booking, rebooked: Shortlist) -> Fate {
 
   now = rebooked.bookings.first_where(other => other.lesson.id == booking.lesson.id)
     else return :dropped
-  if (now.pupil, now.due) != (booking.pupil, booking.due) or now.lesson != booking.lesson {
-    return :listed_twice(now.pupil, now.due)
+  if (now.pupils, now.due) != (booking.pupils, booking.due) or now.lesson != booking.lesson {
+    return :listed_twice(now.pupils, now.due)
   }
 
   if now.version != booking.version { return :switched(now.version) }

@@ -13,7 +13,7 @@ fn fates(shortlist: Shortlist, connection: Connection) -> List<Fate> {
 
 fn flexible(id: Str, due: Int) -> Booking {
   lesson = lesson_of(id, [file(:video, 100), file(:pictures, 50), file(:audio, 10)])
-  Booking { pupil: "Ruby", lesson, version: lesson.versions[0], due }
+  Booking { pupils: ["Ruby"], lesson, version: lesson.versions[0], due }
 }
 
 test "with less data, a lesson switches without pushing out one that still fits" {

@@ -13,7 +13,7 @@ pub fn lesson_of(id: Str, versions: List<Version>, needs_pictures: Bool = false)
 
 pub fn video_booking(id: Str, megabytes: u16, due: Day) -> Booking {
   version = file(:video, megabytes)
-  Booking { pupil: "Ruby", lesson: lesson_of(id, [version]), version, due }
+  Booking { pupils: ["Ruby"], lesson: lesson_of(id, [version]), version, due }
 }
 
 pub fn episode(minutes: u8, slots: [(Weekday, AirTime)]) -> Episode {
@@ -27,5 +27,5 @@ pub fn episode(minutes: u8, slots: [(Weekday, AirTime)]) -> Episode {
 pub fn radio_booking(id: Str, day: Day, start: AirTime, minutes: u8) -> Booking {
   version = Version { episodes: [episode(minutes, [(weekday_of(day), start)])] }
   sessions: List<Session> = [Session { day, start, minutes }]
-  Booking { pupil: "Tom", lesson: lesson_of(id, [version]), version, due: day, sessions }
+  Booking { pupils: ["Tom"], lesson: lesson_of(id, [version]), version, due: day, sessions }
 }

@@ -76,7 +76,7 @@ pub fn listing(
   claim every position, version in lesson.versions {
     if result.offer(position) is some(offer) {
       offer.booking == Booking {
-        pupil: request.pupil,
+        pupils: request.pupils,
         lesson,
         version,
         due: request.due,
@@ -125,7 +125,7 @@ pub fn knock_on(shortlist: Shortlist, booking: Booking, listings: [Listing]) -> 
   var after = shortlist, found = KnockOn {}
   if not after.add(booking) { return found }
 
-  request = Request { pupil: booking.pupil, due: booking.due }
+  request = Request { pupils: booking.pupils, due: booking.due }
   for other in listings {
     if other.lesson.id == booking.lesson.id { continue }
     before = other.chosen() else continue

@@ -22,7 +22,7 @@ test "the knock-on names what goes lighter and what drops out, but not what was 
     lesson_of("rigid", [file(:video, 51)]),
     lesson_of("huge", [file(:video, 201)]),
   ]
-  listings = lessons.map(lesson => listing(shortlist, Request { pupil: "Ruby", due: 4 }, lesson))
+  listings = lessons.map(lesson => listing(shortlist, Request { pupils: ["Ruby"], due: 4 }, lesson))
   expect knock_on(shortlist, booking, listings)
     == KnockOn { lighter: ["flexible"], dropped: ["rigid"] }
 }
@@ -45,7 +45,7 @@ test "a card warns of just the lessons whose selected version changes when it's 
   set_time_limit(120s)
   var shortlist =
     Shortlist(Connection { nightly_megabytes: nightly, listening_minutes: 40, mail_day: :thursday })
-  request = Request { pupil: "Ruby", due }
+  request = Request { pupils: ["Ruby"], due }
   at_first = cards(shortlist, request, picks)
   for (number, choice) in additions {
     before = cards(shortlist, request, picks)

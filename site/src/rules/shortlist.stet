@@ -1,6 +1,6 @@
 // A household's shortlist. Brothers and sisters share one, since they share the dish and the radio.
 // Other files can't write its fields, so only the functions here have to keep its claims.
-import ./booking { Booking }
+import ./booking { Booking, Pupils }
 import ./calendar { Day, last_day }
 import ./connection { Connection }
 import ./radio
@@ -205,19 +205,19 @@ pub fn Shortlist.put_back(edit self, removal: Removal) -> Bool {
   true
 }
 
-pub type Refusal = already_listed(pupil: Text) | no_room
+pub type Refusal = already_listed(pupils: Pupils) | no_room
 
 // Why a booking that `add` or `put_back` turned down can't go on.
 pub fn Shortlist.refusal_of(self, booking: Booking) -> Refusal {
   claim (result is :no_room) == not @has(booking.lesson.id)
-  claim if result is :already_listed(pupil) {
+  claim if result is :already_listed(pupils) {
     any listed in @bookings {
-      listed.lesson.id == booking.lesson.id and listed.pupil == pupil
+      listed.lesson.id == booking.lesson.id and listed.pupils == pupils
     }
   }
 
   listed = @bookings.first_where(other => other.lesson.id == booking.lesson.id) else return :no_room
-  :already_listed(listed.pupil)
+  :already_listed(listed.pupils)
 }
 
 // Every download has finished by the day that it's due, whatever is ahead of it in the queue.

@@ -39,7 +39,7 @@ test "audio alone is refused for a lesson that needs pictures" {
   var shortlist = Shortlist(Connection { nightly_megabytes: 50 })
   version = file(:audio, 5)
   lesson = lesson_of("a", [version], needs_pictures: true)
-  expect not shortlist.add(Booking { pupil: "Ruby", lesson, version, due: 9 })
+  expect not shortlist.add(Booking { pupils: ["Ruby"], lesson, version, due: 9 })
 }
 
 test "removing a lesson returns its booking, and leaves the others in their order" {

@@ -1,7 +1,7 @@
 // What's kept in the browser. A shortlist is saved as bare entries, and loaded by rebooking them,
 // so nothing that's been saved can get past the rules.
 import json { Json }
-import ../rules/booking { Booking, Session }
+import ../rules/booking { Booking, Pupils, Session }
 import ../rules/calendar { Day }
 import ../rules/connection { Connection }
 import ../rules/lesson { Lesson }
@@ -13,7 +13,15 @@ import ./library
 import ./stations { Station }
 
 // `version` is a version's number. Early builds saved its position, which the numbers began as.
-data Entry is Json { lesson: Text, version: Size, pupil: Text, due: Day, sessions: List<Session> }
+data Entry is Json {
+  lesson: Text,
+  version: Size,
+  pupil: Text,
+  // Any more pupils that it's for. Earlier builds only know the first.
+  siblings: List<Text> = [],
+  due: Day,
+  sessions: List<Session>,
+}
 
 data Household is Json {
   connection: Connection,
@@ -40,7 +48,7 @@ pub fn Saved.shortlist(self, station: Station) -> Shortlist {
   claim if @households.get(station.id) is some(household) {
     every was in household.entries.filter_map(entry => entry.booking(station)) {
       result.has(was.lesson.id)
-        or not any_version_fits(result, Request { pupil: was.pupil, due: was.due }, was.lesson)
+        or not any_version_fits(result, Request { pupils: was.pupils, due: was.due }, was.lesson)
     }
   }
 
@@ -100,7 +108,7 @@ spec fn Saved.holds(self, station: Station, shortlist: Shortlist) -> Bool {
 }
 
 spec fn is_from_records(booking: Booking, station: Station) -> Bool {
-  station.pupils.has(booking.pupil)
+  booking.pupils.all(pupil => station.pupils.has(pupil))
     and library.find(booking.lesson.id) == booking.lesson
     and booking.lesson.versions.has(booking.version)
 }
@@ -117,12 +125,14 @@ proof fn entries_read_back(bookings: [Booking], station: Station) {
   }
 }
 
+fn Entry.pupils(self) -> Pupils { [@pupil] + @siblings }
+
 fn Entry.booking(self, station: Station) -> Booking? {
   claim if result is some(booking) {
     is_from_records(booking, station) and entry_for(booking) == self
   }
 
-  if not station.pupils.has(@pupil) { return none }
+  if not @pupils().all(pupil => station.pupils.has(pupil)) { return none }
   @booking_of(try library.find(@lesson))
 }
 
@@ -133,19 +143,19 @@ fn Entry.booking_of(self, lesson: Lesson) -> Booking? {
     booking.lesson == lesson
       and lesson.versions.has(booking.version)
       and booking.version.number == @version
-      and (booking.pupil, booking.due) == (@pupil, @due)
+      and (booking.pupils, booking.due) == (@pupils(), @due)
       and booking.sessions == @sessions
   }
 
   version = try lesson.versions.first_where(version => version.number == @version)
-  Booking { pupil: @pupil, lesson, version, due: @due, sessions: @sessions }
+  Booking { pupils: @pupils(), lesson, version, due: @due, sessions: @sessions }
 }
 
 fn Entry.notice(self, station: Station, loaded: Shortlist) -> Text? {
   claim (result is none) == @is_on(loaded, station)
 
   booking = @booking(station)
-    else return wording.unrecognised(library.find(@lesson)?.title else @lesson, @pupil)
+    else return wording.unrecognised(library.find(@lesson)?.title else @lesson, @pupils())
   wording.refitted(booking, fate_of(booking, loaded))
 }
 
@@ -155,7 +165,8 @@ fn entry_for(booking: Booking) -> Entry {
   Entry {
     lesson: booking.lesson.id,
     version: booking.version.number,
-    pupil: booking.pupil,
+    pupil: booking.pupils[0],
+    siblings: booking.pupils[1..],
     due: booking.due,
     sessions: booking.sessions,
   }

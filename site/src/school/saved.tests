@@ -7,7 +7,8 @@ test "a shortlist loads as it was saved" (picks: List<(u8, u8, Day)>) {
   for (number, choice, due) in picks {
     lesson = library.lessons[Int(number) % library.lessons.size]
     version = lesson.versions[Int(choice) % lesson.versions.size]
-    if consider(shortlist, Request { pupil: "Tom", due }, lesson, version) is :offered(offer) {
+    pupils: Pupils = if choice % 3 == 0 { ["Ruby", "Tom"] } else { ["Tom"] }
+    if consider(shortlist, Request { pupils, due }, lesson, version) is :offered(offer) {
       expect shortlist.add(offer.booking)
     }
   }
@@ -45,7 +46,8 @@ test "each saved lesson loads as it was or is named in a notice, and stays if it
     is_as_saved = shortlist.bookings.map(entry_for).has(entry)
     expect notices.count(notice => notice.contains(lesson.title))
       == (if is_as_saved { 0 } else { 1 })
-    expect best_version(shortlist, Request { pupil: entry.pupil, due: entry.due }, lesson) is none
+    expect best_version(shortlist, Request { pupils: [entry.pupil], due: entry.due }, lesson)
+      is none
   }
 
   // Saving again doesn't lose the notices, or repeat them.
@@ -152,7 +154,7 @@ test "a saved booking keeps its version, though the lesson's versions are reorde
   for lesson in library.lessons {
     reordered = Lesson { ..lesson, versions: lesson.versions.reversed() }
     for version in lesson.versions {
-      booking = Booking { pupil: "Tom", lesson, version, due: 8 }
+      booking = Booking { pupils: ["Tom"], lesson, version, due: 8 }
       entry = entry_for(booking)
       expect entry.booking_of(reordered)?.version == version
       expect entry_for(Booking { ..booking, lesson: reordered }) == entry
@@ -189,5 +191,29 @@ test "a lesson that's saved twice, for another child or another day, is told of"
   expect saved.notices(station) == [
     "“Why the Moon changes shape” for Tom {twice}",
     "“Why the Moon changes shape” for Ruby {twice}",
+  ]
+}
+
+test "an entry loads with all of its pupils, and comes off if one of them is unknown" {
+  station = stations.home_of("Ruby")
+  moon = Entry {
+    lesson: "moon",
+    version: 1,
+    pupil: "Ruby",
+    siblings: ["Tom"],
+    due: 8,
+    sessions: [],
+  }
+
+  var saved = Saved()
+  saved.households[station.id] = Household {
+    connection: station.connection,
+    entries: [moon, Entry { ..moon, lesson: "birds", siblings: ["Mei"] }],
+  }
+
+  expect saved.shortlist(station).bookings.map(booking => wording.names(booking.pupils))
+    == ["Ruby and Tom"]
+  expect saved.notices(station) == [
+    "“Birds by ear” for Ruby and Mei doesn't match the school's records, and has come off the shortlist.",
   ]
 }

@@ -43,7 +43,7 @@ view TopicButton(topic: Topic?, label: Str) {
 view DueDay(day: Day) {
   live count = search.count_offered(
     planner.shortlist,
-    offers.Request { pupil: planner.pupil, due: day },
+    offers.Request { pupils: [planner.pupil], due: day },
     planner.lessons,
   )
   live percent = @count * 100 / max(1, planner.lessons.size)

@@ -22,7 +22,7 @@ pub view ClassTable() {
   fn reach_at(position: Size, lesson: Lesson) -> Reach {
     reach_of(
       @shortlists[position],
-      Request { pupil: stations[position].pupils[0], due: planner.due },
+      Request { pupils: stations[position].pupils, due: planner.due },
       lesson,
     )
   }

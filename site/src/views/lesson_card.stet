@@ -95,7 +95,9 @@ pub view ListedCard(schedule: Schedule) {
   >
     <Icon name={icons.circle_check}/>
     <h3>{booking.lesson.title}</h3>
-    <p>"On the shortlist for {booking.pupil}, {complete} {date_text(schedule.complete_on())}"</p>
+    <p>
+      "On the shortlist for {wording.names(booking.pupils)}, {complete} {date_text(schedule.complete_on())}"
+    </p>
   </li>
 }
 

@@ -79,7 +79,7 @@ view Entry(schedule: Schedule) {
       <b>{booking.lesson.title}</b>
       <small class="what">
         <ChannelIcons schedule={schedule}/>
-        "{wording.version_name(booking.version)} for {booking.pupil} · {wording.cost(booking.version)}"
+        "{wording.version_name(booking.version)} for {wording.names(booking.pupils)} · {wording.cost(booking.version)}"
       </small>
       <small class="when">
         "Complete {date_text(schedule.complete_on())} · due {date_text(booking.due)}"
