@@ -1,11 +1,12 @@
-// Compares offers and rebooking with a slow model that lives through the month a day at a time. The
-// model shares no code with the rules, so keep it that way.
+// Compares offers, rebooking and holding with a slow model that lives through the month a day at a
+// time. The model shares no code with the rules, so keep it that way.
 import ../school/library
 import ../school/versions { at, audio, radio, serial, with_pack, with_slides }
 import ./booking { Booking }
 import ./calendar { Day, Weekday }
 import ./connection { Connection }
 import ./delivery { schedules }
+import ./holding { Need, hold }
 import ./lesson { Episode, Lesson, Pack, Version }
 import ./offers { Request, consider }
 import ./rebooking { rebook }
@@ -266,5 +267,67 @@ test "after each change of connection, every lesson fares as the model says" (
     expect rebooked.bookings == booked.sorted_by(booking => booking.due)
     expect_same_downloads(rebooked, booked)
     shortlist = rebooked
+  }
+}
+
+// A station's order isn't the alphabet's.
+const household: List<Text> = ["Lachie", "Isla", "Zoe"]
+
+// A lesson that's asked for again is held to the new date. There are few, so that many are.
+data Wish { lesson: u8, version: u8, pupil: u8, due: Day }
+
+test "each child has a lesson by the date that was granted, and each hold fares as the model says" (
+  limits: Limits,
+  wishes: [Wish; 24],
+) {
+  set_time_limit(120s)
+  connection = Connection {
+    nightly_megabytes: limits.nightly,
+    listening_minutes: 20 + limits.listening % 50,
+    mail_day: limits.mail_day,
+    airstrip_opens: limits.airstrip_opens,
+  }
+
+  var shortlist = Shortlist(connection), booked = List<Booking>(), granted = List<(Text, Need)>()
+  for wish in wishes {
+    lesson = drawn_lesson(wish.lesson % 18)
+    need = Need { pupil: household[wish.pupil % 3], due: wish.due, household }
+    if booked.find_where(booking => booking.lesson == lesson) is some(place) {
+      (was, others) = (copy booked[place], booked.filter(other => other.lesson != lesson))
+      pupils = household.filter(name => name == need.pupil or was.pupils.has(name))
+      wanted = Booking { ..was, pupils, due: min(was.due, need.due) }
+      held = hold(shortlist, lesson.id, need)
+      if wanted.due == was.due {
+        booked[place] = wanted
+      } else if wanted.sessions.all(session => session.day <= wanted.due)
+          and still_fits(connection, others, wanted) {
+        booked = others + [wanted]
+      } else if next_best(connection, others, wanted) is some((version, heard)) {
+        now = held?.bookings.first_where(other => other.lesson == lesson) else panic("it's refused")
+        expect now.sessions.map(session => Int(session.day)) == heard
+        booked = others + [Booking { ..wanted, version, sessions: now.sessions }]
+      } else {
+        expect held is none
+        continue
+      }
+
+      shortlist = held else panic("it's refused")
+    } else {
+      version = lesson.versions[Int(wish.version) % lesson.versions.size]
+      request = Request { pupils: [need.pupil], due: need.due }
+      :offered(offer) = consider(shortlist, request, lesson, version) else continue
+      expect shortlist.add(offer.booking)
+      booked.push(offer.booking)
+    }
+
+    granted.push((lesson.id, need))
+    expect shortlist.bookings == booked.sorted_by(booking => booking.due)
+    expect_same_downloads(shortlist, booked)
+    for schedule in schedules(shortlist) {
+      for (id, promise) in granted {
+        if id != schedule.booking.lesson.id { continue }
+        expect schedule.booking.pupils.has(promise.pupil) and schedule.complete_on() <= promise.due
+      }
+    }
   }
 }

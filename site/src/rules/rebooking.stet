@@ -65,7 +65,7 @@ spec fn stands_in_for(now: Booking, was: Booking) -> Bool {
     and (now.version == was.version or was.lesson.versions.has(now.version))
 }
 
-spec fn is_next_best(
+pub spec fn is_next_best(
   now: Booking,
   was: Booking,
   others: [Booking],
