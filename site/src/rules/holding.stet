@@ -2,8 +2,8 @@
 import ./booking { Booking, Pupils, Session }
 import ./calendar { Day }
 import ./connection { Connection }
-import ./delivery { schedule_of, schedules }
-import ./rebooking { is_next_best }
+import ./delivery { schedules }
+import ./rebooking { is_next_best, substitute }
 import ./shortlist { Shortlist, fits_beside, is_added_last_for_its_day }
 
 // `household` has all of the station's pupils, in its order.
@@ -60,8 +60,31 @@ pub fn hold(shortlist: Shortlist, lesson_id: Str, need: Need) -> Shortlist? {
     }
   }
 
-  // As the page does today, this counts on the day that the lesson is now expected.
-  if (try schedule_of(shortlist, lesson_id)).complete_on() <= need.due { shortlist } else { none }
+  place = try shortlist.bookings.find_where(booking => booking.lesson.id == lesson_id)
+  listed = shortlist.bookings[place]
+  pupils = need.joining(listed.pupils)
+  var held = shortlist
+  if listed.due <= need.due {
+    held.name_pupils(place, pupils)
+    return held
+  }
+
+  _ = held.remove(lesson_id)
+  with_best_fit(held, Booking { ..listed, pupils, due: need.due })
+}
+
+fn with_best_fit(take rest: Shortlist, wanted: Booking) -> Shortlist? {
+  claim is_brought_forward(wanted, (old rest).bookings, (old rest).connection, result)
+  claim if result is some(held) {
+    held.connection == (old rest).connection
+      and held.bookings.filter(other => other.lesson.id != wanted.lesson.id) == (old rest).bookings
+      and (any now in held.bookings {
+        now == Booking { ..wanted, version: now.version, sessions: now.sessions }
+      })
+  }
+
+  if not rest.add(wanted) { _ = rest.add(try substitute(rest, wanted)) }
+  rest
 }
 
 // The lesson keeps its version and airings if they fit, and otherwise gets the next best.

@@ -157,7 +157,7 @@ fn with_substitutes(take shortlist: Shortlist, stranded: [Booking]) -> Shortlist
 }
 
 // Tries the same version at other times, then the lighter ones, and only then a richer one.
-fn substitute(shortlist: Shortlist, booking: Booking) -> Booking? {
+pub fn substitute(shortlist: Shortlist, booking: Booking) -> Booking? {
   claim (result is none) == not any_version_fits(shortlist, request_for(booking), booking.lesson)
   claim if result is some(other) {
     is_next_best(other, booking, shortlist.bookings, shortlist.connection)

@@ -145,6 +145,17 @@ fn Shortlist.insert(edit self, position: Size, booking: Booking) {
   @bookings.insert(position, booking)
 }
 
+pub fn Shortlist.name_pupils(edit self, place: Size, pupils: Pupils) {
+  proved require place < @bookings.size
+  claim @connection == old @connection
+  claim @bookings
+    == (old @bookings)[..place]
+      + [Booking { ..(old @bookings)[place], pupils }]
+      + (old @bookings)[place + 1..]
+
+  @bookings[place].pupils = pupils
+}
+
 // A booking that came off, and those that were above it on the list.
 pub data Removal { booking: Booking, above: List<Booking> }
 
