@@ -8,23 +8,13 @@ It's a web page with no server, written in Stet. Stet's pages are experimental, 
     stet test --scripts
     stet prove
 
-## Open questions
-
-Each of these is how the page works today, and is for the owner to decide.
-
-1. **Should other lessons go lighter to save one?** Give Ruby the Moon and the tracks as videos, due 8 Feb, and cut her to 35 MB. The Moon stays and the tracks come off, though both would fit as Audio + slides. Saving it would mean changing a booking that still fits.
-2. **Should the page say when the family's note has gone out of date?** An urgent lesson, a removal or a new connection can change the day of another download or pack, within its due date, and an optional extra may no longer land. A lesson that's moved or switched also goes last among those due on its day. None of that is reported.
-3. **Should a recording wait for its pictures?** Isla's “Fencing a paddock” as Audio + print has the recording on 2 Feb and the plans on 19 Feb. The note could tell the family to wait, and doesn't.
-4. **Should a brother or sister be able to bring a due date forward?** If Ruby's lesson is due on 28 Feb, Tom's card and the class's table count it as complete on the day that it's now expected. A later addition can push that past the date that Tom needs.
-5. **Must two tabs be able to save at the same instant?** A browser has no lock on its storage, so of two saves within a few milliseconds, one can be lost. What's left keeps the rules. Keeping both would take a saved record for each booking.
-6. **How much of a damaged save should be rescued?** One value that can't be read starts all five stations again, unless the second copy is sound, and the page says so until the next change. A household under an unknown station id is kept, but never shown or reported. The page writes neither.
-
 ## Using it
 
 1. Pick a pupil from the stations on the horizon, and then a topic and a due date.
 2. Each lesson shows its versions, with the day that each would be complete or the reason that it can't be. The richest one that fits is selected, and you can pick a lighter one.
 3. Add a lesson to the shortlist. That uses up data and listening time, so other lessons switch to lighter versions or drop out. Each card warns of that beforehand, for the lessons in the current search, and also if another lesson would lose the version that you picked.
-4. Print or copy the **Note for the family**, which says what comes on each day.
+4. If a brother or sister needs a shortlisted lesson too, or it's needed sooner, pick that pupil and date, and press the button on its card, such as **Needed for Tom by Mon 8 Feb**. The card says beforehand what the lesson would become and when it would be complete, or that it can't reach that pupil by then.
+5. Print or copy the **Note for the family**, which says what comes on each day.
 
 **For the whole class** compares all five stations. **Change connection** cuts an allowance or floods an airstrip, and shows what that would do to the shortlist before you save. Shortlists and connections are kept in the browser, and outlast a crash of it.
 
@@ -34,13 +24,23 @@ Each of these is how the page works today, and is for the owner to decide.
 - The shortlist never exceeds the household's data allowance or listening time, and never has overlapping broadcasts.
 - A lesson that depends on pictures is never offered as audio alone.
 - If such a lesson is heard on the radio, its pictures are in the house before its first broadcast, whatever is added, undone, changed or loaded. A download that finishes on a day came overnight, so it's there for that day's broadcast. A plane has no set hour, so a pack counts from the day after it lands.
+- A listed lesson is complete by the date on which each pupil named on it needs it, whatever is added afterward.
+
+The owner has decided these:
+
+- **Needed for** names that pupil too, in the station's order, and the earlier due date holds. The lesson keeps its version and airings if they fit, and otherwise tries others as after a change of connection. Other lessons keep their versions, airings and due dates.
+- A lesson that's moved or switched, or whose due date changes, goes last for its day. Adding only a name moves nothing.
+- A change of connection never lightens a booking that still fits, even to save another.
+- Of two saves within milliseconds, in two tabs, one may be lost. What's left keeps the rules.
+- A damaged save is rescued no further than this. One value that can't be read starts all five stations again, unless the second copy is sound, and the page says so until the next change. A household under an unknown station id is kept, but never shown or reported.
+- The rules below for Undo, the order of downloads and notices on loading are accepted.
 
 The brief left these open, and the page decides them so:
 
 - A part that arrives on the due date is on time.
-- Brothers and sisters share one shortlist, one allowance and one radio. A lesson is sent to a household once.
+- Brothers and sisters share one shortlist, one allowance and one radio. A lesson is sent to a household once. It has one due date, so a name or an earlier date can only be taken back by removing the lesson and adding it again. Until a pupil is named on it, the day that their card or the class's table shows is only the day that it's now expected.
 - The allowance is nightly, and doesn't carry over. A download resumes the next night, and the earliest due date goes first. So an urgent lesson can delay another, but never past that one's due date.
-- Slides that go with a broadcast are due on the broadcast's day, and take their turn among the downloads by that day. Between downloads that are due on the same day, the lesson that's due sooner goes first, and then the one that was added first. A lesson that's moved or switched counts as newly added. A version's downloads travel together, so a recording that came with such slides would be due with them, though no lesson has one today.
+- Slides that go with a broadcast are due on the broadcast's day, and take their turn among the downloads by that day. Between downloads that are due on the same day, the lesson that's due sooner goes first, and then the one that was added first. A version's downloads travel together, so a recording that came with such slides would be due with them, though no lesson has one today.
 - Listening time is the minutes a day that a household can spend at the radio. A downloaded recording doesn't use it.
 - Broadcasts repeat weekly, and a serial is heard in order, on separate days. A lesson takes the first airings that are free, and for which any pictures that it needs can be there without making anything else late. They aren't moved to make room for another lesson. If every part could come by the due date but no such airing is left, the reason given is that the pictures would miss the broadcast.
 - A pack goes on the first plane after it's ready, and the plane has room for any number. Every pack counts as having pictures.

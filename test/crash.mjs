@@ -8,6 +8,10 @@ const moon = "Why the Moon changes shape";
 
 const changes = {
   "adding a lesson": (page) => page.click(`Add to shortlist: ${moon}`),
+  "holding a lesson for a sibling": async (page) => {
+    await page.click("Tom");
+    await page.click("Needed for Tom by Mon 8 Feb");
+  },
   "changing a connection": async (page) => {
     await page.click("Change connection");
     await page.until(() => {

@@ -3,6 +3,7 @@
 import storage
 import ./rules/booking { Booking }
 import ./rules/connection { Connection }
+import ./rules/holding { Need }
 import ./rules/rebooking { rebook }
 import ./rules/shortlist { Removal, Shortlist }
 import ./school/saved { Saved }
@@ -40,6 +41,15 @@ pub fn add(station: Station, booking: Booking) -> Bool {
     is_added = shortlist.add(booking)
     saved.keep(station, shortlist)
     is_added
+  })
+}
+
+// Returns false if the lesson can no longer come in time, or has come off.
+pub fn hold(station: Station, lesson_id: Str, need: Need) -> Bool {
+  change(saved => {
+    held = holding.hold(saved.shortlist(station), lesson_id, need) else return false
+    saved.keep(station, held)
+    true
   })
 }
 

@@ -4,7 +4,8 @@ import ./households
 import ./rules/booking { Booking }
 import ./rules/calendar { Day }
 import ./rules/delivery
-import ./rules/lesson { Topic }
+import ./rules/holding { Need }
+import ./rules/lesson { Lesson, Topic }
 import ./rules/offers { Request }
 import ./rules/search
 import ./school/library
@@ -27,6 +28,7 @@ pub live station = stations.home_of(@pupil)
 pub live shortlist = households.shortlist_of(@station)
 pub live schedules = delivery.schedules(@shortlist)
 pub live request = Request { pupils: [@pupil], due: @due }
+pub live need = Need { pupil: @pupil, due: @due, household: @station.pupils }
 pub live lessons = search.matching(library.lessons, @topic, @typed)
 
 pub live listings =
@@ -60,6 +62,12 @@ pub fn point_at(lesson_id: Text?) { @pointed_lesson = lesson_id }
 pub fn add(booking: Booking) {
   @pointed_lesson = none
   if not households.add(stations.home_of(booking.pupils[0]), booking) { show_refusal(booking) }
+}
+
+pub fn hold(lesson: Lesson) {
+  if not households.hold(@station, lesson.id, @need) {
+    toasts.show("“{lesson.title}” {wording.out_of_reach(@need)}.", kind: :warning)
+  }
 }
 
 pub action remove(lesson_id: Text) {

@@ -1,10 +1,11 @@
 // Holding a shortlisted lesson to the date on which a brother or sister needs it.
-import test_tabs { BrowserTab, css }
-import ./steps { add_as, card, open_for }
+import test_tabs { BrowserTab, css, open_tab }
+import ./steps { add_as, card, note, open_for, shortlisted }
 
 with test_tabs
 
 const moon = "Why the Moon changes shape"
+const torch = "Build a torch"
 const water = "Where bore water comes from"
 
 fn pick(tab: BrowserTab, pupil: Str, due: Str) {
@@ -34,4 +35,91 @@ test "a lesson that Tom needs sooner than Ruby can't slip past his date" {
   tab.click("Remove {moon}")
   tab.click("Undo")
   expect entries(tab) == both
+}
+
+test "the card says beforehand that the lesson would go lighter, and the other stays as it is" {
+  tab = open_for("Ruby", "Sun 28 Feb")
+  add_as(tab, moon, "Video")
+  pick(tab, "Tom", "Mon 8 Feb")
+  add_as(tab, water, "Video")
+  expect card(tab, "moon", ".knock-on") == ["It would become Audio + slides, complete Sun 7 Feb."]
+  tab.click("Needed for Tom by Mon 8 Feb")
+  expect entries(tab) == [
+    "Video for Tom · 310 MB",
+    "Complete Sat 6 Feb · due Mon 8 Feb",
+    "Audio + slides for Ruby and Tom · 60 MB",
+    "Complete Sun 7 Feb · due Mon 8 Feb",
+  ]
+  expect tab.is_focused(css("[data-lesson=moon]"))
+}
+
+test "a lesson goes richer sooner than lose its pictures, and one that can't come has no button" {
+  tab = open_for("Ruby", "Sun 28 Feb")
+  add_as(tab, moon, "Radio + print")
+  add_as(tab, torch, "Video")
+  pick(tab, "Tom", "Fri 5 Feb")
+  expect card(tab, "circuits", "button").is_empty()
+  expect card(tab, "circuits", ".knock-on") == ["It can't reach Tom by Fri 5 Feb."]
+  tab.click("Needed for Tom by Fri 5 Feb")
+  expect entries(tab) == [
+    "Audio + slides for Ruby and Tom · 60 MB",
+    "Complete Mon 1 Feb · due Fri 5 Feb",
+    "Video for Ruby · 340 MB",
+    "Complete Sun 7 Feb · due Sun 28 Feb",
+  ]
+}
+
+test "a later date only adds the name, and a pupil who's named can still ask for it sooner" {
+  tab = open_for("Tom", "Mon 8 Feb")
+  add_as(tab, moon, "Video")
+  pick(tab, "Ruby", "Sun 28 Feb")
+  expect card(tab, "moon", ".knock-on") == ["It would stay Video, complete Fri 5 Feb."]
+  tab.click("Needed for Ruby by Sun 28 Feb")
+  expect entries(tab) == ["Video for Ruby and Tom · 260 MB", "Complete Fri 5 Feb · due Mon 8 Feb"]
+  expect card(tab, "moon", "button").is_empty()
+  expect note(tab)[..2] == ["Fri 5 Feb", "Downloaded overnight: “{moon}” for Ruby and Tom (Video)"]
+
+  tab.click("Due Fri 5 Feb")
+  tab.click("Needed for Ruby by Fri 5 Feb")
+  expect entries(tab) == ["Video for Ruby and Tom · 260 MB", "Complete Fri 5 Feb · due Fri 5 Feb"]
+}
+
+test "the names are in the station's order, and they and the date outlast a change of connection" {
+  tab = open_for("Isla", "Sun 28 Feb")
+  add_as(tab, moon, "Video")
+  pick(tab, "Lachie", "Mon 22 Feb")
+  tab.click("Needed for Lachie by Mon 22 Feb")
+  tab.click("Change connection")
+  tab.type("Megabytes a night", "10")
+  tab.click("Save")
+  expect entries(tab)
+    == ["Audio + slides for Lachie and Isla · 60 MB", "Complete Sat 6 Feb · due Mon 22 Feb"]
+}
+
+test "a broadcast keeps its airing while that's in time, and then takes an earlier one" {
+  tab = open_for("Jarrah", "Sun 28 Feb")
+  tab.click("Everything")
+  add_as(tab, "Times tables muster", "Radio")
+  add_as(tab, "The pedal radio", "Radio")
+  tab.click("Remove Times tables muster")
+
+  // The tables had Wednesday's airing, so the pedal radio has Friday's.
+  tab.click("Due Fri 5 Feb")
+  expect card(tab, "pedal", ".knock-on") == ["It would stay Radio, complete Fri 5 Feb."]
+  tab.click("Due Wed 3 Feb")
+  expect card(tab, "pedal", ".knock-on")
+    == ["It would stay Radio and be heard at another time, complete Wed 3 Feb."]
+  tab.click("Needed for Jarrah by Wed 3 Feb")
+  expect entries(tab)[..2] == ["Radio for Jarrah · 25 min", "Complete Wed 3 Feb · due Wed 3 Feb"]
+}
+
+test "a lesson that's held in one tab leaves less room in another, and erases nothing there" {
+  (first, second) = (open_for("Ruby", "Sun 28 Feb"), open_tab("/"))
+  add_as(first, moon, "Video")
+  pick(first, "Tom", "Mon 8 Feb")
+  add_as(second, "Birds by ear", "Audio")
+  expect card(first, "moon", ".knock-on") == ["It would stay Video, complete Fri 5 Feb."]
+  first.click(css("[data-lesson=moon] button"))
+  expect shortlisted(second) == ["Birds by ear", moon]
+  expect card(second, "water", ".blocked") == ["Video 310 MB, only 188 free"]
 }

@@ -2,7 +2,8 @@
 import ./rules/booking { Booking, Pupils }
 import ./rules/calendar { date_text, time_text }
 import ./rules/connection { Connection }
-import ./rules/delivery { Route }
+import ./rules/delivery { Route, Schedule }
+import ./rules/holding { Need }
 import ./rules/lesson { Version }
 import ./rules/offers { Obstacle }
 import ./rules/rebooking { Fate }
@@ -71,6 +72,22 @@ pub fn refusal(booking: Booking, reason: Refusal) -> Text {
     :no_room => "“{booking.lesson.title}” no longer fits on the shortlist."
   }
 }
+
+// What holding a lesson would make of it.
+pub fn if_held(was: Booking, held: Schedule) -> Text {
+  (now, name) = (held.booking, version_name(held.booking.version))
+  change = if now.version != was.version {
+    "become {name}"
+  } else if now.sessions != was.sessions {
+    "stay {name} and be heard at another time"
+  } else {
+    "stay {name}"
+  }
+
+  "It would {change}, complete {date_text(held.complete_on())}."
+}
+
+pub fn out_of_reach(need: Need) -> Text { "can't reach {need.pupil} by {date_text(need.due)}" }
 
 pub fn knock_on(effect: KnockOn) -> Text {
   var results = List<Text>()

@@ -70,6 +70,7 @@ details p { margin: 0 }
 .listed > :global(svg) { color: var(--primary-text) }
 .listed h3 { font-size: 1rem }
 .listed p { margin-inline-start: auto; color: var(--muted-foreground); font-size: .82rem }
+.listed footer { flex-basis: 100%; margin-top: .25rem }
 
 @media (width <= 520px) {
   .listed p { flex-basis: 100% }

@@ -1,8 +1,10 @@
 // One lesson in the results, with each of its versions.
 import icons { Icon }
 import ../planner
+import ../rules/booking { Booking }
 import ../rules/calendar { date_text }
-import ../rules/delivery { Schedule }
+import ../rules/delivery { Schedule, schedule_of }
+import ../rules/holding { hold }
 import ../rules/lesson { Lesson, Version }
 import ../rules/offers { Obstacle, earliest_due }
 import ../rules/search { Listing, knock_on }
@@ -94,11 +96,39 @@ pub view ListedCard(schedule: Schedule) {
     data-lesson={booking.lesson.id}
   >
     <Icon name={icons.circle_check}/>
-    <h3>{booking.lesson.title}</h3>
+    <h3 id="title-{booking.lesson.id}">{booking.lesson.title}</h3>
     <p>
       "On the shortlist for {wording.names(booking.pupils)}, {complete} {date_text(schedule.complete_on())}"
     </p>
+    if not planner.need.is_met_by(booking) { <HoldRow booking={booking}/> }
   </li>
+}
+
+view HoldRow(booking: Booking) {
+  live held = hold(planner.shortlist, booking.lesson.id, planner.need)
+
+  id = booking.lesson.id
+
+  <footer>
+    if @held is some(shortlist) and schedule_of(shortlist, id) is some(schedule) {
+      <span
+        class="knock-on"
+        class.costly={schedule.booking.version != booking.version}
+        id="if-held-{id}"
+      >
+        {wording.if_held(booking, schedule)}
+      </span>
+      <button
+        class="small"
+        aria-describedby="title-{id} if-held-{id}"
+        on.click={planner.hold(booking.lesson)}
+      >
+        "Needed for {planner.pupil} by {date_text(planner.due)}"
+      </button>
+    } else {
+      <span class="knock-on costly">"It {wording.out_of_reach(planner.need)}."</span>
+    }
+  </footer>
 }
 
 pub view MissedCard(listing: Listing) {
