@@ -123,3 +123,16 @@ test "a lesson that's held in one tab leaves less room in another, and erases no
   expect shortlisted(second) == ["Birds by ear", moon]
   expect card(second, "water", ".blocked") == ["Video 310 MB, only 188 free"]
 }
+
+test "a name that's added between Remove and Undo moves nothing" {
+  tab = open_for("Ruby", "Mon 8 Feb")
+  add_as(tab, moon, "Video")
+  add_as(tab, "Who left these tracks?", "Video")
+  tab.click("Remove Who left these tracks?")
+  tab.click("Tom")
+  tab.click("Needed for Tom by Mon 8 Feb")
+  tab.click("Undo")
+  expect tab.texts(css(".entries .when"))
+    == ["Complete Fri 5 Feb · due Mon 8 Feb", "Complete Mon 8 Feb · due Mon 8 Feb"]
+  expect shortlisted(tab) == [moon, "Who left these tracks?"]
+}
