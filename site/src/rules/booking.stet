@@ -64,6 +64,11 @@ pub fn Booking.clashes_with(self, other: Session) -> Bool {
   @sessions.any(session => session.overlaps(other))
 }
 
+// Whether this is that booking still, for the same pupils or more.
+pub fn Booking.only_adds_names_to(self, was: Booking) -> Bool {
+  self == Booking { ..was, pupils: @pupils } and was.pupils.all(pupil => @pupils.has(pupil))
+}
+
 // A broadcast is live, so a lesson that needs pictures has to have them by its first one.
 fn Booking.pictures_needed_on(self) -> Day? {
   if @lesson.needs_pictures { (try @sessions.first()).day } else { none }

@@ -207,6 +207,21 @@ pub fn Shortlist.put_back(edit self, removal: Removal) -> Bool {
     }
   }
 
+  // It gets its old place too if all that has changed is that the others have gained names.
+  claim every before: Shortlist {
+    every rest: List<Booking> {
+      if result
+          and is_taken_from(before.bookings, removal, rest)
+          and rest.size == (old @bookings).size
+          and (every i, now in old @bookings { now.only_adds_names_to(rest[i]) }) {
+        @bookings
+          == (old @bookings)[..removal.above.size]
+            + [removal.booking]
+            + (old @bookings)[removal.above.size..]
+      }
+    }
+  }
+
   booking = removal.booking
   if not @has_room_for(booking) { return false }
   position = @bookings.find_where(
