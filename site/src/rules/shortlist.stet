@@ -159,12 +159,24 @@ pub fn Shortlist.name_pupils(edit self, place: Size, pupils: Pupils) {
 // A booking that came off, and those that were above it on the list.
 pub data Removal { booking: Booking, above: List<Booking> }
 
+fn Removal.was_below(self, other: Booking) -> Bool {
+  @above.any(was => other.only_adds_names_to(was))
+}
+
 spec fn is_taken_from(before: [Booking], removal: Removal, after: [Booking]) -> Bool {
   place = removal.above.size
   place < before.size
     and removal.above == before[..place]
     and removal.booking == before[place]
     and after == before.without(place)
+}
+
+spec fn only_gained_names_since(before: [Booking], removal: Removal, now: [Booking]) -> Bool {
+  if removal.above.size >= before.size { return false }
+  rest = before.without(removal.above.size)
+  is_taken_from(before, removal, rest)
+    and now.size == rest.size
+    and (every i, other in now { other.only_adds_names_to(rest[i]) })
 }
 
 pub fn Shortlist.remove(edit self, lesson_id: Str) -> Removal? {
@@ -209,24 +221,35 @@ pub fn Shortlist.put_back(edit self, removal: Removal) -> Bool {
 
   // It gets its old place too if all that has changed is that the others have gained names.
   claim every before: Shortlist {
-    every rest: List<Booking> {
-      if result
-          and is_taken_from(before.bookings, removal, rest)
-          and rest.size == (old @bookings).size
-          and (every i, now in old @bookings { now.only_adds_names_to(rest[i]) }) {
-        @bookings
-          == (old @bookings)[..removal.above.size]
-            + [removal.booking]
-            + (old @bookings)[removal.above.size..]
-      }
+    if result and only_gained_names_since(before.bookings, removal, old @bookings) {
+      @bookings
+        == (old @bookings)[..removal.above.size]
+          + [removal.booking]
+          + (old @bookings)[removal.above.size..]
     }
   }
 
   booking = removal.booking
   if not @has_room_for(booking) { return false }
   position = @bookings.find_where(
-    other => other.due > booking.due or (other.due == booking.due and not removal.above.has(other))
+    other => other.due > booking.due or (other.due == booking.due and not removal.was_below(other))
   ) else @bookings.size
+  prove every before: Shortlist {
+    if only_gained_names_since(before.bookings, removal, @bookings) {
+      position == removal.above.size
+    }
+  } by {
+    prove if only_gained_names_since(before.bookings, removal, @bookings) {
+      every i, other in @bookings { removal.was_below(other) == (i < removal.above.size) }
+    }
+  }
+
+  prove every before: Shortlist {
+    if is_taken_from(before.bookings, removal, @bookings) {
+      only_gained_names_since(before.bookings, removal, @bookings)
+    }
+  }
+
   @insert(position, booking)
   true
 }
