@@ -24,6 +24,21 @@ await withPage(async (page) => {
   }
 });
 
+// A printout says to wait for the pictures, as the screen does.
+await withPage(async (page) => {
+  for (const label of ["Isla", "Maths", "Due Fri 19 Feb", "Fencing a paddock: Audio + print"]) await page.click(label);
+  await page.click("Add to shortlist: Fencing a paddock");
+  await page.click("Note for the family");
+  await page.texts("dialog dd");
+  assert.deepEqual(sheetsOf(await page.print()), [
+    squeezed(`
+      February's lessons for Coolibah Flats
+      Tue 2 Feb   Downloaded overnight: “Fencing a paddock” for Isla (Recording). Wait for the pictures on Fri 19 Feb.
+      Fri 19 Feb  On the mail plane: “Fencing a paddock” for Isla (Paddock plans)
+    `),
+  ]);
+});
+
 const papers = {
   A4: { paperWidth: 8.27, paperHeight: 11.69 },
   "Letter, sideways, with backgrounds": { landscape: true, printBackground: true },

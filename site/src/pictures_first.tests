@@ -1,10 +1,12 @@
-// A lesson that needs pictures isn't heard on the radio until they're in the house.
+// A lesson that needs pictures isn't heard on the radio until they're in the house, and the note
+// says to wait for them if its recording comes first.
 import test_tabs { BrowserTab, css }
 import ./steps { add, add_as, card, missed, note, open_for, shortlisted }
 
 with test_tabs
 
 const moon = "Why the Moon changes shape"
+const paddock = "Fencing a paddock"
 const storm = "How a storm builds"
 const water = "Where bore water comes from"
 
@@ -97,4 +99,58 @@ test "Undo is refused once the cards would miss the broadcast" {
   tab.click("Undo")
   expect shortlisted(tab).is_empty()
   expect tab.is_visible("“{moon}” no longer fits on the shortlist.")
+}
+
+test "a recording that comes before its pictures says when they come, if the lesson needs them" {
+  tab = open_for("Isla", "Fri 19 Feb")
+  (windmill, letter) = ("Angles on a windmill", "A letter to the city")
+  tab.click("Everything")
+  add_as(tab, paddock, "Audio + print")
+  add_as(tab, windmill, "Audio + slides")
+  add_as(tab, letter, "Audio + slides")
+  expect note(tab) == [
+    "Tue 2 Feb",
+    "Downloaded overnight: “{paddock}” for Isla (Recording). Wait for the pictures on Fri 19 Feb.",
+    "Wed 3 Feb",
+    "Downloaded overnight: “{windmill}” for Isla (Recording). Wait for the pictures on Wed 10 Feb.",
+    "Wed 10 Feb",
+    "Downloaded overnight: “{windmill}” for Isla (Slides)",
+    "Thu 11 Feb",
+    "Downloaded overnight: “{letter}” for Isla (Recording)",
+    "Sun 14 Feb",
+    "Downloaded overnight: “{letter}” for Isla (Slides)",
+    "Fri 19 Feb",
+    "On the mail plane: “{paddock}” for Isla (Paddock plans)",
+    "On the mail plane: “{letter}” for Isla (Stamped envelopes, optional)",
+  ]
+}
+
+test "a recording waits for a pack that lands on its own day, in the copied note too" {
+  tab = open_for("Ruby", "Mon 8 Feb")
+  tab.click("Everything")
+  add_as(tab, "Who left these tracks?", "Video")
+  add_as(tab, paddock, "Audio + print")
+  tab.click("Note for the family")
+  tab.click("Copy")
+  expect tab.copied() == """
+    February's lessons for Gidgee Downs
+
+    Thu 4 Feb
+    - Downloaded overnight: “Who left these tracks?” for Ruby (Video)
+    - Downloaded overnight: “{paddock}” for Ruby (Recording). Wait for the pictures on Thu 4 Feb.
+    - On the mail plane: “{paddock}” for Ruby (Paddock plans)
+
+    """
+}
+
+test "a recording doesn't wait for slides that come the same night, or for an optional extra" {
+  tab = open_for("Ruby", "Mon 8 Feb")
+  add_as(tab, moon, "Audio + slides")
+  expect note(tab) == [
+    "Mon 1 Feb",
+    "Downloaded overnight: “{moon}” for Ruby (Recording)",
+    "Downloaded overnight: “{moon}” for Ruby (Slides)",
+    "Thu 11 Feb",
+    "On the mail plane: “{moon}” for Ruby (Moon diary, optional)",
+  ]
 }
