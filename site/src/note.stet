@@ -41,13 +41,13 @@ pub fn entries(shortlist: Shortlist) -> List<Entry> {
 fn lines(shortlist: Shortlist) -> List<Line> {
   // Every part has a line for its own day.
   claim every schedule in schedules(shortlist) {
-    every delivery in schedule.deliveries { result.has(line_for(delivery, subject_of(schedule))) }
+    every delivery in schedule.deliveries { result.has(line_for(delivery, schedule)) }
   }
 
   // Any other line is for an optional extra, on the day that it lands.
   claim every line in result {
     any schedule in schedules(shortlist) {
-      (any delivery in schedule.deliveries { line == line_for(delivery, subject_of(schedule)) })
+      (any delivery in schedule.deliveries { line == line_for(delivery, schedule) })
         or (schedule.booking.lesson.extra is some(pack)
           and line.route == :mail
           and shortlist.connection.landing(pack) == line.day)
@@ -57,23 +57,33 @@ fn lines(shortlist: Shortlist) -> List<Line> {
   var found = List<Line>()
   for schedule in schedules(shortlist) {
     lesson = schedule.booking.lesson
-    about = subject_of(schedule)
-    for delivery in schedule.deliveries { found.push(line_for(delivery, about)) }
+    for delivery in schedule.deliveries { found.push(line_for(delivery, schedule)) }
     if lesson.extra is some(pack) and shortlist.connection.landing(pack) is some(day) {
-      found.push(line_for(Delivery { part: "{pack.name}, optional", route: :mail, day }, about))
+      found.push(line_for(Delivery { part: "{pack.name}, optional", route: :mail, day }, schedule))
     }
   }
 
   found
 }
 
-fn subject_of(schedule: Schedule) -> Text {
-  "“{schedule.booking.lesson.title}” for {wording.names(schedule.booking.pupils)}"
-}
-
-fn line_for(delivery: Delivery, about: Str) -> Line {
+fn line_for(delivery: Delivery, schedule: Schedule) -> Line {
   claim result.day == delivery.day and result.route == delivery.route
 
+  // No child is left to hear a recording while pictures that it needs are still on their way. The
+  // line ends with the day that the last of them comes, and any other ends with its part's name.
+  claim if schedule.booking.lesson.needs_pictures
+      and delivery.route is :satellite(_, :audio)
+      and schedule.deliveries.any(seen => seen.has_pictures_after(delivery.day)) {
+    any last: Day {
+      schedule.has_last_pictures_on(last)
+        and result.text.ends_with("Wait for the pictures on {date_text(last)}.")
+    }
+  } else {
+    result.text.ends_with("({delivery.part})")
+  }
+
+  booking = schedule.booking
+  about = "“{booking.lesson.title}” for {wording.names(booking.pupils)}"
   how = match delivery.route {
     :satellite(_, _) => "Downloaded overnight"
     :radio(start, minutes) => "Radio at {time_text(start)}, {minutes} min"

@@ -30,12 +30,19 @@ pub type Schedule { pub readonly booking: Booking, pub readonly deliveries: List
   }
 
 // Whether this part has pictures that a child could still be waiting for at some time on that day.
-spec fn Delivery.has_pictures_after(self, day: Day) -> Bool {
+pub spec fn Delivery.has_pictures_after(self, day: Day) -> Bool {
   match @route {
     :satellite(_, medium) => medium != :audio and @day > day
     :mail => @day >= day
     :radio(_, _) => false
   }
+}
+
+pub spec fn Schedule.has_last_pictures_on(self, day: Day) -> Bool {
+  days = @deliveries
+    .filter(part => part.route is :satellite(_, :video | :pictures) | :mail)
+    .map(part => part.day)
+  days.has(day) and days.all(other => other <= day)
 }
 
 spec fn part_count(version: Version) -> Int {
