@@ -25,6 +25,7 @@ It's a web page with no server, written in Stet. Stet's pages are experimental, 
 - A lesson that depends on pictures is never offered as audio alone.
 - If such a lesson is heard on the radio, its pictures are in the house before its first broadcast, whatever is added, undone, changed or loaded. A download that finishes on a day came overnight, so it's there for that day's broadcast. A plane has no set hour, so a pack counts from the day after it lands.
 - A listed lesson is complete by the date on which each pupil named on it needs it, whatever is added afterward.
+- The note never lists a recording ahead of the pictures that it needs without saying to wait. If the slides finish on a later day, or a pack lands on that day or later, the recording's line ends with the day that the last comes, as in “Wait for the pictures on Fri 19 Feb.” Optional extras don't count.
 
 The owner has decided these:
 

@@ -90,7 +90,12 @@ fn line_for(delivery: Delivery, schedule: Schedule) -> Line {
     :mail => "On the mail plane"
   }
 
-  Line { day: delivery.day, route: delivery.route, text: "{how}: {about} ({delivery.part})" }
+  var text = "{how}: {about} ({delivery.part})"
+  if schedule.wait_until(delivery) is some(day) {
+    text.add(". Wait for the pictures on {date_text(day)}.")
+  }
+
+  Line { day: delivery.day, route: delivery.route, text }
 }
 
 // A day begins with the night's downloads, and the plane is listed last.

@@ -45,6 +45,23 @@ pub spec fn Schedule.has_last_pictures_on(self, day: Day) -> Bool {
   days.has(day) and days.all(other => other <= day)
 }
 
+// For a recording that comes before pictures that it needs, the day that the last of them comes.
+pub fn Schedule.wait_until(self, part: Delivery) -> Day? {
+  claim (result is not none)
+    == (@booking.lesson.needs_pictures
+      and part.route is :satellite(_, :audio)
+      and @deliveries.any(seen => seen.has_pictures_after(part.day)))
+  claim if result is some(day) { @has_last_pictures_on(day) }
+
+  if not @booking.lesson.needs_pictures or part.route is not :satellite(_, :audio) { return none }
+  awaited = @deliveries.filter(other => {
+    is_later_file = other.route is :satellite(_, :video | :pictures) and other.day > part.day
+    is_later_file or (other.route == :mail and other.day >= part.day)
+  })
+
+  awaited.map(other => other.day).max()
+}
+
 spec fn part_count(version: Version) -> Int {
   version.downloads.size + version.episodes.size + version.packs.size
 }
