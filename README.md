@@ -16,7 +16,7 @@ It's a web page with no server, written in Stet. Stet's pages are experimental, 
 4. If a brother or sister needs a shortlisted lesson too, or it's needed sooner, pick that pupil and date, and press the button on its card, such as **Needed for Tom by Mon 8 Feb**. The card says beforehand what the lesson would become and when it would be complete, or that it can't reach that pupil by then.
 5. Print or copy the **Note for the family**, which says what comes on each day.
 
-**For the whole class** compares all five stations. **Change connection** cuts an allowance or floods an airstrip, and shows what that would do to the shortlist before you save. Shortlists and connections are kept in the browser, and outlast a crash of it.
+**For the whole class** compares all five stations. **Change connection** cuts an allowance or floods an airstrip, and shows what that would do to the shortlist before you save. Shortlists, connections and the notes that were sent are kept in the browser, and outlast a crash of it.
 
 ## The rules
 
@@ -26,11 +26,13 @@ It's a web page with no server, written in Stet. Stet's pages are experimental, 
 - If such a lesson is heard on the radio, its pictures are in the house before its first broadcast, whatever is added, undone, changed or loaded. A download that finishes on a day came overnight, so it's there for that day's broadcast. A plane has no set hour, so a pack counts from the day after it lands.
 - A listed lesson is complete by the date on which each pupil named on it needs it, whatever is added afterward.
 - The note never lists a recording ahead of the pictures that it needs without saying to wait. If the slides finish on a later day, or a pack lands on that day or later, the recording's line ends with the day that the last comes, as in “Wait for the pictures on Fri 19 Feb.” Optional extras don't count.
+- If the note differs from the one that was last printed or copied, and that hasn't been dismissed, the station's shortlist says so.
 
 The owner has decided these:
 
 - **Needed for** names that pupil too, in the station's order, and the earlier due date holds. The lesson keeps its version and airings if they fit, and otherwise tries others as after a change of connection. Other lessons keep their versions, airings and due dates.
 - A lesson that's moved or switched, or whose due date changes, goes last for its day. Adding only a name moves nothing.
+- The warning about the note outlasts a reload. It goes when the note is printed or copied again, when it reads as it did, or on **Dismiss**, which forgets that note. A failed copy doesn't count. A cancelled Print counts, since a browser doesn't say whether anything was printed.
 - A change of connection never lightens a booking that still fits, even to save another.
 - Of two saves within milliseconds, in two tabs, one may be lost. What's left keeps the rules.
 - A damaged save is rescued no further than this. One value that can't be read starts all five stations again, unless the second copy is sound, and the page says so until the next change. A household under an unknown station id is kept, but never shown or reported.
@@ -48,6 +50,7 @@ The brief left these open, and the page decides them so:
 - An optional extra comes by mail. It never holds a lesson back, and doesn't count as the lesson's pictures.
 - When a connection changes, what still fits stays. Each other lesson tries other airings, then lighter versions, then richer ones, and otherwise comes off the shortlist. If two no longer fit together, the one that's higher on the list stays as it is.
 - A saved shortlist that no longer keeps the rules is refitted in the same way as it's loaded, and an entry that names an unknown lesson, version or pupil comes off. A lesson that was saved twice is only kept once. A notice above the lessons says which moved, switched or came off, at every station, and stays until it's dismissed, which is why it isn't a toast. As after a change of connection, a download that only comes on another night isn't reported. The page also says so if what was saved can't be read at all.
+- The browser's own Print counts as printing the note, while the note is open. Selecting its text and copying that by hand doesn't count, since that may be only a part of it.
 - A saved entry names its version by a number that the version keeps for good, so reordering a lesson's versions changes no booking.
 - Undo puts a lesson back with the airings that it had, and is refused if they no longer keep the rules. Of the lessons that are due on its day, it follows only those that were above it when it came off.
 

@@ -12,6 +12,14 @@ const changes = {
     await page.click("Tom");
     await page.click("Needed for Tom by Mon 8 Feb");
   },
+  "printing a note": async (page) => {
+    await page.click("Note for the family");
+    await page.texts("dialog dd");
+    await page.print();
+    await page.click("Close");
+    await page.click("Add to shortlist: Where bore water comes from");
+  },
+  "dismissing a note": (page) => page.click("Dismiss the warning about the note"),
   "changing a connection": async (page) => {
     await page.click("Change connection");
     await page.until(() => {
@@ -31,7 +39,7 @@ const changes = {
   "removing a lesson": (page) => page.click(`Remove ${moon}`),
 };
 
-const shown = async (page) => (await page.texts(".lane p b, .entries li")).join("\n");
+const shown = async (page) => (await page.texts(".lane p b, .entries li, #shortlist .alert")).join("\n");
 
 // What a crash took comes back a moment after the page opens.
 async function expectToShow(page, expected, message) {

@@ -39,6 +39,28 @@ await withPage(async (page) => {
   ]);
 });
 
+// A copy that the browser refuses leaves the earlier note as the one that the family has.
+await withPage(async (page) => {
+  const warning = "The family's note has changed since you printed or copied it.";
+  await page.click("Add to shortlist: Why the Moon changes shape");
+  await page.click("Note for the family");
+  await page.texts("dialog dd");
+  await page.print();
+  await page.click("Close");
+  await page.click("Add to shortlist: Birds by ear");
+  assert.deepEqual(await page.texts("#shortlist .alert p"), [warning]);
+
+  await page.until(() => {
+    navigator.clipboard.writeText = () => Promise.reject(Error("refused"));
+    document.execCommand = () => false;
+    return true;
+  });
+  await page.click("Note for the family");
+  await page.click("Copy");
+  await page.until(() => document.body.textContent.includes("This browser wouldn't copy the note."));
+  assert.deepEqual(await page.texts("#shortlist .alert p"), [warning]);
+});
+
 const papers = {
   A4: { paperWidth: 8.27, paperHeight: 11.69 },
   "Letter, sideways, with backgrounds": { landscape: true, printBackground: true },

@@ -34,6 +34,14 @@ pub fn notices_for(station: Station) -> List<Text> { @store.value.notices(statio
 
 pub fn dismiss_notices(station: Station) { change(saved => saved.dismiss_notices(station)) }
 
+pub fn has_note_changed(station: Station) -> Bool { @store.value.has_note_changed(station) }
+
+pub fn remember_note(station: Station, text: Text) {
+  change(saved => saved.set_sent_note(station, text))
+}
+
+pub fn forget_note(station: Station) { change(saved => saved.set_sent_note(station, none)) }
+
 // Returns false if the booking no longer fits.
 pub fn add(station: Station, booking: Booking) -> Bool {
   change(saved => {

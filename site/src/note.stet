@@ -107,9 +107,11 @@ fn time_of(route: Route) -> Int {
   }
 }
 
-pub fn plain_text(heading: Str, days: [Entry]) -> Text {
-  var text = "{heading}\n"
-  for entry in days {
+pub fn heading(station_name: Str) -> Text { "February's lessons for {station_name}" }
+
+pub fn plain_text(station_name: Str, shortlist: Shortlist) -> Text {
+  var text = "{heading(station_name)}\n"
+  for entry in entries(shortlist) {
     text.add("\n{date_text(entry.day)}\n")
     for line in entry.lines { text.add("- {line.text}\n") }
   }

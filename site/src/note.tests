@@ -7,8 +7,8 @@ test "a day's broadcasts are listed by their times, whichever was added first" {
   expect shortlist.add(radio_booking("Late", 1, 14 * 60, 20))
   expect shortlist.add(radio_booking("Early", 1, 9 * 60, 10))
   expect shortlist.add(video_booking("Film", 50, 9))
-  expect plain_text("Heading", entries(shortlist)) == """
-    Heading
+  expect plain_text("Gidgee Downs", shortlist) == """
+    February's lessons for Gidgee Downs
 
     Mon 1 Feb
     - Downloaded overnight: “Film” for Ruby (video)

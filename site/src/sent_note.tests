@@ -1,6 +1,6 @@
 // The shortlist says when the family's note no longer reads as it did when it was sent.
 import test_tabs { BrowserTab, open_tab }
-import ./steps { add, add_as, note }
+import ./steps { add }
 
 with test_tabs
 
@@ -27,6 +27,7 @@ fn set_allowance(tab: BrowserTab, megabytes: Int) {
 }
 
 test "the shortlist says so while a note that was copied or printed would read differently" {
+  set_time_limit(120s)
   (tab, button) = (open_tab("/"), each("Copy", "Print"))
   add(tab, moon)
   send(tab, button)
@@ -59,38 +60,38 @@ test "a note that was only read is never said to have changed" {
   expect not is_warned(tab)
 }
 
+// These can be made in this order.
 type Change =
   | addition
-  | removal
-  | undone_removal
-  | new_name
   | earlier_date
-  | less_data
+  | new_name
+  | undone_removal
   | less_listening
+  | less_data
   | flood
+  | removal
   | other_station
 
 fn make(tab: BrowserTab, change: Change) {
   match change {
-    :addition => add_as(tab, "How a storm builds", "Radio + slides")
-    :removal => tab.click("Remove Birds by ear")
-    :undone_removal => {
-      tab.click("Remove {moon}")
-      tab.click("Undo")
-    }
-    :new_name => {
-      tab.click("Tom")
-      tab.type("Search lessons", "moon")
-      tab.click("Needed for Tom by Mon 8 Feb")
-    }
+    :addition => add(tab, "Birds by ear")
     :earlier_date => {
       tab.click("Due Fri 5 Feb")
       tab.type("Search lessons", "moon")
       tab.click("Needed for Ruby by Fri 5 Feb")
     }
-    :less_data => set_allowance(tab, 40)
+    :new_name => {
+      tab.click("Tom")
+      tab.click("Needed for Tom by Fri 5 Feb")
+    }
+    :undone_removal => {
+      tab.click("Remove {moon}")
+      tab.click("Undo")
+    }
     :less_listening => reconnect(tab, "Radio minutes a day", "10")
+    :less_data => set_allowance(tab, 55)
     :flood => reconnect(tab, "Airstrip", "Reopens Tue 9 Feb")
+    :removal => tab.click("Remove Birds by ear")
     :other_station => {
       tab.click("Mei")
       add(tab, moon)
@@ -102,13 +103,49 @@ fn make(tab: BrowserTab, change: Change) {
 
 test "after each kind of change in another tab, there's a warning just if the note reads differently" {
   set_time_limit(120s)
-  (first, second, change) = (open_tab("/"), open_tab("/"), each(Change.all))
+  (first, second) = (open_tab("/"), open_tab("/"))
   add(first, moon)
-  add(first, "Birds by ear")
-  sent = note(first)
   send(first, "Copy")
-  make(second, change)
-  expect is_warned(first) == (note(first) != sent)
-  expect is_warned(first)
-    == (change is not :undone_removal | :earlier_date | :less_listening | :other_station)
+  var warned_of = List<Change>()
+  for change in Change.all {
+    sent = first.copied()
+    make(second, change)
+    was_warned = is_warned(first)
+    send(first, "Copy")
+    expect was_warned == (first.copied() != sent)
+    if was_warned { warned_of.push(change) }
+  }
+
+  // The Moon still comes on 5 Feb at 55 MB, but the birds are a night later.
+  expect warned_of == [:addition, :new_name, :less_data, :flood, :removal]
+}
+
+test "dismissing the warning forgets that note, even when the shortlist is empty" {
+  tab = open_tab("/")
+  add(tab, moon)
+  send(tab, "Copy")
+  tab.click("Remove {moon}")
+  expect is_warned(tab)
+  tab.click("Dismiss the warning about the note")
+  expect not is_warned(tab)
+
+  add(tab, "Birds by ear")
+  tab.reload()
+  expect not is_warned(tab)
+}
+
+test "the browser's own Print counts, but only while the note is open" {
+  tab = open_tab("/")
+  add(tab, moon)
+  tab.click("Note for the family")
+  print_from_the_menu(tab)
+  tab.click("Close")
+  set_allowance(tab, 35)
+  print_from_the_menu(tab)
+  expect is_warned(tab)
+}
+
+fn print_from_the_menu(tab: BrowserTab) {
+  tab.set_printing(true)
+  tab.set_printing(false)
 }

@@ -1,6 +1,7 @@
 // What's kept in the browser. A shortlist is saved as bare entries, and loaded by rebooking them,
 // so nothing that's been saved can get past the rules.
 import json { Json }
+import ../note
 import ../rules/booking { Booking, Pupils, Session }
 import ../rules/calendar { Day }
 import ../rules/connection { Connection }
@@ -30,7 +31,13 @@ data Household is Json {
   notices: List<Text> = [],
 }
 
-pub type Saved { households: Map<Text, Household> = Map() }
+// Both of these are by station id.
+pub type Saved {
+  households: Map<Text, Household> = Map(),
+  // The note that was last printed or copied, until the teacher dismisses it.
+  sent_notes: Map<Text, Text> = Map(),
+}
+
 pub Saved is Json
 
 pub fn Saved.new() -> Saved { Saved {} }
@@ -78,7 +85,8 @@ pub fn Saved.keep(edit self, station: Station, shortlist: Shortlist) {
     @holds(station, shortlist)
   }
 
-  // No notice is lost, and no other station is touched.
+  // No notice or sent note is lost, and no other station is touched.
+  claim @sent_notes == old @sent_notes
   claim if (old self).notices(station) returns told { @households.get(station.id)?.notices == told }
   claim every id: Text {
     id == station.id or @households.get(id) == (old @households).get(id)
@@ -95,10 +103,30 @@ pub fn Saved.keep(edit self, station: Station, shortlist: Shortlist) {
 
 pub fn Saved.dismiss_notices(edit self, station: Station) {
   claim if (old self).shortlist(station) returns loaded { @holds(station, loaded) }
+  claim @sent_notes == old @sent_notes
 
   // The old entries have to go too, or they'd give the same notices again.
   @keep(station, @shortlist(station))
   @households[station.id].notices.clear()
+}
+
+// With none, it forgets the station's note.
+pub fn Saved.set_sent_note(edit self, station: Station, text: Text?) {
+  claim @households == old @households
+  claim every id: Text {
+    @sent_notes.get(id) == (if id == station.id { text } else { (old @sent_notes).get(id) })
+  }
+
+  match text {
+    some(sent) => @sent_notes[station.id] = sent
+    none => _ = @sent_notes.swap_remove(station.id)
+  }
+}
+
+// Comparing the words themselves means that no kind of change has to report itself.
+pub fn Saved.has_note_changed(self, station: Station) -> Bool {
+  @sent_notes.get(station.id) is some(sent)
+    and sent != note.plain_text(station.name, @shortlist(station))
 }
 
 spec fn Saved.holds(self, station: Station, shortlist: Shortlist) -> Bool {

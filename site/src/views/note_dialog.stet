@@ -1,27 +1,46 @@
 import icons { Icon }
 import widgets/dialog
 import widgets/toasts
+import ../households
 import ../note
 import ../rules/calendar { date_text }
 import ../rules/shortlist { Shortlist }
+import ../school/stations { Station }
 import ./symbols { ChannelIcon, channel_of }
 
-pub view NoteDialog(station_name: Str, shortlist: Shortlist, on.close) {
-  live heading = "February's lessons for {station_name}"
+pub view NoteDialog(station: Station, shortlist: Shortlist, on.close) {
   live entries = note.entries(shortlist)
+  live text = note.plain_text(station.name, shortlist)
 
   action copy_note() {
     skip if running
 
-    if await Clipboard.write(note.plain_text(@heading, @entries)) {
+    // Another tab could change the note while the browser is copying it.
+    words = copy @text
+    if await Clipboard.write(words) {
+      households.remember_note(station, words)
       toasts.show("The note is copied.", kind: :success)
     } else {
       toasts.show("This browser wouldn't copy the note.", kind: :warning)
     }
   }
 
+  // A browser doesn't say whether a Print was cancelled, so that counts too.
+  fn print_note() {
+    households.remember_note(station, @text)
+    Window.print()
+  }
+
+  // The browser's own Print also prints the note while it's open.
+  task notice_printing {
+    loop {
+      await Window.wait_for(["beforeprint"])
+      households.remember_note(station, @text)
+    }
+  }
+
   <dialog.Dialog class="family-note" aria-label="Note for the family" on.close={on.close()}>
-    <h2>{@heading}</h2>
+    <h2>{note.heading(station.name)}</h2>
     <dl>
       for entry in @entries {
         <div>
@@ -35,7 +54,7 @@ pub view NoteDialog(station_name: Str, shortlist: Shortlist, on.close) {
     <footer>
       <button on.click={on.close()}>"Close"</button>
       <button on.click={copy_note()}><Icon name={icons.copy_icon}/>"Copy"</button>
-      <button class="primary" on.click={Window.print()}><Icon name={icons.printer}/>"Print"</button>
+      <button class="primary" on.click={print_note()}><Icon name={icons.printer}/>"Print"</button>
     </footer>
   </dialog.Dialog>
 }

@@ -17,8 +17,10 @@ li small { display: flex; gap: .3rem; align-items: center; color: var(--muted-fo
 
 .nothing { padding: .9rem; border: 1px dashed var(--input); border-radius: 8px; color: var(--muted-foreground); font-size: .85rem; text-align: center }
 
-footer { display: flex; flex-wrap: wrap; gap: .5rem }
-footer button { flex: 1; padding-inline: .4rem }
+footer { display: flex; flex-wrap: wrap; gap: .5rem; outline: none }
+footer > button { flex: 1; padding-inline: .4rem }
+.alert { display: flex; flex-basis: 100%; gap: .75rem; align-items: center; justify-content: space-between; font-size: .85rem }
+.alert button { flex: none }
 
 .bar { position: sticky; z-index: 2; bottom: .75rem; justify-self: center; border-radius: 2rem; box-shadow: 0 4px 14px #0005 }
 .bar small { color: inherit; font-weight: 400 }

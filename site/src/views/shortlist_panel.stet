@@ -1,5 +1,6 @@
 // The household's shortlist, and what it leaves of the allowance and the listening time.
 import icons { Icon }
+import ../households
 import ../planner
 import ../rules/calendar { date_text }
 import ../rules/delivery { Schedule }
@@ -31,7 +32,8 @@ pub view ShortlistPanel() {
     if planner.schedules.is_empty() {
       <p class="nothing">"Nothing yet. Each lesson that you add leaves less room for the rest."</p>
     }
-    <footer>
+    <footer tabindex="-1">
+      if households.has_note_changed(planner.station) { <NoteChanged/> }
       <button class="small" on.click={@is_editing = true}>
         <Icon name={icons.settings_2}/>"Change connection"
       </button>
@@ -46,7 +48,7 @@ pub view ShortlistPanel() {
   </aside>
   if @is_reading_note {
     <NoteDialog
-      station_name={planner.station.name}
+      station={planner.station}
       shortlist={planner.shortlist}
       on.close={@is_reading_note = false}
     />
@@ -58,6 +60,19 @@ pub view ShortlistPanel() {
       on.close={@is_editing = false}
     />
   }
+}
+
+view NoteChanged() {
+  <div class="alert warning" role="alert">
+    <p>"The family's note has changed since you printed or copied it."</p>
+    <button
+      class="small"
+      aria-label="Dismiss the warning about the note"
+      on.click={households.forget_note(planner.station)}
+    >
+      "Dismiss"
+    </button>
+  </div>
 }
 
 // On a narrow screen the shortlist is below the lessons, so this stays in view and leads to it.
