@@ -101,3 +101,20 @@ test "random use never breaks the page" {
   set_time_limit(120s)
   open_tab("/").run_random_steps(80)
 }
+
+test "a title is found when it's pasted with its quote marks, or with a non-breaking space" {
+  tab = open_tab("/")
+  tab.click("Everything")
+  for pasted in ["“Birds by ear”", `"Birds by ear"`, "'Birds by ear'", "Birds\u{a0}ear"] {
+    tab.type("Search lessons", pasted)
+    expect offered(tab) + missed(tab) == ["Birds by ear"]
+  }
+
+  for pasted in ["night's traffic", "night’s traffic"] {
+    tab.type("Search lessons", pasted)
+    expect offered(tab) + missed(tab) == ["Who left these tracks?"]
+  }
+
+  tab.type("Search lessons", `“” ' "`)
+  expect offered(tab).size + missed(tab).size == 24
+}
