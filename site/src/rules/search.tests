@@ -76,3 +76,29 @@ test "a card warns of just the lessons whose selected version changes when it's 
     expect knock_on(shortlist, offer.booking, before) == KnockOn {}
   }
 }
+
+const quote_marks: List<Text> = ["", `"`, "'", "“", "”", "‘", "’", "“‘", "’”"]
+const spaces: List<Text> = [" ", "\u{a0}", "\u{202f}", " \u{a0}"]
+
+test "a lesson's words find the same lessons however they're quoted and spaced" (
+  number: u8,
+  picks: List<(u8, u8, u8, u8)>,
+) {
+  lesson = library.lessons[Int(number) % library.lessons.size]
+  words = "{lesson.title} {lesson.summary}".split_text(" ").list()
+  var bare = "", pasted = ""
+  for (choice, opening, closing, space) in picks {
+    word = words[Int(choice) % words.size]
+    bare.add("{word} ")
+    pasted.add(quote_marks[Int(opening) % quote_marks.size] + word)
+    pasted.add(quote_marks[Int(closing) % quote_marks.size] + spaces[Int(space) % spaces.size])
+  }
+
+  found = ids(matching(library.lessons, none, pasted))
+  expect found.has(lesson.id) and found == ids(matching(library.lessons, none, bare))
+}
+
+test "a quote mark inside a word still counts" {
+  expect matching(library.lessons, none, "bi'rds").is_empty()
+  expect ids(matching(library.lessons, none, "‘they’d’")) == ["letters"]
+}
