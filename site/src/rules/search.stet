@@ -1,5 +1,6 @@
 // Searches the library for one pupil, and works out what adding a lesson would do to the others.
 import text_search
+import unicode
 import ./booking { Booking }
 import ./delivery { Schedule }
 import ./lesson { Lesson, Topic }
@@ -8,12 +9,15 @@ import ./shortlist { Shortlist, can_take }
 
 // With no topic, every topic matches.
 pub fn matching(lessons: [Lesson], topic: Topic?, typed: Str) -> List<Lesson> {
+  words = unicode.words(typed).map(word => unicode.trim_where(word, is_quote_mark))
   lessons.filter(lesson => {
     about = "{lesson.title} {lesson.summary}"
     (topic is none or topic == lesson.topic)
-      and typed.words().list().all(word => text_search.contains(about, word))
+      and words.all(word => text_search.contains(about, word))
   })
 }
+
+fn is_quote_mark(c: Char) -> Bool { c is '"' | '\'' | '“' | '”' | '‘' | '’' }
 
 pub data Listing {
   lesson: Lesson,
