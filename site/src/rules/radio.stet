@@ -103,6 +103,7 @@ pub fn tune_in(
       }
     }
 
+    // No other way hears any of the episodes so far on an earlier day.
     invariant every other: List<Session> {
       if is_a_way(other, bookings, limit, episodes, from, due) { is_no_later(sessions, other) }
     }

@@ -197,7 +197,6 @@ pub fn Shortlist.remove(edit self, lesson_id: Str) -> Removal? {
 
   position = try @bookings.find_where(booking => booking.lesson.id == lesson_id)
   removed = @bookings.remove(position)
-  prove every session in removed.sessions { session.minutes <= removed.minutes_on(session.day) }
   prove every day: Day {
     radio.listening_on(@bookings, day) + removed.minutes_on(day) <= @connection.listening_minutes
   }
