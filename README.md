@@ -49,7 +49,7 @@ The brief left these open, and the page decides them so:
 - A pack goes on the first plane after it's ready, and the plane has room for any number. Every pack counts as having pictures.
 - An optional extra comes by mail. It never holds a lesson back, and doesn't count as the lesson's pictures.
 - When a connection changes, what still fits stays. Each other lesson tries other airings, then lighter versions, then richer ones, and otherwise comes off the shortlist. If two no longer fit together, the one that's higher on the list stays as it is.
-- A saved shortlist that no longer keeps the rules is refitted in the same way as it's loaded, and an entry that names an unknown lesson, version or pupil comes off. A lesson that was saved twice is only kept once. A notice above the lessons says which moved, switched or came off, at every station, and stays until it's dismissed, which is why it isn't a toast. As after a change of connection, a download that only comes on another night isn't reported. The page also says so if what was saved can't be read at all.
+- A saved shortlist that no longer keeps the rules is refitted in the same way as it's loaded, and an entry that names an unknown lesson, version or pupil comes off. A lesson that was saved twice is only kept once. A notice above the lessons says which moved, switched or came off, at every station, and stays until it's dismissed, which is why it isn't a toast. As after a change of connection, a download that only comes on another night gets no notice, apart from the warning if that changes a sent note. The page also says so if what was saved can't be read at all.
 - The browser's own Print counts as printing the note, while the note is open. Selecting its text and copying that by hand doesn't count, since that may be only a part of it.
 - A saved entry names its version by a number that the version keeps for good, so reordering a lesson's versions changes no booking.
 - Undo puts a lesson back with the airings that it had, and is refused if they no longer keep the rules. Of the lessons that are due on its day, it follows only those that were above it when it came off.
@@ -59,32 +59,34 @@ The brief left these open, and the page decides them so:
 These hold for any lessons and any connection, in calls that return. The claims are in site/src/rules/ unless another folder is named, and the longer proofs are in its proofs/.
 
 - **A shortlist can't break the rules** (shortlist.stet). The downloads that are due by each day fit in the nights up to it, and each finishes by the day that it's due. Every episode is booked at a real airing by the due date, and every pack has a plane by then. No day goes over the listening time, no two broadcasts overlap, and a lesson that needs pictures has a video, slides or a pack. That includes a shortlist that was loaded or rebooked, since those are built by the same functions.
-- **Adding or removing a lesson touches no other booking** (shortlist.stet). If nothing else has changed since a lesson was removed, Undo gives back the very list that there was, and so the same dates.
+- **Adding or removing a lesson touches no other booking** (shortlist.stet). If nothing else has changed since a lesson was removed, Undo gives back the very list that there was, and so the same dates. It also gets its old place if other lessons have only gained names.
+- **A lesson that's held for a pupil is complete by that pupil's date, and by the date that it had** (holding.stet), whatever is added afterward. It names that pupil and everyone that it did, and no other booking changes. Adding only a name always works, and changes nothing else in the list. For an earlier date, the lesson goes last for its day, keeps its version and airings if they fit, and otherwise gets the first version that fits, in the order given above. It's only refused if none would.
 - **A version is offered exactly when it fits** around what's already booked (offers.stet). The shortlist will accept any offer that was worked out from it, and a version is only turned down if no choice of airings would make it fit. Each episode gets the first day that would do. The reason given is a true one, though there may be others. A clash is only blamed if more listening time wouldn't help, and the listening time only if some airings clash with nothing.
 - **The richest version is the first in the lesson's list that fits,** for the cards and for the class's table, and the calendar's counts are of just the lessons that have one (offers.stet, search.stet and reach.stet). A card selects the teacher's pick while that fits, and otherwise the richest. A **Try** date is the first that works, and every later one works too. The table calls a shortlisted lesson late just when a part comes after the date.
 - **Each part is dated on the very day that it comes** (delivery.stet), in every offer and on the shortlist, and none is after the due date. A file has the night that it finishes, with the queue in the order given above. A broadcast has its booked airing, and a pack has the first plane that can take it. An offer keeps its dates when it's added. Whatever the order, the files that are said to have come by a day fit in the nights up to it.
-- **No broadcast comes before the pictures that its lesson needs** (`Schedule` in delivery.stet). The slides finish no later than the day of the first broadcast, and the packs land before that day. A downloaded recording can come before its pictures.
-- **The family's note has a line for every required part, under its own day,** and any other line is for an optional extra on the day that it lands (site/src/note.stet).
-- **Rebooking only drops a lesson that the others leave no room for** (rebooking.stet). A booking stays as it is if it fits beside those above it that stay. Otherwise the lesson gets the first version, in the order given above, that the rest of the new shortlist leaves room for, and it only comes off if there's none. Those others aren't made lighter to save it. No lesson is made up, or changes its pupil or its due date. A shortlist that already suits the connection doesn't change at all. Whether a lesson is said to have stayed, moved, switched or come off is true.
-- **A shortlist of the school's own lessons and pupils loads as it was kept,** and keeping one touches no other station (site/src/school/saved.stet). An entry gets the version that has its number, in whatever order the versions are. Each entry that doesn't load as it was saved gets a notice. A refitted shortlist is held to the household's saved connection, and a known lesson only comes off it if there's no room for any version. Dismissing the notices changes no booking. These stop short of the JSON and the browser's storage.
+- **No broadcast comes before the pictures that its lesson needs** (`Schedule` in delivery.stet). The slides finish no later than the day of the first broadcast, and the packs land before that day. A downloaded recording can come before its pictures, and then the note says to wait.
+- **The family's note has a line for every required part, under its own day,** and any other line is for an optional extra on the day that it lands (site/src/note.stet). A recording's line ends by saying to wait just when pictures that its lesson needs are still to come, and gives the day that the last of them does.
+- **Rebooking only drops a lesson that the others leave no room for** (rebooking.stet). A booking stays as it is if it fits beside those above it that stay. Otherwise the lesson gets the first version, in the order given above, that the rest of the new shortlist leaves room for, and it only comes off if there's none. Those others aren't made lighter to save it. No lesson is made up, or changes its pupils or its due date. A shortlist that already suits the connection doesn't change at all. Whether a lesson is said to have stayed, moved, switched or come off is true.
+- **A shortlist of the school's own lessons and pupils loads as it was kept,** and keeping one touches no other station (site/src/school/saved.stet). An entry gets the version that has its number, in whatever order the versions are. Each entry that doesn't load as it was saved gets a notice. A refitted shortlist is held to the household's saved connection, and a known lesson only comes off it if there's no room for any version. Dismissing the notices changes no booking. Neither that nor keeping a shortlist forgets a note that was sent, and remembering or forgetting one touches no shortlist and no other station's note. These stop short of the JSON and the browser's storage.
 - **No night's downloads go over the allowance, and no day's broadcasts over the listening time,** in the figures that the chart is given. Each figure is that booking's share of the night or the day (satellite.stet and usage.stet).
 
-The claims share a few short definitions with the code, so a slip in one could change both. They say when a version's downloads are due, when a booking is sound, when an episode is on air, when two broadcasts overlap, and on which days a plane lands.
+The claims share a few short definitions with the code, so a slip in one could change both. They say when a version's downloads are due, when a booking is sound, when an episode is on air, when two broadcasts overlap, on which days a plane lands, when a booking has only gained names, and a pupil's place in the station's order.
 
 ## What's only tested
 
-- Those shared definitions, and that a rebooked lesson gets the first airings that would do. Generated tests compare offers and rebooking with a separate model that lives through the month a day at a time.
+- Those shared definitions, and that a lesson that's rebooked or held gets the first airings that would do. Generated tests compare offers, rebooking and holding with a separate model that lives through the month a day at a time.
 - The made-up data: that each lesson's versions go from the richest to the lightest, which lessons need pictures, and that a version's number and a station's id still mean what they did in old saves.
-- The warnings on the cards, the search, and the chart's counts of packs.
+- The warnings on the cards, when a card has **Needed for** and what it says would happen, the search, and the chart's counts of packs.
+- That the shortlist says when a sent note has changed. That covers remembering it on Copy and on either kind of Print, passing over a failed copy, and comparing it with today's note.
 - That the page hands the rules the right pupil, date, shortlist and connection, and saves what they give back. That includes the version that the teacher picks, Undo, that a dismissed notice goes, two tabs taking turns, and the JSON. Also that an open **Change connection** follows what another tab saves, in the fields that weren't edited.
-- Everything that's drawn, and all the wording, including that of the notices and the note. So is that the note has no line twice, and has each optional extra that lands. Page tests read back the figures, lists and charts.
+- Everything that's drawn, and the rest of the wording, including that of the notices and the note. So is that the note has no line twice, has each optional extra that lands, and has the same lines on screen, copied and printed. Page tests read back the figures, lists and charts.
 - That a change outlasts a crash, and that what earlier builds saved still opens. test/crash.mjs kills Chromium two seconds after each kind of change, and starts it again.
 - That the keyboard reaches every tooltip (test/keyboard.mjs). In the chart, the arrow keys go from day to day.
 - That a printout has the whole note and nothing else, with no blank sheet. test/print_note.mjs has Chromium print notes of up to 24 lessons to PDF, and reads back each sheet's text.
 
 ## What's checked as it runs
 
-- That a booking's version is one of its lesson's, as it's saved, and that a pupil belongs to a station.
+- That a booking's version is one of its lesson's, as it's saved, that it names someone, and that a pupil belongs to a station.
 - That saved and typed numbers are in range, and that no total overflows.
 
 ## The code
