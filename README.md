@@ -14,7 +14,9 @@ It's a web page with no server, written in Stet. Stet's pages are experimental, 
 2. Each lesson shows its versions, with the day that each would be complete or the reason that it can't be. The richest one that fits is selected, and you can pick a lighter one.
 3. Add a lesson to the shortlist. That uses up data and listening time, so other lessons switch to lighter versions or drop out. Each card warns of that beforehand, for the lessons in the current search, and also if another lesson would lose the version that you picked.
 4. If a brother or sister needs a shortlisted lesson too, or it's needed sooner, pick that pupil and date, and press the button on its card, such as **Needed for Tom by Mon 8 Feb**. The card says beforehand what the lesson would become and when it would be complete, or that it can't reach that pupil by then.
-5. Print or copy the **Note for the family**, which says what comes on each day.
+5. If a lesson has dropped out, has switched, or is listed but can't reach the pupil by the date, press **Make room** on its card. That lists the ways to fit it in by changing one other listed lesson, and nothing changes until you choose one. **It only ever changes one other lesson.** If it would take two, there's no button, and you can free some room yourself with **Change**.
+6. **Change**, on a shortlist entry, sets its due date, its pupils and its version.
+7. Print or copy the **Note for the family**, which says what comes on each day.
 
 **For the whole class** compares all five stations. **Change connection** cuts an allowance or floods an airstrip, and shows what that would do to the shortlist before you save. Shortlists, connections and the notes that were sent are kept in the browser, and outlast a crash of it.
 
@@ -25,13 +27,21 @@ It's a web page with no server, written in Stet. Stet's pages are experimental, 
 - A lesson that depends on pictures is never offered as audio alone.
 - If such a lesson is heard on the radio, its pictures are in the house before its first broadcast, whatever is added, undone, changed or loaded. A download that finishes on a day came overnight, so it's there for that day's broadcast. A plane has no set hour, so a pack counts from the day after it lands.
 - A listed lesson is complete by the date on which each pupil named on it needs it, whatever is added afterward.
+- Making room changes only the two lessons that the way names, just as it said. No lesson comes off, loses a name or misses its due date.
+- A way to make room is offered for every listed lesson whose change alone would do.
+- After Make room, Change or Undo, the shortlist keeps all of these rules.
 - The note never lists a recording ahead of the pictures that it needs without saying to wait. If the slides finish on a later day, or a pack lands on that day or later, the recording's line ends with the day that the last comes, as in “Wait for the pictures on Fri 19 Feb.” Optional extras don't count.
 - If the note differs from the one that was last printed or copied, and that hasn't been dismissed, the station's shortlist says so.
 
 The owner has decided these:
 
 - **Needed for** names that pupil too, in the station's order, and the earlier due date holds. The lesson keeps its version and airings if they fit, and otherwise tries others as after a change of connection. Other lessons keep their versions, airings and due dates.
-- A lesson that's moved or switched, or whose due date changes, goes last for its day. Adding only a name moves nothing.
+- **Make room** gives a lesson that has dropped out the version that its card would then select, one that has switched the version that it switched from, and a listed one what **Needed for** would then give it.
+- The lesson that gives way keeps its pupils and due date. It tries other airings of its version, then lighter versions, then richer ones, each at its earliest airings first, and takes the first with which both lessons fit. Ways that only move a broadcast come first, and otherwise they're in the shortlist's order. The changed lesson goes last for its day, and then the wanted lesson goes last for its own.
+- Undo after Make room puts both lessons back as they were. If either has been changed or removed since, or the old bookings no longer fit, it says so and changes nothing.
+- **Change** only saves a version that fits around the other lessons, with at least one pupil named. It switches nothing by itself. The same version keeps its airings if they fit, and otherwise takes the first that do.
+- Both dialogs follow what another tab saves. A choice does what was shown, or else says why and does nothing.
+- A lesson that's moved or switched, or whose due date changes, goes last for its day. Changing only names, or nothing, moves nothing.
 - The warning about the note outlasts a reload. It goes when the note is printed or copied again, when it reads as it did, or on **Dismiss**, which forgets that note. A failed copy doesn't count. A cancelled Print counts, since a browser doesn't say whether anything was printed.
 - A change of connection never lightens a booking that still fits, even to save another.
 - Of two saves within milliseconds, in two tabs, one may be lost. What's left keeps the rules.
@@ -41,18 +51,21 @@ The owner has decided these:
 The brief left these open, and the page decides them so:
 
 - A part that arrives on the due date is on time.
-- Brothers and sisters share one shortlist, one allowance and one radio. A lesson is sent to a household once. It has one due date, so a name or an earlier date can only be taken back by removing the lesson and adding it again. Until a pupil is named on it, the day that their card or the class's table shows is only the day that it's now expected.
+- Brothers and sisters share one shortlist, one allowance and one radio. A lesson is sent to a household once. It has one due date, so a later one that's set by **Change** is later for everyone who's named. Until a pupil is named on it, the day that their card or the class's table shows is only the day that it's now expected.
 - The allowance is nightly, and doesn't carry over. A download resumes the next night, and the earliest due date goes first. So an urgent lesson can delay another, but never past that one's due date.
 - Slides that go with a broadcast are due on the broadcast's day, and take their turn among the downloads by that day. Between downloads that are due on the same day, the lesson that's due sooner goes first, and then the one that was added first. A version's downloads travel together, so a recording that came with such slides would be due with them, though no lesson has one today.
 - Listening time is the minutes a day that a household can spend at the radio. A downloaded recording doesn't use it.
-- Broadcasts repeat weekly, and a serial is heard in order, on separate days. A lesson takes the first airings that are free, and for which any pictures that it needs can be there without making anything else late. They aren't moved to make room for another lesson. If every part could come by the due date but no such airing is left, the reason given is that the pictures would miss the broadcast.
+- Broadcasts repeat weekly, and a serial is heard in order, on separate days. A lesson takes the first airings that are free, and for which any pictures that it needs can be there without making anything else late. They're only moved for another lesson if you choose that under **Make room**. If every part could come by the due date but no such airing is left, the reason given is that the pictures would miss the broadcast.
 - A pack goes on the first plane after it's ready, and the plane has room for any number. Every pack counts as having pictures.
 - An optional extra comes by mail. It never holds a lesson back, and doesn't count as the lesson's pictures.
 - When a connection changes, what still fits stays. Each other lesson tries other airings, then lighter versions, then richer ones, and otherwise comes off the shortlist. If two no longer fit together, the one that's higher on the list stays as it is.
 - A saved shortlist that no longer keeps the rules is refitted in the same way as it's loaded, and an entry that names an unknown lesson, version or pupil comes off. A lesson that was saved twice is only kept once. A notice above the lessons says which moved, switched or came off, at every station, and stays until it's dismissed, which is why it isn't a toast. As after a change of connection, a download that only comes on another night gets no notice, apart from the warning if that changes a sent note. The page also says so if what was saved can't be read at all.
 - The browser's own Print counts as printing the note, while the note is open. Selecting its text and copying that by hand doesn't count, since that may be only a part of it.
 - A saved entry names its version by a number that the version keeps for good, so reordering a lesson's versions changes no booking.
-- Undo puts a lesson back with the airings that it had, and is refused if they no longer keep the rules. Of the lessons that are due on its day, it follows only those that were above it when it came off.
+- Undo puts a lesson back with the airings that it had, and is refused if they no longer keep the rules. Of the lessons that are due on its day, it follows only those that were above it when it came off, whatever names they've gained or lost.
+- A serial's earliest airings are those with the earliest first episode, then the earliest second, and so on.
+- Undo after Make room goes by how the two lessons are now. So it works again if one was changed and then changed back. Each returns to its place as it would after Remove.
+- An open **Change** follows another tab in whatever you haven't edited, name by name. If a tab's save is so recent that a dialog hasn't shown it yet, the choice is refused and the dialog stays open, even if that save didn't affect it.
 
 ## What's proved
 
