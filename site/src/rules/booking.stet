@@ -64,9 +64,9 @@ pub fn Booking.clashes_with(self, other: Session) -> Bool {
   @sessions.any(session => session.overlaps(other))
 }
 
-// Whether this is that booking still, for the same pupils or more.
-pub fn Booking.only_adds_names_to(self, was: Booking) -> Bool {
-  self == Booking { ..was, pupils: @pupils } and was.pupils.all(pupil => @pupils.has(pupil))
+// Whether this is that booking still, whoever it's now for.
+pub fn Booking.is_same_but_for_names(self, was: Booking) -> Bool {
+  self == Booking { ..was, pupils: @pupils }
 }
 
 // A broadcast is live, so a lesson that needs pictures has to have them by its first one.

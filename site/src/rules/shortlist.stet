@@ -160,7 +160,7 @@ pub fn Shortlist.name_pupils(edit self, place: Size, pupils: Pupils) {
 pub data Removal { booking: Booking, above: List<Booking> }
 
 fn Removal.was_below(self, other: Booking) -> Bool {
-  @above.any(was => other.only_adds_names_to(was))
+  @above.any(was => other.is_same_but_for_names(was))
 }
 
 spec fn is_taken_from(before: [Booking], removal: Removal, after: [Booking]) -> Bool {
@@ -171,12 +171,12 @@ spec fn is_taken_from(before: [Booking], removal: Removal, after: [Booking]) -> 
     and after == before.without(place)
 }
 
-spec fn only_gained_names_since(before: [Booking], removal: Removal, now: [Booking]) -> Bool {
+spec fn only_names_changed_since(before: [Booking], removal: Removal, now: [Booking]) -> Bool {
   if removal.above.size >= before.size { return false }
   rest = before.without(removal.above.size)
   is_taken_from(before, removal, rest)
     and now.size == rest.size
-    and (every i, other in now { other.only_adds_names_to(rest[i]) })
+    and (every i, other in now { other.is_same_but_for_names(rest[i]) })
 }
 
 pub fn Shortlist.remove(edit self, lesson_id: Str) -> Removal? {
@@ -218,9 +218,9 @@ pub fn Shortlist.put_back(edit self, removal: Removal) -> Bool {
     }
   }
 
-  // It gets its old place too if all that has changed is that the others have gained names.
+  // It gets its old place too if all that has changed is who the others are for.
   claim every before: Shortlist {
-    if result and only_gained_names_since(before.bookings, removal, old @bookings) {
+    if result and only_names_changed_since(before.bookings, removal, old @bookings) {
       @bookings
         == (old @bookings)[..removal.above.size]
           + [removal.booking]
@@ -234,18 +234,18 @@ pub fn Shortlist.put_back(edit self, removal: Removal) -> Bool {
     other => other.due > booking.due or (other.due == booking.due and not removal.was_below(other))
   ) else @bookings.size
   prove every before: Shortlist {
-    if only_gained_names_since(before.bookings, removal, @bookings) {
+    if only_names_changed_since(before.bookings, removal, @bookings) {
       position == removal.above.size
     }
   } by {
-    prove if only_gained_names_since(before.bookings, removal, @bookings) {
+    prove if only_names_changed_since(before.bookings, removal, @bookings) {
       every i, other in @bookings { removal.was_below(other) == (i < removal.above.size) }
     }
   }
 
   prove every before: Shortlist {
     if is_taken_from(before.bookings, removal, @bookings) {
-      only_gained_names_since(before.bookings, removal, @bookings)
+      only_names_changed_since(before.bookings, removal, @bookings)
     }
   }
 

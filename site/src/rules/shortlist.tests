@@ -72,3 +72,13 @@ test "removals that are undone in reverse get their places back, ahead of a late
   expect shortlist.put_back(second) and shortlist.put_back(first)
   expect ids(shortlist) == ["urgent", "a", "b", "c", "new"]
 }
+
+test "a removal that's undone still follows a lesson that has lost a name" {
+  var shortlist = Shortlist(Connection { nightly_megabytes: 50 })
+  expect shortlist.add(Booking { ..video_booking("a", 9, 3), pupils: ["Ruby", "Tom"] })
+  expect shortlist.add(video_booking("b", 9, 3))
+  removal = shortlist.remove("b") else panic("it's listed")
+  shortlist.name_pupils(0, ["Tom"])
+  expect shortlist.put_back(removal)
+  expect ids(shortlist) == ["a", "b"]
+}
