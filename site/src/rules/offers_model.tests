@@ -1,4 +1,4 @@
-// Compares offers, rebooking and holding with a slow model that lives through the month a day at a
+// Compares offers and each kind of change with a slow model that lives through the month a day at a
 // time. The model shares no code with the rules, so keep it that way.
 import ../school/library
 import ../school/versions { at, audio, radio, serial, with_pack, with_slides }
@@ -10,6 +10,7 @@ import ./holding { Need, hold }
 import ./lesson { Episode, Lesson, Pack, Version }
 import ./offers { Request, consider }
 import ./rebooking { rebook }
+import ./revising { revise }
 import ./samples { lesson_of }
 import ./shortlist { Shortlist }
 
@@ -281,13 +282,7 @@ test "each child has a lesson by the date that was granted, and each hold fares 
   wishes: [Wish; 24],
 ) {
   set_time_limit(120s)
-  connection = Connection {
-    nightly_megabytes: limits.nightly,
-    listening_minutes: 20 + limits.listening % 50,
-    mail_day: limits.mail_day,
-    airstrip_opens: limits.airstrip_opens,
-  }
-
+  connection = connection_with(limits)
   var shortlist = Shortlist(connection), booked = List<Booking>(), granted = List<(Text, Need)>()
   for wish in wishes {
     lesson = drawn_lesson(wish.lesson % 18)
@@ -329,5 +324,64 @@ test "each child has a lesson by the date that was granted, and each hold fares 
         expect schedule.booking.pupils.has(promise.pupil) and schedule.complete_on() <= promise.due
       }
     }
+  }
+}
+
+fn connection_with(limits: Limits) -> Connection {
+  Connection {
+    nightly_megabytes: limits.nightly,
+    listening_minutes: 20 + limits.listening % 50,
+    mail_day: limits.mail_day,
+    airstrip_opens: limits.airstrip_opens,
+  }
+}
+
+test "a lesson that's changed fares as the model says, and no other changes" (
+  limits: Limits,
+  wishes: [Wish; 24],
+) {
+  set_time_limit(120s)
+  connection = connection_with(limits)
+  var shortlist = Shortlist(connection), booked = List<Booking>()
+  for wish in wishes {
+    lesson = drawn_lesson(wish.lesson % 12)
+    version = lesson.versions[Int(wish.version) % lesson.versions.size]
+    pupils: List<Text> = [household[wish.pupil % 3]]
+    if booked.find_where(booking => booking.lesson == lesson) is some(at) {
+      (was, others) = (copy booked[at], booked.filter(other => other.lesson != lesson))
+
+      // A drawn date would seldom be the one that it has.
+      due = if wish.pupil % 2 == 0 { was.due } else { wish.due }
+      wanted = Booking { ..was, pupils, due }
+      place = shortlist.bookings.find(was) else panic("it came off")
+      revision = revise(shortlist, place, Request { pupils, due }, version)
+      :fits(revised) = revision else {
+        expect arrival(connection, others, lesson, version, due) is none
+        continue
+      }
+
+      if version == was.version and due == was.due {
+        booked[at] = wanted
+      } else if version == was.version
+          and was.sessions.all(session => session.day <= due)
+          and still_fits(connection, others, wanted) {
+        booked = others + [wanted]
+      } else {
+        now = revised.bookings.first_where(other => other.lesson == lesson) else panic("it's gone")
+        expect now.sessions.map(session => Int(session.day))
+          == arrival(connection, others, lesson, version, due)?.heard
+        booked = others + [Booking { ..wanted, version, sessions: now.sessions }]
+      }
+
+      shortlist = copy revised
+    } else {
+      :offered(offer) =
+        consider(shortlist, Request { pupils, due: wish.due }, lesson, version) else continue
+      expect shortlist.add(offer.booking)
+      booked.push(offer.booking)
+    }
+
+    expect shortlist.bookings == booked.sorted_by(booking => booking.due)
+    expect_same_downloads(shortlist, booked)
   }
 }
