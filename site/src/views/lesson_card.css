@@ -19,30 +19,6 @@ h3 { font: 600 1.15rem var(--font-heading) }
 .complete small, .never { color: var(--muted-foreground); font-size: .78rem }
 .complete b { font-size: 1.05rem }
 
-.versions { display: flex; flex-wrap: wrap; gap: .4rem }
-.version {
-  position: relative;
-  display: grid;
-  gap: 0;
-  align-content: start;
-  padding: .35rem .65rem;
-  border: 1px solid var(--input);
-  border-radius: 8px;
-  font-size: .85rem;
-  line-height: 1.35;
-}
-.version b { font-weight: 600 }
-.version small { color: var(--muted-foreground); font-size: .75rem }
-.version input { position: absolute; inset: 0; width: 100%; height: 100%; margin: 0; opacity: 0; cursor: pointer }
-label.version:hover { border-color: var(--primary) }
-.version:has(:checked) {
-  border-color: var(--primary);
-  background: color-mix(in srgb, var(--primary) 9%, var(--card));
-  box-shadow: inset 0 0 0 1px var(--primary);
-}
-.version:has(:focus-visible) { outline: 2px solid var(--ring); outline-offset: 2px }
-.blocked { border-color: transparent; background: var(--muted); color: var(--muted-foreground) }
-
 footer { display: flex; flex-wrap: wrap; gap: .5rem 1rem; align-items: center; justify-content: space-between }
 footer button { border: 1px solid var(--primary); background: none; color: var(--primary-text) }
 footer button:hover { background: var(--primary); color: var(--primary-foreground) }
@@ -74,5 +50,4 @@ details p { margin: 0 }
 
 @media (width <= 520px) {
   .listed p { flex-basis: 100% }
-  .versions { display: grid; grid-template-columns: 1fr 1fr }
 }

@@ -5,11 +5,12 @@ import ../rules/booking { Booking }
 import ../rules/calendar { date_text }
 import ../rules/delivery { Schedule, schedule_of }
 import ../rules/holding { hold }
-import ../rules/lesson { Lesson, Version }
-import ../rules/offers { Obstacle, earliest_due }
+import ../rules/lesson { Lesson }
+import ../rules/offers { earliest_due }
 import ../rules/search { Listing, knock_on }
 import ../wording
 import ./journey { Journey }
+import ./version_choices { VersionChoices }
 
 pub view OfferCard(listing: Listing) {
   live position = listing.chosen()
@@ -30,26 +31,12 @@ pub view OfferCard(listing: Listing) {
       <p class="complete"><small>"Complete"</small> " " <b>{date_text(offer.complete_on())}</b></p>
     </header>
     if listing.is_squeezed() { <Squeezed listing={listing}/> }
-    <div class="versions" role="radiogroup" aria-label="Versions of {lesson.title}">
-      for i, version in lesson.versions key i {
-        match listing.outcomes[i] {
-          :blocked(obstacle) => <Blocked version={version} obstacle={obstacle}/>
-          :offered(schedule) => {
-            <label class="version">
-              <input
-                type="radio"
-                name="version-{lesson.id}"
-                aria-label="{lesson.title}: {wording.version_name(version)}"
-                checked={@position == i}
-                on.change={planner.pick_version(lesson.id, i)}
-              />
-              <b>{wording.version_name(version)}</b> " "
-              <small>"{wording.cost(version)} · {schedule.complete_on()} Feb"</small>
-            </label>
-          }
-        }
-      }
-    </div>
+    <VersionChoices
+      lesson={lesson}
+      outcomes={listing.outcomes}
+      selected={@position}
+      on.pick={planner.pick_version(lesson.id, value)}
+    />
     <Journey schedule={offer} connection={planner.shortlist.connection}/>
     <AddRow offer={offer}/>
   </li>
@@ -152,13 +139,7 @@ pub view MissedCard(listing: Listing) {
       }
     </header>
     if listing.is_squeezed() { <Squeezed listing={listing}/> }
-    <div class="versions">
-      for i, version in lesson.versions key i {
-        if listing.outcomes[i] is :blocked(obstacle) {
-          <Blocked version={version} obstacle={obstacle}/>
-        }
-      }
-    </div>
+    <VersionChoices lesson={lesson} outcomes={listing.outcomes} selected={none}/>
   </li>
 }
 
@@ -183,11 +164,5 @@ view Squeezed(listing: Listing) {
     } else {
       <Icon name={icons.circle_slash}/>"Dropped out, since the shortlist leaves no room for it"
     }
-  </p>
-}
-
-view Blocked(version: Version, obstacle: Obstacle) {
-  <p class="version blocked">
-    <s>{wording.version_name(version)}</s> " " <small>{wording.obstacle(obstacle)}</small>
   </p>
 }
