@@ -83,3 +83,12 @@ pub fn put_back(station: Station, removal: Removal) -> Bool {
 pub fn reconnect(station: Station, connection: Connection) {
   change(saved => saved.keep(station, rebook(saved.shortlist(station).bookings, connection)))
 }
+
+// Saves a change that was worked out from `shown`. Returns false if that's no longer what's saved.
+pub fn replace(station: Station, shown: Shortlist, changed: Shortlist) -> Bool {
+  change(saved => {
+    if saved.shortlist(station) != shown { return false }
+    saved.keep(station, changed)
+    true
+  })
+}

@@ -8,6 +8,7 @@ import ./rules/holding { Need }
 import ./rules/lesson { Lesson, Topic }
 import ./rules/offers { Request }
 import ./rules/search
+import ./rules/shortlist { Shortlist }
 import ./school/library
 import ./school/stations { Station }
 import ./wording
@@ -68,6 +69,19 @@ pub fn hold(lesson: Lesson) {
   if not households.hold(@station, lesson.id, @need) {
     toasts.show("“{lesson.title}” {wording.out_of_reach(@need)}.", kind: :warning)
   }
+}
+
+// Makes the change that a dialog showed. Returns false, and says why, if that was out of date.
+pub fn replace(home: Station, shown: Shortlist, changed: Shortlist) -> Bool {
+  is_saved = households.replace(home, shown, changed)
+  if not is_saved {
+    toasts.show(
+      "That wasn't saved, since another tab has just changed the shortlist.",
+      kind: :warning,
+    )
+  }
+
+  is_saved
 }
 
 pub action remove(lesson_id: Text) {

@@ -1,6 +1,6 @@
 // Holding a shortlisted lesson to the date on which a brother or sister needs it.
 import test_tabs { BrowserTab, css, open_tab }
-import ./steps { add_as, card, note, open_for, shortlisted }
+import ./steps { add_as, card, entries, note, open_for, shortlisted }
 
 with test_tabs
 
@@ -12,8 +12,6 @@ fn pick(tab: BrowserTab, pupil: Str, due: Str) {
   tab.click(pupil)
   tab.click("Due {due}")
 }
-
-fn entries(tab: BrowserTab) -> List<Text> { tab.texts(css(".entries small")) }
 
 test "a lesson that Tom needs sooner than Ruby can't slip past his date" {
   tab = open_for("Ruby", "Sun 28 Feb")

@@ -73,9 +73,9 @@ pub fn refusal(booking: Booking, reason: Refusal) -> Text {
   }
 }
 
-// What holding a lesson would make of it.
-pub fn if_held(was: Booking, held: Schedule) -> Text {
-  (now, name) = (held.booking, version_name(held.booking.version))
+// What holding or changing a lesson would make of it.
+pub fn if_changed(was: Booking, changed: Schedule) -> Text {
+  (now, name) = (changed.booking, version_name(changed.booking.version))
   change = if now.version != was.version {
     "become {name}"
   } else if now.sessions != was.sessions {
@@ -84,7 +84,7 @@ pub fn if_held(was: Booking, held: Schedule) -> Text {
     "stay {name}"
   }
 
-  "It would {change}, complete {date_text(held.complete_on())}."
+  "It would {change}, complete {date_text(changed.complete_on())}."
 }
 
 pub fn out_of_reach(need: Need) -> Text { "can't reach {need.pupil} by {date_text(need.due)}" }

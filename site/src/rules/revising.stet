@@ -1,7 +1,8 @@
 // Changes one shortlisted lesson's due date, pupils or version, and leaves the others alone.
 import ./booking { Booking }
+import ./delivery { schedule_of }
 import ./lesson { Version }
-import ./offers { Obstacle, Request, consider }
+import ./offers { Obstacle, Outcome, Request, consider }
 import ./shortlist { Shortlist }
 
 pub type Revision = fits(Shortlist) | blocked(Obstacle)
@@ -26,4 +27,12 @@ pub fn revise(shortlist: Shortlist, place: Size, request: Request, version: Vers
   }
 
   :fits(revised)
+}
+
+// When the lesson would come, or what stops it.
+pub fn Revision.outcome_for(self, lesson_id: Str) -> Outcome {
+  match self {
+    :fits(revised) => :offered(schedule_of(revised, lesson_id) else panic("it's still listed"))
+    :blocked(obstacle) => :blocked(obstacle)
+  }
 }

@@ -103,7 +103,7 @@ view HoldRow(booking: Booking) {
         class.costly={schedule.booking.version != booking.version}
         id="if-held-{id}"
       >
-        {wording.if_held(booking, schedule)}
+        {wording.if_changed(booking, schedule)}
       </span>
       <button
         class="small"

@@ -11,7 +11,9 @@ h2 { font-size: 1.15rem }
 
 .entries { margin: 0; padding: 0; list-style: none; outline: none }
 .entries:empty { display: none }
-li { display: flex; gap: .5rem; align-items: start; justify-content: space-between; margin: 0; padding: .55rem 0; border-top: 1px solid var(--border) }
+li { display: flex; align-items: start; margin: 0; padding: .55rem 0; border-top: 1px solid var(--border) }
+li > div { flex: 1 }
+li > button:not(.icon) { padding-inline: .4rem }
 li b { font-size: .92rem; font-weight: 600 }
 li small { display: flex; gap: .3rem; align-items: center; color: var(--muted-foreground); font-size: .78rem }
 

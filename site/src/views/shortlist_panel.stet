@@ -2,9 +2,11 @@
 import icons { Icon }
 import ../households
 import ../planner
+import ../rules/booking { Booking }
 import ../rules/calendar { date_text }
 import ../rules/delivery { Schedule }
 import ../wording
+import ./change_dialog { ChangeDialog }
 import ./connection_dialog { ConnectionDialog }
 import ./month_chart { MonthChart }
 import ./note_dialog { NoteDialog }
@@ -13,6 +15,7 @@ import ./symbols { ChannelIcons }
 pub view ShortlistPanel() {
   var is_editing = false
   var is_reading_note = false
+  var changing: Booking? = none
 
   <aside class="panel" id="shortlist" aria-label="Shortlist">
     <header>
@@ -26,7 +29,7 @@ pub view ShortlistPanel() {
     <MonthChart/>
     <ul class="entries" tabindex="-1">
       for schedule in planner.schedules key schedule.booking.lesson.id {
-        <Entry schedule={schedule}/>
+        <Entry schedule={schedule} on.change={@changing = schedule.booking}/>
       }
     </ul>
     if planner.schedules.is_empty() {
@@ -51,6 +54,14 @@ pub view ShortlistPanel() {
       station={planner.station}
       shortlist={planner.shortlist}
       on.close={@is_reading_note = false}
+    />
+  }
+  if @changing is some(booking) {
+    <ChangeDialog
+      station={planner.station}
+      shortlist={planner.shortlist}
+      opened={booking}
+      on.close={@changing = none}
     />
   }
   if @is_editing {
@@ -86,7 +97,7 @@ pub view ShortlistBar() {
   </button>
 }
 
-view Entry(schedule: Schedule) {
+view Entry(schedule: Schedule, on.change) {
   booking = schedule.booking
 
   <li>
@@ -100,6 +111,9 @@ view Entry(schedule: Schedule) {
         "Complete {date_text(schedule.complete_on())} · due {date_text(booking.due)}"
       </small>
     </div>
+    <button class="ghost small" aria-label="Change {booking.lesson.title}" on.click={on.change()}>
+      "Change"
+    </button>
     <button
       class="ghost icon small"
       aria-label="Remove {booking.lesson.title}"

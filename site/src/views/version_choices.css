@@ -21,6 +21,7 @@ label.version:hover { border-color: var(--primary) }
 }
 .version:has(:focus-visible) { outline: 2px solid var(--ring); outline-offset: 2px }
 .blocked { border-color: transparent; background: var(--muted); color: var(--muted-foreground) }
+.blocked.selected { border: 1px dashed var(--primary) }
 
 @media (width <= 520px) {
   .versions { display: grid; grid-template-columns: 1fr 1fr }

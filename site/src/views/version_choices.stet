@@ -15,7 +15,9 @@ pub view VersionChoices(lesson: Lesson, outcomes: [Outcome], selected: Size?, on
       name = wording.version_name(version)
       match outcomes[i] {
         :blocked(obstacle) => {
-          <p class="version blocked"><s>{name}</s> " " <small>{wording.obstacle(obstacle)}</small></p>
+          <p class="version blocked" class.selected={selected == i}>
+            <s>{name}</s> " " <small>{wording.obstacle(obstacle)}</small>
+          </p>
         }
         :offered(schedule) => {
           <label class="version">
