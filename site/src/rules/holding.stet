@@ -83,8 +83,12 @@ fn with_best_fit(take rest: Shortlist, wanted: Booking) -> Shortlist? {
       })
   }
 
-  if not rest.add(wanted) { _ = rest.add(try substitute(rest, wanted)) }
+  _ = rest.add(try best_fit(rest, wanted))
   rest
+}
+
+pub fn best_fit(rest: Shortlist, wanted: Booking) -> Booking? {
+  if rest.has_room_for(wanted) { wanted } else { substitute(rest, wanted) }
 }
 
 // The lesson keeps its version and airings if they fit, and otherwise gets the next best.
@@ -110,7 +114,7 @@ spec fn is_brought_forward(
 }
 
 // These pupils and the one in need.
-fn Need.joining(self, pupils: Pupils) -> Pupils {
+pub fn Need.joining(self, pupils: Pupils) -> Pupils {
   claim if pupils.has(@pupil) {
     result == pupils
   } else {

@@ -1,5 +1,5 @@
-// A household has one radio, and only so long each day to sit at it. Once a broadcast is booked it
-// stays where it is, since the family will have planned their day around it.
+// A household has one radio, and only so long each day to sit at it. Adding a lesson never moves a
+// broadcast that's booked, since the family will have planned their day around it.
 import ./booking { Booking, Session, hears_all }
 import ./calendar { Day, weekday_of }
 import ./connection { ListeningTime }
@@ -114,6 +114,32 @@ pub fn tune_in(
   }
 
   sessions
+}
+
+// Every choice of sessions for the episodes, free or not, with the earliest first.
+pub fn all_airings(episodes: [Episode], due: Day) -> List<List<Session>> {
+  last = episodes.last() else return [[]]
+  var found = List<List<Session>>()
+  for earlier in all_airings(episodes[..episodes.size - 1], due) {
+    for session in airings_of(last, due) {
+      if earlier.all(heard => heard.day < session.day) { found.push(earlier + [session]) }
+    }
+  }
+
+  found.sorted()
+}
+
+fn airings_of(episode: Episode, due: Day) -> List<Session> {
+  var found = List<Session>()
+  for day in 1..=due {
+    for slot in episode.slots {
+      if slot.weekday == weekday_of(day) {
+        found.push(Session { day, start: slot.start, minutes: episode.minutes })
+      }
+    }
+  }
+
+  found
 }
 
 // A lesson has at most one session a day, so if each of them fits by itself, they all fit together.

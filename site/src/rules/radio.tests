@@ -22,3 +22,16 @@ test "episodes are heard in order, on separate days" {
   expect days(tune_in([], 60, [first, second], 28)) == [5, 9]
   expect tune_in([], 60, [first, second], 8) is none
 }
+
+test "all of a serial's airings are listed by its first episode, and then by its second" {
+  (first, second) = (episode(10, [(:friday, 540), (:monday, 540)]), episode(10, [(:friday, 600)]))
+  expect all_airings([first, second], 12).map(sessions => days(sessions))
+    == [[1, 5], [1, 12], [5, 12], [8, 12]]
+  expect all_airings([first, second], 4).is_empty()
+  expect all_airings([], 1) == [[]]
+}
+
+test "of two airings on one day, the earlier hour is listed first" {
+  talk = episode(10, [(:monday, 840), (:monday, 540)])
+  expect all_airings([talk], 7).map(sessions => Int(sessions[0].start)) == [540, 840]
+}

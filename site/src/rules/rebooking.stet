@@ -164,18 +164,22 @@ pub fn substitute(shortlist: Shortlist, booking: Booking) -> Booking? {
       and can_take(shortlist, other)
   }
 
-  (request, versions) =
-    (Request { pupils: booking.pupils, due: booking.due }, booking.lesson.versions)
-
-  // If the lesson no longer has that version, start from its richest.
-  position = versions.find(booking.version) else 0
-  for version in versions[position..] + versions[..position].reversed() {
+  request = Request { pupils: booking.pupils, due: booking.due }
+  for version in versions_to_try(booking) {
     if consider(shortlist, request, booking.lesson, version) is :offered(offer) {
       return offer.booking
     }
   }
 
   none
+}
+
+pub fn versions_to_try(booking: Booking) -> List<Version> {
+  versions = booking.lesson.versions
+
+  // If the lesson no longer has that version, start from its richest.
+  position = versions.find(booking.version) else 0
+  versions[position..] + versions[..position].reversed()
 }
 
 pub type Fate =

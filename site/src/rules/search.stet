@@ -47,7 +47,7 @@ spec fn is_choice(
 }
 
 // What a card would select, without working out every version.
-fn choose(shortlist: Shortlist, request: Request, lesson: Lesson, pick: Size?) -> Size? {
+pub fn choose(shortlist: Shortlist, request: Request, lesson: Lesson, pick: Size?) -> Size? {
   claim is_choice(result, pick, shortlist, request, lesson)
 
   if pick is some(at) and lesson.versions.get(at) is some(version) {

@@ -93,7 +93,7 @@ pub spec fn can_take(shortlist: Shortlist, booking: Booking) -> Bool {
   fits_beside(shortlist.bookings, shortlist.connection, booking)
 }
 
-fn Shortlist.has_room_for(self, booking: Booking) -> Bool {
+pub fn Shortlist.has_room_for(self, booking: Booking) -> Bool {
   claim result == can_take(self, booking)
 
   not @has(booking.lesson.id)
