@@ -2,7 +2,7 @@
 // time. The model shares no code with the rules, so keep it that way.
 import ../school/library
 import ../school/versions { at, audio, radio, serial, with_pack, with_slides }
-import ./booking { Booking }
+import ./booking { Booking, Session }
 import ./calendar { Day, Weekday }
 import ./connection { Connection }
 import ./delivery { schedules }
@@ -11,6 +11,7 @@ import ./lesson { Episode, Lesson, Pack, Version }
 import ./offers { Request, consider }
 import ./rebooking { rebook }
 import ./revising { revise }
+import ./room { has_a_way, want_of, ways }
 import ./samples { lesson_of }
 import ./shortlist { Shortlist }
 
@@ -204,7 +205,7 @@ fn still_fits(connection: Connection, booked: [Booking], booking: Booking) -> Bo
   ) and run_the_dish(jobs_for(booked + [booking]), connection.nightly_megabytes) is not none
 }
 
-fn next_best(connection: Connection, booked: [Booking], was: Booking) -> (Version, List<Int>)? {
+fn lighter_then_richer(was: Booking) -> List<Version> {
   var lighter = List<Version>(), richer = List<Version>()
   for version in was.lesson.versions {
     if version == was.version or not lighter.is_empty() {
@@ -214,7 +215,11 @@ fn next_best(connection: Connection, booked: [Booking], was: Booking) -> (Versio
     }
   }
 
-  for version in lighter + richer {
+  lighter + richer
+}
+
+fn next_best(connection: Connection, booked: [Booking], was: Booking) -> (Version, List<Int>)? {
+  for version in lighter_then_richer(was) {
     if arrival(connection, booked, was.lesson, version, was.due) is some(found) {
       return (version, found.heard)
     }
@@ -379,6 +384,136 @@ test "a lesson that's changed fares as the model says, and no other changes" (
         consider(shortlist, Request { pupils, due: wish.due }, lesson, version) else continue
       expect shortlist.add(offer.booking)
       booked.push(offer.booking)
+    }
+
+    expect shortlist.bookings == booked.sorted_by(booking => booking.due)
+    expect_same_downloads(shortlist, booked)
+  }
+}
+
+fn heard_on(days: [Int], version: Version, take booking: Booking) -> Booking {
+  (booking.version, booking.sessions) = (version, [])
+  for i, day in days {
+    episode = version.episodes[i]
+    slot = episode.slots.first_where(slot => Int(slot.weekday) == (day - 1) % 7)
+      else panic("it's off the air")
+    booking.sessions.push(Session { day, start: slot.start, minutes: episode.minutes })
+  }
+
+  booking
+}
+
+// The lesson in the first of these versions that would arrive.
+fn first_of(
+  versions: [Version],
+  connection: Connection,
+  booked: [Booking],
+  asked: Booking,
+) -> Booking? {
+  for version in versions {
+    found = arrival(connection, booked, asked.lesson, version, asked.due) else continue
+    return heard_on(found.heard, version, asked)
+  }
+
+  none
+}
+
+// What the card would add or hold. If the lesson isn't listed, `asked` has the picked version.
+fn on_the_card(
+  connection: Connection,
+  others: [Booking],
+  asked: Booking,
+  is_listed: Bool,
+) -> Booking? {
+  if not is_listed {
+    return first_of([asked.version] + asked.lesson.versions, connection, others, asked)
+  }
+
+  is_in_time = asked.sessions.all(session => session.day <= asked.due)
+  if is_in_time and still_fits(connection, others, asked) { return asked }
+  first_of(lighter_then_richer(asked), connection, others, asked)
+}
+
+// Each changed booking, with what the wanted lesson gets.
+fn model_ways(
+  connection: Connection,
+  booked: [Booking],
+  asked: Booking,
+) -> List<(Booking, Booking)> {
+  is_listed = booked.any(other => other.lesson == asked.lesson)
+  rest = booked.filter(other => other.lesson != asked.lesson)
+  now = on_the_card(connection, rest, asked, is_listed)
+  alone = on_the_card(connection, [], asked, is_listed) else return []
+  if now is some(offer) and (is_listed or offer.version == alone.version) { return [] }
+
+  var moves = List<(Booking, Booking)>(), switches = List<(Booking, Booking)>()
+  for was in rest.sorted_by(booking => booking.due) {
+    others = rest.filter(other => other != was)
+    found = model_changes(connection, others, was).filter_map(changed => {
+      wanted = try on_the_card(connection, others + [changed], asked, is_listed)
+      if now is none or wanted.version == alone.version { (changed, wanted) } else { none }
+    })
+
+    way = found.first() else continue
+    if way.0.version == was.version { moves.push(way) } else { switches.push(way) }
+  }
+
+  moves + switches
+}
+
+// Everything that a booking could become beside the others, in the order that it's tried.
+fn model_changes(connection: Connection, others: [Booking], was: Booking) -> List<Booking> {
+  var found = List<Booking>()
+  for version in lighter_then_richer(was) {
+    if arrival(connection, others, was.lesson, version, was.due) is none { continue }
+    for days in ways_to_listen(others, connection.listening_minutes, version.episodes, 0) {
+      changed = heard_on(days, version, was)
+      if days.all(day => day <= was.due) and still_fits(connection, others, changed) {
+        found.push(changed)
+      }
+    }
+  }
+
+  found
+}
+
+// The dates are early and the limits low, so that many lessons are crowded out.
+test "the ways to make room are just those that the model finds, in its order" (
+  limits: Limits,
+  wishes: [Wish; 32],
+) {
+  set_time_limit(120s)
+  connection = Connection { ..connection_with(limits), nightly_megabytes: limits.nightly % 80 }
+  var shortlist = Shortlist(connection), booked = List<Booking>()
+  for turn, wish in wishes {
+    lesson = drawn_lesson(u8.wrap((turn * 7 + wish.lesson) % 44))
+    pick: Size = Int(wish.version) % lesson.versions.size
+    need = Need { pupil: household[wish.pupil % 3], due: 3 + (turn + wish.due) % 9, household }
+    var asked = Booking {
+      pupils: [need.pupil],
+      lesson,
+      version: lesson.versions[pick],
+      due: need.due,
+    }
+
+    if booked.first_where(other => other.lesson == lesson) is some(was) {
+      pupils = household.filter(name => name == need.pupil or was.pupils.has(name))
+      asked = Booking { ..was, pupils, due: min(was.due, need.due) }
+    }
+
+    expected = model_ways(connection, booked, asked)
+    want = want_of(shortlist, need, lesson, pick)
+    found = want.map(it => ways(shortlist, it)) else []
+    expect found.map(way => (way.changed, way.wanted)) == expected
+    expect (want is some(it) and has_a_way(shortlist, it)) == not expected.is_empty()
+
+    if found.last() is some(way) {
+      booked.retain(other => other.lesson != lesson and other.lesson != way.changed.lesson)
+      booked.extend([way.changed, way.wanted])
+      shortlist = copy way.after
+    } else if on_the_card(connection, booked, asked, false) is some(booking) {
+      expect shortlist.add(booking)
+      booked.push(booking)
     }
 
     expect shortlist.bookings == booked.sorted_by(booking => booking.due)
