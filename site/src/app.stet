@@ -7,6 +7,7 @@ import ./planner
 import ./views/choices { Choices }
 import ./views/class_table { ClassTable }
 import ./views/horizon { Horizon }
+import ./views/make_room { MakeRoomDialog }
 import ./views/notices { Notices }
 import ./views/results { NoMatches, Results }
 import ./views/shortlist_panel { ShortlistBar, ShortlistPanel }
@@ -42,6 +43,7 @@ view Page() {
     </div>
     if planner.scope == :one_pupil { <ShortlistPanel/> }
   </main>
+  <MakeRoomDialog/>
   <toasts.ToastList/>
   <tooltips.Tooltips/>
 }

@@ -7,6 +7,7 @@ import ./rules/delivery
 import ./rules/holding { Need }
 import ./rules/lesson { Lesson, Topic }
 import ./rules/offers { Request }
+import ./rules/room { Want }
 import ./rules/search
 import ./rules/shortlist { Shortlist }
 import ./school/library
@@ -41,6 +42,10 @@ pub live preview: Booking? = pointed_booking()
 fn pointed_booking() -> Booking? {
   listing = try @listings.first_where(listing => listing.lesson.id == @pointed_lesson)
   (try listing.offer(try listing.chosen())).booking
+}
+
+pub fn want_for(lesson: Lesson) -> Want? {
+  room.want_of(@shortlist, @need, lesson, @picks.get(lesson.id))
 }
 
 pub fn pick_pupil(name: Str) {

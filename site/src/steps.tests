@@ -25,6 +25,13 @@ pub fn add_as(tab: BrowserTab, title: Str, version: Str) {
   add(tab, title)
 }
 
+pub fn with_two_videos() -> BrowserTab {
+  tab = open_tab("/")
+  add_as(tab, "Why the Moon changes shape", "Video")
+  add_as(tab, "Who left these tracks?", "Video")
+  tab
+}
+
 // The days in the family's note, each followed by its lines.
 pub fn note(tab: BrowserTab) -> List<Text> {
   tab.click("Note for the family")

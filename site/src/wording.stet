@@ -1,5 +1,5 @@
 // The words for versions, parts and obstacles.
-import ./rules/booking { Booking, Pupils }
+import ./rules/booking { Booking, Pupils, Session }
 import ./rules/calendar { date_text, time_text }
 import ./rules/connection { Connection }
 import ./rules/delivery { Route, Schedule }
@@ -87,6 +87,33 @@ pub fn if_changed(was: Booking, changed: Schedule) -> Text {
   "It would {change}, complete {date_text(changed.complete_on())}."
 }
 
+fn airings(sessions: [Session]) -> Text {
+  sessions.map(session => "{date_text(session.day)} at {time_text(session.start)}").join(" and ")
+}
+
+// These two follow the titles of the lessons in a way to make room.
+pub fn gives_way(was: Booking, changed: Schedule) -> Text {
+  now = changed.booking
+  (from, to) = (version_name(was.version), version_name(now.version))
+  if now.version != was.version {
+    return "for {names(now.pupils)} goes from {from} to {to}. {arrival(changed)}"
+  }
+
+  move = "moves from {airings(was.sessions)} to {airings(now.sessions)}"
+  "for {names(now.pupils)} stays {to}, and {move}. Complete {date_text(changed.complete_on())}."
+}
+
+pub fn gets_room(wanted: Schedule) -> Text {
+  booking = wanted.booking
+  "for {names(booking.pupils)} comes as {version_name(booking.version)}. {arrival(wanted)}"
+}
+
+fn arrival(schedule: Schedule) -> Text {
+  (sessions, day) = (schedule.booking.sessions, date_text(schedule.complete_on()))
+  if sessions.is_empty() { return "Complete {day}." }
+  "Heard on {airings(sessions)}, complete {day}."
+}
+
 pub fn out_of_reach(need: Need) -> Text { "can't reach {need.pupil} by {date_text(need.due)}" }
 
 pub fn knock_on(effect: KnockOn) -> Text {
@@ -145,10 +172,7 @@ pub fn fate(booking: Booking, found: Fate) -> Text? {
 pub fn refitted(booking: Booking, found: Fate) -> Text? {
   change = match found {
     :unchanged => return none
-    :moved_broadcast(sessions) => {
-      times = sessions.map(session => "{date_text(session.day)} at {time_text(session.start)}")
-      "has moved, and is now heard on {times.join(" and ")}"
-    }
+    :moved_broadcast(sessions) => "has moved, and is now heard on {airings(sessions)}"
     :switched(version) =>
       "has switched from {version_name(booking.version)} to {version_name(version)}"
     :dropped => "can't arrive by {date_text(booking.due)}, and has come off the shortlist"

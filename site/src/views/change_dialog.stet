@@ -110,9 +110,7 @@ pub view ChangeDialog(station: Station, shortlist: Shortlist, opened: Booking, o
         </footer>
       </form>
     } else {
-      <p role="alert">
-        "It has come off the shortlist in another tab, so there's nothing to change."
-      </p>
+      <p role="alert">"It has come off the shortlist, so there's nothing to change."</p>
       <footer><button autofocus on.click={on.close()}>"Close"</button></footer>
     }
   </dialog.Dialog>

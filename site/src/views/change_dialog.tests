@@ -1,5 +1,5 @@
 import test_tabs { BrowserTab, css, open_tab, role }
-import ../steps { add_as, card, entries, note, open_for, shortlisted }
+import ../steps { add_as, card, entries, note, open_for, shortlisted, with_two_videos }
 
 with test_tabs
 
@@ -10,13 +10,6 @@ const water = "Where bore water comes from"
 fn versions(tab: BrowserTab) -> List<Text> { tab.texts(css("dialog .version")) }
 fn verdict(tab: BrowserTab) -> List<Text> { tab.texts(css("dialog form > p")) }
 fn toggle(tab: BrowserTab, pupil: Str) { tab.click(role(:checkbox, "For {pupil}")) }
-
-fn with_two_videos() -> BrowserTab {
-  tab = open_tab("/")
-  add_as(tab, moon, "Video")
-  add_as(tab, tracks, "Video")
-  tab
-}
 
 test "a later date gives a video back, and it can only be saved while it fits" {
   tab = open_tab("/")
@@ -136,9 +129,7 @@ test "an open dialog can't be saved once another tab has taken the room, or the 
   expect first.is_disabled("Save") and versions(first)[0] == "Video 260 MB, only 170 free"
 
   second.click("Remove {moon}")
-  expect first.is_visible(
-    "It has come off the shortlist in another tab, so there's nothing to change."
-  )
+  expect first.is_visible("It has come off the shortlist, so there's nothing to change.")
   first.click("Close")
   expect shortlisted(first) == [water]
 }

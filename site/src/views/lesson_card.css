@@ -29,8 +29,10 @@ details { margin: 0; padding: 0; border: 0; background: none }
 summary { width: fit-content; margin: 0; padding: .25rem 0; font-weight: inherit }
 details p { margin: 0 }
 
+.squeeze { display: flex; flex-wrap: wrap; gap: .5rem; align-items: center }
 .squeezed {
   display: flex;
+  flex: 1 1 14rem;
   gap: .45rem;
   align-items: center;
   padding: .3rem .6rem;

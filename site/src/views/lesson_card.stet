@@ -10,6 +10,7 @@ import ../rules/offers { earliest_due }
 import ../rules/search { Listing, knock_on }
 import ../wording
 import ./journey { Journey }
+import ./make_room { MakeRoomButton }
 import ./version_choices { VersionChoices }
 
 pub view OfferCard(listing: Listing) {
@@ -114,6 +115,7 @@ view HoldRow(booking: Booking) {
       </button>
     } else {
       <span class="knock-on costly">"It {wording.out_of_reach(planner.need)}."</span>
+      <MakeRoomButton lesson={booking.lesson}/>
     }
   </footer>
 }
@@ -157,12 +159,15 @@ view Squeezed(listing: Listing) {
   versions = listing.lesson.versions
   was = wording.version_name(versions[listing.unhindered else return])
 
-  <p class="squeezed">
-    if listing.chosen() is some(now) {
-      <Icon name={icons.feather}/>
-      "Switched from {was} to {wording.version_name(versions[now])}, to fit around the shortlist"
-    } else {
-      <Icon name={icons.circle_slash}/>"Dropped out, since the shortlist leaves no room for it"
-    }
-  </p>
+  <div class="squeeze">
+    <p class="squeezed">
+      if listing.chosen() is some(now) {
+        <Icon name={icons.feather}/>
+        "Switched from {was} to {wording.version_name(versions[now])}, to fit around the shortlist"
+      } else {
+        <Icon name={icons.circle_slash}/>"Dropped out, since the shortlist leaves no room for it"
+      }
+    </p>
+    <MakeRoomButton lesson={listing.lesson}/>
+  </div>
 }
