@@ -5,6 +5,7 @@ import ./rules/booking { Booking }
 import ./rules/connection { Connection }
 import ./rules/holding { Need }
 import ./rules/rebooking { rebook }
+import ./rules/room { Hindrance, Way }
 import ./rules/shortlist { Removal, Shortlist }
 import ./school/saved { Saved }
 import ./school/stations { Station }
@@ -90,5 +91,14 @@ pub fn replace(station: Station, shown: Shortlist, changed: Shortlist) -> Bool {
     if saved.shortlist(station) != shown { return false }
     saved.keep(station, changed)
     true
+  })
+}
+
+// Returns what stops it, if the way can no longer be undone.
+pub fn undo(station: Station, way: Way) -> Hindrance? {
+  change(saved => {
+    undone = way.undo(saved.shortlist(station)) catch hindrance { return some(hindrance) }
+    saved.keep(station, undone)
+    none
   })
 }

@@ -7,7 +7,7 @@ import ./rules/delivery
 import ./rules/holding { Need }
 import ./rules/lesson { Lesson, Topic }
 import ./rules/offers { Request }
-import ./rules/room { Want }
+import ./rules/room { Want, Way }
 import ./rules/search
 import ./rules/shortlist { Shortlist }
 import ./school/library
@@ -97,6 +97,17 @@ pub action remove(lesson_id: Text) {
   if not await toasts.show_with_button("Removed “{booking.lesson.title}”.", "Undo") { return }
   @pointed_lesson = none
   if not households.put_back(stations.home_of(booking.pupils[0]), removal) { show_refusal(booking) }
+}
+
+pub action offer_undo(way: Way) {
+  overlap if running
+
+  message = "Made room for “{way.wanted.lesson.title}”."
+  if not await toasts.show_with_button(message, "Undo") { return }
+  @pointed_lesson = none
+  if households.undo(stations.home_of(way.was.pupils[0]), way) is some(hindrance) {
+    toasts.show(wording.hindrance(hindrance), kind: :warning)
+  }
 }
 
 fn show_refusal(booking: Booking) {

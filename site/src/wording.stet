@@ -7,6 +7,7 @@ import ./rules/holding { Need }
 import ./rules/lesson { Version }
 import ./rules/offers { Obstacle }
 import ./rules/rebooking { Fate }
+import ./rules/room { Hindrance }
 import ./rules/search { KnockOn }
 import ./rules/shortlist { Refusal }
 
@@ -112,6 +113,16 @@ fn arrival(schedule: Schedule) -> Text {
   (sessions, day) = (schedule.booking.sessions, date_text(schedule.complete_on()))
   if sessions.is_empty() { return "Complete {day}." }
   "Heard on {airings(sessions)}, complete {day}."
+}
+
+pub fn hindrance(found: Hindrance) -> Text {
+  reason = match found {
+    :removed(title) => "“{title}” has come off the shortlist"
+    :changed(title) => "“{title}” has been changed since"
+    :no_room(title) => "“{title}” no longer fits as it was"
+  }
+
+  "That can't be undone, because {reason}."
 }
 
 pub fn out_of_reach(need: Need) -> Text { "can't reach {need.pupil} by {date_text(need.due)}" }

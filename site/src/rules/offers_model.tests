@@ -510,6 +510,7 @@ test "the ways to make room are just those that the model finds, in its order" (
     if found.last() is some(way) {
       booked.retain(other => other.lesson != lesson and other.lesson != way.changed.lesson)
       booked.extend([way.changed, way.wanted])
+      expect way.undo(way.after) == shortlist
       shortlist = copy way.after
     } else if on_the_card(connection, booked, asked, false) is some(booking) {
       expect shortlist.add(booking)

@@ -96,3 +96,29 @@ fn way_by_changing(was: Booking, shortlist: Shortlist, want: Want) -> Way? {
 
   none
 }
+
+// What stops an Undo, with the title of the lesson that it's about.
+pub type Hindrance = removed(title: Text) | changed(title: Text) | no_room(title: Text)
+
+// Gives the shortlist with both lessons as they were before this way was taken.
+pub fn Way.undo(self, shortlist: Shortlist) -> Shortlist {
+  for booking in [@changed, @wanted] {
+    if not shortlist.has(booking.lesson.id) { fail Hindrance.removed(booking.lesson.title) }
+    if not shortlist.bookings.has(booking) { fail Hindrance.changed(booking.lesson.title) }
+  }
+
+  var undone = shortlist
+  _ = undone.remove(@wanted.lesson.id)
+  _ = undone.remove(@was.lesson.id)
+
+  // The old bookings get their places back as if they'd been removed, and those removals undone.
+  var earlier = @before
+  wanted_was = earlier.remove(@wanted.lesson.id)
+  changed_was = earlier.remove(@was.lesson.id) else panic("it was listed")
+  if not undone.put_back(changed_was) { fail Hindrance.no_room(@was.lesson.title) }
+  if wanted_was is some(removal) and not undone.put_back(removal) {
+    fail Hindrance.no_room(@wanted.lesson.title)
+  }
+
+  undone
+}

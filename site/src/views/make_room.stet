@@ -30,6 +30,7 @@ view Ways(lesson: Lesson, on.close) {
 
   fn choose(way: Way) {
     if not planner.replace(planner.station, way.before, way.after) { return }
+    planner.offer_undo(way)
     on.close()
     Window.focus("listed-{way.wanted.lesson.id}")
   }

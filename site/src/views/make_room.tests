@@ -145,6 +145,14 @@ test "a listed lesson that can't reach a sibling gets the name and the date" {
     "Video for Ruby and Tom · 340 MB",
     "Complete Sat 6 Feb · due Mon 8 Feb",
   ]
+
+  tab.click("Undo")
+  expect entries(tab) == [
+    "Video for Tom · 310 MB",
+    "Complete Sat 6 Feb · due Mon 8 Feb",
+    "Video for Ruby · 340 MB",
+    "Complete Thu 11 Feb · due Sun 28 Feb",
+  ]
 }
 
 test "a sibling's lesson keeps its name and date, and is dated behind a more urgent one" {
@@ -205,4 +213,62 @@ test "a way is refused if another tab saved too recently for the list to have sh
   expect lines(tab)[0].ends_with("Complete Tue 2 Feb.")
   choose(tab, moon)
   expect shortlisted(tab) == [birds, moon, torch]
+}
+
+fn with_room_made() -> BrowserTab {
+  tab = open_tab("/")
+  add_as(tab, moon, "Video")
+  tab.click("Make room for {torch}")
+  choose(tab, moon)
+  tab
+}
+
+test "Undo gives back the list and the note that were sent, until a lesson gains a name" {
+  (tab, warning) = (open_tab("/"), "The family's note has changed since you printed or copied it.")
+  add_as(tab, moon, "Video")
+  for step in ["Note for the family", "Copy", "Close", "Make room for {torch}"] { tab.click(step) }
+  choose(tab, moon)
+  expect tab.is_visible(warning)
+  tab.click("Undo")
+  expect entries(tab) == ["Video for Ruby · 260 MB", "Complete Fri 5 Feb · due Mon 8 Feb"]
+  expect not tab.is_visible(warning)
+
+  tab.click("Make room for {torch}")
+  choose(tab, moon)
+  tab.click("Tom")
+  tab.click(css("[data-lesson=circuits] button", text: "Needed for Tom by Mon 8 Feb"))
+  tab.click("Undo")
+  expect tab.is_visible("That can't be undone, because “{torch}” has been changed since.")
+  expect tab.texts(css(".entries .what"))
+    == ["Audio + slides for Ruby · 60 MB", "Video for Ruby and Tom · 340 MB"]
+}
+
+test "Undo goes to its own station, and keeps what another tab has added" {
+  (first, second) = (with_room_made(), open_tab("/"))
+  add_as(second, birds, "Audio")
+  first.click("Mei")
+  first.click("Undo")
+  expect shortlisted(first).is_empty()
+  expect second.texts(css(".entries .what"))
+    == ["Video for Ruby · 260 MB", "Audio for Ruby · 32 MB"]
+}
+
+test "Undo is refused once either lesson has come off" {
+  (first, second) = (with_room_made(), open_tab("/"))
+  (gone, left) = each((moon, torch), (torch, moon))
+  second.click("Remove {gone}")
+  first.click("Undo")
+  expect first.is_visible("That can't be undone, because “{gone}” has come off the shortlist.")
+  expect shortlisted(first) == [left]
+}
+
+test "Undo is refused once the old booking no longer fits" {
+  tab = with_two_videos()
+  tab.click("Make room for {birds}")
+  choose(tab, moon)
+  add_as(tab, storm, "Video")
+  before = entries(tab)
+  tab.click("Undo")
+  expect tab.is_visible("That can't be undone, because “{moon}” no longer fits as it was.")
+  expect entries(tab) == before
 }
