@@ -12,6 +12,16 @@ const changes = {
     await page.click("Tom");
     await page.click("Needed for Tom by Mon 8 Feb");
   },
+  "making room": async (page) => {
+    await page.click("Make room for Build a torch");
+    await page.click(`Choose to change ${moon}`);
+  },
+  "changing a lesson": async (page) => {
+    await page.click("Remove Build a torch");
+    await page.click(`Change ${moon}`);
+    await page.click(`${moon}: Video`);
+    await page.click("Save");
+  },
   "printing a note": async (page) => {
     await page.click("Note for the family");
     await page.texts("dialog dd");

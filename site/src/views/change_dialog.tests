@@ -1,5 +1,7 @@
 import test_tabs { BrowserTab, css, open_tab, role }
-import ../steps { add_as, card, entries, note, open_for, shortlisted, with_two_videos }
+import ../steps {
+  add_as, card, entries, expect_dialog_to_fit, note, open_for, shortlisted, with_two_videos,
+}
 
 with test_tabs
 
@@ -147,4 +149,19 @@ test "Save is refused if another tab saved too recently for the dialog to have s
   expect verdict(tab) == ["It would become Audio + slides, complete Fri 5 Feb."]
   tab.click("Save")
   expect shortlisted(tab) == [tracks, moon]
+}
+
+test "the keyboard can set all three things, on a phone's screen" {
+  tab = with_two_videos()
+  tab.resize(360, 640)
+  tab.press_in("Change {moon}", "enter")
+  expect_dialog_to_fit(tab, 360.0, 640.0)
+
+  // Video doesn't fit by the 4th, and the keys still reach the versions that do.
+  for key in ["up", "up", "up", "up", "tab", "tab", "space"] { tab.press(key) }
+  expect tab.is_disabled("Save")
+  for key in ["tab", "space", "tab", "tab", "enter"] { tab.press(key) }
+  expect entries(tab)[..2]
+    == ["Audio + slides for Ruby and Tom · 60 MB", "Complete Mon 1 Feb · due Thu 4 Feb"]
+  expect tab.is_focused("Change {moon}")
 }

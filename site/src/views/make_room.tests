@@ -1,5 +1,7 @@
 import test_tabs { BrowserTab, css, open_tab }
-import ../steps { add_as, card, entries, missed, open_for, shortlisted, with_two_videos }
+import ../steps {
+  add_as, card, entries, expect_dialog_to_fit, missed, open_for, shortlisted, with_two_videos,
+}
 
 with test_tabs
 
@@ -271,4 +273,19 @@ test "Undo is refused once the old booking no longer fits" {
   tab.click("Undo")
   expect tab.is_visible("That can't be undone, because “{moon}” no longer fits as it was.")
   expect entries(tab) == before
+}
+
+test "the keyboard can close the list, choose a way and undo it, on a phone's screen" {
+  tab = with_two_videos()
+  tab.resize(360, 640)
+  tab.press_in("Make room for {birds}", "enter")
+  expect_dialog_to_fit(tab, 360.0, 640.0)
+  for key in ["enter", "escape"] { tab.press(key) }
+  expect shortlisted(tab) == [moon, tracks] and tab.is_focused("Make room for {birds}")
+
+  for key in ["enter", "tab", "tab", "enter"] { tab.press(key) }
+  expect entries(tab)[2] == "Audio + slides for Ruby · 82 MB"
+  expect tab.is_focused(css("[data-lesson=birds]"))
+  for key in ["F8", "enter"] { tab.press(key) }
+  expect tab.texts(css(".entries .what")) == ["Video for Ruby · 260 MB", "Video for Ruby · 190 MB"]
 }
