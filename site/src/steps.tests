@@ -44,5 +44,6 @@ pub fn expect_dialog_to_fit(tab: BrowserTab, width: F64, height: F64) {
   box = tab.bounding_box(css("dialog"))
   expect box.x >= 0.0 and box.x + box.width <= width
   expect box.y >= 0.0 and box.y + box.height <= height
-  expect not tab.overflows_horizontally(css("dialog")) and not tab.overflows_horizontally(css("html"))
+  expect not tab.overflows_horizontally(css("dialog"))
+    and not tab.overflows_horizontally(css("html"))
 }
