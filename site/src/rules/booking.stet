@@ -7,7 +7,6 @@ import ./lesson { AirTime, Episode, Lesson, Version }
 // A time that the household has to be at the radio.
 pub data Session { day: Day, start: AirTime, minutes: u8 }
 pub Session is Json
-pub Session is Ordered
 
 // Brothers and sisters, in their station's order.
 pub type Pupils = List<Text> where it.size > 0

@@ -11,7 +11,7 @@ import ./lesson { Episode, Lesson, Pack, Version }
 import ./offers { Request, consider }
 import ./rebooking { rebook }
 import ./revising { revise }
-import ./room { has_a_way, want_of, ways }
+import ./room { want_of }
 import ./samples { lesson_of }
 import ./shortlist { Shortlist }
 
@@ -503,9 +503,9 @@ test "the ways to make room are just those that the model finds, in its order" (
 
     expected = model_ways(connection, booked, asked)
     want = want_of(shortlist, need, lesson, pick)
-    found = want.map(it => ways(shortlist, it)) else []
+    found = want.map(it => it.ways()) else []
     expect found.map(way => (way.changed, way.wanted)) == expected
-    expect (want is some(it) and has_a_way(shortlist, it)) == not expected.is_empty()
+    expect (want is some(it) and it.has_a_way()) == not expected.is_empty()
 
     if found.last() is some(way) {
       booked.retain(other => other.lesson != lesson and other.lesson != way.changed.lesson)

@@ -118,25 +118,43 @@ pub fn tune_in(
 
 // Every choice of sessions for the episodes, free or not, with the earliest first.
 pub fn all_airings(episodes: [Episode], due: Day) -> List<List<Session>> {
+  claim every sessions: List<Session> {
+    if hears_all(sessions, episodes, due) { result.has(sessions) }
+  }
+
   last = episodes.last() else return [[]]
-  var found = List<List<Session>>()
-  for earlier in all_airings(episodes[..episodes.size - 1], due) {
-    for session in airings_of(last, due) {
-      if earlier.all(heard => heard.day < session.day) { found.push(earlier + [session]) }
+  (starts, ends) = (all_airings(episodes[..episodes.size - 1], due), airings_of(last, due))
+  found = starts.flat_map(start => {
+    ends.filter(end => start.all(heard => heard.day < end.day)).map(end => start + [end])
+  })
+
+  prove every sessions: List<Session> {
+    if hears_all(sessions, episodes, due) { found.has(sessions) }
+  } by {
+    prove if hears_all(sessions, episodes, due) {
+      starts.has(sessions[..sessions.size - 1])
+        and ends.has(sessions[sessions.size - 1])
+        and sessions == sessions[..sessions.size - 1] + [sessions[sessions.size - 1]]
     }
   }
 
-  found.sorted()
+  found
 }
 
 fn airings_of(episode: Episode, due: Day) -> List<Session> {
+  claim every session: Session {
+    result.has(session) == (session.is_airing_of(episode) and session.day <= due)
+  }
+
   var found = List<Session>()
   for day in 1..=due {
-    for slot in episode.slots {
-      if slot.weekday == weekday_of(day) {
-        found.push(Session { day, start: slot.start, minutes: episode.minutes })
-      }
+    invariant every session: Session {
+      found.has(session) == (session.is_airing_of(episode) and session.day < day)
     }
+
+    slots =
+      episode.slots.filter(slot => slot.weekday == weekday_of(day)).sorted_by(slot => slot.start)
+    found += slots.map(slot => Session { day, start: slot.start, minutes: episode.minutes })
   }
 
   found

@@ -60,7 +60,7 @@ pub fn rebook(bookings: [Booking], connection: Connection) -> Shortlist {
   rebooked
 }
 
-spec fn stands_in_for(now: Booking, was: Booking) -> Bool {
+pub spec fn stands_in_for(now: Booking, was: Booking) -> Bool {
   now == Booking { ..was, version: now.version, sessions: now.sessions }
     and (now.version == was.version or was.lesson.versions.has(now.version))
 }
@@ -90,7 +90,7 @@ pub spec fn is_next_best(
 }
 
 // These are positions among a lesson's versions, which go from the richest to the lightest.
-spec fn is_tried_before(first: Int, second: Int, booked: Int) -> Bool {
+pub spec fn is_tried_before(first: Int, second: Int, booked: Int) -> Bool {
   // From the one that was booked they're tried forward, and then the rest are tried backward.
   if second >= booked { booked <= first < second } else { first > second }
 }
@@ -175,11 +175,25 @@ pub fn substitute(shortlist: Shortlist, booking: Booking) -> Booking? {
 }
 
 pub fn versions_to_try(booking: Booking) -> List<Version> {
+  spec all = booking.lesson.versions
+  spec booked = all.find(booking.version) else 0
+  claim result.size == all.size
+  claim every at, version in all { result[turn_of(at, booked, all.size)] == version }
+  claim every turn, version in result { version == all[tried_at(turn, booked, all.size)] }
+
   versions = booking.lesson.versions
 
   // If the lesson no longer has that version, start from its richest.
   position = versions.find(booking.version) else 0
   versions[position..] + versions[..position].reversed()
+}
+
+spec fn turn_of(at: Int, booked: Int, count: Int) -> Int {
+  if at >= booked { at - booked } else { count - 1 - at }
+}
+
+pub spec fn tried_at(turn: Int, booked: Int, count: Int) -> Int {
+  if booked + turn < count { booked + turn } else { count - 1 - turn }
 }
 
 pub type Fate =

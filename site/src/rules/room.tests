@@ -1,12 +1,11 @@
-import ./booking { Session }
 import ./calendar { Day }
 import ./connection { Connection }
-import ./lesson { Version }
 import ./samples { episode, file, lesson_of }
 
 fn ways_for(shortlist: Shortlist, lesson: Lesson, due: Day, pick: Size? = none) -> List<Way> {
   need = Need { pupil: "Tom", due, household: ["Ruby", "Tom"] }
-  ways(shortlist, want_of(shortlist, need, lesson, pick) else panic("it needs no room"))
+  want = want_of(shortlist, need, lesson, pick) else panic("it needs no room")
+  want.ways()
 }
 
 // A lesson that's booked as the first of these files.

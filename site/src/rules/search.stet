@@ -30,7 +30,7 @@ pub data Listing {
 }
 
 // A pick stands for as long as it fits, and otherwise gives way to the richest version that does.
-spec fn is_choice(
+pub spec fn is_choice(
   choice: Size?,
   pick: Size?,
   shortlist: Shortlist,

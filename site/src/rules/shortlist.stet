@@ -209,6 +209,10 @@ pub fn Shortlist.put_back(edit self, removal: Removal) -> Bool {
   claim result == can_take(old self, removal.booking)
   claim @connection == old @connection
   claim if result { is_permutation(@bookings, old @bookings + [removal.booking]) }
+  claim if result {
+    @bookings.filter(other => other.lesson.id != removal.booking.lesson.id) == old @bookings
+  }
+
   claim if not result { identical(self, old self) }
 
   // Straight after a removal, it gives back the very list that there was, and so the same dates.

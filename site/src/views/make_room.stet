@@ -4,14 +4,14 @@ import ../planner
 import ../rules/calendar { date_text }
 import ../rules/delivery { schedule_of }
 import ../rules/lesson { Lesson }
-import ../rules/room { Way, has_a_way }
+import ../rules/room { Way }
 import ../wording
 
 // The dialog is drawn apart from the card, since another tab's save can take that away.
 var opened: Lesson? = none
 
 pub view MakeRoomButton(lesson: Lesson) {
-  live would_help = planner.want_for(lesson) is some(want) and has_a_way(planner.shortlist, want)
+  live would_help = planner.want_for(lesson) is some(want) and want.has_a_way()
 
   if @would_help {
     <button class="small" aria-label="Make room for {lesson.title}" on.click={@opened = lesson}>
@@ -26,7 +26,7 @@ pub view MakeRoomDialog() {
 
 view Ways(lesson: Lesson, on.close) {
   live want = planner.want_for(lesson)
-  live ways = @want.map(it => room.ways(planner.shortlist, it)) else []
+  live ways = @want.map(it => it.ways()) else []
 
   fn choose(way: Way) {
     if not planner.replace(planner.station, way.before, way.after) { return }
