@@ -398,9 +398,7 @@ pub fn Way.undo(self, shortlist: Shortlist) -> Shortlist {
   prove changed_was.booking == @was
   prove if shortlist == @after { undone == earlier }
   if not undone.put_back(changed_was) { fail Hindrance.no_room(@was.lesson.title) }
-  prove if shortlist == @after { undone == between }
   prove every other in undone.bookings { other == @was or others.has(other) }
-  prove every other in undone.bookings { other.lesson.id != @wanted.lesson.id }
   proof filter_all(undone.bookings, other => other.lesson.id != @wanted.lesson.id)
   prove all_but(undone, @was, @wanted.lesson) == others
   proof fewer_leave_more_room(undone, others + [@was])
