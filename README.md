@@ -71,9 +71,13 @@ The brief left these open, and the page decides them so:
 
 These hold for any lessons and any connection, in calls that return. The claims are in site/src/rules/ unless another folder is named, and the longer proofs are in its proofs/.
 
-- **A shortlist can't break the rules** (shortlist.stet). The downloads that are due by each day fit in the nights up to it, and each finishes by the day that it's due. Every episode is booked at a real airing by the due date, and every pack has a plane by then. No day goes over the listening time, no two broadcasts overlap, and a lesson that needs pictures has a video, slides or a pack. That includes a shortlist that was loaded or rebooked, since those are built by the same functions.
-- **Adding or removing a lesson touches no other booking** (shortlist.stet). If nothing else has changed since a lesson was removed, Undo gives back the very list that there was, and so the same dates. It also gets its old place if other lessons have only gained names.
+- **A shortlist can't break the rules** (shortlist.stet). The downloads that are due by each day fit in the nights up to it, and each finishes by the day that it's due. Every episode is booked at a real airing by the due date, and every pack has a plane by then. No day goes over the listening time, no two broadcasts overlap, and a lesson that needs pictures has a video, slides or a pack. That includes a shortlist that was loaded, rebooked, changed or made room in, or had that undone, since those are built by the same functions.
+- **Adding or removing a lesson touches no other booking** (shortlist.stet). If nothing else has changed since a lesson was removed, Undo gives back the very list that there was, and so the same dates. It also gets its old place if only the names on other lessons have changed.
 - **A lesson that's held for a pupil is complete by that pupil's date, and by the date that it had** (holding.stet), whatever is added afterward. It names that pupil and everyone that it did, and no other booking changes. Adding only a name always works, and changes nothing else in the list. For an earlier date, the lesson goes last for its day, keeps its version and airings if they fit, and otherwise gets the first version that fits, in the order given above. It's only refused if none would.
+- **Making room changes only the two lessons that the way names** (`Way` in room.stet). Both go on with the bookings that the way gives, and the one that gives way keeps its pupils and due date. No lesson comes off, loses a name or is due any later. The changed lesson goes last for its day, and then the wanted one does.
+- **There's a way for just those listed lessons whose change alone would do,** in any version and at any airings (room.stet), and they're in the order given above. Each takes the first version with which both lessons fit. The wanted lesson gets the version that its card would then select, the one that it switched from, or the one that **Needed for** would give. Room is only looked for if a lesson has dropped out, has switched or can't be held. That a way takes the earliest airings is only tested.
+- **Undo after Make room gives back the very list that there was,** if nothing else has changed (room.stet). Otherwise it gives both lessons their old bookings, takes the wanted one off if it had none, and changes no other. It's refused if either lesson isn't as the way left it, and otherwise only if the old bookings no longer fit.
+- **Change gives one lesson just the date, pupils and version that were asked for, and alters no other booking** (revising.stet). Changing only names always works, and moves nothing. Otherwise the lesson goes last for its day, with the airings that it had if the version's the same and they fit, or else the first that do. A version is only blocked if no airings would fit around the other lessons, and the reason given is a true one.
 - **A version is offered exactly when it fits** around what's already booked (offers.stet). The shortlist will accept any offer that was worked out from it, and a version is only turned down if no choice of airings would make it fit. Each episode gets the first day that would do. The reason given is a true one, though there may be others. A clash is only blamed if more listening time wouldn't help, and the listening time only if some airings clash with nothing.
 - **The richest version is the first in the lesson's list that fits,** for the cards and for the class's table, and the calendar's counts are of just the lessons that have one (offers.stet, search.stet and reach.stet). A card selects the teacher's pick while that fits, and otherwise the richest. A **Try** date is the first that works, and every later one works too. The table calls a shortlisted lesson late just when a part comes after the date.
 - **Each part is dated on the very day that it comes** (delivery.stet), in every offer and on the shortlist, and none is after the due date. A file has the night that it finishes, with the queue in the order given above. A broadcast has its booked airing, and a pack has the first plane that can take it. An offer keeps its dates when it's added. Whatever the order, the files that are said to have come by a day fit in the nights up to it.
@@ -83,13 +87,15 @@ These hold for any lessons and any connection, in calls that return. The claims 
 - **A shortlist of the school's own lessons and pupils loads as it was kept,** and keeping one touches no other station (site/src/school/saved.stet). An entry gets the version that has its number, in whatever order the versions are. Each entry that doesn't load as it was saved gets a notice. A refitted shortlist is held to the household's saved connection, and a known lesson only comes off it if there's no room for any version. Dismissing the notices changes no booking. Neither that nor keeping a shortlist forgets a note that was sent, and remembering or forgetting one touches no shortlist and no other station's note. These stop short of the JSON and the browser's storage.
 - **No night's downloads go over the allowance, and no day's broadcasts over the listening time,** in the figures that the chart is given. Each figure is that booking's share of the night or the day (satellite.stet and usage.stet).
 
-The claims share a few short definitions with the code, so a slip in one could change both. They say when a version's downloads are due, when a booking is sound, when an episode is on air, when two broadcasts overlap, on which days a plane lands, when a booking has only gained names, and a pupil's place in the station's order.
+The claims share a few short definitions with the code, so a slip in one could change both. They say when a version's downloads are due, when a booking is sound, when an episode is on air, when two broadcasts overlap, on which days a plane lands, when two bookings differ only in names, when a way only moves a broadcast, and a pupil's place in the station's order.
 
 ## What's only tested
 
-- Those shared definitions, and that a lesson that's rebooked or held gets the first airings that would do. Generated tests compare offers, rebooking and holding with a separate model that lives through the month a day at a time.
+- Those shared definitions, and that a lesson that's rebooked or held, or is in a way to make room, gets the first airings that would do. Generated tests compare offers, rebooking, holding, Change and the ways to make room with a separate model that lives through the month a day at a time.
 - The made-up data: that each lesson's versions go from the richest to the lightest, which lessons need pictures, and that a version's number and a station's id still mean what they did in old saves.
 - The warnings on the cards, when a card has **Needed for** and what it says would happen, the search, and the chart's counts of packs.
+- That a card shows **Make room** when there's a way, what the two dialogs say, the reason that Undo gives for refusing, and where the two lessons go if other changes came before that Undo.
+- That both dialogs follow another tab, save the list that they showed, refuse one that's out of date, and work by keyboard and on a phone's screen. So is that **Change** can't be saved with nobody named.
 - That the shortlist says when a sent note has changed. That covers remembering it on Copy and on either kind of Print, passing over a failed copy, and comparing it with today's note.
 - That the page hands the rules the right pupil, date, shortlist and connection, and saves what they give back. That includes the version that the teacher picks, Undo, that a dismissed notice goes, two tabs taking turns, and the JSON. Also that an open **Change connection** follows what another tab saves, in the fields that weren't edited.
 - Everything that's drawn, and the rest of the wording, including that of the notices and the note. So is that the note has no line twice, has each optional extra that lands, and has the same lines on screen, copied and printed. Page tests read back the figures, lists and charts.
@@ -99,6 +105,7 @@ The claims share a few short definitions with the code, so a slip in one could c
 
 ## What's checked as it runs
 
+- That the saved shortlist is still the one that a dialog showed, as its choice is saved.
 - That a booking's version is one of its lesson's, as it's saved, that it names someone, and that a pupil belongs to a station.
 - That saved and typed numbers are in range, and that no total overflows.
 
@@ -108,6 +115,6 @@ In site/src/, rules/ has the rules, with no vars or views. school/ has the made-
 
 The page uses Stet's look, icons, tabs, dialogs, toasts, tooltips and data table. It leaves out these parts:
 
-- The combobox, since there are only seven pupils and four topics, and the search filters the cards in place.
+- The combobox, since there are only seven pupils, four topics and 28 dates, and the search filters the cards in place.
 - extra/sortable, since the shortlist's order comes from its due dates.
-- extra/undo, since restoring an old copy could erase another tab's work. Undo puts back just that lesson, through the rules.
+- extra/undo, since restoring an old copy could erase another tab's work. Undo puts back just that lesson, or the two that a way changed, through the rules.
