@@ -8,6 +8,10 @@ It's a web page with no server, written in Stet. Stet's pages are experimental, 
     stet test --scripts
     stet prove
 
+## A question for the owner
+
+**Should the short note still say to wait for the pictures?** Its ticket drops all but the title and the part, but the rule below is that the note never lists a recording ahead of its pictures without saying to wait, and some families get no other note. So just those recordings keep that sentence, as in “Tue 2 Feb: Fencing a paddock (Recording, Isla). Wait for the pictures on Fri 19 Feb.”
+
 ## Using it
 
 1. Pick a pupil from the stations on the horizon, and then a topic and a due date. The search ignores quote marks at either end of a word, and takes a non-breaking space as a space.
@@ -16,7 +20,7 @@ It's a web page with no server, written in Stet. Stet's pages are experimental, 
 4. If a brother or sister needs a shortlisted lesson too, or it's needed sooner, pick that pupil and date, and press the button on its card, such as **Needed for Tom by Mon 8 Feb**. The card says beforehand what the lesson would become and when it would be complete, or that it can't reach that pupil by then.
 5. If a lesson has dropped out, has switched, or is listed but can't reach the pupil by the date, press **Make room** on its card. That lists the ways to fit it in by changing one other listed lesson, and nothing changes until you choose one. **It only ever changes one other lesson.** If it would take two, there's no button, and you can free some room yourself with **Change**.
 6. **Change**, on a shortlist entry, sets its due date, its pupils and its version.
-7. Print or copy the **Note for the family**, which says what comes on each day.
+7. Print or copy the **Note for the family**, which says what comes on each day. Tick **Short, for a text message** to get one line for each day.
 
 **For the whole class** compares all five stations. **Change connection** cuts an allowance or floods an airstrip, and shows what that would do to the shortlist before you save. Shortlists, connections and the notes that were sent are kept in the browser, and outlast a crash of it.
 
@@ -30,8 +34,10 @@ It's a web page with no server, written in Stet. Stet's pages are experimental, 
 - Making room changes only the two lessons that the way names, just as it said. No lesson comes off, loses a name or misses its due date.
 - A way to make room is offered for every listed lesson whose change alone would do.
 - After Make room, Change or Undo, the shortlist keeps all of these rules.
-- The note never lists a recording ahead of the pictures that it needs without saying to wait. If the slides finish on a later day, or a pack lands on that day or later, the recording's line ends with the day that the last comes, as in “Wait for the pictures on Fri 19 Feb.” Optional extras don't count.
-- If the note differs from the one that was last printed or copied, and that hasn't been dismissed, the station's shortlist says so.
+- The note, full or short, never lists a recording ahead of the pictures that it needs without saying to wait. If the slides finish on a later day, or a pack lands on that day or later, the recording's line, or its item in the short note, ends with the day that the last comes, as in “Wait for the pictures on Fri 19 Feb.” Optional extras don't count.
+- The short note has every required part once, on the same day as the full note has it.
+- If the full note differs from what it was when either form was last printed or copied, and that hasn't been dismissed, the station's shortlist says so.
+- Ticking or unticking **Short, for a text message** changes no booking, and never raises or clears that warning.
 
 The owner has decided these:
 
@@ -42,6 +48,8 @@ The owner has decided these:
 - **Change** only saves a version that fits around the other lessons, with at least one pupil named. It switches nothing by itself. The same version keeps its airings if they fit, and otherwise takes the first that do.
 - Both dialogs follow what another tab saves. A choice does what was shown, or else says why and does nothing.
 - A lesson that's moved or switched, or whose due date changes, goes last for its day. Changing only names, or nothing, moves nothing.
+- The short note has the heading, and then a line for each day, as in “Mon 1 Feb: Where bore water comes from (Recording, Ruby and Tom); 2:00 pm Bush ballads aloud (Broadcast, Tom)”. The items are in the full note's order, only a broadcast has a time, and pupils are only named where the station has two. Optional extras are left out, and so is a day that has nothing else.
+- The note opens in its full form, and Copy and Print give the form that's shown. The checkbox isn't printed.
 - The warning about the note outlasts a reload. It goes when the note is printed or copied again, when it reads as it did, or on **Dismiss**, which forgets that note. A failed copy doesn't count. A cancelled Print counts, since a browser doesn't say whether anything was printed.
 - A change of connection never lightens a booking that still fits, even to save another.
 - Of two saves within milliseconds, in two tabs, one may be lost. What's left keeps the rules.
@@ -61,6 +69,7 @@ The brief left these open, and the page decides them so:
 - When a connection changes, what still fits stays. Each other lesson tries other airings, then lighter versions, then richer ones, and otherwise comes off the shortlist. If two no longer fit together, the one that's higher on the list stays as it is.
 - A saved shortlist that no longer keeps the rules is refitted in the same way as it's loaded, and an entry that names an unknown lesson, version or pupil comes off. A lesson that was saved twice is only kept once. A notice above the lessons says which moved, switched or came off, at every station, and stays until it's dismissed, which is why it isn't a toast. As after a change of connection, a download that only comes on another night gets no notice, apart from the warning if that changes a sent note. The page also says so if what was saved can't be read at all.
 - The browser's own Print counts as printing the note, while the note is open. Selecting its text and copying that by hand doesn't count, since that may be only a part of it.
+- A copied short note has no line break after its last line, since that would be a blank line in a text message.
 - A saved entry names its version by a number that the version keeps for good, so reordering a lesson's versions changes no booking.
 - Undo puts a lesson back with the airings that it had, and is refused if they no longer keep the rules. Of the lessons that are due on its day, it follows only those that were above it when it came off, whatever names they've gained or lost.
 - A serial's earliest airings are those with the earliest first episode, then the earliest second, and so on.
