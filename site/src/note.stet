@@ -1,10 +1,22 @@
 // The note that tells a family what to listen to and look out for, day by day.
+import ./rules/booking { Pupils }
 import ./rules/calendar { Day, date_text, last_day, time_text }
 import ./rules/delivery { Delivery, Route, Schedule, schedules }
 import ./rules/shortlist { Shortlist }
 import ./wording
 
-pub data Line { day: Day, route: Route, text: Text }
+// One part of a lesson, or its optional extra.
+pub data Line {
+  day: Day,
+  route: Route,
+  title: Text,
+  part: Text,
+  pupils: Pupils,
+  // For a recording that comes before its pictures, the day that the last of them comes.
+  wait_until: Day?,
+  is_optional: Bool = false,
+}
+
 pub data Entry { key day: Day, lines: List<Line> }
 
 // Days on which nothing comes are left out.
@@ -49,6 +61,7 @@ fn lines(shortlist: Shortlist) -> List<Line> {
     any schedule in schedules(shortlist) {
       (any delivery in schedule.deliveries { line == line_for(delivery, schedule) })
         or (schedule.booking.lesson.extra is some(pack)
+          and line.is_optional
           and line.route == :mail
           and shortlist.connection.landing(pack) == line.day)
     }
@@ -59,7 +72,8 @@ fn lines(shortlist: Shortlist) -> List<Line> {
     lesson = schedule.booking.lesson
     for delivery in schedule.deliveries { found.push(line_for(delivery, schedule)) }
     if lesson.extra is some(pack) and shortlist.connection.landing(pack) is some(day) {
-      found.push(line_for(Delivery { part: "{pack.name}, optional", route: :mail, day }, schedule))
+      extra = line_for(Delivery { part: pack.name, route: :mail, day }, schedule)
+      found.push(Line { ..extra, is_optional: true })
     }
   }
 
@@ -76,26 +90,36 @@ fn line_for(delivery: Delivery, schedule: Schedule) -> Line {
       and schedule.deliveries.any(seen => seen.has_pictures_after(delivery.day)) {
     any last: Day {
       schedule.has_last_pictures_on(last)
-        and result.text.ends_with("Wait for the pictures on {date_text(last)}.")
+        and result.text().ends_with("Wait for the pictures on {date_text(last)}.")
     }
   } else {
-    result.text.ends_with("({delivery.part})")
+    result.text().ends_with("({delivery.part})")
   }
 
-  booking = schedule.booking
-  about = "“{booking.lesson.title}” for {wording.names(booking.pupils)}"
-  how = match delivery.route {
+  Line {
+    day: delivery.day,
+    route: delivery.route,
+    title: schedule.booking.lesson.title,
+    part: delivery.part,
+    pupils: schedule.booking.pupils,
+    wait_until: schedule.wait_until(delivery),
+  }
+}
+
+pub fn Line.text(self) -> Text {
+  how = match @route {
     :satellite(_, _) => "Downloaded overnight"
     :radio(start, minutes) => "Radio at {time_text(start)}, {minutes} min"
     :mail => "On the mail plane"
   }
 
-  var text = "{how}: {about} ({delivery.part})"
-  if schedule.wait_until(delivery) is some(day) {
-    text.add(". Wait for the pictures on {date_text(day)}.")
-  }
+  part = if @is_optional { "{@part}, optional" } else { @part }
+  "{how}: “{@title}” for {wording.names(@pupils)} ({part}){@waiting_text()}"
+}
 
-  Line { day: delivery.day, route: delivery.route, text }
+fn Line.waiting_text(self) -> Text {
+  day = @wait_until else return ""
+  ". Wait for the pictures on {date_text(day)}."
 }
 
 // A day begins with the night's downloads, and the plane is listed last.
@@ -113,7 +137,7 @@ pub fn plain_text(station_name: Str, shortlist: Shortlist) -> Text {
   var text = "{heading(station_name)}\n"
   for entry in entries(shortlist) {
     text.add("\n{date_text(entry.day)}\n")
-    for line in entry.lines { text.add("- {line.text}\n") }
+    for line in entry.lines { text.add("- {line.text()}\n") }
   }
 
   text

@@ -46,7 +46,7 @@ pub view NoteDialog(station: Station, shortlist: Shortlist, on.close) {
         <div>
           <dt>{date_text(entry.day)}</dt>
           for i, line in entry.lines key i {
-            <dd><ChannelIcon channel={channel_of(line.route)}/>{line.text}</dd>
+            <dd><ChannelIcon channel={channel_of(line.route)}/>{line.text()}</dd>
           }
         </div>
       }
