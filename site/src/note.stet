@@ -1,8 +1,10 @@
-// The note that tells a family what to listen to and look out for, day by day.
+// The note that tells a family what to listen to and look out for, day by day. It has a full form,
+// and a short one for a text message.
 import ./rules/booking { Pupils }
 import ./rules/calendar { Day, date_text, last_day, time_text }
 import ./rules/delivery { Delivery, Route, Schedule, schedules }
 import ./rules/shortlist { Shortlist }
+import ./school/stations { Station }
 import ./wording
 
 // One part of a lesson, or its optional extra.
@@ -48,6 +50,13 @@ pub fn entries(shortlist: Shortlist) -> List<Entry> {
   }
 
   found
+}
+
+// The short note leaves out the optional extras, and any day that has nothing else.
+fn short_entries(shortlist: Shortlist) -> List<Entry> {
+  entries(shortlist)
+    .map(entry => Entry { ..entry, lines: entry.lines.filter(line => not line.is_optional) })
+    .filter(entry => not entry.lines.is_empty())
 }
 
 fn lines(shortlist: Shortlist) -> List<Line> {
@@ -117,6 +126,13 @@ pub fn Line.text(self) -> Text {
   "{how}: “{@title}” for {wording.names(@pupils)} ({part}){@waiting_text()}"
 }
 
+// Some families get no other note, so even this form says to wait for the pictures.
+fn Line.short_text(self, station: Station) -> Text {
+  time = if @route is :radio(start, _) { "{time_text(start)} " } else { "" }
+  names = if station.pupils.size > 1 { ", {wording.names(@pupils)}" } else { "" }
+  "{time}{@title} ({@part}{names}){@waiting_text()}"
+}
+
 fn Line.waiting_text(self) -> Text {
   day = @wait_until else return ""
   ". Wait for the pictures on {date_text(day)}."
@@ -141,4 +157,16 @@ pub fn plain_text(station_name: Str, shortlist: Shortlist) -> Text {
   }
 
   text
+}
+
+// One line for each day.
+pub fn short_lines(station: Station, shortlist: Shortlist) -> List<Text> {
+  short_entries(shortlist).map(entry => {
+    items = entry.lines.map(line => line.short_text(station))
+    "{date_text(entry.day)}: {items.join("; ")}"
+  })
+}
+
+pub fn short_text(station: Station, shortlist: Shortlist) -> Text {
+  ([heading(station.name)] + short_lines(station, shortlist)).join("\n")
 }
