@@ -1,7 +1,7 @@
 // A lesson that needs pictures isn't heard on the radio until they're in the house, and the note
 // says to wait for them if its recording comes first.
 import test_tabs { BrowserTab, css }
-import ./steps { add, add_as, card, missed, note, open_for, shortlisted }
+import ./steps { add, add_as, card, missed, note, open_for, short_box, shortlisted }
 
 with test_tabs
 
@@ -125,7 +125,7 @@ test "a recording that comes before its pictures says when they come, if the les
   ]
 }
 
-test "a recording waits for a pack that lands on its own day, in the copied note too" {
+test "a recording waits for a pack that lands on its own day, in both copied notes too" {
   tab = open_for("Ruby", "Mon 8 Feb")
   tab.click("Everything")
   add_as(tab, "Who left these tracks?", "Video")
@@ -140,6 +140,14 @@ test "a recording waits for a pack that lands on its own day, in the copied note
     - Downloaded overnight: “{paddock}” for Ruby (Recording). Wait for the pictures on Thu 4 Feb.
     - On the mail plane: “{paddock}” for Ruby (Paddock plans)
 
+    """
+
+  tab.click(short_box)
+  tab.click("Copy")
+  recording = "{paddock} (Recording, Ruby). Wait for the pictures on Thu 4 Feb."
+  expect tab.copied() == """
+    February's lessons for Gidgee Downs
+    Thu 4 Feb: Who left these tracks? (Video, Ruby); {recording}; {paddock} (Paddock plans, Ruby)
     """
 }
 

@@ -40,6 +40,8 @@ pub fn note(tab: BrowserTab) -> List<Text> {
   found
 }
 
+pub const short_box = "Short, for a text message"
+
 pub fn expect_dialog_to_fit(tab: BrowserTab, width: F64, height: F64) {
   box = tab.bounding_box(css("dialog"))
   expect box.x >= 0.0 and box.x + box.width <= width

@@ -9,16 +9,21 @@ import ../school/stations { Station }
 import ./symbols { ChannelIcon, channel_of }
 
 pub view NoteDialog(station: Station, shortlist: Shortlist, on.close) {
+  var is_short = false
+
   live entries = note.entries(shortlist)
-  live text = note.plain_text(station.name, shortlist)
+
+  // This is what's remembered, whichever form is sent, since the warning goes by the full note.
+  live full_text = note.plain_text(station.name, shortlist)
 
   action copy_note() {
     skip if running
 
     // Another tab could change the note while the browser is copying it.
-    words = copy @text
+    sent = copy @full_text
+    words = if @is_short { note.short_text(station, shortlist) } else { copy sent }
     if await Clipboard.write(words) {
-      households.remember_note(station, words)
+      households.remember_note(station, sent)
       toasts.show("The note is copied.", kind: :success)
     } else {
       toasts.show("This browser wouldn't copy the note.", kind: :warning)
@@ -27,7 +32,7 @@ pub view NoteDialog(station: Station, shortlist: Shortlist, on.close) {
 
   // A browser doesn't say whether a Print was cancelled, so that counts too.
   fn print_note() {
-    households.remember_note(station, @text)
+    households.remember_note(station, @full_text)
     Window.print()
   }
 
@@ -35,22 +40,29 @@ pub view NoteDialog(station: Station, shortlist: Shortlist, on.close) {
   task notice_printing {
     loop {
       await Window.wait_for(["beforeprint"])
-      households.remember_note(station, @text)
+      households.remember_note(station, @full_text)
     }
   }
 
   <dialog.Dialog class="family-note" aria-label="Note for the family" on.close={on.close()}>
     <h2>{note.heading(station.name)}</h2>
-    <dl>
-      for entry in @entries {
-        <div>
-          <dt>{date_text(entry.day)}</dt>
-          for i, line in entry.lines key i {
-            <dd><ChannelIcon channel={channel_of(line.route)}/>{line.text()}</dd>
-          }
-        </div>
-      }
-    </dl>
+    <label><input type="checkbox" checked={edit @is_short}/>"Short, for a text message"</label>
+    if @is_short {
+      <ul>
+        for i, line in note.short_lines(station, shortlist) key i { <li>{line}</li> }
+      </ul>
+    } else {
+      <dl>
+        for entry in @entries {
+          <div>
+            <dt>{date_text(entry.day)}</dt>
+            for i, line in entry.lines key i {
+              <dd><ChannelIcon channel={channel_of(line.route)}/>{line.text()}</dd>
+            }
+          </div>
+        }
+      </dl>
+    }
     <footer>
       <button on.click={on.close()}>"Close"</button>
       <button on.click={copy_note()}><Icon name={icons.copy_icon}/>"Copy"</button>

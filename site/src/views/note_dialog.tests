@@ -1,7 +1,17 @@
-import test_tabs { css, open_tab }
-import ../steps { add }
+import test_tabs { BrowserTab, css, open_tab }
+import ../steps { add, add_as, open_for, short_box }
 
 with test_tabs
+
+const moon = "Why the Moon changes shape"
+const water = "Where bore water comes from"
+
+fn open_short_note(tab: BrowserTab) {
+  tab.click("Note for the family")
+  tab.click(short_box)
+}
+
+fn short_lines(tab: BrowserTab) -> List<Text> { tab.texts(css("dialog li")) }
 
 test "the note lists every part for both children, in the order that they come" {
   tab = open_tab("/")
@@ -42,4 +52,81 @@ test "the note lists every part for both children, in the order that they come" 
     - On the mail plane: “Why the Moon changes shape” for Ruby (Moon diary, optional)
 
     """
+}
+
+test "the short note leaves out an extra and its day, and the note always opens in full" {
+  tab = open_for("Ruby", "Mon 8 Feb")
+  add_as(tab, moon, "Video")
+  open_short_note(tab)
+  expect tab.texts(css("dialog h2")) == ["February's lessons for Gidgee Downs"]
+  expect short_lines(tab) == ["Fri 5 Feb: {moon} (Video, Ruby)"]
+  expect tab.count(css("dialog dd")) == 0
+
+  tab.click(short_box)
+  expect short_lines(tab).is_empty()
+  expect tab.texts(css("dialog dt, dialog dd")) == [
+    "Fri 5 Feb",
+    "Downloaded overnight: “{moon}” for Ruby (Video)",
+    "Thu 11 Feb",
+    "On the mail plane: “{moon}” for Ruby (Moon diary, optional)",
+  ]
+
+  tab.click(short_box)
+  expect tab.is_checked(short_box)
+  tab.click("Close")
+  tab.click("Note for the family")
+  expect not tab.is_checked(short_box) and tab.count(css("dialog dd")) == 2
+}
+
+test "Copy gives the form that's shown" {
+  tab = open_for("Sami", "Mon 8 Feb")
+  add_as(tab, "Birds by ear", "Radio")
+  add_as(tab, water, "Radio")
+  open_short_note(tab)
+  tab.click("Copy")
+  expect tab.copied() == """
+    February's lessons for Saltbush Camp
+    Mon 1 Feb: 9:10 am Birds by ear (Episode 1)
+    Tue 2 Feb: 9:00 am Where bore water comes from (Broadcast)
+    Fri 5 Feb: 9:00 am Birds by ear (Episode 2)
+    """
+
+  tab.click(short_box)
+  tab.click("Copy")
+  full_note = tab.copied() else panic("nothing was copied")
+  expect full_note.lines()[1..4]
+    == ["", "Mon 1 Feb", "- Radio at 9:10 am, 15 min: “Birds by ear” for Sami (Episode 1)"]
+}
+
+test "a day's downloads share a line of the short note" {
+  tab = open_for("Mei", "Mon 8 Feb")
+  add_as(tab, moon, "Audio + slides")
+  add_as(tab, "Who left these tracks?", "Video")
+  open_short_note(tab)
+  expect short_lines(tab)
+    == ["Mon 1 Feb: {moon} (Recording); {moon} (Slides); Who left these tracks? (Video)"]
+}
+
+test "the short note has the packs that are required" {
+  tab = open_for("Jarrah", "Wed 10 Feb")
+  add_as(tab, moon, "Radio + print")
+  tab.click("Maths")
+  add_as(tab, "Fractions of a damper", "Printed pack")
+  open_short_note(tab)
+  expect short_lines(tab) == [
+    "Wed 3 Feb: {moon} (Moon cards); Fractions of a damper (Workbook)",
+    "Mon 8 Feb: 9:00 am {moon} (Broadcast)",
+  ]
+}
+
+test "the short note names the pupils on each lesson, where the station has two" {
+  tab = open_for("Ruby", "Mon 8 Feb")
+  add_as(tab, water, "Audio")
+  tab.click("Tom")
+  tab.click("Needed for Tom by Mon 8 Feb")
+  tab.click("English")
+  add_as(tab, "Bush ballads aloud", "Radio")
+  open_short_note(tab)
+  expect short_lines(tab)
+    == ["Mon 1 Feb: {water} (Recording, Ruby and Tom); 2:00 pm Bush ballads aloud (Broadcast, Tom)"]
 }
