@@ -1,6 +1,6 @@
 // The shortlist says when the family's note no longer reads as it did when it was sent.
 import test_tabs { BrowserTab, open_tab }
-import ./steps { add }
+import ./steps { add, add_as, short_box }
 
 with test_tabs
 
@@ -148,4 +148,60 @@ test "the browser's own Print counts, but only while the note is open" {
 fn print_from_the_menu(tab: BrowserTab) {
   tab.set_printing(true)
   tab.set_printing(false)
+}
+
+type Way = copy_button | print_button | print_menu
+
+fn send_open_note(tab: BrowserTab, way: Way) {
+  match way {
+    :copy_button => tab.click("Copy")
+    :print_button => tab.click("Print")
+    :print_menu => print_from_the_menu(tab)
+  }
+}
+
+test "sending the short note counts, and its checkbox neither raises nor clears the warning" {
+  set_time_limit(120s)
+  (tab, way) = (open_tab("/"), each(Way.copy_button, :print_button, :print_menu))
+  add_as(tab, moon, "Video")
+  tab.click("Note for the family")
+  tab.click(short_box)
+  send_open_note(tab, way)
+  expect not is_warned(tab)
+  tab.click(short_box)
+  expect not is_warned(tab)
+  tab.reload()
+  expect not is_warned(tab)
+
+  add_as(tab, "Who left these tracks?", "Video")
+  expect is_warned(tab)
+  saved = tab.stored(:unsent, "station-lessons")
+  tab.click("Note for the family")
+  for _ in 0..3 {
+    tab.click(short_box)
+    expect is_warned(tab) and tab.stored(:unsent, "station-lessons") == saved
+  }
+
+  send_open_note(tab, way)
+  expect not is_warned(tab)
+}
+
+test "the warning goes by the full note, even when the short one that was sent reads the same" {
+  tab = open_tab("/")
+  add_as(tab, moon, "Video")
+  copy_short_note(tab)
+  sent = tab.copied()
+
+  // Only the optional diary comes by plane.
+  reconnect(tab, "Airstrip", "Reopens Mon 15 Feb")
+  expect is_warned(tab)
+  copy_short_note(tab)
+  expect tab.copied() == sent and not is_warned(tab)
+}
+
+fn copy_short_note(tab: BrowserTab) {
+  tab.click("Note for the family")
+  tab.click(short_box)
+  tab.click("Copy")
+  tab.click("Close")
 }

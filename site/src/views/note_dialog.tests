@@ -1,5 +1,5 @@
 import test_tabs { BrowserTab, css, open_tab }
-import ../steps { add, add_as, open_for, short_box }
+import ../steps { add, add_as, expect_dialog_to_fit, open_for, short_box }
 
 with test_tabs
 
@@ -129,4 +129,38 @@ test "the short note names the pupils on each lesson, where the station has two"
   open_short_note(tab)
   expect short_lines(tab)
     == ["Mon 1 Feb: {water} (Recording, Ruby and Tom); 2:00 pm Bush ballads aloud (Broadcast, Tom)"]
+}
+
+test "an open short note follows what another tab saves" {
+  (first, second) = (open_tab("/"), open_tab("/"))
+  add_as(first, moon, "Video")
+  open_short_note(first)
+  add_as(second, water, "Radio")
+  broadcast = "Tue 2 Feb: 9:00 am {water} (Broadcast, Ruby)"
+  expect short_lines(first) == [broadcast, "Fri 5 Feb: {moon} (Video, Ruby)"]
+
+  second.click("Remove {moon}")
+  first.click("Copy")
+  expect first.copied() == "February's lessons for Gidgee Downs\n{broadcast}"
+  second.click("Remove {water}")
+  expect short_lines(first).is_empty() and first.is_checked(short_box)
+}
+
+test "the keyboard can tick the box and copy the short note, on a phone's screen" {
+  tab = open_tab("/")
+  add_as(tab, moon, "Audio + slides")
+  tab.resize(360, 640)
+  tab.press_in("Note for the family", "enter")
+  tab.press("space")
+  expect tab.is_checked(short_box) and tab.is_focused(short_box)
+  expect_dialog_to_fit(tab, 360.0, 640.0)
+
+  for key in ["tab", "tab", "enter"] { tab.press(key) }
+  expect tab.copied() == """
+    February's lessons for Gidgee Downs
+    Mon 1 Feb: {moon} (Recording, Ruby); {moon} (Slides, Ruby)
+    """
+
+  tab.press("escape")
+  expect tab.is_focused("Note for the family")
 }
