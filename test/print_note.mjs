@@ -4,6 +4,16 @@ import assert from "node:assert/strict";
 import { withPage } from "./support/browser.mjs";
 import { sheetsOf, squeezed } from "./support/pdf.mjs";
 
+const shortBox = "Short, for a text message";
+
+// A margin doesn't spill onto a blank sheet, when the last line only just fits.
+async function expectNoBlankSheet(page) {
+  for (let paperHeight = 2; paperHeight < 3; paperHeight += 0.05) {
+    const sheets = sheetsOf(await page.print({ paperHeight }));
+    assert.ok(!sheets.includes(""), `on paper ${paperHeight.toFixed(2)} inches high, a sheet is blank`);
+  }
+}
+
 // A note of two lines is one sheet.
 await withPage(async (page) => {
   await page.click("Add to shortlist: Why the Moon changes shape");
@@ -17,11 +27,29 @@ await withPage(async (page) => {
     `),
   ]);
 
-  // Nor does a margin spill onto a blank sheet, when the last line only just fits.
-  for (let paperHeight = 2; paperHeight < 3; paperHeight += 0.05) {
-    const sheets = sheetsOf(await page.print({ paperHeight }));
-    assert.ok(!sheets.includes(""), `on paper ${paperHeight.toFixed(2)} inches high, a sheet is blank`);
+  await expectNoBlankSheet(page);
+});
+
+// The short note is printed while it's shown, without its checkbox.
+await withPage(async (page) => {
+  for (const label of ["Jarrah", "Everything", "Due Wed 10 Feb"]) await page.click(label);
+  for (const [title, version] of [["Why the Moon changes shape", "Radio + print"], ["Fractions of a damper", "Printed pack"]]) {
+    await page.click(`${title}: ${version}`);
+    await page.click(`Add to shortlist: ${title}`);
   }
+
+  await page.click("Note for the family");
+  await page.click(shortBox);
+  await page.texts("dialog li");
+  assert.deepEqual(sheetsOf(await page.print()), [
+    squeezed(`
+      February's lessons for Mulga Bore
+      Wed 3 Feb: Why the Moon changes shape (Moon cards); Fractions of a damper (Workbook)
+      Mon 8 Feb: 9:00 am Why the Moon changes shape (Broadcast)
+    `),
+  ]);
+
+  await expectNoBlankSheet(page);
 });
 
 // A printout says to wait for the pictures, as the screen does.
@@ -35,6 +63,16 @@ await withPage(async (page) => {
       February's lessons for Coolibah Flats
       Tue 2 Feb   Downloaded overnight: “Fencing a paddock” for Isla (Recording). Wait for the pictures on Fri 19 Feb.
       Fri 19 Feb  On the mail plane: “Fencing a paddock” for Isla (Paddock plans)
+    `),
+  ]);
+
+  await page.click(shortBox);
+  await page.texts("dialog li");
+  assert.deepEqual(sheetsOf(await page.print()), [
+    squeezed(`
+      February's lessons for Coolibah Flats
+      Tue 2 Feb: Fencing a paddock (Recording, Isla). Wait for the pictures on Fri 19 Feb.
+      Fri 19 Feb: Fencing a paddock (Paddock plans, Isla)
     `),
   ]);
 });
@@ -69,7 +107,7 @@ const papers = {
 
 // Whatever is behind or above the note, the sheets hold just its text, and each holds some of it.
 async function expectTheNoteAlone(page, situation) {
-  const note = await page.texts("dialog h2, dialog dt, dialog dd");
+  const note = await page.texts("dialog h2, dialog dt, dialog dd, dialog li");
   for (const [name, paper] of Object.entries(papers)) {
     const sheets = sheetsOf(await page.print(paper));
     assert.ok(sheets.join("") === squeezed(note.join("")), `${situation}, on ${name}: it isn't just the note`);
@@ -95,6 +133,12 @@ await withPage(async (page) => {
     await expectTheNoteAlone(page, `up to “${title}”`);
     await page.click("Close");
   }
+
+  await page.click("Note for the family");
+  await page.click(shortBox);
+  await page.texts("dialog li");
+  await expectTheNoteAlone(page, "the whole library, in short");
+  await page.click("Close");
 
   await page.click(`Remove ${titles[0]}`);
   await page.click("Note for the family");
