@@ -35,14 +35,14 @@ pub fn entries(shortlist: Shortlist) -> List<Entry> {
   }
 
   claim every line in lines(shortlist) {
-    any entry in result { entry.day == line.day }
+    any entry in result { entry.day == line.day and entry.lines.has(line) }
   }
 
   all = lines(shortlist).sorted_by(line => time_of(line.route))
   var found = List<Entry>()
   for day in 1..=last_day {
     invariant every line in all {
-      line.day >= day or (any entry in found { entry.day == line.day })
+      line.day >= day or (any entry in found { entry.day == line.day and entry.lines.has(line) })
     }
 
     today = all.filter(line => line.day == day)
@@ -54,12 +54,59 @@ pub fn entries(shortlist: Shortlist) -> List<Entry> {
 
 // The short note leaves out the optional extras, and any day that has nothing else.
 fn short_entries(shortlist: Shortlist) -> List<Entry> {
-  entries(shortlist)
-    .map(entry => Entry { ..entry, lines: entry.lines.filter(line => not line.is_optional) })
-    .filter(entry => not entry.lines.is_empty())
+  // Every required part is there once, under its own day, and nothing else is.
+  claim every later in 1..result.size { result[later - 1].day < result[later].day }
+  claim every entry in result {
+    not entry.lines.is_empty()
+      and is_permutation(
+        entry.lines,
+        required_lines(shortlist).filter(line => line.day == entry.day),
+      )
+  }
+
+  claim every line in required_lines(shortlist) {
+    any entry in result { entry.day == line.day }
+  }
+
+  // The full note has those parts on the same day, and in the same order.
+  claim every entry in result {
+    any full in entries(shortlist) {
+      full.day == entry.day and entry.lines == full.lines.filter(line => not line.is_optional)
+    }
+  }
+
+  var found = List<Entry>()
+  all = entries(shortlist)
+  prove every line in required_lines(shortlist) {
+    not line.is_optional and lines(shortlist).has(line)
+  }
+
+  prove every line in required_lines(shortlist) {
+    any entry in all { entry.day == line.day and entry.lines.has(line) }
+  }
+
+  for at, entry in all {
+    invariant found.is_empty() or (at > 0 and found[found.size - 1].day <= all[at - 1].day)
+    invariant every later in 1..found.size { found[later - 1].day < found[later].day }
+    invariant every full in all[..at] {
+      full.lines.all(line => line.is_optional) or (any kept in found { kept.day == full.day })
+    }
+
+    required = entry.lines.filter(line => not line.is_optional)
+    if not required.is_empty() { found.push(Entry { day: entry.day, lines: required }) }
+  }
+
+  found
+}
+
+spec fn required_lines(shortlist: Shortlist) -> [Line] {
+  schedules(shortlist)
+    .flat_map(schedule => schedule.deliveries.map(part => line_for(part, schedule)))
 }
 
 fn lines(shortlist: Shortlist) -> List<Line> {
+  claim result.filter(line => not line.is_optional) == required_lines(shortlist)
+
   // Every part has a line for its own day.
   claim every schedule in schedules(shortlist) {
     every delivery in schedule.deliveries { result.has(line_for(delivery, schedule)) }
@@ -91,18 +138,17 @@ fn lines(shortlist: Shortlist) -> List<Line> {
 
 fn line_for(delivery: Delivery, schedule: Schedule) -> Line {
   claim result.day == delivery.day and result.route == delivery.route
+  claim result.title == schedule.booking.lesson.title and result.part == delivery.part
+  claim result.pupils == schedule.booking.pupils and not result.is_optional
 
-  // No child is left to hear a recording while pictures that it needs are still on their way. The
-  // line ends with the day that the last of them comes, and any other ends with its part's name.
+  // No child is left to hear a recording while pictures that it needs are still on their way. Its
+  // line has the day that the last of them comes, which both forms of the note end it with.
   claim if schedule.booking.lesson.needs_pictures
       and delivery.route is :satellite(_, :audio)
       and schedule.deliveries.any(seen => seen.has_pictures_after(delivery.day)) {
-    any last: Day {
-      schedule.has_last_pictures_on(last)
-        and result.text().ends_with("Wait for the pictures on {date_text(last)}.")
-    }
+    result.wait_until is some(last) and schedule.has_last_pictures_on(last)
   } else {
-    result.text().ends_with("({delivery.part})")
+    result.wait_until is none
   }
 
   Line {
@@ -116,6 +162,12 @@ fn line_for(delivery: Delivery, schedule: Schedule) -> Line {
 }
 
 pub fn Line.text(self) -> Text {
+  claim if @wait_until is some(last) {
+    result.ends_with("Wait for the pictures on {date_text(last)}.")
+  } else {
+    @is_optional or result.ends_with("({@part})")
+  }
+
   how = match @route {
     :satellite(_, _) => "Downloaded overnight"
     :radio(start, minutes) => "Radio at {time_text(start)}, {minutes} min"
@@ -128,6 +180,13 @@ pub fn Line.text(self) -> Text {
 
 // Some families get no other note, so even this form says to wait for the pictures.
 fn Line.short_text(self, station: Station) -> Text {
+  claim result.contains("{@title} ({@part}")
+  claim if @wait_until is some(last) {
+    result.ends_with("Wait for the pictures on {date_text(last)}.")
+  } else {
+    result.ends_with(")")
+  }
+
   time = if @route is :radio(start, _) { "{time_text(start)} " } else { "" }
   names = if station.pupils.size > 1 { ", {wording.names(@pupils)}" } else { "" }
   "{time}{@title} ({@part}{names}){@waiting_text()}"
@@ -161,10 +220,31 @@ pub fn plain_text(station_name: Str, shortlist: Shortlist) -> Text {
 
 // One line for each day.
 pub fn short_lines(station: Station, shortlist: Shortlist) -> List<Text> {
-  short_entries(shortlist).map(entry => {
-    items = entry.lines.map(line => line.short_text(station))
-    "{date_text(entry.day)}: {items.join("; ")}"
-  })
+  // No family misses a part because they only got the text message.
+  claim every line in required_lines(shortlist) {
+    if line.short_text(station) returns item {
+      any text in result {
+        text.starts_with("{date_text(line.day)}: ") and text.contains(item)
+      }
+    }
+  }
+
+  days = short_entries(shortlist)
+  prove every line in required_lines(shortlist) {
+    any entry in days { entry.day == line.day and entry.lines.has(line) }
+  }
+
+  days.map(entry => entry.short_text(station))
+}
+
+fn Entry.short_text(self, station: Station) -> Text {
+  claim result.starts_with("{date_text(@day)}: ")
+  claim every line in @lines {
+    if line.short_text(station) returns item { result.contains(item) }
+  }
+
+  items = @lines.map(line => line.short_text(station))
+  "{date_text(@day)}: {items.join("; ")}"
 }
 
 pub fn short_text(station: Station, shortlist: Shortlist) -> Text {
