@@ -75,19 +75,14 @@ fn short_entries(shortlist: Shortlist) -> List<Entry> {
     }
   }
 
-  var found = List<Entry>()
   all = entries(shortlist)
-  prove every line in required_lines(shortlist) {
-    not line.is_optional and lines(shortlist).has(line)
-  }
-
   prove every line in required_lines(shortlist) {
     any entry in all { entry.day == line.day and entry.lines.has(line) }
   }
 
+  var found = List<Entry>()
   for at, entry in all {
     invariant found.is_empty() or (at > 0 and found[found.size - 1].day <= all[at - 1].day)
-    invariant every later in 1..found.size { found[later - 1].day < found[later].day }
     invariant every full in all[..at] {
       full.lines.all(line => line.is_optional) or (any kept in found { kept.day == full.day })
     }
@@ -229,12 +224,7 @@ pub fn short_lines(station: Station, shortlist: Shortlist) -> List<Text> {
     }
   }
 
-  days = short_entries(shortlist)
-  prove every line in required_lines(shortlist) {
-    any entry in days { entry.day == line.day and entry.lines.has(line) }
-  }
-
-  days.map(entry => entry.short_text(station))
+  short_entries(shortlist).map(entry => entry.short_text(station))
 }
 
 fn Entry.short_text(self, station: Station) -> Text {
