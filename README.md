@@ -91,7 +91,8 @@ These hold for any lessons and any connection, in calls that return. The claims 
 - **The richest version is the first in the lesson's list that fits,** for the cards and for the class's table, and the calendar's counts are of just the lessons that have one (offers.stet, search.stet and reach.stet). A card selects the teacher's pick while that fits, and otherwise the richest. A **Try** date is the first that works, and every later one works too. The table calls a shortlisted lesson late just when a part comes after the date.
 - **Each part is dated on the very day that it comes** (delivery.stet), in every offer and on the shortlist, and none is after the due date. A file has the night that it finishes, with the queue in the order given above. A broadcast has its booked airing, and a pack has the first plane that can take it. An offer keeps its dates when it's added. Whatever the order, the files that are said to have come by a day fit in the nights up to it.
 - **No broadcast comes before the pictures that its lesson needs** (`Schedule` in delivery.stet). The slides finish no later than the day of the first broadcast, and the packs land before that day. A downloaded recording can come before its pictures, and then the note says to wait.
-- **The family's note has a line for every required part, under its own day,** and any other line is for an optional extra on the day that it lands (site/src/note.stet). A recording's line ends by saying to wait just when pictures that its lesson needs are still to come, and gives the day that the last of them does.
+- **The family's note has a line for every required part, under its own day,** and any other line is for an optional extra on the day that it lands (site/src/note.stet). In both forms, a recording's wording ends by saying to wait just when pictures that its lesson needs are still to come, and gives the day that the last of them does.
+- **The short note is made from every required part, once, and from nothing else** (site/src/note.stet). Each is under the day that the full note has it, in the same order, and no day is empty or repeated. The line that begins with that date has the lesson's title and the part's name. That the finished text repeats nothing is only tested, as are its times, pupils and punctuation.
 - **Rebooking only drops a lesson that the others leave no room for** (rebooking.stet). A booking stays as it is if it fits beside those above it that stay. Otherwise the lesson gets the first version, in the order given above, that the rest of the new shortlist leaves room for, and it only comes off if there's none. Those others aren't made lighter to save it. No lesson is made up, or changes its pupils or its due date. A shortlist that already suits the connection doesn't change at all. Whether a lesson is said to have stayed, moved, switched or come off is true.
 - **A shortlist of the school's own lessons and pupils loads as it was kept,** and keeping one touches no other station (site/src/school/saved.stet). An entry gets the version that has its number, in whatever order the versions are. Each entry that doesn't load as it was saved gets a notice. A refitted shortlist is held to the household's saved connection, and a known lesson only comes off it if there's no room for any version. Dismissing the notices changes no booking. Neither that nor keeping a shortlist forgets a note that was sent, and remembering or forgetting one touches no shortlist and no other station's note. These stop short of the JSON and the browser's storage.
 - **No night's downloads go over the allowance, and no day's broadcasts over the listening time,** in the figures that the chart is given. Each figure is that booking's share of the night or the day (satellite.stet and usage.stet).
@@ -105,12 +106,13 @@ The claims share a few short definitions with the code, so a slip in one could c
 - The warnings on the cards, when a card has **Needed for** and what it says would happen, the search, and the chart's counts of packs.
 - That a card shows **Make room** when there's a way, what the two dialogs say, the reason that Undo gives for refusing, and where the two lessons go if other changes came before that Undo.
 - That both dialogs follow another tab, save the list that they showed, refuse one that's out of date, and work by keyboard and on a phone's screen. So is that **Change** can't be saved with nobody named.
-- That the shortlist says when a sent note has changed. That covers remembering it on Copy and on either kind of Print, passing over a failed copy, and comparing it with today's note.
+- That the shortlist says when a sent note has changed. That covers remembering it on Copy and on either kind of Print, passing over a failed copy, and comparing it with today's full note, whichever form was sent.
+- That the short note's checkbox starts unticked, saves nothing, leaves the warning alone, and works by keyboard and on a phone's screen, and that the short note follows another tab. A generated test compares its text with the full note's, cut down as it would be by hand.
 - That the page hands the rules the right pupil, date, shortlist and connection, and saves what they give back. That includes the version that the teacher picks, Undo, that a dismissed notice goes, two tabs taking turns, and the JSON. Also that an open **Change connection** follows what another tab saves, in the fields that weren't edited.
-- Everything that's drawn, and the rest of the wording, including that of the notices and the note. So is that the note has no line twice, has each optional extra that lands, and has the same lines on screen, copied and printed. Page tests read back the figures, lists and charts.
+- Everything that's drawn, and the rest of the wording, including that of the notices and the note. So is that the full note has no line twice, has each optional extra that lands, and has the same lines on screen, copied and printed. Page tests read back the figures, lists and charts.
 - That a change outlasts a crash, and that what earlier builds saved still opens. test/crash.mjs kills Chromium two seconds after each kind of change, and starts it again.
 - That the keyboard reaches every tooltip (test/keyboard.mjs). In the chart, the arrow keys go from day to day.
-- That a printout has the whole note and nothing else, with no blank sheet. test/print_note.mjs has Chromium print notes of up to 24 lessons to PDF, and reads back each sheet's text.
+- That a printout has the whole note, in the form that's shown, and nothing else, with no blank sheet. test/print_note.mjs has Chromium print notes of up to 24 lessons to PDF, and reads back each sheet's text.
 
 ## What's checked as it runs
 
