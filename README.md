@@ -78,30 +78,56 @@ The brief left these open, and the page decides them so:
 
 ## What's proved
 
-These hold for any lessons and any connection, in calls that return. The claims are in site/src/rules/ unless another folder is named, and the longer proofs are in its proofs/.
+A *booking* is a listed lesson's version, airings, pupils and due date. It *fits* if the shortlist keeps the rules with it. The proofs hold for any lessons and any connection, unless a check stops the step as it runs. The claims are in site/src/rules/ unless another folder is named, and the longer proofs are in its proofs/.
 
-- **A shortlist can't break the rules** (shortlist.stet). The downloads that are due by each day fit in the nights up to it, and each finishes by the day that it's due. Every episode is booked at a real airing by the due date, and every pack has a plane by then. No day goes over the listening time, no two broadcasts overlap, and a lesson that needs pictures has a video, slides or a pack. That includes a shortlist that was loaded, rebooked, changed or made room in, or had that undone, since those are built by the same functions.
-- **Adding or removing a lesson touches no other booking** (shortlist.stet). If nothing else has changed since a lesson was removed, Undo gives back the very list that there was, and so the same dates. It also gets its old place if only the names on other lessons have changed.
-- **A lesson that's held for a pupil is complete by that pupil's date, and by the date that it had** (holding.stet), whatever is added afterward. It names that pupil and everyone that it did, and no other booking changes. Adding only a name always works, and changes nothing else in the list. For an earlier date, the lesson goes last for its day, keeps its version and airings if they fit, and otherwise gets the first version that fits, in the order given above. It's only refused if none would.
-- **Making room changes only the two lessons that the way names** (`Way` in room.stet). Both go on with the bookings that the way gives, and the one that gives way keeps its pupils and due date. No lesson comes off, loses a name or is due any later. The changed lesson goes last for its day, and then the wanted one does.
-- **There's a way for just those listed lessons whose change alone would do,** in any version and at any airings (room.stet), and they're in the order given above. Each takes the first version with which both lessons fit. The wanted lesson gets the version that its card would then select, the one that it switched from, or the one that **Needed for** would give. Room is only looked for if a lesson has dropped out, has switched or can't be held. That a way takes the earliest airings is only tested.
-- **Undo after Make room gives back the very list that there was,** if nothing else has changed (room.stet). Otherwise it gives both lessons their old bookings, takes the wanted one off if it had none, and changes no other. It's refused if either lesson isn't as the way left it, and otherwise only if the old bookings no longer fit.
-- **Change gives one lesson just the date, pupils and version that were asked for, and alters no other booking** (revising.stet). Changing only names always works, and moves nothing. Otherwise the lesson goes last for its day, with the airings that it had if the version's the same and they fit, or else the first that do. A version is only blocked if no airings would fit around the other lessons, and the reason given is a true one.
-- **A version is offered exactly when it fits** around what's already booked (offers.stet). The shortlist will accept any offer that was worked out from it, and a version is only turned down if no choice of airings would make it fit. Each episode gets the first day that would do. The reason given is a true one, though there may be others. A clash is only blamed if more listening time wouldn't help, and the listening time only if some airings clash with nothing.
-- **The richest version is the first in the lesson's list that fits,** for the cards and for the class's table, and the calendar's counts are of just the lessons that have one (offers.stet, search.stet and reach.stet). A card selects the teacher's pick while that fits, and otherwise the richest. A **Try** date is the first that works, and every later one works too. The table calls a shortlisted lesson late just when a part comes after the date.
-- **Each part is dated on the very day that it comes** (delivery.stet), in every offer and on the shortlist, and none is after the due date. A file has the night that it finishes, with the queue in the order given above. A broadcast has its booked airing, and a pack has the first plane that can take it. An offer keeps its dates when it's added. Whatever the order, the files that are said to have come by a day fit in the nights up to it.
+Three limits apply throughout:
+
+- **A booking doesn't fix the night that a download finishes.** So a lesson whose booking is untouched can still come sooner or later when another lesson or the connection changes, or one is added or removed, though never after its due date.
+- **The proofs stop short of the screen, the clipboard, the printer and the browser's storage.** What's shown, copied, printed and stored is only tested.
+- **The claims share a few short definitions with the code,** so a slip in one could change both. These say when a version's downloads are due, which rules a booking has to keep by itself, when an episode is on air, when two broadcasts overlap, on which days a plane lands, when two bookings differ only in names, when making room only moves a broadcast, a pupil's place in the station's order, the order of a day's items in the note, and how a date is written.
+
+### The shortlist
+
+- **A shortlist can't break these rules,** however it was made, changed or loaded (shortlist.stet). The downloads that are due by each day fit in the nights up to it, and each finishes by the day that it's due. Every episode is booked at a real airing by the due date, and every pack has a plane by then. No day goes over the listening time, and no two broadcasts overlap. A lesson that needs pictures has a video, slides or a pack.
 - **No broadcast comes before the pictures that its lesson needs** (`Schedule` in delivery.stet). The slides finish no later than the day of the first broadcast, and the packs land before that day. A downloaded recording can come before its pictures, and then the note says to wait.
-- **The family's note has a line for every required part, under its own day,** and any other line is for an optional extra on the day that it lands (site/src/note.stet). In both forms, a recording's wording ends by saying to wait just when pictures that its lesson needs are still to come, and gives the day that the last of them does.
-- **The short note is made from every required part, once, and from nothing else** (site/src/note.stet). Each is under the day that the full note has it, in the same order, and no day is empty or repeated. The line that begins with that date has the lesson's title and the part's name. That the finished text repeats nothing is only tested, as are its times, pupils and punctuation.
-- **Rebooking only drops a lesson that the others leave no room for** (rebooking.stet). A booking stays as it is if it fits beside those above it that stay. Otherwise the lesson gets the first version, in the order given above, that the rest of the new shortlist leaves room for, and it only comes off if there's none. Those others aren't made lighter to save it. No lesson is made up, or changes its pupils or its due date. A shortlist that already suits the connection doesn't change at all. Whether a lesson is said to have stayed, moved, switched or come off is true.
-- **A shortlist of the school's own lessons and pupils loads as it was kept,** and keeping one touches no other station (site/src/school/saved.stet). An entry gets the version that has its number, in whatever order the versions are. Each entry that doesn't load as it was saved gets a notice. A refitted shortlist is held to the household's saved connection, and a known lesson only comes off it if there's no room for any version. Dismissing the notices changes no booking. Neither that nor keeping a shortlist forgets a note that was sent, and remembering or forgetting one touches no shortlist and no other station's note. These stop short of the JSON and the browser's storage.
-- **No night's downloads go over the allowance, and no day's broadcasts over the listening time,** in the figures that the chart is given. Each figure is that booking's share of the night or the day (satellite.stet and usage.stet).
+- **Each part is dated on the day that it comes, with the shortlist as it stands,** and none is after the due date (delivery.stet). A file has the night that it finishes, with the downloads in the order given above. A broadcast has its booked airing, and a pack has the first plane that can take it. Just after a lesson is added, it has the dates that were offered. The files that are said to have come by a day fit in the nights up to it.
+- **The chart's figures never go over a night's allowance or a day's listening time** (satellite.stet and usage.stet). Each is one booking's true share of that night or day.
 
-The claims share a few short definitions with the code, so a slip in one could change both. They say when a version's downloads are due, when a booking is sound, when an episode is on air, when two broadcasts overlap, on which days a plane lands, when two bookings differ only in names, when a way only moves a broadcast, and a pupil's place in the station's order.
+### What's offered
+
+- **A version is offered exactly when it fits** around what's already booked, at some choice of airings (offers.stet). Each episode gets the first day that would do. The reason for turning a version down is a true one, though there may be others. A clash is only blamed if more listening time wouldn't help, and the listening time only if some airings clash with nothing.
+- **A card selects the teacher's pick while that fits, and otherwise the first version in the lesson's list that does** (search.stet). The class's table gives that first version, and calls a shortlisted lesson late just when a part comes after the date (reach.stet). That each list goes from the richest to the lightest is only tested.
+- **The calendar counts just the lessons that have a version that fits** (search.stet). A **Try** date is the first that works, and every later one works too (offers.stet).
+
+### Changing the shortlist
+
+- **Adding or removing a lesson touches no other booking** (shortlist.stet). If nothing else has changed since a lesson was removed, Undo gives back the very list that there was, and so the same dates. The lesson also gets its old place if only the names on other lessons have changed.
+- **After Needed for, the lesson is complete by that pupil's date and by its old due date,** whatever is added afterward (holding.stet). It names that pupil as well as those that it did, and no other booking changes. Adding only a name always works, and moves nothing. For an earlier date, the lesson goes last for its day. It keeps its version and airings if they fit, and otherwise gets the first version that fits, in the order given above. It's only refused if none would.
+- **Make room changes only the two bookings that it names, and just as it said** (`Way` in room.stet). The lesson that gives way keeps its pupils and due date. No lesson comes off, loses a name or is due any later. The changed lesson goes last for its day, and then the wanted one does.
+- **Make room finds just those listed lessons whose change alone would do,** in any version and at any airings, and lists them in the order given above (room.stet). It only looks if a lesson has dropped out, has switched, or is listed but can't reach the pupil by the date. The lesson that gives way takes the first version with which both fit, and the wanted one gets the version given above. That the one that gives way takes the earliest airings is only tested.
+- **Undo after Make room gives back the very list that there was,** if nothing else has changed (room.stet). Otherwise it gives both lessons their old bookings, takes the wanted one off if it had none, and changes no other booking. It's refused just if either lesson isn't as Make room left it, or the old bookings no longer fit.
+- **Change gives one lesson just the date, pupils and version that were asked for, and alters no other booking** (revising.stet). Changing only names always works, and moves nothing. Otherwise the lesson goes last for its day. It keeps its airings if the version's the same and they fit, and otherwise takes the first that do. A version is only blocked if no airings would fit around the other lessons, and the reason given is a true one.
+- **A change of connection only drops a lesson that the others leave no room for** (rebooking.stet). Those others aren't made lighter to save it. A booking stays as it is if it fits beside those above it that stay. Otherwise the lesson gets the first version, in the order given above, that fits around the rest of the new shortlist. No lesson is made up, or changes its pupils or its due date. A shortlist that already suits the connection doesn't change at all. Whether a lesson is said to have stayed, moved, switched or come off is true.
+
+### The note
+
+These are in site/src/note.stet. The warning that a sent note has changed is only tested.
+
+- **The full note has a line for every required part, under its own day.** Any other line is for an optional extra, on the day that it lands. What a line says is only tested, apart from the wait for pictures.
+- **The short note is made from every required part, once, and from nothing else.** Each is under the day that the full note has it, in the same order, and no day is empty or repeated. The line that begins with that date has the lesson's title and the part's name. That the finished text repeats nothing is only tested, as are its times, pupils and punctuation.
+- **In both forms, a recording says to wait just when pictures that its lesson needs are still to come,** and gives the day that the last of them does.
+
+### Saving
+
+These are in site/src/school/saved.stet, and stop short of the JSON.
+
+- **A shortlist of the school's own lessons and pupils loads as it was saved,** even if a lesson's versions have been reordered. Saving one touches no other station.
+- **Each entry that doesn't load as it was saved gets a notice.** The shortlist is refitted to the household's saved connection, and an entry that matches the school's records only comes off if no version of its lesson fits. Dismissing a station's notices changes none of its bookings.
+- **Saving a shortlist or dismissing notices never forgets a note that was sent.** Remembering or forgetting a note touches no shortlist, and no other station's note.
 
 ## What's only tested
 
-- Those shared definitions, and that a lesson that's rebooked or held, or is in a way to make room, gets the first airings that would do. Generated tests compare offers, rebooking, holding, Change and the ways to make room with a separate model that lives through the month a day at a time.
+- The definitions that the claims share with the code. Also that a lesson gets the first airings that would do after a change of connection, Needed for or Make room. Generated tests compare offers, rebooking, holding, Change and the ways to make room with a separate model that lives through the month a day at a time.
 - The made-up data: that each lesson's versions go from the richest to the lightest, which lessons need pictures, and that a version's number and a station's id still mean what they did in old saves.
 - The warnings on the cards, when a card has **Needed for** and what it says would happen, the search, and the chart's counts of packs.
 - That a card shows **Make room** when there's a way, what the two dialogs say, the reason that Undo gives for refusing, and where the two lessons go if other changes came before that Undo.
