@@ -1,9 +1,10 @@
 import test_tabs { BrowserTab, css, open_tab }
-import ../steps { add, add_as, expect_dialog_to_fit, open_for, short_box }
+import ../steps { add, add_as, expect_dialog_to_fit, note, open_for, short_box }
 
 with test_tabs
 
 const moon = "Why the Moon changes shape"
+const paddock = "Fencing a paddock"
 const water = "Where bore water comes from"
 
 fn open_short_note(tab: BrowserTab) {
@@ -129,6 +130,26 @@ test "the short note names the pupils on each lesson, where the station has two"
   open_short_note(tab)
   expect short_lines(tab)
     == ["Mon 1 Feb: {water} (Recording, Ruby and Tom); 2:00 pm Bush ballads aloud (Broadcast, Tom)"]
+}
+
+test "a wait for the pictures isn't next to the time of the broadcast that follows it" {
+  tab = open_for("Isla", "Fri 19 Feb")
+  tab.click("Everything")
+  add_as(tab, paddock, "Audio + print")
+  add_as(tab, water, "Radio")
+  open_short_note(tab)
+  expect short_lines(tab)[0]
+    == "Tue 2 Feb: {paddock} (Recording, Isla, wait until Fri 19 Feb for its pictures); 9:00 am {water} (Broadcast, Isla)"
+}
+
+test "an only child's short note has the wait in brackets, and the full note has it after them" {
+  tab = open_for("Mei", "Fri 12 Feb")
+  tab.click("Maths")
+  add_as(tab, paddock, "Audio + print")
+  expect note(tab)[1].ends_with("(Recording). Wait for the pictures on Tue 9 Feb.")
+  open_short_note(tab)
+  expect short_lines(tab)[0]
+    == "Mon 1 Feb: {paddock} (Recording, wait until Tue 9 Feb for its pictures)"
 }
 
 test "an open short note follows what another tab saves" {
