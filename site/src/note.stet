@@ -137,7 +137,7 @@ fn line_for(delivery: Delivery, schedule: Schedule) -> Line {
   claim result.pupils == schedule.booking.pupils and not result.is_optional
 
   // No child is left to hear a recording while pictures that it needs are still on their way. Its
-  // line has the day that the last of them comes, which both forms of the note end it with.
+  // line has the day that the last of them comes, which both forms of the note give.
   claim if schedule.booking.lesson.needs_pictures
       and delivery.route is :satellite(_, :audio)
       and schedule.deliveries.any(seen => seen.has_pictures_after(delivery.day)) {
@@ -175,11 +175,10 @@ pub fn Line.text(self) -> Text {
 
 // Some families get no other note, so even this form says to wait for the pictures.
 fn Line.short_text(self, station: Station) -> Text {
-  claim result.contains("{@title} ({@part}")
+  // Nothing follows the brackets, where it could be read as part of the next item.
+  claim result.contains("{@title} ({@part}") and result.ends_with(")")
   claim if @wait_until is some(last) {
-    result.ends_with("Wait for the pictures on {date_text(last)}.")
-  } else {
-    result.ends_with(")")
+    result.ends_with(", wait until {date_text(last)} for its pictures)")
   }
 
   time = if @route is :radio(start, _) { "{time_text(start)} " } else { "" }

@@ -62,8 +62,11 @@ fn cut_down_row(row: Str, has_two_pupils: Bool) -> Text? {
   if row.starts_with("- Radio at ") { item.add("{between(row, "Radio at ", ",")} ") }
   item.add("{between(row, "“", "”")} ({between(row, "(", ")")}")
   if has_two_pupils { item.add(", {between(row, "” for ", " (")}") }
+  if row.contains("Wait") {
+    item.add(", wait until {between(row, "pictures on ", ".")} for its pictures")
+  }
+
   item.add(")")
-  if row.contains("Wait") { item.add(". Wait{between(row, "Wait", ".")}.") }
   item
 }
 
@@ -74,21 +77,42 @@ fn between(row: Str, opening: Str, closing: Str) -> Text {
 
 data Pick { lesson: u8, version: u8, due: Day, is_for_all: Bool }
 
+fn drawn_shortlist(station: Station, picks: [Pick]) -> Shortlist {
+  var shortlist = Shortlist(station.connection)
+  for pick in picks {
+    lesson = library.lessons[Int(pick.lesson) % library.lessons.size]
+    version = lesson.versions[Int(pick.version) % lesson.versions.size]
+    pupils = if pick.is_for_all { station.pupils } else { station.pupils[..1] }
+    if consider(shortlist, Request { pupils, due: pick.due }, lesson, version) is :offered(offer) {
+      expect shortlist.add(offer.booking)
+    }
+  }
+
+  shortlist
+}
+
 test "the short note is the full note cut down, at every station" (picks: [Pick; 12]) {
   set_time_limit(120s)
   for station in stations {
-    var shortlist = Shortlist(station.connection)
-    for pick in picks {
-      lesson = library.lessons[Int(pick.lesson) % library.lessons.size]
-      version = lesson.versions[Int(pick.version) % lesson.versions.size]
-      pupils = if pick.is_for_all { station.pupils } else { station.pupils[..1] }
-      if consider(shortlist, Request { pupils, due: pick.due }, lesson, version)
-          is :offered(offer) {
-        expect shortlist.add(offer.booking)
-      }
-    }
-
+    shortlist = drawn_shortlist(station, picks)
     expect short_text(station, shortlist)
       == cut_down(plain_text(station.name, shortlist), station.pupils.size == 2)
+  }
+}
+
+// A family could take any other date for the day of the item beside it.
+test "a short line's only dates are its own, and those in a recording's brackets" (
+  picks: [Pick; 12],
+) {
+  set_time_limit(120s)
+  for station in stations {
+    for line in short_lines(station, drawn_shortlist(station, picks)) {
+      items = line.cut_text(": ").1 else panic("the line has no date")
+      for item in items.split_text("; ") {
+        brackets = between(item, "(", ")")
+        expect not item.replace("({brackets})", "").contains("Feb")
+        expect brackets.starts_with("Recording") or not brackets.contains("Feb")
+      }
+    }
   }
 }
