@@ -8,10 +8,6 @@ It's a web page with no server, written in Stet. Stet's pages are experimental, 
     stet test --scripts
     stet prove
 
-## A question for the owner
-
-**Should the short note still say to wait for the pictures?** Its ticket drops all but the title and the part, but the rule below is that the note never lists a recording ahead of its pictures without saying to wait, and some families get no other note. So just those recordings keep that sentence, as in “Tue 2 Feb: Fencing a paddock (Recording, Isla). Wait for the pictures on Fri 19 Feb.”
-
 ## Using it
 
 1. Pick a pupil from the stations on the horizon, and then a topic and a due date. The search ignores quote marks at either end of a word, and takes a non-breaking space as a space.
@@ -34,7 +30,8 @@ It's a web page with no server, written in Stet. Stet's pages are experimental, 
 - Making room changes only the two lessons that the way names, just as it said. No lesson comes off, loses a name or misses its due date.
 - A way to make room is offered for every listed lesson whose change alone would do.
 - After Make room, Change or Undo, the shortlist keeps all of these rules.
-- The note, full or short, never lists a recording ahead of the pictures that it needs without saying to wait. If the slides finish on a later day, or a pack lands on that day or later, the recording's line, or its item in the short note, ends with the day that the last comes, as in “Wait for the pictures on Fri 19 Feb.” Optional extras don't count.
+- The note, full or short, never lists a recording ahead of the pictures that it needs without saying to wait. If the slides finish on a later day, or a pack lands on that day or later, the recording's line ends with the day that the last comes, as in “Wait for the pictures on Fri 19 Feb.” Optional extras don't count.
+- Every wait in the short note is inside its own recording's item, as in “Fencing a paddock (Recording, Isla, wait until Fri 19 Feb for its pictures)”.
 - The short note has every required part once, on the same day as the full note has it.
 - If the full note differs from what it was when either form was last printed or copied, and that hasn't been dismissed, the station's shortlist says so.
 - Ticking or unticking **Short, for a text message** changes no booking, and never raises or clears that warning.
@@ -115,7 +112,7 @@ These are in site/src/note.stet. The warning that a sent note has changed is onl
 
 - **The full note has a line for every required part, under its own day.** Any other line is for an optional extra, on the day that it lands. What a line says is only tested, apart from the wait for pictures.
 - **The short note is made from every required part, once, and from nothing else.** Each is under the day that the full note has it, in the same order, and no day is empty or repeated. The line that begins with that date has the lesson's title and the part's name. That the finished text repeats nothing is only tested, as are its times, pupils and punctuation.
-- **In both forms, a recording says to wait just when pictures that its lesson needs are still to come,** and gives the day that the last of them does.
+- **In both forms, a recording says to wait just when pictures that its lesson needs are still to come,** and gives the day that the last of them does. In the short note, the wait comes just before the bracket that ends the recording's item.
 
 ### Saving
 

@@ -71,7 +71,7 @@ await withPage(async (page) => {
   assert.deepEqual(sheetsOf(await page.print()), [
     squeezed(`
       February's lessons for Coolibah Flats
-      Tue 2 Feb: Fencing a paddock (Recording, Isla). Wait for the pictures on Fri 19 Feb.
+      Tue 2 Feb: Fencing a paddock (Recording, Isla, wait until Fri 19 Feb for its pictures)
       Fri 19 Feb: Fencing a paddock (Paddock plans, Isla)
     `),
   ]);

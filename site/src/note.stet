@@ -170,7 +170,8 @@ pub fn Line.text(self) -> Text {
   }
 
   part = if @is_optional { "{@part}, optional" } else { @part }
-  "{how}: “{@title}” for {wording.names(@pupils)} ({part}){@waiting_text()}"
+  waiting = @wait_until.map(day => ". Wait for the pictures on {date_text(day)}.") else ""
+  "{how}: “{@title}” for {wording.names(@pupils)} ({part}){waiting}"
 }
 
 // Some families get no other note, so even this form says to wait for the pictures.
@@ -179,16 +180,14 @@ fn Line.short_text(self, station: Station) -> Text {
   claim result.contains("{@title} ({@part}") and result.ends_with(")")
   claim if @wait_until is some(last) {
     result.ends_with(", wait until {date_text(last)} for its pictures)")
+  } else {
+    result.ends_with("({@part})") or result.ends_with("({@part}, {wording.names(@pupils)})")
   }
 
   time = if @route is :radio(start, _) { "{time_text(start)} " } else { "" }
   names = if station.pupils.size > 1 { ", {wording.names(@pupils)}" } else { "" }
-  "{time}{@title} ({@part}{names}){@waiting_text()}"
-}
-
-fn Line.waiting_text(self) -> Text {
-  day = @wait_until else return ""
-  ". Wait for the pictures on {date_text(day)}."
+  waiting = @wait_until.map(day => ", wait until {date_text(day)} for its pictures") else ""
+  "{time}{@title} ({@part}{names}{waiting})"
 }
 
 // A day begins with the night's downloads, and the plane is listed last.

@@ -144,7 +144,7 @@ test "a recording waits for a pack that lands on its own day, in both copied not
 
   tab.click(short_box)
   tab.click("Copy")
-  recording = "{paddock} (Recording, Ruby). Wait for the pictures on Thu 4 Feb."
+  recording = "{paddock} (Recording, Ruby, wait until Thu 4 Feb for its pictures)"
   expect tab.copied() == """
     February's lessons for Gidgee Downs
     Thu 4 Feb: Who left these tracks? (Video, Ruby); {recording}; {paddock} (Paddock plans, Ruby)
