@@ -3,14 +3,6 @@
 import assert from "node:assert/strict";
 import { withPage } from "./support/browser.mjs";
 
-const keyCodes = { Tab: 9, ArrowRight: 39 };
-
-async function press(page, key) {
-  for (const type of ["keyDown", "keyUp"]) {
-    await page.send("Input.dispatchKeyEvent", { type, key, windowsVirtualKeyCode: keyCodes[key] });
-  }
-}
-
 const focused = (page) =>
   page.until(() => {
     const element = document.activeElement;
@@ -26,14 +18,14 @@ async function tipsByKeyboard(page) {
   await page.send("Emulation.setFocusEmulationEnabled", { enabled: true });
   await page.until(() => (document.querySelector("button").focus(), true));
   for (let stops = 0; stops < 200; stops++) {
-    await press(page, "Tab");
+    await page.press("Tab");
     let now = await focused(page);
     if (now.isLast) return tips;
     while (now.isNew && now.tip) {
       const isShown = (tip) => document.querySelector("[role=tooltip]")?.textContent.trim() === tip;
       await page.until(isShown, now.tip);
       tips.push(now.tip);
-      await press(page, "ArrowRight");
+      await page.press("ArrowRight");
       now = await focused(page);
     }
   }

@@ -1,4 +1,4 @@
-// The control that Tab reaches can be seen.
+// The control that Tab reaches can be seen. test/focus.mjs tries more windows and screens.
 import test_tabs { BoundingBox, BrowserTab, css, open_tab }
 import ./steps { add, offered, shortlisted }
 

@@ -8,6 +8,7 @@ import { tmpdir } from "node:os";
 import { extname, join } from "node:path";
 
 const types = { ".html": "text/html", ".js": "text/javascript", ".svg": "image/svg+xml" };
+const keyCodes = { Tab: 9, ArrowRight: 39 };
 
 async function serve(folder) {
   const server = createServer(async (request, response) => {
@@ -113,6 +114,12 @@ function pageFor(send) {
       return found.length > 0 && found;
     }, selector);
 
+  async function press(key, { shift = false } = {}) {
+    for (const type of ["keyDown", "keyUp"]) {
+      await send("Input.dispatchKeyEvent", { type, key, windowsVirtualKeyCode: keyCodes[key], modifiers: shift ? 8 : 0 });
+    }
+  }
+
   const print = async (paper = {}) => Buffer.from((await send("Page.printToPDF", paper)).data, "base64");
-  return { send, until, click, texts, print };
+  return { send, until, click, texts, press, print };
 }
