@@ -44,6 +44,8 @@ h2, h3 { font-family: var(--font-heading); letter-spacing: 0 }
 
 @media (width <= 900px) {
   .desk { grid-template-columns: minmax(0, 1fr) }
+  /* This keeps the focus above the floating Shortlist button. */
+  :root { scroll-padding-bottom: 4rem }
 }
 
 /* The look prints a dialog on top of the page, which would still fill sheets of its own behind it. */

@@ -18,23 +18,27 @@ pub view ShortlistPanel() {
   var changing: Booking? = none
 
   <aside class="panel" id="shortlist" aria-label="Shortlist">
-    <header>
-      <h2>"Shortlist for {planner.station.name}"</h2>
-      if planner.station.pupils.size > 1 {
-        <p class="hint">
-          "{planner.station.pupils.join(" and ")} share this list, the data and the radio."
+    <div class="contents">
+      <header>
+        <h2>"Shortlist for {planner.station.name}"</h2>
+        if planner.station.pupils.size > 1 {
+          <p class="hint">
+            "{planner.station.pupils.join(" and ")} share this list, the data and the radio."
+          </p>
+        }
+      </header>
+      <MonthChart/>
+      <ul class="entries" tabindex="-1">
+        for schedule in planner.schedules key schedule.booking.lesson.id {
+          <Entry schedule={schedule} on.change={@changing = schedule.booking}/>
+        }
+      </ul>
+      if planner.schedules.is_empty() {
+        <p class="nothing">
+          "Nothing yet. Each lesson that you add leaves less room for the rest."
         </p>
       }
-    </header>
-    <MonthChart/>
-    <ul class="entries" tabindex="-1">
-      for schedule in planner.schedules key schedule.booking.lesson.id {
-        <Entry schedule={schedule} on.change={@changing = schedule.booking}/>
-      }
-    </ul>
-    if planner.schedules.is_empty() {
-      <p class="nothing">"Nothing yet. Each lesson that you add leaves less room for the rest."</p>
-    }
+    </div>
     <footer tabindex="-1">
       if households.has_note_changed(planner.station) { <NoteChanged/> }
       <button class="small" on.click={@is_editing = true}>
