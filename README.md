@@ -34,6 +34,7 @@ It's a web page with no server, written in Stet. Stet's pages are experimental, 
 - Every wait in the short note is inside its own recording's item, as in “Fencing a paddock (Recording, Isla, wait until Fri 19 Feb for its pictures)”.
 - The short note has every required part once, on the same day as the full note has it.
 - If the full note differs from what it was when either form was last printed or copied, and that hasn't been dismissed, the station's shortlist says so.
+- Tab and Shift+Tab bring the focused control into view, with its lesson's title if it's on the shortlist. It's clear of the shortlist's buttons and warning, and of the floating Shortlist button. A toast can still cover it.
 - Ticking or unticking **Short, for a text message** changes no booking, and never raises or clears that warning.
 
 The owner has decided these:
@@ -135,6 +136,7 @@ These are in site/src/school/saved.stet, and stop short of the JSON.
 - Everything that's drawn, and the rest of the wording, including that of the notices and the note. So is that the full note has no line twice, has each optional extra that lands, and has the same lines on screen, copied and printed. Page tests read back the figures, lists and charts.
 - That a change outlasts a crash, and that what earlier builds saved still opens. test/crash.mjs kills Chromium two seconds after each kind of change, and starts it again.
 - That the keyboard reaches every tooltip (test/keyboard.mjs). In the chart, the arrow keys go from day to day.
+- That each control that Tab or Shift+Tab reaches can be seen. test/focus.mjs goes through the page and its dialogs in windows of seven sizes.
 - That a printout has the whole note, in the form that's shown, and nothing else, with no blank sheet. test/print_note.mjs has Chromium print notes of up to 24 lessons to PDF, and reads back each sheet's text.
 
 ## What's checked as it runs

@@ -1,5 +1,6 @@
 // A lesson finder for a distance school. The rules are in rules/, the made-up school is in school/,
 // and the parts of the page are in views/.
+import browser
 import widgets/tabs
 import widgets/toasts
 import widgets/tooltips
@@ -11,6 +12,13 @@ import ./views/make_room { MakeRoomDialog }
 import ./views/notices { Notices }
 import ./views/results { NoMatches, Results }
 import ./views/shortlist_panel { ShortlistBar, ShortlistPanel }
+
+// A browser doesn't scroll sideways for a control that's partly in view, as on a phone's horizon.
+task finish_scrolling_to_focus {
+  document.on_keyup(key_up => if key_up.key == "Tab" {
+    document.active_element?.scroll_into_view(block: :nearest, inline: :nearest)
+  })
+}
 
 view Page() {
   <Horizon/>

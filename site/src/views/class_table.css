@@ -5,15 +5,17 @@ h2 { font-size: 1.35rem }
 .sheet {
   --background: var(--card);
   --muted: var(--paper);
+  --pinned-width: 8.5rem;
   margin: 0;
   padding: 0;
+  scroll-padding-inline-start: var(--pinned-width);
   border: 1px solid var(--border);
   border-radius: 12px;
   background: var(--card);
 }
 .sheet :global(th) { background: var(--card) }
 .sheet :global(th:nth-child(n + 3)) { padding-inline: .7rem }
-.sheet :global(tr > :first-child) { min-width: 8.5rem; padding-inline-start: 1rem }
+.sheet :global(tr > :first-child) { min-width: var(--pinned-width); padding-inline-start: 1rem }
 .sheet :global(tr > .station:last-child) { padding-inline-end: .8rem }
 .sheet :global(.station) { width: 14.5%; padding-inline: .2rem }
 
