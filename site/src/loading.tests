@@ -1,6 +1,6 @@
 // Opening the page on a shortlist that no longer keeps the rules.
 import test_tabs { BrowserTab, css, open_tab }
-import ./steps { add, card, shortlisted }
+import ./steps { add, card, notices, shortlisted }
 
 with test_tabs
 
@@ -21,8 +21,6 @@ fn early_moon(due: Int) -> Text {
     + "{due}"
     + `,"sessions":[{"day":1,"start":540,"minutes":20}]}]}}}`
 }
-
-fn notices(tab: BrowserTab) -> List<Text> { tab.texts(css(".notices li")) }
 
 const moon_moved = "“{moon}” for Jarrah has moved, and is now heard on Mon 8 Feb at 9:00 am."
 

@@ -12,6 +12,7 @@ pub fn card(tab: BrowserTab, id: Str, selector: Str) -> List<Text> {
 pub fn add(tab: BrowserTab, title: Str) { tab.click("Add to shortlist: {title}") }
 pub fn shortlisted(tab: BrowserTab) -> List<Text> { tab.texts(css(".entries b")) }
 pub fn entries(tab: BrowserTab) -> List<Text> { tab.texts(css(".entries small")) }
+pub fn notices(tab: BrowserTab) -> List<Text> { tab.texts(css(".notices li")) }
 
 pub fn open_for(pupil: Str, due: Str) -> BrowserTab {
   tab = open_tab("/")

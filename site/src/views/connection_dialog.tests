@@ -1,5 +1,5 @@
-import test_tabs { css, open_tab }
-import ../steps { add, shortlisted }
+import test_tabs { BrowserTab, css, open_tab }
+import ../steps { add, notices, open_for, shortlisted }
 
 with test_tabs
 
@@ -123,4 +123,59 @@ test "a save changes just the fields that were edited, whatever another tab save
     second.click("Fill in the usual")
     second.click("Save")
   }
+}
+
+const flooded_out: List<Text> = [
+  "Why the Moon changes shape",
+  "Who left these tracks?",
+  "Build a torch",
+]
+
+fn with_flood_entered() -> BrowserTab {
+  tab = open_for("Jarrah", "Wed 10 Feb")
+  for title in flooded_out { add(tab, title) }
+  tab.click("Change connection")
+  tab.type("Airstrip", "Reopens Thu 11 Feb")
+  tab
+}
+
+test "a notice names the lessons that a flood took off, until it's dismissed" {
+  tab = with_flood_entered()
+  tab.click("Save")
+  lines = flooded_out.map(
+    title => "“{title}” for Jarrah, due Wed 10 Feb, came off when the connection changed."
+  )
+  expect tab.texts(css(".notices b")) == ["The saved shortlist for Mulga Bore has changed"]
+  expect notices(tab) == lines
+
+  tab.reload()
+  for step in ["Jarrah", "Change connection", "Fill in the usual", "Save"] { tab.click(step) }
+  expect shortlisted(tab).is_empty()
+  tab.click("Mei")
+  expect notices(tab) == lines
+
+  tab.click("Dismiss the notice for Mulga Bore")
+  tab.reload()
+  expect notices(tab).is_empty()
+}
+
+test "a flood that's canceled gives no notice" {
+  tab = with_flood_entered()
+  tab.click("Cancel")
+  expect notices(tab).is_empty() and shortlisted(tab) == flooded_out
+}
+
+test "the notice leaves out a lesson that only switches, and names all of a lesson's pupils" {
+  tab = open_tab("/")
+  add(tab, "Who left these tracks?")
+  tab.click("Tom")
+  tab.click("Needed for Tom by Mon 8 Feb")
+  add(tab, "Why the Moon changes shape")
+  tab.click("Change connection")
+  tab.type("Megabytes a night", "0")
+  tab.click("Save")
+  expect tab.texts(css(".entries .what")) == ["Radio + print for Tom · 20 min"]
+  expect notices(tab) == [
+    "“Who left these tracks?” for Ruby and Tom, due Mon 8 Feb, came off when the connection changed.",
+  ]
 }
