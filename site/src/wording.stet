@@ -179,6 +179,11 @@ pub fn fate(booking: Booking, found: Fate) -> Text? {
   "“{booking.lesson.title}” {change}."
 }
 
+pub fn came_off(booking: Booking) -> Text {
+  lesson = "“{booking.lesson.title}” for {names(booking.pupils)}"
+  "{lesson}, due {date_text(booking.due)}, came off when the connection changed."
+}
+
 // What became of a saved booking as it was loaded.
 pub fn refitted(booking: Booking, found: Fate) -> Text? {
   change = match found {

@@ -85,9 +85,25 @@ pub fn Saved.keep(edit self, station: Station, shortlist: Shortlist) {
     @holds(station, shortlist)
   }
 
-  // No notice or sent note is lost, and no other station is touched.
+  // The old notices stay. If the connection has changed, a line follows for each lesson that's
+  // gone.
+  claim if (old self).notices(station) returns told and (old self).shortlist(station) returns was {
+    gone = was.bookings.filter(booking => not shortlist.has(booking.lesson.id))
+    added = if was.connection == shortlist.connection { [] } else { gone.map(wording.came_off) }
+    @households.get(station.id) is some(household) and household.notices == told + added
+  }
+
+  // The teacher never has to remember which lessons a change of connection cost her.
+  claim if (old self).shortlist(station) returns was and was.connection != shortlist.connection {
+    every booking in was.bookings {
+      shortlist.has(booking.lesson.id)
+        or (@households.get(station.id) is some(household)
+          and household.notices.any(notice => notice.contains(booking.lesson.title)))
+    }
+  }
+
+  // No sent note is lost, and no other station is touched.
   claim @sent_notes == old @sent_notes
-  claim if (old self).notices(station) returns told { @households.get(station.id)?.notices == told }
   claim every id: Text {
     id == station.id or @households.get(id) == (old @households).get(id)
   }
