@@ -34,6 +34,7 @@ It's a web page with no server, written in Stet. Stet's pages are experimental, 
 - Every wait in the short note is inside its own recording's item, as in “Fencing a paddock (Recording, Isla, wait until Fri 19 Feb for its pictures)”.
 - The short note has every required part once, on the same day as the full note has it.
 - If the full note differs from what it was when either form was last printed or copied, and that hasn't been dismissed, the station's shortlist says so.
+- No lesson comes off for a change of connection without a notice.
 - Tab and Shift+Tab bring the focused control into view, with its lesson's title if it's on the shortlist. It's clear of the shortlist's buttons and warning, and of the floating Shortlist button. A toast can still cover it.
 - Ticking or unticking **Short, for a text message** changes no booking, and never raises or clears that warning.
 
@@ -49,6 +50,7 @@ The owner has decided these:
 - The short note has the heading, and then a line for each day, as in “Mon 1 Feb: Where bore water comes from (Recording, Ruby and Tom); 2:00 pm Bush ballads aloud (Broadcast, Tom)”. The items are in the full note's order, only a broadcast has a time, and pupils are only named where the station has two. Optional extras are left out, and so is a day that has nothing else.
 - The note opens in its full form, and Copy and Print give the form that's shown. The checkbox isn't printed.
 - The warning about the note outlasts a reload. It goes when the note is printed or copied again, when it reads as it did, or on **Dismiss**, which forgets that note. A failed copy doesn't count. A cancelled Print counts, since a browser doesn't say whether anything was printed.
+- Each lesson that comes off for a change of connection gets a line in the station's notice above the lessons, in the shortlist's order, as in "“Build a torch” for Jarrah, due Wed 10 Feb, came off when the connection changed." The lines outlast reloads and later changes, until the notice is dismissed. A lesson that only moves or switches gets none, and nothing is put back by itself.
 - A change of connection never lightens a booking that still fits, even to save another.
 - Of two saves within milliseconds, in two tabs, one may be lost. What's left keeps the rules.
 - A damaged save is rescued no further than this. One value that can't be read starts all five stations again, unless the second copy is sound, and the page says so until the next change. A household under an unknown station id is kept, but never shown or reported.
@@ -121,6 +123,7 @@ These are in site/src/school/saved.stet, and stop short of the JSON.
 
 - **A shortlist of the school's own lessons and pupils loads as it was saved,** even if a lesson's versions have been reordered. Saving one touches no other station.
 - **Each entry that doesn't load as it was saved gets a notice.** The shortlist is refitted to the household's saved connection, and an entry that matches the school's records only comes off if no version of its lesson fits. Dismissing a station's notices changes none of its bookings.
+- **A save that changes the connection adds a line for each lesson that came off, with its title,** in the shortlist's order. It adds no other line, and no save of a shortlist loses one. The rest of the line's wording is only tested.
 - **Saving a shortlist or dismissing notices never forgets a note that was sent.** Remembering or forgetting a note touches no shortlist, and no other station's note.
 
 ## What's only tested

@@ -6,6 +6,18 @@ import { withProfile } from "./support/browser.mjs";
 
 const moon = "Why the Moon changes shape";
 
+async function saveAllowance(page, megabytes) {
+  await page.click("Change connection");
+  await page.until(() => {
+    const field = document.querySelector("dialog input");
+    field.focus();
+    field.select();
+    return true;
+  });
+  await page.send("Input.insertText", { text: megabytes });
+  await page.click("Save");
+}
+
 const changes = {
   "adding a lesson": (page) => page.click(`Add to shortlist: ${moon}`),
   "holding a lesson for a sibling": async (page) => {
@@ -30,26 +42,21 @@ const changes = {
     await page.click("Add to shortlist: Where bore water comes from");
   },
   "dismissing a note": (page) => page.click("Dismiss the warning about the note"),
-  "changing a connection": async (page) => {
-    await page.click("Change connection");
-    await page.until(() => {
-      const field = document.querySelector("dialog input");
-      field.focus();
-      field.select();
-      return true;
-    });
-    await page.send("Input.insertText", { text: "10" });
-    await page.click("Save");
-  },
+  "changing a connection": (page) => saveAllowance(page, "10"),
   "putting a lesson back": async (page) => {
     await page.click("Add to shortlist: Birds by ear");
     await page.click("Remove Birds by ear");
     await page.click("Undo");
   },
   "removing a lesson": (page) => page.click(`Remove ${moon}`),
+  "losing a lesson to a change of connection": async (page) => {
+    await page.click("Add to shortlist: How a storm builds");
+    await saveAllowance(page, "0");
+    await page.texts(".notices li");
+  },
 };
 
-const shown = async (page) => (await page.texts(".lane p b, .entries li, #shortlist .alert")).join("\n");
+const shown = async (page) => (await page.texts(".lane p b, .entries li, #shortlist .alert, .notices li")).join("\n");
 
 // What a crash took comes back a moment after the page opens.
 async function expectToShow(page, expected, message) {

@@ -180,6 +180,8 @@ pub fn fate(booking: Booking, found: Fate) -> Text? {
 }
 
 pub fn came_off(booking: Booking) -> Text {
+  claim result.contains(booking.lesson.title)
+
   lesson = "“{booking.lesson.title}” for {names(booking.pupils)}"
   "{lesson}, due {date_text(booking.due)}, came off when the connection changed."
 }

@@ -63,7 +63,8 @@ pub fn Saved.shortlist(self, station: Station) -> Shortlist {
   rebook(household.entries.filter_map(entry => entry.booking(station)), household.connection)
 }
 
-// What the teacher has to be told about the lessons that didn't load as they were saved.
+// What the teacher has to be told about the lessons that didn't load as they were saved, or that
+// came off when the connection changed.
 pub fn Saved.notices(self, station: Station) -> List<Text> {
   // Old notices stay, and there's a new one for each entry that isn't on the shortlist as saved.
   claim if @households.get(station.id) is some(household) {
@@ -108,10 +109,17 @@ pub fn Saved.keep(edit self, station: Station, shortlist: Shortlist) {
     id == station.id or @households.get(id) == (old @households).get(id)
   }
 
+  var notices = @notices(station)
+  before = @shortlist(station)
+  if before.connection != shortlist.connection {
+    lost = before.bookings.filter(booking => not shortlist.has(booking.lesson.id))
+    notices += lost.map(wording.came_off)
+  }
+
   @households[station.id] = Household {
     connection: shortlist.connection,
     entries: shortlist.bookings.map(entry_for),
-    notices: @notices(station),
+    notices,
   }
 
   proof entries_read_back(shortlist.bookings, station)

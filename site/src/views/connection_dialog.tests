@@ -179,3 +179,16 @@ test "the notice leaves out a lesson that only switches, and names all of a less
     "“Who left these tracks?” for Ruby and Tom, due Mon 8 Feb, came off when the connection changed.",
   ]
 }
+
+test "a lesson that another tab adds while the dialog is open gets its line, after the old ones" {
+  (first, second) = (with_flood_entered(), open_for("Jarrah", "Wed 3 Feb"))
+  second.click("Maths")
+  add(second, "Fractions of a damper")
+  first.click("Save")
+  add(second, "How many in the mob?")
+  first.click("Change connection")
+  first.type("Radio minutes a day", "0")
+  first.click("Save")
+  expect notices(second).map(line => Text(line.cut_text("” for").0))
+    == (["Fractions of a damper"] + flooded_out + ["How many in the mob?"]).map(title => "“{title}")
+}

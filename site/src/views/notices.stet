@@ -1,5 +1,5 @@
-// Tells the teacher what became of saved lessons that couldn't be loaded as they were. It covers
-// every station, whichever pupil she has picked.
+// Tells the teacher what became of saved lessons that couldn't be loaded as they were, and which
+// came off when a connection changed. It covers every station, whichever pupil she has picked.
 import ../households
 import ../school/stations { Station, stations }
 
