@@ -1,0 +1,87 @@
+// Add and Make room say beforehand which listed lessons would be complete later.
+import test_tabs { BrowserTab, css, open_tab }
+import ./steps { add, card, open_for, shortlisted }
+
+with test_tabs
+
+const moon = "Why the Moon changes shape"
+const torch = "Build a torch"
+const tracks = "Who left these tracks?"
+const water = "Where bore water comes from"
+const leaves_them = "Leaves the others here as they are"
+
+// What a card shows beside its Add button.
+fn warnings(tab: BrowserTab, id: Str) -> List<Text> { card(tab, id, "footer :is(summary, p)") }
+
+fn with_moon_due_last() -> BrowserTab {
+  tab = open_for("Ruby", "Sun 28 Feb")
+  add(tab, moon)
+  tab
+}
+
+test "a card that would delay a listed lesson doesn't say that it leaves the others as they are" {
+  tab = with_moon_due_last()
+  tab.click("Due Sat 20 Feb")
+  expect warnings(tab, "water") == ["“{moon}” would be complete Wed 10 Feb, not Fri 5 Feb."]
+}
+
+test "a delay is told for a sibling's lesson outside the search, beside the other warnings" {
+  tab = with_moon_due_last()
+  for step in ["Tom", "Maths", "Due Mon 8 Feb"] { tab.click(step) }
+  expect tab.is_checked("Fractions of a damper: Video")
+  expect warnings(tab, "fractions")
+    == ["2 lessons would go lighter", "“{moon}” would be complete Mon 8 Feb, not Fri 5 Feb."]
+
+  // The Moon would start later, but 32 and 260 MB still take five nights.
+  tab.click("Science")
+  expect tab.is_checked("Birds by ear: Audio") and warnings(tab, "birds") == [leaves_them]
+}
+
+test "several delays are counted, and open to show each one in the shortlist's order" {
+  tab = with_moon_due_last()
+  add(tab, tracks)
+  expect warnings(tab, "water") == [leaves_them]
+  tab.click("Due Sat 20 Feb")
+  expect warnings(tab, "water") == ["2 listed lessons would be complete later"]
+  tab.press_in(css("[data-lesson=water] summary"), "enter")
+  expect warnings(tab, "water")[1..] == [
+    "“{moon}” would be complete Wed 10 Feb, not Fri 5 Feb.",
+    "“{tracks}” would be complete Sat 13 Feb, not Mon 8 Feb.",
+  ]
+
+  add(tab, water)
+  expect shortlisted(tab) == [water, moon, tracks]
+  expect tab.texts(css(".entries .when"))[1..]
+    == ["Complete Wed 10 Feb · due Sun 28 Feb", "Complete Sat 13 Feb · due Sun 28 Feb"]
+}
+
+test "a way to make room tells of a delay to a lesson besides its own two" {
+  tab = open_tab("/")
+  add(tab, moon)
+  tab.click("Due Sun 28 Feb")
+  add(tab, tracks)
+  tab.click("Due Mon 8 Feb")
+  tab.click("Make room for {torch}")
+  expect tab.texts(css(".ways p")) == [
+    "{moon} for Ruby goes from Video to Audio + slides. Complete Mon 1 Feb.",
+    "{torch} for Ruby comes as Video. Complete Sun 7 Feb.",
+    "“{tracks}” would be complete Wed 10 Feb, not Mon 8 Feb.",
+  ]
+  tab.click("Choose to change {moon}")
+  expect tab.texts(css(".entries .when")).last() == "Complete Wed 10 Feb · due Sun 28 Feb"
+}
+
+test "Add is refused if it would delay a lesson that another tab saved too recently to be shown" {
+  tab = with_moon_due_last()
+  newest = tab.stored(:unsent, "station-lessons")
+  tab.click("Remove {moon}")
+  tab.click("Due Sat 20 Feb")
+  expect warnings(tab, "water") == [leaves_them]
+  tab.store(:unsent, "station-lessons", newest, is_heard: false)
+  add(tab, water)
+  expect tab.is_visible("That wasn't saved, since another tab has just changed the shortlist.")
+  expect shortlisted(tab) == [moon]
+  expect warnings(tab, "water") == ["“{moon}” would be complete Wed 10 Feb, not Fri 5 Feb."]
+  add(tab, water)
+  expect shortlisted(tab) == [water, moon]
+}
