@@ -1,6 +1,8 @@
 // Add and Make room say beforehand which listed lessons would be complete later.
 import test_tabs { BrowserTab, css, open_tab }
-import ./steps { add, card, open_for, shortlisted }
+import ./rules/calendar { Day, date_text }
+import ./school/library
+import ./steps { add, card, offered, open_for, shortlisted }
 
 with test_tabs
 
@@ -84,4 +86,61 @@ test "Add is refused if it would delay a lesson that another tab saved too recen
   expect warnings(tab, "water") == ["“{moon}” would be complete Wed 10 Feb, not Fri 5 Feb."]
   add(tab, water)
   expect shortlisted(tab) == [water, moon]
+}
+
+// Each listed lesson's title, with the day that the shortlist says it's complete.
+fn completions(tab: BrowserTab) -> Map<Text, Day> {
+  (titles, dates) = (shortlisted(tab), tab.texts(css(".entries .when")))
+  var found = Map<Text, Day>()
+  for i, title in titles {
+    number = dates[i].split_text(" ").list()[2]
+    found[title] = number.to_int() else panic("it has no date")
+  }
+
+  found
+}
+
+// The sentences about delays in one part of the page, once any count of them has been opened.
+fn delays_told(tab: BrowserTab, part: Str) -> List<Text> {
+  closed = css("{part} details:not([open]) summary", showing: "listed lessons")
+  if tab.count(closed) > 0 { tab.click(closed) }
+  tab.texts(css("{part} p")).filter(line => line.contains("would be complete"))
+}
+
+test "whatever is added or made room for, the delays that were told are the ones that happen" (
+  choices: [u8; 8],
+) {
+  set_time_limit(120s)
+  tab = open_tab("/")
+  for turn, choice in choices {
+    // The dates get earlier, so that most lessons go ahead of those that are listed.
+    tab.click("Due {date_text(16 - turn - Int(choice % 3))}")
+    tab.click(if turn % 2 == 0 { "Science" } else { "Maths" })
+    titles = offered(tab)
+    if titles.is_empty() { continue }
+    title = titles[Int(choice) % titles.size]
+    before = completions(tab)
+
+    var told = List<Text>(), gave_way = ""
+    if tab.is_visible("Make room for {title}") {
+      tab.click("Make room for {title}")
+      told = delays_told(tab, ".ways > :last-child")
+      gave_way = tab.texts(css(".ways > :last-child b"))[0]
+      tab.click("Choose to change {gave_way}")
+    } else {
+      lesson = library.lessons.first_where(it => it.title == title) else panic("it's unknown")
+      told = delays_told(tab, "[data-lesson={lesson.id}]")
+      expect told.is_empty() or not warnings(tab, lesson.id).has(leaves_them)
+      add(tab, title)
+    }
+
+    var happened = List<Text>()
+    for listed, now in completions(tab) {
+      if listed != gave_way and before.get(listed) is some(was) and now > was {
+        happened.push("“{listed}” would be complete {date_text(now)}, not {date_text(was)}.")
+      }
+    }
+
+    expect shortlisted(tab).has(title) and told == happened
+  }
 }
