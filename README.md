@@ -12,7 +12,7 @@ It's a web page with no server, written in Stet. Stet's pages are experimental, 
 
 1. Pick a pupil from the stations on the horizon, and then a topic and a due date. The search ignores quote marks at either end of a word, and takes a non-breaking space as a space.
 2. Each lesson shows its versions, with the day that each would be complete or the reason that it can't be. The richest one that fits is selected, and you can pick a lighter one.
-3. Add a lesson to the shortlist. That uses up data and listening time, so other lessons switch to lighter versions or drop out. Each card warns of that beforehand, for the lessons in the current search, and also if another lesson would lose the version that you picked.
+3. Add a lesson to the shortlist. That uses up data and listening time, so other lessons switch to lighter versions or drop out. Each card warns of that beforehand, for the lessons in the current search, and also if another lesson would lose the version that you picked, or a listed one would be complete later.
 4. If a brother or sister needs a shortlisted lesson too, or it's needed sooner, pick that pupil and date, and press the button on its card, such as **Needed for Tom by Mon 8 Feb**. The card says beforehand what the lesson would become and when it would be complete, or that it can't reach that pupil by then.
 5. If a lesson has dropped out, has switched, or is listed but can't reach the pupil by the date, press **Make room** on its card. That lists the ways to fit it in by changing one other listed lesson, and nothing changes until you choose one. **It only ever changes one other lesson.** If it would take two, there's no button, and you can free some room yourself with **Change**.
 6. **Change**, on a shortlist entry, sets its due date, its pupils and its version.
@@ -35,11 +35,14 @@ It's a web page with no server, written in Stet. Stet's pages are experimental, 
 - The short note has every required part once, on the same day as the full note has it.
 - If the full note differs from what it was when either form was last printed or copied, and that hasn't been dismissed, the station's shortlist says so.
 - No lesson comes off for a change of connection without a notice.
+- Add and Make room never make a listed lesson complete later without saying so first.
 - Tab and Shift+Tab bring the focused control into view, with its lesson's title if it's on the shortlist. It's clear of the shortlist's buttons and warning, and of the floating Shortlist button. A toast can still cover it.
 - Ticking or unticking **Short, for a text message** changes no booking, and never raises or clears that warning.
 
 The owner has decided these:
 
+- A card that can be added covers every lesson on the station's shortlist that would be complete later, in the current search or not, as in "“Why the Moon changes shape” would be complete Wed 10 Feb, not Fri 5 Feb." For several it says “2 listed lessons would be complete later”, which opens to show each, in the shortlist's order. “Leaves the others here as they are” only shows if there's no warning of any sort.
+- Each way to make room says the same of lessons besides its own two. For those two, it just gives the day that each would be complete. **Needed for**, **Change**, **Change connection** and Undo don't tell of delays to other lessons.
 - **Needed for** names that pupil too, in the station's order, and the earlier due date holds. The lesson keeps its version and airings if they fit, and otherwise tries others as after a change of connection. Other lessons keep their versions, airings and due dates.
 - **Make room** gives a lesson that has dropped out the version that its card would then select, one that has switched the version that it switched from, and a listed one what **Needed for** would then give it.
 - The lesson that gives way keeps its pupils and due date. It tries other airings of its version, then lighter versions, then richer ones, each at its earliest airings first, and takes the first with which both lessons fit. Ways that only move a broadcast come first, and otherwise they're in the shortlist's order. The changed lesson goes last for its day, and then the wanted lesson goes last for its own.
@@ -74,6 +77,7 @@ The brief left these open, and the page decides them so:
 - Undo puts a lesson back with the airings that it had, and is refused if they no longer keep the rules. Of the lessons that are due on its day, it follows only those that were above it when it came off, whatever names they've gained or lost.
 - A serial's earliest airings are those with the earliest first episode, then the earliest second, and so on.
 - Undo after Make room goes by how the two lessons are now. So it works again if one was changed and then changed back. Each returns to its place as it would after Remove.
+- If another tab's save is so recent that a card hasn't shown it yet, Add is refused if it would cause a delay that the card didn't give.
 - An open **Change** follows another tab in whatever you haven't edited, name by name. If a tab's save is so recent that a dialog hasn't shown it yet, the choice is refused and the dialog stays open, even if that save didn't affect it.
 
 ## What's proved
@@ -97,6 +101,7 @@ Three limits apply throughout:
 
 - **A version is offered exactly when it fits** around what's already booked, at some choice of airings (offers.stet). Each episode gets the first day that would do. The reason for turning a version down is a true one, though there may be others. A clash is only blamed if more listening time wouldn't help, and the listening time only if some airings clash with nothing.
 - **A card selects the teacher's pick while that fits, and otherwise the first version in the lesson's list that does** (search.stet). The class's table gives that first version, and calls a shortlisted lesson late just when a part comes after the date (reach.stet). That each list goes from the richest to the lightest is only tested.
+- **The delays that are found for Add or for a way to make room are true, and none is missed** (delays.stet, search.stet and room.stet). Each is a listed lesson that would be complete later, with its title and both days. A way may leave out its own two lessons. That it does, and that each is given once and in the shortlist's order, is only tested.
 - **The calendar counts just the lessons that have a version that fits** (search.stet). A **Try** date is the first that works, and every later one works too (offers.stet).
 
 ### Changing the shortlist
@@ -128,9 +133,9 @@ These are in site/src/school/saved.stet, and stop short of the JSON.
 
 ## What's only tested
 
-- The definitions that the claims share with the code. Also that a lesson gets the first airings that would do after a change of connection, Needed for or Make room. Generated tests compare offers, rebooking, holding, Change and the ways to make room with a separate model that lives through the month a day at a time.
+- The definitions that the claims share with the code. Also that a lesson gets the first airings that would do after a change of connection, Needed for or Make room. Generated tests compare offers, rebooking, holding, Change, the ways to make room and the delays with a separate model that lives through the month a day at a time.
 - The made-up data: that each lesson's versions go from the richest to the lightest, which lessons need pictures, and that a version's number and a station's id still mean what they did in old saves.
-- The warnings on the cards, when a card has **Needed for** and what it says would happen, the search, and the chart's counts of packs.
+- That the cards and the ways show the delays that were found, the cards' other warnings, when a card has **Needed for** and what it says would happen, the search, and the chart's counts of packs.
 - That a card shows **Make room** when there's a way, what the two dialogs say, the reason that Undo gives for refusing, and where the two lessons go if other changes came before that Undo.
 - That both dialogs follow another tab, save the list that they showed, refuse one that's out of date, and work by keyboard and on a phone's screen. So is that **Change** can't be saved with nobody named.
 - That the shortlist says when a sent note has changed. That covers remembering it on Copy and on either kind of Print, passing over a failed copy, and comparing it with today's full note, whichever form was sent.
@@ -145,6 +150,7 @@ These are in site/src/school/saved.stet, and stop short of the JSON.
 ## What's checked as it runs
 
 - That the saved shortlist is still the one that a dialog showed, as its choice is saved.
+- That Add causes no delay but those that its card gave, as it's saved.
 - That a booking's version is one of its lesson's, as it's saved, that it names someone, and that a pupil belongs to a station.
 - That saved and typed numbers are in range, and that no total overflows.
 

@@ -1,4 +1,5 @@
 // Add and Make room say beforehand which listed lessons would be complete later.
+import random
 import test_tabs { BrowserTab, css, open_tab }
 import ./rules/calendar { Day, date_text }
 import ./school/library
@@ -107,18 +108,19 @@ fn delays_told(tab: BrowserTab, part: Str) -> List<Text> {
   tab.texts(css("{part} p")).filter(line => line.contains("would be complete"))
 }
 
-test "whatever is added or made room for, the delays that were told are the ones that happen" (
-  choices: [u8; 8],
-) {
+test "whatever is added or made room for, the delays that were told are the ones that happen" {
   set_time_limit(120s)
+
+  // A run takes seconds, so there are few. The slow model tries many more, without the page.
+  var rng = random.new(each(1, 2, 3, 4, 5, 6))
   tab = open_tab("/")
-  for turn, choice in choices {
+  for turn in 0..8 {
     // The dates get earlier, so that most lessons go ahead of those that are listed.
-    tab.click("Due {date_text(16 - turn - Int(choice % 3))}")
+    tab.click("Due {date_text(16 - turn - rng.below(3))}")
     tab.click(if turn % 2 == 0 { "Science" } else { "Maths" })
     titles = offered(tab)
     if titles.is_empty() { continue }
-    title = titles[Int(choice) % titles.size]
+    title = titles[rng.below(titles.size)]
     before = completions(tab)
 
     var told = List<Text>(), gave_way = ""

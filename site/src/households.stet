@@ -3,6 +3,7 @@
 import storage
 import ./rules/booking { Booking }
 import ./rules/connection { Connection }
+import ./rules/delays { Delay, delays_between }
 import ./rules/holding { Need }
 import ./rules/rebooking { rebook }
 import ./rules/room { Hindrance, Way }
@@ -43,13 +44,17 @@ pub fn remember_note(station: Station, text: Text) {
 
 pub fn forget_note(station: Station) { change(saved => saved.set_sent_note(station, none)) }
 
-// Returns false if the booking no longer fits.
-pub fn add(station: Station, booking: Booking) -> Bool {
+pub type Addition = added | no_longer_fits | untold_delay
+
+// `told` has the delays that the card showed, which another tab's save can have put out of date.
+pub fn add(station: Station, booking: Booking, told: List<Delay>) -> Addition {
   change(saved => {
-    var shortlist = saved.shortlist(station)
-    is_added = shortlist.add(booking)
-    saved.keep(station, shortlist)
-    is_added
+    before = saved.shortlist(station)
+    var after = copy before
+    if not after.add(booking) { return Addition.no_longer_fits }
+    if not delays_between(before, after).all(delay => told.has(delay)) { return :untold_delay }
+    saved.keep(station, after)
+    :added
   })
 }
 

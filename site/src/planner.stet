@@ -3,6 +3,7 @@ import widgets/toasts
 import ./households
 import ./rules/booking { Booking }
 import ./rules/calendar { Day }
+import ./rules/delays { Delay }
 import ./rules/delivery
 import ./rules/holding { Need }
 import ./rules/lesson { Lesson, Topic }
@@ -65,9 +66,13 @@ pub fn search_for(words: Str) { @typed = words }
 pub fn pick_version(lesson_id: Str, position: Size) { @picks[lesson_id] = position }
 pub fn point_at(lesson_id: Text?) { @pointed_lesson = lesson_id }
 
-pub fn add(booking: Booking) {
+pub fn add(booking: Booking, told: List<Delay>) {
   @pointed_lesson = none
-  if not households.add(stations.home_of(booking.pupils[0]), booking) { show_refusal(booking) }
+  match households.add(stations.home_of(booking.pupils[0]), booking, told) {
+    :added => {}
+    :no_longer_fits => show_refusal(booking)
+    :untold_delay => show_out_of_date()
+  }
 }
 
 pub fn hold(lesson: Lesson) {
@@ -79,13 +84,7 @@ pub fn hold(lesson: Lesson) {
 // Makes the change that a dialog showed. Returns false, and says why, if that was out of date.
 pub fn replace(home: Station, shown: Shortlist, changed: Shortlist) -> Bool {
   is_saved = households.replace(home, shown, changed)
-  if not is_saved {
-    toasts.show(
-      "That wasn't saved, since another tab has just changed the shortlist.",
-      kind: :warning,
-    )
-  }
-
+  if not is_saved { show_out_of_date() }
   is_saved
 }
 
@@ -113,4 +112,8 @@ pub action offer_undo(way: Way) {
 fn show_refusal(booking: Booking) {
   reason = households.shortlist_of(stations.home_of(booking.pupils[0])).refusal_of(booking)
   toasts.show(wording.refusal(booking, reason), kind: :warning)
+}
+
+fn show_out_of_date() {
+  toasts.show("That wasn't saved, since another tab has just changed the shortlist.", kind: :warning)
 }

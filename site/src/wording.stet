@@ -2,6 +2,7 @@
 import ./rules/booking { Booking, Pupils, Session }
 import ./rules/calendar { date_text, time_text }
 import ./rules/connection { Connection }
+import ./rules/delays { Delay }
 import ./rules/delivery { Route, Schedule }
 import ./rules/holding { Need }
 import ./rules/lesson { Version }
@@ -127,7 +128,14 @@ pub fn hindrance(found: Hindrance) -> Text {
 
 pub fn out_of_reach(need: Need) -> Text { "can't reach {need.pupil} by {date_text(need.due)}" }
 
-pub fn knock_on(effect: KnockOn) -> Text {
+pub fn delay(found: Delay) -> Text {
+  "“{found.title}” would be complete {date_text(found.now)}, not {date_text(found.was)}."
+}
+
+// What would become of the other cards. It's none if the only effects are delays.
+pub fn knock_on(effect: KnockOn) -> Text? {
+  if effect == KnockOn {} { return "Leaves the others here as they are" }
+
   var results = List<Text>()
   if not effect.lighter.is_empty() {
     results.push("{name_or_count(effect.lighter)} would go lighter")
@@ -141,7 +149,7 @@ pub fn knock_on(effect: KnockOn) -> Text {
     results.push("{name_or_count(effect.dropped)} would drop out")
   }
 
-  if results.is_empty() { "Leaves the others here as they are" } else { results.join(", and ") }
+  if results.is_empty() { none } else { results.join(", and ") }
 }
 
 fn name_or_count(titles: [Text]) -> Text {

@@ -5,6 +5,7 @@ import ../school/versions { at, audio, radio, serial, with_pack, with_slides }
 import ./booking { Booking, Session }
 import ./calendar { Day, Weekday }
 import ./connection { Connection }
+import ./delays { Delay }
 import ./delivery { schedules }
 import ./holding { Need, hold }
 import ./lesson { Episode, Lesson, Pack, Version }
@@ -13,6 +14,7 @@ import ./rebooking { rebook }
 import ./revising { revise }
 import ./room { want_of }
 import ./samples { lesson_of }
+import ./search { knock_on }
 import ./shortlist { Shortlist }
 
 data Job { due: Int, lesson_due: Int, left: Int, finished: Int = 1 }
@@ -130,6 +132,30 @@ fn drawn_lesson(number: u8) -> Lesson {
   lesson_of("mixed {number}", [mixture], needs_pictures: number % 5 != 0)
 }
 
+// The day that each lesson's last part comes, by its id.
+fn completions(connection: Connection, booked: [Booking]) -> Map<Text, Int> {
+  finished = run_the_dish(jobs_for(booked), connection.nightly_megabytes) else panic("one is late")
+  var found = Map<Text, Int>()
+  for i, booking in booked {
+    landed = booking.version.packs.filter_map(pack => wait_for_plane(connection, pack)).max() else 1
+    heard = booking.sessions.map(session => Int(session.day)).max() else 1
+    found[booking.lesson.id] = max(finished[i], max(landed, heard))
+  }
+
+  found
+}
+
+// What's later once these bookings have gone on, each in place of any that its lesson had.
+fn model_delays(connection: Connection, booked: [Booking], changed: [Booking]) -> List<Delay> {
+  others = booked.filter(other => not changed.any(booking => booking.lesson == other.lesson))
+  (before, after) = (completions(connection, booked), completions(connection, others + changed))
+  others.sorted_by(other => other.due).filter_map(other => {
+    (id, title) = (other.lesson.id, other.lesson.title)
+    if after[id] <= before[id] { return none }
+    Delay { lesson_id: id, title, was: before[id], now: after[id] }
+  })
+}
+
 type Step = add(lesson: u8, due: Day, prefers_light: Bool) | remove(position: u8)
 
 test "every version is offered just when the model says, and for the same day" (
@@ -160,6 +186,8 @@ test "every version is offered just when the model says, and for the same day" (
             :offered(offer) => {
               heard = offer.booking.sessions.map(session => Int(session.day))
               expect expected == Arrival { heard, complete: offer.complete_on() }
+              expect knock_on(shortlist, offer.booking, []).delays
+                == model_delays(connection, booked, [offer.booking])
               choices.push(offer.booking)
             }
           }
@@ -506,6 +534,9 @@ test "the ways to make room are just those that the model finds, in its order" (
     found = want.map(it => it.ways()) else []
     expect found.map(way => (way.changed, way.wanted)) == expected
     expect (want is some(it) and it.has_a_way()) == not expected.is_empty()
+    for way in found {
+      expect way.delays() == model_delays(connection, booked, [way.changed, way.wanted])
+    }
 
     if found.last() is some(way) {
       booked.retain(other => other.lesson != lesson and other.lesson != way.changed.lesson)

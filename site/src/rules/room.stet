@@ -1,5 +1,6 @@
 // Makes room for a lesson by changing just one of the others on the shortlist.
 import ./booking { Booking, Session }
+import ./delays { Delay, delays_between, has_every_delay }
 import ./holding { Need, best_fit, hold }
 import ./lesson { Lesson, Version }
 import ./offers { Request, consider }
@@ -165,6 +166,15 @@ spec fn all_but(shortlist: Shortlist, changing: Booking, wanted: Lesson) -> [Boo
 }
 
 pub fn Way.only_moves_a_broadcast(self) -> Bool { @changed.version == @was.version }
+
+// The way gives the new dates of its own two lessons, so these are the others.
+pub fn Way.delays(self) -> List<Delay> {
+  claim has_every_delay(result, @before, @after, [@was.lesson.id, @wanted.lesson.id])
+  claim every delay in result { delay.is_true_of(@before, @after) }
+
+  delays_between(@before, @after)
+    .filter(delay => delay.lesson_id != @was.lesson.id and delay.lesson_id != @wanted.lesson.id)
+}
 
 // Whether both lessons would fit, if a listed one had this version at these airings.
 spec fn Want.is_helped_by(self, was: Booking, version: Version, sessions: List<Session>) -> Bool {

@@ -2,10 +2,11 @@
 import text_search
 import unicode
 import ./booking { Booking }
+import ./delays { Delay, delays_between, has_every_delay }
 import ./delivery { Schedule }
 import ./lesson { Lesson, Topic }
 import ./offers { Outcome, Request, any_version_fits, best_version, consider, fits, is_richest }
-import ./shortlist { Shortlist, can_take }
+import ./shortlist { Shortlist, can_take, is_added_last_for_its_day }
 
 // With no topic, every topic matches.
 pub fn matching(lessons: [Lesson], topic: Topic?, typed: Str) -> List<Lesson> {
@@ -122,13 +123,31 @@ pub fn count_offered(shortlist: Shortlist, request: Request, lessons: [Lesson]) 
   lessons.count(lesson => best_version(shortlist, request, lesson) is not none)
 }
 
-// The titles of the lessons that a booking would affect. One only goes richer by losing its pick.
-pub data KnockOn { lighter: List<Text> = [], richer: List<Text> = [], dropped: List<Text> = [] }
+// The lessons that a booking would affect.
+pub data KnockOn {
+  // These are titles from the search. A lesson only goes richer by losing its pick.
+  lighter: List<Text> = [],
+  richer: List<Text> = [],
+  dropped: List<Text> = [],
+  // These are on the shortlist, whether or not they're in the search.
+  delays: List<Delay> = [],
+}
 
 pub fn knock_on(shortlist: Shortlist, booking: Booking, listings: [Listing]) -> KnockOn {
-  var after = shortlist, found = KnockOn {}
-  if not after.add(booking) { return found }
+  // It has just the listed lessons that would be complete later, with their dates.
+  claim every added: Shortlist {
+    if can_take(shortlist, booking)
+        and added.connection == shortlist.connection
+        and is_added_last_for_its_day(shortlist.bookings, booking, added.bookings) {
+      has_every_delay(result.delays, shortlist, added, [])
+        and (every delay in result.delays { delay.is_true_of(shortlist, added) })
+    }
+  }
 
+  var after = shortlist
+  if not after.add(booking) { return KnockOn {} }
+
+  var found = KnockOn { delays: delays_between(shortlist, after) }
   request = Request { pupils: booking.pupils, due: booking.due }
   for other in listings {
     if other.lesson.id == booking.lesson.id { continue }

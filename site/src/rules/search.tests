@@ -36,7 +36,7 @@ fn cards(shortlist: Shortlist, request: Request, picks: [u8?]) -> List<Listing> 
   })
 }
 
-test "a card warns of just the lessons whose selected version changes when it's added" (
+test "a card warns of just the lessons whose selected version or date changes when it's added" (
   nightly: u8,
   due: Day,
   picks: [u8?; 24],
@@ -52,9 +52,18 @@ test "a card warns of just the lessons whose selected version changes when it's 
     added = before[Int(number) % before.size]
     offer = added.offer(Int(choice) % added.outcomes.size) else continue
     warned = knock_on(shortlist, offer.booking, before)
+    promised = delivery.schedules(shortlist)
     expect shortlist.add(offer.booking)
 
     var seen = KnockOn {}
+    for schedule in promised {
+      (lesson, was) = (schedule.booking.lesson, schedule.complete_on())
+      now = delivery.schedule_of(shortlist, lesson.id)?.complete_on() else panic("it came off")
+      if now > was {
+        seen.delays.push(Delay { lesson_id: lesson.id, title: lesson.title, was, now })
+      }
+    }
+
     for at, card in cards(shortlist, request, picks) {
       if card.lesson == added.lesson { continue }
 

@@ -9,6 +9,7 @@ import ../rules/lesson { Lesson }
 import ../rules/offers { earliest_due }
 import ../rules/search { Listing, knock_on }
 import ../wording
+import ./delay_warning { DelayWarning }
 import ./journey { Journey }
 import ./make_room { MakeRoomButton }
 import ./version_choices { VersionChoices }
@@ -47,21 +48,26 @@ view AddRow(offer: Schedule) {
   live effect = knock_on(planner.shortlist, offer.booking, planner.listings)
 
   fn add() {
-    planner.add(offer.booking)
+    planner.add(offer.booking, @effect.delays)
     Window.focus("listed-{offer.booking.lesson.id}")
   }
 
   affected = @effect.lighter + @effect.richer + @effect.dropped
 
   <footer>
-    if affected.size < 2 {
-      <p class="knock-on" class.costly={not affected.is_empty()}>{wording.knock_on(@effect)}</p>
-    } else {
-      <details>
-        <summary class="knock-on costly">{wording.knock_on(@effect)}</summary>
-        <p class="hint">{affected.join(" · ")}</p>
-      </details>
-    }
+    <div>
+      if wording.knock_on(@effect) is some(words) {
+        if affected.size < 2 {
+          <p class="knock-on" class.costly={not affected.is_empty()}>{words}</p>
+        } else {
+          <details>
+            <summary class="knock-on costly">{words}</summary>
+            <p class="hint">{affected.join(" · ")}</p>
+          </details>
+        }
+      }
+      <DelayWarning delays={@effect.delays}/>
+    </div>
     <button aria-label="Add to shortlist: {offer.booking.lesson.title}" on.click={add()}>
       <Icon name={icons.plus}/>"Add to shortlist"
     </button>

@@ -6,6 +6,7 @@ import ../rules/delivery { schedule_of }
 import ../rules/lesson { Lesson }
 import ../rules/room { Way }
 import ../wording
+import ./delay_warning { DelayWarning }
 
 // The dialog is drawn apart from the card, since another tab's save can take that away.
 var opened: Lesson? = none
@@ -63,6 +64,7 @@ view WayRow(way: Way, on.choose) {
     <div id={id}>
       <p><b>{way.changed.lesson.title}</b> " {wording.gives_way(way.was, @changed)}"</p>
       <p><b>{way.wanted.lesson.title}</b> " {wording.gets_room(@wanted)}"</p>
+      <DelayWarning delays={way.delays()}/>
     </div>
     <button
       class="small"
