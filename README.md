@@ -11,7 +11,7 @@ It's a web page with no server, written in Stet. Stet's pages are experimental, 
 ## Using it
 
 1. Pick a pupil from the stations on the horizon, and then a topic and a due date. The search ignores quote marks at either end of a word, and takes a non-breaking space as a space.
-2. Each lesson shows its versions, with the day that each would be complete or the reason that it can't be. The richest one that fits is selected, and you can pick a lighter one.
+2. Each lesson shows its versions, with the day that each would be complete or the reason that it can't be. The richest one that fits is selected, and you can pick a lighter one. Going back to the richest that fits forgets your pick.
 3. Add a lesson to the shortlist. That uses up data and listening time, so other lessons switch to lighter versions or drop out. Each card warns of that beforehand, for the lessons in the current search, and also if another lesson would lose the version that you picked, or a listed one would be complete later.
 4. If a brother or sister needs a shortlisted lesson too, or it's needed sooner, pick that pupil and date, and press the button on its card, such as **Needed for Tom by Mon 8 Feb**. The card says beforehand what the lesson would become and when it would be complete, or that it can't reach that pupil by then.
 5. If a lesson has dropped out, has switched, or is listed but can't reach the pupil by the date, press **Make room** on its card. That lists the ways to fit it in by changing one other listed lesson, and nothing changes until you choose one. **It only ever changes one other lesson.** If it would take two, there's no button, and you can free some room yourself with **Change**.
@@ -140,7 +140,7 @@ These are in site/src/school/saved.stet, and stop short of the JSON.
 - That both dialogs follow another tab, save the list that they showed, refuse one that's out of date, and work by keyboard and on a phone's screen. So is that **Change** can't be saved with nobody named.
 - That the shortlist says when a sent note has changed. That covers remembering it on Copy and on either kind of Print, passing over a failed copy, and comparing it with today's full note, whichever form was sent.
 - That the short note's checkbox starts unticked, saves nothing, leaves the warning alone, and works by keyboard and on a phone's screen, and that the short note follows another tab. A generated test compares its text with the full note's, cut down as it would be by hand.
-- That the page hands the rules the right pupil, date, shortlist and connection, and saves what they give back. That includes the version that the teacher picks, Undo, that a dismissed notice goes, two tabs taking turns, and the JSON. Also that an open **Change connection** follows what another tab saves, in the fields that weren't edited.
+- That the page hands the rules the right pupil, date, shortlist and connection, and saves what they give back. That includes the version that the teacher picks, forgetting that pick, Undo, that a dismissed notice goes, two tabs taking turns, and the JSON. Also that an open **Change connection** follows what another tab saves, in the fields that weren't edited.
 - Everything that's drawn, and the rest of the wording, including that of the notices and the note. So is that the full note has no line twice, has each optional extra that lands, and has the same lines on screen, copied and printed. Page tests read back the figures, lists and charts.
 - That a change outlasts a crash, and that what earlier builds saved still opens. test/crash.mjs kills Chromium two seconds after each kind of change, and starts it again.
 - That the keyboard reaches every tooltip (test/keyboard.mjs). In the chart, the arrow keys go from day to day.

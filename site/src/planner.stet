@@ -9,7 +9,7 @@ import ./rules/holding { Need }
 import ./rules/lesson { Lesson, Topic }
 import ./rules/offers { Request }
 import ./rules/room { Want, Way }
-import ./rules/search
+import ./rules/search { Listing }
 import ./rules/shortlist { Shortlist }
 import ./school/library
 import ./school/stations { Station }
@@ -63,8 +63,13 @@ pub fn pick_scope(choice: Scope) { @scope = choice }
 pub fn pick_topic(choice: Topic?) { @topic = choice }
 pub fn pick_due(day: Day) { @due = day }
 pub fn search_for(words: Str) { @typed = words }
-pub fn pick_version(lesson_id: Str, position: Size) { @picks[lesson_id] = position }
 pub fn point_at(lesson_id: Text?) { @pointed_lesson = lesson_id }
+
+// The richest that fits is no pick at all, so the card can still switch back or make room.
+pub fn pick_version(listing: Listing, position: Size) {
+  id = listing.lesson.id
+  if position == listing.best() { _ = @picks.swap_remove(id) } else { @picks[id] = position }
+}
 
 pub fn add(booking: Booking, told: List<Delay>) {
   @pointed_lesson = none

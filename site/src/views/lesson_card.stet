@@ -37,7 +37,7 @@ pub view OfferCard(listing: Listing) {
       lesson={lesson}
       outcomes={listing.outcomes}
       selected={@position}
-      on.pick={planner.pick_version(lesson.id, value)}
+      on.pick={planner.pick_version(listing, value)}
     />
     <Journey schedule={offer} connection={planner.shortlist.connection}/>
     <AddRow offer={offer}/>
