@@ -20,6 +20,11 @@ It's a web page with no server, written in Stet. Stet's pages are experimental, 
 
 **For the whole class** compares all five stations. **Change connection** cuts an allowance or floods an airstrip, and shows what that would do to the shortlist before you save. Shortlists, connections and the notes that were sent are kept in the browser, and outlast a crash of it.
 
+## Two known limits
+
+- **High contrast hides the selected version, the selected date and the chart's bars.** That's with forced colours, as in Windows' contrast themes.
+- **Work that's saved after a rollback to an old build is passed over.** Such a build only saves the second copy, and today's build reads the first, with no notice.
+
 ## The rules
 
 - A lesson is offered only if all its required parts arrive by the due date.
