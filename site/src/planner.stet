@@ -120,5 +120,8 @@ fn show_refusal(booking: Booking) {
 }
 
 fn show_out_of_date() {
-  toasts.show("That wasn't saved, since another tab has just changed the shortlist.", kind: :warning)
+  toasts.show(
+    "That wasn't saved, since another tab has just changed the shortlist.",
+    kind: :warning,
+  )
 }
