@@ -2,7 +2,7 @@
 
 A lesson finder for a distance school. It checks which version of each lesson a child can really receive, by satellite download, radio or mail plane, before it's needed. The school, its pupils and its 24 lessons are made up, and so is the date: it's always the night before a four-week February.
 
-It's a web page with no server, written in Stet. Stet's pages are experimental, and this one has only been tried in Chromium.
+It's a web page with no server, written in Stet.
 
     stet run --watch    # serves it at http://127.0.0.1:8080, and needs Node 22.15 or later
     stet test --scripts
@@ -20,70 +20,99 @@ It's a web page with no server, written in Stet. Stet's pages are experimental, 
 
 **For the whole class** compares all five stations. **Change connection** cuts an allowance or floods an airstrip, and shows what that would do to the shortlist before you save. Shortlists, connections and the notes that were sent are kept in the browser, and outlast a crash of it.
 
-## Two known limits
+## Rules that must always hold
 
-- **High contrast hides the selected version, the selected date and the chart's bars.** That's with forced colours, as in Windows' contrast themes.
-- **Work that's saved after a rollback to an old build is passed over.** Such a build only saves the second copy, and today's build reads the first, with no notice.
+The first three hold whatever is added, changed, undone or loaded.
 
-## The rules
+1. A lesson is offered only if all its required parts arrive by the due date. Once it's listed, it's complete by the date on which each pupil named on it needs it.
+2. The shortlist never exceeds the household's data allowance or listening time, and never has overlapping broadcasts.
+3. A lesson that depends on pictures is never offered as audio alone. If it's heard on the radio, its pictures are in the house before its first broadcast.
+4. Make room offers a way for every listed lesson whose change alone would do. A way changes only the two lessons that it names, just as it said, and no lesson comes off, loses a name or misses its due date.
+5. Add and Make room never make a listed lesson complete later without saying so first.
+6. No lesson comes off for a change of connection without a notice.
+7. Neither form of the note lists a recording ahead of the pictures that it needs without saying to wait. In the short note, the wait is inside that recording's own item.
+8. The short note has every required part once, on the same day as the full note has it.
+9. If the full note differs from what it was when either form was last printed or copied, the station's shortlist says so, unless that was dismissed. Switching between the forms changes no booking, and never raises or clears this warning.
+10. Tab and Shift+Tab bring the focused control into view, with its lesson's title if it's on the shortlist. It's clear of the shortlist's buttons and warning, and of the floating Shortlist button.
 
-- A lesson is offered only if all its required parts arrive by the due date.
-- The shortlist never exceeds the household's data allowance or listening time, and never has overlapping broadcasts.
-- A lesson that depends on pictures is never offered as audio alone.
-- If such a lesson is heard on the radio, its pictures are in the house before its first broadcast, whatever is added, undone, changed or loaded. A download that finishes on a day came overnight, so it's there for that day's broadcast. A plane has no set hour, so a pack counts from the day after it lands.
-- A listed lesson is complete by the date on which each pupil named on it needs it, whatever is added afterward.
-- Making room changes only the two lessons that the way names, just as it said. No lesson comes off, loses a name or misses its due date.
-- A way to make room is offered for every listed lesson whose change alone would do.
-- After Make room, Change or Undo, the shortlist keeps all of these rules.
-- The note, full or short, never lists a recording ahead of the pictures that it needs without saying to wait. If the slides finish on a later day, or a pack lands on that day or later, the recording's line ends with the day that the last comes, as in “Wait for the pictures on Fri 19 Feb.” Optional extras don't count.
-- Every wait in the short note is inside its own recording's item, as in “Fencing a paddock (Recording, Isla, wait until Fri 19 Feb for its pictures)”.
-- The short note has every required part once, on the same day as the full note has it.
-- If the full note differs from what it was when either form was last printed or copied, and that hasn't been dismissed, the station's shortlist says so.
-- No lesson comes off for a change of connection without a notice.
-- Add and Make room never make a listed lesson complete later without saying so first.
-- Tab and Shift+Tab bring the focused control into view, with its lesson's title if it's on the shortlist. It's clear of the shortlist's buttons and warning, and of the floating Shortlist button. A toast can still cover it.
-- Ticking or unticking **Short, for a text message** changes no booking, and never raises or clears that warning.
+## The other rules
 
-The owner has decided these:
-
-- A card that can be added covers every lesson on the station's shortlist that would be complete later, in the current search or not, as in "“Why the Moon changes shape” would be complete Wed 10 Feb, not Fri 5 Feb." For several it says “2 listed lessons would be complete later”, which opens to show each, in the shortlist's order. “Leaves the others here as they are” only shows if there's no warning of any sort.
-- Each way to make room says the same of lessons besides its own two. For those two, it just gives the day that each would be complete. **Needed for**, **Change**, **Change connection** and Undo don't tell of delays to other lessons.
-- **Needed for** names that pupil too, in the station's order, and the earlier due date holds. The lesson keeps its version and airings if they fit, and otherwise tries others as after a change of connection. Other lessons keep their versions, airings and due dates.
-- **Make room** gives a lesson that has dropped out the version that its card would then select, one that has switched the version that it switched from, and a listed one what **Needed for** would then give it.
-- The lesson that gives way keeps its pupils and due date. It tries other airings of its version, then lighter versions, then richer ones, each at its earliest airings first, and takes the first with which both lessons fit. Ways that only move a broadcast come first, and otherwise they're in the shortlist's order. The changed lesson goes last for its day, and then the wanted lesson goes last for its own.
-- Undo after Make room puts both lessons back as they were. If either has been changed or removed since, or the old bookings no longer fit, it says so and changes nothing.
-- **Change** only saves a version that fits around the other lessons, with at least one pupil named. It switches nothing by itself. The same version keeps its airings if they fit, and otherwise takes the first that do.
-- Both dialogs follow what another tab saves. A choice does what was shown, or else says why and does nothing.
-- A lesson that's moved or switched, or whose due date changes, goes last for its day. Changing only names, or nothing, moves nothing.
-- The short note has the heading, and then a line for each day, as in “Mon 1 Feb: Where bore water comes from (Recording, Ruby and Tom); 2:00 pm Bush ballads aloud (Broadcast, Tom)”. The items are in the full note's order, only a broadcast has a time, and pupils are only named where the station has two. Optional extras are left out, and so is a day that has nothing else.
-- The note opens in its full form, and Copy and Print give the form that's shown. The checkbox isn't printed.
-- The warning about the note outlasts a reload. It goes when the note is printed or copied again, when it reads as it did, or on **Dismiss**, which forgets that note. A failed copy doesn't count. A cancelled Print counts, since a browser doesn't say whether anything was printed.
-- Each lesson that comes off for a change of connection gets a line in the station's notice above the lessons, in the shortlist's order, as in "“Build a torch” for Jarrah, due Wed 10 Feb, came off when the connection changed." The lines outlast reloads and later changes, until the notice is dismissed. A lesson that only moves or switches gets none, and nothing is put back by itself.
-- A change of connection never lightens a booking that still fits, even to save another.
-- Of two saves within milliseconds, in two tabs, one may be lost. What's left keeps the rules.
-- A damaged save is rescued no further than this. One value that can't be read starts all five stations again, unless the second copy is sound, and the page says so until the next change. A household under an unknown station id is kept, but never shown or reported.
-- The rules below for Undo, the order of downloads and notices on loading are accepted.
-
-The brief left these open, and the page decides them so:
+### When a lesson arrives
 
 - A part that arrives on the due date is on time.
-- Brothers and sisters share one shortlist, one allowance and one radio. A lesson is sent to a household once. It has one due date, so a later one that's set by **Change** is later for everyone who's named. Until a pupil is named on it, the day that their card or the class's table shows is only the day that it's now expected.
-- The allowance is nightly, and doesn't carry over. A download resumes the next night, and the earliest due date goes first. So an urgent lesson can delay another, but never past that one's due date.
-- Slides that go with a broadcast are due on the broadcast's day, and take their turn among the downloads by that day. Between downloads that are due on the same day, the lesson that's due sooner goes first, and then the one that was added first. A version's downloads travel together, so a recording that came with such slides would be due with them, though no lesson has one today.
-- Listening time is the minutes a day that a household can spend at the radio. A downloaded recording doesn't use it.
-- Broadcasts repeat weekly, and a serial is heard in order, on separate days. A lesson takes the first airings that are free, and for which any pictures that it needs can be there without making anything else late. They're only moved for another lesson if you choose that under **Make room**. If every part could come by the due date but no such airing is left, the reason given is that the pictures would miss the broadcast.
-- A pack goes on the first plane after it's ready, and the plane has room for any number. Every pack counts as having pictures.
-- An optional extra comes by mail. It never holds a lesson back, and doesn't count as the lesson's pictures.
-- When a connection changes, what still fits stays. Each other lesson tries other airings, then lighter versions, then richer ones, and otherwise comes off the shortlist. If two no longer fit together, the one that's higher on the list stays as it is.
-- A saved shortlist that no longer keeps the rules is refitted in the same way as it's loaded, and an entry that names an unknown lesson, version or pupil comes off. A lesson that was saved twice is only kept once. A notice above the lessons says which moved, switched or came off, at every station, and stays until it's dismissed, which is why it isn't a toast. As after a change of connection, a download that only comes on another night gets no notice, apart from the warning if that changes a sent note. The page also says so if what was saved can't be read at all.
-- The browser's own Print counts as printing the note, while the note is open. Selecting its text and copying that by hand doesn't count, since that may be only a part of it.
-- A copied short note has no line break after its last line, since that would be a blank line in a text message.
-- A saved entry names its version by a number that the version keeps for good, so reordering a lesson's versions changes no booking.
-- Undo puts a lesson back with the airings that it had, and is refused if they no longer keep the rules. Of the lessons that are due on its day, it follows only those that were above it when it came off, whatever names they've gained or lost.
-- A serial's earliest airings are those with the earliest first episode, then the earliest second, and so on.
-- Undo after Make room goes by how the two lessons are now. So it works again if one was changed and then changed back. Each returns to its place as it would after Remove.
-- If another tab's save is so recent that a card hasn't shown it yet, Add is refused if it would cause a delay that the card didn't give.
-- An open **Change** follows another tab in whatever you haven't edited, name by name. If a tab's save is so recent that a dialog hasn't shown it yet, the choice is refused and the dialog stays open, even if that save didn't affect it.
+- Brothers and sisters share one shortlist, one allowance and one radio. A lesson is sent to them once, and has one due date. Until a pupil is named on it, their card and the class's table only show when it's now expected.
+- The allowance is nightly, and doesn't carry over. A download resumes the next night, and is there for any broadcast on the day that it finishes.
+- The download that's due first goes first, so an urgent lesson can delay another. A tie goes to the lesson that's due sooner, and then to the one that's higher on the list.
+- Slides that go with a broadcast are due on its day, along with any other download in that version.
+- Listening time is the minutes a day that a household can spend at the radio. A recording doesn't use it.
+- Broadcasts repeat weekly, and a serial is heard in order, on separate days. A lesson takes the earliest free airings that its pictures can be in time for, without making anything else late. For a serial, that means the earliest first episode, then the earliest second, and so on. Only Make room moves them for another lesson.
+- A pack goes on the first plane after it's ready, and a plane has room for any number. Every pack counts as pictures, but only from the day after it lands, since a plane has no set hour.
+- An optional extra comes by mail. It never holds a lesson back, and doesn't count as its pictures.
+
+### The cards
+
+- The search ignores quote marks at either end of a word, and takes a non-breaking space as a space.
+- A card selects the richest version that fits, unless you've picked another that does. Going back to the richest forgets your pick.
+- If every part could come by the due date, but not the pictures before a broadcast, the card gives that as the reason.
+- Before Add, a card warns of the lessons in the current search that would go lighter, lose your pick or drop out.
+- It also warns of every listed lesson that would be complete later, in the search or not, and gives both days. Several are shown as a count, which opens to list them in the shortlist's order. “Leaves the others here as they are” only shows if there's no warning at all.
+- Needed for, Change, Change connection and Undo don't tell of delays to other lessons.
+
+### Changing a listed lesson
+
+- The shortlist is in order of due date. A lesson goes last for its day when it's added, or when Needed for, Change or Make room alters its version, airings or due date. Changing only names, or nothing, moves nothing.
+- A lesson that has to change takes the **next best** that fits. It tries other airings of its version, then lighter versions, and then richer ones, each at its earliest airings first.
+- **Needed for** names that pupil too, in the station's order, and the earlier due date holds. The lesson keeps its version and airings if they fit, and otherwise takes the next best. The card says beforehand what it would become and when it would be complete, or that it can't come in time.
+- **Change** only saves a version that fits, with at least one pupil named, and switches nothing by itself. The same version keeps its airings if they fit, and otherwise takes the first that do. A later date is later for everyone who's named.
+- Neither one changes another lesson's version, airings or due date.
+
+### Make room
+
+- A card has the button if its lesson has dropped out, has switched, or is listed but can't reach the pupil by the date, and changing **just one other lesson** would help. Nothing changes until you choose a way.
+- A lesson that had dropped out gets the version that its card would then select. One that had switched gets the version that it switched from, and a listed one gets what Needed for would then give it.
+- The lesson that gives way keeps its pupils and due date, and takes the next best with which both fit. It goes last for its day, and then the wanted lesson does.
+- Ways that only move a broadcast come first, and otherwise they're in the shortlist's order.
+- A way gives its own two lessons just their new dates, and warns of delays to the others as a card does.
+
+### Undo
+
+- After Remove, Undo puts the lesson back with the airings that it had. Of the lessons that are due on its day, it follows only those that were above it, whatever names they've gained or lost.
+- After Make room, Undo puts both lessons back as they were, in the same way. It's refused unless both are now as Make room left them, so it works again if one was changed and changed back.
+- Either Undo is refused if an old booking no longer fits. A refusal says why, and changes nothing.
+
+### Change connection
+
+- The dialog shows what would happen to the shortlist before you save.
+- What still fits stays, and is never made lighter to save another lesson. If two no longer fit together, the higher one stays. Each other lesson takes the next best, or else comes off, and nothing is put back by itself.
+- Each lesson that comes off gets a line in its station's notice, in the shortlist's order. One that only moves or switches gets none.
+- Every station's notice shows above the lessons, and outlasts reloads and later changes until it's dismissed.
+
+### The note
+
+- The note opens in its full form, and Copy and Print give the form that's shown, without the checkbox.
+- A recording says to wait if the slides that it needs finish on a later day, or a pack lands on that day or later. In the full note its line ends “Wait for the pictures on Fri 19 Feb.”, with the day that the last comes. The short note has “Fencing a paddock (Recording, Isla, wait until Fri 19 Feb for its pictures)”.
+- The short note has the heading and then a line for each day, with no line break after the last. Its items are in the full note's order, only a broadcast has a time, and pupils are only named where the station has two. It leaves out optional extras, and any day that has nothing else.
+- The warning that a sent note has changed outlasts a reload. It goes when the note is sent again, when it reads as it did, or on Dismiss, which forgets that note.
+- Copy counts as sending unless it fails. Print counts even if it's cancelled, since a browser doesn't say, and so does the browser's own Print while the note is open. Copying the text by hand doesn't count.
+
+### Saving
+
+- Shortlists, connections and sent notes are kept in the browser, in two copies, and outlast a crash. A version is saved by a number that it keeps for good, so reordering a lesson's versions changes no booking.
+- A saved shortlist that no longer keeps the rules is refitted as it loads, as after a change of connection. An entry with an unknown lesson, version or pupil comes off, and a lesson that was saved twice is kept once. The notice says which lessons moved, switched or came off, but not that a download comes on another night.
+- An open Make room follows what another tab saves. Change and Change connection do so in whatever you haven't edited, name by name.
+- Another tab's save can be too recent to have been shown. Then Change or Make room is refused and stays open, even if that save didn't affect it. Add is refused if it would cause a delay that its card hadn't shown.
+
+## Known limits
+
+- Stet's pages are experimental, and this one has only been tried in Chromium.
+- High contrast, as in Windows' contrast themes, hides the selected version, the selected date and the chart's bars.
+- A toast can cover the focused control, or the note's buttons.
+- A title that's pasted with a full stop or a comma finds nothing.
+- A change of connection has no Undo.
+- A change in the first instant after a crash can be lost.
+- Of two saves within milliseconds, in two tabs, one may be lost. What's left keeps the rules.
+- One saved value that can't be read starts all five stations again, unless the second copy is sound, and the page says so until the next change. A household under an unknown station id is kept, but never shown or reported.
+- Work that's saved after a rollback to an old build is passed over, with no notice. Such a build only saves the second copy, and today's build reads the first.
 
 ## What's proved
 
