@@ -1,5 +1,6 @@
 import test_tabs { css, open_tab, wait }
 import ./steps { add, card, missed, offered }
+import ./titles { birds, moon, storm, torch, tracks, water }
 
 with test_tabs
 
@@ -20,7 +21,7 @@ test "each version shows when it would arrive, or what stops it" {
 
 test "picking another version shows its parts" {
   tab = open_tab("/")
-  tab.click("Why the Moon changes shape: Radio + print")
+  tab.click("{moon}: Radio + print")
   expect card(tab, "moon", ".part")
     == ["Broadcast 9:00 am, 20 min Mon 8 Feb", "Moon cards by plane Thu 4 Feb"]
   expect card(tab, "moon", ".complete") == ["Complete Mon 8 Feb"]
@@ -28,17 +29,17 @@ test "picking another version shows its parts" {
 
   // Once the cards would be late, the pick gives way to a version that isn't.
   tab.click("Due Wed 3 Feb")
-  expect tab.is_checked("Why the Moon changes shape: Audio + slides")
+  expect tab.is_checked("{moon}: Audio + slides")
   expect card(tab, "moon", ".complete") == ["Complete Mon 1 Feb"]
 }
 
 test "a version that's picked for one pupil isn't picked for the next" {
   tab = open_tab("/")
-  tab.click("Birds by ear: Radio")
+  tab.click("{birds}: Radio")
   tab.click("Ruby")
-  expect tab.is_checked("Birds by ear: Radio")
+  expect tab.is_checked("{birds}: Radio")
   tab.click("Tom")
-  expect tab.is_checked("Birds by ear: Audio")
+  expect tab.is_checked("{birds}: Audio")
 }
 
 test "the due date is drawn in the same place on a card and on the chart" {
@@ -51,7 +52,7 @@ test "the due date is drawn in the same place on a card and on the chart" {
 test "a pupil with only a radio is offered nothing that needs pictures" {
   tab = open_tab("/")
   tab.click("Sami")
-  expect offered(tab) == ["Where bore water comes from", "Birds by ear"]
+  expect offered(tab) == [water, birds]
   expect card(tab, "storms", ".version")
     == ["Video No satellite", "Radio + slides No satellite", "Radio No pictures"]
   expect card(tab, "storms", ".never") == ["Not this month"]
@@ -60,9 +61,9 @@ test "a pupil with only a radio is offered nothing that needs pictures" {
 test "a lesson that's too late suggests the first due date that works" {
   tab = open_tab("/")
   tab.click("Jarrah")
-  expect missed(tab) == ["Who left these tracks?", "Build a torch", "How a storm builds"]
+  expect missed(tab) == [tracks, torch, storm]
   expect card(tab, "tracks", ".version").last() == "Printed pack Lands Wed 10 Feb"
-  tab.click("Try Wed 10 Feb for Who left these tracks?")
+  tab.click("Try Wed 10 Feb for {tracks}")
   expect tab.is_visible("5 lessons can reach Jarrah by Wed 10 Feb")
   expect tab.is_checked("Due Wed 10 Feb")
 }
@@ -78,7 +79,7 @@ test "the topic and the search narrow the lessons" {
   tab.click("Everything")
   expect offered(tab).size + missed(tab).size == 24
   tab.type("Search lessons", "torch")
-  expect offered(tab) == ["Why the Moon changes shape", "Build a torch"]
+  expect offered(tab) == [moon, torch]
   tab.click("Maths")
   expect tab.is_visible("No lessons here match “torch”.")
   tab.click("Clear the search")
@@ -88,7 +89,7 @@ test "the topic and the search narrow the lessons" {
 test "the page fits a phone, where a button leads down to the shortlist" {
   tab = open_tab("/")
   tab.resize(360, 740)
-  add(tab, "Why the Moon changes shape")
+  add(tab, moon)
   expect not tab.overflows_horizontally(css("html"))
   tab.click("Shortlist (1) 220 MB free")
   wait(2s)
@@ -107,12 +108,12 @@ test "a title is found when it's pasted with its quote marks, or with a non-brea
   tab.click("Everything")
   for pasted in ["“Birds by ear”", `"Birds by ear"`, "'Birds by ear'", "Birds\u{a0}ear"] {
     tab.type("Search lessons", pasted)
-    expect offered(tab) + missed(tab) == ["Birds by ear"]
+    expect offered(tab) + missed(tab) == [birds]
   }
 
   for pasted in ["night's traffic", "night’s traffic"] {
     tab.type("Search lessons", pasted)
-    expect offered(tab) + missed(tab) == ["Who left these tracks?"]
+    expect offered(tab) + missed(tab) == [tracks]
   }
 
   tab.type("Search lessons", `“” ' "`)

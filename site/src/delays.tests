@@ -4,13 +4,10 @@ import test_tabs { BrowserTab, css, open_tab }
 import ./rules/calendar { Day, date_text }
 import ./school/library
 import ./steps { add, card, offered, open_for, shortlisted }
+import ./titles { birds, moon, torch, tracks, water }
 
 with test_tabs
 
-const moon = "Why the Moon changes shape"
-const torch = "Build a torch"
-const tracks = "Who left these tracks?"
-const water = "Where bore water comes from"
 const leaves_them = "Leaves the others here as they are"
 
 // What a card shows beside its Add button.
@@ -37,7 +34,7 @@ test "a delay is told for a sibling's lesson outside the search, beside the othe
 
   // The Moon would start later, but 32 and 260 MB still take five nights.
   tab.click("Science")
-  expect tab.is_checked("Birds by ear: Audio") and warnings(tab, "birds") == [leaves_them]
+  expect tab.is_checked("{birds}: Audio") and warnings(tab, "birds") == [leaves_them]
 }
 
 test "several delays are counted, and open to show each one in the shortlist's order" {

@@ -1,6 +1,7 @@
 // The control that Tab reaches can be seen. test/focus.mjs tries more windows and screens.
 import test_tabs { BoundingBox, BrowserTab, css, open_tab }
 import ./steps { add, offered, shortlisted }
+import ./titles { birds, moon, storm, torch }
 
 with test_tabs
 
@@ -28,7 +29,7 @@ test "Tab doesn't stop on a Remove that's behind Note for the family" {
   tab = open_for_mei(1366, 650)
   for title in offered(tab) { add(tab, title) }
   for _ in 0..15 { tab.press("tab") }
-  expect_to_see(tab, "Remove", "Build a torch", 650.0)
+  expect_to_see(tab, "Remove", torch, 650.0)
 }
 
 test "every Change and Remove on a long shortlist is seen as Tab or Shift+Tab reaches it" {
@@ -38,7 +39,7 @@ test "every Change and Remove on a long shortlist is seen as Tab or Shift+Tab re
   tab.click("Due Sun 28 Feb")
   for title in offered(tab)[..10] { add(tab, title) }
   titles = shortlisted(tab)
-  expect titles.has("How a storm builds")
+  expect titles.has(storm)
 
   tab.focus("Tue 23 Feb: 0 packs")
   for title in titles {
@@ -60,11 +61,11 @@ test "every Change and Remove on a long shortlist is seen as Tab or Shift+Tab re
 test "the floating Shortlist button doesn't cover a version that Tab reaches" {
   tab = open_tab("/")
   tab.resize(390, 800)
-  add(tab, "Why the Moon changes shape")
+  add(tab, moon)
   for _ in 0..4 {
     tab.press("tab")
     expect is_between(tab.bounding_box(css(":focus")), 0.0, tab.bounding_box(css("button.bar")).y)
   }
 
-  expect tab.is_focused("Birds by ear: Audio")
+  expect tab.is_focused("{birds}: Audio")
 }

@@ -1,10 +1,9 @@
 // Opening the page on a shortlist that no longer keeps the rules.
 import test_tabs { BrowserTab, css, open_tab }
 import ./steps { add, card, notices, shortlisted }
+import ./titles { birds, moon }
 
 with test_tabs
-
-const moon = "Why the Moon changes shape"
 
 fn open_with(saved: Str) -> BrowserTab {
   tab = open_tab("/")
@@ -46,12 +45,12 @@ test "a saved lesson with no airing left comes off, and the first screen says so
 test "a notice outlasts a reload and other changes, until it's dismissed in any tab" {
   (first, second) = (open_with(early_moon(8)), open_tab("/"))
   second.click("Jarrah")
-  add(second, "Birds by ear")
+  add(second, birds)
   first.reload()
   expect notices(first) == [moon_moved] and notices(second) == [moon_moved]
   first.click("Dismiss the notice for Mulga Bore")
   expect notices(first).is_empty() and notices(second).is_empty()
-  expect shortlisted(second) == [moon, "Birds by ear"]
+  expect shortlisted(second) == [moon, birds]
 }
 
 test "a notice that's dismissed at once doesn't come back" {
@@ -71,9 +70,9 @@ test "the page says when nothing that was saved can be read" {
 
 test "what an earlier build saved outlasts a change at another station" {
   tab = open_with(early_moon(8))
-  add(tab, "Birds by ear")
+  add(tab, birds)
   tab.reload()
-  expect shortlisted(tab) == ["Birds by ear"]
+  expect shortlisted(tab) == [birds]
   tab.click("Jarrah")
   expect shortlisted(tab) == [moon] and notices(tab) == [moon_moved]
 }
@@ -81,11 +80,11 @@ test "what an earlier build saved outlasts a change at another station" {
 test "the copy that earlier builds read is up to date, and stands in if the other is damaged" {
   tab = open_tab("/")
   add(tab, moon)
-  add(tab, "Birds by ear")
+  add(tab, birds)
   expect tab.stored(:local, "station-lessons") == tab.stored(:unsent, "station-lessons")
   tab.store(:unsent, "station-lessons", "not a shortlist")
   tab.reload()
-  expect shortlisted(tab) == [moon, "Birds by ear"] and not tab.is_visible(lost)
+  expect shortlisted(tab) == [moon, birds] and not tab.is_visible(lost)
 
   tab.store(:local, "station-lessons", "nor is this")
   tab.reload()
@@ -98,7 +97,7 @@ test "the page says when the device is full, and saves everything once there's r
   add(tab, moon)
   expect tab.is_visible("Your changes couldn't be saved on this device.")
   tab.set_storage_full(false)
-  add(tab, "Birds by ear")
+  add(tab, birds)
   tab.reload()
-  expect shortlisted(tab) == [moon, "Birds by ear"]
+  expect shortlisted(tab) == [moon, birds]
 }

@@ -2,11 +2,9 @@
 import test_tabs { BrowserTab, css, open_tab }
 import ./school/library
 import ./steps { add, card, offered, open_for }
+import ./titles { moon, water }
 
 with test_tabs
-
-const moon = "Why the Moon changes shape"
-const water = "Where bore water comes from"
 
 fn with_water_switched_and(versions: [Str]) -> BrowserTab {
   tab = open_tab("/")

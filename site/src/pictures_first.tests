@@ -2,13 +2,9 @@
 // says to wait for them if its recording comes first.
 import test_tabs { BrowserTab, css }
 import ./steps { add, add_as, card, missed, note, open_for, short_box, shortlisted }
+import ./titles { moon, paddock, storm, tracks, water }
 
 with test_tabs
-
-const moon = "Why the Moon changes shape"
-const paddock = "Fencing a paddock"
-const storm = "How a storm builds"
-const water = "Where bore water comes from"
 
 test "a broadcast waits for the cards, and one on the plane's own day doesn't count" {
   tab = open_for("Jarrah", "Mon 8 Feb")
@@ -55,12 +51,12 @@ test "a broadcast waits for slides that are behind a more urgent download" {
 test "slides take their turn by the broadcast's day, and the list stays in order of due date" {
   tab = open_for("Ruby", "Mon 8 Feb")
   add_as(tab, moon, "Video")
-  add_as(tab, "Who left these tracks?", "Video")
+  add_as(tab, tracks, "Video")
   tab.click("{storm}: Radio + slides")
   expect card(tab, "storms", ".part")
     == ["Slides 24 MB Mon 1 Feb", "Broadcast 9:15 am, 20 min Tue 2 Feb"]
   add(tab, storm)
-  expect shortlisted(tab) == [moon, "Who left these tracks?", storm]
+  expect shortlisted(tab) == [moon, tracks, storm]
   expect tab.texts(css(".entries .when")) == [
     "Complete Fri 5 Feb · due Mon 8 Feb",
     "Complete Mon 8 Feb · due Mon 8 Feb",
@@ -128,7 +124,7 @@ test "a recording that comes before its pictures says when they come, if the les
 test "a recording waits for a pack that lands on its own day, in both copied notes too" {
   tab = open_for("Ruby", "Mon 8 Feb")
   tab.click("Everything")
-  add_as(tab, "Who left these tracks?", "Video")
+  add_as(tab, tracks, "Video")
   add_as(tab, paddock, "Audio + print")
   tab.click("Note for the family")
   tab.click("Copy")

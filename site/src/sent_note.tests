@@ -1,10 +1,9 @@
 // The shortlist says when the family's note no longer reads as it did when it was sent.
 import test_tabs { BrowserTab, open_tab }
 import ./steps { add, add_as, short_box }
+import ./titles { birds, moon, tracks }
 
 with test_tabs
-
-const moon = "Why the Moon changes shape"
 
 fn is_warned(tab: BrowserTab) -> Bool {
   tab.is_visible("The family's note has changed since you printed or copied it.")
@@ -74,7 +73,7 @@ type Change =
 
 fn make(tab: BrowserTab, change: Change) {
   match change {
-    :addition => add(tab, "Birds by ear")
+    :addition => add(tab, birds)
     :earlier_date => {
       tab.click("Due Fri 5 Feb")
       tab.type("Search lessons", "moon")
@@ -91,7 +90,7 @@ fn make(tab: BrowserTab, change: Change) {
     :less_listening => reconnect(tab, "Radio minutes a day", "10")
     :less_data => set_allowance(tab, 55)
     :flood => reconnect(tab, "Airstrip", "Reopens Tue 9 Feb")
-    :removal => tab.click("Remove Birds by ear")
+    :removal => tab.click("Remove {birds}")
     :other_station => {
       tab.click("Mei")
       add(tab, moon)
@@ -129,7 +128,7 @@ test "dismissing the warning forgets that note, even when the shortlist is empty
   tab.click("Dismiss the warning about the note")
   expect not is_warned(tab)
 
-  add(tab, "Birds by ear")
+  add(tab, birds)
   tab.reload()
   expect not is_warned(tab)
 }
@@ -173,7 +172,7 @@ test "sending the short note counts, and its checkbox neither raises nor clears 
   tab.reload()
   expect not is_warned(tab)
 
-  add_as(tab, "Who left these tracks?", "Video")
+  add_as(tab, tracks, "Video")
   expect is_warned(tab)
   saved = tab.stored(:unsent, "station-lessons")
   tab.click("Note for the family")

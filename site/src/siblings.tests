@@ -1,12 +1,9 @@
 // Holding a shortlisted lesson to the date on which a brother or sister needs it.
 import test_tabs { BrowserTab, css, open_tab }
 import ./steps { add_as, card, entries, note, open_for, shortlisted }
+import ./titles { birds, moon, torch, tracks, water }
 
 with test_tabs
-
-const moon = "Why the Moon changes shape"
-const torch = "Build a torch"
-const water = "Where bore water comes from"
 
 fn pick(tab: BrowserTab, pupil: Str, due: Str) {
   tab.click(pupil)
@@ -115,22 +112,22 @@ test "a lesson that's held in one tab leaves less room in another, and erases no
   (first, second) = (open_for("Ruby", "Sun 28 Feb"), open_tab("/"))
   add_as(first, moon, "Video")
   pick(first, "Tom", "Mon 8 Feb")
-  add_as(second, "Birds by ear", "Audio")
+  add_as(second, birds, "Audio")
   expect card(first, "moon", ".knock-on") == ["It would stay Video, complete Fri 5 Feb."]
   first.click(css("[data-lesson=moon] button"))
-  expect shortlisted(second) == ["Birds by ear", moon]
+  expect shortlisted(second) == [birds, moon]
   expect card(second, "water", ".blocked") == ["Video 310 MB, only 188 free"]
 }
 
 test "a name that's added between Remove and Undo moves nothing" {
   tab = open_for("Ruby", "Mon 8 Feb")
   add_as(tab, moon, "Video")
-  add_as(tab, "Who left these tracks?", "Video")
-  tab.click("Remove Who left these tracks?")
+  add_as(tab, tracks, "Video")
+  tab.click("Remove {tracks}")
   tab.click("Tom")
   tab.click("Needed for Tom by Mon 8 Feb")
   tab.click("Undo")
   expect tab.texts(css(".entries .when"))
     == ["Complete Fri 5 Feb · due Mon 8 Feb", "Complete Mon 8 Feb · due Mon 8 Feb"]
-  expect shortlisted(tab) == [moon, "Who left these tracks?"]
+  expect shortlisted(tab) == [moon, tracks]
 }

@@ -1,5 +1,6 @@
 // Shared steps and readings for the page's tests.
 import test_tabs { BrowserTab, css, open_tab }
+import ./titles { moon, tracks }
 
 pub fn offered(tab: BrowserTab) -> List<Text> { tab.texts(css("ul.offered header h3")) }
 pub fn missed(tab: BrowserTab) -> List<Text> { tab.texts(css("ul.missed h3")) }
@@ -28,8 +29,8 @@ pub fn add_as(tab: BrowserTab, title: Str, version: Str) {
 
 pub fn with_two_videos() -> BrowserTab {
   tab = open_tab("/")
-  add_as(tab, "Why the Moon changes shape", "Video")
-  add_as(tab, "Who left these tracks?", "Video")
+  add_as(tab, moon, "Video")
+  add_as(tab, tracks, "Video")
   tab
 }
 

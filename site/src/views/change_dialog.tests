@@ -2,12 +2,9 @@ import test_tabs { BrowserTab, css, open_tab, role }
 import ../steps {
   add_as, card, entries, expect_dialog_to_fit, note, open_for, shortlisted, with_two_videos,
 }
+import ../titles { moon, tracks, water }
 
 with test_tabs
-
-const moon = "Why the Moon changes shape"
-const tracks = "Who left these tracks?"
-const water = "Where bore water comes from"
 
 fn versions(tab: BrowserTab) -> List<Text> { tab.texts(css("dialog .version")) }
 fn verdict(tab: BrowserTab) -> List<Text> { tab.texts(css("dialog form > p")) }

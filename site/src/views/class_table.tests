@@ -1,6 +1,7 @@
 import test_tabs { BrowserTab, css, open_tab }
 import ../school/library
 import ../steps { add }
+import ../titles { moon }
 
 with test_tabs
 
@@ -26,7 +27,7 @@ test "the class's table has each station's best version, with the widest reach f
 
 test "a shortlisted lesson only counts if it's complete by the date that's asked about" {
   tab = open_tab("/")
-  add(tab, "Why the Moon changes shape")
+  add(tab, moon)
   tab.click("For the whole class")
   tab.type("Search lessons", "moon")
   tab.click("Due Fri 5 Feb")

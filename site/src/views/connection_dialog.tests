@@ -1,18 +1,19 @@
 import test_tabs { BrowserTab, css, open_tab }
 import ../steps { add, notices, open_for, shortlisted }
+import ../titles { birds, moon, torch, tracks, water }
 
 with test_tabs
 
 test "a smaller allowance warns of what will change, and then does just that" {
   tab = open_tab("/")
-  add(tab, "Why the Moon changes shape")
-  add(tab, "Who left these tracks?")
+  add(tab, moon)
+  add(tab, tracks)
   tab.click("Change connection")
   expect tab.is_visible("Everything on the shortlist would still arrive in time.")
   tab.type("Megabytes a night", "10")
   expect tab.texts(css(".consequences li")) == [
-    "“Why the Moon changes shape” would switch from Video to Audio + slides.",
-    "“Who left these tracks?” couldn't arrive in time, and would come off the shortlist.",
+    "“{moon}” would switch from Video to Audio + slides.",
+    "“{tracks}” couldn't arrive in time, and would come off the shortlist.",
   ]
   tab.click("Save")
   tab.reload()
@@ -37,7 +38,7 @@ test "a flooded airstrip holds the mail back, until the usual connection is rest
 
 test "a form that's blank or wrong can't be saved, and one that's canceled changes nothing" {
   tab = open_tab("/")
-  add(tab, "Birds by ear")
+  add(tab, birds)
   tab.click("Change connection")
   for wrong in ["", "-1", "2.5", "lots", "100001"] {
     tab.type("Megabytes a night", wrong)
@@ -47,7 +48,7 @@ test "a form that's blank or wrong can't be saved, and one that's canceled chang
   tab.type("Megabytes a night", "0")
   expect not tab.is_disabled("Save")
   tab.click("Cancel")
-  expect shortlisted(tab) == ["Birds by ear"]
+  expect shortlisted(tab) == [birds]
   tab.click("Change connection")
   expect tab.value("Megabytes a night") == "60"
 }
@@ -55,8 +56,8 @@ test "a form that's blank or wrong can't be saved, and one that's canceled chang
 test "less listening time takes a broadcast off the radio, and the lesson stays Tom's" {
   tab = open_tab("/")
   tab.click("Tom")
-  tab.click("Where bore water comes from: Radio")
-  add(tab, "Where bore water comes from")
+  tab.click("{water}: Radio")
+  add(tab, water)
   tab.click("Ruby")
   tab.click("Due Wed 17 Feb")
   tab.click("Change connection")
@@ -125,11 +126,7 @@ test "a save changes just the fields that were edited, whatever another tab save
   }
 }
 
-const flooded_out: List<Text> = [
-  "Why the Moon changes shape",
-  "Who left these tracks?",
-  "Build a torch",
-]
+const flooded_out: List<Text> = [moon, tracks, torch]
 
 fn with_flood_entered() -> BrowserTab {
   tab = open_for("Jarrah", "Wed 10 Feb")
@@ -167,17 +164,16 @@ test "a flood that's canceled gives no notice" {
 
 test "the notice leaves out a lesson that only switches, and names all of a lesson's pupils" {
   tab = open_tab("/")
-  add(tab, "Who left these tracks?")
+  add(tab, tracks)
   tab.click("Tom")
   tab.click("Needed for Tom by Mon 8 Feb")
-  add(tab, "Why the Moon changes shape")
+  add(tab, moon)
   tab.click("Change connection")
   tab.type("Megabytes a night", "0")
   tab.click("Save")
   expect tab.texts(css(".entries .what")) == ["Radio + print for Tom · 20 min"]
-  expect notices(tab) == [
-    "“Who left these tracks?” for Ruby and Tom, due Mon 8 Feb, came off when the connection changed.",
-  ]
+  expect notices(tab)
+    == ["“{tracks}” for Ruby and Tom, due Mon 8 Feb, came off when the connection changed."]
 }
 
 test "a lesson that another tab adds while the dialog is open gets its line, after the old ones" {

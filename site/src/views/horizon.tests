@@ -1,5 +1,6 @@
 import test_tabs { css, open_tab }
 import ../steps { add }
+import ../titles { birds }
 
 with test_tabs
 
@@ -28,6 +29,6 @@ test "a station's drawing picks its first pupil, unless one of its pupils is pic
 
 test "a station says how many lessons are on its shortlist" {
   tab = open_tab("/")
-  add(tab, "Birds by ear")
+  add(tab, birds)
   expect tab.texts(css(".ground small"))[..2] == ["95 km out", "240 km out · 1 shortlisted"]
 }

@@ -2,15 +2,9 @@ import test_tabs { BrowserTab, css, open_tab }
 import ../steps {
   add_as, card, entries, expect_dialog_to_fit, missed, open_for, shortlisted, with_two_videos,
 }
+import ../titles { birds, moon, storm, torch, tracks, water }
 
 with test_tabs
-
-const birds = "Birds by ear"
-const moon = "Why the Moon changes shape"
-const storm = "How a storm builds"
-const torch = "Build a torch"
-const tracks = "Who left these tracks?"
-const water = "Where bore water comes from"
 
 // Each way has a line for the lesson that changes, and then one for the wanted lesson.
 fn lines(tab: BrowserTab) -> List<Text> { tab.texts(css(".ways p")) }

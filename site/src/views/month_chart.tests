@@ -1,5 +1,6 @@
 import test_tabs { BrowserTab, css, open_tab }
 import ../steps { add }
+import ../titles { moon, storm, water }
 
 with test_tabs
 
@@ -10,10 +11,10 @@ fn reading(tab: BrowserTab, lane: Str, day: Int) -> Text? {
 test "the chart shows each night's downloads, each day's listening and each plane's packs" {
   tab = open_tab("/")
   expect tab.texts(css(".lane .note"))[..2] == ["480 MB free by 8 Feb", "0 min booked"]
-  add(tab, "How a storm builds")
-  add(tab, "Where bore water comes from")
-  tab.click("Why the Moon changes shape: Radio + print")
-  add(tab, "Why the Moon changes shape")
+  add(tab, storm)
+  add(tab, water)
+  tab.click("{moon}: Radio + print")
+  add(tab, moon)
   tab.hover(css("h1"))
 
   // The videos are 150 and 310 MB, so they share the third night, and end on the eighth.
@@ -33,7 +34,7 @@ test "pointing at a lesson previews it, without spending anything" {
   tab = open_tab("/")
   tab.hover(css("[data-lesson=storms] h3"))
   expect tab.count(css(".striped")) == 3
-  expect tab.is_visible("Striped: “How a storm builds”, if added")
+  expect tab.is_visible("Striped: “{storm}”, if added")
   expect tab.is_visible("480 MB free by 8 Feb")
   tab.hover(css("h1"))
   expect tab.count(css(".chart .bar i")) == 0
@@ -41,8 +42,8 @@ test "pointing at a lesson previews it, without spending anything" {
 
 test "slides are previewed at the front of the queue, though their lesson is last on the list" {
   tab = open_tab("/")
-  add(tab, "Why the Moon changes shape")
-  tab.click("How a storm builds: Radio + slides")
+  add(tab, moon)
+  tab.click("{storm}: Radio + slides")
   expect tab.count(css(".by-satellite .striped")) == 1
   expect tab.attribute(css(".by-satellite [data-day='1'] .striped"), "style") == "height: 40%;"
   expect tab.count(css(".by-radio [data-day='2'] .striped")) == 1

@@ -1,11 +1,8 @@
 import test_tabs { BrowserTab, css, open_tab }
 import ../steps { add, add_as, expect_dialog_to_fit, note, open_for, short_box }
+import ../titles { birds, moon, paddock, storm, tracks, water }
 
 with test_tabs
-
-const moon = "Why the Moon changes shape"
-const paddock = "Fencing a paddock"
-const water = "Where bore water comes from"
 
 fn open_short_note(tab: BrowserTab) {
   tab.click("Note for the family")
@@ -17,15 +14,15 @@ fn short_lines(tab: BrowserTab) -> List<Text> { tab.texts(css("dialog li")) }
 test "the note lists every part for both children, in the order that they come" {
   tab = open_tab("/")
   expect tab.is_disabled("Note for the family")
-  tab.click("Why the Moon changes shape: Radio + print")
-  add(tab, "Why the Moon changes shape")
+  tab.click("{moon}: Radio + print")
+  add(tab, moon)
   tab.click("Tom")
-  tab.click("How a storm builds: Radio + slides")
-  add(tab, "How a storm builds")
+  tab.click("{storm}: Radio + slides")
+  add(tab, storm)
 
   // Tuesday's airing clashes with the storm's, so this one is heard on Thursday.
-  tab.click("Where bore water comes from: Radio")
-  add(tab, "Where bore water comes from")
+  tab.click("{water}: Radio")
+  add(tab, water)
   tab.click("Note for the family")
   expect tab.texts(css("dialog dt"))
     == ["Mon 1 Feb", "Tue 2 Feb", "Thu 4 Feb", "Mon 8 Feb", "Thu 11 Feb"]
@@ -81,7 +78,7 @@ test "the short note leaves out an extra and its day, and the note always opens 
 
 test "Copy gives the form that's shown" {
   tab = open_for("Sami", "Mon 8 Feb")
-  add_as(tab, "Birds by ear", "Radio")
+  add_as(tab, birds, "Radio")
   add_as(tab, water, "Radio")
   open_short_note(tab)
   tab.click("Copy")
@@ -96,16 +93,15 @@ test "Copy gives the form that's shown" {
   tab.click("Copy")
   full_note = tab.copied() else panic("nothing was copied")
   expect full_note.lines()[1..4]
-    == ["", "Mon 1 Feb", "- Radio at 9:10 am, 15 min: “Birds by ear” for Sami (Episode 1)"]
+    == ["", "Mon 1 Feb", "- Radio at 9:10 am, 15 min: “{birds}” for Sami (Episode 1)"]
 }
 
 test "a day's downloads share a line of the short note" {
   tab = open_for("Mei", "Mon 8 Feb")
   add_as(tab, moon, "Audio + slides")
-  add_as(tab, "Who left these tracks?", "Video")
+  add_as(tab, tracks, "Video")
   open_short_note(tab)
-  expect short_lines(tab)
-    == ["Mon 1 Feb: {moon} (Recording); {moon} (Slides); Who left these tracks? (Video)"]
+  expect short_lines(tab) == ["Mon 1 Feb: {moon} (Recording); {moon} (Slides); {tracks} (Video)"]
 }
 
 test "the short note has the packs that are required" {

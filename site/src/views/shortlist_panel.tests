@@ -1,16 +1,15 @@
 import test_tabs { css, open_tab, wait }
 import ../steps { add, card, missed, offered, shortlisted }
+import ../titles { birds, moon, storm, torch, tracks, water }
 
 with test_tabs
-
-const moon = "Why the Moon changes shape"
 
 test "adding a lesson does to the others just what its card warned of" {
   tab = open_tab("/")
 
   // This leaves 220 of the 480 MB, which is too little for the 310 and 340 MB videos.
   expect card(tab, "moon", ".knock-on")
-    == ["“Where bore water comes from” would go lighter, and “Build a torch” would drop out"]
+    == ["“{water}” would go lighter, and “{torch}” would drop out"]
   add(tab, moon)
   expect tab.texts(css(".entries small"))
     == ["Video for Ruby · 260 MB", "Complete Fri 5 Feb · due Mon 8 Feb"]
@@ -18,7 +17,7 @@ test "adding a lesson does to the others just what its card warned of" {
   expect card(tab, "water", ".squeezed")
     == ["Switched from Video to Audio, to fit around the shortlist"]
   expect card(tab, "water", ".blocked") == ["Video 310 MB, only 220 free"]
-  expect missed(tab) == ["Build a torch"]
+  expect missed(tab) == [torch]
   expect tab.count(css(".squeezed")) == 2
   expect card(tab, "tracks", ".complete") == ["Complete Mon 8 Feb"]
   expect card(tab, "tracks", ".knock-on") == ["2 lessons would go lighter"]
@@ -44,7 +43,7 @@ test "brothers and sisters share an allowance, and other households don't" {
   tab = open_tab("/")
   add(tab, moon)
   tab.click("Tom")
-  expect missed(tab) == ["Build a torch"]
+  expect missed(tab) == [torch]
   expect card(tab, "moon", "p") == ["On the shortlist for Ruby, complete Fri 5 Feb"]
   tab.click("Due Thu 4 Feb")
   expect card(tab, "moon", "p") == ["On the shortlist for Ruby, but not complete until Fri 5 Feb"]
@@ -57,8 +56,8 @@ test "an urgent lesson goes first, and each keeps its own due date" {
   tab = open_tab("/")
   add(tab, moon)
   tab.click("Due Wed 3 Feb")
-  add(tab, "How a storm builds")
-  expect shortlisted(tab) == ["How a storm builds", moon]
+  add(tab, storm)
+  expect shortlisted(tab) == [storm, moon]
   expect tab.texts(css(".entries .when"))
     == ["Complete Wed 3 Feb · due Wed 3 Feb", "Complete Sun 7 Feb · due Mon 8 Feb"]
 }
@@ -68,7 +67,7 @@ test "a switch is told from the best that this household could have had" {
   tab.click("Lachie")
 
   // The slides take 82 of Lachie's 96 MB. The videos were never in reach.
-  add(tab, "Who left these tracks?")
+  add(tab, tracks)
   expect card(tab, "water", ".squeezed")
     == ["Switched from Audio to Radio, to fit around the shortlist"]
   expect card(tab, "moon", ".squeezed")
@@ -80,9 +79,9 @@ test "a double click adds one lesson, and removes one" {
   tab = open_tab("/")
   tab.double_click("Add to shortlist: {moon}")
   expect shortlisted(tab) == [moon]
-  add(tab, "Birds by ear")
+  add(tab, birds)
   tab.double_click("Remove {moon}")
-  expect shortlisted(tab) == ["Birds by ear"]
+  expect shortlisted(tab) == [birds]
 }
 
 test "removing a lesson gives its room back, and Undo returns it to its own station" {
@@ -101,10 +100,10 @@ test "Undo is refused once the room has gone to something else" {
   tab = open_tab("/")
   add(tab, moon)
   tab.click("Remove {moon}")
-  add(tab, "Build a torch")
+  add(tab, torch)
   tab.click("Undo")
   expect tab.is_visible("“{moon}” no longer fits on the shortlist.")
-  expect shortlisted(tab) == ["Build a torch"]
+  expect shortlisted(tab) == [torch]
 }
 
 test "the date to try and the calendar's counts allow for what's on the shortlist" {
@@ -113,7 +112,7 @@ test "the date to try and the calendar's counts allow for what's on the shortlis
 
   // The torch's 340 MB and the Moon's 260 take ten nights between them. Alone, it would take six.
   expect tab.texts(css(".day small"))[..10].join(" ") == "2 4 4 4 4 4 4 4 4 5"
-  tab.click("Try Wed 10 Feb for Build a torch")
+  tab.click("Try Wed 10 Feb for {torch}")
   expect card(tab, "circuits", ".complete") == ["Complete Wed 10 Feb"]
 }
 
@@ -122,22 +121,22 @@ test "Undo in one tab doesn't erase what another has added, or take the room tha
   first.click("Tom")
   add(first, moon)
   first.click("Remove {moon}")
-  add(second, "Birds by ear")
+  add(second, birds)
   first.click("Undo")
   expect second.texts(css(".entries .what")) == ["Video for Tom · 260 MB", "Audio for Ruby · 32 MB"]
 
   wait(1s)
   first.click("Remove {moon}")
-  add(second, "Build a torch")
+  add(second, torch)
   first.click("Undo")
   expect first.is_visible("“{moon}” no longer fits on the shortlist.")
-  expect shortlisted(first) == ["Birds by ear", "Build a torch"]
+  expect shortlisted(first) == [birds, torch]
 }
 
 test "two tabs spend one allowance, and the shortlist outlasts a reload" {
   (first, second) = (open_tab("/"), open_tab("/"))
   add(first, moon)
-  add(second, "Where bore water comes from")
+  add(second, water)
   first.reload()
   expect first.texts(css(".entries .what")) == ["Video for Ruby · 260 MB", "Audio for Ruby · 18 MB"]
 }
@@ -153,7 +152,7 @@ test "the page still works when what's saved can't be read" {
 test "Undo gives every lesson the dates that it had" {
   tab = open_tab("/")
   add(tab, moon)
-  add(tab, "Who left these tracks?")
+  add(tab, tracks)
   tab.click("Remove {moon}")
   tab.click("Undo")
   tab.reload()
@@ -174,29 +173,28 @@ test "Undo says so if the lesson has already been added again" {
 test "a card warns when it would take away the version that was picked for another lesson" {
   tab = open_tab("/")
   tab.click("Due Wed 3 Feb")
-  tab.click("Where bore water comes from: Radio")
-  tab.click("How a storm builds: Radio + slides")
-  expect card(tab, "storms", ".knock-on")
-    == ["“Where bore water comes from” would lose the version that you picked"]
-  add(tab, "How a storm builds")
-  expect tab.is_checked("Where bore water comes from: Audio")
+  tab.click("{water}: Radio")
+  tab.click("{storm}: Radio + slides")
+  expect card(tab, "storms", ".knock-on") == ["“{water}” would lose the version that you picked"]
+  add(tab, storm)
+  expect tab.is_checked("{water}: Audio")
   expect card(tab, "water", ".squeezed")
     == ["Switched from Radio to Audio, to fit around the shortlist"]
 }
 
 test "a lesson isn't said to switch while the version that was picked still fits" {
   tab = open_tab("/")
-  tab.click("Where bore water comes from: Radio")
-  expect card(tab, "moon", ".knock-on") == ["“Build a torch” would drop out"]
+  tab.click("{water}: Radio")
+  expect card(tab, "moon", ".knock-on") == ["“{torch}” would drop out"]
   add(tab, moon)
-  expect tab.is_checked("Where bore water comes from: Radio")
+  expect tab.is_checked("{water}: Radio")
   expect card(tab, "water", ".squeezed").is_empty()
 }
 
 test "the keyboard can find out which lessons a warning counts" {
   tab = open_tab("/")
   add(tab, moon)
-  names = "Birds by ear · How a storm builds"
+  names = "{birds} · {storm}"
   expect not tab.is_visible(names)
   tab.press_in(css("[data-lesson=tracks] .knock-on"), "enter")
   expect tab.is_visible(names)
