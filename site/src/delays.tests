@@ -3,15 +3,15 @@ import random
 import test_tabs { BrowserTab, css, open_tab }
 import ./rules/calendar { Day, date_text }
 import ./school/library
-import ./steps { add, card, offered, open_for, shortlisted }
+import ./steps {
+  add, another_tab_saved, choose_way, entry_dates, offered, open_for, open_ways, shortlisted,
+  undo_in_unheard_save, warnings,
+}
 import ./titles { birds, moon, torch, tracks, water }
 
 with test_tabs
 
 const leaves_them = "Leaves the others here as they are"
-
-// What a card shows beside its Add button.
-fn warnings(tab: BrowserTab, id: Str) -> List<Text> { card(tab, id, "footer :is(summary, p)") }
 
 fn with_moon_due_last() -> BrowserTab {
   tab = open_for("Ruby", "Sun 28 Feb")
@@ -51,7 +51,7 @@ test "several delays are counted, and open to show each one in the shortlist's o
 
   add(tab, water)
   expect shortlisted(tab) == [water, moon, tracks]
-  expect tab.texts(css(".entries .when"))[1..]
+  expect entry_dates(tab)[1..]
     == ["Complete Wed 10 Feb · due Sun 28 Feb", "Complete Sat 13 Feb · due Sun 28 Feb"]
 }
 
@@ -61,25 +61,25 @@ test "a way to make room tells of a delay to a lesson besides its own two" {
   tab.click("Due Sun 28 Feb")
   add(tab, tracks)
   tab.click("Due Mon 8 Feb")
-  tab.click("Make room for {torch}")
-  expect tab.texts(css(".ways p")) == [
+  expect open_ways(tab, torch) == [
     "{moon} for Ruby goes from Video to Audio + slides. Complete Mon 1 Feb.",
     "{torch} for Ruby comes as Video. Complete Sun 7 Feb.",
     "“{tracks}” would be complete Wed 10 Feb, not Mon 8 Feb.",
   ]
-  tab.click("Choose to change {moon}")
-  expect tab.texts(css(".entries .when")).last() == "Complete Wed 10 Feb · due Sun 28 Feb"
+  choose_way(tab, moon)
+  expect entry_dates(tab).last() == "Complete Wed 10 Feb · due Sun 28 Feb"
 }
 
 test "Add is refused if it would delay a lesson that another tab saved too recently to be shown" {
   tab = with_moon_due_last()
-  newest = tab.stored(:unsent, "station-lessons")
-  tab.click("Remove {moon}")
-  tab.click("Due Sat 20 Feb")
-  expect warnings(tab, "water") == [leaves_them]
-  tab.store(:unsent, "station-lessons", newest, is_heard: false)
+  undo_in_unheard_save(tab, () => {
+    tab.click("Remove {moon}")
+    tab.click("Due Sat 20 Feb")
+    expect warnings(tab, "water") == [leaves_them]
+  })
+
   add(tab, water)
-  expect tab.is_visible("That wasn't saved, since another tab has just changed the shortlist.")
+  expect tab.is_visible(another_tab_saved)
   expect shortlisted(tab) == [moon]
   expect warnings(tab, "water") == ["“{moon}” would be complete Wed 10 Feb, not Fri 5 Feb."]
   add(tab, water)
@@ -88,7 +88,7 @@ test "Add is refused if it would delay a lesson that another tab saved too recen
 
 // Each listed lesson's title, with the day that the shortlist says it's complete.
 fn completions(tab: BrowserTab) -> Map<Text, Day> {
-  (titles, dates) = (shortlisted(tab), tab.texts(css(".entries .when")))
+  (titles, dates) = (shortlisted(tab), entry_dates(tab))
   var found = Map<Text, Day>()
   for i, title in titles {
     number = dates[i].split_text(" ").list()[2]
@@ -125,7 +125,7 @@ test "whatever is added or made room for, the delays that were told are the ones
       tab.click("Make room for {title}")
       told = delays_told(tab, ".ways > :last-child")
       gave_way = tab.texts(css(".ways > :last-child b"))[0]
-      tab.click("Choose to change {gave_way}")
+      choose_way(tab, gave_way)
     } else {
       lesson = library.lessons.first_where(it => it.title == title) else panic("it's unknown")
       told = delays_told(tab, "[data-lesson={lesson.id}]")

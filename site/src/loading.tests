@@ -1,6 +1,6 @@
 // Opening the page on a shortlist that no longer keeps the rules.
-import test_tabs { BrowserTab, css, open_tab }
-import ./steps { add, card, notices, shortlisted }
+import test_tabs { BrowserTab, open_tab }
+import ./steps { add, card, note, notices, shortlisted }
 import ./titles { birds, moon }
 
 with test_tabs
@@ -29,8 +29,7 @@ test "a saved broadcast that's before its pictures moves, and the first screen s
   tab.click("Jarrah")
   expect shortlisted(tab) == [moon]
   expect card(tab, "moon", "p") == ["On the shortlist for Jarrah, complete Mon 8 Feb"]
-  tab.click("Note for the family")
-  expect tab.texts(css("dialog dt, dialog dd"))[2..4]
+  expect note(tab)[2..4]
     == ["Mon 8 Feb", "Radio at 9:00 am, 20 min: “{moon}” for Jarrah (Broadcast)"]
 }
 

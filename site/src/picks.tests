@@ -1,7 +1,7 @@
 // Going back to the richest version that fits forgets the teacher's pick.
 import test_tabs { BrowserTab, css, open_tab }
 import ./school/library
-import ./steps { add, card, offered, open_for }
+import ./steps { add, card, offered, open_for, open_ways }
 import ./titles { moon, water }
 
 with test_tabs
@@ -17,8 +17,7 @@ test "a card that has switched has Make room again, after a look at another vers
   tab = with_water_switched_and(["Radio", "Audio"])
   expect card(tab, "water", ".squeezed")
     == ["Switched from Video to Audio, to fit around the shortlist"]
-  tab.click("Make room for {water}")
-  expect tab.texts(css(".ways p")) == [
+  expect open_ways(tab, water) == [
     "{moon} for Ruby goes from Video to Audio + slides. Complete Mon 1 Feb.",
     "{water} for Ruby comes as Video. Complete Sun 7 Feb.",
   ]

@@ -1,7 +1,10 @@
 // A lesson that needs pictures isn't heard on the radio until they're in the house, and the note
 // says to wait for them if its recording comes first.
-import test_tabs { BrowserTab, css }
-import ./steps { add, add_as, card, missed, note, open_for, short_box, shortlisted }
+import test_tabs { css }
+import ./steps {
+  add, add_as, card, enter_connection, entry_dates, missed, note, open_for, open_note, reconnect,
+  short_box, shortlisted,
+}
 import ./titles { moon, paddock, storm, tracks, water }
 
 with test_tabs
@@ -57,17 +60,12 @@ test "slides take their turn by the broadcast's day, and the list stays in order
     == ["Slides 24 MB Mon 1 Feb", "Broadcast 9:15 am, 20 min Tue 2 Feb"]
   add(tab, storm)
   expect shortlisted(tab) == [moon, tracks, storm]
-  expect tab.texts(css(".entries .when")) == [
+  expect entry_dates(tab) == [
     "Complete Fri 5 Feb · due Mon 8 Feb",
     "Complete Mon 8 Feb · due Mon 8 Feb",
     "Complete Tue 2 Feb · due Mon 8 Feb",
   ]
   expect note(tab)[..2] == ["Mon 1 Feb", "Downloaded overnight: “{storm}” for Ruby (Slides)"]
-}
-
-fn flood_the_airstrip(tab: BrowserTab) {
-  tab.click("Change connection")
-  tab.type("Airstrip", "Reopens Tue 9 Feb")
 }
 
 test "a flood that holds up the cards moves the broadcast" {
@@ -80,7 +78,7 @@ test "a flood that holds up the cards moves the broadcast" {
   diary = "On the mail plane: “{moon}” for Ruby (Moon diary, optional)"
   expect note(tab) == ["Thu 4 Feb", cards, "Mon 8 Feb", broadcast, "Thu 11 Feb", diary]
 
-  flood_the_airstrip(tab)
+  enter_connection(tab, "Airstrip", "Reopens Tue 9 Feb")
   expect tab.texts(css(".consequences li")) == ["“{moon}” would be heard at another time."]
   tab.click("Save")
   expect note(tab) == ["Thu 11 Feb", cards, diary, "Mon 15 Feb", broadcast]
@@ -90,8 +88,7 @@ test "Undo is refused once the cards would miss the broadcast" {
   tab = open_for("Ruby", "Mon 15 Feb")
   add_as(tab, moon, "Radio + print")
   tab.click("Remove {moon}")
-  flood_the_airstrip(tab)
-  tab.click("Save")
+  reconnect(tab, "Airstrip", "Reopens Tue 9 Feb")
   tab.click("Undo")
   expect shortlisted(tab).is_empty()
   expect tab.is_visible("“{moon}” no longer fits on the shortlist.")
@@ -126,7 +123,7 @@ test "a recording waits for a pack that lands on its own day, in both copied not
   tab.click("Everything")
   add_as(tab, tracks, "Video")
   add_as(tab, paddock, "Audio + print")
-  tab.click("Note for the family")
+  open_note(tab)
   tab.click("Copy")
   expect tab.copied() == """
     February's lessons for Gidgee Downs

@@ -1,25 +1,11 @@
 // The shortlist says when the family's note no longer reads as it did when it was sent.
 import test_tabs { BrowserTab, open_tab }
-import ./steps { add, add_as, short_box }
+import ./steps {
+  add, add_as, is_note_out_of_date, open_note, open_short_note, reconnect, send_note, short_box,
+}
 import ./titles { birds, moon, tracks }
 
 with test_tabs
-
-fn is_warned(tab: BrowserTab) -> Bool {
-  tab.is_visible("The family's note has changed since you printed or copied it.")
-}
-
-fn send(tab: BrowserTab, button: Str) {
-  tab.click("Note for the family")
-  tab.click(button)
-  tab.click("Close")
-}
-
-fn reconnect(tab: BrowserTab, field: Str, value: Str) {
-  tab.click("Change connection")
-  tab.type(field, value)
-  tab.click("Save")
-}
 
 fn set_allowance(tab: BrowserTab, megabytes: Int) {
   reconnect(tab, "Megabytes a night", "{megabytes}")
@@ -29,34 +15,34 @@ test "the shortlist says so while a note that was copied or printed would read d
   set_time_limit(120s)
   (tab, button) = (open_tab("/"), each("Copy", "Print"))
   add(tab, moon)
-  send(tab, button)
+  send_note(tab, button)
   set_allowance(tab, 55)
-  expect not is_warned(tab)
+  expect not is_note_out_of_date(tab)
 
   set_allowance(tab, 35)
-  expect is_warned(tab)
+  expect is_note_out_of_date(tab)
   tab.reload()
-  expect is_warned(tab)
+  expect is_note_out_of_date(tab)
   tab.click("Mei")
-  expect not is_warned(tab)
+  expect not is_note_out_of_date(tab)
 
   tab.click("Tom")
-  expect is_warned(tab)
+  expect is_note_out_of_date(tab)
   set_allowance(tab, 60)
-  expect not is_warned(tab)
+  expect not is_note_out_of_date(tab)
   set_allowance(tab, 35)
-  expect is_warned(tab)
-  send(tab, button)
-  expect not is_warned(tab)
+  expect is_note_out_of_date(tab)
+  send_note(tab, button)
+  expect not is_note_out_of_date(tab)
 }
 
 test "a note that was only read is never said to have changed" {
   tab = open_tab("/")
   add(tab, moon)
-  tab.click("Note for the family")
+  open_note(tab)
   tab.click("Close")
   set_allowance(tab, 35)
-  expect not is_warned(tab)
+  expect not is_note_out_of_date(tab)
 }
 
 // These can be made in this order.
@@ -94,7 +80,7 @@ fn make(tab: BrowserTab, change: Change) {
     :other_station => {
       tab.click("Mei")
       add(tab, moon)
-      send(tab, "Copy")
+      send_note(tab, "Copy")
       tab.click("Remove {moon}")
     }
   }
@@ -104,13 +90,13 @@ test "after each kind of change in another tab, there's a warning just if the no
   set_time_limit(120s)
   (first, second) = (open_tab("/"), open_tab("/"))
   add(first, moon)
-  send(first, "Copy")
+  send_note(first, "Copy")
   var warned_of = List<Change>()
   for change in Change.all {
     sent = first.copied()
     make(second, change)
-    was_warned = is_warned(first)
-    send(first, "Copy")
+    was_warned = is_note_out_of_date(first)
+    send_note(first, "Copy")
     expect was_warned == (first.copied() != sent)
     if was_warned { warned_of.push(change) }
   }
@@ -122,26 +108,26 @@ test "after each kind of change in another tab, there's a warning just if the no
 test "dismissing the warning forgets that note, even when the shortlist is empty" {
   tab = open_tab("/")
   add(tab, moon)
-  send(tab, "Copy")
+  send_note(tab, "Copy")
   tab.click("Remove {moon}")
-  expect is_warned(tab)
+  expect is_note_out_of_date(tab)
   tab.click("Dismiss the warning about the note")
-  expect not is_warned(tab)
+  expect not is_note_out_of_date(tab)
 
   add(tab, birds)
   tab.reload()
-  expect not is_warned(tab)
+  expect not is_note_out_of_date(tab)
 }
 
 test "the browser's own Print counts, but only while the note is open" {
   tab = open_tab("/")
   add(tab, moon)
-  tab.click("Note for the family")
+  open_note(tab)
   print_from_the_menu(tab)
   tab.click("Close")
   set_allowance(tab, 35)
   print_from_the_menu(tab)
-  expect is_warned(tab)
+  expect is_note_out_of_date(tab)
 }
 
 fn print_from_the_menu(tab: BrowserTab) {
@@ -163,44 +149,36 @@ test "sending the short note counts, and its checkbox neither raises nor clears 
   set_time_limit(120s)
   (tab, way) = (open_tab("/"), each(Way.copy_button, :print_button, :print_menu))
   add_as(tab, moon, "Video")
-  tab.click("Note for the family")
-  tab.click(short_box)
+  open_short_note(tab)
   send_open_note(tab, way)
-  expect not is_warned(tab)
+  expect not is_note_out_of_date(tab)
   tab.click(short_box)
-  expect not is_warned(tab)
+  expect not is_note_out_of_date(tab)
   tab.reload()
-  expect not is_warned(tab)
+  expect not is_note_out_of_date(tab)
 
   add_as(tab, tracks, "Video")
-  expect is_warned(tab)
+  expect is_note_out_of_date(tab)
   saved = tab.stored(:unsent, "station-lessons")
-  tab.click("Note for the family")
+  open_note(tab)
   for _ in 0..3 {
     tab.click(short_box)
-    expect is_warned(tab) and tab.stored(:unsent, "station-lessons") == saved
+    expect is_note_out_of_date(tab) and tab.stored(:unsent, "station-lessons") == saved
   }
 
   send_open_note(tab, way)
-  expect not is_warned(tab)
+  expect not is_note_out_of_date(tab)
 }
 
 test "the warning goes by the full note, even when the short one that was sent reads the same" {
   tab = open_tab("/")
   add_as(tab, moon, "Video")
-  copy_short_note(tab)
+  send_note(tab, "Copy", is_short: true)
   sent = tab.copied()
 
   // Only the optional diary comes by plane.
   reconnect(tab, "Airstrip", "Reopens Mon 15 Feb")
-  expect is_warned(tab)
-  copy_short_note(tab)
-  expect tab.copied() == sent and not is_warned(tab)
-}
-
-fn copy_short_note(tab: BrowserTab) {
-  tab.click("Note for the family")
-  tab.click(short_box)
-  tab.click("Copy")
-  tab.click("Close")
+  expect is_note_out_of_date(tab)
+  send_note(tab, "Copy", is_short: true)
+  expect tab.copied() == sent and not is_note_out_of_date(tab)
 }

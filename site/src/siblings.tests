@@ -1,14 +1,9 @@
 // Holding a shortlisted lesson to the date on which a brother or sister needs it.
-import test_tabs { BrowserTab, css, open_tab }
-import ./steps { add_as, card, entries, note, open_for, shortlisted }
+import test_tabs { css, open_tab }
+import ./steps { add_as, card, entries, entry_dates, note, open_for, pick, reconnect, shortlisted }
 import ./titles { birds, moon, torch, tracks, water }
 
 with test_tabs
-
-fn pick(tab: BrowserTab, pupil: Str, due: Str) {
-  tab.click(pupil)
-  tab.click("Due {due}")
-}
 
 test "a lesson that Tom needs sooner than Ruby can't slip past his date" {
   tab = open_for("Ruby", "Sun 28 Feb")
@@ -84,9 +79,7 @@ test "the names are in the station's order, and they and the date outlast a chan
   add_as(tab, moon, "Video")
   pick(tab, "Lachie", "Mon 22 Feb")
   tab.click("Needed for Lachie by Mon 22 Feb")
-  tab.click("Change connection")
-  tab.type("Megabytes a night", "10")
-  tab.click("Save")
+  reconnect(tab, "Megabytes a night", "10")
   expect entries(tab)
     == ["Audio + slides for Lachie and Isla · 60 MB", "Complete Sat 6 Feb · due Mon 22 Feb"]
 }
@@ -127,7 +120,7 @@ test "a name that's added between Remove and Undo moves nothing" {
   tab.click("Tom")
   tab.click("Needed for Tom by Mon 8 Feb")
   tab.click("Undo")
-  expect tab.texts(css(".entries .when"))
+  expect entry_dates(tab)
     == ["Complete Fri 5 Feb · due Mon 8 Feb", "Complete Mon 8 Feb · due Mon 8 Feb"]
   expect shortlisted(tab) == [moon, tracks]
 }

@@ -1,6 +1,7 @@
-import test_tabs { BrowserTab, css, open_tab, role }
+import test_tabs { BrowserTab, css, open_tab }
 import ../steps {
-  add_as, card, entries, expect_dialog_to_fit, note, open_for, shortlisted, with_two_videos,
+  add_as, another_tab_saved, card, entries, expect_dialog_to_fit, note, open_for, shortlisted,
+  toggle_name, undo_in_unheard_save, with_two_videos,
 }
 import ../titles { moon, tracks, water }
 
@@ -8,7 +9,6 @@ with test_tabs
 
 fn versions(tab: BrowserTab) -> List<Text> { tab.texts(css("dialog .version")) }
 fn verdict(tab: BrowserTab) -> List<Text> { tab.texts(css("dialog form > p")) }
-fn toggle(tab: BrowserTab, pupil: Str) { tab.click(role(:checkbox, "For {pupil}")) }
 
 test "a later date gives a video back, and it can only be saved while it fits" {
   tab = open_tab("/")
@@ -46,21 +46,21 @@ test "a later date gives a video back, and it can only be saved while it fits" {
 test "changing only names moves nothing, and someone has to stay named" {
   tab = with_two_videos()
   tab.click("Change {moon}")
-  toggle(tab, "Tom")
+  toggle_name(tab, "Tom")
   expect verdict(tab) == ["It would stay Video, complete Fri 5 Feb."]
   tab.click("Save")
   expect entries(tab)[..2]
     == ["Video for Ruby and Tom · 260 MB", "Complete Fri 5 Feb · due Mon 8 Feb"]
 
   tab.click("Change {moon}")
-  toggle(tab, "Ruby")
+  toggle_name(tab, "Ruby")
   tab.click("Save")
   expect entries(tab)[..2] == ["Video for Tom · 260 MB", "Complete Fri 5 Feb · due Mon 8 Feb"]
   expect note(tab).has("Downloaded overnight: “{moon}” for Tom (Video)")
   expect card(tab, "moon", "button") == ["Needed for Ruby by Mon 8 Feb"]
 
   tab.click("Change {moon}")
-  toggle(tab, "Tom")
+  toggle_name(tab, "Tom")
   expect tab.is_disabled("Save") and verdict(tab) == ["Name at least one pupil."]
 }
 
@@ -97,8 +97,8 @@ test "a name that's taken off between Remove and Undo moves nothing" {
   tab = with_two_videos()
   tab.click("Remove {tracks}")
   tab.click("Change {moon}")
-  toggle(tab, "Tom")
-  toggle(tab, "Ruby")
+  toggle_name(tab, "Tom")
+  toggle_name(tab, "Ruby")
   tab.click("Save")
   tab.click("Undo")
   expect shortlisted(tab) == [moon, tracks]
@@ -111,7 +111,7 @@ test "an open dialog follows another tab in whatever wasn't edited" {
   second.click("Change {moon}")
   second.type("Due", "Fri 5 Feb")
   second.click("{moon}: Audio + slides")
-  toggle(second, "Tom")
+  toggle_name(second, "Tom")
   second.click("Save")
   expect verdict(first) == ["It would stay Audio + slides, complete Fri 5 Feb."]
   first.click("Save")
@@ -135,13 +135,14 @@ test "an open dialog can't be saved once another tab has taken the room, or the 
 
 test "Save is refused if another tab saved too recently for the dialog to have shown it" {
   tab = with_two_videos()
-  newest = tab.stored(:unsent, "station-lessons")
-  tab.click("Remove {tracks}")
-  tab.click("Change {moon}")
-  tab.click("{moon}: Audio + slides")
-  tab.store(:unsent, "station-lessons", newest, is_heard: false)
+  undo_in_unheard_save(tab, () => {
+    tab.click("Remove {tracks}")
+    tab.click("Change {moon}")
+    tab.click("{moon}: Audio + slides")
+  })
+
   tab.click("Save")
-  expect tab.is_visible("That wasn't saved, since another tab has just changed the shortlist.")
+  expect tab.is_visible(another_tab_saved)
   expect entries(tab)[0] == "Video for Ruby · 260 MB" and shortlisted(tab) == [moon, tracks]
   expect verdict(tab) == ["It would become Audio + slides, complete Fri 5 Feb."]
   tab.click("Save")

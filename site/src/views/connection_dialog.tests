@@ -1,5 +1,8 @@
 import test_tabs { BrowserTab, css, open_tab }
-import ../steps { add, notices, open_for, shortlisted }
+import ../steps {
+  add, add_as, enter_connection, entries, entry_versions, notices, open_for, pick, reconnect,
+  shortlisted,
+}
 import ../titles { birds, moon, torch, tracks, water }
 
 with test_tabs
@@ -17,15 +20,13 @@ test "a smaller allowance warns of what will change, and then does just that" {
   ]
   tab.click("Save")
   tab.reload()
-  expect tab.texts(css(".entries small"))
-    == ["Audio + slides for Ruby · 60 MB", "Complete Sat 6 Feb · due Mon 8 Feb"]
+  expect entries(tab) == ["Audio + slides for Ruby · 60 MB", "Complete Sat 6 Feb · due Mon 8 Feb"]
   expect tab.is_visible("20 MB free by 8 Feb")
 }
 
 test "a flooded airstrip holds the mail back, until the usual connection is restored" {
   tab = open_tab("/")
-  tab.click("Change connection")
-  tab.type("Mail plane", "Mondays")
+  enter_connection(tab, "Mail plane", "Mondays")
   tab.type("Airstrip", "Reopens Tue 9 Feb")
   tab.click("Save")
   expect tab.is_visible("Mondays from 9 Feb") and tab.is_visible("Lands Mon 15 Feb")
@@ -56,15 +57,10 @@ test "a form that's blank or wrong can't be saved, and one that's canceled chang
 test "less listening time takes a broadcast off the radio, and the lesson stays Tom's" {
   tab = open_tab("/")
   tab.click("Tom")
-  tab.click("{water}: Radio")
-  add(tab, water)
-  tab.click("Ruby")
-  tab.click("Due Wed 17 Feb")
-  tab.click("Change connection")
-  tab.type("Radio minutes a day", "24")
-  tab.click("Save")
-  expect tab.texts(css(".entries small"))
-    == ["Audio for Tom · 18 MB", "Complete Mon 1 Feb · due Mon 8 Feb"]
+  add_as(tab, water, "Radio")
+  pick(tab, "Ruby", "Wed 17 Feb")
+  reconnect(tab, "Radio minutes a day", "24")
+  expect entries(tab) == ["Audio for Tom · 18 MB", "Complete Mon 1 Feb · due Mon 8 Feb"]
 }
 
 test "changing one part of a connection leaves the others as they were last saved" {
@@ -75,9 +71,7 @@ test "changing one part of a connection leaves the others as they were last save
     ("Radio minutes a day", "25"),
     ("Megabytes a night", "7"),
   ] {
-    tab.click("Change connection")
-    tab.type(field, entered)
-    tab.click("Save")
+    reconnect(tab, field, entered)
   }
 
   tab.click("Change connection")
@@ -88,9 +82,7 @@ test "changing one part of a connection leaves the others as they were last save
 test "a dialog that was left open doesn't undo a cut that another tab has saved" {
   (first, second) = (open_tab("/"), open_tab("/"))
   first.click("Change connection")
-  second.click("Change connection")
-  second.type("Megabytes a night", "10")
-  second.click("Save")
+  reconnect(second, "Megabytes a night", "10")
   first.type("Mail plane", "Mondays")
   first.click("Save")
   expect second.texts(css(".lane p b")) == ["10 MB a night", "40 min a day", "Mondays"]
@@ -108,8 +100,7 @@ test "a save changes just the fields that were edited, whatever another tab save
   set_time_limit(120s)
   (first, second) = (open_tab("/"), open_tab("/"))
   for (edited, mine, _) in edits {
-    first.click("Change connection")
-    first.type(edited, mine)
+    enter_connection(first, edited, mine)
     second.click("Change connection")
     for (field, _, theirs) in edits { second.type(field, theirs) }
     second.click("Save")
@@ -131,8 +122,7 @@ const flooded_out: List<Text> = [moon, tracks, torch]
 fn with_flood_entered() -> BrowserTab {
   tab = open_for("Jarrah", "Wed 10 Feb")
   for title in flooded_out { add(tab, title) }
-  tab.click("Change connection")
-  tab.type("Airstrip", "Reopens Thu 11 Feb")
+  enter_connection(tab, "Airstrip", "Reopens Thu 11 Feb")
   tab
 }
 
@@ -168,10 +158,8 @@ test "the notice leaves out a lesson that only switches, and names all of a less
   tab.click("Tom")
   tab.click("Needed for Tom by Mon 8 Feb")
   add(tab, moon)
-  tab.click("Change connection")
-  tab.type("Megabytes a night", "0")
-  tab.click("Save")
-  expect tab.texts(css(".entries .what")) == ["Radio + print for Tom · 20 min"]
+  reconnect(tab, "Megabytes a night", "0")
+  expect entry_versions(tab) == ["Radio + print for Tom · 20 min"]
   expect notices(tab)
     == ["“{tracks}” for Ruby and Tom, due Mon 8 Feb, came off when the connection changed."]
 }
@@ -182,9 +170,7 @@ test "a lesson that another tab adds while the dialog is open gets its line, aft
   add(second, "Fractions of a damper")
   first.click("Save")
   add(second, "How many in the mob?")
-  first.click("Change connection")
-  first.type("Radio minutes a day", "0")
-  first.click("Save")
+  reconnect(first, "Radio minutes a day", "0")
   expect notices(second).map(line => Text(line.cut_text("” for").0))
     == (["Fractions of a damper"] + flooded_out + ["How many in the mob?"]).map(title => "“{title}")
 }

@@ -1,20 +1,13 @@
 import test_tabs { BrowserTab, css, open_tab }
 import ../steps {
-  add_as, card, entries, expect_dialog_to_fit, missed, open_for, shortlisted, with_two_videos,
+  add_as, another_tab_saved, card, choose_way, entries, entry_versions, expect_dialog_to_fit,
+  is_note_out_of_date, make_room, missed, open_for, open_ways, pick, send_note, shortlisted,
+  undo_in_unheard_save, way_lines, with_two_videos,
 }
 import ../titles { birds, moon, storm, torch, tracks, water }
 
 with test_tabs
 
-// Each way has a line for the lesson that changes, and then one for the wanted lesson.
-fn lines(tab: BrowserTab) -> List<Text> { tab.texts(css(".ways p")) }
-
-fn open_ways(tab: BrowserTab, title: Str) -> List<Text> {
-  tab.click("Make room for {title}")
-  lines(tab)
-}
-
-fn choose(tab: BrowserTab, title: Str) { tab.click("Choose to change {title}") }
 fn buttons(tab: BrowserTab) -> Int { tab.count(css("button", text: "Make room")) }
 
 test "the torch fits if the Moon goes lighter, and nothing changes until that's chosen" {
@@ -28,8 +21,7 @@ test "the torch fits if the Moon goes lighter, and nothing changes until that's 
   expect entries(tab) == ["Video for Ruby · 260 MB", "Complete Fri 5 Feb · due Mon 8 Feb"]
   expect tab.is_focused("Make room for {torch}")
 
-  tab.click("Make room for {torch}")
-  choose(tab, moon)
+  make_room(tab, torch, moon)
   expect shortlisted(tab) == [moon, torch]
   expect entries(tab) == [
     "Audio + slides for Ruby · 60 MB",
@@ -55,10 +47,10 @@ test "a way that only moves a broadcast comes first, and leaves the other lesson
     "{tracks} for Ruby goes from Video to Audio + slides. Complete Tue 2 Feb.",
     "{birds} for Ruby comes as Audio. Complete Wed 3 Feb.",
   ]
-  choose(tab, storm)
+  choose_way(tab, storm)
   tab.reload()
   expect shortlisted(tab) == [tracks, birds, storm]
-  expect tab.texts(css(".entries .what"))[0] == "Video for Ruby · 190 MB"
+  expect entry_versions(tab)[0] == "Video for Ruby · 190 MB"
   expect entries(tab).last() == "Complete Fri 5 Feb · due Fri 5 Feb"
 }
 
@@ -92,7 +84,7 @@ test "a lesson that has switched gets the version that it switched from" {
     "{moon} for Ruby goes from Video to Audio + slides. Complete Fri 5 Feb.",
     "{storm} for Ruby comes as Video. Complete Sun 7 Feb.",
   ]
-  choose(tab, moon)
+  choose_way(tab, moon)
   expect shortlisted(tab) == [tracks, moon, storm]
 }
 
@@ -121,8 +113,7 @@ test "there's no button if it would take two changes, until one of them is made 
 fn with_torch_out_of_toms_reach() -> BrowserTab {
   tab = open_for("Ruby", "Sun 28 Feb")
   add_as(tab, torch, "Video")
-  tab.click("Tom")
-  tab.click("Due Mon 8 Feb")
+  pick(tab, "Tom", "Mon 8 Feb")
   add_as(tab, water, "Video")
   tab
 }
@@ -134,7 +125,7 @@ test "a listed lesson that can't reach a sibling gets the name and the date" {
     "{water} for Tom goes from Video to Audio. Complete Mon 1 Feb.",
     "{torch} for Ruby and Tom comes as Video. Complete Sat 6 Feb.",
   ]
-  choose(tab, water)
+  choose_way(tab, water)
   expect entries(tab) == [
     "Audio for Tom · 18 MB",
     "Complete Mon 1 Feb · due Mon 8 Feb",
@@ -154,13 +145,12 @@ test "a listed lesson that can't reach a sibling gets the name and the date" {
 test "a sibling's lesson keeps its name and date, and is dated behind a more urgent one" {
   tab = open_for("Tom", "Tue 9 Feb")
   add_as(tab, moon, "Video")
-  tab.click("Ruby")
-  tab.click("Due Mon 8 Feb")
+  pick(tab, "Ruby", "Mon 8 Feb")
   expect open_ways(tab, torch) == [
     "{moon} for Tom goes from Video to Audio + slides. Complete Sun 7 Feb.",
     "{torch} for Ruby comes as Video. Complete Sat 6 Feb.",
   ]
-  choose(tab, moon)
+  choose_way(tab, moon)
   expect entries(tab)[2..]
     == ["Audio + slides for Tom · 60 MB", "Complete Sun 7 Feb · due Tue 9 Feb"]
 }
@@ -180,12 +170,12 @@ test "an open list follows what another tab saves" {
   add_as(first, moon, "Video")
   first.click("Make room for {torch}")
   add_as(second, tracks, "Audio + slides")
-  expect lines(first)[0].starts_with("{moon} for Ruby goes from Video to Radio + print.")
+  expect way_lines(first)[0].starts_with("{moon} for Ruby goes from Video to Radio + print.")
 
   second.click("Change {tracks}")
   second.click("{tracks}: Video")
   second.click("Save")
-  expect lines(first).is_empty()
+  expect way_lines(first).is_empty()
   expect first.has_text(css("dialog"), "no single change would make room now")
 
   second.click("Remove {moon}")
@@ -197,45 +187,44 @@ test "a way is refused if another tab saved too recently for the list to have sh
   tab = open_tab("/")
   add_as(tab, moon, "Video")
   add_as(tab, birds, "Audio")
-  newest = tab.stored(:unsent, "station-lessons")
-  tab.click("Change {birds}")
-  tab.click("{birds}: Radio")
-  tab.click("Save")
-  expect open_ways(tab, torch)[0].ends_with("Complete Mon 1 Feb.")
-  tab.store(:unsent, "station-lessons", newest, is_heard: false)
-  choose(tab, moon)
-  expect tab.is_visible("That wasn't saved, since another tab has just changed the shortlist.")
-  expect tab.texts(css(".entries .what")) == ["Video for Ruby · 260 MB", "Audio for Ruby · 32 MB"]
-  expect lines(tab)[0].ends_with("Complete Tue 2 Feb.")
-  choose(tab, moon)
+  undo_in_unheard_save(tab, () => {
+    tab.click("Change {birds}")
+    tab.click("{birds}: Radio")
+    tab.click("Save")
+    expect open_ways(tab, torch)[0].ends_with("Complete Mon 1 Feb.")
+  })
+
+  choose_way(tab, moon)
+  expect tab.is_visible(another_tab_saved)
+  expect entry_versions(tab) == ["Video for Ruby · 260 MB", "Audio for Ruby · 32 MB"]
+  expect way_lines(tab)[0].ends_with("Complete Tue 2 Feb.")
+  choose_way(tab, moon)
   expect shortlisted(tab) == [birds, moon, torch]
 }
 
 fn with_room_made() -> BrowserTab {
   tab = open_tab("/")
   add_as(tab, moon, "Video")
-  tab.click("Make room for {torch}")
-  choose(tab, moon)
+  make_room(tab, torch, moon)
   tab
 }
 
 test "Undo gives back the list and the note that were sent, until a lesson gains a name" {
-  (tab, warning) = (open_tab("/"), "The family's note has changed since you printed or copied it.")
+  tab = open_tab("/")
   add_as(tab, moon, "Video")
-  for step in ["Note for the family", "Copy", "Close", "Make room for {torch}"] { tab.click(step) }
-  choose(tab, moon)
-  expect tab.is_visible(warning)
+  send_note(tab, "Copy")
+  make_room(tab, torch, moon)
+  expect is_note_out_of_date(tab)
   tab.click("Undo")
   expect entries(tab) == ["Video for Ruby · 260 MB", "Complete Fri 5 Feb · due Mon 8 Feb"]
-  expect not tab.is_visible(warning)
+  expect not is_note_out_of_date(tab)
 
-  tab.click("Make room for {torch}")
-  choose(tab, moon)
+  make_room(tab, torch, moon)
   tab.click("Tom")
   tab.click(css("[data-lesson=circuits] button", text: "Needed for Tom by Mon 8 Feb"))
   tab.click("Undo")
   expect tab.is_visible("That can't be undone, because “{torch}” has been changed since.")
-  expect tab.texts(css(".entries .what"))
+  expect entry_versions(tab)
     == ["Audio + slides for Ruby · 60 MB", "Video for Ruby and Tom · 340 MB"]
 }
 
@@ -245,8 +234,7 @@ test "Undo goes to its own station, and keeps what another tab has added" {
   first.click("Mei")
   first.click("Undo")
   expect shortlisted(first).is_empty()
-  expect second.texts(css(".entries .what"))
-    == ["Video for Ruby · 260 MB", "Audio for Ruby · 32 MB"]
+  expect entry_versions(second) == ["Video for Ruby · 260 MB", "Audio for Ruby · 32 MB"]
 }
 
 test "Undo is refused once either lesson has come off" {
@@ -260,8 +248,7 @@ test "Undo is refused once either lesson has come off" {
 
 test "Undo is refused once the old booking no longer fits" {
   tab = with_two_videos()
-  tab.click("Make room for {birds}")
-  choose(tab, moon)
+  make_room(tab, birds, moon)
   add_as(tab, storm, "Video")
   before = entries(tab)
   tab.click("Undo")
@@ -281,5 +268,5 @@ test "the keyboard can close the list, choose a way and undo it, on a phone's sc
   expect entries(tab)[2] == "Audio + slides for Ruby · 82 MB"
   expect tab.is_focused(css("[data-lesson=birds]"))
   for key in ["F8", "enter"] { tab.press(key) }
-  expect tab.texts(css(".entries .what")) == ["Video for Ruby · 260 MB", "Video for Ruby · 190 MB"]
+  expect entry_versions(tab) == ["Video for Ruby · 260 MB", "Video for Ruby · 190 MB"]
 }

@@ -1,5 +1,5 @@
 import test_tabs { BrowserTab, css, open_tab }
-import ../steps { add }
+import ../steps { add, add_as }
 import ../titles { moon, storm, water }
 
 with test_tabs
@@ -13,8 +13,7 @@ test "the chart shows each night's downloads, each day's listening and each plan
   expect tab.texts(css(".lane .note"))[..2] == ["480 MB free by 8 Feb", "0 min booked"]
   add(tab, storm)
   add(tab, water)
-  tab.click("{moon}: Radio + print")
-  add(tab, moon)
+  add_as(tab, moon, "Radio + print")
   tab.hover(css("h1"))
 
   // The videos are 150 and 310 MB, so they share the third night, and end on the eighth.

@@ -1,29 +1,23 @@
 import test_tabs { BrowserTab, css, open_tab }
-import ../steps { add, add_as, expect_dialog_to_fit, note, open_for, short_box }
+import ../steps {
+  add_as, expect_dialog_to_fit, note, open_for, open_note, open_short_note, short_box,
+}
 import ../titles { birds, moon, paddock, storm, tracks, water }
 
 with test_tabs
-
-fn open_short_note(tab: BrowserTab) {
-  tab.click("Note for the family")
-  tab.click(short_box)
-}
 
 fn short_lines(tab: BrowserTab) -> List<Text> { tab.texts(css("dialog li")) }
 
 test "the note lists every part for both children, in the order that they come" {
   tab = open_tab("/")
   expect tab.is_disabled("Note for the family")
-  tab.click("{moon}: Radio + print")
-  add(tab, moon)
+  add_as(tab, moon, "Radio + print")
   tab.click("Tom")
-  tab.click("{storm}: Radio + slides")
-  add(tab, storm)
+  add_as(tab, storm, "Radio + slides")
 
   // Tuesday's airing clashes with the storm's, so this one is heard on Thursday.
-  tab.click("{water}: Radio")
-  add(tab, water)
-  tab.click("Note for the family")
+  add_as(tab, water, "Radio")
+  open_note(tab)
   expect tab.texts(css("dialog dt"))
     == ["Mon 1 Feb", "Tue 2 Feb", "Thu 4 Feb", "Mon 8 Feb", "Thu 11 Feb"]
   expect tab.count(css("dialog dd")) == 6
@@ -72,7 +66,7 @@ test "the short note leaves out an extra and its day, and the note always opens 
   tab.click(short_box)
   expect tab.is_checked(short_box)
   tab.click("Close")
-  tab.click("Note for the family")
+  open_note(tab)
   expect not tab.is_checked(short_box) and tab.count(css("dialog dd")) == 2
 }
 

@@ -1,5 +1,7 @@
 import test_tabs { css, open_tab, wait }
-import ../steps { add, card, missed, offered, shortlisted }
+import ../steps {
+  add, add_as, card, entries, entry_dates, entry_versions, missed, offered, shortlisted,
+}
 import ../titles { birds, moon, storm, torch, tracks, water }
 
 with test_tabs
@@ -11,8 +13,7 @@ test "adding a lesson does to the others just what its card warned of" {
   expect card(tab, "moon", ".knock-on")
     == ["“{water}” would go lighter, and “{torch}” would drop out"]
   add(tab, moon)
-  expect tab.texts(css(".entries small"))
-    == ["Video for Ruby · 260 MB", "Complete Fri 5 Feb · due Mon 8 Feb"]
+  expect entries(tab) == ["Video for Ruby · 260 MB", "Complete Fri 5 Feb · due Mon 8 Feb"]
   expect tab.is_visible("4 more lessons can reach Ruby by Mon 8 Feb")
   expect card(tab, "water", ".squeezed")
     == ["Switched from Video to Audio, to fit around the shortlist"]
@@ -29,12 +30,11 @@ test "the version that's picked is the one that's added" {
   tab.click("{moon}: Radio + print")
   expect card(tab, "moon", ".knock-on") == ["Leaves the others here as they are"]
   add(tab, moon)
-  expect tab.texts(css(".entries .what")) == ["Radio + print for Ruby · 20 min"]
+  expect entry_versions(tab) == ["Radio + print for Ruby · 20 min"]
 
   // The Moon is heard on Mon 8 Feb, and the tables hold the Monday before it.
   tab.click("Maths")
-  tab.click("Times tables muster: Radio")
-  add(tab, "Times tables muster")
+  add_as(tab, "Times tables muster", "Radio")
   tab.click("Science")
   expect card(tab, "birds", ".blocked") == ["Radio Clashes with “Times tables muster”"]
 }
@@ -58,7 +58,7 @@ test "an urgent lesson goes first, and each keeps its own due date" {
   tab.click("Due Wed 3 Feb")
   add(tab, storm)
   expect shortlisted(tab) == [storm, moon]
-  expect tab.texts(css(".entries .when"))
+  expect entry_dates(tab)
     == ["Complete Wed 3 Feb · due Wed 3 Feb", "Complete Sun 7 Feb · due Mon 8 Feb"]
 }
 
@@ -123,7 +123,7 @@ test "Undo in one tab doesn't erase what another has added, or take the room tha
   first.click("Remove {moon}")
   add(second, birds)
   first.click("Undo")
-  expect second.texts(css(".entries .what")) == ["Video for Tom · 260 MB", "Audio for Ruby · 32 MB"]
+  expect entry_versions(second) == ["Video for Tom · 260 MB", "Audio for Ruby · 32 MB"]
 
   wait(1s)
   first.click("Remove {moon}")
@@ -138,7 +138,7 @@ test "two tabs spend one allowance, and the shortlist outlasts a reload" {
   add(first, moon)
   add(second, water)
   first.reload()
-  expect first.texts(css(".entries .what")) == ["Video for Ruby · 260 MB", "Audio for Ruby · 18 MB"]
+  expect entry_versions(first) == ["Video for Ruby · 260 MB", "Audio for Ruby · 18 MB"]
 }
 
 test "the page still works when what's saved can't be read" {
