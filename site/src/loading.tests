@@ -1,7 +1,7 @@
-// Opening the page on a shortlist that no longer keeps the rules.
+// Opening the page on what was saved, even if that's damaged or no longer keeps the rules.
 import test_tabs { BrowserTab, open_tab }
-import ./steps { add, card, note, notices, shortlisted }
-import ./titles { birds, moon }
+import ./steps { add, card, entry_versions, note, notices, shortlisted }
+import ./titles { birds, moon, water }
 
 with test_tabs
 
@@ -99,4 +99,20 @@ test "the page says when the device is full, and saves everything once there's r
   add(tab, birds)
   tab.reload()
   expect shortlisted(tab) == [moon, birds]
+}
+
+test "two tabs spend one allowance, and the shortlist outlasts a reload" {
+  (first, second) = (open_tab("/"), open_tab("/"))
+  add(first, moon)
+  add(second, water)
+  first.reload()
+  expect entry_versions(first) == ["Video for Ruby · 260 MB", "Audio for Ruby · 18 MB"]
+}
+
+test "the page still works when what's saved can't be read" {
+  tab = open_tab("/")
+  tab.store(:local, "station-lessons", "not a shortlist")
+  tab.reload()
+  add(tab, moon)
+  expect shortlisted(tab) == [moon]
 }

@@ -1,10 +1,45 @@
-// Going back to the richest version that fits forgets the teacher's pick.
+// The teacher can pick a version in place of the richest that fits, and going back forgets that.
 import test_tabs { BrowserTab, css, open_tab }
 import ./school/library
-import ./steps { add, card, offered, open_for, open_ways }
-import ./titles { moon, water }
+import ./steps { add, add_as, card, entry_versions, offered, open_for, open_ways }
+import ./titles { moon, storm, torch, water }
 
 with test_tabs
+
+test "the version that's picked is the one that's added" {
+  tab = open_tab("/")
+  tab.click("{moon}: Radio + print")
+  expect card(tab, "moon", ".knock-on") == ["Leaves the others here as they are"]
+  add(tab, moon)
+  expect entry_versions(tab) == ["Radio + print for Ruby · 20 min"]
+
+  // The Moon is heard on Mon 8 Feb, and the tables hold the Monday before it.
+  tab.click("Maths")
+  add_as(tab, "Times tables muster", "Radio")
+  tab.click("Science")
+  expect card(tab, "birds", ".blocked") == ["Radio Clashes with “Times tables muster”"]
+}
+
+test "a card warns when it would take away the version that was picked for another lesson" {
+  tab = open_tab("/")
+  tab.click("Due Wed 3 Feb")
+  tab.click("{water}: Radio")
+  tab.click("{storm}: Radio + slides")
+  expect card(tab, "storms", ".knock-on") == ["“{water}” would lose the version that you picked"]
+  add(tab, storm)
+  expect tab.is_checked("{water}: Audio")
+  expect card(tab, "water", ".squeezed")
+    == ["Switched from Radio to Audio, to fit around the shortlist"]
+}
+
+test "a lesson isn't said to switch while the version that was picked still fits" {
+  tab = open_tab("/")
+  tab.click("{water}: Radio")
+  expect card(tab, "moon", ".knock-on") == ["“{torch}” would drop out"]
+  add(tab, moon)
+  expect tab.is_checked("{water}: Radio")
+  expect card(tab, "water", ".squeezed").is_empty()
+}
 
 fn with_water_switched_and(versions: [Str]) -> BrowserTab {
   tab = open_tab("/")

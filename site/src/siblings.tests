@@ -1,9 +1,25 @@
-// Holding a shortlisted lesson to the date on which a brother or sister needs it.
+// Brothers and sisters share a shortlist, and a lesson on it is held to the date that either needs.
 import test_tabs { css, open_tab }
-import ./steps { add_as, card, entries, entry_dates, note, open_for, pick, reconnect, shortlisted }
+import ./steps {
+  add, add_as, card, entries, entry_dates, missed, note, offered, open_for, pick, reconnect,
+  shortlisted,
+}
 import ./titles { birds, moon, torch, tracks, water }
 
 with test_tabs
+
+test "brothers and sisters share an allowance, and other households don't" {
+  tab = open_tab("/")
+  add(tab, moon)
+  tab.click("Tom")
+  expect missed(tab) == [torch]
+  expect card(tab, "moon", "p") == ["On the shortlist for Ruby, complete Fri 5 Feb"]
+  tab.click("Due Thu 4 Feb")
+  expect card(tab, "moon", "p") == ["On the shortlist for Ruby, but not complete until Fri 5 Feb"]
+  tab.click("Due Mon 8 Feb")
+  tab.click("Mei")
+  expect shortlisted(tab).is_empty() and offered(tab).size == 6
+}
 
 test "a lesson that Tom needs sooner than Ruby can't slip past his date" {
   tab = open_for("Ruby", "Sun 28 Feb")
