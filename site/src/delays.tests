@@ -5,9 +5,9 @@ import ./rules/calendar { Day, date_text }
 import ./school/library
 import ./steps {
   add, another_tab_saved, choose_way, entry_dates, offered, open_for, open_ways, shortlisted,
-  undo_in_unheard_save, warnings,
+  undo_in_unheard_save, warnings, way_lines,
 }
-import ./titles { birds, moon, torch, tracks, water }
+import ./titles { birds, moon, storm, torch, tracks, water }
 
 with test_tabs
 
@@ -68,6 +68,21 @@ test "a way to make room tells of a delay to a lesson besides its own two" {
   ]
   choose_way(tab, moon)
   expect entry_dates(tab).last() == "Complete Wed 10 Feb · due Sun 28 Feb"
+}
+
+test "a way's delays are counted, and open to show each one in the shortlist's order" {
+  tab = open_tab("/")
+  add(tab, moon)
+  tab.click("Due Sun 28 Feb")
+  add(tab, tracks)
+  add(tab, storm)
+  tab.click("Due Mon 8 Feb")
+  expect open_ways(tab, torch)[2..].is_empty() and tab.count(css(".ways > li")) == 1
+  tab.click(css(".ways summary", text: "2 listed lessons would be complete later"))
+  expect way_lines(tab)[2..] == [
+    "“{tracks}” would be complete Wed 10 Feb, not Mon 8 Feb.",
+    "“{storm}” would be complete Sat 13 Feb, not Wed 10 Feb.",
+  ]
 }
 
 test "Add is refused if it would delay a lesson that another tab saved too recently to be shown" {

@@ -1,6 +1,6 @@
 import test_tabs { BrowserTab, css, open_tab }
 import ../steps {
-  add_as, another_tab_saved, card, entries, expect_dialog_to_fit, note, open_for, shortlisted,
+  add, add_as, another_tab_saved, card, entries, expect_dialog_to_fit, note, open_for, shortlisted,
   toggle_name, undo_in_unheard_save, with_two_videos,
 }
 import ../titles { moon, tracks, water }
@@ -62,6 +62,20 @@ test "changing only names moves nothing, and someone has to stay named" {
   tab.click("Change {moon}")
   toggle_name(tab, "Tom")
   expect tab.is_disabled("Save") and verdict(tab) == ["Name at least one pupil."]
+}
+
+test "a later date is later for everyone who's named, so each can ask for it sooner again" {
+  tab = open_tab("/")
+  add(tab, moon)
+  tab.click("Tom")
+  tab.click("Needed for Tom by Mon 8 Feb")
+  tab.click("Change {moon}")
+  tab.type("Due", "Sat 20 Feb")
+  tab.click("Save")
+  expect entries(tab) == ["Video for Ruby and Tom · 260 MB", "Complete Fri 5 Feb · due Sat 20 Feb"]
+  expect card(tab, "moon", "button") == ["Needed for Tom by Mon 8 Feb"]
+  tab.click("Ruby")
+  expect card(tab, "moon", "button") == ["Needed for Ruby by Mon 8 Feb"]
 }
 
 test "Cancel changes nothing, and nor does a Save with nothing changed" {

@@ -1,6 +1,6 @@
 import test_tabs { BrowserTab, css, open_tab }
 import ../steps {
-  add, add_as, enter_connection, entries, entry_versions, notices, open_for, pick, reconnect,
+  add, add_as, card, enter_connection, entries, entry_versions, notices, open_for, pick, reconnect,
   shortlisted,
 }
 import ../titles { birds, moon, torch, tracks, water }
@@ -52,6 +52,17 @@ test "a form that's blank or wrong can't be saved, and one that's canceled chang
   expect shortlisted(tab) == [birds]
   tab.click("Change connection")
   expect tab.value("Megabytes a night") == "60"
+}
+
+test "the largest allowance and listening time can be saved, but not a minute more" {
+  tab = open_tab("/")
+  enter_connection(tab, "Megabytes a night", "100000")
+  tab.type("Radio minutes a day", "1441")
+  expect tab.is_disabled("Save")
+  tab.type("Radio minutes a day", "1440")
+  tab.click("Save")
+  expect tab.texts(css(".lane .note"))[0] == "800,000 MB free by 8 Feb"
+  expect tab.texts(css(".lesson .complete")) == List.filled(6, Text("Complete Mon 1 Feb"))
 }
 
 test "less listening time takes a broadcast off the radio, and the lesson stays Tom's" {
@@ -173,4 +184,33 @@ test "a lesson that another tab adds while the dialog is open gets its line, aft
   reconnect(first, "Radio minutes a day", "0")
   expect notices(second).map(line => Text(line.cut_text("” for").0))
     == (["Fractions of a damper"] + flooded_out + ["How many in the mob?"]).map(title => "“{title}")
+}
+
+test "each station that loses its radio or its plane has its own notice to dismiss" {
+  tab = open_tab("/")
+  tab.click("Sami")
+  add(tab, water)
+  reconnect(tab, "Radio minutes a day", "0")
+
+  tab.click("Jarrah")
+  add(tab, moon)
+  add(tab, water)
+  enter_connection(tab, "Mail plane", "None")
+  expect tab.is_disabled("Airstrip")
+  tab.click("Save")
+  expect shortlisted(tab) == [water]
+  expect card(tab, "moon", ".never") == ["Not this month"]
+  expect card(tab, "moon", ".blocked").last() == "Radio + print No plane this month"
+
+  (mulga, saltbush) = (
+    "The saved shortlist for Mulga Bore has changed",
+    "The saved shortlist for Saltbush Camp has changed",
+  )
+  (jarrahs, samis) = (
+    "“{moon}” for Jarrah, due Mon 8 Feb, came off when the connection changed.",
+    "“{water}” for Sami, due Mon 8 Feb, came off when the connection changed.",
+  )
+  expect tab.texts(css(".notices :is(b, li)")) == [mulga, jarrahs, saltbush, samis]
+  tab.click("Dismiss the notice for Mulga Bore")
+  expect tab.texts(css(".notices :is(b, li)")) == [saltbush, samis]
 }

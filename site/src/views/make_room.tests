@@ -2,7 +2,7 @@ import test_tabs { BrowserTab, css, open_tab }
 import ../steps {
   add_as, another_tab_saved, card, choose_way, entries, entry_versions, expect_dialog_to_fit,
   is_note_out_of_date, make_room, missed, open_for, open_ways, pick, send_note, shortlisted,
-  undo_in_unheard_save, way_lines, with_two_videos,
+  toggle_name, undo_in_unheard_save, way_lines, with_two_videos,
 }
 import ../titles { birds, moon, storm, torch, tracks, water }
 
@@ -226,6 +226,20 @@ test "Undo gives back the list and the note that were sent, until a lesson gains
   expect tab.is_visible("That can't be undone, because “{torch}” has been changed since.")
   expect entry_versions(tab)
     == ["Audio + slides for Ruby · 60 MB", "Video for Ruby and Tom · 340 MB"]
+}
+
+test "Undo works again once a lesson has been changed back" {
+  tab = with_room_made()
+  for names in ["Ruby and Tom", "Ruby"] {
+    tab.click("Change {torch}")
+    toggle_name(tab, "Tom")
+    tab.click("Save")
+    expect entry_versions(tab)[1] == "Video for {names} · 340 MB"
+  }
+
+  tab.click("Undo")
+  expect shortlisted(tab) == [moon]
+  expect entries(tab) == ["Video for Ruby · 260 MB", "Complete Fri 5 Feb · due Mon 8 Feb"]
 }
 
 test "Undo goes to its own station, and keeps what another tab has added" {

@@ -74,6 +74,28 @@ test "Undo gives every lesson the dates that it had" {
   expect card(tab, "tracks", "p") == ["On the shortlist for Ruby, complete Mon 8 Feb"]
 }
 
+test "two removals that are undone in the order that they were made change places" {
+  tab = open_tab("/")
+  for title in [moon, tracks] { add(tab, title) }
+
+  // Each button takes the last one's place, so a quick press would count as a double click.
+  for title in [moon, tracks] {
+    tab.click("Remove {title}")
+    wait(1s)
+  }
+
+  // The oldest toast is the last.
+  for title in [moon, tracks] {
+    expect tab.has_text(css(".toast:last-of-type"), "Removed “{title}”.")
+    tab.click(css(".toast:last-of-type button", text: "Undo"))
+    wait(1s)
+  }
+
+  expect shortlisted(tab) == [tracks, moon]
+  expect entry_dates(tab)
+    == ["Complete Thu 4 Feb · due Mon 8 Feb", "Complete Mon 8 Feb · due Mon 8 Feb"]
+}
+
 test "Undo says so if the lesson has already been added again" {
   tab = open_tab("/")
   add(tab, moon)
