@@ -1,6 +1,6 @@
 import ./rules/connection { Connection }
-import ./rules/offers { Request, consider }
 import ./rules/samples { radio_booking, video_booking }
+import ./rules/wishes { Wish, shortlist_from }
 import ./school/library
 import ./school/stations { home_of, stations }
 
@@ -75,26 +75,14 @@ fn between(row: Str, opening: Str, closing: Str) -> Text {
   rest.cut_text(closing).0
 }
 
-data Pick { lesson: u8, version: u8, due: Day, is_for_all: Bool }
-
-fn drawn_shortlist(station: Station, picks: [Pick]) -> Shortlist {
-  var shortlist = Shortlist(station.connection)
-  for pick in picks {
-    lesson = library.lessons[Int(pick.lesson) % library.lessons.size]
-    version = lesson.versions[Int(pick.version) % lesson.versions.size]
-    pupils = if pick.is_for_all { station.pupils } else { station.pupils[..1] }
-    if consider(shortlist, Request { pupils, due: pick.due }, lesson, version) is :offered(offer) {
-      expect shortlist.add(offer.booking)
-    }
-  }
-
-  shortlist
+fn drawn_shortlist(station: Station, wishes: [Wish]) -> Shortlist {
+  shortlist_from(wishes, library.lessons, station.pupils, station.connection)
 }
 
-test "the short note is the full note cut down, at every station" (picks: [Pick; 12]) {
+test "the short note is the full note cut down, at every station" (wishes: [Wish; 12]) {
   set_time_limit(120s)
   for station in stations {
-    shortlist = drawn_shortlist(station, picks)
+    shortlist = drawn_shortlist(station, wishes)
     expect short_text(station, shortlist)
       == cut_down(plain_text(station.name, shortlist), station.pupils.size == 2)
   }
@@ -102,11 +90,11 @@ test "the short note is the full note cut down, at every station" (picks: [Pick;
 
 // A family could take any other date for the day of the item beside it.
 test "a short line's only dates are its own, and those in a recording's brackets" (
-  picks: [Pick; 12],
+  wishes: [Wish; 12],
 ) {
   set_time_limit(120s)
   for station in stations {
-    for line in short_lines(station, drawn_shortlist(station, picks)) {
+    for line in short_lines(station, drawn_shortlist(station, wishes)) {
       items = line.cut_text(": ").1 else panic("the line has no date")
       for item in items.split_text("; ") {
         brackets = between(item, "(", ")")

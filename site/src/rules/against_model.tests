@@ -15,6 +15,7 @@ import ./room { want_of }
 import ./samples { lesson_of }
 import ./search { knock_on }
 import ./shortlist { Shortlist }
+import ./wishes { Wish, add_if_offered, shortlist_from }
 
 // The library has just one broadcast with slides, so these add more ways to mix the parts.
 const mixtures: List<Version> = [
@@ -24,37 +25,57 @@ const mixtures: List<Version> = [
   with_pack(Version { ..radio(10, [at(:monday, 15)]), downloads: audio(250).downloads }, "Map", 1),
 ]
 
-fn drawn_lesson(number: u8) -> Lesson {
-  if number % 2 == 0 {
-    return library.lessons[Int(number / 2) % library.lessons.size]
-  }
+// There's one for each number that a wish can have, and every other one is the library's.
+const lessons: List<Lesson> = List.filled_by(256, number => lesson_numbered(number))
 
-  mixture = mixtures[Int(number / 2) % mixtures.size]
+fn lesson_numbered(number: Int) -> Lesson {
+  if number % 2 == 0 { return library.lessons[number / 2 % library.lessons.size] }
+  mixture = mixtures[number / 2 % mixtures.size]
   lesson_of("mixed {number}", [mixture], needs_pictures: number % 5 != 0)
+}
+
+// A station's order isn't the alphabet's.
+const household: List<Text> = ["Lachie", "Isla", "Zoe"]
+
+// These are small enough that lessons have to compete.
+data Limits { nightly: u8, listening: u8, mail_day: Weekday?, airstrip_opens: Day }
+
+fn Limits.connection(self) -> Connection {
+  Connection {
+    nightly_megabytes: @nightly,
+    listening_minutes: @listening % 70,
+    mail_day: @mail_day,
+    airstrip_opens: @airstrip_opens,
+  }
+}
+
+fn Limits.connection_with_radio(self) -> Connection {
+  Connection { ..@connection(), listening_minutes: 20 + @listening % 50 }
+}
+
+fn expect_same_shortlist(shortlist: Shortlist, booked: [Booking]) {
+  expect shortlist.bookings == booked.sorted_by(booking => booking.due)
+  finished = model.download_nights(shortlist.connection, booked)
+  for schedule in schedules(shortlist) {
+    position = booked.find(schedule.booking) else panic("it was never added")
+    downloads = schedule.deliveries.filter(delivery => delivery.route is :satellite(_, _))
+    expect (downloads.map(delivery => Int(delivery.day)).max() else 1) == finished[position]
+  }
 }
 
 type Step = add(lesson: u8, due: Day, prefers_light: Bool) | remove(position: u8)
 
 test "every version is offered just when the model says, and for the same day" (
-  nightly: u8,
-  listening: u8,
-  mail_day: Weekday?,
-  airstrip_opens: Day,
+  limits: Limits,
   steps: List<Step>,
 ) {
   set_time_limit(120s)
-  connection = Connection {
-    nightly_megabytes: nightly,
-    listening_minutes: listening % 70,
-    mail_day,
-    airstrip_opens,
-  }
-
+  connection = limits.connection()
   var shortlist = Shortlist(connection), booked = List<Booking>()
   for step in steps {
     match step {
       :add(number, due, prefers_light) => {
-        lesson = drawn_lesson(number)
+        lesson = lessons[number]
         var choices = List<Booking>()
         for version in lesson.versions {
           expected = model.arrival(connection, booked, lesson, version, due)
@@ -84,43 +105,15 @@ test "every version is offered just when the model says, and for the same day" (
   }
 }
 
-fn expect_same_shortlist(shortlist: Shortlist, booked: [Booking]) {
-  expect shortlist.bookings == booked.sorted_by(booking => booking.due)
-  finished = model.download_nights(shortlist.connection, booked)
-  for schedule in schedules(shortlist) {
-    position = booked.find(schedule.booking) else panic("it was never added")
-    downloads = schedule.deliveries.filter(delivery => delivery.route is :satellite(_, _))
-    expect (downloads.map(delivery => Int(delivery.day)).max() else 1) == finished[position]
-  }
-}
-
-// These are small enough that lessons have to compete.
-data Limits { nightly: u8, listening: u8, mail_day: Weekday?, airstrip_opens: Day }
-
 test "after each change of connection, every lesson fares as the model says" (
-  picks: List<(u8, u8, Day)>,
+  wishes: List<Wish>,
   changes: [Limits; 3],
 ) {
   set_time_limit(120s)
-  var shortlist =
-    Shortlist(Connection { nightly_megabytes: 200, listening_minutes: 70, mail_day: :monday })
-  for (number, choice, due) in picks {
-    lesson = drawn_lesson(number)
-    version = lesson.versions[Int(choice) % lesson.versions.size]
-    request = Request { pupils: [if choice % 3 == 0 { "Tom" } else { "Ruby" }], due }
-    if consider(shortlist, request, lesson, version) is :offered(offer) {
-      expect shortlist.add(offer.booking)
-    }
-  }
-
+  generous = Connection { nightly_megabytes: 200, listening_minutes: 70, mail_day: :monday }
+  var shortlist = shortlist_from(wishes, lessons, household, generous)
   for limits in changes {
-    connection = Connection {
-      nightly_megabytes: limits.nightly,
-      listening_minutes: limits.listening % 70,
-      mail_day: limits.mail_day,
-      airstrip_opens: limits.airstrip_opens,
-    }
-
+    connection = limits.connection()
     rebooked = rebook(shortlist.bookings, connection)
     booked = model.rebook(connection, shortlist.bookings)
     expect_same_shortlist(rebooked, booked)
@@ -128,22 +121,17 @@ test "after each change of connection, every lesson fares as the model says" (
   }
 }
 
-// A station's order isn't the alphabet's.
-const household: List<Text> = ["Lachie", "Isla", "Zoe"]
-
 // A lesson that's asked for again is held to the new date. There are few, so that many are.
-data Wish { lesson: u8, version: u8, pupil: u8, due: Day }
-
 test "each child has a lesson by the date that was granted, and each hold fares as the model says" (
   limits: Limits,
   wishes: [Wish; 24],
 ) {
   set_time_limit(120s)
-  connection = connection_with(limits)
+  connection = limits.connection_with_radio()
   var shortlist = Shortlist(connection), booked = List<Booking>(), granted = List<(Text, Need)>()
   for wish in wishes {
-    lesson = drawn_lesson(wish.lesson % 18)
-    need = Need { pupil: household[wish.pupil % 3], due: wish.due, household }
+    lesson = wish.lesson_from(lessons[..18])
+    need = Need { pupil: wish.pupil_from(household), due: wish.due, household }
     if booked.first_where(booking => booking.lesson == lesson) is some(was) {
       expected =
         model.hold(connection, booked, was, model.needed(was, need.pupil, need.due, household))
@@ -151,11 +139,10 @@ test "each child has a lesson by the date that was granted, and each hold fares 
       expect (held is none) == (expected is none)
       (shortlist, booked) = (held else continue, expected else continue)
     } else {
-      version = lesson.versions[Int(wish.version) % lesson.versions.size]
       request = Request { pupils: [need.pupil], due: need.due }
-      :offered(offer) = consider(shortlist, request, lesson, version) else continue
-      expect shortlist.add(offer.booking)
-      booked.push(offer.booking)
+      booked.push(
+        add_if_offered(edit shortlist, request, lesson, wish.version_of(lesson)) else continue
+      )
     }
 
     granted.push((lesson.id, need))
@@ -169,26 +156,17 @@ test "each child has a lesson by the date that was granted, and each hold fares 
   }
 }
 
-fn connection_with(limits: Limits) -> Connection {
-  Connection {
-    nightly_megabytes: limits.nightly,
-    listening_minutes: 20 + limits.listening % 50,
-    mail_day: limits.mail_day,
-    airstrip_opens: limits.airstrip_opens,
-  }
-}
-
 test "a lesson that's changed fares as the model says, and no other changes" (
   limits: Limits,
   wishes: [Wish; 24],
 ) {
   set_time_limit(120s)
-  connection = connection_with(limits)
+  connection = limits.connection_with_radio()
   var shortlist = Shortlist(connection), booked = List<Booking>()
   for wish in wishes {
-    lesson = drawn_lesson(wish.lesson % 12)
-    version = lesson.versions[Int(wish.version) % lesson.versions.size]
-    pupils: List<Text> = [household[wish.pupil % 3]]
+    lesson = wish.lesson_from(lessons[..12])
+    version = wish.version_of(lesson)
+    pupils: List<Text> = [wish.pupil_from(household)]
     if booked.first_where(booking => booking.lesson == lesson) is some(was) {
       // A drawn date would seldom be the one that it has.
       due = if wish.pupil % 2 == 0 { was.due } else { wish.due }
@@ -199,10 +177,8 @@ test "a lesson that's changed fares as the model says, and no other changes" (
       :fits(revised) = revision else continue
       (shortlist, booked) = (copy revised, expected else continue)
     } else {
-      :offered(offer) =
-        consider(shortlist, Request { pupils, due: wish.due }, lesson, version) else continue
-      expect shortlist.add(offer.booking)
-      booked.push(offer.booking)
+      request = Request { pupils, due: wish.due }
+      booked.push(add_if_offered(edit shortlist, request, lesson, version) else continue)
     }
 
     expect_same_shortlist(shortlist, booked)
@@ -215,12 +191,16 @@ test "the ways to make room are just those that the model finds, in its order" (
   wishes: [Wish; 32],
 ) {
   set_time_limit(120s)
-  connection = Connection { ..connection_with(limits), nightly_megabytes: limits.nightly % 80 }
+  connection = Connection {
+    ..limits.connection_with_radio(),
+    nightly_megabytes: limits.nightly % 80,
+  }
+
   var shortlist = Shortlist(connection), booked = List<Booking>()
   for turn, wish in wishes {
-    lesson = drawn_lesson(u8.wrap((turn * 7 + wish.lesson) % 44))
-    pick: Size = Int(wish.version) % lesson.versions.size
-    need = Need { pupil: household[wish.pupil % 3], due: 3 + (turn + wish.due) % 9, household }
+    lesson = lessons[(turn * 7 + wish.lesson) % 44]
+    pick = wish.pick_for(lesson)
+    need = Need { pupil: wish.pupil_from(household), due: 3 + (turn + wish.due) % 9, household }
     var asked = Booking {
       pupils: [need.pupil],
       lesson,

@@ -1,30 +1,23 @@
-import ../rules/offers { best_version, consider }
+import ../rules/offers { best_version }
 import ../rules/radio
+import ../rules/wishes { Wish, shortlist_from }
 
-test "a shortlist loads as it was saved" (picks: List<(u8, u8, Day)>) {
+test "a shortlist loads as it was saved" (wishes: List<Wish>) {
   station = stations.home_of("Ruby")
-  var shortlist = Shortlist(station.connection), saved = Saved()
-  for (number, choice, due) in picks {
-    lesson = library.lessons[Int(number) % library.lessons.size]
-    version = lesson.versions[Int(choice) % lesson.versions.size]
-    pupils: Pupils = if choice % 3 == 0 { ["Ruby", "Tom"] } else { ["Tom"] }
-    if consider(shortlist, Request { pupils, due }, lesson, version) is :offered(offer) {
-      expect shortlist.add(offer.booking)
-    }
-  }
-
+  shortlist = shortlist_from(wishes, library.lessons, station.pupils, station.connection)
+  var saved = Saved()
   saved.keep(station, shortlist)
   expect json.decode<Saved>(json.encode(saved)).shortlist(station) == shortlist
   expect saved.notices(station).is_empty()
 }
 
 // Each entry takes its first airings, with no thought for its pictures or for the other entries.
-fn careless_entries(picks: [(u8, u8, Day)]) -> List<Entry> {
+fn careless_entries(wishes: [Wish]) -> List<Entry> {
   var entries = List<Entry>()
-  for (number, choice, due) in picks {
-    lesson = library.lessons[Int(number) % library.lessons.size]
+  for wish in wishes {
+    lesson = wish.lesson_from(library.lessons)
     if entries.any(entry => entry.lesson == lesson.id) { continue }
-    version = lesson.versions[Int(choice) % lesson.versions.size]
+    (version, due) = (wish.version_of(lesson), wish.due)
     sessions = radio.tune_in([], 24 * 60, version.episodes, 28) else panic("off air")
     entries.push(Entry { lesson: lesson.id, version: version.number, pupil: "Tom", due, sessions })
   }
@@ -34,10 +27,10 @@ fn careless_entries(picks: [(u8, u8, Day)]) -> List<Entry> {
 
 test "each saved lesson loads as it was or is named in a notice, and stays if it can" (
   connection: Connection,
-  picks: List<(u8, u8, Day)>,
+  wishes: List<Wish>,
 ) {
   set_time_limit(120s)
-  (station, entries) = (stations.home_of("Tom"), careless_entries(picks))
+  (station, entries) = (stations.home_of("Tom"), careless_entries(wishes))
   var saved = Saved()
   saved.households[station.id] = Household { connection, entries }
   (shortlist, notices) = (saved.shortlist(station), saved.notices(station))
