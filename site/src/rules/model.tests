@@ -233,7 +233,12 @@ fn brought_forward(connection: Connection, others: [Booking], asked: Booking) ->
 }
 
 // Returns none if it's refused.
-pub fn hold(connection: Connection, booked: [Booking], was: Booking, asked: Booking) -> List<Booking>? {
+pub fn hold(
+  connection: Connection,
+  booked: [Booking],
+  was: Booking,
+  asked: Booking,
+) -> List<Booking>? {
   if asked.due == was.due { return in_place_of(was, asked, booked) }
   others = booked.filter(other => other != was)
   others + [try brought_forward(connection, others, asked)]
@@ -246,7 +251,12 @@ fn in_place_of(was: Booking, now: Booking, booked: [Booking]) -> List<Booking> {
 // Change
 
 // `asked` has the new pupils, date and version, and the old airings. Returns none if it's blocked.
-pub fn revise(connection: Connection, booked: [Booking], was: Booking, asked: Booking) -> List<Booking>? {
+pub fn revise(
+  connection: Connection,
+  booked: [Booking],
+  was: Booking,
+  asked: Booking,
+) -> List<Booking>? {
   is_same_version = asked.version == was.version
   if is_same_version and asked.due == was.due { return in_place_of(was, asked, booked) }
   others = booked.filter(other => other != was)
@@ -256,16 +266,21 @@ pub fn revise(connection: Connection, booked: [Booking], was: Booking, asked: Bo
 
 // Make room
 
-fn on_the_card(connection: Connection, others: [Booking], asked: Booking, is_listed: Bool) -> Booking? {
-  if is_listed { brought_forward(connection, others, asked) } else { selected(connection, others, asked) }
+fn on_the_card(
+  connection: Connection,
+  others: [Booking],
+  asked: Booking,
+  is_listed: Bool,
+) -> Booking? {
+  if is_listed {
+    brought_forward(connection, others, asked)
+  } else {
+    selected(connection, others, asked)
+  }
 }
 
 // Each changed booking, with what the wanted lesson gets.
-pub fn ways(
-  connection: Connection,
-  booked: [Booking],
-  asked: Booking,
-) -> List<(Booking, Booking)> {
+pub fn ways(connection: Connection, booked: [Booking], asked: Booking) -> List<(Booking, Booking)> {
   is_listed = booked.any(other => other.lesson == asked.lesson)
   rest = booked.filter(other => other.lesson != asked.lesson)
   now = on_the_card(connection, rest, asked, is_listed)
@@ -294,9 +309,7 @@ fn changes_to_try(connection: Connection, others: [Booking], was: Booking) -> Li
     if arrival(connection, others, was.lesson, version, was.due) is none { continue }
     for days in days_to_listen(others, connection.listening_minutes, version.episodes, 0) {
       changed = heard_on(days, version, was)
-      if still_fits(connection, others, changed) {
-        found.push(changed)
-      }
+      if still_fits(connection, others, changed) { found.push(changed) }
     }
   }
 

@@ -20,14 +20,24 @@ fn Wish.pupils_from(self, household: [Text]) -> Pupils {
 }
 
 // Adds the version if it's offered, and returns its booking.
-pub fn add_if_offered(edit shortlist: Shortlist, request: Request, lesson: Lesson, version: Version) -> Booking? {
+pub fn add_if_offered(
+  edit shortlist: Shortlist,
+  request: Request,
+  lesson: Lesson,
+  version: Version,
+) -> Booking? {
   :offered(offer) = consider(shortlist, request, lesson, version) else return none
   expect shortlist.add(offer.booking)
   offer.booking
 }
 
 // A shortlist with each wish that can be granted, in turn.
-pub fn shortlist_from(wishes: [Wish], lessons: [Lesson], household: [Text], connection: Connection) -> Shortlist {
+pub fn shortlist_from(
+  wishes: [Wish],
+  lessons: [Lesson],
+  household: [Text],
+  connection: Connection,
+) -> Shortlist {
   var shortlist = Shortlist(connection)
   for wish in wishes {
     lesson = wish.lesson_from(lessons)
