@@ -283,6 +283,6 @@ pub fn schedule_of(shortlist: Shortlist, lesson_id: Str) -> Schedule? {
     found.booking.lesson.id == lesson_id and schedules(shortlist).has(found)
   }
 
-  position = try shortlist.bookings.find_where(booking => booking.lesson.id == lesson_id)
+  position = try shortlist.place_of(lesson_id)
   schedules(shortlist)[position]
 }

@@ -60,7 +60,7 @@ pub fn hold(shortlist: Shortlist, lesson_id: Str, need: Need) -> Shortlist? {
     }
   }
 
-  place = try shortlist.bookings.find_where(booking => booking.lesson.id == lesson_id)
+  place = try shortlist.place_of(lesson_id)
   listed = shortlist.bookings[place]
   pupils = need.joining(listed.pupils)
   var held = shortlist

@@ -228,8 +228,7 @@ pub fn fate_of(booking: Booking, rebooked: Shortlist) -> Fate {
     }
   }
 
-  now = rebooked.bookings.first_where(other => other.lesson.id == booking.lesson.id)
-    else return :dropped
+  now = rebooked.booking_of(booking.lesson.id) else return :dropped
   if (now.pupils, now.due) != (booking.pupils, booking.due) or now.lesson != booking.lesson {
     return :listed_twice(now.pupils, now.due)
   }

@@ -73,7 +73,7 @@ pub fn want_of(shortlist: Shortlist, need: Need, lesson: Lesson, pick: Size?) ->
     }
   }
 
-  if shortlist.bookings.first_where(booking => booking.lesson.id == lesson.id) is some(was) {
+  if shortlist.booking_of(lesson.id) is some(was) {
     if hold(shortlist, lesson.id, need) is not none { return none }
     request = Request { pupils: need.joining(was.pupils), due: need.due }
     sooner = Booking { ..was, pupils: request.pupils, due: request.due }

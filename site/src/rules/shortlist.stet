@@ -43,6 +43,15 @@ pub fn Shortlist.has(self, lesson_id: Str) -> Bool {
   @bookings.any(booking => booking.lesson.id == lesson_id)
 }
 
+// A lesson's position in `bookings`.
+pub fn Shortlist.place_of(self, lesson_id: Str) -> Size? {
+  @bookings.find_where(booking => booking.lesson.id == lesson_id)
+}
+
+pub fn Shortlist.booking_of(self, lesson_id: Str) -> read Booking? {
+  @bookings[try @place_of(lesson_id)]
+}
+
 // The order in which the dish works. Slides go ahead of their place on the list, to be in time for
 // their broadcast.
 pub fn Shortlist.queue(self) -> List<Booking> {
@@ -182,9 +191,8 @@ spec fn only_names_changed_since(before: [Booking], removal: Removal, now: [Book
 pub fn Shortlist.remove(edit self, lesson_id: Str) -> Removal? {
   claim @connection == old @connection
   claim not @has(lesson_id)
-  claim every booking in old @bookings { booking.lesson.id == lesson_id or @bookings.has(booking) }
 
-  // Nothing is added, changed or put out of order.
+  // The others all stay, and nothing is added, changed or put out of order.
   claim @bookings == old @bookings.filter(booking => booking.lesson.id != lesson_id)
 
   // It returns the very booking that came off, and there's room for Undo to put that back.
@@ -195,7 +203,7 @@ pub fn Shortlist.remove(edit self, lesson_id: Str) -> Removal? {
       and can_take(self, removal.booking)
   }
 
-  position = try @bookings.find_where(booking => booking.lesson.id == lesson_id)
+  position = try @place_of(lesson_id)
   removed = @bookings.remove(position)
   prove every day: Day {
     radio.listening_on(@bookings, day) + removed.minutes_on(day) <= @connection.listening_minutes
@@ -268,7 +276,7 @@ pub fn Shortlist.refusal_of(self, booking: Booking) -> Refusal {
     }
   }
 
-  listed = @bookings.first_where(other => other.lesson.id == booking.lesson.id) else return :no_room
+  listed = @booking_of(booking.lesson.id) else return :no_room
   :already_listed(listed.pupils)
 }
 

@@ -17,7 +17,7 @@ pub view ChangeDialog(station: Station, shortlist: Shortlist, opened: Booking, o
   var version = opened.version
   var last_saved = opened
 
-  live place = shortlist.bookings.find_where(booking => booking.lesson.id == opened.lesson.id)
+  live place = shortlist.place_of(opened.lesson.id)
   live listed = @place.map(place => shortlist.bookings[place])
   live revisions = revise_each_version()
 
