@@ -6,7 +6,8 @@ import ./rules/connection { Connection }
 import ./rules/delays { Delay, delays_between }
 import ./rules/holding { Need }
 import ./rules/rebooking { rebook }
-import ./rules/room { Hindrance, Way }
+import ./rules/room/undoing { Hindrance }
+import ./rules/room/ways { Way }
 import ./rules/shortlist { Removal, Shortlist }
 import ./school/saved { Saved }
 import ./school/stations { Station }
@@ -102,7 +103,7 @@ pub fn replace(station: Station, shown: Shortlist, changed: Shortlist) -> Bool {
 // Returns what stops it, if the way can no longer be undone.
 pub fn undo(station: Station, way: Way) -> Hindrance? {
   change(saved => {
-    undone = way.undo(saved.shortlist(station)) catch hindrance { return some(hindrance) }
+    undone = undoing.undo(way, saved.shortlist(station)) catch hindrance { return some(hindrance) }
     saved.keep(station, undone)
     none
   })

@@ -8,7 +8,8 @@ import ./rules/delivery
 import ./rules/holding { Need }
 import ./rules/lesson { Lesson, Topic }
 import ./rules/offers { Request }
-import ./rules/room { Want, Way }
+import ./rules/room/wanting { Want, want_of }
+import ./rules/room/ways { Way }
 import ./rules/search { Listing }
 import ./rules/shortlist { Shortlist }
 import ./school/library
@@ -46,7 +47,7 @@ fn pointed_booking() -> Booking? {
 }
 
 pub fn want_for(lesson: Lesson) -> Want? {
-  room.want_of(@shortlist, @need, lesson, @picks.get(lesson.id))
+  want_of(@shortlist, @need, lesson, @picks.get(lesson.id))
 }
 
 pub fn pick_pupil(name: Str) {

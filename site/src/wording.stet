@@ -8,7 +8,7 @@ import ./rules/holding { Need }
 import ./rules/lesson { Version }
 import ./rules/offers { Obstacle }
 import ./rules/rebooking { Fate }
-import ./rules/room { Hindrance }
+import ./rules/room/undoing { Hindrance }
 import ./rules/search { KnockOn }
 import ./rules/shortlist { Refusal }
 

@@ -11,7 +11,9 @@ import ./model
 import ./offers { Request, consider }
 import ./rebooking { rebook }
 import ./revising { revise }
-import ./room { want_of }
+import ./room/undoing { undo }
+import ./room/wanting { want_of }
+import ./room/ways { has_a_way, ways_for }
 import ./samples { lesson_of }
 import ./search { knock_on }
 import ./shortlist { Shortlist }
@@ -214,9 +216,9 @@ test "the ways to make room are just those that the model finds, in its order" (
 
     expected = model.ways(connection, booked, asked)
     want = want_of(shortlist, need, lesson, pick)
-    found = want.map(it => it.ways()) else []
+    found = want.map(it => ways_for(it)) else []
     expect found.map(way => (way.changed, way.wanted)) == expected
-    expect (want is some(it) and it.has_a_way()) == not expected.is_empty()
+    expect (want is some(it) and has_a_way(it)) == not expected.is_empty()
     for way in found {
       expect way.delays() == model.delays(connection, booked, [way.changed, way.wanted])
     }
@@ -224,7 +226,7 @@ test "the ways to make room are just those that the model finds, in its order" (
     if found.last() is some(way) {
       booked.retain(other => other.lesson != lesson and other.lesson != way.changed.lesson)
       booked.extend([way.changed, way.wanted])
-      expect way.undo(way.after) == shortlist
+      expect undo(way, way.after) == shortlist
       shortlist = copy way.after
     } else if model.selected(connection, booked, asked) is some(booking) {
       expect shortlist.add(booking)

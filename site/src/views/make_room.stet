@@ -4,7 +4,7 @@ import ../planner
 import ../rules/calendar { date_text }
 import ../rules/delivery { schedule_of }
 import ../rules/lesson { Lesson }
-import ../rules/room { Way }
+import ../rules/room/ways { Way, has_a_way, ways_for }
 import ../wording
 import ./delay_warning { DelayWarning }
 
@@ -12,7 +12,7 @@ import ./delay_warning { DelayWarning }
 var opened: Lesson? = none
 
 pub view MakeRoomButton(lesson: Lesson) {
-  live would_help = planner.want_for(lesson) is some(want) and want.has_a_way()
+  live would_help = planner.want_for(lesson) is some(want) and has_a_way(want)
 
   if @would_help {
     <button class="small" aria-label="Make room for {lesson.title}" on.click={@opened = lesson}>
@@ -27,7 +27,7 @@ pub view MakeRoomDialog() {
 
 view Ways(lesson: Lesson, on.close) {
   live want = planner.want_for(lesson)
-  live ways = @want.map(it => it.ways()) else []
+  live ways = @want.map(it => ways_for(it)) else []
 
   fn choose(way: Way) {
     if not planner.replace(planner.station, way.before, way.after) { return }
