@@ -5,8 +5,10 @@ import ./rules/booking { Booking }
 import ./rules/connection { Connection }
 import ./rules/delays { Delay, delays_between }
 import ./rules/holding { Need }
+import ./rules/lesson { Lesson }
 import ./rules/rebooking { rebook }
-import ./rules/room/undoing { Hindrance }
+import ./rules/refusal { Refusal, refusal_of }
+import ./rules/room/undoing
 import ./rules/room/ways { Way }
 import ./rules/shortlist { Removal, Shortlist }
 import ./school/saved { Saved }
@@ -45,27 +47,8 @@ pub fn remember_note(station: Station, text: Text) {
 
 pub fn forget_note(station: Station) { change(saved => saved.set_sent_note(station, none)) }
 
-pub type Addition = added | no_longer_fits | untold_delay
-
-// `told` has the delays that the card showed, which another tab's save can have put out of date.
-pub fn add(station: Station, booking: Booking, told: List<Delay>) -> Addition {
-  change(saved => {
-    before = saved.shortlist(station)
-    var after = copy before
-    if not after.add(booking) { return Addition.no_longer_fits }
-    if not delays_between(before, after).all(delay => told.has(delay)) { return :untold_delay }
-    saved.keep(station, after)
-    :added
-  })
-}
-
-// Returns false if the lesson can no longer come in time, or has come off.
-pub fn hold(station: Station, lesson_id: Str, need: Need) -> Bool {
-  change(saved => {
-    held = holding.hold(saved.shortlist(station), lesson_id, need) else return false
-    saved.keep(station, held)
-    true
-  })
+pub fn reconnect(station: Station, connection: Connection) {
+  change(saved => saved.keep(station, rebook(saved.shortlist(station).bookings, connection)))
 }
 
 pub fn remove(station: Station, lesson_id: Str) -> Removal? {
@@ -77,34 +60,50 @@ pub fn remove(station: Station, lesson_id: Str) -> Removal? {
   })
 }
 
-// Returns false if the booking no longer fits.
-pub fn put_back(station: Station, removal: Removal) -> Bool {
+// Every change that can be refused goes through this. It saves what `changed` makes of the newest
+// shortlist, or else returns the refusal that it fails with.
+fn attempt(station: Station, changed: pure fn(Shortlist) -> Shortlist fails Refusal) -> Refusal? {
   change(saved => {
-    var shortlist = saved.shortlist(station)
-    is_back = shortlist.put_back(removal)
-    saved.keep(station, shortlist)
-    is_back
-  })
-}
-
-pub fn reconnect(station: Station, connection: Connection) {
-  change(saved => saved.keep(station, rebook(saved.shortlist(station).bookings, connection)))
-}
-
-// Saves a change that was worked out from `shown`. Returns false if that's no longer what's saved.
-pub fn replace(station: Station, shown: Shortlist, changed: Shortlist) -> Bool {
-  change(saved => {
-    if saved.shortlist(station) != shown { return false }
-    saved.keep(station, changed)
-    true
-  })
-}
-
-// Returns what stops it, if the way can no longer be undone.
-pub fn undo(station: Station, way: Way) -> Hindrance? {
-  change(saved => {
-    undone = undoing.undo(way, saved.shortlist(station)) catch hindrance { return some(hindrance) }
-    saved.keep(station, undone)
+    after = changed(saved.shortlist(station)) catch refusal { return some(refusal) }
+    saved.keep(station, after)
     none
+  })
+}
+
+// `told` has the delays that the card showed, which another tab's save can have put out of date.
+pub fn add(station: Station, booking: Booking, told: List<Delay>) -> Refusal? {
+  attempt(station, before => {
+    var after = before
+    if not after.add(booking) { fail refusal_of(before, booking) }
+    if not delays_between(before, after).all(delay => told.has(delay)) { fail Refusal.out_of_date }
+    after
+  })
+}
+
+pub fn hold(station: Station, lesson: Lesson, need: Need) -> Refusal? {
+  attempt(station, before => {
+    holding.hold(before, lesson.id, need) else fail Refusal.out_of_reach(lesson.title, need)
+  })
+}
+
+// Saves a change that was worked out from `shown`, if that's still what's saved.
+pub fn replace(station: Station, shown: Shortlist, changed: Shortlist) -> Refusal? {
+  attempt(station, before => {
+    if before != shown { fail Refusal.out_of_date }
+    changed
+  })
+}
+
+pub fn undo_remove(station: Station, removal: Removal) -> Refusal? {
+  attempt(station, before => {
+    var after = before
+    if not after.put_back(removal) { fail refusal_of(before, removal.booking) }
+    after
+  })
+}
+
+pub fn undo_make_room(station: Station, way: Way) -> Refusal? {
+  attempt(station, before => {
+    undoing.undo(way, before) catch hindrance { fail Refusal.cannot_undo(hindrance) }
   })
 }

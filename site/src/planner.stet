@@ -8,6 +8,7 @@ import ./rules/delivery
 import ./rules/holding { Need }
 import ./rules/lesson { Lesson, Topic }
 import ./rules/offers { Request }
+import ./rules/refusal { Refusal }
 import ./rules/room/wanting { Want, want_of }
 import ./rules/room/ways { Way }
 import ./rules/search { Listing }
@@ -74,55 +75,46 @@ pub fn pick_version(listing: Listing, position: Size) {
 
 pub fn add(booking: Booking, told: List<Delay>) {
   @pointed_lesson = none
-  match households.add(stations.home_of(booking.pupils[0]), booking, told) {
-    :added => {}
-    :no_longer_fits => show_refusal(booking)
-    :untold_delay => show_out_of_date()
-  }
+  tell_of(households.add(home_of(booking), booking, told))
 }
 
-pub fn hold(lesson: Lesson) {
-  if not households.hold(@station, lesson.id, @need) {
-    toasts.show("“{lesson.title}” {wording.out_of_reach(@need)}.", kind: :warning)
-  }
-}
+pub fn hold(lesson: Lesson) { tell_of(households.hold(@station, lesson, @need)) }
 
 // Makes the change that a dialog showed. Returns false, and says why, if that was out of date.
 pub fn replace(home: Station, shown: Shortlist, changed: Shortlist) -> Bool {
-  is_saved = households.replace(home, shown, changed)
-  if not is_saved { show_out_of_date() }
-  is_saved
+  refusal = households.replace(home, shown, changed)
+  tell_of(refusal)
+  refusal is none
 }
 
 pub action remove(lesson_id: Text) {
   overlap if running
 
   removal = households.remove(@station, lesson_id) else return
-  booking = removal.booking
-  if not await toasts.show_with_button("Removed “{booking.lesson.title}”.", "Undo") { return }
-  @pointed_lesson = none
-  if not households.put_back(stations.home_of(booking.pupils[0]), removal) { show_refusal(booking) }
-}
-
-pub action offer_undo(way: Way) {
-  overlap if running
-
-  message = "Made room for “{way.wanted.lesson.title}”."
-  if not await toasts.show_with_button(message, "Undo") { return }
-  @pointed_lesson = none
-  if households.undo(stations.home_of(way.was.pupils[0]), way) is some(hindrance) {
-    toasts.show(wording.hindrance(hindrance), kind: :warning)
+  if await offer_undo("Removed “{removal.booking.lesson.title}”.") {
+    tell_of(households.undo_remove(home_of(removal.booking), removal))
   }
 }
 
-fn show_refusal(booking: Booking) {
-  reason = households.shortlist_of(stations.home_of(booking.pupils[0])).refusal_of(booking)
-  toasts.show(wording.refusal(booking, reason), kind: :warning)
+pub action offer_to_undo_make_room(way: Way) {
+  overlap if running
+
+  if await offer_undo("Made room for “{way.wanted.lesson.title}”.") {
+    tell_of(households.undo_make_room(home_of(way.was), way))
+  }
 }
 
-fn show_out_of_date() {
-  toasts.show(
-    "That wasn't saved, since another tab has just changed the shortlist.",
-    kind: :warning,
-  )
+// Waits for the toast to go, and returns true if its Undo was pressed.
+fn offer_undo(message: Str) -> Bool {
+  is_pressed = await toasts.show_with_button(message, "Undo")
+  if is_pressed { @pointed_lesson = none }
+  is_pressed
+}
+
+// The picked station won't do for a booking that was made earlier, since she may have picked
+// another since, as while an Undo's toast shows. A booking's pupils all live at one station.
+fn home_of(booking: Booking) -> Station { stations.home_of(booking.pupils[0]) }
+
+fn tell_of(refusal: Refusal?) {
+  toasts.show(wording.refusal(refusal else return), kind: :warning)
 }

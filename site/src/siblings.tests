@@ -1,8 +1,8 @@
 // Brothers and sisters share a shortlist, and a lesson on it is held to the date that either needs.
 import test_tabs { css, open_tab }
 import ./steps {
-  add, add_as, card, entries, entry_dates, missed, note, offered, open_for, pick, reconnect,
-  shortlisted,
+  add, add_as, card, entries, entry_dates, entry_versions, missed, note, offered, open_for, pick,
+  reconnect, shortlisted, undo_in_unheard_save,
 }
 import ./titles { birds, moon, torch, tracks, water }
 
@@ -139,4 +139,15 @@ test "a name that's added between Remove and Undo moves nothing" {
   expect entry_dates(tab)
     == ["Complete Fri 5 Feb · due Mon 8 Feb", "Complete Mon 8 Feb · due Mon 8 Feb"]
   expect shortlisted(tab) == [moon, tracks]
+}
+
+test "Needed for is refused if another tab took the room too recently for the card to show it" {
+  tab = open_for("Ruby", "Sun 28 Feb")
+  add_as(tab, torch, "Video")
+  pick(tab, "Tom", "Mon 8 Feb")
+  add_as(tab, water, "Video")
+  undo_in_unheard_save(tab, () => tab.click("Remove {water}"))
+  tab.click("Needed for Tom by Mon 8 Feb")
+  expect tab.is_visible("“{torch}” can't reach Tom by Mon 8 Feb.")
+  expect entry_versions(tab) == ["Video for Tom · 310 MB", "Video for Ruby · 340 MB"]
 }

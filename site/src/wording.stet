@@ -8,9 +8,9 @@ import ./rules/holding { Need }
 import ./rules/lesson { Version }
 import ./rules/offers { Obstacle }
 import ./rules/rebooking { Fate }
+import ./rules/refusal { Refusal }
 import ./rules/room/undoing { Hindrance }
 import ./rules/search { KnockOn }
-import ./rules/shortlist { Refusal }
 
 pub fn megabytes(amount: Int) -> Text { "{amount.with_commas()} MB" }
 
@@ -67,11 +67,21 @@ pub fn obstacle(found: Obstacle) -> Text {
   }
 }
 
-pub fn refusal(booking: Booking, reason: Refusal) -> Text {
-  match reason {
-    :already_listed(pupils) =>
-      "“{booking.lesson.title}” is already on the shortlist for {names(pupils)}."
-    :no_room => "“{booking.lesson.title}” no longer fits on the shortlist."
+pub fn refusal(found: Refusal) -> Text {
+  match found {
+    :already_listed(title, pupils) => "“{title}” is already on the shortlist for {names(pupils)}."
+    :no_room(title) => "“{title}” no longer fits on the shortlist."
+    :out_of_reach(title, need) => "“{title}” {out_of_reach(need)}."
+    :cannot_undo(reason) => "That can't be undone, because {hindrance(reason)}."
+    :out_of_date => "That wasn't saved, since another tab has just changed the shortlist."
+  }
+}
+
+fn hindrance(found: Hindrance) -> Text {
+  match found {
+    :removed(title) => "“{title}” has come off the shortlist"
+    :changed(title) => "“{title}” has been changed since"
+    :no_room(title) => "“{title}” no longer fits as it was"
   }
 }
 
@@ -114,16 +124,6 @@ fn arrival(schedule: Schedule) -> Text {
   (sessions, day) = (schedule.booking.sessions, date_text(schedule.complete_on()))
   if sessions.is_empty() { return "Complete {day}." }
   "Heard on {airings(sessions)}, complete {day}."
-}
-
-pub fn hindrance(found: Hindrance) -> Text {
-  reason = match found {
-    :removed(title) => "“{title}” has come off the shortlist"
-    :changed(title) => "“{title}” has been changed since"
-    :no_room(title) => "“{title}” no longer fits as it was"
-  }
-
-  "That can't be undone, because {reason}."
 }
 
 pub fn out_of_reach(need: Need) -> Text { "can't reach {need.pupil} by {date_text(need.due)}" }

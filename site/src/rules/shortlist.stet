@@ -265,21 +265,6 @@ pub fn Shortlist.put_back(edit self, removal: Removal) -> Bool {
   true
 }
 
-pub type Refusal = already_listed(pupils: Pupils) | no_room
-
-// Why a booking that `add` or `put_back` turned down can't go on.
-pub fn Shortlist.refusal_of(self, booking: Booking) -> Refusal {
-  claim (result is :no_room) == not @has(booking.lesson.id)
-  claim if result is :already_listed(pupils) {
-    any listed in @bookings {
-      listed.lesson.id == booking.lesson.id and listed.pupils == pupils
-    }
-  }
-
-  listed = @booking_of(booking.lesson.id) else return :no_room
-  :already_listed(listed.pupils)
-}
-
 // Every download has finished by the day that it's due, whatever is ahead of it in the queue.
 pub proof fn downloads_finish_on_time(shortlist: Shortlist, position: Int) {
   require 0 <= position < shortlist.bookings.size

@@ -1,6 +1,6 @@
 // What the cards say once something is on the shortlist, and what they warn of before that.
 import test_tabs { css, open_tab }
-import ../steps { add, card, entries, missed }
+import ../steps { add, card, entries, missed, shortlisted, undo_in_unheard_save }
 import ../titles { birds, moon, storm, torch, tracks, water }
 
 with test_tabs
@@ -54,4 +54,16 @@ test "the keyboard can find out which lessons a warning counts" {
   expect not tab.is_visible(names)
   tab.press_in(css("[data-lesson=tracks] .knock-on"), "enter")
   expect tab.is_visible(names)
+}
+
+test "Add is refused if another tab took the room, or the lesson, too recently to be shown" {
+  (title, refusal) = each(
+    (torch, "“{torch}” no longer fits on the shortlist."),
+    (moon, "“{moon}” is already on the shortlist for Ruby."),
+  )
+  tab = open_tab("/")
+  add(tab, moon)
+  undo_in_unheard_save(tab, () => tab.click("Remove {moon}"))
+  add(tab, title)
+  expect tab.is_visible(refusal) and shortlisted(tab) == [moon]
 }

@@ -31,7 +31,7 @@ view Ways(lesson: Lesson, on.close) {
 
   fn choose(way: Way) {
     if not planner.replace(planner.station, way.before, way.after) { return }
-    planner.offer_undo(way)
+    planner.offer_to_undo_make_room(way)
     on.close()
     Window.focus("listed-{way.wanted.lesson.id}")
   }
