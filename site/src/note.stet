@@ -19,76 +19,78 @@ pub data Line {
   is_optional: Bool = false,
 }
 
-pub data Entry { key day: Day, lines: List<Line> }
+// All that comes on one day.
+pub data NoteDay { key day: Day, lines: List<Line> }
 
 // Days on which nothing comes are left out.
-pub fn entries(shortlist: Shortlist) -> List<Entry> {
+pub fn days(shortlist: Shortlist) -> List<NoteDay> {
   // The days are in order, and each has just what comes on it, from the night's downloads to the
   // plane.
   claim every later in 1..result.size { result[later - 1].day < result[later].day }
-  claim every entry in result {
-    not entry.lines.is_empty()
-      and is_permutation(entry.lines, lines(shortlist).filter(line => line.day == entry.day))
-      and (every later in 1..entry.lines.size {
-        time_of(entry.lines[later - 1].route) <= time_of(entry.lines[later].route)
+  claim every note_day in result {
+    not note_day.lines.is_empty()
+      and is_permutation(note_day.lines, lines(shortlist).filter(line => line.day == note_day.day))
+      and (every later in 1..note_day.lines.size {
+        time_of(note_day.lines[later - 1].route) <= time_of(note_day.lines[later].route)
       })
   }
 
   claim every line in lines(shortlist) {
-    any entry in result { entry.day == line.day and entry.lines.has(line) }
+    any note_day in result { note_day.day == line.day and note_day.lines.has(line) }
   }
 
   all = lines(shortlist).sorted_by(line => time_of(line.route))
-  var found = List<Entry>()
+  var found = List<NoteDay>()
   for day in 1..=last_day {
     invariant every line in all {
-      line.day >= day or (any entry in found { entry.day == line.day and entry.lines.has(line) })
+      line.day >= day
+        or (any note_day in found { note_day.day == line.day and note_day.lines.has(line) })
     }
 
     today = all.filter(line => line.day == day)
-    if not today.is_empty() { found.push(Entry { day, lines: today }) }
+    if not today.is_empty() { found.push(NoteDay { day, lines: today }) }
   }
 
   found
 }
 
 // The short note leaves out the optional extras, and any day that has nothing else.
-fn short_entries(shortlist: Shortlist) -> List<Entry> {
+fn short_days(shortlist: Shortlist) -> List<NoteDay> {
   // Every required part is there once, under its own day, and nothing else is.
   claim every later in 1..result.size { result[later - 1].day < result[later].day }
-  claim every entry in result {
-    not entry.lines.is_empty()
+  claim every note_day in result {
+    not note_day.lines.is_empty()
       and is_permutation(
-        entry.lines,
-        required_lines(shortlist).filter(line => line.day == entry.day),
+        note_day.lines,
+        required_lines(shortlist).filter(line => line.day == note_day.day),
       )
   }
 
   claim every line in required_lines(shortlist) {
-    any entry in result { entry.day == line.day }
+    any note_day in result { note_day.day == line.day }
   }
 
   // The full note has those parts on the same day, and in the same order.
-  claim every entry in result {
-    any full in entries(shortlist) {
-      full.day == entry.day and entry.lines == full.lines.filter(line => not line.is_optional)
+  claim every note_day in result {
+    any full in days(shortlist) {
+      full.day == note_day.day and note_day.lines == full.lines.filter(line => not line.is_optional)
     }
   }
 
-  all = entries(shortlist)
+  all = days(shortlist)
   prove every line in required_lines(shortlist) {
-    any entry in all { entry.day == line.day and entry.lines.has(line) }
+    any note_day in all { note_day.day == line.day and note_day.lines.has(line) }
   }
 
-  var found = List<Entry>()
-  for at, entry in all {
+  var found = List<NoteDay>()
+  for at, note_day in all {
     invariant found.is_empty() or (at > 0 and found[found.size - 1].day <= all[at - 1].day)
     invariant every full in all[..at] {
       full.lines.all(line => line.is_optional) or (any kept in found { kept.day == full.day })
     }
 
-    required = entry.lines.filter(line => not line.is_optional)
-    if not required.is_empty() { found.push(Entry { day: entry.day, lines: required }) }
+    required = note_day.lines.filter(line => not line.is_optional)
+    if not required.is_empty() { found.push(NoteDay { day: note_day.day, lines: required }) }
   }
 
   found
@@ -156,7 +158,7 @@ fn line_for(delivery: Delivery, schedule: Schedule) -> Line {
   }
 }
 
-pub fn Line.text(self) -> Text {
+pub fn Line.full_text(self) -> Text {
   claim if @wait_until is some(last) {
     result.ends_with("Wait for the pictures on {date_text(last)}.")
   } else {
@@ -199,13 +201,13 @@ fn time_of(route: Route) -> Int {
   }
 }
 
-pub fn heading(station_name: Str) -> Text { "February's lessons for {station_name}" }
+pub fn heading(station: Station) -> Text { "February's lessons for {station.name}" }
 
-pub fn plain_text(station_name: Str, shortlist: Shortlist) -> Text {
-  var text = "{heading(station_name)}\n"
-  for entry in entries(shortlist) {
-    text.add("\n{date_text(entry.day)}\n")
-    for line in entry.lines { text.add("- {line.text()}\n") }
+pub fn full_text(station: Station, shortlist: Shortlist) -> Text {
+  var text = "{heading(station)}\n"
+  for note_day in days(shortlist) {
+    text.add("\n{date_text(note_day.day)}\n")
+    for line in note_day.lines { text.add("- {line.full_text()}\n") }
   }
 
   text
@@ -222,10 +224,10 @@ pub fn short_lines(station: Station, shortlist: Shortlist) -> List<Text> {
     }
   }
 
-  short_entries(shortlist).map(entry => entry.short_text(station))
+  short_days(shortlist).map(note_day => note_day.short_text(station))
 }
 
-fn Entry.short_text(self, station: Station) -> Text {
+fn NoteDay.short_text(self, station: Station) -> Text {
   claim result.starts_with("{date_text(@day)}: ")
   claim every line in @lines {
     if line.short_text(station) returns item { result.contains(item) }
@@ -236,5 +238,5 @@ fn Entry.short_text(self, station: Station) -> Text {
 }
 
 pub fn short_text(station: Station, shortlist: Shortlist) -> Text {
-  ([heading(station.name)] + short_lines(station, shortlist)).join("\n")
+  ([heading(station)] + short_lines(station, shortlist)).join("\n")
 }

@@ -6,11 +6,11 @@ import ./school/stations { home_of, stations }
 
 test "a day's broadcasts are listed by their times, whichever was added first" {
   var shortlist = Shortlist(Connection { nightly_megabytes: 50, listening_minutes: 60 })
-  expect entries(shortlist).is_empty()
+  expect days(shortlist).is_empty()
   expect shortlist.add(radio_booking("Late", 1, 14 * 60, 20))
   expect shortlist.add(radio_booking("Early", 1, 9 * 60, 10))
   expect shortlist.add(video_booking("Film", 50, 9))
-  expect plain_text("Gidgee Downs", shortlist) == """
+  expect full_text(home_of("Tom"), shortlist) == """
     February's lessons for Gidgee Downs
 
     Mon 1 Feb
@@ -84,7 +84,7 @@ test "the short note is the full note cut down, at every station" (wishes: [Wish
   for station in stations {
     shortlist = drawn_shortlist(station, wishes)
     expect short_text(station, shortlist)
-      == cut_down(plain_text(station.name, shortlist), station.pupils.size == 2)
+      == cut_down(full_text(station, shortlist), station.pupils.size == 2)
   }
 }
 

@@ -135,10 +135,10 @@ fn print_from_the_menu(tab: BrowserTab) {
   tab.set_printing(false)
 }
 
-type Way = copy_button | print_button | print_menu
+type Sender = copy_button | print_button | print_menu
 
-fn send_open_note(tab: BrowserTab, way: Way) {
-  match way {
+fn send_open_note(tab: BrowserTab, sender: Sender) {
+  match sender {
     :copy_button => tab.click("Copy")
     :print_button => tab.click("Print")
     :print_menu => print_from_the_menu(tab)
@@ -147,10 +147,10 @@ fn send_open_note(tab: BrowserTab, way: Way) {
 
 test "sending the short note counts, and its checkbox neither raises nor clears the warning" {
   set_time_limit(120s)
-  (tab, way) = (open_tab("/"), each(Way.copy_button, :print_button, :print_menu))
+  (tab, sender) = (open_tab("/"), each(Sender.copy_button, :print_button, :print_menu))
   add_as(tab, moon, "Video")
   open_short_note(tab)
-  send_open_note(tab, way)
+  send_open_note(tab, sender)
   expect not is_note_out_of_date(tab)
   tab.click(short_box)
   expect not is_note_out_of_date(tab)
@@ -166,7 +166,7 @@ test "sending the short note counts, and its checkbox neither raises nor clears 
     expect is_note_out_of_date(tab) and tab.stored(:unsent, "station-lessons") == saved
   }
 
-  send_open_note(tab, way)
+  send_open_note(tab, sender)
   expect not is_note_out_of_date(tab)
 }
 

@@ -43,8 +43,8 @@ pub fn cost(version: Version) -> Text {
   if costs.is_empty() { "No data" } else { costs.join(", ") }
 }
 
-pub fn route(way: Route) -> Text {
-  match way {
+pub fn route(found: Route) -> Text {
+  match found {
     :satellite(size, _) => megabytes(size)
     :radio(start, minutes) => "{time_text(start)}, {minutes} min"
     :mail => "by plane"
@@ -141,8 +141,8 @@ pub fn knock_on(effect: KnockOn) -> Text? {
     results.push("{name_or_count(effect.lighter)} would go lighter")
   }
 
-  if not effect.richer.is_empty() {
-    results.push("{name_or_count(effect.richer)} would lose the version that you picked")
+  if not effect.losing_pick.is_empty() {
+    results.push("{name_or_count(effect.losing_pick)} would lose the version that you picked")
   }
 
   if not effect.dropped.is_empty() {

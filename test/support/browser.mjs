@@ -1,5 +1,6 @@
-// Opens the built site in Chromium. Stet's page tests can't split a page into sheets or kill the
-// browser, so this is for the tests that need a real printout or a real crash.
+// Opens the built site in Chromium, for the scripts in test/. They need what Stet's page tests can't
+// give: a printout's sheets, a real crash, or code of their own in the page to follow the keyboard's
+// focus and see what covers it.
 import { spawn } from "node:child_process";
 import { once } from "node:events";
 import { mkdtemp, readFile, rm } from "node:fs/promises";

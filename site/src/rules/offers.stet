@@ -228,7 +228,7 @@ spec fn Obstacle.is_true_of_radio(
     :not_on_air => not is_on_air
     // More listening time wouldn't help.
     :clash(title) => (every sessions: List<Session> {
-      not radio.is_a_way(sessions, shortlist.bookings, 24 * 60, episodes, 1, due)
+      not radio.can_hear_all(sessions, shortlist.bookings, 24 * 60, episodes, 1, due)
     })
       and (any booking in shortlist.bookings {
         booking.lesson.title == title
@@ -250,7 +250,7 @@ spec fn Obstacle.is_true_of_radio(
 
 spec fn can_listen(shortlist: Shortlist, episodes: [Episode], due: Day) -> Bool {
   any sessions: List<Session> {
-    radio.is_a_way(
+    radio.can_hear_all(
       sessions,
       shortlist.bookings,
       shortlist.connection.listening_minutes,

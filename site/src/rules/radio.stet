@@ -62,7 +62,7 @@ fn first_airing(
   none
 }
 
-pub spec fn is_a_way(
+pub spec fn can_hear_all(
   sessions: [Session],
   bookings: [Booking],
   limit: ListeningTime,
@@ -79,7 +79,7 @@ pub spec fn is_no_later(sessions: [Session], other: [Session]) -> Bool {
 }
 
 // Picks a session for each episode, on or after the day `from`. Taking the earliest each time
-// leaves the most days for the rest, so this finds a way whenever there is one.
+// leaves the most days for the rest, so this finds sessions whenever any would do.
 pub fn tune_in(
   bookings: [Booking],
   limit: ListeningTime,
@@ -87,9 +87,9 @@ pub fn tune_in(
   due: Day,
   from: Day = 1,
 ) -> List<Session>? {
-  claim if result is some(sessions) { is_a_way(sessions, bookings, limit, episodes, from, due) }
+  claim if result is some(sessions) { can_hear_all(sessions, bookings, limit, episodes, from, due) }
   claim every other: List<Session> {
-    if is_a_way(other, bookings, limit, episodes, from, due) {
+    if can_hear_all(other, bookings, limit, episodes, from, due) {
       result is some(sessions) and is_no_later(sessions, other)
     }
   }
@@ -98,14 +98,14 @@ pub fn tune_in(
   for at, episode in episodes {
     invariant after >= from - 1 and sessions.all(session => session.day <= after)
     invariant every other: List<Session> {
-      if is_a_way(other, bookings, limit, episodes, from, due) and at < episodes.size {
+      if can_hear_all(other, bookings, limit, episodes, from, due) and at < episodes.size {
         after < other[at].day
       }
     }
 
-    // No other way hears any of the episodes so far on an earlier day.
+    // No other choice hears any of the episodes so far on an earlier day.
     invariant every other: List<Session> {
-      if is_a_way(other, bookings, limit, episodes, from, due) { is_no_later(sessions, other) }
+      if can_hear_all(other, bookings, limit, episodes, from, due) { is_no_later(sessions, other) }
     }
 
     session = try first_airing(bookings, limit, episode, after, due)

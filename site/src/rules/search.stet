@@ -125,9 +125,10 @@ pub fn count_offered(shortlist: Shortlist, request: Request, lessons: [Lesson]) 
 
 // The lessons that a booking would affect.
 pub data KnockOn {
-  // These are titles from the search. A lesson only goes richer by losing its pick.
+  // These are titles from the search. One that would lose its pick for a lighter version is only in
+  // `lighter`.
   lighter: List<Text> = [],
-  richer: List<Text> = [],
+  losing_pick: List<Text> = [],
   dropped: List<Text> = [],
   // These are on the shortlist, whether or not they're in the search.
   delays: List<Delay> = [],
@@ -155,7 +156,7 @@ pub fn knock_on(shortlist: Shortlist, booking: Booking, listings: [Listing]) -> 
     match choose(after, request, other.lesson, other.pick) {
       none => found.dropped.push(other.lesson.title)
       some(now) if now > before => found.lighter.push(other.lesson.title)
-      some(now) => if now < before { found.richer.push(other.lesson.title) }
+      some(now) => if now < before { found.losing_pick.push(other.lesson.title) }
     }
   }
 

@@ -75,7 +75,7 @@ test "a card warns of just the lessons whose selected version or date changes wh
       match card.chosen() {
         none => seen.dropped.push(card.lesson.title)
         some(now) if now > was => seen.lighter.push(card.lesson.title)
-        some(now) => if now < was { seen.richer.push(card.lesson.title) }
+        some(now) => if now < was { seen.losing_pick.push(card.lesson.title) }
       }
     }
 

@@ -149,8 +149,7 @@ pub fn Saved.set_sent_note(edit self, station: Station, text: Text?) {
 
 // Comparing the words themselves means that no kind of change has to report itself.
 pub fn Saved.has_note_changed(self, station: Station) -> Bool {
-  @sent_notes.get(station.id) is some(sent)
-    and sent != note.plain_text(station.name, @shortlist(station))
+  @sent_notes.get(station.id) is some(sent) and sent != note.full_text(station, @shortlist(station))
 }
 
 spec fn Saved.holds(self, station: Station, shortlist: Shortlist) -> Bool {

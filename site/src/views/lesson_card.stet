@@ -52,7 +52,7 @@ view AddRow(offer: Schedule) {
     Window.focus("listed-{offer.booking.lesson.id}")
   }
 
-  affected = @effect.lighter + @effect.richer + @effect.dropped
+  affected = @effect.lighter + @effect.losing_pick + @effect.dropped
 
   <footer>
     <div>

@@ -11,10 +11,10 @@ import ./symbols { ChannelIcon, channel_of }
 pub view NoteDialog(station: Station, shortlist: Shortlist, on.close) {
   var is_short = false
 
-  live entries = note.entries(shortlist)
+  live days = note.days(shortlist)
 
   // This is what's remembered, whichever form is sent, since the warning goes by the full note.
-  live full_text = note.plain_text(station.name, shortlist)
+  live full_text = note.full_text(station, shortlist)
 
   action copy_note() {
     skip if running
@@ -45,7 +45,7 @@ pub view NoteDialog(station: Station, shortlist: Shortlist, on.close) {
   }
 
   <dialog.Dialog class="family-note" aria-label="Note for the family" on.close={on.close()}>
-    <h2>{note.heading(station.name)}</h2>
+    <h2>{note.heading(station)}</h2>
     <label><input type="checkbox" checked={edit @is_short}/>"Short, for a text message"</label>
     if @is_short {
       <ul>
@@ -53,11 +53,11 @@ pub view NoteDialog(station: Station, shortlist: Shortlist, on.close) {
       </ul>
     } else {
       <dl>
-        for entry in @entries {
+        for note_day in @days {
           <div>
-            <dt>{date_text(entry.day)}</dt>
-            for i, line in entry.lines key i {
-              <dd><ChannelIcon channel={channel_of(line.route)}/>{line.text()}</dd>
+            <dt>{date_text(note_day.day)}</dt>
+            for i, line in note_day.lines key i {
+              <dd><ChannelIcon channel={channel_of(line.route)}/>{line.full_text()}</dd>
             }
           </div>
         }
