@@ -1,5 +1,5 @@
-// What's kept in the browser. A shortlist is saved as bare entries, and loaded by rebooking them,
-// so nothing that's been saved can get past the rules.
+// What's kept in the browser. A shortlist is saved as bare records of its bookings, and loaded by
+// rebooking them, so nothing that's been saved can get past the rules.
 import json { Json }
 import ../note
 import ../rules/booking { Booking, Pupils, Session }
@@ -14,7 +14,7 @@ import ./library
 import ./stations { Station }
 
 // `version` is a version's number. Early builds saved its position, which the numbers began as.
-data Entry is Json {
+data SavedBooking is Json {
   lesson: Text,
   version: Size,
   pupil: Text,
@@ -24,12 +24,15 @@ data Entry is Json {
   sessions: List<Session>,
 }
 
-data Household is Json {
+data Household {
   connection: Connection,
-  entries: List<Entry>,
-  // These outlast the entries that they're about, until the teacher dismisses them.
+  bookings: List<SavedBooking>,
+  // These outlast the bookings that they're about, until the teacher dismisses them.
   notices: List<Text> = [],
 }
+
+// The bookings keep the name that they've always been saved under.
+Household is Json { bookings as "entries" }
 
 // Both of these are by station id.
 pub type Saved {
@@ -53,32 +56,32 @@ pub fn Saved.shortlist(self, station: Station) -> Shortlist {
 
   // A lesson that the school knows only comes off if there's no room for any version of it.
   claim if @households.get(station.id) is some(household) {
-    every was in household.entries.filter_map(entry => entry.booking(station)) {
+    every was in household.bookings.filter_map(stored => stored.booking(station)) {
       result.has(was.lesson.id)
         or not any_version_fits(result, Request { pupils: was.pupils, due: was.due }, was.lesson)
     }
   }
 
   household = @households.get(station.id) else return Shortlist(station.connection)
-  rebook(household.entries.filter_map(entry => entry.booking(station)), household.connection)
+  rebook(household.bookings.filter_map(stored => stored.booking(station)), household.connection)
 }
 
 // What the teacher has to be told about the lessons that didn't load as they were saved, or that
 // came off when the connection changed.
 pub fn Saved.notices(self, station: Station) -> List<Text> {
-  // Old notices stay, and there's a new one for each entry that isn't on the shortlist as saved.
+  // Old notices stay, and there's a new one for each booking that isn't on the shortlist as saved.
   claim if @households.get(station.id) is some(household) {
     if @shortlist(station) returns loaded {
       result.size
           == household.notices.size
-            + household.entries.count(entry => not entry.is_on(loaded, station))
+            + household.bookings.count(stored => not stored.is_on(loaded, station))
         and result[..household.notices.size] == household.notices
     }
   }
 
   household = @households.get(station.id) else return []
   loaded = @shortlist(station)
-  household.notices + household.entries.filter_map(entry => entry.notice(station, loaded))
+  household.notices + household.bookings.filter_map(stored => stored.notice(station, loaded))
 }
 
 pub fn Saved.keep(edit self, station: Station, shortlist: Shortlist) {
@@ -118,18 +121,18 @@ pub fn Saved.keep(edit self, station: Station, shortlist: Shortlist) {
 
   @households[station.id] = Household {
     connection: shortlist.connection,
-    entries: shortlist.bookings.map(entry_for),
+    bookings: shortlist.bookings.map(as_saved),
     notices,
   }
 
-  proof entries_read_back(shortlist.bookings, station)
+  proof bookings_read_back(shortlist.bookings, station)
 }
 
 pub fn Saved.dismiss_notices(edit self, station: Station) {
   claim if (old self).shortlist(station) returns loaded { @holds(station, loaded) }
   claim @sent_notes == old @sent_notes
 
-  // The old entries have to go too, or they'd give the same notices again.
+  // The old bookings have to go too, or they'd give the same notices again.
   @keep(station, @shortlist(station))
   @households[station.id].notices.clear()
 }
@@ -155,7 +158,7 @@ pub fn Saved.has_note_changed(self, station: Station) -> Bool {
 spec fn Saved.holds(self, station: Station, shortlist: Shortlist) -> Bool {
   @households.get(station.id) is some(household)
     and household.connection == shortlist.connection
-    and household.entries.filter_map(entry => entry.booking(station)) == shortlist.bookings
+    and household.bookings.filter_map(stored => stored.booking(station)) == shortlist.bookings
 }
 
 spec fn is_from_records(booking: Booking, station: Station) -> Bool {
@@ -164,30 +167,30 @@ spec fn is_from_records(booking: Booking, station: Station) -> Bool {
     and booking.lesson.versions.has(booking.version)
 }
 
-spec fn Entry.is_on(self, loaded: Shortlist, station: Station) -> Bool {
+spec fn SavedBooking.is_on(self, loaded: Shortlist, station: Station) -> Bool {
   @booking(station) is some(booking) and loaded.bookings.has(booking)
 }
 
-proof fn entries_read_back(bookings: [Booking], station: Station) {
+proof fn bookings_read_back(bookings: [Booking], station: Station) {
   claim if bookings.all(booking => is_from_records(booking, station)) {
-    bookings.map(entry_for).filter_map(entry => entry.booking(station)) == bookings
+    bookings.map(as_saved).filter_map(stored => stored.booking(station)) == bookings
   } by {
-    prove every booking in bookings { entry_for(booking).booking(station) == booking }
+    prove every booking in bookings { as_saved(booking).booking(station) == booking }
   }
 }
 
-fn Entry.pupils(self) -> Pupils { [@pupil] + @siblings }
+fn SavedBooking.pupils(self) -> Pupils { [@pupil] + @siblings }
 
-fn Entry.booking(self, station: Station) -> Booking? {
+fn SavedBooking.booking(self, station: Station) -> Booking? {
   claim if result is some(booking) {
-    is_from_records(booking, station) and entry_for(booking) == self
+    is_from_records(booking, station) and as_saved(booking) == self
   }
 
   if not @pupils().all(pupil => station.pupils.has(pupil)) { return none }
   @booking_of(try library.find(@lesson))
 }
 
-fn Entry.booking_of(self, lesson: Lesson) -> Booking? {
+fn SavedBooking.booking_of(self, lesson: Lesson) -> Booking? {
   // The order of the versions doesn't come into it.
   claim (result is none) == lesson.versions.all(version => version.number != @version)
   claim if result is some(booking) {
@@ -202,7 +205,7 @@ fn Entry.booking_of(self, lesson: Lesson) -> Booking? {
   Booking { pupils: @pupils(), lesson, version, due: @due, sessions: @sessions }
 }
 
-fn Entry.notice(self, station: Station, loaded: Shortlist) -> Text? {
+fn SavedBooking.notice(self, station: Station, loaded: Shortlist) -> Text? {
   claim (result is none) == @is_on(loaded, station)
 
   booking = @booking(station)
@@ -210,10 +213,10 @@ fn Entry.notice(self, station: Station, loaded: Shortlist) -> Text? {
   wording.refitted(booking, fate_of(booking, loaded))
 }
 
-fn entry_for(booking: Booking) -> Entry {
+fn as_saved(booking: Booking) -> SavedBooking {
   require booking.lesson.versions.has(booking.version)
 
-  Entry {
+  SavedBooking {
     lesson: booking.lesson.id,
     version: booking.version.number,
     pupil: booking.pupils[0],

@@ -11,18 +11,24 @@ test "a shortlist loads as it was saved" (wishes: List<Wish>) {
   expect saved.notices(station).is_empty()
 }
 
-// Each entry takes its first airings, with no thought for its pictures or for the other entries.
-fn careless_entries(wishes: [Wish]) -> List<Entry> {
-  var entries = List<Entry>()
+// Each booking takes its first airings, with no thought for its pictures or for the others.
+fn careless_bookings(wishes: [Wish]) -> List<SavedBooking> {
+  var bookings = List<SavedBooking>()
   for wish in wishes {
     lesson = wish.lesson_from(library.lessons)
-    if entries.any(entry => entry.lesson == lesson.id) { continue }
+    if bookings.any(stored => stored.lesson == lesson.id) { continue }
     (version, due) = (wish.version_of(lesson), wish.due)
     sessions = radio.tune_in([], 24 * 60, version.episodes, 28) else panic("off air")
-    entries.push(Entry { lesson: lesson.id, version: version.number, pupil: "Tom", due, sessions })
+    bookings.push(SavedBooking {
+      lesson: lesson.id,
+      version: version.number,
+      pupil: "Tom",
+      due,
+      sessions,
+    })
   }
 
-  entries
+  bookings
 }
 
 test "each saved lesson loads as it was or is named in a notice, and stays if it can" (
@@ -30,16 +36,16 @@ test "each saved lesson loads as it was or is named in a notice, and stays if it
   wishes: List<Wish>,
 ) {
   set_time_limit(120s)
-  (station, entries) = (stations.home_of("Tom"), careless_entries(wishes))
+  (station, bookings) = (stations.home_of("Tom"), careless_bookings(wishes))
   var saved = Saved()
-  saved.households[station.id] = Household { connection, entries }
+  saved.households[station.id] = Household { connection, bookings }
   (shortlist, notices) = (saved.shortlist(station), saved.notices(station))
-  for entry in entries {
-    lesson = library.find(entry.lesson) else panic("it came from the library")
-    is_as_saved = shortlist.bookings.map(entry_for).has(entry)
+  for stored in bookings {
+    lesson = library.find(stored.lesson) else panic("it came from the library")
+    is_as_saved = shortlist.bookings.map(as_saved).has(stored)
     expect notices.count(notice => notice.contains(lesson.title))
       == (if is_as_saved { 0 } else { 1 })
-    expect best_version(shortlist, Request { pupils: [entry.pupil], due: entry.due }, lesson)
+    expect best_version(shortlist, Request { pupils: [stored.pupil], due: stored.due }, lesson)
       is none
   }
 
@@ -52,23 +58,23 @@ test "each saved lesson loads as it was or is named in a notice, and stays if it
   expect saved.shortlist(station) == shortlist and saved.notices(station).is_empty()
 }
 
-test "entries that break the rules are refitted, those that make no sense come off, and each is told" {
+test "bookings that break the rules are refitted, those that make no sense come off, and each is told" {
   station = stations.home_of("Ruby")
-  moon = Entry { lesson: "moon", version: 0, pupil: "Ruby", due: 8, sessions: [] }
-  entries: List<Entry> = [
-    Entry { ..moon, lesson: "fractions", version: 2 },
-    Entry { ..moon, version: 9 },
-    Entry { ..moon, pupil: "Mei" },
-    Entry { ..moon, lesson: "gone" },
+  moon = SavedBooking { lesson: "moon", version: 0, pupil: "Ruby", due: 8, sessions: [] }
+  bookings: List<SavedBooking> = [
+    SavedBooking { ..moon, lesson: "fractions", version: 2 },
+    SavedBooking { ..moon, version: 9 },
+    SavedBooking { ..moon, pupil: "Mei" },
+    SavedBooking { ..moon, lesson: "gone" },
     moon,
-    Entry { ..moon, lesson: "water" },
+    SavedBooking { ..moon, lesson: "water" },
   ]
   var saved = Saved()
-  saved.households[station.id] = Household { connection: station.connection, entries }
-  expect saved.shortlist(station).bookings.map(entry_for) == [
+  saved.households[station.id] = Household { connection: station.connection, bookings }
+  expect saved.shortlist(station).bookings.map(as_saved) == [
     moon,
-    Entry { ..moon, lesson: "fractions", version: 3 },
-    Entry { ..moon, lesson: "water", version: 1 },
+    SavedBooking { ..moon, lesson: "fractions", version: 3 },
+    SavedBooking { ..moon, lesson: "water", version: 1 },
   ]
 
   unknown = "doesn't match the school's records, and has come off the shortlist."
@@ -83,17 +89,19 @@ test "entries that break the rules are refitted, those that make no sense come o
 
 test "saved slides that a later lesson pushed past their broadcast move it, and that lesson stays" {
   station = stations.home_of("Isla")
-  water = Entry { lesson: "water", version: 1, pupil: "Isla", due: 2, sessions: [] }
+  water = SavedBooking { lesson: "water", version: 1, pupil: "Isla", due: 2, sessions: [] }
   tuesday = Session { day: 2, start: 9 * 60 + 15, minutes: 20 }
-  storm = Entry { lesson: "storms", version: 1, pupil: "Isla", due: 8, sessions: [tuesday] }
+  storm = SavedBooking { lesson: "storms", version: 1, pupil: "Isla", due: 8, sessions: [tuesday] }
   var saved = Saved()
   saved.households[station.id] = Household {
     connection: station.connection,
-    entries: [water, storm],
+    bookings: [water, storm],
   }
 
-  expect saved.shortlist(station).bookings.map(entry_for)
-    == [water, Entry { ..storm, sessions: [Session { day: 5, start: 14 * 60, minutes: 20 }] }]
+  expect saved.shortlist(station).bookings.map(as_saved) == [
+    water,
+    SavedBooking { ..storm, sessions: [Session { day: 5, start: 14 * 60, minutes: 20 }] },
+  ]
   expect saved.notices(station)
     == ["“How a storm builds” for Isla has moved, and is now heard on Fri 5 Feb at 2:00 pm."]
 }
@@ -127,11 +135,11 @@ const saved_meanings: List<(Text, Text)> = [
   ("space", "Video, Audio + slides, Printed pack"),
 ]
 
-test "every entry that was ever saved still means the same version" {
+test "every booking that was ever saved still means the same version" {
   for (lesson, meanings) in saved_meanings {
     for version, meaning in meanings.split_text(", ").list() {
-      entry = Entry { lesson, version, pupil: "Tom", due: 8, sessions: [] }
-      booking = entry.booking(stations.home_of("Tom"))
+      stored = SavedBooking { lesson, version, pupil: "Tom", due: 8, sessions: [] }
+      booking = stored.booking(stations.home_of("Tom"))
       loaded = booking.map(found => wording.version_name(found.version)) else "withdrawn"
       expect (lesson, loaded) == (lesson, meaning)
     }
@@ -148,10 +156,10 @@ test "a saved booking keeps its version, though the lesson's versions are reorde
     reordered = Lesson { ..lesson, versions: lesson.versions.reversed() }
     for version in lesson.versions {
       booking = Booking { pupils: ["Tom"], lesson, version, due: 8 }
-      entry = entry_for(booking)
-      expect entry.booking_of(reordered)?.version == version
-      expect entry_for(Booking { ..booking, lesson: reordered }) == entry
-      expect entry.booking_of(Lesson {
+      stored = as_saved(booking)
+      expect stored.booking_of(reordered)?.version == version
+      expect as_saved(Booking { ..booking, lesson: reordered }) == stored
+      expect stored.booking_of(Lesson {
         ..lesson,
         versions: lesson.versions.filter(other => other != version),
       }) is none
@@ -172,14 +180,14 @@ test "every station keeps the id and the pupils that it's been saved with" {
 
 test "a lesson that's saved twice, for another child or another day, is told of" {
   station = stations.home_of("Ruby")
-  moon = Entry { lesson: "moon", version: 1, pupil: "Ruby", due: 8, sessions: [] }
+  moon = SavedBooking { lesson: "moon", version: 1, pupil: "Ruby", due: 8, sessions: [] }
   var saved = Saved()
   saved.households[station.id] = Household {
     connection: station.connection,
-    entries: [moon, Entry { ..moon, pupil: "Tom" }, Entry { ..moon, due: 2 }],
+    bookings: [moon, SavedBooking { ..moon, pupil: "Tom" }, SavedBooking { ..moon, due: 2 }],
   }
 
-  expect saved.shortlist(station).bookings.map(entry_for) == [moon]
+  expect saved.shortlist(station).bookings.map(as_saved) == [moon]
   twice = "was saved twice, and is now only on the shortlist for Ruby, due Mon 8 Feb."
   expect saved.notices(station) == [
     "“Why the Moon changes shape” for Tom {twice}",
@@ -187,9 +195,9 @@ test "a lesson that's saved twice, for another child or another day, is told of"
   ]
 }
 
-test "an entry loads with all of its pupils, and comes off if one of them is unknown" {
+test "a booking loads with all of its pupils, and comes off if one of them is unknown" {
   station = stations.home_of("Ruby")
-  moon = Entry {
+  moon = SavedBooking {
     lesson: "moon",
     version: 1,
     pupil: "Ruby",
@@ -201,7 +209,7 @@ test "an entry loads with all of its pupils, and comes off if one of them is unk
   var saved = Saved()
   saved.households[station.id] = Household {
     connection: station.connection,
-    entries: [moon, Entry { ..moon, lesson: "birds", siblings: ["Mei"] }],
+    bookings: [moon, SavedBooking { ..moon, lesson: "birds", siblings: ["Mei"] }],
   }
 
   expect saved.shortlist(station).bookings.map(booking => wording.names(booking.pupils))
