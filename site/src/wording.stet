@@ -1,4 +1,5 @@
-// The words for versions, parts and obstacles.
+// Puts the rules' values into words, for the cards, the dialogs, the toasts and the notices. The
+// family's note has its own sentences, in note.stet, and fixed labels are in their views.
 import ./rules/booking { Booking, Pupils, Session }
 import ./rules/calendar { date_text, time_text }
 import ./rules/connection { Connection }
@@ -11,6 +12,8 @@ import ./rules/rebooking { Fate }
 import ./rules/refusal { Refusal }
 import ./rules/room/undoing { Hindrance }
 import ./rules/search { KnockOn }
+
+// Lessons and their versions
 
 pub fn megabytes(amount: Int) -> Text { "{amount.with_commas()} MB" }
 
@@ -51,6 +54,32 @@ pub fn route(found: Route) -> Text {
   }
 }
 
+fn airings(sessions: [Session]) -> Text {
+  sessions.map(session => "{date_text(session.day)} at {time_text(session.start)}").join(" and ")
+}
+
+// Connections
+
+pub fn satellite(connection: Connection) -> Text {
+  if connection.has_satellite() {
+    "{megabytes(connection.nightly_megabytes)} a night"
+  } else {
+    "No satellite"
+  }
+}
+
+pub fn radio(connection: Connection) -> Text {
+  if connection.has_radio() { "{connection.listening_minutes} min a day" } else { "No radio" }
+}
+
+pub fn mail(connection: Connection) -> Text {
+  weekday = connection.mail_day else return "No mail plane"
+  if connection.airstrip_opens == 1 { return "{weekday.label}s" }
+  "{weekday.label}s from {connection.airstrip_opens} Feb"
+}
+
+// What a card warns of
+
 pub fn obstacle(found: Obstacle) -> Text {
   match found {
     :already_listed => "Already on the shortlist"
@@ -65,71 +94,6 @@ pub fn obstacle(found: Obstacle) -> Text {
     :late_plane(day) => "Lands {date_text(day)}"
     :pictures_too_late => "Pictures would miss the broadcast"
   }
-}
-
-pub fn refusal(found: Refusal) -> Text {
-  match found {
-    :already_listed(title, pupils) => "“{title}” is already on the shortlist for {names(pupils)}."
-    :no_room(title) => "“{title}” no longer fits on the shortlist."
-    :out_of_reach(title, need) => "“{title}” {out_of_reach(need)}."
-    :cannot_undo(reason) => "That can't be undone, because {hindrance(reason)}."
-    :out_of_date => "That wasn't saved, since another tab has just changed the shortlist."
-  }
-}
-
-fn hindrance(found: Hindrance) -> Text {
-  match found {
-    :removed(title) => "“{title}” has come off the shortlist"
-    :changed(title) => "“{title}” has been changed since"
-    :no_room(title) => "“{title}” no longer fits as it was"
-  }
-}
-
-// What holding or changing a lesson would make of it.
-pub fn if_changed(was: Booking, changed: Schedule) -> Text {
-  (now, name) = (changed.booking, version_name(changed.booking.version))
-  change = if now.version != was.version {
-    "become {name}"
-  } else if now.sessions != was.sessions {
-    "stay {name} and be heard at another time"
-  } else {
-    "stay {name}"
-  }
-
-  "It would {change}, complete {date_text(changed.complete_on())}."
-}
-
-fn airings(sessions: [Session]) -> Text {
-  sessions.map(session => "{date_text(session.day)} at {time_text(session.start)}").join(" and ")
-}
-
-// These two follow the titles of the lessons in a way to make room.
-pub fn gives_way(was: Booking, changed: Schedule) -> Text {
-  now = changed.booking
-  (from, to) = (version_name(was.version), version_name(now.version))
-  if now.version != was.version {
-    return "for {names(now.pupils)} goes from {from} to {to}. {arrival(changed)}"
-  }
-
-  move = "moves from {airings(was.sessions)} to {airings(now.sessions)}"
-  "for {names(now.pupils)} stays {to}, and {move}. Complete {date_text(changed.complete_on())}."
-}
-
-pub fn gets_room(wanted: Schedule) -> Text {
-  booking = wanted.booking
-  "for {names(booking.pupils)} comes as {version_name(booking.version)}. {arrival(wanted)}"
-}
-
-fn arrival(schedule: Schedule) -> Text {
-  (sessions, day) = (schedule.booking.sessions, date_text(schedule.complete_on()))
-  if sessions.is_empty() { return "Complete {day}." }
-  "Heard on {airings(sessions)}, complete {day}."
-}
-
-pub fn out_of_reach(need: Need) -> Text { "can't reach {need.pupil} by {date_text(need.due)}" }
-
-pub fn delay(found: Delay) -> Text {
-  "“{found.title}” would be complete {date_text(found.now)}, not {date_text(found.was)}."
 }
 
 // What would become of the other cards. It's none if the only effects are delays.
@@ -156,24 +120,52 @@ fn name_or_count(titles: [Text]) -> Text {
   if titles.size == 1 { "“{titles[0]}”" } else { "{titles.size} lessons" }
 }
 
-pub fn satellite(connection: Connection) -> Text {
-  if connection.has_satellite() {
-    "{megabytes(connection.nightly_megabytes)} a night"
+pub fn delay(found: Delay) -> Text {
+  "“{found.title}” would be complete {date_text(found.now)}, not {date_text(found.was)}."
+}
+
+pub fn out_of_reach(need: Need) -> Text { "can't reach {need.pupil} by {date_text(need.due)}" }
+
+// What a change would do
+
+// What holding or changing a lesson would make of it.
+pub fn if_changed(was: Booking, changed: Schedule) -> Text {
+  (now, name) = (changed.booking, version_name(changed.booking.version))
+  change = if now.version != was.version {
+    "become {name}"
+  } else if now.sessions != was.sessions {
+    "stay {name} and be heard at another time"
   } else {
-    "No satellite"
+    "stay {name}"
   }
+
+  "It would {change}, complete {date_text(changed.complete_on())}."
 }
 
-pub fn radio(connection: Connection) -> Text {
-  if connection.has_radio() { "{connection.listening_minutes} min a day" } else { "No radio" }
+// These two follow the titles of the lessons in a way to make room.
+pub fn gives_way(was: Booking, changed: Schedule) -> Text {
+  now = changed.booking
+  (from, to) = (version_name(was.version), version_name(now.version))
+  if now.version != was.version {
+    return "for {names(now.pupils)} goes from {from} to {to}. {arrival(changed)}"
+  }
+
+  move = "moves from {airings(was.sessions)} to {airings(now.sessions)}"
+  "for {names(now.pupils)} stays {to}, and {move}. Complete {date_text(changed.complete_on())}."
 }
 
-pub fn mail(connection: Connection) -> Text {
-  weekday = connection.mail_day else return "No mail plane"
-  if connection.airstrip_opens == 1 { return "{weekday.label}s" }
-  "{weekday.label}s from {connection.airstrip_opens} Feb"
+pub fn gets_room(wanted: Schedule) -> Text {
+  booking = wanted.booking
+  "for {names(booking.pupils)} comes as {version_name(booking.version)}. {arrival(wanted)}"
 }
 
+fn arrival(schedule: Schedule) -> Text {
+  (sessions, day) = (schedule.booking.sessions, date_text(schedule.complete_on()))
+  if sessions.is_empty() { return "Complete {day}." }
+  "Heard on {airings(sessions)}, complete {day}."
+}
+
+// What Change connection says beforehand.
 pub fn fate(booking: Booking, found: Fate) -> Text? {
   change = match found {
     :unchanged => return none
@@ -186,6 +178,28 @@ pub fn fate(booking: Booking, found: Fate) -> Text? {
 
   "“{booking.lesson.title}” {change}."
 }
+
+// Refusals
+
+pub fn refusal(found: Refusal) -> Text {
+  match found {
+    :already_listed(title, pupils) => "“{title}” is already on the shortlist for {names(pupils)}."
+    :no_room(title) => "“{title}” no longer fits on the shortlist."
+    :out_of_reach(title, need) => "“{title}” {out_of_reach(need)}."
+    :cannot_undo(reason) => "That can't be undone, because {hindrance(reason)}."
+    :out_of_date => "That wasn't saved, since another tab has just changed the shortlist."
+  }
+}
+
+fn hindrance(found: Hindrance) -> Text {
+  match found {
+    :removed(title) => "“{title}” has come off the shortlist"
+    :changed(title) => "“{title}” has been changed since"
+    :no_room(title) => "“{title}” no longer fits as it was"
+  }
+}
+
+// Notices
 
 pub fn came_off(booking: Booking) -> Text {
   claim result.contains(booking.lesson.title)
