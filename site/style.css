@@ -22,6 +22,9 @@ h2, h3 { font-family: var(--font-heading); letter-spacing: 0 }
 
 .hint { color: var(--muted-foreground); font-size: .8rem }
 
+button.outlined { border: 1px solid var(--primary); background: none; color: var(--primary-text) }
+button.outlined:hover { background: var(--primary); color: var(--primary-foreground) }
+
 .desk {
   display: grid;
   grid-template-columns: 16rem minmax(0, 1fr) 22rem;

@@ -1,11 +1,12 @@
 // The made-up households of one class.
+import ../rules/booking { Pupils }
 import ../rules/connection { Connection }
 
 pub data Station {
   key id: Text,
   name: Text,
   kilometres: Int,
-  pupils: List<Text>,
+  pupils: Pupils,
   // What the school has on file, until the teacher changes it.
   connection: Connection,
 }

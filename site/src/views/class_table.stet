@@ -44,7 +44,7 @@ pub view ClassTable() {
     + stations.map(
       station => data_table.column(
         station.id,
-        station.pupils.join(" and "),
+        wording.names(station.pupils),
         cell_class: "station",
         has_data: false,
       )

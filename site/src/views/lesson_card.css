@@ -20,14 +20,9 @@ h3 { font: 600 1.15rem var(--font-heading) }
 .complete b { font-size: 1.05rem }
 
 footer { display: flex; flex-wrap: wrap; gap: .5rem 1rem; align-items: center; justify-content: space-between }
-footer button { border: 1px solid var(--primary); background: none; color: var(--primary-text) }
-footer button:hover { background: var(--primary); color: var(--primary-foreground) }
 footer > :first-child { flex: 1 1 9rem }
 .knock-on { color: var(--muted-foreground); font-size: .82rem }
 .knock-on.costly { color: var(--primary-text) }
-details { margin: 0; padding: 0; border: 0; background: none }
-summary { width: fit-content; margin: 0; padding: .25rem 0; font-weight: inherit }
-details p { margin: 0 }
 
 .squeeze { display: flex; flex-wrap: wrap; gap: .5rem; align-items: center }
 .squeezed {

@@ -13,6 +13,7 @@ import ./delay_warning { DelayWarning }
 import ./journey { Journey }
 import ./make_room { MakeRoomButton }
 import ./version_choices { VersionChoices }
+import ./warning_details { WarningDetails }
 
 pub view OfferCard(listing: Listing) {
   live position = listing.chosen()
@@ -60,15 +61,18 @@ view AddRow(offer: Schedule) {
         if affected.size < 2 {
           <p class="knock-on" class.costly={not affected.is_empty()}>{words}</p>
         } else {
-          <details>
-            <summary class="knock-on costly">{words}</summary>
+          <WarningDetails summary={words}>
             <p class="hint">{affected.join(" · ")}</p>
-          </details>
+          </WarningDetails>
         }
       }
       <DelayWarning delays={@effect.delays}/>
     </div>
-    <button aria-label="Add to shortlist: {offer.booking.lesson.title}" on.click={add()}>
+    <button
+      class="outlined"
+      aria-label="Add to shortlist: {offer.booking.lesson.title}"
+      on.click={add()}
+    >
       <Icon name={icons.plus}/>"Add to shortlist"
     </button>
   </footer>
@@ -113,7 +117,7 @@ view HoldRow(booking: Booking) {
         {wording.if_changed(booking, schedule)}
       </span>
       <button
-        class="small"
+        class="small outlined"
         aria-describedby="title-{id} if-held-{id}"
         on.click={planner.hold(booking.lesson)}
       >

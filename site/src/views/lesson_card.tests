@@ -1,6 +1,6 @@
 // What the cards say once something is on the shortlist, and what they warn of before that.
 import test_tabs { css, open_tab }
-import ../steps { add, card, entries, missed, shortlisted, undo_in_unheard_save }
+import ../steps { add, card, entries, missed, shortlisted, undo_in_unheard_save, warnings }
 import ../titles { birds, moon, storm, torch, tracks, water }
 
 with test_tabs
@@ -9,8 +9,7 @@ test "adding a lesson does to the others just what its card warned of" {
   tab = open_tab("/")
 
   // This leaves 220 of the 480 MB, which is too little for the 310 and 340 MB videos.
-  expect card(tab, "moon", ".knock-on")
-    == ["“{water}” would go lighter, and “{torch}” would drop out"]
+  expect warnings(tab, "moon") == ["“{water}” would go lighter, and “{torch}” would drop out"]
   add(tab, moon)
   expect entries(tab) == ["Video for Ruby · 260 MB", "Complete Fri 5 Feb · due Mon 8 Feb"]
   expect tab.is_visible("4 more lessons can reach Ruby by Mon 8 Feb")
@@ -20,7 +19,7 @@ test "adding a lesson does to the others just what its card warned of" {
   expect missed(tab) == [torch]
   expect tab.count(css(".squeezed")) == 2
   expect card(tab, "tracks", ".complete") == ["Complete Mon 8 Feb"]
-  expect card(tab, "tracks", ".knock-on") == ["2 lessons would go lighter"]
+  expect warnings(tab, "tracks") == ["2 lessons would go lighter"]
   expect tab.is_focused(css("[data-lesson=moon]"))
 }
 
@@ -52,7 +51,7 @@ test "the keyboard can find out which lessons a warning counts" {
   add(tab, moon)
   names = "{birds} · {storm}"
   expect not tab.is_visible(names)
-  tab.press_in(css("[data-lesson=tracks] .knock-on"), "enter")
+  tab.press_in(css("[data-lesson=tracks] summary"), "enter")
   expect tab.is_visible(names)
 }
 

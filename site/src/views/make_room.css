@@ -6,5 +6,4 @@ li > div { display: grid; flex: 1 1 16rem; gap: .35rem; font-size: .9rem }
 b { font-weight: 600 }
 footer { display: flex; justify-content: end }
 
-button.small { flex: none; border: 1px solid var(--primary); background: none; color: var(--primary-text) }
-button.small:hover { background: var(--primary); color: var(--primary-foreground) }
+button.small { flex: none }

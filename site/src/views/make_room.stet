@@ -15,7 +15,11 @@ pub view MakeRoomButton(lesson: Lesson) {
   live would_help = planner.want_for(lesson) is some(want) and has_a_way(want)
 
   if @would_help {
-    <button class="small" aria-label="Make room for {lesson.title}" on.click={@opened = lesson}>
+    <button
+      class="small outlined"
+      aria-label="Make room for {lesson.title}"
+      on.click={@opened = lesson}
+    >
       "Make room"
     </button>
   }
@@ -67,7 +71,7 @@ view WayRow(way: Way, on.choose) {
       <DelayWarning delays={way.delays()}/>
     </div>
     <button
-      class="small"
+      class="small outlined"
       aria-label="Choose to change {way.was.lesson.title}"
       aria-describedby={id}
       on.click={on.choose()}

@@ -23,7 +23,7 @@ pub view ShortlistPanel() {
         <h2>"Shortlist for {planner.station.name}"</h2>
         if planner.station.pupils.size > 1 {
           <p class="hint">
-            "{planner.station.pupils.join(" and ")} share this list, the data and the radio."
+            "{wording.names(planner.station.pupils)} share this list, the data and the radio."
           </p>
         }
       </header>
