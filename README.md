@@ -1,24 +1,47 @@
 # Lessons That Reach the Station
 
-A lesson finder for a distance school. It checks which version of each lesson a child can really receive, by satellite download, radio or mail plane, before it's needed. The school, its pupils and its 24 lessons are made up, and so is the date: it's always the night before a four-week February.
+This page helps a distance school's teacher choose lessons that a child can really receive before they're needed. For each version of a lesson, it works out when every part would arrive by satellite download, radio or mail plane. It keeps a shortlist for each station, and writes the family a note of what comes on each day.
 
-It's a web page with no server, written in Stet.
+The school, its pupils and its 24 lessons are made up, and so is the date: it's always the night before a four-week February.
 
-    stet run --watch    # serves it at http://127.0.0.1:8080, and needs Node 22.15 or later
-    stet test --scripts
-    stet prove
+## Running it
 
-## Using it
+The page is written in Stet, and has no server. With Node 22.15 or later, run this and open http://127.0.0.1:8080.
 
-1. Pick a pupil from the stations on the horizon, and then a topic and a due date. The search ignores quote marks at either end of a word, and takes a non-breaking space as a space.
-2. Each lesson shows its versions, with the day that each would be complete or the reason that it can't be. The richest one that fits is selected, and you can pick a lighter one. Going back to the richest that fits forgets your pick.
-3. Add a lesson to the shortlist. That uses up data and listening time, so other lessons switch to lighter versions or drop out. Each card warns of that beforehand, for the lessons in the current search, and also if another lesson would lose the version that you picked, or a listed one would be complete later.
-4. If a brother or sister needs a shortlisted lesson too, or it's needed sooner, pick that pupil and date, and press the button on its card, such as **Needed for Tom by Mon 8 Feb**. The card says beforehand what the lesson would become and when it would be complete, or that it can't reach that pupil by then.
-5. If a lesson has dropped out, has switched, or is listed but can't reach the pupil by the date, press **Make room** on its card. That lists the ways to fit it in by changing one other listed lesson, and nothing changes until you choose one. **It only ever changes one other lesson.** If it would take two, there's no button, and you can free some room yourself with **Change**.
-6. **Change**, on a shortlist entry, sets its due date, its pupils and its version.
-7. Print or copy the **Note for the family**, which says what comes on each day. Tick **Short, for a text message** to get one line for each day.
+    stet run --watch
 
-**For the whole class** compares all five stations. **Change connection** cuts an allowance or floods an airstrip, and shows what that would do to the shortlist before you save. Shortlists, connections and the notes that were sent are kept in the browser, and outlast a crash of it.
+To check a change, run `stet prove` and then `stet test --scripts`, which needs Chromium.
+
+## Planning a week
+
+A fresh page has Ruby, Science and Mon 8 Feb picked. She and her brother Tom share 60 MB a night. Each card shows a lesson's versions, with the day that each would be complete or the reason that it can't be.
+
+1. Press **Add to shortlist** on “Why the Moon changes shape”. Its video takes 260 MB, so “Where bore water comes from” switches to Audio, and “Build a torch” drops out.
+2. Press **Make room** on “Build a torch”. The one way changes the Moon from Video to Audio + slides. Press **Choose**, and both are on the shortlist.
+3. Pick **Tom**, and press **Needed for Tom by Mon 8 Feb** on the Moon's card.
+4. Pick **Radio** on “Where bore water comes from”, and press **Add to shortlist**.
+5. Press **Note for the family**, and then **Copy** or **Print**. The copied note reads:
+
+```
+February's lessons for Gidgee Downs
+
+Mon 1 Feb
+- Downloaded overnight: “Why the Moon changes shape” for Ruby and Tom (Recording)
+- Downloaded overnight: “Why the Moon changes shape” for Ruby and Tom (Slides)
+
+Tue 2 Feb
+- Radio at 9:00 am, 25 min: “Where bore water comes from” for Tom (Broadcast)
+
+Sun 7 Feb
+- Downloaded overnight: “Build a torch” for Ruby (Video)
+
+Thu 11 Feb
+- On the mail plane: “Why the Moon changes shape” for Ruby and Tom (Moon diary, optional)
+```
+
+The test in site/src/readme.tests follows these steps.
+
+In the note, **Short, for a text message** gives one line for each day. On the shortlist, **Change** sets a lesson's due date, pupils and version, and **Change connection** cuts an allowance or floods an airstrip. **For the whole class** compares all five stations.
 
 ## Rules that must always hold
 
