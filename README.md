@@ -83,7 +83,7 @@ The first three hold whatever is added, changed, undone or loaded.
 
 ### Changing a listed lesson
 
-- The shortlist is in order of due date. A lesson goes last for its day when it's added, or when Needed for, Change or Make room alters its version, airings or due date. Changing only names, or nothing, moves nothing.
+- The shortlist is in order of due date. A lesson goes last for its day when it's added, or gets another version, other airings or another due date. Changing only names, or nothing, moves nothing.
 - A lesson that has to change takes the **next best** that fits. It tries other airings of its version, then lighter versions, and then richer ones, each at its earliest airings first.
 - **Needed for** names that pupil too, in the station's order, and the earlier due date holds. The lesson keeps its version and airings if they fit, and otherwise takes the next best. The card says beforehand what it would become and when it would be complete, or that it can't come in time.
 - **Change** only saves a version that fits, with at least one pupil named, and switches nothing by itself. The same version keeps its airings if they fit, and otherwise takes the first that do. A later date is later for everyone who's named.
@@ -107,14 +107,14 @@ The first three hold whatever is added, changed, undone or loaded.
 
 - The dialog shows what would happen to the shortlist before you save.
 - What still fits stays, and is never made lighter to save another lesson. If two no longer fit together, the higher one stays. Each other lesson takes the next best, or else comes off, and nothing is put back by itself.
-- Each lesson that comes off gets a line in its station's notice, in the shortlist's order. One that only moves or switches gets none.
+- Each lesson that comes off gets a line in its station's notice, with its pupils and due date, in the shortlist's order. One that only moves or switches gets none.
 - Every station's notice shows above the lessons, and outlasts reloads and later changes until it's dismissed.
 
 ### The note
 
 - The note opens in its full form, and Copy and Print give the form that's shown, without the checkbox.
 - A recording says to wait if the slides that it needs finish on a later day, or a pack lands on that day or later. In the full note its line ends “Wait for the pictures on Fri 19 Feb.”, with the day that the last comes. The short note has “Fencing a paddock (Recording, Isla, wait until Fri 19 Feb for its pictures)”.
-- The short note has the heading and then a line for each day, with no line break after the last. Its items are in the full note's order, only a broadcast has a time, and pupils are only named where the station has two. It leaves out optional extras, and any day that has nothing else.
+- The short note has the heading and then a line for each day, such as “Mon 1 Feb: Birds by ear (Recording, Ruby and Tom); 2:00 pm Bush ballads aloud (Broadcast, Tom)”, with no line break after the last. Its items are in the full note's order, only a broadcast has a time, and pupils are only named where the station has two. It leaves out optional extras, and any day that has nothing else.
 - The warning that a sent note has changed outlasts a reload. It goes when the note is sent again, when it reads as it did, or on Dismiss, which forgets that note.
 - Copy counts as sending unless it fails. Print counts even if it's cancelled, since a browser doesn't say, and so does the browser's own Print while the note is open. Copying the text by hand doesn't count.
 
@@ -123,7 +123,7 @@ The first three hold whatever is added, changed, undone or loaded.
 - Shortlists, connections and sent notes are kept in the browser, in two copies, and outlast a crash. A version is saved by a number that it keeps for good, so reordering a lesson's versions changes no booking.
 - A saved shortlist that no longer keeps the rules is refitted as it loads, as after a change of connection. An entry with an unknown lesson, version or pupil comes off, and a lesson that was saved twice is kept once. The notice says which lessons moved, switched or came off, but not that a download comes on another night.
 - An open Make room follows what another tab saves. Change and Change connection do so in whatever you haven't edited, name by name.
-- Another tab's save can be too recent to have been shown. Then Change or Make room is refused and stays open, even if that save didn't affect it. Add is refused if it would cause a delay that its card hadn't shown.
+- A choice in Change or Make room does just what was shown. If another tab's save is too recent to have been shown, the choice is refused with a reason and the dialog stays open, even if that save didn't affect it. Add is then refused if it would cause a delay that its card hadn't shown.
 
 ## Known limits
 
@@ -137,86 +137,100 @@ The first three hold whatever is added, changed, undone or loaded.
 - One saved value that can't be read starts all five stations again, unless the second copy is sound, and the page says so until the next change. A household under an unknown station id is kept, but never shown or reported.
 - Work that's saved after a rollback to an old build is passed over, with no notice. Such a build only saves the second copy, and today's build reads the first.
 
-## What's proved
+## What's proved, and what's only tested
 
-A *booking* is a listed lesson's version, airings, pupils and due date. It *fits* if the shortlist keeps the rules with it. The proofs hold for any lessons and any connection, unless a check stops the step as it runs. The claims are in site/src/rules/ unless another folder is named, and the longer proofs are in its proofs/.
+A *booking* is a listed lesson's version, airings, pupils and due date. It *fits* if the shortlist keeps the rules with it. The proofs hold for any lessons and any connection, unless a check stops the step as it runs. Three limits apply throughout:
 
-Three limits apply throughout:
+- **The proofs stop short of the screen, the clipboard, the printer and the browser's storage.**
+- **A booking doesn't fix the night that a download finishes.** So another change can make an untouched lesson come sooner or later, though never after its due date.
+- **The claims share a few short definitions with the code, and those are only tested.** They say when downloads are due, which rules a booking keeps by itself, when an episode is on air, when broadcasts overlap, when a plane lands, when bookings differ only in names, and when a way only moves a broadcast. They also give the order of a station's pupils and of a day's items, and how a date is written.
 
-- **A booking doesn't fix the night that a download finishes.** So a lesson whose booking is untouched can still come sooner or later when another lesson or the connection changes, or one is added or removed, though never after its due date.
-- **The proofs stop short of the screen, the clipboard, the printer and the browser's storage.** What's shown, copied, printed and stored is only tested.
-- **The claims share a few short definitions with the code,** so a slip in one could change both. These say when a version's downloads are due, which rules a booking has to keep by itself, when an episode is on air, when two broadcasts overlap, on which days a plane lands, when two bookings differ only in names, when making room only moves a broadcast, a pupil's place in the station's order, the order of a day's items in the note, and how a date is written.
+In each part below, the list is what's proved. Its heading names the modules with the claims, which are in site/src/rules/ unless it gives a path.
 
-### The shortlist
+### The shortlist (shortlist, delivery, satellite and usage)
 
-- **A shortlist can't break these rules,** however it was made, changed or loaded (shortlist.stet). The downloads that are due by each day fit in the nights up to it, and each finishes by the day that it's due. Every episode is booked at a real airing by the due date, and every pack has a plane by then. No day goes over the listening time, and no two broadcasts overlap. A lesson that needs pictures has a video, slides or a pack.
-- **No broadcast comes before the pictures that its lesson needs** (`Schedule` in delivery.stet). The slides finish no later than the day of the first broadcast, and the packs land before that day. A downloaded recording can come before its pictures, and then the note says to wait.
-- **Each part is dated on the day that it comes, with the shortlist as it stands,** and none is after the due date (delivery.stet). A file has the night that it finishes, with the downloads in the order given above. A broadcast has its booked airing, and a pack has the first plane that can take it. Just after a lesson is added, it has the dates that were offered. The files that are said to have come by a day fit in the nights up to it.
-- **The chart's figures never go over a night's allowance or a day's listening time** (satellite.stet and usage.stet). Each is one booking's true share of that night or day.
+- However a shortlist was made, changed or loaded, each download finishes by the day that it's due, within the allowance. Each episode has a real airing by the due date, and each pack has a plane.
+- No day goes over the listening time, and no two broadcasts overlap.
+- A lesson that needs pictures has a video, slides or a pack, and no broadcast comes before them. A recording may, and then the note says to wait.
+- Each part is dated on the day that it comes, by the rules above, and never after the due date. A lesson that's just been added has the dates that were offered. The files that are said to have come by a day fit in the nights up to it.
+- Each of the chart's figures for data and listening time is one booking's true share, and they never go over a day's limit.
+- Adding or removing a lesson touches no other booking. Undo after Remove gives back the very list that there was if nothing else has changed, and the lesson's old place if only other lessons' names have.
 
-### What's offered
+**Only tested:** The chart counts its packs correctly.
 
-- **A version is offered exactly when it fits** around what's already booked, at some choice of airings (offers.stet). Each episode gets the first day that would do. The reason for turning a version down is a true one, though there may be others. A clash is only blamed if more listening time wouldn't help, and the listening time only if some airings clash with nothing.
-- **A card selects the teacher's pick while that fits, and otherwise the first version in the lesson's list that does** (search.stet). The class's table gives that first version, and calls a shortlisted lesson late just when a part comes after the date (reach.stet). That each list goes from the richest to the lightest is only tested.
-- **The delays that are found for Add or for a way to make room are true, and none is missed** (delays.stet, search.stet and room.stet). Each is a listed lesson that would be complete later, with its title and both days. A way may leave out its own two lessons. That it does, and that each is given once and in the shortlist's order, is only tested.
-- **The calendar counts just the lessons that have a version that fits** (search.stet). A **Try** date is the first that works, and every later one works too (offers.stet).
+### The cards (offers, search, reach and delays)
 
-### Changing the shortlist
+- A version is offered exactly when it fits at some choice of airings, and each episode gets the first day that would do.
+- The reason for turning a version down is true, though there may be others. A clash is only blamed if more listening time wouldn't help, and the listening time only if some airings clash with nothing.
+- A card selects your pick while that fits, and otherwise the first in the lesson's list that does. The class's table gives that first version, and calls a listed lesson late just when a part comes after the date.
+- The delays that are found for Add or for a way are true, with their titles and days. None is missed, except that a way may leave out its own two lessons.
+- The calendar counts just the lessons that have a version that fits. A **Try** date is the first that works, and every later one works too.
 
-- **Adding or removing a lesson touches no other booking** (shortlist.stet). If nothing else has changed since a lesson was removed, Undo gives back the very list that there was, and so the same dates. The lesson also gets its old place if only the names on other lessons have changed.
-- **After Needed for, the lesson is complete by that pupil's date and by its old due date,** whatever is added afterward (holding.stet). It names that pupil as well as those that it did, and no other booking changes. Adding only a name always works, and moves nothing. For an earlier date, the lesson goes last for its day. It keeps its version and airings if they fit, and otherwise gets the first version that fits, in the order given above. It's only refused if none would.
-- **Make room changes only the two bookings that it names, and just as it said** (`Way` in room.stet). The lesson that gives way keeps its pupils and due date. No lesson comes off, loses a name or is due any later. The changed lesson goes last for its day, and then the wanted one does.
-- **Make room finds just those listed lessons whose change alone would do,** in any version and at any airings, and lists them in the order given above (room.stet). It only looks if a lesson has dropped out, has switched, or is listed but can't reach the pupil by the date. The lesson that gives way takes the first version with which both fit, and the wanted one gets the version given above. That the one that gives way takes the earliest airings is only tested.
-- **Undo after Make room gives back the very list that there was,** if nothing else has changed (room.stet). Otherwise it gives both lessons their old bookings, takes the wanted one off if it had none, and changes no other booking. It's refused just if either lesson isn't as Make room left it, or the old bookings no longer fit.
-- **Change gives one lesson just the date, pupils and version that were asked for, and alters no other booking** (revising.stet). Changing only names always works, and moves nothing. Otherwise the lesson goes last for its day. It keeps its airings if the version's the same and they fit, and otherwise takes the first that do. A version is only blocked if no airings would fit around the other lessons, and the reason given is a true one.
-- **A change of connection only drops a lesson that the others leave no room for** (rebooking.stet). Those others aren't made lighter to save it. A booking stays as it is if it fits beside those above it that stay. Otherwise the lesson gets the first version, in the order given above, that fits around the rest of the new shortlist. No lesson is made up, or changes its pupils or its due date. A shortlist that already suits the connection doesn't change at all. Whether a lesson is said to have stayed, moved, switched or come off is true.
+**Only tested:** Each delay is shown, once and in the shortlist's order, and a way does leave out its own two. The search, the cards' other warnings and forgetting a pick are also only tested.
 
-### The note
+### Needed for and Change (holding and revising)
 
-These are in site/src/note.stet. The warning that a sent note has changed is only tested.
+- After Needed for, the lesson names that pupil too, and is complete by their date and its old one, whatever is added afterward. It keeps its version and airings if they fit, and otherwise gets the next best version. It's only refused if none would fit.
+- Change gives just the date, pupils and version that were asked for. The same version keeps its airings if they fit, and otherwise it takes the first that do. A version is only blocked if no airings would fit, and the reason is true.
+- Neither alters another booking. Changing only names always works and moves nothing, and otherwise the lesson goes last for its day.
 
-- **The full note has a line for every required part, under its own day.** Any other line is for an optional extra, on the day that it lands. What a line says is only tested, apart from the wait for pictures.
-- **The short note is made from every required part, once, and from nothing else.** Each is under the day that the full note has it, in the same order, and no day is empty or repeated. The line that begins with that date has the lesson's title and the part's name. That the finished text repeats nothing is only tested, as are its times, pupils and punctuation.
-- **In both forms, a recording says to wait just when pictures that its lesson needs are still to come,** and gives the day that the last of them does. In the short note, the wait comes just before the bracket that ends the recording's item.
+**Only tested:** Needed for takes the earliest airings. A card has that button when it should, and says what it would do. Change can't be saved with nobody named.
 
-### Saving
+### Make room (room/)
 
-These are in site/src/school/saved.stet, and stop short of the JSON.
+- It only looks if a lesson has dropped out, has switched, or is listed but can't reach the pupil by the date. It then finds just those listed lessons whose change alone would do, in any version and at any airings, in the order given above.
+- A way changes only its two bookings, just as it said, and each goes last for its day in turn. No lesson comes off, loses a name or is due any later.
+- The lesson that gives way keeps its pupils and due date, and takes the next best version with which both fit. The wanted one gets the version given above.
+- Undo gives back the very list that there was, if nothing else has changed. Otherwise it gives both lessons their old bookings, takes the wanted one off if it had none, and changes no other. It's refused just if either isn't as Make room left it, or the old bookings no longer fit.
 
-- **A shortlist of the school's own lessons and pupils loads as it was saved,** even if a lesson's versions have been reordered. Saving one touches no other station.
-- **Each entry that doesn't load as it was saved gets a notice.** The shortlist is refitted to the household's saved connection, and an entry that matches the school's records only comes off if no version of its lesson fits. Dismissing a station's notices changes none of its bookings.
-- **A save that changes the connection adds a line for each lesson that came off, with its title,** in the shortlist's order. It adds no other line, and no save of a shortlist loses one. The rest of the line's wording is only tested.
-- **Saving a shortlist or dismissing notices never forgets a note that was sent.** Remembering or forgetting a note touches no shortlist, and no other station's note.
+**Only tested:** The lessons take the earliest airings, and a card has the button when there's a way. The reason that Undo gives for refusing is only tested, and so is where it puts the lessons after other changes.
 
-## What's only tested
+### Change connection (rebooking)
 
-- The definitions that the claims share with the code. Also that a lesson gets the first airings that would do after a change of connection, Needed for or Make room. Generated tests compare offers, rebooking, holding, Change, the ways to make room and the delays with a separate model that lives through the month a day at a time.
-- The made-up data: that each lesson's versions go from the richest to the lightest, which lessons need pictures, and that a version's number and a station's id still mean what they did in old saves.
-- That the cards and the ways show the delays that were found, the cards' other warnings, when a card has **Needed for** and what it says would happen, the search, and the chart's counts of packs.
-- That a card shows **Make room** when there's a way, what the two dialogs say, the reason that Undo gives for refusing, and where the two lessons go if other changes came before that Undo.
-- That both dialogs follow another tab, save the list that they showed, refuse one that's out of date, and work by keyboard and on a phone's screen. So is that **Change** can't be saved with nobody named.
-- That the shortlist says when a sent note has changed. That covers remembering it on Copy and on either kind of Print, passing over a failed copy, and comparing it with today's full note, whichever form was sent.
-- That the short note's checkbox starts unticked, saves nothing, leaves the warning alone, and works by keyboard and on a phone's screen, and that the short note follows another tab. A generated test compares its text with the full note's, cut down as it would be by hand.
-- That the page hands the rules the right pupil, date, shortlist and connection, and saves what they give back. That includes the version that the teacher picks, forgetting that pick, Undo, that a dismissed notice goes, two tabs taking turns, and the JSON. Also that an open **Change connection** follows what another tab saves, in the fields that weren't edited.
-- Everything that's drawn, and the rest of the wording, including that of the notices and the note. So is that the full note has no line twice, has each optional extra that lands, and has the same lines on screen, copied and printed. Page tests read back the figures, lists and charts.
-- That a change outlasts a crash, and that what earlier builds saved still opens. test/crash.mjs kills Chromium two seconds after each kind of change, and starts it again.
-- That the keyboard reaches every tooltip (test/keyboard.mjs). In the chart, the arrow keys go from day to day.
-- That each control that Tab or Shift+Tab reaches can be seen. test/focus.mjs goes through the page and its dialogs in windows of seven sizes.
-- That a printout has the whole note, in the form that's shown, and nothing else, with no blank sheet. test/print_note.mjs has Chromium print notes of up to 24 lessons to PDF, and reads back each sheet's text.
+- A booking stays as it is if it fits beside those above it that stay, so a shortlist that suits the connection doesn't change at all.
+- Any other lesson gets the next best version that fits around the rest of the new shortlist, and only comes off if none does. The rest aren't made lighter to save it.
+- No lesson is made up, or changes its pupils or due date. Whether it's said to have stayed, moved, switched or come off is true.
 
-## What's checked as it runs
+**Only tested:** A lesson that changes takes the earliest airings.
 
-- That the saved shortlist is still the one that a dialog showed, as its choice is saved.
-- That Add causes no delay but those that its card gave, as it's saved.
-- That a booking's version is one of its lesson's, as it's saved, that it names someone, and that a pupil belongs to a station.
-- That saved and typed numbers are in range, and that no total overflows.
+### The note (site/src/note.stet)
+
+- The full note has a line for every required part, under its own day. Any other line is for an optional extra, on the day that it lands.
+- The short note is made from every required part, once, and from nothing else, on the full note's days and in its order. No day is empty or repeated. The line that begins with a date has the title and the part's name for each of that day's items.
+- In both forms, a recording says to wait just when pictures that it needs are still to come, and gives the day that the last does. In the short note, the wait comes just before the item's closing bracket.
+
+**Only tested:** The full note has each extra that lands, and neither finished text repeats anything. The rest of what a line says is only tested, as are the checkbox, following another tab, and the warning that a sent note has changed.
+
+### Saving (site/src/school/saved.stet)
+
+- A shortlist of the school's own lessons and pupils loads as it was saved, even if versions have been reordered. Saving one touches no other station.
+- Each booking that doesn't load as it was saved gets a notice. The shortlist is refitted to the saved connection, and a booking that matches the school's records only comes off if no version fits.
+- A save that changes the connection adds a line with the title of each lesson that came off, in the shortlist's order, and no other. No save of a shortlist loses a line, and dismissing them changes no booking.
+- Saving a shortlist or dismissing notices never forgets a sent note. Remembering or forgetting a note touches no shortlist, and no other station's note.
+
+**Only tested:** The JSON reads back, earlier builds' saves still open, a change outlasts a crash, and a dismissed notice goes. Two tabs take turns, and the dialogs follow the other tab or refuse a choice that's out of date.
+
+### What else is only tested
+
+- Each lesson's versions go from the richest to the lightest, the right lessons need pictures, and a version's number and a station's id still mean what they did in old saves.
+- The page hands the rules the right pupil, date, pick, shortlist and connection, and saves what they give back, for Undo too.
+- Everything that's drawn or worded is only tested. The note reads the same on screen, copied and printed, and a printout has nothing else and no blank sheet.
+- The dialogs work by keyboard and on a phone's screen. The keyboard reaches every tooltip, the chart's arrow keys go from day to day, and each stop of Tab can be seen in windows of seven sizes.
+
+### What's checked as it runs
+
+- A dialog's choice is only saved if the shortlist is still the one that it showed, and Add only if it causes no delay but those that its card gave.
+- A booking names someone, its version is one of its lesson's as it's saved, and a pupil belongs to a station.
+- Saved and typed numbers are in range, and no total overflows.
 
 ## The code
 
-In site/src/, rules/ has the rules, with no vars or views. school/ has the made-up data and the saved format. households.stet and planner.stet hold the state, and views/ draws it.
+In site/src/, rules/ has the rules, with no vars or views, and the longer proofs are in its proofs/. school/ has the made-up data and the saved format. households.stet and planner.stet hold the state, and views/ draws it.
 
-The page uses Stet's look, icons, tabs, dialogs, toasts, tooltips and data table. It leaves out these parts:
+The page's tests share their steps in steps.tests. Generated tests compare offers, delays and each kind of change with rules/model.tests, which lives through the month a day at a time. Another compares the short note with the full one, cut down as it would be by hand. The scripts in test/ print, crash and tab through the built page in Chromium.
 
-- The combobox, since there are only seven pupils, four topics and 28 dates, and the search filters the cards in place.
-- extra/sortable, since the shortlist's order comes from its due dates.
-- extra/undo, since restoring an old copy could erase another tab's work. Undo puts back just that lesson, or the two that a way changed, through the rules.
+The page uses Stet's look, icons, tabs, dialogs, toasts, tooltips and data table. It leaves out three parts:
+
+- It needs no combobox, since there are only seven pupils, four topics and 28 dates, and the search filters the cards in place.
+- It needs no extra/sortable, since the shortlist's order comes from its due dates.
+- It avoids extra/undo, since restoring an old copy could erase another tab's work. Undo puts back just its own lessons, through the rules.
